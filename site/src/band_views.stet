@@ -1,0 +1,16 @@
+// How a size band is shown and chosen.
+import ../../share/bands { Band }
+
+// The band's name, after four rising bars that are filled up to its level.
+pub view BandTag(band: Band) {
+  <span class="band">
+    <span class="bars" aria-hidden="true">
+      for step in Band.all { <i class.filled={step.level <= band.level}></i> }
+    </span>
+    {band.label}
+  </span>
+}
+
+pub view BandOptions() {
+  for band in Band.all { <option value={band.name}>{band.label}</option> }
+}
