@@ -9,6 +9,7 @@
   --radius: 8px;
 }
 
+.columns.top { align-items: start }
 .measure { max-width: 38rem }
 
 .sign-in { width: 100%; max-width: 24rem; margin-inline: auto }

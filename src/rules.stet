@@ -5,6 +5,11 @@ import ./state { State }
 // Whoever is making the change.
 pub data Actor { id: Text, is_secretary: Bool }
 
+pub fn district(before: State, after: State, actor: Actor) -> Bool {
+  keeps_year = after.year == before.year or before.year == state.no_year
+  actor.is_secretary or (keeps_year and after.district == before.district)
+}
+
 pub fn names(before: State, after: State, actor: Actor) -> Bool {
   after.names.all_changes(before.names, (id, _, _) => actor.is_secretary or id == actor.id)
 }

@@ -1,5 +1,6 @@
 // What the server saves. Rows are held in memory, and each change is synced to a log on disk before
 // the reply is sent. rules.stet has the rules that every change has to follow.
+import time
 import server/members
 import server/saved_state
 import server/store
@@ -11,11 +12,29 @@ import ./rules
 pub type Name = Text
   where not it.is_blank() and it.char_count() <= 100, "Enter a name of up to 100 characters."
 
+pub type Note = Text where it.char_count() <= 200, "Keep that to 200 characters."
+
+// `due` is when this year's reviews should be finished, and the rest say what each band means.
+pub data District {
+  name: Name = "Our district",
+  due: time.Date? = none,
+  small: Note = "Yearly income under 25,000",
+  medium: Note = "Yearly income from 25,000 to 75,000",
+  large: Note = "Yearly income from 75,000 to 200,000",
+  largest: Note = "Yearly income over 200,000",
+}
+
+// The year in a new State, which the server replaces before it takes any requests.
+pub const no_year = 0
+
 // `next_band` is what the parish expects to be next year. A parish that has closed or merged keeps
 // its history, but needs no more reviews.
 pub data Parish { name: Name, band: Band, next_band: Band, is_closed: Bool = false }
 
 pub type State {
+  pub district: District = District {},
+  pub year: Int = no_year,  // the year whose accounts are being reviewed
+
   // By user id. Show these to others, and not email addresses.
   pub names: store.Table<Text, Name> = store.Table(),
   pub parishes: store.Table<Text, Parish> = store.Table(),  // by id
@@ -43,9 +62,10 @@ pub State is saved_state.Stored {
   // nothing is saved.
   fn rules(before: State, after: State, edit tx: saved_state.Tx) {
     // A new table won't compile until it's listed here, as a reminder to give it a rule.
-    State { names: _, parishes: _ } = after
+    State { district: _, year: _, names: _, parishes: _ } = after
     actor = rules.Actor { id: tx.user_id, is_secretary: tx.role >= Role.secretary.rank() }
 
+    tx.guard_rule("only a secretary runs the district", rules.district(before, after, actor))
     tx.guard_rule("only a secretary sets another's name", rules.names(before, after, actor))
     tx.guard_rule("a parish is kept by its own people", rules.parishes(before, after, actor))
   }

@@ -2,7 +2,7 @@
 // would notice if a rule were weakened or removed.
 
 fn sample_state() -> State {
-  var sample = State {}
+  var sample = State { year: 2026 }
   sample.parishes.put("ash", Parish { name: "Ash", band: :small, next_band: :small })
   sample
 }
@@ -27,4 +27,10 @@ test "only a secretary adds a parish, and nobody removes one" {
   expect is_allowed("sue", db => db.parishes.put("fir", parish))
   expect not is_allowed("ann", db => db.parishes.put("fir", parish))
   expect not is_allowed("sue", db => db.parishes.remove("ash"))
+}
+
+test "only a secretary runs the district" {
+  expect is_allowed("sue", db => { db.year = 2027 })
+  expect not is_allowed(each("ann", ""), db => { db.year = 2027 })
+  expect not is_allowed("ann", db => { db.district.name = "Mine" })
 }

@@ -7,10 +7,7 @@ view AccountScreen() at "/account" in Shell {
   var is_changed = false
 
   <title>"Your account"</title>
-  <header>
-    <hgroup><h1>"Your account"</h1><p>{@me.name}</p></hgroup>
-    if @me.is_secretary { <a class="button" href="/people">"People"</a> }
-  </header>
+  <header><hgroup><h1>"Your account"</h1><p>{@me.name}</p></hgroup></header>
   <form
     class="card measure"
     on.submit={

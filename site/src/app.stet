@@ -1,11 +1,12 @@
 // The page. Each screen is a view with an address, in one of the files that are imported here.
 import calls { CallError }
 import site
-import ./layout { Layout }
 import ./account_screen
+import ./layout { Layout }
 import ./parishes_screen
 import ./people_screen
 import ./reset_screens
+import ./settings_screen
 import ./welcome { Welcome }
 
 const config = site.Config {}

@@ -37,6 +37,9 @@ pub view Shell(children: view()) in Layout {
       <nav>
         if @me.is_secretary {
           <NavLink href="/" section=""><Icon name={icons.church}/>"Parishes"</NavLink>
+          <NavLink href="/settings" section="settings">
+            <Icon name={icons.settings}/>"Settings"
+          </NavLink>
         }
       </nav>
       <div class="row account">

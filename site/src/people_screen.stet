@@ -9,9 +9,11 @@ view PeopleScreen() at "/people" in Shell {
   live everyone = await Server.people.list()
   live me = await Server.account.me()
 
-  <title>"People"</title>
+  <title>"Accounts and roles"</title>
   <header>
-    <hgroup><h1>"People"</h1><p>"Everyone who has an account, and their role"</p></hgroup>
+    <hgroup>
+      <h1>"Accounts and roles"</h1><p>"Everyone who can sign in, or has been invited to"</p>
+    </hgroup>
   </header>
   <ul class="list">
     for person in @everyone { <PersonRow person={person} is_admin={@me.is_admin}/> }

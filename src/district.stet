@@ -1,0 +1,96 @@
+// The district's own details, and which year's accounts are being reviewed.
+import calls { Edit }
+import time
+import server/backend { Now, Staff, User }
+import server/rules
+import ../share/bands { Band }
+import ./state { database, Name, Note, State }
+
+// Each band's field says in the district's own words which parishes belong in it.
+pub data Details {
+  name: Name,
+  due: time.Date?,
+  small: Note,
+  medium: Note,
+  large: Note,
+  largest: Note,
+}
+
+pub data BandMeaning { key band: Band, meaning: Text }
+
+pub data Overview { year: Int, details: Details, bands: List<BandMeaning> }
+
+// `first_years` are those that a new district may choose to start from.
+pub data Calendar { year: Int, may_open_next: Bool, first_years: List<Int> }
+
+// A new district starts with last year's accounts.
+pub fn start_once() {
+  if database.state().year != state.no_year { return }
+  last_year = time.date(Clock.now()).year - 1
+  database.change(rules.no_caller(), (db, _) => {
+    if db.year == state.no_year { db.year = last_year }
+  })
+}
+
+// Newcomers read this too, since they need it to choose a band.
+export query overview(_: User, db: State) -> Overview {
+  details = details_of(db.district)
+  bands = Band.all.map(band => BandMeaning { band, meaning: meaning_of(details, band) })
+  Overview { year: db.year, details, bands }
+}
+
+fn details_of(saved: state.District) -> Details {
+  state.District { name, due, small, medium, large, largest } = saved
+  Details { name, due, small, medium, large, largest }
+}
+
+fn meaning_of(details: Details, band: Band) -> Text {
+  match band {
+    :small => details.small
+    :medium => details.medium
+    :large => details.large
+    :largest => details.largest
+  }
+}
+
+export mutation update(_: Staff, edit db: State, change: Edit<Details>) -> Details {
+  Details { name, due, small, medium, large, largest } = change.over(details_of(db.district))
+  db.district = state.District { name, due, small, medium, large, largest }
+  details_of(db.district)
+}
+
+export query calendar(_: Staff, db: State, now: Now) -> Calendar {
+  Calendar {
+    year: db.year,
+    may_open_next: has_begun(db.year + 1, now),
+    first_years: first_years(now),
+  }
+}
+
+fn has_begun(year: Int, now: Moment) -> Bool { year <= time.date(now).year }
+
+fn first_years(now: Moment) -> List<Int> {
+  List.filled_by(4, years_ago => time.date(now).year - years_ago)
+}
+
+export mutation start_from(_: Staff, edit db: State, now: Now, year: Int) {
+  if not first_years(now).has(year) { fail calls.invalid("Choose one of the last four years.") }
+  db.year = year
+}
+
+// This takes the year to open, so that two secretaries who both press the button can't skip one.
+export mutation open_year(_: Staff, edit db: State, now: Now, year: Int) {
+  if year <= db.year {
+    fail calls.invalid("The {year} accounts have already been opened.")
+  }
+
+  if year != db.year + 1 { fail calls.invalid("The {db.year + 1} accounts come first.") }
+  if not has_begun(year, now) { fail calls.invalid("You can open {year} once it has begun.") }
+
+  for id in db.parishes.all().keys() {
+    _ = db.parishes.update(id, parish => { parish.band = parish.next_band })
+  }
+
+  db.district.due = db.district.due?.plus_months(12)
+  db.year = year
+}

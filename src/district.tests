@@ -1,0 +1,47 @@
+import test_tabs
+import server/scenarios { kill, start }
+import ./account { joined, signed_in }
+import ./main { play }
+
+test "a new district starts with last year's accounts, and a restart keeps the year"
+    with scenarios {
+  play(() => {
+    admin = signed_in("admin")
+    expect admin.send(Server.district.overview()).year == 2026
+    admin.send(Server.district.start_from(2024))
+    kill()
+    start([])
+    expect admin.send(Server.district.overview()).year == 2024
+    expect admin.send(Server.district.start_from(each(2023, 2028))) fails e
+      and e.message == "Choose one of the last four years."
+  })
+}
+
+test "a year is opened once, in its turn, and not before it has begun" with scenarios {
+  play(() => {
+    admin = signed_in("admin")
+    expect admin.send(Server.district.open_year(2028)) fails e
+      and e.message == "The 2027 accounts come first."
+    admin.send(Server.district.open_year(2027))
+    expect admin.send(Server.district.open_year(2027)) fails e
+      and e.message == "The 2027 accounts have already been opened."
+    expect admin.send(Server.district.open_year(2028)) fails e
+      and e.message == "You can open 2028 once it has begun."
+    expect joined("ann").send(Server.district.start_from(2025)) fails e and e.kind is :forbidden
+  })
+}
+
+test "a secretary sets the due date, which moves on with the year" with scenarios, test_tabs {
+  play(() => {
+    tab = signed_in("admin").open_tab("/settings")
+    tab.type("District's name", "Wensum Deanery")
+    tab.type("Reviews are due by", "2027-05-31")
+    tab.click("Save")
+    tab.click("Open the 2027 accounts")
+    tab.click("Move on")
+    expect tab.is_visible("Reviewing the 2027 accounts")
+    expect tab.is_visible("You can open 2028 once it has begun.")
+    expect tab.value("Reviews are due by") == "2028-05-31"
+    expect tab.value("District's name") == "Wensum Deanery"
+  })
+}
