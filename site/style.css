@@ -19,3 +19,13 @@
 .sign-in-again > .row { order: -1 }
 .sign-in-again::backdrop { background: var(--background) }
 fieldset[name=code] { display: contents }
+
+/* A card that's waiting for the reader to do something. */
+.attention { border-color: var(--primary-text); box-shadow: inset 4px 0 0 var(--primary-text) }
+
+/* Radio buttons and checkboxes that are drawn as tiles. */
+.choices { display: grid; grid-template-columns: repeat(auto-fit, minmax(14rem, 1fr)); gap: 0.5rem; padding: 0; border: 0 }
+.choice { display: flex; align-items: start; gap: 0.6rem; padding: 0.7rem 0.8rem; border: 1px solid var(--border); border-radius: var(--radius); cursor: pointer }
+.choice:has(:checked) { border-color: var(--primary-text); background: color-mix(in srgb, var(--primary) 7%, transparent) }
+.choice input { flex: none; margin-top: 0.2em }
+.choice small { display: block; color: var(--muted-foreground); font-weight: 400 }

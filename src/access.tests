@@ -13,6 +13,7 @@ test "each route keeps users apart" with scenarios {
     :shared("/_calls/account/join"),
     :shared("/_calls/reset/*"),
     :shared("/_calls/district/overview"),
+    :shared_reply("/_calls/applications/joining"),  // It lists the parishes' names.
   ])
 }
 
@@ -33,7 +34,8 @@ test "only staff can tell what a member's email address is" with scenarios {
 
 // List what a lower role may use after `except`, so that a route that's added later is refused too.
 const only_for_secretaries = """
-  /_calls/people/* /_calls/parishes/* /_calls/district/* except /_calls/district/overview
+  /_calls/people/* /_calls/parishes/* /_calls/district/* /_calls/applications/*
+  except /_calls/district/overview /_calls/applications/joining /_calls/applications/apply
   """
 
 const only_for_admins = """

@@ -10,14 +10,20 @@ pub type UserName = state.Name
 
 pub fn name_of(db: State, user_id: Str) -> Text { db.names.get(user_id) else "" }
 
-// What the page needs to know to draw someone's menu.
-pub data Me { name: Text, is_secretary: Bool, is_admin: Bool }
+// What the page needs to know to draw someone's menu. Only a treasurer has a `parish_id`.
+pub data Me { name: Text, is_secretary: Bool, is_admin: Bool, parish_id: Text?, applicants: Int }
 
 export query me(user: User, db: State) -> Me {
   Me {
     name: name_of(db, user.id),
     is_secretary: access.is_secretary(user),
     is_admin: access.is_admin(user),
+    parish_id: db.treasurers.get(user.id)?.parish_id,
+    applicants: if access.is_secretary(user) {
+      db.applications.all().values().count(it => not it.is_turned_down)
+    } else {
+      0
+    },
   }
 }
 

@@ -4,6 +4,7 @@ import fields
 import unicode
 import server/backend { Staff, Tx }
 import ../share/bands { Band }
+import ./account
 import ./state { Name, Parish, State }
 
 pub data ListedParish { key id: Text, name: Text, band: Band }
@@ -23,6 +24,10 @@ export mutation add(_: Staff, edit db: State, edit tx: Tx, name: Name, band: Ban
   id = tx.new_id()
   db.parishes.insert(id, Parish { name, band, next_band: band })
   id
+}
+
+pub fn treasurer_names(db: State, parish_id: Str) -> List<Text> {
+  db.treasurers.all_with_key(it => it.serving, parish_id).keys().map(id => account.name_of(db, id))
 }
 
 // Returns the id of the parish with that name.

@@ -10,8 +10,27 @@ pub fn district(before: State, after: State, actor: Actor) -> Bool {
   actor.is_secretary or (keeps_year and after.district == before.district)
 }
 
-pub fn names(before: State, after: State, actor: Actor) -> Bool {
+// A secretary names the people whom they invite, and answers applications.
+pub fn own_details(before: State, after: State, actor: Actor) -> Bool {
   after.names.all_changes(before.names, (id, _, _) => actor.is_secretary or id == actor.id)
+    and after.applications.all_changes(
+      before.applications,
+      (id, _, _) => actor.is_secretary or id == actor.id,
+    )
+    and after.contacts.all_changes(
+      before.contacts,
+      (id, _, contact) => id == actor.id and contact?.owner == id,
+    )
+}
+
+// A treasurer is never removed or moved, and can't take back the books by themselves.
+pub fn treasurers(before: State, after: State, actor: Actor) -> Bool {
+  after.treasurers.all_changes(before.treasurers, (id, old_row, new_row) => {
+    now = new_row else return false
+    was = old_row else return actor.is_secretary
+    now.parish_id == was.parish_id
+      and (actor.is_secretary or (id == actor.id and (was.is_serving or not now.is_serving)))
+  })
 }
 
 // A parish is never removed, since its history would go with it.

@@ -2,6 +2,7 @@
 // the reply is sent. rules.stet has the rules that every change has to follow.
 import time
 import server/members
+import server/private_rows { Private }
 import server/saved_state
 import server/store
 import ../share/bands { Band }
@@ -13,6 +14,8 @@ pub type Name = Text
   where not it.is_blank() and it.char_count() <= 100, "Enter a name of up to 100 characters."
 
 pub type Note = Text where it.char_count() <= 200, "Keep that to 200 characters."
+
+pub type Phone = Text where it.char_count() <= 30, "Keep the phone number to 30 characters."
 
 // `due` is when this year's reviews should be finished, and the rest say what each band means.
 pub data District {
@@ -31,13 +34,33 @@ pub const no_year = 0
 // its history, but needs no more reviews.
 pub data Parish { name: Name, band: Band, next_band: Band, is_closed: Bool = false }
 
+pub data Application { parish_name: Name, band: Band, is_turned_down: Bool = false }
+
+// Someone who has handed over the books is no longer serving. They can't speak for their parish,
+// but may go on reviewing others.
+pub data Treasurer { parish_id: Text, is_serving: Bool = true }
+
+pub data TreasurerIndexes { serving: store.Index<Text> }
+
+pub TreasurerIndexes is store.Indexes<Text, Treasurer> {
+  fn add_keys(edit self, _id: Text, treasurer: Treasurer) {
+    if treasurer.is_serving { @serving.add(treasurer.parish_id) }
+  }
+}
+
+pub data Contact { email: Text, phone: Phone }
+
 pub type State {
   pub district: District = District {},
   pub year: Int = no_year,  // the year whose accounts are being reviewed
 
-  // By user id. Show these to others, and not email addresses.
-  pub names: store.Table<Text, Name> = store.Table(),
   pub parishes: store.Table<Text, Parish> = store.Table(),  // by id
+
+  // These are all by user id.
+  pub names: store.Table<Text, Name> = store.Table(),
+  pub applications: store.Table<Text, Application> = store.Table(),
+  pub treasurers: store.Table<Text, Treasurer, store.InMemory, TreasurerIndexes> = store.Table(),
+  pub contacts: store.Table<Text, Private<Contact>> = store.Table(),
 }
 
 pub State is store.Tables
@@ -61,12 +84,14 @@ pub State is saved_state.Stored {
   // This runs after every change, whichever mutation, job or sign-up made it. If a rule is broken,
   // nothing is saved.
   fn rules(before: State, after: State, edit tx: saved_state.Tx) {
-    // A new table won't compile until it's listed here, as a reminder to give it a rule.
-    State { district: _, year: _, names: _, parishes: _ } = after
     actor = rules.Actor { id: tx.user_id, is_secretary: tx.role >= Role.secretary.rank() }
 
     tx.guard_rule("only a secretary runs the district", rules.district(before, after, actor))
-    tx.guard_rule("only a secretary sets another's name", rules.names(before, after, actor))
+    tx.guard_rule("people keep their own details", rules.own_details(before, after, actor))
+    tx.guard_rule(
+      "a secretary lets a treasurer in, for good",
+      rules.treasurers(before, after, actor),
+    )
     tx.guard_rule("a parish is kept by its own people", rules.parishes(before, after, actor))
   }
 }

@@ -4,6 +4,8 @@
 fn sample_state() -> State {
   var sample = State { year: 2026 }
   sample.parishes.put("ash", Parish { name: "Ash", band: :small, next_band: :small })
+  sample.treasurers.put("ann", Treasurer { parish_id: "ash" })
+  sample.treasurers.put("old", Treasurer { parish_id: "ash", is_serving: false })
   sample
 }
 
@@ -17,7 +19,15 @@ fn is_allowed(user_id: Str, make_edit: fn(edit State)) -> Bool {
   tx.broken_rule is none
 }
 
-test "only a secretary sets another's name" {
+test "people keep their own details" {
+  application = Application { parish_name: "Fir", band: :small }
+  expect is_allowed(each("fay", "sue"), db => db.applications.put("fay", application))
+  expect not is_allowed("ann", db => db.applications.put("fay", application))
+
+  contact = Contact { email: "ann@example.com", phone: "" }
+  expect is_allowed("ann", db => db.contacts.put("ann", Private("ann", contact)))
+  expect not is_allowed("bo", db => db.contacts.put("ann", Private(each("ann", "bo"), contact)))
+
   expect is_allowed(each("ann", "sue"), db => db.names.put("ann", "Ann"))
   expect not is_allowed("bo", db => db.names.put("ann", "Ann"))
 }
@@ -33,4 +43,16 @@ test "only a secretary runs the district" {
   expect is_allowed("sue", db => { db.year = 2027 })
   expect not is_allowed(each("ann", ""), db => { db.year = 2027 })
   expect not is_allowed("ann", db => { db.district.name = "Mine" })
+}
+
+test "only a secretary lets a treasurer in, and their parish never changes" {
+  at_ash = Treasurer { parish_id: "ash" }
+  expect is_allowed("sue", db => db.treasurers.put(each("fay", "old"), at_ash))
+  expect not is_allowed("fay", db => db.treasurers.put("fay", at_ash))
+  expect not is_allowed("old", db => db.treasurers.put("old", at_ash))
+  expect not is_allowed(each("ann", "sue"), db => db.treasurers.put("ann", Treasurer {
+    parish_id: "box",
+  }))
+
+  expect not is_allowed(each("ann", "sue"), db => db.treasurers.remove("ann"))
 }

@@ -7,7 +7,11 @@ view AccountScreen() at "/account" in Shell {
   var is_changed = false
 
   <title>"Your account"</title>
-  <header><hgroup><h1>"Your account"</h1><p>{@me.name}</p></hgroup></header>
+  <header>
+    <hgroup><h1>"Your account"</h1><p>{@me.name}</p></hgroup> if @me.parish_id is none {
+      <a class="button" href="/join">"Join as a treasurer"</a>
+    }
+  </header>
   <form
     class="card measure"
     on.submit={

@@ -2,11 +2,14 @@
 import calls { CallError }
 import site
 import ./account_screen
+import ./home_screen
+import ./join_screen
 import ./layout { Layout }
 import ./parishes_screen
 import ./people_screen
 import ./reset_screens
 import ./settings_screen
+import ./treasurers_screen
 import ./welcome { Welcome }
 
 const config = site.Config {}

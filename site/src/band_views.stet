@@ -1,5 +1,6 @@
 // How a size band is shown and chosen.
 import ../../share/bands { Band }
+import ../../src/district { BandMeaning }
 
 // The band's name, after four rising bars that are filled up to its level.
 pub view BandTag(band: Band) {
@@ -13,4 +14,12 @@ pub view BandTag(band: Band) {
 
 pub view BandOptions() {
   for band in Band.all { <option value={band.name}>{band.label}</option> }
+}
+
+// One of a group of choices. Its child is the radio button.
+pub view BandCard(choice: BandMeaning, children: view()) {
+  <label class="choice">
+    children()
+    <span><BandTag band={choice.band}/><small>{choice.meaning}</small></span>
+  </label>
 }

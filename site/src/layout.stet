@@ -35,8 +35,18 @@ pub view Shell(children: view()) in Layout {
     <header>
       <a class="brand" href="/"><Icon name={icons.book_open_check}/>"Who Checks Our Books"</a>
       <nav>
+        if @me.parish_id is not none {
+          <NavLink href="/" section=""><Icon name={icons.clipboard_check}/>"My reviews"</NavLink>
+        } else if not @me.is_secretary {
+          <NavLink href="/join" section="join"><Icon name={icons.door_open}/>"Join"</NavLink>
+        }
         if @me.is_secretary {
-          <NavLink href="/" section=""><Icon name={icons.church}/>"Parishes"</NavLink>
+          <NavLink href="/parishes" section="parishes"><Icon name={icons.map}/>"Parishes"</NavLink>
+          <NavLink href="/treasurers" section="treasurers">
+            <Icon name={icons.users}/>
+            "Treasurers"
+            if @me.applicants > 0 { <span class="badge primary count">"{@me.applicants}"</span> }
+          </NavLink>
           <NavLink href="/settings" section="settings">
             <Icon name={icons.settings}/>"Settings"
           </NavLink>

@@ -5,7 +5,7 @@ import ../../src/parishes
 import ./band_views { BandOptions, BandTag }
 import ./layout { Field, Shell }
 
-view ParishesScreen() at "/" in Shell {
+view ParishesScreen() at "/parishes" in Shell {
   live listed = await Server.parishes.list()
   live columns = [data_table.column("name", "Parish"), data_table.column("band", "Band")]
   live table = data_table.table(@listed, parish => parish.id, @columns, default_sort: "name")

@@ -1,0 +1,72 @@
+import test_tabs { css }
+import server/scenarios { TestClient, becomes_true }
+import ./account { joined, signed_in }
+import ./main { play }
+
+// A treasurer in a scene, with their own id and their parish's.
+pub data Volunteer { client: TestClient, id: Text, parish_id: Text }
+
+// Has someone join and apply, and the secretary let them in.
+pub fn treasurer(secretary: TestClient, name: Str, parish_name: Name, band: Band) -> Volunteer {
+  client = joined(name)
+  client.send(Server.applications.apply(parish_name, band, "01603 496000"))
+  applicant = newest_applicant(secretary)
+  secretary.send(Server.applications.let_in(Seen.of(applicant)))
+  parish_id = client.send(Server.account.me()).parish_id else panic("they were let in")
+  Volunteer { client, id: applicant.id, parish_id }
+}
+
+fn newest_applicant(secretary: TestClient) -> Applicant {
+  copy secretary.send(Server.applications.waiting()).last() else panic("nobody is waiting")
+}
+
+test "a newcomer applies for a new parish, and is taken in once the secretary agrees"
+    with scenarios, test_tabs {
+  play(() => {
+    ann = joined("ann").open_tab("/")
+    ann.type("Whose books do you keep?", "St Mary")
+    ann.click("Medium")
+    ann.click("Ask to join")
+    expect ann.is_visible("You've asked to join as the treasurer of St Mary.")
+
+    office = signed_in("admin").open_tab("/treasurers")
+    expect office.is_visible("ann@example.com · This adds a new parish.")
+    office.click("Let in ann")
+    expect becomes_true(15s, () => ann.address() == "/")
+    office.visit("/parishes")
+    expect office.has_text(css("tbody tr"), "St Mary")
+      and office.has_text(css("tbody tr"), "Medium")
+  })
+}
+
+test "a second treasurer joins the same parish, which keeps its band" with scenarios {
+  play(() => {
+    admin = signed_in("admin")
+    ann = treasurer(admin, "ann", "St Mary", :large)
+    joined("bo").send(Server.applications.apply("st. mary", :small, ""))
+    bo = newest_applicant(admin)
+    expect bo.band == :large and bo.serving == some(["ann"])
+    admin.send(Server.applications.let_in(Seen.of(bo)))
+    expect signed_in("bo").send(Server.account.me()).parish_id == ann.parish_id
+    expect ann.client.send(Server.applications.apply("St Peter", :small, "")) fails e
+      and e.message == "You've already been let in as a treasurer."
+  })
+}
+
+test "an application is answered once, by a secretary, and only as they saw it" with scenarios {
+  play(() => {
+    (admin, ann) = (signed_in("admin"), joined("ann"))
+    ann.send(Server.applications.apply("St Mary", :small, ""))
+    first = Seen.of(newest_applicant(admin))
+    expect ann.send(Server.applications.let_in(first)) fails e and e.kind is :forbidden
+
+    ann.send(Server.applications.apply("The Cathedral", :largest, ""))
+    expect admin.send(Server.applications.let_in(first)) fails e and e.code == "changed_elsewhere"
+
+    second = Seen.of(newest_applicant(admin))
+    admin.send(Server.applications.turn_down(second))
+    expect admin.send(Server.applications.let_in(second)) fails e
+      and e.message == "That application has already been answered."
+    expect ann.send(Server.applications.joining()).application?.is_turned_down == true
+  })
+}
