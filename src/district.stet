@@ -28,7 +28,7 @@ pub fn start_once() {
   if database.state().year != state.no_year { return }
   last_year = time.date(Clock.now()).year - 1
   database.change(rules.no_caller(), (db, _) => {
-    if db.year == state.no_year { db.year = last_year }
+    if db.year == state.no_year and db.reviews.size() == 0 { db.year = last_year }
   })
 }
 
@@ -63,7 +63,7 @@ export query calendar(_: Staff, db: State, now: Now) -> Calendar {
   Calendar {
     year: db.year,
     may_open_next: has_begun(db.year + 1, now),
-    first_years: first_years(now),
+    first_years: if db.reviews.size() == 0 { first_years(now) } else { [] },
   }
 }
 
@@ -74,6 +74,10 @@ fn first_years(now: Moment) -> List<Int> {
 }
 
 export mutation start_from(_: Staff, edit db: State, now: Now, year: Int) {
+  if db.reviews.size() > 0 {
+    fail calls.invalid("Reviews have begun, so the year can't be changed.")
+  }
+
   if not first_years(now).has(year) { fail calls.invalid("Choose one of the last four years.") }
   db.year = year
 }
@@ -87,10 +91,21 @@ export mutation open_year(_: Staff, edit db: State, now: Now, year: Int) {
   if year != db.year + 1 { fail calls.invalid("The {db.year + 1} accounts come first.") }
   if not has_begun(year, now) { fail calls.invalid("You can open {year} once it has begun.") }
 
+  db.year = year
+  db.district.due = db.district.due?.plus_months(12)
+  move_to_next_bands(edit db)
+  drop_requests(edit db, year - 1)
+}
+
+fn move_to_next_bands(edit db: State) {
   for id in db.parishes.all().keys() {
+    if db.reviewer_of(db.year, id) is not none { panic("a year has no reviews before it opens") }
     _ = db.parishes.update(id, parish => { parish.band = parish.next_band })
   }
+}
 
-  db.district.due = db.district.due?.plus_months(12)
-  db.year = year
+fn drop_requests(edit db: State, year: Int) {
+  for key in db.reviews.all().under(year).keys() {
+    if db.reviews.get(key)?.stage == :asked { db.reviews.remove(key) }
+  }
 }

@@ -1,13 +1,21 @@
-// Who may change what. `State.rules` tests each of these after every change, and they don't share
-// code with the mutations, so a slip in one is caught by the other.
+// Who may change the district, its parishes and its people. These are tested after every change.
 import ./state { State }
 
 // Whoever is making the change.
 pub data Actor { id: Text, is_secretary: Bool }
 
+pub fn serves(db: State, actor: Actor, parish_id: Str) -> Bool {
+  db.treasurers.get(actor.id) is some(row) and row.is_serving and row.parish_id == parish_id
+}
+
 pub fn district(before: State, after: State, actor: Actor) -> Bool {
   keeps_year = after.year == before.year or before.year == state.no_year
   actor.is_secretary or (keeps_year and after.district == before.district)
+}
+
+// A district may choose where to start, until it has a review.
+pub fn years_in_order(before: State, after: State) -> Bool {
+  after.year == before.year or after.year == before.year + 1 or after.reviews.size() == 0
 }
 
 // A secretary names the people whom they invite, and answers applications.
@@ -23,13 +31,20 @@ pub fn own_details(before: State, after: State, actor: Actor) -> Bool {
     )
 }
 
-// A treasurer is never removed or moved, and can't take back the books by themselves.
+// A treasurer may change their own row, but can't take back the books by themselves.
 pub fn treasurers(before: State, after: State, actor: Actor) -> Bool {
-  after.treasurers.all_changes(before.treasurers, (id, old_row, new_row) => {
-    now = new_row else return false
-    was = old_row else return actor.is_secretary
-    now.parish_id == was.parish_id
-      and (actor.is_secretary or (id == actor.id and (was.is_serving or not now.is_serving)))
+  after.treasurers.all_changes(before.treasurers, (id, was, now) => {
+    actor.is_secretary
+      or (id == actor.id
+        and was is some(earlier)
+        and (earlier.is_serving or now?.is_serving == false))
+  })
+}
+
+// The rules about who reviews whom all rest on this one.
+pub fn homes_are_fixed(before: State, after: State) -> Bool {
+  after.treasurers.all_changes(before.treasurers, (_, was, now) => {
+    was is none or now?.parish_id == was?.parish_id
   })
 }
 

@@ -1,11 +1,14 @@
 // What the server saves. Rows are held in memory, and each change is synced to a log on disk before
-// the reply is sent. rules.stet has the rules that every change has to follow.
+// the reply is sent. Every change has to follow rules.stet and review_rules.stet.
+part history
+
 import time
 import server/members
 import server/private_rows { Private }
 import server/saved_state
 import server/store
 import ../share/bands { Band }
+import ./review_rules
 import ./roles { Role }
 import ./rules
 
@@ -50,11 +53,27 @@ pub TreasurerIndexes is store.Indexes<Text, Treasurer> {
 
 pub data Contact { email: Text, phone: Phone }
 
+// The reviewer may hand in a report, but the parish can confirm without one.
+pub type Stage = asked | accepted | reported | confirmed
+
+// The year of the accounts, and the parish's id. So a parish has at most one review for each year.
+pub type ReviewKey = (Int, Text)
+
+// `band` is the parish's when the review was accepted, and `since` is when it last changed.
+pub data Review { reviewer_id: Text, asker_id: Text, band: Band, stage: Stage, since: Moment }
+
+pub data ReviewIndexes { reviewer: store.Index<Text> }
+
+pub ReviewIndexes is store.Indexes<ReviewKey, Review> {
+  fn add_keys(edit self, _key: ReviewKey, review: Review) { @reviewer.add(review.reviewer_id) }
+}
+
 pub type State {
   pub district: District = District {},
   pub year: Int = no_year,  // the year whose accounts are being reviewed
 
   pub parishes: store.Table<Text, Parish> = store.Table(),  // by id
+  pub reviews: store.Table<ReviewKey, Review, store.InMemory, ReviewIndexes> = store.Table(),
 
   // These are all by user id.
   pub names: store.Table<Text, Name> = store.Table(),
@@ -86,12 +105,65 @@ pub State is saved_state.Stored {
   fn rules(before: State, after: State, edit tx: saved_state.Tx) {
     actor = rules.Actor { id: tx.user_id, is_secretary: tx.role >= Role.secretary.rank() }
 
-    tx.guard_rule("only a secretary runs the district", rules.district(before, after, actor))
-    tx.guard_rule("people keep their own details", rules.own_details(before, after, actor))
-    tx.guard_rule(
-      "a secretary lets a treasurer in, for good",
-      rules.treasurers(before, after, actor),
+    kept_district =
+      tx.keeps_rule("only a secretary runs the district", rules.district(before, after, actor))
+    proved require kept_district
+
+    kept_years =
+      tx.keeps_rule("the years go forward one at a time", rules.years_in_order(before, after))
+    proved require kept_years
+
+    kept_details =
+      tx.keeps_rule("people keep their own details", rules.own_details(before, after, actor))
+    proved require kept_details
+
+    kept_treasurers =
+      tx.keeps_rule("only a secretary lets a treasurer in", rules.treasurers(before, after, actor))
+    proved require kept_treasurers
+
+    kept_parishes =
+      tx.keeps_rule("a parish is kept by its own people", rules.parishes(before, after, actor))
+    proved require kept_parishes
+
+    kept_steps = tx.keeps_rule(
+      "each step of a review is taken by the right person",
+      review_rules.each_step_by_its_person(before, after, actor),
     )
-    tx.guard_rule("a parish is kept by its own people", rules.parishes(before, after, actor))
+    proved require kept_steps
+
+    kept_final =
+      tx.keeps_rule("a confirmed review is final", review_rules.confirmed_is_final(before, after))
+    proved require kept_final
+
+    kept_ladder = tx.keeps_rule(
+      "a reviewer goes up one band at a time",
+      review_rules.one_band_at_a_time(before, after),
+    )
+    proved require kept_ladder
+
+    kept_band = tx.keeps_rule(
+      "an accepted review settles the band",
+      review_rules.band_is_settled(before, after),
+    )
+    proved require kept_band
+  }
+
+  // These run after every change too, and a new release tests them on all the rows that it finds.
+  fn invariants(before: State, after: State, edit checks: saved_state.Checks) {
+    kept_homes =
+      checks.keeps_rule("a treasurer's parish never changes", rules.homes_are_fixed(before, after))
+    proved require kept_homes
+
+    kept_swaps = checks.keeps_rule(
+      "two treasurers never review each other in one year",
+      review_rules.no_swaps(before, after),
+    )
+    proved require kept_swaps
+
+    kept_runs = checks.keeps_rule(
+      "nobody reviews one parish three years running",
+      review_rules.no_third_year(before, after),
+    )
+    proved require kept_runs
   }
 }

@@ -1,22 +1,42 @@
 // These tests break each rule in `State.rules` on purpose. The mutations never do, so nothing else
 // would notice if a rule were weakened or removed.
 
-fn sample_state() -> State {
-  var sample = State { year: 2026 }
-  sample.parishes.put("ash", Parish { name: "Ash", band: :small, next_band: :small })
-  sample.treasurers.put("ann", Treasurer { parish_id: "ash" })
-  sample.treasurers.put("old", Treasurer { parish_id: "ash", is_serving: false })
-  sample
+// It's 2026. Ann serves Ash, where Old used to. Bo serves Box, Cy serves Cedar, and Di serves Dale.
+// Those are all small, but for Cedar, which is medium, and Dale, which is large.
+pub fn sample_state() -> State {
+  var db = State { year: 2026 }
+  add_parish(edit db, "ash", :small, "ann")
+  add_parish(edit db, "box", :small, "bo")
+  add_parish(edit db, "cedar", :medium, "cy")
+  add_parish(edit db, "dale", :large, "di")
+  db.treasurers.put("old", Treasurer { parish_id: "ash", is_serving: false })
+  db
 }
 
-// Returns whether the rules let this user make the edit. Sue is the secretary.
-fn is_allowed(user_id: Str, make_edit: fn(edit State)) -> Bool {
-  before = sample_state()
+pub fn add_parish(edit db: State, id: Str, band: Band, treasurer_id: Str) {
+  db.parishes.put(id, Parish { name: id, band, next_band: band })
+  db.names.put(treasurer_id, treasurer_id)
+  db.treasurers.put(treasurer_id, Treasurer { parish_id: id })
+}
+
+// Saves a review without any of the mutations' checks.
+pub fn force(edit db: State, year: Int, parish_id: Str, reviewer_id: Str, stage: Stage) {
+  band = db.parishes.get(parish_id)?.band else panic("no such parish")
+  review = Review { reviewer_id, asker_id: "sue", band, stage, since: Moment.epoch() }
+  db.reviews.put((year, parish_id), review)
+}
+
+// Returns the name of the rule that stops this user's edit, if any does. Sue is the secretary.
+pub fn broken_rule(before: State, user_id: Str, make_edit: fn(edit State)) -> Text? {
   role = if user_id == "sue" { Role.secretary } else { Role.member }
   var after = copy before, tx = saved_state.fake_tx(user_id, Moment.epoch(), role.rank())
   make_edit(edit after)
   saved_state.run_rules(before, after, edit tx)
-  tx.broken_rule is none
+  tx.broken_rule.map(error => "{error.text()}")
+}
+
+fn is_allowed(user_id: Str, make_edit: fn(edit State)) -> Bool {
+  broken_rule(sample_state(), user_id, make_edit) is none
 }
 
 test "people keep their own details" {
@@ -55,4 +75,13 @@ test "only a secretary lets a treasurer in, and their parish never changes" {
   }))
 
   expect not is_allowed(each("ann", "sue"), db => db.treasurers.remove("ann"))
+}
+
+test "the years go forward one at a time, once there's a review" {
+  var before = sample_state()
+  expect broken_rule(before, "sue", db => { db.year = 2024 }) is none
+  force(edit before, 2026, "box", "ann", :accepted)
+  expect broken_rule(before, "sue", db => { db.year = 2027 }) is none
+  expect broken_rule(before, "sue", db => { db.year = each(2025, 2028) })
+    == "the years go forward one at a time"
 }

@@ -48,6 +48,7 @@ view ApplicationForm(parish_names: List<Text>, bands: List<BandMeaning>, on.sent
   var typed = ""
   live matches = parish_names.filter(name => text_search.contains(name, @typed))
 
+  // allow(unchecked-edit): an application starts blank, and replaces only the person's own.
   <form
     class="card measure"
     on.submit={

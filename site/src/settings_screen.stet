@@ -72,6 +72,7 @@ view NextYearCard(calendar: Calendar) {
 }
 
 view FirstYearForm(calendar: Calendar) {
+  // allow(unchecked-edit): the year is only suggested, and can be chosen again until reviews begin.
   <form class="card" on.submit={await Server.district.start_from(form)}>
     <h2>"Starting from another year?"</h2>
     <p>"Until you ask your first reviewer, you can choose which accounts to start with."</p>

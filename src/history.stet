@@ -1,0 +1,25 @@
+// Questions about the reviews on record.
+part of state
+
+// Returns who has taken on a parish's review. A request that hasn't been accepted doesn't count.
+pub fn State.reviewer_of(self, year: Int, parish_id: Str) -> Text? {
+  review = try @reviews.get((year, parish_id))
+  if review.stage is :asked { none } else { review.reviewer_id }
+}
+
+pub fn State.home_of(self, treasurer_id: Str) -> Text? { @treasurers.get(treasurer_id)?.parish_id }
+
+// Returns the largest band that someone has been confirmed as finishing.
+pub fn State.largest_finished(self, reviewer_id: Str) -> Band? {
+  theirs = @reviews.all_with_key(it => it.reviewer, reviewer_id).values()
+  theirs.filter(review => review.stage is :confirmed).max_by(review => review.band.level)?.band
+}
+
+// Returns whether reviewing the parish in `year` would give someone three years in a row there.
+pub fn State.would_run_three_years(self, reviewer_id: Str, year: Int, parish_id: Str) -> Bool {
+  did_year_before = @reviewer_of(year - 1, parish_id) == reviewer_id
+  does_year_after = @reviewer_of(year + 1, parish_id) == reviewer_id
+  (did_year_before and @reviewer_of(year - 2, parish_id) == reviewer_id)
+    or (did_year_before and does_year_after)
+    or (does_year_after and @reviewer_of(year + 2, parish_id) == reviewer_id)
+}

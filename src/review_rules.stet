@@ -1,0 +1,72 @@
+// The rules about reviews, which `State.rules` and `State.invariants` test after every change.
+import ./rules { Actor }
+import ./state { Review, State }
+
+// ## Who reviews whom
+
+// Nobody reviews their own parish, or the parish of someone who reviews theirs in the same year.
+pub fn no_swaps(before: State, after: State) -> Bool {
+  after.reviews.all_changes(before.reviews, (key, was, now) => {
+    (year, parish_id) = key
+    review = newly_taken_on(was, now) else return true
+    home_id = after.home_of(review.reviewer_id) else return false
+    counterpart = after.reviewer_of(year, home_id) else return true
+    after.home_of(counterpart) != parish_id
+  })
+}
+
+pub fn no_third_year(before: State, after: State) -> Bool {
+  after.reviews.all_changes(before.reviews, (key, was, now) => {
+    (year, parish_id) = key
+    review = newly_taken_on(was, now) else return true
+    not after.would_run_three_years(review.reviewer_id, year, parish_id)
+  })
+}
+
+// A review is taken on in the year that's open, at the band that the parish is really in.
+pub fn one_band_at_a_time(before: State, after: State) -> Bool {
+  after.reviews.all_changes(before.reviews, (key, was, now) => {
+    (year, parish_id) = key
+    review = newly_taken_on(was, now) else return true
+    finished = before.largest_finished(review.reviewer_id)?.level else 0
+    year == after.year
+      and after.parishes.get(parish_id)?.band == review.band
+      and review.band.level <= finished + 1
+  })
+}
+
+// Without this, a parish could grow past its reviewer after they had accepted.
+pub fn band_is_settled(before: State, after: State) -> Bool {
+  after.parishes.all_changes(before.parishes, (id, was, now) => {
+    was is none or was?.band == now?.band or after.reviewer_of(after.year, id) is none
+  })
+}
+
+// Returns the review if this change commits someone to it, or alters who or at what band.
+fn newly_taken_on(was: Review?, now: Review?) -> Review? {
+  review = try now
+  if review.stage is :asked { return none }
+  earlier = was else return review
+  is_same = earlier.stage is not :asked
+    and earlier.reviewer_id == review.reviewer_id
+    and earlier.band == review.band
+  if is_same { none } else { review }
+}
+
+// ## Who decides
+
+pub fn each_step_by_its_person(before: State, after: State, actor: Actor) -> Bool {
+  after.reviews.all_changes(before.reviews, (key, was, now) => {
+    review = now else return actor.is_secretary or was?.reviewer_id == actor.id
+    is_same_reviewer = was?.reviewer_id == review.reviewer_id
+    match review.stage {
+      :asked => actor.is_secretary
+      :accepted | :reported => is_same_reviewer and actor.id == review.reviewer_id
+      :confirmed => is_same_reviewer and was?.stage != :asked and rules.serves(before, actor, key.1)
+    }
+  })
+}
+
+pub fn confirmed_is_final(before: State, after: State) -> Bool {
+  after.reviews.all_old_rows(before.reviews, review => review.stage is not :confirmed)
+}

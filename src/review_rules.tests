@@ -1,0 +1,99 @@
+// These tests break each rule on purpose, as a mutation with a bug might.
+import ./state { Stage, broken_rule, force, sample_state }
+
+const swap = "two treasurers never review each other in one year"
+const third_year = "nobody reviews one parish three years running"
+const ladder = "a reviewer goes up one band at a time"
+const wrong_person = "each step of a review is taken by the right person"
+
+// Returns the rule that stops someone from accepting a request for 2026.
+fn accepting(start: State, parish_id: Str, reviewer_id: Str) -> Text? {
+  var db = copy start
+  force(edit db, 2026, parish_id, reviewer_id, :asked)
+  broken_rule(db, reviewer_id, after => force(edit after, 2026, parish_id, reviewer_id, :accepted))
+}
+
+fn with_review(year: Int, parish_id: Str, reviewer_id: Str, stage: Stage) -> State {
+  var db = sample_state()
+  force(edit db, year, parish_id, reviewer_id, stage)
+  db
+}
+
+test "nobody reviews their own parish, even after handing over its books" {
+  expect accepting(sample_state(), "ash", each("ann", "old")) == swap
+  expect accepting(sample_state(), "box", each("ann", "old")) is none
+}
+
+test "two treasurers never review each other in one year" {
+  stage = each(Stage.accepted, Stage.reported, Stage.confirmed)
+  expect accepting(with_review(2026, "ash", "bo", stage), "box", each("ann", "old")) == swap
+  expect accepting(with_review(2026, "ash", "bo", :asked), "box", "ann") is none
+  expect accepting(with_review(2025, "ash", "bo", stage), "box", "ann") is none
+  expect accepting(with_review(2026, "ash", "cy", stage), "box", "ann") is none
+}
+
+test "nobody reviews one parish three years running" {
+  var db = with_review(2025, "box", "ann", each(Stage.accepted, Stage.confirmed))
+  force(edit db, 2023, "box", "ann", :confirmed)
+  expect accepting(db, "box", "ann") is none
+  force(edit db, 2024, "box", "ann", :confirmed)
+  expect accepting(db, "box", "ann") == third_year
+  expect accepting(db, "box", "cy") is none
+  force(edit db, 2025, "box", "cy", :confirmed)
+  expect accepting(db, "box", "ann") is none
+}
+
+test "only a confirmed review opens a band, and only the next one" {
+  expect accepting(sample_state(), "cedar", "ann") == ladder
+  unconfirmed = with_review(2025, "box", "ann", each(Stage.accepted, Stage.reported))
+  expect accepting(unconfirmed, "cedar", "ann") == ladder
+  confirmed = with_review(2025, "box", "ann", :confirmed)
+  expect accepting(confirmed, "cedar", "ann") is none
+  expect accepting(confirmed, "cedar", "bo") == ladder
+  expect accepting(confirmed, "dale", "ann") == ladder
+}
+
+test "a review can't be saved under another band than its parish's" {
+  before = with_review(2026, "box", "ann", :accepted)
+  expect broken_rule(before, "bo", db => {
+    _ = db.reviews.update((2026, "box"), review => {
+      review.stage = :confirmed
+      review.band = :large
+    })
+  }) == ladder
+
+  expect broken_rule(before, "sue", db => {
+    _ = db.parishes.update("box", box => { box.band = :large })
+  }) == "an accepted review settles the band"
+}
+
+// Returns the rule that stops a user from moving Bo's review of Ash from one stage to another.
+fn moving(user_id: Str, from: Stage, to: Stage) -> Text? {
+  broken_rule(
+    with_review(2026, "ash", "bo", from),
+    user_id,
+    db => force(edit db, 2026, "ash", "bo", to),
+  )
+}
+
+test "a secretary asks, the reviewer accepts, and the parish confirms" {
+  expect broken_rule(sample_state(), "sue", db => force(edit db, 2026, "ash", "bo", :asked)) is none
+  expect broken_rule(
+    sample_state(),
+    "bo",
+    db => force(edit db, 2026, "ash", "bo", each(Stage.asked, Stage.accepted)),
+  ) == wrong_person
+  expect moving(each("sue", "ann"), :asked, :accepted) == wrong_person
+  expect moving("ann", :accepted, :confirmed) is none
+  expect moving("ann", :asked, :confirmed) == wrong_person
+  expect moving(each("sue", "bo", "cy", "old"), :accepted, :confirmed) == wrong_person
+}
+
+test "a review is dropped only by its reviewer or a secretary, and never once it's confirmed" {
+  accepted = with_review(2026, "ash", "bo", :accepted)
+  expect broken_rule(accepted, each("bo", "sue"), db => db.reviews.remove((2026, "ash"))) is none
+  expect broken_rule(accepted, "ann", db => db.reviews.remove((2026, "ash"))) == wrong_person
+  confirmed = with_review(2026, "ash", "bo", :confirmed)
+  expect broken_rule(confirmed, each("bo", "sue"), db => db.reviews.remove((2026, "ash")))
+    == "a confirmed review is final"
+}
