@@ -5,6 +5,7 @@ import ./account
 import ./account_mail
 import ./applications
 import ./district
+import ./offers
 import ./parishes
 import ./people
 import ./reset
@@ -22,6 +23,7 @@ pub fn add(edit router: backend.Router) {
   account.add_routes(edit router)
   applications.add_routes(edit router)
   district.add_routes(edit router)
+  offers.add_routes(edit router)
   parishes.add_routes(edit router)
   people.add_routes(edit router)
   reset.add_routes(edit router)

@@ -20,6 +20,8 @@ pub type Note = Text where it.char_count() <= 200, "Keep that to 200 characters.
 
 pub type Phone = Text where it.char_count() <= 30, "Keep the phone number to 30 characters."
 
+pub type Places = Int where 0 <= it <= 4, "Offer up to 4 reviews a year."
+
 // `due` is when this year's reviews should be finished, and the rest say what each band means.
 pub data District {
   name: Name = "Our district",
@@ -40,8 +42,17 @@ pub data Parish { name: Name, band: Band, next_band: Band, is_closed: Bool = fal
 pub data Application { parish_name: Name, band: Band, is_turned_down: Bool = false }
 
 // Someone who has handed over the books is no longer serving. They can't speak for their parish,
-// but may go on reviewing others.
-pub data Treasurer { parish_id: Text, is_serving: Bool = true }
+// but may go on reviewing others. They offer `places` reviews each year, up to any `last_year`.
+pub data Treasurer {
+  parish_id: Text,
+  is_serving: Bool = true,
+  places: Places = 0,
+  last_year: Int? = none,
+}
+
+pub fn Treasurer.places_in(self, year: Int) -> Places {
+  if @last_year is some(last) and year > last { 0 } else { @places }
+}
 
 pub data TreasurerIndexes { serving: store.Index<Text> }
 

@@ -1,10 +1,15 @@
 // A treasurer's first screen. Anyone else is sent on to theirs.
 import router
 import ../../src/account
+import ../../src/district
+import ../../src/offers
 import ./layout { Shell }
+import ./offer_form { OfferForm }
 
 view HomeScreen() at "/" in Shell {
   live me = await Server.account.me()
+  live overview = await Server.district.overview()
+  live offer = await Server.offers.mine()
 
   task send_on {
     run while @me.parish_id is none
@@ -13,5 +18,8 @@ view HomeScreen() at "/" in Shell {
   }
 
   <title>"My reviews"</title>
-  if @me.parish_id is not none { <header><h1>"My reviews"</h1></header> }
+  if @offer is some(offer) {
+    <header><h1>"My reviews"</h1></header>
+    <OfferForm offer={offer} year={@overview.year}/>
+  }
 }

@@ -1,0 +1,63 @@
+// Who may review whom. Asking, accepting, the suggestions and the outlook all go by `obstacle`.
+import ../share/bands { Band }
+import ./state { Review, ReviewKey, State }
+
+pub table Obstacle | to_reviewer: Str                                        | to_secretary: Str {
+  own_parish       | "You can't review your own parish."                     | "It's their own parish."
+  too_large        | "That parish is more than one band above the largest that you've finished." | "They haven't reached this band."
+  third_year       | "You can't review the same parish three years running." | "It would be their third year running."
+  swap             | "That parish's treasurer is reviewing yours this year, so you can't review theirs." | "This parish's treasurer is reviewing theirs."
+}
+
+// `ceiling` is the largest band that's open to them.
+pub data Reviewer { id: Text, home_id: Text, ceiling: Band }
+
+pub fn reviewer(db: State, id: Str) -> Reviewer? {
+  Reviewer { id, home_id: try db.home_of(id), ceiling: bands.ceiling(db.largest_finished(id)) }
+}
+
+// Returns why someone can't review a parish that's in `band`, or none if they can.
+pub fn obstacle(db: State, who: Reviewer, year: Int, parish_id: Str, band: Band) -> Obstacle? {
+  if who.home_id == parish_id { return :own_parish }
+  if band.level > who.ceiling.level { return :too_large }
+  if db.would_run_three_years(who.id, year, parish_id) { return :third_year }
+  if db.reviewer_of(year, who.home_id) is some(theirs) and db.home_of(theirs) == parish_id {
+    return :swap
+  }
+
+  none
+}
+
+// Returns why a request can't be accepted any more. That happens if the parish has changed band
+// since, or if two treasurers were asked to review each other and the other one accepted first.
+pub fn blocker(db: State, key: ReviewKey, review: Review) -> Obstacle? {
+  if review.stage is not :asked { return none }
+  (year, parish_id) = key
+  obstacle(
+    db,
+    try reviewer(db, review.reviewer_id),
+    year,
+    parish_id,
+    (try db.parishes.get(parish_id)).band,
+  )
+}
+
+// Returns this year's review of a parish, unless it's only a request that's blocked.
+pub fn standing_review(db: State, parish_id: Str) -> Review? {
+  key: ReviewKey = (db.year, parish_id)
+  review = try db.reviews.get(key)
+  if blocker(db, key, review) is none { review } else { none }
+}
+
+// Counts this year's reviews that someone has taken on or could still accept.
+pub fn load(db: State, reviewer_id: Str) -> Int {
+  theirs = db.reviews.all_with_key(it => it.reviewer, reviewer_id).keys()
+  theirs.count(
+    ((year, parish_id)) => year == db.year and standing_review(db, parish_id) is not none
+  )
+}
+
+pub fn places_left(db: State, reviewer_id: Str) -> Int {
+  offered = db.treasurers.get(reviewer_id)?.places_in(db.year) else 0
+  max(0, offered - load(db, reviewer_id))
+}
