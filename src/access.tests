@@ -34,7 +34,7 @@ test "only staff can tell what a member's email address is" with scenarios {
 
 // List what a lower role may use after `except`, so that a route that's added later is refused too.
 const only_for_secretaries = """
-  /_calls/people/* /_calls/parishes/* /_calls/district/* /_calls/applications/*
+  /_calls/people/* /_calls/parishes/* /_calls/district/* /_calls/applications/* /_calls/assigning/*
   except /_calls/district/overview /_calls/applications/joining /_calls/applications/apply
   """
 

@@ -33,13 +33,7 @@ pub fn obstacle(db: State, who: Reviewer, year: Int, parish_id: Str, band: Band)
 pub fn blocker(db: State, key: ReviewKey, review: Review) -> Obstacle? {
   if review.stage is not :asked { return none }
   (year, parish_id) = key
-  obstacle(
-    db,
-    try reviewer(db, review.reviewer_id),
-    year,
-    parish_id,
-    (try db.parishes.get(parish_id)).band,
-  )
+  obstacle(db, try reviewer(db, review.reviewer_id), year, parish_id, db.parish(parish_id).band)
 }
 
 // Returns this year's review of a parish, unless it's only a request that's blocked.

@@ -1,6 +1,9 @@
 // Questions about the reviews on record.
 part of state
 
+// For an id that came from a saved row. Parishes are never removed.
+pub fn State.parish(self, id: Str) -> Parish { @parishes.get(id) else panic("no such parish") }
+
 // Returns who has taken on a parish's review. A request that hasn't been accepted doesn't count.
 pub fn State.reviewer_of(self, year: Int, parish_id: Str) -> Text? {
   review = try @reviews.get((year, parish_id))

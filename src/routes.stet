@@ -4,11 +4,13 @@ import server/http
 import ./account
 import ./account_mail
 import ./applications
+import ./assigning
 import ./district
 import ./offers
 import ./parishes
 import ./people
 import ./reset
+import ./reviews
 import ./state { database }
 
 // To keep one user from filling the server, add `calls_per_tenant` (`stet doc OVERLOAD`).
@@ -22,11 +24,13 @@ pub fn config() -> http.Config {
 pub fn add(edit router: backend.Router) {
   account.add_routes(edit router)
   applications.add_routes(edit router)
+  assigning.add_routes(edit router)
   district.add_routes(edit router)
   offers.add_routes(edit router)
   parishes.add_routes(edit router)
   people.add_routes(edit router)
   reset.add_routes(edit router)
+  reviews.add_routes(edit router)
   backend.add_sign_out(edit router, database)
   router.background(() => account_mail.send_codes(database))
   router.background(() => account_mail.send_links(database))

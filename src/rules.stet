@@ -25,6 +25,7 @@ pub fn own_details(before: State, after: State, actor: Actor) -> Bool {
       before.applications,
       (id, _, _) => actor.is_secretary or id == actor.id,
     )
+    and after.declines.all_changes(before.declines, (key, _, _) => key.2 == actor.id)
     and after.contacts.all_changes(
       before.contacts,
       (id, _, contact) => id == actor.id and contact?.owner == id,

@@ -86,6 +86,9 @@ pub type State {
   pub parishes: store.Table<Text, Parish> = store.Table(),  // by id
   pub reviews: store.Table<ReviewKey, Review, store.InMemory, ReviewIndexes> = store.Table(),
 
+  // Why someone turned a review down, by its year, its parish and their id.
+  pub declines: store.Table<(Int, Text, Text), Note> = store.Table(),
+
   // These are all by user id.
   pub names: store.Table<Text, Name> = store.Table(),
   pub applications: store.Table<Text, Application> = store.Table(),

@@ -44,6 +44,9 @@ test "people keep their own details" {
   expect is_allowed(each("fay", "sue"), db => db.applications.put("fay", application))
   expect not is_allowed("ann", db => db.applications.put("fay", application))
 
+  expect is_allowed("ann", db => db.declines.put((2026, "box", "ann"), "Too far"))
+  expect not is_allowed("bo", db => db.declines.put((2026, "box", "ann"), "Too far"))
+
   contact = Contact { email: "ann@example.com", phone: "" }
   expect is_allowed("ann", db => db.contacts.put("ann", Private("ann", contact)))
   expect not is_allowed("bo", db => db.contacts.put("ann", Private(each("ann", "bo"), contact)))

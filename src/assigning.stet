@@ -1,0 +1,66 @@
+// How a secretary asks people to review, and takes that back.
+import calls { Seen }
+import server/backend { Staff, Tx }
+import ./access
+import ./account
+import ./eligibility
+import ./state { Review, State }
+import ./summaries { Assignment }
+
+// `year` is the one on the secretary's screen, which another secretary may have closed since.
+export mutation ask(
+  _: Staff,
+  edit db: State,
+  edit tx: Tx,
+  year: Int,
+  parish_id: Text,
+  reviewer_id: Text,
+) {
+  send_request(edit db, edit tx, year, parish_id, reviewer_id)
+}
+
+fn send_request(edit db: State, edit tx: Tx, year: Int, parish_id: Str, reviewer_id: Str) {
+  if year != db.year {
+    fail calls.invalid("The district is now reviewing the {db.year} accounts.")
+  }
+
+  parish = db.parishes.get(parish_id) else fail calls.not_found("There's no such parish.")
+  who = eligibility.reviewer(db, reviewer_id)
+    else fail calls.not_found("There's no such treasurer.")
+  name = account.name_of(db, reviewer_id)
+
+  if parish.is_closed { fail calls.invalid("{parish.name} has closed.") }
+  if eligibility.standing_review(db, parish_id) is some(standing) {
+    holder = account.name_of(db, standing.reviewer_id)
+    fail calls.invalid("{holder} has already been asked to review {parish.name}.")
+  }
+
+  if eligibility.obstacle(db, who, year, parish_id, parish.band) is some(obstacle) {
+    fail calls.invalid("{name} can't review {parish.name}. {obstacle.to_secretary}")
+  }
+
+  if eligibility.places_left(db, reviewer_id) == 0 {
+    fail calls.invalid("{name} hasn't offered to do any more reviews this year.")
+  }
+
+  request = Review {
+    reviewer_id,
+    asker_id: tx.user_id,
+    band: parish.band,
+    stage: :asked,
+    since: tx.now,
+  }
+
+  db.reviews.put((year, parish_id), request)
+}
+
+export mutation withdraw(staff: Staff, edit db: State, seen: Seen<Assignment>) {
+  key = seen.value.key()
+  review = access.review_for_secretary(staff, db, key)
+  seen.check_unchanged(summaries.assignment(db, key, review))
+  if review.stage is :confirmed {
+    fail calls.invalid("That review has been confirmed, so it stays on record.")
+  }
+
+  db.reviews.remove(key)
+}

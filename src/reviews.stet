@@ -1,0 +1,60 @@
+// What a reviewer and the reviewed parish do, from the request to the confirmation.
+import calls { Seen }
+import server/backend { Now, Tx, User }
+import ./access
+import ./eligibility
+import ./state { Note, Review, State }
+import ./summaries { Assignment, Summary }
+
+// The reviews that the user has been asked to do, newest first.
+export query mine(user: User, db: State, now: Now) -> List<Summary> {
+  theirs = db.reviews.all_with_key(it => it.reviewer, user.id).reversed()
+  theirs.map(row => summaries.summary(db, row.key(), row.value(), now))
+}
+
+// Changes are saved one at a time. So if two treasurers accept each other's parishes at once, the
+// second is tested against the first, and refused.
+export mutation accept(edit db: State, edit tx: Tx, seen: Seen<Assignment>) {
+  key = seen.value.key()
+  review = access.review_to_do(db, tx.user_id, key)
+  if review.stage is not :asked { fail calls.invalid("You've already accepted that.") }
+  if key.0 != db.year { fail calls.invalid("That request has lapsed.") }
+
+  band = db.parish(key.1).band
+  who = eligibility.reviewer(db, tx.user_id) else panic("only a treasurer is asked")
+  if eligibility.obstacle(db, who, key.0, key.1, band) is some(obstacle) {
+    fail calls.invalid("{obstacle.to_reviewer}")
+  }
+
+  seen.check_unchanged(summaries.assignment(db, key, review))
+  db.reviews.put(key, Review { ..review, band, stage: :accepted, since: tx.now })
+}
+
+// This turns down a request, or gives back a review that was accepted.
+export mutation decline(edit db: State, edit tx: Tx, seen: Seen<Assignment>, reason: Note = "") {
+  key = seen.value.key()
+  review = access.review_to_do(db, tx.user_id, key)
+  if review.stage is :confirmed {
+    fail calls.invalid("That review has been confirmed, so it stays on record.")
+  }
+
+  seen.check_unchanged(summaries.assignment(db, key, review))
+
+  // Clearing away a request that they couldn't accept says nothing about whether they're willing.
+  if eligibility.blocker(db, key, review) is none {
+    db.declines.put((key.0, key.1, tx.user_id), reason)
+  }
+
+  db.reviews.remove(key)
+}
+
+export mutation confirm(edit db: State, edit tx: Tx, seen: Seen<Assignment>) {
+  key = seen.value.key()
+  review = access.review_to_confirm(db, tx.user_id, key)
+  if review.stage is :confirmed {
+    fail calls.invalid("That review has already been confirmed.")
+  }
+
+  seen.check_unchanged(summaries.assignment(db, key, review))
+  db.reviews.put(key, Review { ..review, stage: :confirmed, since: tx.now })
+}
