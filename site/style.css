@@ -29,3 +29,5 @@ fieldset[name=code] { display: contents }
 .choice:has(:checked) { border-color: var(--primary-text); background: color-mix(in srgb, var(--primary) 7%, transparent) }
 .choice input { flex: none; margin-top: 0.2em }
 .choice small { display: block; color: var(--muted-foreground); font-weight: 400 }
+
+.badges { --gap: 0.35rem; display: inline-flex }

@@ -4,7 +4,7 @@ import calls
 import server/backend { Staff, User }
 import server/private_rows
 import ./roles { Role }
-import ./state { Contact, Review, ReviewKey, State, Treasurer }
+import ./state { Contact, Report, Review, ReviewKey, State, Treasurer }
 
 pub fn is_secretary(user: User) -> Bool { user.role >= Role.secretary.rank() }
 pub fn is_admin(user: User) -> Bool { user.role >= Role.admin.rank() }
@@ -22,12 +22,23 @@ pub fn is_serving(db: State, user_id: Str, parish_id: Str) -> Bool {
 // ## Reviews
 // Someone else's review gets the same answer as one that doesn't exist.
 
+// A parish learns of its reviewer once they've accepted, so that anyone can decline discreetly.
+pub fn may_read(db: State, user: User, key: ReviewKey, review: Review) -> Bool {
+  is_secretary(user)
+    or review.reviewer_id == user.id
+    or (review.stage is not :asked and is_serving(db, user.id, key.1))
+}
+
+pub fn review_to_read(db: State, user: User, key: ReviewKey) -> Review {
+  if db.reviews.get(key) is some(review) and may_read(db, user, key, review) { return review }
+  fail calls.not_found("There's no such review. It may have been withdrawn.")
+}
+
 pub fn review_to_do(db: State, user_id: Str, key: ReviewKey) -> Review {
   if db.reviews.get(key) is some(review) and review.reviewer_id == user_id { return review }
   fail calls.not_found("That request has been withdrawn, or has lapsed.")
 }
 
-// A parish learns of its reviewer once they've accepted, so that anyone can decline discreetly.
 pub fn review_to_confirm(db: State, user_id: Str, key: ReviewKey) -> Review {
   if db.reviews.get(key) is some(review)
       and review.stage is not :asked
@@ -43,7 +54,39 @@ pub fn review_for_secretary(_staff: Staff, db: State, key: ReviewKey) -> Review 
     else fail calls.not_found("That review has already been declined or withdrawn.")
 }
 
+pub fn report(db: State, user: User, key: ReviewKey) -> Report? {
+  claim if result is not none {
+    db.reviews.row(key) is some(review)
+      and (user.role >= Role.secretary.rank()
+        or review.reviewer_id == user.id
+        or (db.treasurers.row(user.id) is some(row) and row.is_serving and row.parish_id == key.1))
+  }
+
+  if not may_read(db, user, key, try db.reviews.get(key)) { return none }
+  stored = try db.reports.get(key)
+  copy try stored.read(private_rows.read_as(key.1))
+}
+
 // ## Contact details
+
+// The two sides of a review can reach each other once it has been accepted.
+pub fn contact_in_review(db: State, user: User, key: ReviewKey, id: Str) -> Contact? {
+  claim if result is not none and user.role < Role.secretary.rank() {
+    db.reviews.row(key) is some(review)
+      and review.stage is not :asked
+      and (review.reviewer_id == user.id or is_serving(db, user.id, key.1))
+      and (review.reviewer_id == id or is_serving(db, id, key.1))
+  }
+
+  review = try db.reviews.get(key)
+  is_involved = id == review.reviewer_id or is_serving(db, id, key.1)
+  is_shared = review.stage is not :asked or is_secretary(user)
+  if is_involved and is_shared and may_read(db, user, key, review) {
+    open_contact(db, id)
+  } else {
+    none
+  }
+}
 
 pub fn own_contact(db: State, user: User) -> Contact {
   open_contact(db, user.id) else panic("applying saves a treasurer's contact details")

@@ -2,12 +2,20 @@ import server/access_test { Customer }
 import server/scenarios { anonymous }
 import server/two_worlds
 import ./account { joined, signed_in }
+import ./applications { Volunteer }
+import ./assigning
+import ./cast { Cast, accepting, gather, seen }
 import ./main { play }
+import ./offers { offer }
 import ./people { invited }
+import ./reports { reporting }
+import ./reviews
 
-// This fails if a user can see or change what's another's, or use what's only for staff. It finds
-// each export by itself.
-test "each route keeps users apart" with scenarios {
+with scenarios
+
+// This fails if a user can see or change what's another's, or use what's only for secretaries. It
+// finds each export by itself.
+test "each route keeps users apart" {
   set_time_limit(5m)
   access_test.run(play, set_up_users, [
     :shared("/_calls/account/join"),
@@ -17,9 +25,9 @@ test "each route keeps users apart" with scenarios {
   ])
 }
 
-// The test above lets a `:shared` route send anything. This one plays a scene twice, changing only
-// a secret, and fails if any route then sends an outsider something different.
-test "only staff can tell what a member's email address is" with scenarios {
+// Each of these plays a scene twice, changing only a secret, and fails if any route then sends an
+// outsider something different.
+test "only a secretary can tell what a member's email address is" {
   set_time_limit(5m)
   two_worlds.run(play, worlds => {
     (admin, (bo, _)) = (signed_in("admin"), invited("bo"))
@@ -32,7 +40,26 @@ test "only staff can tell what a member's email address is" with scenarios {
   })
 }
 
-// List what a lower role may use after `except`, so that a route that's added later is refused too.
+test "another treasurer can't tell what a report says" {
+  set_time_limit(5m)
+  two_worlds.run(play, worlds => {
+    cast = gather()
+    Cast { ann, bo, cy, .. } = cast
+    cast.take_on(ann, bo)
+    cast.take_on(cy, ann)
+    _ = worlds.secretly_either(
+      owner: ann.client,
+      outsiders: [copy cy.client, anonymous()],
+      () => ann.client.post_call(reporting(bo, "Cash is missing")),
+      () => ann.client.post_call(reporting(bo, "Receipts are lost")),
+    )
+    _ = cy.client.post_call(Server.reports.one(2026, bo.parish_id))
+    _ = cy.client.post_call(reporting(bo, "Cash is missing"))
+  })
+}
+
+// These list what a lower role may use after `except`, so that a route that's added later is
+// refused too.
 const only_for_secretaries = """
   /_calls/people/* /_calls/parishes/* /_calls/district/* /_calls/applications/* /_calls/assigning/*
   except /_calls/district/overview /_calls/applications/joining /_calls/applications/apply
@@ -43,18 +70,39 @@ const only_for_admins = """
   /_calls/people/set_disabled
   """
 
-// This is called for each of two users, on one server. If the test can't make an export work, it
-// prints a line to add here, and a release waits for that.
+// This is called twice on one server, and each time makes a group of people who deal only with one
+// another.
 fn set_up_users(name: Str) -> Customer {
-  (user, signed_out, admin) = (joined(name), joined("old-{name}"), signed_in("admin"))
+  (admin, signed_out) = (signed_in("admin"), joined("old-{name}"))
   expect signed_out.post("/_calls/sign_out", "").status() == 204
   ((clerk, _), (leaver, leaver_id)) =
     (invited("clerk-{name}", :secretary), invited("left-{name}", :secretary))
   Customer {
-    people: [user],
+    people: parishes_in_a_ring(name).map(it => it.client) + [joined("new-{name}")],
     staff: [copy admin, copy clerk],  // They may see every user's data.
     staff_only: [only_for_secretaries],
     refused: [(signed_out, "/_calls/account/me"), (clerk, only_for_admins)],
     leavers: [(leaver, admin.new_call(Server.people.set_disabled(leaver_id, true)))],
   }
+}
+
+// Three treasurers review one another in a ring, and each review is at a different stage.
+fn parishes_in_a_ring(name: Str) -> List<Volunteer> {
+  admin = signed_in("admin")
+  ring = ["a", "b", "c"].map(
+    letter => applications.treasurer(admin, "{letter}-{name}", "St {letter}-{name}", :small)
+  )
+  for i, reviewer in ring {
+    offer(reviewer, 2)
+    admin.send(Server.assigning.ask(2026, ring[(i + 1) % 3].parish_id, reviewer.id))
+  }
+
+  for i in 0..2 {
+    ring[i].client.send(accepting(ring[i], ring[i + 1]))
+    _ = ring[i].client.send(reporting(ring[i + 1], "Notes by {name}"))
+    _ = ring[i].client.send(Server.reports.one(2026, ring[i + 1].parish_id))
+  }
+
+  ring[2].client.send(Server.reviews.confirm(seen(ring[1], ring[2])))
+  ring
 }

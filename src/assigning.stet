@@ -62,5 +62,5 @@ export mutation withdraw(staff: Staff, edit db: State, seen: Seen<Assignment>) {
     fail calls.invalid("That review has been confirmed, so it stays on record.")
   }
 
-  db.reviews.remove(key)
+  db.drop_review(key)
 }

@@ -106,6 +106,6 @@ fn move_to_next_bands(edit db: State) {
 
 fn drop_requests(edit db: State, year: Int) {
   for key in db.reviews.all().under(year).keys() {
-    if db.reviews.get(key)?.stage == :asked { db.reviews.remove(key) }
+    if db.reviews.get(key)?.stage == :asked { db.drop_review(key) }
   }
 }

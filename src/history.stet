@@ -1,8 +1,13 @@
-// Questions about the reviews on record.
+// The reviews on record, and what follows from them.
 part of state
 
 // For an id that came from a saved row. Parishes are never removed.
 pub fn State.parish(self, id: Str) -> Parish { @parishes.get(id) else panic("no such parish") }
+
+pub fn State.drop_review(edit self, key: ReviewKey) {
+  @reviews.remove(key)
+  @reports.remove(key)
+}
 
 // Returns who has taken on a parish's review. A request that hasn't been accepted doesn't count.
 pub fn State.reviewer_of(self, year: Int, parish_id: Str) -> Text? {

@@ -19,7 +19,12 @@ import ./routes
 import ./state { database }
 
 // Only these functions can look inside a private row, and each tests who is asking.
-claim never uses private_rows.read_as except [access.own_contact, access.contact_for_secretary]
+claim never uses private_rows.read_as except [
+  access.report,
+  access.contact_in_review,
+  access.own_contact,
+  access.contact_for_secretary,
+]
 
 fn main() {
   system.private_file_modes()  // so that this machine's other users can't read what it saves

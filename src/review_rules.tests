@@ -1,5 +1,6 @@
 // These tests break each rule on purpose, as a mutation with a bug might.
-import ./state { Stage, broken_rule, force, sample_state }
+import server/private_rows { Private }
+import ./state { Report, Stage, broken_rule, force, sample_state }
 
 const swap = "two treasurers never review each other in one year"
 const third_year = "nobody reviews one parish three years running"
@@ -96,4 +97,18 @@ test "a review is dropped only by its reviewer or a secretary, and never once it
   confirmed = with_review(2026, "ash", "bo", :confirmed)
   expect broken_rule(confirmed, each("bo", "sue"), db => db.reviews.remove((2026, "ash")))
     == "a confirmed review is final"
+}
+
+test "a report is its reviewer's, until it's confirmed" {
+  rule = "a report is its reviewer's, until it's confirmed"
+  report = Private("ash", Report { checked: [], finding: :in_order, notes: "" })
+  var before = with_review(2026, "ash", "bo", :reported)
+  expect broken_rule(before, "bo", db => db.reports.put((2026, "ash"), report)) is none
+  expect broken_rule(before, each("ann", "sue"), db => db.reports.put((2026, "ash"), report))
+    == rule
+
+  before.reports.put((2026, "ash"), report)
+  expect broken_rule(before, "sue", db => db.reviews.remove((2026, "ash"))) == rule
+  force(edit before, 2026, "ash", "bo", :confirmed)
+  expect broken_rule(before, "bo", db => db.reports.remove((2026, "ash"))) == rule
 }

@@ -45,7 +45,7 @@ export mutation decline(edit db: State, edit tx: Tx, seen: Seen<Assignment>, rea
     db.declines.put((key.0, key.1, tx.user_id), reason)
   }
 
-  db.reviews.remove(key)
+  db.drop_review(key)
 }
 
 export mutation confirm(edit db: State, edit tx: Tx, seen: Seen<Assignment>) {

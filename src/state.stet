@@ -8,6 +8,7 @@ import server/private_rows { Private }
 import server/saved_state
 import server/store
 import ../share/bands { Band }
+import ../share/checklist { Check, Finding }
 import ./review_rules
 import ./roles { Role }
 import ./rules
@@ -18,6 +19,7 @@ pub type Name = Text
 
 pub type Note = Text where it.char_count() <= 200, "Keep that to 200 characters."
 
+pub type LongNote = Text where it.char_count() <= 5_000, "Keep that to 5,000 characters."
 pub type Phone = Text where it.char_count() <= 30, "Keep the phone number to 30 characters."
 
 pub type Places = Int where 0 <= it <= 4, "Offer up to 4 reviews a year."
@@ -79,12 +81,15 @@ pub ReviewIndexes is store.Indexes<ReviewKey, Review> {
   fn add_keys(edit self, _key: ReviewKey, review: Review) { @reviewer.add(review.reviewer_id) }
 }
 
+pub data Report { checked: List<Check>, finding: Finding, notes: LongNote }
+
 pub type State {
   pub district: District = District {},
   pub year: Int = no_year,  // the year whose accounts are being reviewed
 
   pub parishes: store.Table<Text, Parish> = store.Table(),  // by id
   pub reviews: store.Table<ReviewKey, Review, store.InMemory, ReviewIndexes> = store.Table(),
+  pub reports: store.Table<ReviewKey, Private<Report>> = store.Table(),  // owned by the parish
 
   // Why someone turned a review down, by its year, its parish and their id.
   pub declines: store.Table<(Int, Text, Text), Note> = store.Table(),
@@ -148,6 +153,12 @@ pub State is saved_state.Stored {
     kept_final =
       tx.keeps_rule("a confirmed review is final", review_rules.confirmed_is_final(before, after))
     proved require kept_final
+
+    kept_reports = tx.keeps_rule(
+      "a report is its reviewer's, until it's confirmed",
+      review_rules.reports(before, after, actor),
+    )
+    proved require kept_reports
 
     kept_ladder = tx.keeps_rule(
       "a reviewer goes up one band at a time",

@@ -8,6 +8,7 @@ import ./layout { Layout }
 import ./parishes_screen
 import ./people_screen
 import ./reset_screens
+import ./review_screen
 import ./settings_screen
 import ./treasurers_screen
 import ./welcome { Welcome }

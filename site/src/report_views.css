@@ -1,0 +1,2 @@
+.notes { white-space: pre-wrap; overflow-wrap: anywhere }
+textarea { min-height: 7rem }

@@ -1,0 +1,82 @@
+// One review, for its reviewer, the reviewed parish and the secretary.
+import avatar { Avatar }
+import locale
+import router
+import ../../src/reports { ContactCard, FullReview }
+import ../../src/summaries { Summary }
+import ./band_views { BandTag }
+import ./layout { Shell }
+import ./report_views { ReportEditor, ReportSheet }
+import ./review_views { ConfirmButton, DeclineButton, StageBadge, day_of }
+
+view ReviewScreen(year: Int, parish_id: Text) at "/reviews/{year}/{parish_id}" in Shell {
+  live full = await Server.reports.one(year, parish_id)
+  live review = @full.summary
+  live is_writing = @full.is_mine and @review.assignment.stage is :accepted | :reported
+
+  <title>"{@review.parish_name}, {year} accounts"</title>
+  <header>
+    <hgroup>
+      <h1>{@review.parish_name}</h1>
+      <p>"{year} accounts · " <BandTag band={@review.assignment.band}/></p>
+    </hgroup>
+    if @full.may_confirm { <ConfirmButton review={@review}/> }
+    if @is_writing {
+      <DeclineButton review={@review} label="Give back" on.declined={router.push("/")}/>
+    }
+  </header>
+  <div class="columns top">
+    <div class="wide">
+      if @is_writing {
+        <ReportEditor assignment={@review.assignment} report={@full.report}/>
+      } else if @full.report.finding is some(finding) {
+        <ReportSheet report={@full.report} finding={finding}/>
+      } else {
+        <p class="empty">"No report has been handed in here."</p>
+      }
+    </div>
+    <div class="stack">
+      <Progress full={@full}/>
+      if not @full.contacts.is_empty() {
+        <div class="card stack">
+          <h2>"Get in touch"</h2>
+          <ul class="list contacts">
+            for contact in @full.contacts { <ContactRow contact={contact}/> }
+          </ul>
+        </div>
+      }
+    </div>
+  </div>
+}
+
+view Progress(full: FullReview) {
+  <div class="card stack">
+    <h2>"Where it stands"</h2>
+    <StageBadge review={full.summary}/>
+    <p>{latest_news(full.summary)}</p>
+    if full.due is some(due) and full.summary.assignment.stage is not :confirmed {
+      <p class="muted">"It's due by {locale.date(due, :long)}."</p>
+    }
+  </div>
+}
+
+fn latest_news(review: Summary) -> Text {
+  (name, day) = (review.reviewer_name, day_of(review.assignment.since))
+  match review.assignment.stage {
+    :asked => "{name} was asked on {day}, and hasn't answered."
+    :accepted => "{name} accepted on {day}. The parish confirms when the review is done."
+    :reported => "{name} handed in their report on {day}. It's now for the parish to confirm."
+    :confirmed => "On {day}, the parish confirmed that {name} had finished."
+  }
+}
+
+view ContactRow(contact: ContactCard) {
+  <li>
+    <Avatar name={contact.name}/>
+    <div>
+      "{contact.name}, {if contact.is_reviewer { "reviewer" } else { "treasurer" }}"
+      <small><a href="mailto:{contact.email}">{contact.email}</a></small>
+      if not contact.phone.is_blank() { <small>{contact.phone}</small> }
+    </div>
+  </li>
+}

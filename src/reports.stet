@@ -1,0 +1,85 @@
+// One review in full, and the report that its reviewer hands in.
+import calls { Edit }
+import time
+import server/backend { Now, Tx, User }
+import server/private_rows { Private }
+import ../share/checklist { Check, Finding }
+import ./access
+import ./account
+import ./state { LongNote, Report, Review, ReviewKey, State }
+import ./summaries { Summary }
+
+// `finding` is none until a report is handed in.
+pub data ReportForm { checked: List<Check> = [], finding: Finding? = none, notes: LongNote = "" }
+
+pub data ContactCard { key id: Text, name: Text, email: Text, phone: Text, is_reviewer: Bool }
+
+pub data FullReview {
+  summary: Summary,
+  due: time.Date?,
+  contacts: List<ContactCard>,
+  report: ReportForm,
+  is_mine: Bool,
+  may_confirm: Bool,
+}
+
+export query one(user: User, db: State, now: Now, year: Int, parish_id: Text) -> FullReview {
+  key: ReviewKey = (year, parish_id)
+  review = access.review_to_read(db, user, key)
+  hosts = db.treasurers.all_with_key(it => it.serving, parish_id).keys()
+  FullReview {
+    summary: summaries.summary(db, key, review, now),
+    due: if year == db.year { db.district.due } else { none },
+    contacts: ([copy review.reviewer_id] + hosts).filter_map(id => {
+      contact = try access.contact_in_review(db, user, key, id)
+      name = account.name_of(db, id)
+      ContactCard {
+        id,
+        name,
+        email: contact.email,
+        phone: contact.phone,
+        is_reviewer: id == review.reviewer_id,
+      }
+    }),
+    report: form_of(access.report(db, user, key)),
+    is_mine: review.reviewer_id == user.id,
+    may_confirm: review.stage is :accepted | :reported
+      and access.is_serving(db, user.id, parish_id),
+  }
+}
+
+fn form_of(saved: Report?) -> ReportForm {
+  Report { checked, finding, notes } = saved else return ReportForm {}
+  ReportForm { checked, finding, notes }
+}
+
+// The reviewer can correct their report until the parish confirms.
+export mutation hand_in(
+  user: User,
+  edit db: State,
+  edit tx: Tx,
+  year: Int,
+  parish_id: Text,
+  change: Edit<ReportForm>,
+) -> ReportForm {
+  key: ReviewKey = (year, parish_id)
+  review = access.review_to_do(db, tx.user_id, key)
+  if review.stage is :asked { fail calls.invalid("Accept the request first.") }
+  if review.stage is :confirmed {
+    fail calls.invalid("The parish has confirmed this review, so its report can't be changed.")
+  }
+
+  report = checked_report(change.over(form_of(access.report(db, user, key))))
+  db.reports.put(key, Private(parish_id, copy report))
+  db.reviews.put(key, Review { ..review, stage: :reported, since: tx.now })
+  form_of(report)
+}
+
+fn checked_report(typed: ReportForm) -> Report {
+  finding = typed.finding else fail calls.invalid("Say what you found.", field: "finding")
+  if finding is not :in_order and typed.notes.is_blank() {
+    fail calls.invalid("Tell the parish what to look into.", field: "notes")
+  }
+
+  Report { checked: Check.all.filter(it => typed.checked.has(it)), finding, notes: typed.notes }
+}

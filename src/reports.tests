@@ -1,0 +1,91 @@
+import calls { ExportCall }
+import test_tabs { css }
+import server/scenarios
+import ./applications { Volunteer }
+import ./assigning
+import ./cast { Cast, gather, seen }
+import ./main { play }
+import ./reviews
+
+with scenarios
+
+// The call that hands in a first report on the host's 2026 accounts.
+pub fn reporting(host: Volunteer, notes: LongNote) -> ExportCall<ReportForm> {
+  report = ReportForm { checked: [:bank], finding: :concerns, notes }
+  Server.reports.hand_in(2026, host.parish_id, Edit.of(ReportForm {}, report))
+}
+
+test "a reviewer hands in a report, which the parish reads and confirms" with test_tabs {
+  play(() => {
+    cast = gather()
+    cast.take_on(cast.ann, cast.bo)
+    ann = cast.ann.client.open_tab("/reviews/2026/{cast.bo.parish_id}")
+    expect ann.texts(css(".contacts a")) == ["Ann@example.com", "Bo@example.com"]
+    expect not ann.is_visible("Confirm it's done")
+    ann.click("Payments")
+    ann.click("Hand in my report")
+    expect ann.is_visible("Say what you found.")
+    ann.type("What did you find?", "suggestions")
+    ann.click("Hand in my report")
+    expect ann.is_visible("Tell the parish what to look into.")
+    ann.type("Notes for the parish", "Keep the receipts together.")
+    ann.click("Hand in my report")
+
+    bo = cast.bo.client.open_tab("/reviews/2026/{cast.bo.parish_id}")
+    expect bo.is_visible("In order, with suggestions")
+      and bo.is_visible("Keep the receipts together.")
+    expect bo.texts(css(".checks li:not(.muted) div")) == ["Payments"]
+    bo.click("Confirm it's done")
+    bo.click("Yes, it's done")
+    expect bo.is_visible("On March 1, 2027, the parish confirmed that Ann had finished.")
+  })
+}
+
+test "only the reviewer writes a report, between accepting and the confirmation" {
+  play(() => {
+    cast = gather()
+    Cast { secretary, ann, bo, cy, .. } = cast
+    cast.ask(cy, ann)
+    expect cy.client.send(reporting(ann, "Early")) fails e
+      and e.message == "Accept the request first."
+    cast.take_on(ann, bo)
+    for client in [copy secretary, copy bo.client, copy cy.client] {
+      expect client.send(reporting(bo, "Forged")) fails e and e.kind is :not_found
+    }
+
+    bo.client.send(Server.reviews.confirm(seen(ann, bo)))
+    expect ann.client.send(reporting(bo, "Late")) fails e and e.message.contains("can't be changed")
+  })
+}
+
+test "a parish doesn't confirm a report that it hasn't seen" {
+  play(() => {
+    cast = gather()
+    Cast { ann, bo, .. } = cast
+    cast.take_on(ann, bo)
+    first = ann.client.send(reporting(bo, "A small thing"))
+    as_read = seen(ann, bo)
+    corrected = Edit.of(first, ReportForm { ..first, notes: "A large thing" })
+    _ = ann.client.send(Server.reports.hand_in(2026, bo.parish_id, corrected))
+    expect bo.client.send(Server.reviews.confirm(as_read)) fails e and e.code == "changed_elsewhere"
+  })
+}
+
+test "a report goes with its reviewer, and the next one sees no contacts until they accept" {
+  play(() => {
+    cast = gather()
+    Cast { secretary, ann, bo, cy, .. } = cast
+    reading = Server.reports.one(2026, bo.parish_id)
+    cast.take_on(ann, bo)
+    _ = ann.client.send(reporting(bo, "Cash is missing"))
+    expect secretary.send(reading).report.notes == "Cash is missing"
+    expect cy.client.send(reading) fails e and e.kind is :not_found
+
+    secretary.send(Server.assigning.withdraw(seen(ann, bo)))
+    cast.ask(cy, bo)
+    expect ann.client.send(reading) fails e and e.kind is :not_found
+    expect bo.client.send(reading) fails e and e.kind is :not_found
+    expect cy.client.send(reading).report == ReportForm {}
+    expect cy.client.send(reading).contacts.is_empty()
+  })
+}
