@@ -4,7 +4,7 @@ import calls
 import server/backend { Staff, User }
 import server/private_rows
 import ./roles { Role }
-import ./state { Contact, Report, Review, ReviewKey, State, Treasurer }
+import ./state { Contact, Parish, Report, Review, ReviewKey, State, Treasurer }
 
 pub fn is_secretary(user: User) -> Bool { user.role >= Role.secretary.rank() }
 pub fn is_admin(user: User) -> Bool { user.role >= Role.admin.rank() }
@@ -17,6 +17,15 @@ pub fn treasurer(db: State, user: User) -> Treasurer {
 // Whether someone keeps this parish's books now.
 pub fn is_serving(db: State, user_id: Str, parish_id: Str) -> Bool {
   db.treasurers.get(user_id) is some(row) and row.is_serving and row.parish_id == parish_id
+}
+
+// Returns a parish that the user may open and edit.
+pub fn parish(db: State, user: User, id: Str) -> Parish {
+  if not (is_secretary(user) or is_serving(db, user.id, id)) {
+    fail calls.not_found("Only a parish's serving treasurers and the secretary can open it.")
+  }
+
+  db.parishes.get(id) else fail calls.not_found("There's no such parish.")
 }
 
 // ## Reviews

@@ -11,7 +11,14 @@ pub type UserName = state.Name
 pub fn name_of(db: State, user_id: Str) -> Text { db.names.get(user_id) else "" }
 
 // What the page needs to know to draw someone's menu. Only a treasurer has a `parish_id`.
-pub data Me { name: Text, is_secretary: Bool, is_admin: Bool, parish_id: Text?, applicants: Int }
+pub data Me {
+  name: Text,
+  is_secretary: Bool,
+  is_admin: Bool,
+  parish_id: Text?,
+  is_serving: Bool,
+  applicants: Int,
+}
 
 export query me(user: User, db: State) -> Me {
   Me {
@@ -19,6 +26,7 @@ export query me(user: User, db: State) -> Me {
     is_secretary: access.is_secretary(user),
     is_admin: access.is_admin(user),
     parish_id: db.treasurers.get(user.id)?.parish_id,
+    is_serving: db.treasurers.get(user.id)?.is_serving == true,
     applicants: if access.is_secretary(user) {
       db.applications.all().values().count(it => not it.is_turned_down)
     } else {

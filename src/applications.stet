@@ -84,7 +84,7 @@ export mutation let_in(staff: Staff, edit db: State, edit tx: Tx, seen: Seen<App
   Application { parish_name, band, .. } = decide_on(staff, db, seen)
   parish_id = parishes.named(db, parish_name) else tx.new_id()
   if not db.parishes.has(parish_id) {
-    db.parishes.insert(parish_id, Parish { name: parish_name, band, next_band: band })
+    db.parishes.insert(parish_id, Parish { name: parish_name, band })
   }
 
   db.treasurers.insert(id, Treasurer { parish_id })

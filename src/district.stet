@@ -100,7 +100,10 @@ export mutation open_year(_: Staff, edit db: State, now: Now, year: Int) {
 fn move_to_next_bands(edit db: State) {
   for id in db.parishes.all().keys() {
     if db.reviewer_of(db.year, id) is not none { panic("a year has no reviews before it opens") }
-    _ = db.parishes.update(id, parish => { parish.band = parish.next_band })
+    _ = db.parishes.update(id, parish => {
+      parish.band = parish.band_next_year()
+      parish.next_band = none
+    })
   }
 }
 

@@ -1,11 +1,13 @@
 // The district's list of parishes.
-import calls
+import calls { Edit }
 import fields
 import unicode
-import server/backend { Staff, Tx }
+import server/backend { Now, Staff, Tx, User }
 import ../share/bands { Band }
+import ./access
 import ./account
 import ./state { Name, Parish, State }
+import ./summaries { Summary }
 
 pub data ListedParish { key id: Text, name: Text, band: Band }
 
@@ -22,8 +24,67 @@ export query list(_: Staff, db: State) -> List<ListedParish> {
 export mutation add(_: Staff, edit db: State, edit tx: Tx, name: Name, band: Band) -> Text {
   check_name_is_free(db, name)
   id = tx.new_id()
-  db.parishes.insert(id, Parish { name, band, next_band: band })
+  db.parishes.insert(id, Parish { name, band })
   id
+}
+
+pub data Details { name: Name, band: Band, next_band: Band? }
+
+// `reviews` has the newest first.
+pub data FullParish {
+  id: Text,
+  details: Details,
+  is_closed: Bool,
+  is_band_settled: Bool,
+  treasurers: List<Text>,
+  reviews: List<Summary>,
+}
+
+export query one(user: User, db: State, now: Now, id: Text) -> FullParish {
+  parish = access.parish(db, user, id)
+  var reviews = List<Summary>()
+  for row in db.reviews.all_with_key(it => it.parish, id).reversed() {
+    (key, review) = (row.key(), row.value())
+    if access.may_read(db, user, key, review) {
+      reviews.push(summaries.summary(db, key, review, now))
+    }
+  }
+
+  FullParish {
+    id,
+    details: details_of(parish),
+    is_closed: parish.is_closed,
+    is_band_settled: db.reviewer_of(db.year, id) is not none,
+    treasurers: treasurer_names(db, id),
+    reviews,
+  }
+}
+
+fn details_of(parish: Parish) -> Details {
+  Details { name: parish.name, band: parish.band, next_band: parish.next_band }
+}
+
+export mutation update(user: User, edit db: State, id: Text, change: Edit<Details>) -> Details {
+  saved = access.parish(db, user, id)
+  Details { name, band, next_band } = change.over(details_of(saved))
+  if name_key(name) != name_key(saved.name) { check_name_is_free(db, name) }
+  if band != saved.band and db.reviewer_of(db.year, id) is not none {
+    fail calls.invalid("A reviewer has accepted, so this year's band is settled.", field: "band")
+  }
+
+  db.parishes.put(id, Parish { ..saved, name, band, next_band })
+  Details { name, band, next_band }
+}
+
+export mutation set_closed(_: Staff, edit db: State, id: Text, is_closed: Bool) {
+  saved = db.parishes.get(id) else fail calls.not_found("There's no such parish.")
+  if is_closed and db.reviews.get((db.year, id))?.stage is some(stage) and stage is not :confirmed {
+    fail calls.invalid(
+      "Withdraw this year's reviewer first, or wait until the review is confirmed."
+    )
+  }
+
+  db.parishes.put(id, Parish { ..saved, is_closed })
 }
 
 pub fn treasurer_names(db: State, parish_id: Str) -> List<Text> {

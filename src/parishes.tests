@@ -1,6 +1,9 @@
+import calls { ExportCall }
 import test_tabs { css }
 import server/scenarios
 import ./account { joined, signed_in }
+import ./applications { Volunteer }
+import ./cast { Cast, accepting, gather }
 import ./main { play }
 
 test "a secretary adds a parish, but not twice" with scenarios, test_tabs {
@@ -22,5 +25,75 @@ test "a member can't add a parish" with scenarios {
   play(() => {
     expect joined("ann").send(Server.parishes.add("St Mary", :small)) fails e
       and e.kind is :forbidden
+  })
+}
+
+// The call that sets the host's band for this year and next.
+pub fn resizing(host: Volunteer, band: Band, next_band: Band? = none) -> ExportCall<Details> {
+  saved = host.client.send(Server.parishes.one(host.parish_id)).details
+  Server.parishes.update(host.parish_id, Edit.of(saved, Details { ..saved, band, next_band }))
+}
+
+test "a treasurer sets this year's band and next year's, which takes over"
+    with scenarios, test_tabs {
+  play(() => {
+    cast = gather()
+    tab = cast.ann.client.open_tab("/")
+    tab.click("My parish")
+    tab.click("Medium")
+    tab.type("Expected band for 2027", "large")
+    tab.click("Save")
+    expect tab.texts(css("hgroup p")) == ["Medium · Kept by Ann"]
+    cast.open_next_year()
+    expect cast.ann.client.send(Server.parishes.one(cast.ann.parish_id)).details
+      == Details { name: "Ash", band: :large, next_band: none }
+    expect cast.bo.client.send(resizing(cast.ann, :small)) fails e and e.kind is :not_found
+  })
+}
+
+test "a parish can't grow past its reviewer, whichever of them acts first" with scenarios {
+  play(() => {
+    cast = gather()
+    Cast { ann, bo, .. } = cast
+    cast.ask(ann, bo)
+    _ = bo.client.send(resizing(bo, :large))
+    expect ann.client.send(accepting(ann, bo)) fails e
+      and e.message.contains("more than one band above")
+
+    _ = bo.client.send(resizing(bo, :small))
+    ann.client.send(accepting(ann, bo))
+    expect bo.client.send(resizing(bo, :large)) fails e
+      and e.message == "A reviewer has accepted, so this year's band is settled."
+    _ = bo.client.send(resizing(bo, :small, next_band: :large))
+  })
+}
+
+test "a parish's history has the newest first, and only a secretary sees a request"
+    with scenarios, test_tabs {
+  play(() => {
+    cast = gather(2024)
+    Cast { secretary, ann, bo, cy, di } = cast
+    cast.finish(bo, ann)
+    cast.open_next_year()
+    cast.take_on(cy, ann)
+    cast.open_next_year()
+    cast.ask(di, ann)
+    path = "/parishes/{ann.parish_id}"
+    own = ann.client.open_tab(path)
+    expect own.texts(css(".history a")) == ["2025 accounts", "2024 accounts"]
+    expect own.texts(css(".history .badge")) == ["Under way", "Overdue", "Confirmed"]
+    expect secretary.open_tab(path).texts(css(".history small")) == ["Di", "Cy", "Bo"]
+  })
+}
+
+test "a parish closes only when no review is waiting, and then gets no reviewer" with scenarios {
+  play(() => {
+    cast = gather()
+    Cast { secretary, ann, bo, cy, .. } = cast
+    cast.ask(cy, bo)
+    expect secretary.send(Server.parishes.set_closed(bo.parish_id, true)) fails e
+      and e.message.starts_with("Withdraw")
+    secretary.send(Server.parishes.set_closed(ann.parish_id, true))
+    expect cast.ask(cy, ann) fails e and e.message == "Ash has closed."
   })
 }

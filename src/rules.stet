@@ -49,9 +49,11 @@ pub fn homes_are_fixed(before: State, after: State) -> Bool {
   })
 }
 
-// A parish is never removed, since its history would go with it.
+// A parish is never removed, since its history would go with it. Only a secretary adds or closes
+// one.
 pub fn parishes(before: State, after: State, actor: Actor) -> Bool {
-  after.parishes.all_changes(before.parishes, (_, _, parish) => {
-    actor.is_secretary and parish is not none
+  after.parishes.all_changes(before.parishes, (id, was, now) => {
+    parish = now else return false
+    actor.is_secretary or (serves(before, actor, id) and was?.is_closed == parish.is_closed)
   })
 }

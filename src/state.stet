@@ -37,9 +37,11 @@ pub data District {
 // The year in a new State, which the server replaces before it takes any requests.
 pub const no_year = 0
 
-// `next_band` is what the parish expects to be next year. A parish that has closed or merged keeps
-// its history, but needs no more reviews.
-pub data Parish { name: Name, band: Band, next_band: Band, is_closed: Bool = false }
+// `next_band` is set if the parish expects to change band next year. One that has closed or merged
+// keeps its history, but needs no more reviews.
+pub data Parish { name: Name, band: Band, next_band: Band? = none, is_closed: Bool = false }
+
+pub fn Parish.band_next_year(self) -> Band { @next_band else @band }
 
 pub data Application { parish_name: Name, band: Band, is_turned_down: Bool = false }
 
@@ -75,10 +77,13 @@ pub type ReviewKey = (Int, Text)
 // `band` is the parish's when the review was accepted, and `since` is when it last changed.
 pub data Review { reviewer_id: Text, asker_id: Text, band: Band, stage: Stage, since: Moment }
 
-pub data ReviewIndexes { reviewer: store.Index<Text> }
+pub data ReviewIndexes { reviewer: store.Index<Text>, parish: store.Index<Text> }
 
 pub ReviewIndexes is store.Indexes<ReviewKey, Review> {
-  fn add_keys(edit self, _key: ReviewKey, review: Review) { @reviewer.add(review.reviewer_id) }
+  fn add_keys(edit self, key: ReviewKey, review: Review) {
+    @reviewer.add(review.reviewer_id)
+    @parish.add(key.1)
+  }
 }
 
 pub data Report { checked: List<Check>, finding: Finding, notes: LongNote }

@@ -14,7 +14,7 @@ pub fn sample_state() -> State {
 }
 
 pub fn add_parish(edit db: State, id: Str, band: Band, treasurer_id: Str) {
-  db.parishes.put(id, Parish { name: id, band, next_band: band })
+  db.parishes.put(id, Parish { name: id, band })
   db.names.put(treasurer_id, treasurer_id)
   db.treasurers.put(treasurer_id, Treasurer { parish_id: id })
 }
@@ -56,10 +56,17 @@ test "people keep their own details" {
 }
 
 test "only a secretary adds a parish, and nobody removes one" {
-  parish = Parish { name: "Fir", band: :small, next_band: :small }
+  parish = Parish { name: "Fir", band: :small }
   expect is_allowed("sue", db => db.parishes.put("fir", parish))
   expect not is_allowed("ann", db => db.parishes.put("fir", parish))
   expect not is_allowed("sue", db => db.parishes.remove("ash"))
+}
+
+test "a parish is edited only by its serving treasurers or a secretary" {
+  larger = Parish { name: "ash", band: :large }
+  expect is_allowed(each("ann", "sue"), db => db.parishes.put("ash", larger))
+  expect not is_allowed(each("bo", "old"), db => db.parishes.put("ash", larger))
+  expect not is_allowed("ann", db => db.parishes.put("ash", Parish { ..larger, is_closed: true }))
 }
 
 test "only a secretary runs the district" {

@@ -5,6 +5,7 @@ import ./account_screen
 import ./home_screen
 import ./join_screen
 import ./layout { Layout }
+import ./parish_screen
 import ./parishes_screen
 import ./people_screen
 import ./reset_screens

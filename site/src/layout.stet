@@ -40,6 +40,11 @@ pub view Shell(children: view()) in Layout {
         } else if not @me.is_secretary {
           <NavLink href="/join" section="join"><Icon name={icons.door_open}/>"Join"</NavLink>
         }
+        if @me.parish_id is some(id) and @me.is_serving and not @me.is_secretary {
+          <NavLink href="/parishes/{id}" section="parishes">
+            <Icon name={icons.church}/>"My parish"
+          </NavLink>
+        }
         if @me.is_secretary {
           <NavLink href="/parishes" section="parishes"><Icon name={icons.map}/>"Parishes"</NavLink>
           <NavLink href="/treasurers" section="treasurers">

@@ -1,0 +1,103 @@
+// One parish, for its treasurers and the secretary.
+import editing { Draft }
+import widgets/toasts
+import ../../src/account
+import ../../src/district { BandMeaning }
+import ../../src/parishes { FullParish }
+import ../../src/summaries { Summary }
+import ./band_views { BandCard, BandOptions, BandTag }
+import ./layout { Field, Shell }
+import ./review_views { StageBadge }
+
+view ParishScreen(id: Text) at "/parishes/{id}" in Shell {
+  live me = await Server.account.me()
+  live overview = await Server.district.overview()
+  live parish = await Server.parishes.one(id)
+
+  <title>{@parish.details.name}</title>
+  <header>
+    <hgroup>
+      <h1>{@parish.details.name}</h1>
+      <p><BandTag band={@parish.details.band}/>" · {kept_by(@parish.treasurers)}"</p>
+    </hgroup>
+    if @me.is_secretary {
+      <button class="ghost" on.click={await Server.parishes.set_closed(id, not @parish.is_closed)}>
+        if @parish.is_closed { "Reopen" } else { "Mark as closed" }
+      </button>
+    }
+  </header>
+  if @parish.is_closed {
+    <p class="alert">"This parish has closed, and needs no more reviews."</p>
+  }
+  <div class="columns top">
+    <div class="stack wide">
+      <History reviews={@parish.reviews}/>
+    </div>
+    <DetailsForm parish={@parish} year={@overview.year} bands={@overview.bands}/>
+  </div>
+}
+
+fn kept_by(names: [Text]) -> Text {
+  if names.is_empty() { "No treasurer here yet" } else { "Kept by {names.join(" and ")}" }
+}
+
+view History(reviews: List<Summary>) {
+  <div class="card stack">
+    <h2>"Who has checked these books"</h2>
+    if reviews.is_empty() { <p class="muted">"Nobody has yet."</p> }
+    <ul class="list history">
+      for review in reviews {
+        year = review.assignment.year
+        <li>
+          <div>
+            <a href="/reviews/{year}/{review.assignment.parish_id}">"{year} accounts"</a>
+            <small>{review.reviewer_name}</small>
+          </div>
+          <StageBadge review={review}/>
+        </li>
+      }
+    </ul>
+  </div>
+}
+
+view DetailsForm(parish: FullParish, year: Int, bands: List<BandMeaning>) {
+  var draft = Draft.of(parish.details)
+
+  <form
+    class="card"
+    edits={edit @draft}
+    key={parish.id}
+    on.submit={
+      await Server.parishes.update(parish.id, form)
+      toasts.show("The parish's details are saved.", kind: :success)
+    }
+  >
+    <h2>"Details"</h2>
+    <Field label="Parish's name" value={edit @draft.name} required/>
+    <fieldset class="choices">
+      <legend>"Size band for the {year} accounts"</legend>
+      for choice in bands {
+        <BandCard choice={choice}>
+          <input
+            type="radio"
+            aria-label={choice.band.label}
+            value={choice.band.name}
+            checked={edit @draft.band}
+            disabled={parish.is_band_settled and choice.band != parish.details.band}
+          />
+        </BandCard>
+      }
+    </fieldset>
+    if parish.is_band_settled {
+      <p class="muted">"That's settled, since a reviewer has accepted."</p>
+    }
+    <label>
+      "Expected band for {year + 1}"
+      <select value={edit @draft.next_band}>
+        <option value="">"The same"</option>
+        <BandOptions/>
+      </select>
+    </label>
+    <footer><button>"Save"</button></footer>
+  </form>
+}
