@@ -6,6 +6,7 @@ import ./account_mail
 import ./applications
 import ./assigning
 import ./district
+import ./home
 import ./offers
 import ./parishes
 import ./people
@@ -27,6 +28,7 @@ pub fn add(edit router: backend.Router) {
   applications.add_routes(edit router)
   assigning.add_routes(edit router)
   district.add_routes(edit router)
+  home.add_routes(edit router)
   offers.add_routes(edit router)
   parishes.add_routes(edit router)
   people.add_routes(edit router)

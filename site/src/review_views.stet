@@ -5,6 +5,7 @@ import widgets/dialog
 import widgets/toasts
 import ../../src/state { Stage }
 import ../../src/summaries { Summary }
+import ../../src/district { Overview }
 import ../../src/reviews
 
 pub table stage_label(stage: Stage) -> Str {
@@ -31,6 +32,12 @@ pub view StageBadge(review: Summary) {
 
 pub fn day_of(moment: Moment) -> Text {
   locale.local_date(moment).map(day => locale.date(day, :long)) else ""
+}
+
+// As in "Wensum Deanery · 2026 accounts · due by May 31, 2027".
+pub fn year_line(overview: Overview) -> Text {
+  deadline = overview.details.due.map(day => " · due by {locale.date(day, :long)}") else ""
+  "{overview.details.name} · {overview.year} accounts{deadline}"
 }
 
 pub view ConfirmButton(review: Summary) {

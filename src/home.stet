@@ -1,0 +1,43 @@
+// What a treasurer's first screen shows, besides their own reviews and their offer.
+import server/backend { Now, User }
+import ../share/bands { Band }
+import ./access
+import ./eligibility
+import ./state { State }
+import ./summaries { Summary }
+
+// `finished` counts their confirmed reviews in that band.
+pub data Rung { key band: Band, is_open: Bool, finished: Int }
+
+// `reviews` has this year's, and any earlier one that still needs confirming.
+pub data OwnParish { id: Text, name: Text, reviews: List<Summary> }
+
+// Someone who has handed over the books has no `parish`.
+pub data Home { ladder: List<Rung>, parish: OwnParish? }
+
+// This is none for anyone who isn't a treasurer.
+export query mine(user: User, db: State, now: Now) -> Home? {
+  me = try eligibility.reviewer(db, user.id)
+  theirs = db.reviews.all_with_key(it => it.reviewer, user.id).values()
+  ladder = Band.all.map(band => Rung {
+    band,
+    is_open: band.level <= me.ceiling.level,
+    finished: theirs.count(review => review.band == band and review.stage is :confirmed),
+  })
+
+  Home { ladder, parish: own_parish(db, user, me.home_id, now) }
+}
+
+fn own_parish(db: State, user: User, id: Str, now: Moment) -> OwnParish? {
+  if not access.is_serving(db, user.id, id) or db.parish(id).is_closed { return none }
+  var reviews = List<Summary>()
+  for row in db.reviews.all_with_key(it => it.parish, id).reversed() {
+    (key, review) = (row.key(), row.value())
+    is_current = key.0 == db.year or review.stage is not :confirmed
+    if is_current and review.stage is not :asked {
+      reviews.push(summaries.summary(db, key, review, now))
+    }
+  }
+
+  OwnParish { id, name: db.parish(id).name, reviews }
+}
