@@ -43,15 +43,19 @@ pub fn standing_review(db: State, parish_id: Str) -> Review? {
   if blocker(db, key, review) is none { review } else { none }
 }
 
-// Counts this year's reviews that someone has taken on or could still accept.
-pub fn load(db: State, reviewer_id: Str) -> Int {
+pub fn needs_reviewer(db: State, parish_id: Str) -> Bool {
+  not db.parish(parish_id).is_closed and standing_review(db, parish_id) is none
+}
+
+// Returns the parishes that someone has taken on this year, or could still accept.
+pub fn workload(db: State, reviewer_id: Str) -> List<Text> {
   theirs = db.reviews.all_with_key(it => it.reviewer, reviewer_id).keys()
-  theirs.count(
-    ((year, parish_id)) => year == db.year and standing_review(db, parish_id) is not none
-  )
+  theirs
+    .filter(key => key.0 == db.year and standing_review(db, key.1) is not none)
+    .map(key => key.1)
 }
 
 pub fn places_left(db: State, reviewer_id: Str) -> Int {
   offered = db.treasurers.get(reviewer_id)?.places_in(db.year) else 0
-  max(0, offered - load(db, reviewer_id))
+  max(0, offered - workload(db, reviewer_id).size)
 }
