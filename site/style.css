@@ -31,3 +31,8 @@ fieldset[name=code] { display: contents }
 .choice small { display: block; color: var(--muted-foreground); font-weight: 400 }
 
 .badges { --gap: 0.35rem; display: inline-flex }
+
+/* A table's cell that has a detail under its main text. */
+.two-lines { line-height: 1.3; padding-block: 0.3rem }
+.two-lines a { font-weight: 600 }
+.two-lines small { display: flex; align-items: center; gap: 0.3em; color: var(--muted-foreground) }

@@ -19,6 +19,15 @@ export mutation ask(
   send_request(edit db, edit tx, year, parish_id, reviewer_id)
 }
 
+pub data Pairing { parish_id: Text, reviewer_id: Text }
+
+// If any of these is refused, none is sent.
+export mutation ask_all(_: Staff, edit db: State, edit tx: Tx, year: Int, pairings: List<Pairing>) {
+  for pairing in pairings {
+    send_request(edit db, edit tx, year, pairing.parish_id, pairing.reviewer_id)
+  }
+}
+
 fn send_request(edit db: State, edit tx: Tx, year: Int, parish_id: Str, reviewer_id: Str) {
   if year != db.year {
     fail calls.invalid("The district is now reviewing the {db.year} accounts.")

@@ -1,6 +1,5 @@
 // The district's list of parishes.
 import calls { Edit }
-import fields
 import unicode
 import server/backend { Now, Staff, Tx, User }
 import ../share/bands { Band }
@@ -8,17 +7,6 @@ import ./access
 import ./account
 import ./state { Name, Parish, State }
 import ./summaries { Summary }
-
-pub data ListedParish { key id: Text, name: Text, band: Band }
-
-pub ListedParish is fields.Fields
-
-export query list(_: Staff, db: State) -> List<ListedParish> {
-  db.parishes.all().map(row => {
-    parish = row.value()
-    ListedParish { id: row.key(), name: parish.name, band: parish.band }
-  })
-}
 
 // A secretary adds a parish whose treasurer hasn't joined, so that it isn't forgotten.
 export mutation add(_: Staff, edit db: State, edit tx: Tx, name: Name, band: Band) -> Text {

@@ -17,7 +17,8 @@ test "a secretary adds a parish, but not twice" with scenarios, test_tabs {
     }
 
     expect tab.is_visible("There's already a parish with that name.")
-    expect tab.texts(css("tbody td")) == ["St Mary", "Large"]
+    expect tab.texts(css("tbody td:first-child a")) == ["St Mary"]
+    expect tab.texts(css("tbody .band")) == ["Large"]
   })
 }
 

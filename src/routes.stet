@@ -5,6 +5,7 @@ import ./account
 import ./account_mail
 import ./applications
 import ./assigning
+import ./board
 import ./district
 import ./home
 import ./offers
@@ -27,6 +28,7 @@ pub fn add(edit router: backend.Router) {
   account.add_routes(edit router)
   applications.add_routes(edit router)
   assigning.add_routes(edit router)
+  board.add_routes(edit router)
   district.add_routes(edit router)
   home.add_routes(edit router)
   offers.add_routes(edit router)

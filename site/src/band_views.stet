@@ -1,4 +1,5 @@
 // How a size band is shown and chosen.
+import extra/data_table { FilterOption }
 import ../../share/bands { Band }
 import ../../src/district { BandMeaning }
 
@@ -22,4 +23,8 @@ pub view BandCard(choice: BandMeaning, children: view()) {
     children()
     <span><BandTag band={choice.band}/><small>{choice.meaning}</small></span>
   </label>
+}
+
+pub fn band_filters() -> List<FilterOption> {
+  Band.all.map(it => FilterOption { value: it.name, label: it.label })
 }

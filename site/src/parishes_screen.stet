@@ -1,27 +1,81 @@
-// The secretary's list of parishes.
-import extra/data_table { DataTable }
+// The secretary's first screen, which shows how each parish's review stands this year.
 import widgets/dialog
+import widgets/toasts
+import ../../src/assigning { Pairing }
+import ../../src/board { Row }
+import ../../src/district
 import ../../src/parishes
-import ./band_views { BandOptions, BandTag }
+import ../../src/summaries { Summary }
+import ./band_views { BandOptions }
+import ./board_table { BoardTable }
 import ./layout { Field, Shell }
+import ./review_views { StageBadge, year_line }
 
 view ParishesScreen() at "/parishes" in Shell {
-  live listed = await Server.parishes.list()
-  live columns = [data_table.column("name", "Parish"), data_table.column("band", "Band")]
-  live table = data_table.table(@listed, parish => parish.id, @columns, default_sort: "name")
+  live overview = await Server.district.overview()
+  live current = await Server.board.this_year()
+  live suggested = @current.rows.filter_map(row => Pairing {
+    parish_id: row.id,
+    reviewer_id: try row.suggested_id,
+  })
+
   var is_adding = false
+
+  fn ask_all(year: Int, pairings: List<Pairing>) {
+    detail = "Each reviewer can then accept or decline."
+    if await dialog.confirm("Send {pairings.size} requests?", detail: detail, accept: "Ask them") {
+      await Server.assigning.ask_all(year, pairings)
+      toasts.show("The requests are on their way.", kind: :success)
+    }
+  }
 
   <title>"Parishes"</title>
   <header>
-    <h1>"Parishes"</h1>
+    <hgroup><h1>"Parishes"</h1><p>{year_line(@overview)}</p></hgroup>
     <button on.click={@is_adding = true}>"Add a parish"</button>
-  </header>
-  <DataTable table={@table} label="Parishes" empty="There are no parishes yet.">
-    view cell(parish, field) {
-      if field == "band" { <BandTag band={parish.band}/> } else { {parish.name} }
+    if @suggested.size > 1 {
+      <button class="primary" on.click={await ask_all(@overview.year, @suggested)}>
+        "Ask all {@suggested.size} suggested"
+      </button>
     }
-  </DataTable>
+  </header>
+  <Totals rows={@current.rows.filter(row => row.status is not :closed)}/>
+  <BoardTable rows={@current.rows} year={@overview.year}/>
+  if not @current.left_over.is_empty() { <LeftOver reviews={@current.left_over}/> }
   if @is_adding { <NewParishDialog on.close={@is_adding = false}/> }
+}
+
+view Totals(rows: List<Row>) {
+  <dl class="stats">
+    <div><dt>"Need a reviewer"</dt><dd>"{rows.count(it => it.status is :needs_reviewer)}"</dd></div>
+    <div><dt>"Waiting for an answer"</dt><dd>"{rows.count(it => it.status is :asked)}"</dd></div>
+    <div>
+      <dt>"Being reviewed"</dt><dd>"{rows.count(it => it.status is :accepted | :reported)}"</dd>
+    </div>
+    <div>
+      <dt>"Confirmed"</dt><dd>"{rows.count(it => it.status is :confirmed)} of {rows.size}"</dd>
+    </div>
+  </dl>
+}
+
+view LeftOver(reviews: List<Summary>) {
+  <section class="left-over">
+    <h2>"Left over from earlier years"</h2>
+    <ul class="list">
+      for review in reviews {
+        year = review.assignment.year
+        <li>
+          <div>
+            <a href="/reviews/{year}/{review.assignment.parish_id}">
+              "{review.parish_name}, {year} accounts"
+            </a>
+            <small>{review.reviewer_name}</small>
+          </div>
+          <StageBadge review={review}/>
+        </li>
+      }
+    </ul>
+  </section>
 }
 
 view NewParishDialog(on.close) {

@@ -1,0 +1,99 @@
+// The table of parishes, in which a secretary asks the suggested reviewers.
+import icons { Icon }
+import extra/data_table { DataTable, FilterOption }
+import ../../src/assigning
+import ../../src/board { Row, Status }
+import ./band_views { BandTag }
+
+table status_label(status: Status) -> Str {
+  :needs_reviewer => "Needs a reviewer"
+  :asked          => "Asked"
+  :accepted       => "Under way"
+  :reported       => "Awaiting confirmation"
+  :confirmed      => "Confirmed"
+  :closed         => "Closed"
+}
+
+pub view BoardTable(rows: List<Row>, year: Int) {
+  live columns = [
+    data_table.column("name", "Parish", cell_class: "wrap", also_shows: ["treasurers"]),
+    data_table.column("band", "Band", options: band_views.band_filters()),
+    data_table.column("status", "Status", options: Status.all.map(it => FilterOption {
+      value: it.name,
+      label: status_label(it),
+    })),
+    data_table.column("reviewer", "Reviewer", cell_class: "wrap"),
+    data_table.actions_column("Actions", width: 110),
+  ]
+  live table = data_table.table(rows, row => row.id, @columns, default_sort: "status,-band,name")
+
+  <DataTable
+    table={@table}
+    label="Parishes"
+    empty="Parishes appear here as their treasurers are let in."
+  >
+    view cell(row, field) {
+      match field {
+        "name" => <div class="two-lines">
+          <a href="/parishes/{row.id}">{row.name}</a>
+          <small>
+            if row.treasurers.is_empty() { "No treasurer here yet" } else { {row.treasurers} }
+          </small>
+        </div>
+        "band" => <BandTag band={row.band}/>
+        "status" => <StatusBadge row={row}/>
+        "reviewer" => <ReviewerCell row={row}/>
+        else => <NextStep row={row} year={year}/>
+      }
+    }
+  </DataTable>
+}
+
+view StatusBadge(row: Row) {
+  <span class="row badges">
+    <span
+      class="badge"
+      class.warning={row.status is :needs_reviewer}
+      class.hue-1={row.status is :accepted | :reported}
+      class.success={row.status is :confirmed}
+    >
+      {status_label(row.status)}
+    </span>
+    if row.is_overdue { <span class="badge danger">"Overdue"</span> }
+  </span>
+}
+
+view ReviewerCell(row: Row) {
+  if row.suggested_id is not none {
+    <div class="two-lines">
+      <em>{row.reviewer}</em>
+      <small>
+        if row.is_step_up {
+          <Icon name={icons.trending_up}/>"Suggested, as a step up"
+        } else {
+          "Suggested"
+        }
+      </small>
+    </div>
+  } else if row.status is :needs_reviewer {
+    <span class="muted">"Nobody eligible is free"</span>
+  } else {
+    {row.reviewer}
+  }
+}
+
+view NextStep(row: Row, year: Int) {
+  if row.suggested_id is some(reviewer_id) {
+    <button
+      class="small"
+      aria-label="Ask {row.reviewer} to review {row.name}"
+      on.click={await Server.assigning.ask(year, row.id, reviewer_id)}
+    >
+      "Ask"
+    </button>
+  } else if row.status is :needs_reviewer {
+    <a href="/parishes/{row.id}" aria-label="See why for {row.name}">"See why"</a>
+  } else if row.status is not :closed {
+    <a href="/reviews/{year}/{row.id}" aria-label="Open the review of {row.name}">"Open"</a>
+  }
+}
