@@ -1,11 +1,46 @@
 // How a secretary asks people to review, and takes that back.
 import calls { Seen }
 import server/backend { Staff, Tx }
+import ../share/bands { Band }
 import ./access
 import ./account
 import ./eligibility
 import ./state { Review, State }
+import ./suggestions { Fit }
 import ./summaries { Assignment }
+
+pub data Candidate {
+  key id: Text,
+  name: Text,
+  home_name: Text,
+  ceiling: Band,
+  load: Int,
+  fit: Fit,
+  may_ask: Bool,
+}
+
+pub data Choices { is_needed: Bool, candidates: List<Candidate> = [] }
+
+// Lists everyone who has offered this year, with those who suit the parish best first.
+export query candidates(_: Staff, db: State, parish_id: Text) -> Choices {
+  if not db.parishes.has(parish_id) { fail calls.not_found("There's no such parish.") }
+  if not eligibility.needs_reviewer(db, parish_id) { return Choices { is_needed: false } }
+  pool = suggestions.volunteers(db)
+  listed = suggestions.ranked(db, pool, parish_id).map(((at, fit)) => {
+    who = pool[at]
+    Candidate {
+      id: who.reviewer.id,
+      name: who.name,
+      home_name: db.parish(who.reviewer.home_id).name,
+      ceiling: who.reviewer.ceiling,
+      load: who.load,
+      fit,
+      may_ask: fit is not :full | :barred(_),
+    }
+  })
+
+  Choices { is_needed: true, candidates: listed }
+}
 
 // `year` is the one on the secretary's screen, which another secretary may have closed since.
 export mutation ask(

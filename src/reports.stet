@@ -21,6 +21,7 @@ pub data FullReview {
   report: ReportForm,
   is_mine: Bool,
   may_confirm: Bool,
+  may_withdraw: Bool,
 }
 
 export query one(user: User, db: State, now: Now, year: Int, parish_id: Text) -> FullReview {
@@ -42,6 +43,7 @@ export query one(user: User, db: State, now: Now, year: Int, parish_id: Text) ->
       }
     }),
     report: form_of(access.report(db, user, key)),
+    may_withdraw: review.stage is not :confirmed and access.is_secretary(user),
     is_mine: review.reviewer_id == user.id,
     may_confirm: review.stage is :accepted | :reported
       and access.is_serving(db, user.id, parish_id),

@@ -6,6 +6,7 @@ import ../../src/district { BandMeaning }
 import ../../src/parishes { FullParish }
 import ../../src/summaries { Summary }
 import ./band_views { BandCard, BandOptions, BandTag }
+import ./candidates { Candidates }
 import ./layout { Field, Shell }
 import ./review_views { StageBadge }
 
@@ -31,6 +32,7 @@ view ParishScreen(id: Text) at "/parishes/{id}" in Shell {
   }
   <div class="columns top">
     <div class="stack wide">
+      if @me.is_secretary { <Candidates parish_id={id} year={@overview.year}/> }
       <History reviews={@parish.reviews}/>
     </div>
     <DetailsForm parish={@parish} year={@overview.year} bands={@overview.bands}/>

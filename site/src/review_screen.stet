@@ -1,9 +1,12 @@
 // One review, for its reviewer, the reviewed parish and the secretary.
 import avatar { Avatar }
+import calls
 import locale
 import router
+import widgets/dialog
+import ../../src/assigning
 import ../../src/reports { ContactCard, FullReview }
-import ../../src/summaries { Summary }
+import ../../src/summaries { Assignment, Summary }
 import ./band_views { BandTag }
 import ./layout { Shell }
 import ./report_views { ReportEditor, ReportSheet }
@@ -24,6 +27,7 @@ view ReviewScreen(year: Int, parish_id: Text) at "/reviews/{year}/{parish_id}" i
     if @is_writing {
       <DeclineButton review={@review} label="Give back" on.declined={router.push("/")}/>
     }
+    if @full.may_withdraw and not @is_writing { <WithdrawButton review={@review}/> }
   </header>
   <div class="columns top">
     <div class="wide">
@@ -47,6 +51,22 @@ view ReviewScreen(year: Int, parish_id: Text) at "/reviews/{year}/{parish_id}" i
       }
     </div>
   </div>
+}
+
+view WithdrawButton(review: Summary) {
+  live decision = calls.deciding_on(review.assignment)
+
+  fn withdraw() {
+    Assignment { parish_id, stage, .. } = copy review.assignment
+    question = "Take {review.parish_name} away from {review.reviewer_name}?"
+    detail = if stage is :reported { "Their report will be deleted." } else { "" }
+    if await dialog.confirm(question, detail: detail, accept: "Withdraw it", is_destructive: true) {
+      await Server.assigning.withdraw(@decision.seen)
+      router.replace("/parishes/{parish_id}")
+    }
+  }
+
+  <button on.click={await withdraw()}>"Withdraw"</button>
 }
 
 view Progress(full: FullReview) {

@@ -1,0 +1,45 @@
+import test_tabs { css }
+import server/scenarios
+import ./cast { Cast, gather, seen }
+import ./main { play }
+import ./reviews
+
+with scenarios, test_tabs
+
+test "a secretary sees who could review a parish, and why the others can't" {
+  play(() => {
+    cast = gather()
+    Cast { secretary, ann, bo, cy, di } = cast
+    cast.ask(cy, ann)
+    cy.client.send(Server.reviews.decline(seen(cy, ann), "Too far to drive"))
+    cast.ask(ann, bo)
+
+    tab = secretary.open_tab("/parishes/{ann.parish_id}")
+    expect tab.texts(css(".askable strong")) == ["Di", "Bo", "Cy"]
+    expect tab.texts(css(".askable small")) == [
+      "This would open the next band to them.",
+      "This parish's treasurer has been asked to review theirs. Only one of them can accept.",
+      "They declined: “Too far to drive”",
+    ]
+    tab.click("1 volunteer can't be asked")
+    expect tab.texts(css(".ruled-out small")) == ["It's their own parish."]
+
+    tab.click("Ask Di")
+    expect tab.texts(css(".history small")) == ["Di"] and tab.count(css(".askable")) == 0
+    expect di.client.send(Server.reviews.mine()).size == 1
+  })
+}
+
+test "a secretary withdraws a reviewer, and is taken to choose another" {
+  play(() => {
+    cast = gather()
+    cast.take_on(cast.ann, cast.bo)
+    path = "/reviews/2026/{cast.bo.parish_id}"
+    expect not cast.bo.client.open_tab(path).is_visible("Withdraw")
+    tab = cast.secretary.open_tab(path)
+    tab.click("Withdraw")
+    tab.click("Withdraw it")
+    expect tab.is_visible("Choose a reviewer for 2026")
+    expect cast.ann.client.send(Server.reviews.mine()).is_empty()
+  })
+}
