@@ -32,13 +32,11 @@ pub fn own_details(before: State, after: State, actor: Actor) -> Bool {
     )
 }
 
-// A treasurer may change their own row, but can't take back the books by themselves.
+// A treasurer may change their own offer, but only a secretary says who is serving.
 pub fn treasurers(before: State, after: State, actor: Actor) -> Bool {
   after.treasurers.all_changes(before.treasurers, (id, was, now) => {
     actor.is_secretary
-      or (id == actor.id
-        and was is some(earlier)
-        and (earlier.is_serving or now?.is_serving == false))
+      or (id == actor.id and was is some(earlier) and now?.is_serving == earlier.is_serving)
   })
 }
 

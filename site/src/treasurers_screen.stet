@@ -1,11 +1,14 @@
 // The secretary's view of the treasurers, and of those who are waiting to be let in.
 import calls
+import extra/data_table { DataTable }
 import ../../src/applications { Applicant }
+import ../../src/treasurers { Listed }
 import ./band_views { BandTag }
 import ./layout { Shell }
 
 view TreasurersScreen() at "/treasurers" in Shell {
   live waiting = await Server.applications.waiting()
+  live everyone = await Server.treasurers.list()
 
   <title>"Treasurers"</title>
   <header><h1>"Treasurers"</h1></header>
@@ -20,6 +23,66 @@ view TreasurersScreen() at "/treasurers" in Shell {
       </ul>
     </div>
   }
+  <Register everyone={@everyone}/>
+}
+
+view Register(everyone: List<Listed>) {
+  live columns = [
+    data_table.column("name", "Treasurer", cell_class: "wrap", also_shows: ["email", "phone"]),
+    data_table.column("parish_name", "Parish", cell_class: "wrap"),
+    data_table.column("ceiling", "Can review up to", options: band_views.band_filters()),
+    data_table.column("finished", "Finished", cell_class: "finished"),
+    data_table.column("load", "This year"),
+    data_table.actions_column("Actions", width: 150),
+  ]
+  live table = data_table.table(everyone, row => row.id, @columns, default_sort: "-ceiling,name")
+
+  <DataTable
+    table={@table}
+    label="Treasurers"
+    empty="Send this site's address to your treasurers, and let them in here when they apply."
+  >
+    view cell(person, field) {
+      match field {
+        "name" => <div class="two-lines">
+          <strong>{person.name}</strong>
+          <small>{person.email}</small>
+          if not person.phone.is_blank() { <small>{person.phone}</small> }
+        </div>
+        "parish_name" => <div class="two-lines">
+          {person.parish_name}
+          if not person.is_serving { <small>"No longer serving"</small> }
+        </div>
+        "ceiling" => <BandTag band={person.ceiling}/>
+        "finished" => "{person.finished}"
+        "load" => <LoadCell person={person}/>
+        else => <ServingButton person={person}/>
+      }
+    }
+  </DataTable>
+}
+
+view LoadCell(person: Listed) {
+  <div class="two-lines">
+    <span class="load">
+      if person.places == 0 and person.load == 0 {
+        "Not offering"
+      } else {
+        "{person.load} of {person.places} offered"
+      }
+    </span>
+    if person.is_stopping { <small>"Then stopping"</small> }
+  </div>
+}
+
+view ServingButton(person: Listed) {
+  <button
+    class="ghost small"
+    aria-label="{person.name} {if person.is_serving { "has handed over" } else { "is serving again" }}"
+    on.click={await Server.treasurers.set_serving(person.id, not person.is_serving)}
+  >
+    if person.is_serving { "Has handed over" } else { "Is serving again" }
+  </button>
 }
 
 view ApplicantRow(applicant: Applicant) {
