@@ -9,6 +9,7 @@ import ./board
 import ./district
 import ./home
 import ./offers
+import ./outlook
 import ./parishes
 import ./people
 import ./reports
@@ -33,6 +34,7 @@ pub fn add(edit router: backend.Router) {
   district.add_routes(edit router)
   home.add_routes(edit router)
   offers.add_routes(edit router)
+  outlook.add_routes(edit router)
   parishes.add_routes(edit router)
   people.add_routes(edit router)
   reports.add_routes(edit router)

@@ -1,0 +1,87 @@
+import ./state { add_parish, force, sample_state }
+
+// The sample district, in which everyone but Old offers two reviews a year.
+fn district() -> State {
+  var db = sample_state()
+  for name in ["ann", "bo", "cy", "di"] {
+    _ = db.treasurers.update(name, row => { row.places = 2 })
+  }
+
+  db
+}
+
+// The same, where Ann has been confirmed as finishing a medium parish, and so could take Dale.
+fn with_ann_ready() -> State {
+  var db = district()
+  force(edit db, 2023, "box", "ann", :confirmed)
+  force(edit db, 2024, "cedar", "ann", :confirmed)
+  db
+}
+
+fn forecast(db: State, id: Str) -> Forecast {
+  copy outlook_for(db).forecasts.first_where(it => it.id == id) else panic("it isn't listed")
+}
+
+fn standings_with(db: State, id: Str) -> List<Text> {
+  forecast(db, id).groups.map(it => "{it.standing.name}: {it.names.join(" ")}")
+}
+
+test "in a new district, only the small parishes have anyone" {
+  expect outlook_for(State {}).forecasts.is_empty()
+  verdicts = outlook_for(district()).forecasts.map(it => "{it.id} {it.verdict.name}")
+  expect verdicts == ["dale nobody", "cedar nobody", "ash covered", "box covered"]
+  expect standings_with(district(), "cedar") == ["one_band_short: ann bo di"]
+}
+
+test "a large parish depends on a review until that's confirmed, and a request counts for nothing" {
+  var db = district()
+  force(edit db, 2025, "box", "ann", :confirmed)
+  force(edit db, 2026, "cedar", "ann", :asked)
+  expect forecast(db, "dale").verdict is :nobody
+  force(edit db, 2026, "cedar", "ann", :accepted)
+  expect forecast(db, "dale").verdict is :depends
+  force(edit db, 2026, "cedar", "ann", :confirmed)
+  expect forecast(db, "dale").verdict is :one_person
+}
+
+test "a parish loses its only reviewer after their second year, even if they've only been asked" {
+  var db = with_ann_ready()
+  force(edit db, 2025, "dale", "ann", :confirmed)
+  expect forecast(db, "dale").verdict is :one_person
+  force(
+    edit db,
+    2026,
+    "dale",
+    "ann",
+    each(state.Stage.asked, state.Stage.accepted, state.Stage.confirmed),
+  )
+  expect forecast(db, "dale").verdict is :nobody
+  expect standings_with(db, "dale") == ["third_year: ann"]
+}
+
+test "a parish loses its only reviewer if they stop, or if it outgrows them" {
+  var stopping = with_ann_ready()
+  _ = stopping.treasurers.update("ann", ann => { ann.last_year = 2026 })
+  expect forecast(stopping, "dale").verdict is :nobody
+  expect standings_with(stopping, "dale") == ["not_offering: ann"]
+
+  var growing = with_ann_ready()
+  _ = growing.parishes.update("dale", dale => { dale.next_band = :largest })
+  expect forecast(growing, "dale").verdict is :nobody and forecast(growing, "dale").is_growing
+}
+
+test "a parish can't count on its own treasurer" {
+  var db = with_ann_ready()
+  _ = db.parishes.update("ash", ash => { ash.next_band = :large })
+  expect forecast(db, "ash").verdict is :nobody
+}
+
+test "one reviewer can't be counted on for more parishes than they offered" {
+  var db = with_ann_ready()
+  add_parish(edit db, "elm", :large, "ed")
+  verdicts =
+    outlook_for(db).forecasts.filter(it => it.band != :small).map(it => "{it.id} {it.verdict.name}")
+  expect verdicts == ["dale one_person", "elm one_person", "cedar stretched"]
+  _ = db.parishes.update("elm", elm => { elm.is_closed = true })
+  expect forecast(db, "cedar").verdict is :one_person
+}
