@@ -1,3 +1,9 @@
+import test_tabs { css }
+import server/scenarios { becomes_true }
+import ./cast { Cast, gather, seen }
+import ./main { play }
+import ./offers { offer }
+import ./reviews
 import ./state { add_parish, force, sample_state }
 
 // The sample district, in which everyone but Old offers two reviews a year.
@@ -84,4 +90,30 @@ test "one reviewer can't be counted on for more parishes than they offered" {
   expect verdicts == ["dale one_person", "elm one_person", "cedar stretched"]
   _ = db.parishes.update("elm", elm => { elm.is_closed = true })
   expect forecast(db, "cedar").verdict is :one_person
+}
+
+test "the screen follows a large parish from nobody, to waiting, to one person"
+    with scenarios, test_tabs {
+  play(() => {
+    cast = gather()
+    Cast { secretary, ann, bo, cy, di } = cast
+    cast.finish(ann, bo)
+    offer(di, 1, is_stopping: true)
+    tab = secretary.open_tab("/outlook")
+    expect tab.is_visible("1 of 1 large parish will have nobody eligible.")
+    expect tab.texts(css(".large small")) == ["One band short: Ann"]
+    expect tab.texts(css(".smaller a")) == ["Cedar"]
+    expect tab.texts(css(".supply .badge")) == ["1 short"]
+
+    cast.take_on(ann, cy)
+    expect becomes_true(15s, () => tab.texts(css(".large .badge")) == ["Awaits a confirmation"])
+    expect tab.is_visible("1 of 1 large parish may go without a reviewer.")
+    expect tab.texts(css(".figure")) == ["0", "0", "1", "0 + 2", "2", "2", "4", "6"]
+    expect tab.attribute(css(".supply:nth-of-type(2) .needed"), "style") == "width: 50%;"
+
+    cy.client.send(Server.reviews.confirm(seen(ann, cy)))
+    expect becomes_true(15s, () => tab.texts(css(".large .badge")) == ["Relies on one person"])
+    expect tab.is_visible("Every large parish will have someone eligible.")
+    expect ann.client.send(Server.outlook.next_year()) fails e and e.kind is :forbidden
+  })
 }

@@ -5,6 +5,7 @@ import ./account_screen
 import ./home_screen
 import ./join_screen
 import ./layout { Layout }
+import ./outlook_screen
 import ./parish_screen
 import ./parishes_screen
 import ./people_screen
