@@ -9,7 +9,18 @@
   --radius: 8px;
 }
 
-.columns.top { align-items: start }
+h2 { font-family: var(--font-heading); font-size: 1.25rem }
+
+.main-and-side { display: grid; grid-template-columns: minmax(0, 1fr); align-items: start; gap: 1.25rem }
+
+@media (min-width: 68rem) {
+  .main-and-side { grid-template-columns: minmax(0, 3fr) minmax(0, 2fr) }
+}
+
+.stats { margin-bottom: 2rem }
+.card > .list:empty { display: none }
+.list small { white-space: normal; overflow-wrap: anywhere }
+.account a { color: inherit; text-decoration: none }
 .measure { max-width: 38rem }
 
 .sign-in { width: 100%; max-width: 24rem; margin-inline: auto }
@@ -21,7 +32,7 @@
 fieldset[name=code] { display: contents }
 
 /* A card that's waiting for the reader to do something. */
-.attention { border-color: var(--primary-text); box-shadow: inset 4px 0 0 var(--primary-text) }
+.attention { border-color: var(--primary-text); background: color-mix(in srgb, var(--primary) 3%, var(--card)) }
 
 /* Radio buttons and checkboxes that are drawn as tiles. */
 .choices { display: grid; grid-template-columns: repeat(auto-fit, minmax(14rem, 1fr)); gap: 0.5rem; padding: 0; border: 0 }
@@ -35,4 +46,6 @@ fieldset[name=code] { display: contents }
 /* A table's cell that has a detail under its main text. */
 .two-lines { line-height: 1.3; padding-block: 0.3rem }
 .two-lines a { font-weight: 600 }
-.two-lines small { display: flex; align-items: center; gap: 0.3em; color: var(--muted-foreground) }
+.two-lines svg { margin-inline-end: 0.3em }
+.two-lines small { display: block; color: var(--muted-foreground) }
+.tight { --gap: 0.4rem }

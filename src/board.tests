@@ -10,7 +10,7 @@ import ./reviews
 
 with scenarios, test_tabs
 
-test "the board counts and lists each parish, with the largest needs first" {
+test "the board counts and lists each parish, with the largest first" {
   play(() => {
     cast = gather()
     Cast { secretary, ann, bo, cy, di } = cast
@@ -25,14 +25,14 @@ test "the board counts and lists each parish, with the largest needs first" {
     tab = secretary.open_tab("/")
     expect tab.address() == "/parishes"
     expect tab.texts(css(".stats dd")) == ["3", "1", "0", "1 of 5"]
-    expect tab.texts(css("tbody td:first-child a")) == ["Dale", "Cedar", "Elm", "Ash", "Box", "Fir"]
+    expect tab.texts(css("tbody td:first-child a")) == ["Dale", "Cedar", "Ash", "Box", "Elm", "Fir"]
     expect tab.texts(css("tbody em")) == ["Ann", "Cy"]
     expect tab.is_visible("See why for Dale")
 
     tab.click("Ask Ann to review Cedar")
     expect tab.texts(css(".stats dd")) == ["2", "2", "0", "1 of 5"]
     expect tab.texts(css("tbody .badge"))
-      == ["Needs a reviewer", "Needs a reviewer", "Asked", "Asked", "Confirmed", "Closed"]
+      == ["Needs a reviewer", "Asked", "Asked", "Confirmed", "Needs a reviewer", "Closed"]
   })
 }
 

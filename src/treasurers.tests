@@ -34,7 +34,7 @@ test "someone who has handed over can still review, but can't speak for their pa
     cast = gather()
     Cast { secretary, ann, bo, cy, .. } = cast
     cast.take_on(cy, ann)
-    secretary.open_tab("/treasurers").click("Ann has handed over")
+    secretary.open_tab("/treasurers").click("Record handover for Ann")
     expect ann.client.send(Server.reviews.confirm(seen(cy, ann))) fails e and e.kind is :not_found
     expect ann.client.send(Server.reports.one(2026, ann.parish_id)) fails e and e.kind is :not_found
     expect ann.client.send(Server.treasurers.set_serving(ann.id, true)) fails e

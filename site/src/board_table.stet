@@ -25,7 +25,7 @@ pub view BoardTable(rows: List<Row>, year: Int) {
     data_table.column("reviewer", "Reviewer", cell_class: "wrap"),
     data_table.actions_column("Actions", width: 110),
   ]
-  live table = data_table.table(rows, row => row.id, @columns, default_sort: "status,-band,name")
+  live table = data_table.table(rows, row => row.id, @columns, default_sort: "-band,name")
 
   <DataTable
     table={@table}

@@ -29,8 +29,8 @@ view HomeScreen() at "/" in Shell {
   <title>"My reviews"</title>
   if @mine is some(mine) and @offer is some(offer) {
     <header><hgroup><h1>"My reviews"</h1><p>{year_line(@overview)}</p></hgroup></header>
-    <div class="columns top">
-      <div class="stack wide">
+    <div class="main-and-side">
+      <div class="stack">
         for request in @my_reviews if request.assignment.stage is :asked {
           <Request review={request}/>
         }

@@ -56,7 +56,7 @@ view ApplicationForm(parish_names: List<Text>, bands: List<BandMeaning>, on.sent
       await on.sent()
     }
   >
-    <div>
+    <div class="stack tight">
       <label for="parish-name">"Whose books do you keep?"</label>
       <combobox.Combobox
         id="parish-name"

@@ -4,7 +4,7 @@
   flex: 1;
   min-width: 0;
   margin: 0;
-  padding: 0.55rem;
+  padding: 0.5rem 0.4rem;
   border-top: 4px solid var(--border);
   background: var(--muted);
   color: var(--muted-foreground);
@@ -17,5 +17,5 @@
 }
 
 .ladder li.climbed { background: var(--primary); color: var(--primary-foreground) }
-.ladder strong { font-family: var(--font-heading) }
-.ladder small { display: flex; flex-wrap: wrap; align-items: center; gap: 0 0.25rem; color: inherit }
+.ladder strong { font-family: var(--font-heading); font-size: 0.95rem }
+.ladder small { display: flex; flex-wrap: wrap; align-items: center; gap: 0 0.25rem; color: inherit; font-size: 0.8rem }

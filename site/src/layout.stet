@@ -47,7 +47,9 @@ pub view Shell(children: view()) in Layout {
         }
         if @me.is_secretary {
           <NavLink href="/parishes" section="parishes"><Icon name={icons.map}/>"Parishes"</NavLink>
-          <NavLink href="/outlook" section="outlook"><Icon name={icons.telescope}/>"Next year"</NavLink>
+          <NavLink href="/outlook" section="outlook">
+            <Icon name={icons.telescope}/>"Next year"
+          </NavLink>
           <NavLink href="/treasurers" section="treasurers">
             <Icon name={icons.users}/>
             "Treasurers"

@@ -11,11 +11,13 @@ view OutlookScreen() at "/outlook" in Shell {
 
   <title>"Next year"</title>
   <header>
-    <hgroup><h1>"Next year"</h1><p>"Who will be able to review the {@ahead.year} accounts"</p></hgroup>
+    <hgroup>
+      <h1>"Next year"</h1><p>"Who will be able to review the {@ahead.year} accounts"</p>
+    </hgroup>
   </header>
   <Headline large={@large}/>
-  <div class="columns top">
-    <div class="stack wide">
+  <div class="main-and-side">
+    <div class="stack">
       <Forecasts class="large" title="Large parishes" forecasts={@large} empty="There are none."/>
       <Forecasts
         class="smaller"
@@ -31,8 +33,14 @@ view OutlookScreen() at "/outlook" in Shell {
 view Headline(large: List<Forecast>) {
   lacking = large.count(it => it.verdict is :nobody)
   doubtful = large.count(it => it.verdict is :stretched | :depends)
+
   if large.is_empty() { return }
-  <p class="alert headline" class.danger={lacking > 0} class.warning={lacking == 0 and doubtful > 0} class.success={lacking + doubtful == 0}>
+  <p
+    class="alert headline"
+    class.danger={lacking > 0}
+    class.warning={lacking == 0 and doubtful > 0}
+    class.success={lacking + doubtful == 0}
+  >
     if lacking > 0 {
       "{lacking} of {large.size.with_noun("large parish", "large parishes")} will have nobody eligible."
       if doubtful > 0 { " Another {doubtful} may go without." }
@@ -50,7 +58,9 @@ view Forecasts(title: Str, forecasts: List<Forecast>, empty: Str, ...div) {
       <h2>{title}</h2>
       if forecasts.is_empty() { <p class="muted">{empty}</p> }
       <ul class="list">
-        for forecast in forecasts.sorted_by(it => Int(it.verdict)) { <ForecastRow forecast={forecast}/> }
+        for forecast in forecasts.sorted_by(it => Int(it.verdict)) {
+          <ForecastRow forecast={forecast}/>
+        }
       </ul>
     </div>
   </div>
@@ -58,11 +68,14 @@ view Forecasts(title: Str, forecasts: List<Forecast>, empty: Str, ...div) {
 
 view ForecastRow(forecast: Forecast) {
   verdict = forecast.verdict
+
   <li class="forecast">
     <div>
       <p class="row">
         <a href="/parishes/{forecast.id}">{forecast.name}</a>
-        <span class="muted"><BandTag band={forecast.band}/>if forecast.is_growing { " from next year" }</span>
+        <span class="muted">
+          <BandTag band={forecast.band}/>if forecast.is_growing { " from next year" }
+        </span>
         <span
           class="badge end"
           class.danger={verdict is :nobody}
@@ -81,20 +94,20 @@ view ForecastRow(forecast: Forecast) {
 }
 
 table verdict_label(verdict: Verdict) -> Str {
-  :nobody => "Nobody eligible"
-  :stretched => "Too few to go round"
-  :depends => "Awaits a confirmation"
+  :nobody     => "Nobody eligible"
+  :stretched  => "Too few to go round"
+  :depends    => "Awaits a confirmation"
   :one_person => "Relies on one person"
-  :covered => "Covered"
+  :covered    => "Covered"
 }
 
 table standing_label(standing: Standing) -> Str {
-  :ready => "Eligible"
+  :ready          => "Eligible"
   :once_confirmed => "Eligible once their current review is confirmed"
-  :third_year => "Would be a third year running"
-  :not_offering => "Experienced enough, but not offering"
+  :third_year     => "Would be a third year running"
+  :not_offering   => "Experienced enough, but not offering"
   :one_band_short => "One band short"
-  :out_of_reach => "Out of reach"
+  :out_of_reach   => "Out of reach"
 }
 
 fn names_in(group: Group) -> Text {

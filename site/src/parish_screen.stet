@@ -22,7 +22,7 @@ view ParishScreen(id: Text) at "/parishes/{id}" in Shell {
       <p><BandTag band={@parish.details.band}/>" · {kept_by(@parish.treasurers)}"</p>
     </hgroup>
     if @me.is_secretary {
-      <button class="ghost" on.click={await Server.parishes.set_closed(id, not @parish.is_closed)}>
+      <button on.click={await Server.parishes.set_closed(id, not @parish.is_closed)}>
         if @parish.is_closed { "Reopen" } else { "Mark as closed" }
       </button>
     }
@@ -30,8 +30,8 @@ view ParishScreen(id: Text) at "/parishes/{id}" in Shell {
   if @parish.is_closed {
     <p class="alert">"This parish has closed, and needs no more reviews."</p>
   }
-  <div class="columns top">
-    <div class="stack wide">
+  <div class="main-and-side">
+    <div class="stack">
       if @me.is_secretary { <Candidates parish_id={id} year={@overview.year}/> }
       <History reviews={@parish.reviews}/>
     </div>

@@ -29,8 +29,8 @@ view ReviewScreen(year: Int, parish_id: Text) at "/reviews/{year}/{parish_id}" i
     }
     if @full.may_withdraw and not @is_writing { <WithdrawButton review={@review}/> }
   </header>
-  <div class="columns top">
-    <div class="wide">
+  <div class="main-and-side">
+    <div>
       if @is_writing {
         <ReportEditor assignment={@review.assignment} report={@full.report}/>
       } else if @full.report.finding is some(finding) {

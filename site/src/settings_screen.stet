@@ -14,7 +14,7 @@ view SettingsScreen() at "/settings" in Shell {
     <h1>"Settings"</h1>
     <a class="button" href="/people">"Accounts and roles"</a>
   </header>
-  <div class="columns top">
+  <div class="main-and-side">
     <DetailsForm details={@overview.details}/>
     <div class="stack">
       <NextYearCard calendar={@calendar}/>

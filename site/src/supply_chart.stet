@@ -16,9 +16,12 @@ view SupplyRow(row: Supply) {
   // Each band has its own scale, since the comparison that matters is within it.
   longest = max(1, max(row.parishes, row.ready + row.hoped_for))
   shortfall = row.parishes - row.ready - row.hoped_for
+
   <div class="supply">
     <p class="row">
-      <strong><BandTag band={row.band}/>if row.band is not :largest { " and up" }</strong>
+      <strong>
+        <BandTag band={row.band}/>if row.band is not :largest { " and up" }
+      </strong>
       if shortfall > 0 { <span class="badge danger end">"{shortfall} short"</span> }
     </p>
     <small>"Needed"</small>
@@ -29,6 +32,8 @@ view SupplyRow(row: Supply) {
       <i class="ready" style.width="{row.ready * 100 / longest}%"></i>
       <i class="hoped" style.width="{row.hoped_for * 100 / longest}%"></i>
     </span>
-    <span class="figure">"{row.ready}" if row.hoped_for > 0 { " + {row.hoped_for}" }</span>
+    <span class="figure">
+      "{row.ready}" if row.hoped_for > 0 { " + {row.hoped_for}" }
+    </span>
   </div>
 }

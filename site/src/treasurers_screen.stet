@@ -33,7 +33,7 @@ view Register(everyone: List<Listed>) {
     data_table.column("ceiling", "Can review up to", options: band_views.band_filters()),
     data_table.column("finished", "Finished", cell_class: "finished"),
     data_table.column("load", "This year"),
-    data_table.actions_column("Actions", width: 150),
+    data_table.actions_column("Actions", width: 170),
   ]
   live table = data_table.table(everyone, row => row.id, @columns, default_sort: "-ceiling,name")
 
@@ -76,12 +76,14 @@ view LoadCell(person: Listed) {
 }
 
 view ServingButton(person: Listed) {
+  verb = if person.is_serving { "Record handover" } else { "Undo handover" }
+
   <button
-    class="ghost small"
-    aria-label="{person.name} {if person.is_serving { "has handed over" } else { "is serving again" }}"
+    class="small"
+    aria-label="{verb} for {person.name}"
     on.click={await Server.treasurers.set_serving(person.id, not person.is_serving)}
   >
-    if person.is_serving { "Has handed over" } else { "Is serving again" }
+    {verb}
   </button>
 }
 

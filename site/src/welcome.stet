@@ -17,7 +17,7 @@ pub view Welcome() {
         }
       </ol>
       <p class="muted">
-        "You start with a small parish, and each review that you finish opens the next size up. You're never asked to check the person who checks you, or the same parish three years running."
+        "You start with a small parish, and each review that you finish opens the next size up. You never check the person who checks you, or the same parish three years running."
       </p>
     </div>
     <SignInForm/>
