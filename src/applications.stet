@@ -7,6 +7,7 @@ import server/private_rows { Private }
 import ../share/bands { Band }
 import ./access
 import ./account
+import ./notices
 import ./parishes
 import ./state { Application, Contact, Name, Parish, Phone, State, Treasurer }
 
@@ -89,6 +90,11 @@ export mutation let_in(staff: Staff, edit db: State, edit tx: Tx, seen: Seen<App
 
   db.treasurers.insert(id, Treasurer { parish_id })
   db.applications.remove(id)
+  notices.tell(
+    edit tx,
+    id,
+    "You're in, as the treasurer of {parish_name}. Could you offer to review?",
+  )
 }
 
 export mutation turn_down(staff: Staff, edit db: State, seen: Seen<Applicant>) {

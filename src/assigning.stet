@@ -5,6 +5,7 @@ import ../share/bands { Band }
 import ./access
 import ./account
 import ./eligibility
+import ./notices
 import ./state { Review, State }
 import ./suggestions { Fit }
 import ./summaries { Assignment }
@@ -96,9 +97,10 @@ fn send_request(edit db: State, edit tx: Tx, year: Int, parish_id: Str, reviewer
   }
 
   db.reviews.put((year, parish_id), request)
+  notices.tell(edit tx, reviewer_id, "Would you review the {year} accounts of {parish.name}?")
 }
 
-export mutation withdraw(staff: Staff, edit db: State, seen: Seen<Assignment>) {
+export mutation withdraw(staff: Staff, edit db: State, edit tx: Tx, seen: Seen<Assignment>) {
   key = seen.value.key()
   review = access.review_for_secretary(staff, db, key)
   seen.check_unchanged(summaries.assignment(db, key, review))
@@ -107,4 +109,10 @@ export mutation withdraw(staff: Staff, edit db: State, seen: Seen<Assignment>) {
   }
 
   db.drop_review(key)
+  notices.tell(
+    edit tx,
+    review.reviewer_id,
+    "You're no longer needed to review {db.parish(key.1).name}",
+  )
+  notices.tell_of_leaving(db, edit tx, key, review)
 }

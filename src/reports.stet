@@ -6,6 +6,7 @@ import server/private_rows { Private }
 import ../share/checklist { Check, Finding }
 import ./access
 import ./account
+import ./notices
 import ./state { LongNote, Report, Review, ReviewKey, State }
 import ./summaries { Summary }
 
@@ -74,6 +75,16 @@ export mutation hand_in(
   report = checked_report(change.over(form_of(access.report(db, user, key))))
   db.reports.put(key, Private(parish_id, copy report))
   db.reviews.put(key, Review { ..review, stage: :reported, since: tx.now })
+  if review.stage is :accepted {
+    name = account.name_of(db, tx.user_id)
+    notices.tell_parish(
+      db,
+      edit tx,
+      parish_id,
+      "Please read {name}'s report on your {year} accounts",
+    )
+  }
+
   form_of(report)
 }
 

@@ -2,7 +2,9 @@
 import calls { Seen }
 import server/backend { Now, Tx, User }
 import ./access
+import ./account
 import ./eligibility
+import ./notices
 import ./state { Note, Review, State }
 import ./summaries { Assignment, Summary }
 
@@ -28,6 +30,8 @@ export mutation accept(edit db: State, edit tx: Tx, seen: Seen<Assignment>) {
 
   seen.check_unchanged(summaries.assignment(db, key, review))
   db.reviews.put(key, Review { ..review, band, stage: :accepted, since: tx.now })
+  name = account.name_of(db, tx.user_id)
+  notices.tell_parish(db, edit tx, key.1, "{name} will review your {key.0} accounts")
 }
 
 // This turns down a request, or gives back a review that was accepted.
@@ -46,6 +50,9 @@ export mutation decline(edit db: State, edit tx: Tx, seen: Seen<Assignment>, rea
   }
 
   db.drop_review(key)
+  news = "{account.name_of(db, tx.user_id)} won't be reviewing {db.parish(key.1).name}"
+  notices.tell_secretary(edit tx, review.asker_id, news)
+  notices.tell_of_leaving(db, edit tx, key, review)
 }
 
 export mutation confirm(edit db: State, edit tx: Tx, seen: Seen<Assignment>) {
@@ -57,4 +64,9 @@ export mutation confirm(edit db: State, edit tx: Tx, seen: Seen<Assignment>) {
 
   seen.check_unchanged(summaries.assignment(db, key, review))
   db.reviews.put(key, Review { ..review, stage: :confirmed, since: tx.now })
+  notices.tell(
+    edit tx,
+    review.reviewer_id,
+    "{db.parish(key.1).name} has confirmed your review. Thank you!",
+  )
 }

@@ -22,7 +22,7 @@ view ParishesScreen() at "/parishes" in Shell {
   var is_adding = false
 
   fn ask_all(year: Int, pairings: List<Pairing>) {
-    detail = "Each reviewer can then accept or decline."
+    detail = "Each reviewer gets an email, and can accept or decline."
     if await dialog.confirm("Send {pairings.size} requests?", detail: detail, accept: "Ask them") {
       await Server.assigning.ask_all(year, pairings)
       toasts.show("The requests are on their way.", kind: :success)

@@ -1,0 +1,48 @@
+import server/scenarios { checkpoint, last_as_reply, wait }
+import ./assigning
+import ./cast { Cast, accepting, gather, seen }
+import ./main { play }
+import ./reports { reporting }
+import ./reviews
+
+with scenarios
+
+// Returns the first line of each mail that a step sends to someone.
+fn mail_to(name: Str, step: fn()) -> List<Text> {
+  wait(30s)
+  since = checkpoint()
+  step()
+  wait(30s)
+  since.outgoing_calls("MAIL {name}@example.com")
+    .map(call => Text(last_as_reply([copy call]).body.lines()[0]))
+}
+
+test "each step of a review is mailed to whoever is waiting for it" {
+  play(() => {
+    cast = gather()
+    Cast { ann, bo, .. } = cast
+    expect mail_to("Ann", () => cast.ask(ann, bo)) == ["Would you review the 2026 accounts of Box?"]
+    expect mail_to("Bo", () => ann.client.send(accepting(ann, bo)))
+      == ["Ann will review your 2026 accounts"]
+    expect mail_to("Bo", () => { _ = ann.client.send(reporting(bo, "Cash is missing")) })
+      == ["Please read Ann's report on your 2026 accounts"]
+    expect mail_to("Ann", () => bo.client.send(Server.reviews.confirm(seen(ann, bo))))
+      == ["Box has confirmed your review. Thank you!"]
+  })
+}
+
+test "the secretary hears of a refusal, but the parish only if it had been accepted" {
+  play(() => {
+    cast = gather()
+    Cast { secretary, ann, bo, .. } = cast
+    cast.ask(ann, bo)
+    expect mail_to("Bo", () => ann.client.send(Server.reviews.decline(seen(ann, bo), "Too far")))
+      .is_empty()
+    cast.ask(ann, bo)
+    expect mail_to("admin", () => ann.client.send(Server.reviews.decline(seen(ann, bo), "Too far")))
+      == ["Ann won't be reviewing Box"]
+    cast.take_on(ann, bo)
+    expect mail_to("Bo", () => secretary.send(Server.assigning.withdraw(seen(ann, bo))))
+      == ["Ann is no longer reviewing your 2026 accounts"]
+  })
+}
