@@ -6,7 +6,7 @@ import ./access
 import ./account
 import ./eligibility
 import ./notices
-import ./state { Review, State }
+import ./state { Parish, Review, State }
 import ./suggestions { Fit }
 import ./summaries { Assignment }
 
@@ -64,22 +64,31 @@ export mutation ask_all(_: Staff, edit db: State, edit tx: Tx, year: Int, pairin
   }
 }
 
-fn send_request(edit db: State, edit tx: Tx, year: Int, parish_id: Str, reviewer_id: Str) {
+// Returns the parish if it still needs a reviewer for that year.
+pub fn parish_in_need(db: State, year: Int, parish_id: Str) -> Parish {
   if year != db.year {
     fail calls.invalid("The district is now reviewing the {db.year} accounts.")
   }
 
   parish = db.parishes.get(parish_id) else fail calls.not_found("There's no such parish.")
-  who = eligibility.reviewer(db, reviewer_id)
-    else fail calls.not_found("There's no such treasurer.")
-  name = account.name_of(db, reviewer_id)
-
   if parish.is_closed { fail calls.invalid("{parish.name} has closed.") }
+  if db.outside.has((year, parish_id)) {
+    fail calls.invalid("{parish.name} has an outside examiner this year.")
+  }
+
   if eligibility.standing_review(db, parish_id) is some(standing) {
     holder = account.name_of(db, standing.reviewer_id)
     fail calls.invalid("{holder} has already been asked to review {parish.name}.")
   }
 
+  parish
+}
+
+fn send_request(edit db: State, edit tx: Tx, year: Int, parish_id: Str, reviewer_id: Str) {
+  parish = parish_in_need(db, year, parish_id)
+  who = eligibility.reviewer(db, reviewer_id)
+    else fail calls.not_found("There's no such treasurer.")
+  name = account.name_of(db, reviewer_id)
   if eligibility.obstacle(db, who, year, parish_id, parish.band) is some(obstacle) {
     fail calls.invalid("{name} can't review {parish.name}. {obstacle.to_secretary}")
   }

@@ -8,7 +8,7 @@ import ./state { Stage, State }
 import ./suggestions { Suggestion }
 import ./summaries { Summary }
 
-pub type Status = needs_reviewer | asked | accepted | reported | confirmed | closed
+pub type Status = needs_reviewer | asked | accepted | reported | confirmed | outside | closed
 
 // `reviewer` is whoever has been asked, or else the person who is suggested.
 pub data Row {
@@ -49,14 +49,19 @@ fn row(db: State, id: Str, suggestion: read Suggestion?, now: Moment) -> Row {
   parish = db.parish(id)
   review =
     eligibility.standing_review(db, id).map(it => summaries.summary(db, (db.year, id), it, now))
+  examiner = db.outside.get((db.year, id))
   Row {
     id,
     name: parish.name,
     treasurers: parishes.treasurer_names(db, id).join(" and "),
     band: parish.band,
-    status: status(parish.is_closed, review?.assignment.stage),
+    status: if examiner is none {
+      status(parish.is_closed, review?.assignment.stage)
+    } else {
+      :outside
+    },
     is_overdue: review?.is_overdue == true,
-    reviewer: review?.reviewer_name else suggestion?.name else "",
+    reviewer: review?.reviewer_name else suggestion?.name else examiner else "",
     suggested_id: suggestion?.reviewer_id,
     is_step_up: suggestion?.is_step_up == true,
   }

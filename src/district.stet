@@ -63,9 +63,11 @@ export query calendar(_: Staff, db: State, now: Now) -> Calendar {
   Calendar {
     year: db.year,
     may_open_next: has_begun(db.year + 1, now),
-    first_years: if db.reviews.size() == 0 { first_years(now) } else { [] },
+    first_years: if has_reviews(db) { [] } else { first_years(now) },
   }
 }
+
+fn has_reviews(db: State) -> Bool { db.reviews.size() > 0 or db.outside.size() > 0 }
 
 fn has_begun(year: Int, now: Moment) -> Bool { year <= time.date(now).year }
 
@@ -74,7 +76,7 @@ fn first_years(now: Moment) -> List<Int> {
 }
 
 export mutation start_from(_: Staff, edit db: State, now: Now, year: Int) {
-  if db.reviews.size() > 0 {
+  if has_reviews(db) {
     fail calls.invalid("Reviews have begun, so the year can't be changed.")
   }
 

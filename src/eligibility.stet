@@ -44,7 +44,9 @@ pub fn standing_review(db: State, parish_id: Str) -> Review? {
 }
 
 pub fn needs_reviewer(db: State, parish_id: Str) -> Bool {
-  not db.parish(parish_id).is_closed and standing_review(db, parish_id) is none
+  not db.parish(parish_id).is_closed
+    and not db.outside.has((db.year, parish_id))
+    and standing_review(db, parish_id) is none
 }
 
 // Returns the parishes that someone has taken on this year, or could still accept.

@@ -10,7 +10,7 @@ import ./summaries { Summary }
 pub data Rung { key band: Band, is_open: Bool, finished: Int }
 
 // `reviews` has this year's, and any earlier one that still needs confirming.
-pub data OwnParish { id: Text, name: Text, reviews: List<Summary> }
+pub data OwnParish { id: Text, name: Text, reviews: List<Summary>, examiner: Text? }
 
 // Someone who has handed over the books has no `parish`.
 pub data Home { ladder: List<Rung>, parish: OwnParish? }
@@ -39,5 +39,5 @@ fn own_parish(db: State, user: User, id: Str, now: Moment) -> OwnParish? {
     }
   }
 
-  OwnParish { id, name: db.parish(id).name, reviews }
+  OwnParish { id, name: db.parish(id).name, reviews, examiner: db.outside.get((db.year, id)) }
 }

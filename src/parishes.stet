@@ -18,7 +18,7 @@ export mutation add(_: Staff, edit db: State, edit tx: Tx, name: Name, band: Ban
 
 pub data Details { name: Name, band: Band, next_band: Band? }
 
-// `reviews` has the newest first.
+// `reviews` has the newest first, and `examiner` is this year's from outside the scheme.
 pub data FullParish {
   id: Text,
   details: Details,
@@ -26,6 +26,7 @@ pub data FullParish {
   is_band_settled: Bool,
   treasurers: List<Text>,
   reviews: List<Summary>,
+  examiner: Text?,
 }
 
 export query one(user: User, db: State, now: Now, id: Text) -> FullParish {
@@ -45,6 +46,7 @@ export query one(user: User, db: State, now: Now, id: Text) -> FullParish {
     is_band_settled: db.reviewer_of(db.year, id) is not none,
     treasurers: treasurer_names(db, id),
     reviews,
+    examiner: db.outside.get((db.year, id)),
   }
 }
 

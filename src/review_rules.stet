@@ -42,6 +42,18 @@ pub fn band_is_settled(before: State, after: State) -> Bool {
   })
 }
 
+// The table's key allows only one review, so this is about examiners from outside the scheme.
+pub fn one_reviewer(before: State, after: State) -> Bool {
+  after.reviews.all_changes(
+    before.reviews,
+    (key, was, now) => was is not none or now is none or not after.outside.has(key),
+  )
+    and after.outside.all_changes(
+      before.outside,
+      (key, _, now) => now is none or not after.reviews.has(key),
+    )
+}
+
 // Returns the review if this change commits someone to it, or alters who or at what band.
 fn newly_taken_on(was: Review?, now: Review?) -> Review? {
   review = try now

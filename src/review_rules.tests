@@ -112,3 +112,15 @@ test "a report is its reviewer's, until it's confirmed" {
   force(edit before, 2026, "ash", "bo", :confirmed)
   expect broken_rule(before, "bo", db => db.reports.remove((2026, "ash"))) == rule
 }
+
+test "a parish doesn't have both a reviewer and an outside examiner" {
+  rule = "a parish has one reviewer a year"
+  expect broken_rule(
+    with_review(2026, "ash", "bo", :asked),
+    "sue",
+    db => db.outside.put((2026, "ash"), "Finch"),
+  ) == rule
+  var before = sample_state()
+  before.outside.put((2026, "ash"), "Finch")
+  expect broken_rule(before, "sue", db => force(edit db, 2026, "ash", "bo", :asked)) == rule
+}

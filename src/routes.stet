@@ -11,6 +11,7 @@ import ./home
 import ./notices
 import ./offers
 import ./outlook
+import ./outside
 import ./parishes
 import ./people
 import ./reports
@@ -36,6 +37,7 @@ pub fn add(edit router: backend.Router) {
   home.add_routes(edit router)
   offers.add_routes(edit router)
   outlook.add_routes(edit router)
+  outside.add_routes(edit router)
   parishes.add_routes(edit router)
   people.add_routes(edit router)
   reports.add_routes(edit router)

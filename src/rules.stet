@@ -10,7 +10,8 @@ pub fn serves(db: State, actor: Actor, parish_id: Str) -> Bool {
 
 pub fn district(before: State, after: State, actor: Actor) -> Bool {
   keeps_year = after.year == before.year or before.year == state.no_year
-  actor.is_secretary or (keeps_year and after.district == before.district)
+  keeps_examiners = after.outside.all_changes(before.outside, (_, _, _) => false)
+  actor.is_secretary or (keeps_year and keeps_examiners and after.district == before.district)
 }
 
 // A district may choose where to start, until it has a review.

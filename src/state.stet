@@ -95,6 +95,7 @@ pub type State {
   pub parishes: store.Table<Text, Parish> = store.Table(),  // by id
   pub reviews: store.Table<ReviewKey, Review, store.InMemory, ReviewIndexes> = store.Table(),
   pub reports: store.Table<ReviewKey, Private<Report>> = store.Table(),  // owned by the parish
+  pub outside: store.Table<ReviewKey, Name> = store.Table(),  // examiners from outside the scheme
 
   // Why someone turned a review down, by its year, its parish and their id.
   pub declines: store.Table<(Int, Text, Text), Note> = store.Table(),
@@ -195,5 +196,11 @@ pub State is saved_state.Stored {
       review_rules.no_third_year(before, after),
     )
     proved require kept_runs
+
+    kept_single = checks.keeps_rule(
+      "a parish has one reviewer a year",
+      review_rules.one_reviewer(before, after),
+    )
+    proved require kept_single
   }
 }

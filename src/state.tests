@@ -72,6 +72,7 @@ test "a parish is edited only by its serving treasurers or a secretary" {
 test "only a secretary runs the district" {
   expect is_allowed("sue", db => { db.year = 2027 })
   expect not is_allowed(each("ann", ""), db => { db.year = 2027 })
+  expect not is_allowed("ann", db => db.outside.put((2026, "ash"), "A Friend"))
   expect not is_allowed("ann", db => { db.district.name = "Mine" })
 }
 

@@ -11,6 +11,7 @@ table status_label(status: Status) -> Str {
   :accepted       => "Under way"
   :reported       => "Awaiting confirmation"
   :confirmed      => "Confirmed"
+  :outside        => "Outside examiner"
   :closed         => "Closed"
 }
 
@@ -93,7 +94,7 @@ view NextStep(row: Row, year: Int) {
     </button>
   } else if row.status is :needs_reviewer {
     <a href="/parishes/{row.id}" aria-label="See why for {row.name}">"See why"</a>
-  } else if row.status is not :closed {
+  } else if row.status is not :outside | :closed {
     <a href="/reviews/{year}/{row.id}" aria-label="Open the review of {row.name}">"Open"</a>
   }
 }

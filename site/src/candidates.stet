@@ -1,7 +1,9 @@
 // Where a secretary chooses a parish's reviewer by hand, and sees why the others can't be asked.
 import ../../src/assigning { Candidate }
+import ../../src/outside
 import ../../src/suggestions { Fit }
 import ./band_views { BandTag }
+import ./layout { Field }
 
 // This draws nothing if the parish doesn't need a reviewer.
 pub view Candidates(parish_id: Text, year: Int) {
@@ -41,6 +43,10 @@ pub view Candidates(parish_id: Text, year: Int) {
         </ul>
       </details>
     }
+    <form class="row" on.submit={await Server.outside.arrange(year, parish_id, form)}>
+      <Field label="Or name an outside examiner" name="examiner" required autocomplete="off"/>
+      <button>"Record"</button>
+    </form>
   </div>
 }
 

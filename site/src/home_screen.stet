@@ -79,7 +79,9 @@ view OwnParishCard(parish: OwnParish, year: Int) {
     class.attention={parish.reviews.any(it => it.assignment.stage is :reported)}
   >
     <h2>"Who checks " <a href="/parishes/{parish.id}">{parish.name}</a></h2>
-    if not parish.reviews.any(it => it.assignment.year == year) {
+    if parish.examiner is some(examiner) {
+      <p>"{examiner} is examining your {year} accounts."</p>
+    } else if not parish.reviews.any(it => it.assignment.year == year) {
       <p class="muted">"The secretary is finding someone for your {year} accounts."</p>
     }
     <ul class="list">

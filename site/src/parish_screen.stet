@@ -3,6 +3,7 @@ import editing { Draft }
 import widgets/toasts
 import ../../src/account
 import ../../src/district { BandMeaning }
+import ../../src/outside
 import ../../src/parishes { FullParish }
 import ../../src/summaries { Summary }
 import ./band_views { BandCard, BandOptions, BandTag }
@@ -33,6 +34,16 @@ view ParishScreen(id: Text) at "/parishes/{id}" in Shell {
   <div class="main-and-side">
     <div class="stack">
       if @me.is_secretary { <Candidates parish_id={id} year={@overview.year}/> }
+      if @parish.examiner is some(examiner) {
+        <div class="card row">
+          <p>"{examiner} is examining the {@overview.year} accounts, outside the scheme."</p>
+          if @me.is_secretary {
+            <button class="end" on.click={await Server.outside.cancel(@overview.year, id)}>
+              "Cancel that"
+            </button>
+          }
+        </div>
+      }
       <History reviews={@parish.reviews}/>
     </div>
     <DetailsForm parish={@parish} year={@overview.year} bands={@overview.bands}/>

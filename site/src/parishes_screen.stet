@@ -39,7 +39,7 @@ view ParishesScreen() at "/parishes" in Shell {
       </button>
     }
   </header>
-  <Totals rows={@current.rows.filter(row => row.status is not :closed)}/>
+  <Totals rows={@current.rows.filter(row => row.status is not :outside | :closed)}/>
   <BoardTable rows={@current.rows} year={@overview.year}/>
   if not @current.left_over.is_empty() { <LeftOver reviews={@current.left_over}/> }
   if @is_adding { <NewParishDialog on.close={@is_adding = false}/> }

@@ -1,0 +1,46 @@
+import test_tabs { css }
+import server/scenarios
+import ./cast { Cast, gather }
+import ./main { play }
+
+with scenarios
+
+test "a parish with an outside examiner needs no reviewer, until that's canceled" with test_tabs {
+  play(() => {
+    cast = gather()
+    Cast { secretary, ann, bo, .. } = cast
+    tab = secretary.open_tab("/parishes/{bo.parish_id}")
+    tab.type("Or name an outside examiner", "Finch & Co")
+    tab.click("Record")
+    expect tab.is_visible("Finch & Co is examining the 2026 accounts, outside the scheme.")
+    expect bo.client.open_tab("/").is_visible("Finch & Co is examining your 2026 accounts.")
+    expect cast.ask(ann, bo) fails e and e.message == "Box has an outside examiner this year."
+
+    tab.click("Parishes")
+    expect tab.texts(css(".stats dd")) == ["3", "0", "0", "0 of 3"]
+    expect tab.has_text(css("tbody tr:last-child"), "Finch & Co")
+    tab.click("Box")
+    tab.click("Cancel that")
+    cast.ask(ann, bo)
+    expect secretary.send(Server.outside.arrange(2026, bo.parish_id, "Finch & Co")) fails e
+      and e.message == "Ann has already been asked to review Box."
+  })
+}
+
+test "an outside examiner can't do three years running either" {
+  play(() => {
+    cast = gather(2024)
+    Cast { secretary, di, .. } = cast
+    for year in [2024, 2025] {
+      secretary.send(Server.outside.arrange(year, di.parish_id, "J. Finch"))
+      cast.open_next_year()
+    }
+
+    expect secretary.send(Server.outside.cancel(2025, di.parish_id)) fails e and e.kind is :invalid
+    expect secretary.send(Server.outside.arrange(2026, di.parish_id, "j finch")) fails e
+      and e.message.contains("third year running")
+    expect di.client.send(Server.outside.arrange(2026, di.parish_id, "A Friend")) fails e
+      and e.kind is :forbidden
+    secretary.send(Server.outside.arrange(2026, di.parish_id, "M. Wren"))
+  })
+}
