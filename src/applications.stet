@@ -51,6 +51,12 @@ export mutation apply(
   }
 
   email = tx.members.get(user.id)?.name else panic("the caller has an account")
+
+  // Only the first application is mailed, so that a stranger can't fill the secretaries' inboxes.
+  if not db.applications.has(user.id) {
+    notices.tell_secretaries(edit tx, "A treasurer is waiting to be let in")
+  }
+
   db.applications.put(user.id, Application { parish_name, band })
   db.contacts.put(user.id, Private(user.id, Contact { email, phone }))
 }

@@ -46,6 +46,11 @@ pub fn tell_secretary(edit tx: Tx, user_id: Str, news: Str) {
   if rank >= Role.secretary.rank() { tell(edit tx, user_id, news) }
 }
 
+pub fn tell_secretaries(edit tx: Tx, news: Str) {
+  secretaries = tx.members.list().items.filter(member => member.role >= Role.secretary.rank())
+  for member in secretaries { tell(edit tx, member.id, news) }
+}
+
 // Sends notices until the server stops. `account_mail.send_links` logs any wrong setting.
 pub fn send_all() {
   (mailer, site_url) = account_mail.read_settings() catch _ { return }

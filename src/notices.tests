@@ -1,4 +1,6 @@
 import server/scenarios { checkpoint, last_as_reply, wait }
+import ./account { joined }
+import ./applications
 import ./assigning
 import ./cast { Cast, accepting, gather, seen }
 import ./main { play }
@@ -44,5 +46,18 @@ test "the secretary hears of a refusal, but the parish only if it had been accep
     cast.take_on(ann, bo)
     expect mail_to("Bo", () => secretary.send(Server.assigning.withdraw(seen(ann, bo))))
       == ["Ann is no longer reviewing your 2026 accounts"]
+  })
+}
+
+test "the secretary hears of a newcomer once, however often they apply" {
+  play(() => {
+    ann = joined("Ann")
+    sent = mail_to("admin", () => {
+      for name in ["Ash", "Ashby", "Ashton"] {
+        ann.send(Server.applications.apply(name, :small, ""))
+      }
+    })
+
+    expect sent == ["A treasurer is waiting to be let in"]
   })
 }
