@@ -10,6 +10,8 @@ import ./offers { offer }
 import ./people { invited }
 import ./reports { reporting }
 import ./reviews
+import ./parishes
+import ./outside
 
 with scenarios
 
@@ -98,6 +100,15 @@ fn parishes_in_a_ring(name: Str) -> List<Volunteer> {
     offer(reviewer, 2)
     admin.send(Server.assigning.ask(2026, ring[(i + 1) % 3].parish_id, reviewer.id))
   }
+
+  spare =
+    ["x", "y", "z"].map(letter => admin.send(Server.parishes.add("St {letter}-{name}", :small)))
+  admin.send(Server.assigning.ask_all(2026, [0, 1].map(i => assigning.Pairing {
+    parish_id: spare[i],
+    reviewer_id: ring[i].id,
+  })))
+
+  admin.send(Server.outside.arrange(2026, spare[2], "Examiner {name}"))
 
   for i in 0..2 {
     ring[i].client.send(accepting(ring[i], ring[i + 1]))

@@ -4,6 +4,7 @@ import time
 import server/backend { Now, Staff, User }
 import server/rules
 import ../share/bands { Band }
+import ./promises
 import ./state { database, Name, Note, State }
 
 // Each band's field says in the district's own words which parishes belong in it.
@@ -111,6 +112,8 @@ fn move_to_next_bands(edit db: State) {
 
 fn drop_requests(edit db: State, year: Int) {
   for key in db.reviews.all().under(year).keys() {
+    invariant promises.commits_nobody(old db, db)
+
     if db.reviews.get(key)?.stage == :asked { db.drop_review(key) }
   }
 }

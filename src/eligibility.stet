@@ -1,5 +1,6 @@
 // Who may review whom. Asking, accepting, the suggestions and the outlook all go by `obstacle`.
 import ../share/bands { Band }
+import ./promises
 import ./state { Review, ReviewKey, State }
 
 pub table Obstacle | to_reviewer: Str                                        | to_secretary: Str {
@@ -18,6 +19,17 @@ pub fn reviewer(db: State, id: Str) -> Reviewer? {
 
 // Returns why someone can't review a parish that's in `band`, or none if they can.
 pub fn obstacle(db: State, who: Reviewer, year: Int, parish_id: Str, band: Band) -> Obstacle? {
+  // The rules would all hold if everyone were refused, so this says that nobody is without cause.
+  claim if result is not none {
+    who.home_id == parish_id
+      or band.level > who.ceiling.level
+      or promises.would_be_third_year(db, who.id, year, parish_id)
+      or (any other: Text {
+        promises.is_from(db, other, parish_id)
+          and promises.is_reviewing(db, other, year, who.home_id)
+      })
+  }
+
   if who.home_id == parish_id { return :own_parish }
   if band.level > who.ceiling.level { return :too_large }
   if db.would_run_three_years(who.id, year, parish_id) { return :third_year }

@@ -19,8 +19,31 @@ pub fn State.home_of(self, treasurer_id: Str) -> Text? { @treasurers.get(treasur
 
 // Returns the largest band that someone has been confirmed as finishing.
 pub fn State.largest_finished(self, reviewer_id: Str) -> Band? {
-  theirs = @reviews.all_with_key(it => it.reviewer, reviewer_id).values()
-  theirs.filter(review => review.stage is :confirmed).max_by(review => review.band.level)?.band
+  claim if result is some(band) {
+    any key: ReviewKey {
+      @reviews.row(key) is some(review)
+        and review.reviewer_id == reviewer_id
+        and review.stage is :confirmed
+        and review.band == band
+    }
+  }
+
+  claim every key: ReviewKey {
+    if @reviews.row(key) is some(review)
+        and review.reviewer_id == reviewer_id
+        and review.stage is :confirmed {
+      result is some(band) and review.band.level <= band.level
+    }
+  }
+
+  theirs = @reviews.all_with_key(it => it.reviewer, reviewer_id).keys()
+  best = try theirs.max_by(key => @finished_band(key)?.level else 0)
+  @finished_band(best)
+}
+
+fn State.finished_band(self, key: ReviewKey) -> Band? {
+  review = try @reviews.get(key)
+  if review.stage is :confirmed { review.band } else { none }
 }
 
 // Returns whether reviewing the parish in `year` would give someone three years in a row there.

@@ -17,7 +17,9 @@ pub fn match_up(needs: [Need], helpers: [Helper]) -> List<Int?> {
   var plan = Plan { reviewers: List.filled(needs.size, none), loads: List.filled(helpers.size, 0) }
   for parish in 0..needs.size {
     var tried = Set<Int>()
-    _ = problem.cover(edit plan, parish, edit tried)
+
+    // A chain of a thousand reassignments is given up, which leaves the plan as it was.
+    _ = problem.cover(edit plan, parish, edit tried) catch TooDeep(_) { false }
   }
 
   plan.reviewers
@@ -35,6 +37,8 @@ fn Plan.set(edit self, parish: Int, reviewer: Int?) {
 // Finds the parish a reviewer, and leaves no other without one. If it can't, the plan is unchanged.
 // Room is made for each helper at most once, which is what ends the search.
 fn Problem.cover(self, edit plan: Plan, parish: Int, edit tried: Set<Int>) -> Bool {
+  max_depth 1_000
+
   candidates = @needs[parish].candidates
   free = candidates.filter(it => @has_room(plan, it) and @swap_with(plan, parish, it) is none)
   if free.min_by(it => plan.loads[it]) is some(helper) {

@@ -1,37 +1,61 @@
 // The rules about reviews, which `State.rules` and `State.invariants` test after every change.
+import ./promises
 import ./rules { Actor }
-import ./state { Review, State }
+import ./state { Review, ReviewKey, State }
 
 // ## Who reviews whom
 
-// Nobody reviews their own parish, or the parish of someone who reviews theirs in the same year.
 pub fn no_swaps(before: State, after: State) -> Bool {
-  after.reviews.all_changes(before.reviews, (key, was, now) => {
-    (year, parish_id) = key
-    review = newly_taken_on(was, now) else return true
-    home_id = after.home_of(review.reviewer_id) else return false
-    counterpart = after.reviewer_of(year, home_id) else return true
-    after.home_of(counterpart) != parish_id
-  })
+  after.reviews.all_changes(
+    before.reviews,
+    (key, was, now) => newly_taken_on(was, now) is none or is_one_way(after, key),
+  )
 }
 
 pub fn no_third_year(before: State, after: State) -> Bool {
-  after.reviews.all_changes(before.reviews, (key, was, now) => {
-    (year, parish_id) = key
-    review = newly_taken_on(was, now) else return true
-    not after.would_run_three_years(review.reviewer_id, year, parish_id)
-  })
+  after.reviews.all_changes(
+    before.reviews,
+    (key, was, now) => newly_taken_on(was, now) is none or is_short_run(after, key),
+  )
+}
+
+// The same two rules for the rows that a release starts with, in a form that a proof can follow.
+pub fn is_all_fair(db: State) -> Bool {
+  claim if result { promises.is_fair(db) }
+
+  db.reviews.all().keys().all(key => is_one_way(db, key) and is_short_run(db, key))
+}
+
+// Nobody reviews their own parish, or the parish of someone who reviews theirs in the same year.
+fn is_one_way(db: State, key: ReviewKey) -> Bool {
+  (year, parish_id) = key
+  reviewer_id = db.reviewer_of(year, parish_id) else return true
+  home_id = db.home_of(reviewer_id) else return false
+  counterpart = db.reviewer_of(year, home_id) else return true
+  db.home_of(counterpart) != parish_id
+}
+
+fn is_short_run(db: State, key: ReviewKey) -> Bool {
+  (year, parish_id) = key
+  reviewer_id = db.reviewer_of(year, parish_id) else return true
+  not db.would_run_three_years(reviewer_id, year, parish_id)
+}
+
+pub fn one_band_at_a_time(before: State, after: State) -> Bool {
+  after.reviews.all_new_values(
+    before.reviews,
+    review => (review.stage is :asked, review.reviewer_id, review.band),
+    ((is_asked, id, band)) => is_asked
+      or band.level <= (before.largest_finished(id)?.level else 0) + 1,
+  )
 }
 
 // A review is taken on in the year that's open, at the band that the parish is really in.
-pub fn one_band_at_a_time(before: State, after: State) -> Bool {
+pub fn band_is_true(before: State, after: State) -> Bool {
   after.reviews.all_changes(before.reviews, (key, was, now) => {
     (year, parish_id) = key
     review = newly_taken_on(was, now) else return true
-    finished = before.largest_finished(review.reviewer_id)?.level else 0
-    year == after.year
-      and after.parishes.get(parish_id)?.band == review.band
-      and review.band.level <= finished + 1
+    year == after.year and after.parishes.get(parish_id)?.band == review.band
   })
 }
 

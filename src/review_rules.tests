@@ -44,6 +44,15 @@ test "nobody reviews one parish three years running" {
   expect accepting(db, "box", "ann") is none
 }
 
+test "a release's test of the saved reviews finds a swap or a third year" {
+  var db = with_review(2025, "box", "ann", :confirmed)
+  force(edit db, 2024, "box", "ann", :confirmed)
+  expect is_all_fair(db)
+  (year, parish_id, reviewer_id) = each((2025, "ash", "bo"), (2026, "box", "ann"))
+  force(edit db, year, parish_id, reviewer_id, :accepted)
+  expect not is_all_fair(db)
+}
+
 test "only a confirmed review opens a band, and only the next one" {
   expect accepting(sample_state(), "cedar", "ann") == ladder
   unconfirmed = with_review(2025, "box", "ann", each(Stage.accepted, Stage.reported))
@@ -55,6 +64,13 @@ test "only a confirmed review opens a band, and only the next one" {
 }
 
 test "a review can't be saved under another band than its parish's" {
+  expect broken_rule(with_review(2026, "dale", "ann", :asked), "ann", db => {
+    _ = db.reviews.update((2026, "dale"), review => {
+      review.stage = :accepted
+      review.band = :small
+    })
+  }) == "a review has its parish's band"
+
   before = with_review(2026, "box", "ann", :accepted)
   expect broken_rule(before, "bo", db => {
     _ = db.reviews.update((2026, "box"), review => {

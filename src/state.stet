@@ -9,6 +9,7 @@ import server/saved_state
 import server/store
 import ../share/bands { Band }
 import ../share/checklist { Check, Finding }
+import ./promises
 import ./review_rules
 import ./roles { Role }
 import ./rules
@@ -172,6 +173,10 @@ pub State is saved_state.Stored {
     )
     proved require kept_ladder
 
+    kept_true_band =
+      tx.keeps_rule("a review has its parish's band", review_rules.band_is_true(before, after))
+    proved require kept_true_band
+
     kept_band = tx.keeps_rule(
       "an accepted review settles the band",
       review_rules.band_is_settled(before, after),
@@ -202,5 +207,14 @@ pub State is saved_state.Stored {
       review_rules.one_reviewer(before, after),
     )
     proved require kept_single
+
+    // `before` is empty when a release starts.
+    starts_fair = before.reviews.size() > 0 or review_rules.is_all_fair(after)
+    checks.guard_rule("the saved reviews are fair", starts_fair)
+
+    // A change tests only the rows that it edits. This shows that the whole record stays fair.
+    proved require if promises.is_fair(before) and starts_fair and checks.have_passed() {
+      promises.is_fair(after)
+    }
   }
 }
