@@ -3,6 +3,7 @@
 import calls
 import server/backend { Staff, User }
 import server/private_rows
+import ./promises
 import ./roles { Role }
 import ./state { Contact, Parish, Report, Review, ReviewKey, State, Treasurer }
 
@@ -68,7 +69,7 @@ pub fn report(db: State, user: User, key: ReviewKey) -> Report? {
     db.reviews.row(key) is some(review)
       and (user.role >= Role.secretary.rank()
         or review.reviewer_id == user.id
-        or (db.treasurers.row(user.id) is some(row) and row.is_serving and row.parish_id == key.1))
+        or promises.keeps_books(db, user.id, key.1))
   }
 
   if not may_read(db, user, key, try db.reviews.get(key)) { return none }
@@ -83,8 +84,8 @@ pub fn contact_in_review(db: State, user: User, key: ReviewKey, id: Str) -> Cont
   claim if result is not none and user.role < Role.secretary.rank() {
     db.reviews.row(key) is some(review)
       and review.stage is not :asked
-      and (review.reviewer_id == user.id or is_serving(db, user.id, key.1))
-      and (review.reviewer_id == id or is_serving(db, id, key.1))
+      and (review.reviewer_id == user.id or promises.keeps_books(db, user.id, key.1))
+      and (review.reviewer_id == id or promises.keeps_books(db, id, key.1))
   }
 
   review = try db.reviews.get(key)

@@ -14,6 +14,10 @@ pub spec fn is_from(db: State, person: Str, parish: Str) -> Bool {
   db.treasurers.row(person) is some(row) and row.parish_id == parish
 }
 
+pub spec fn keeps_books(db: State, person: Str, parish: Str) -> Bool {
+  db.treasurers.row(person) is some(row) and row.parish_id == parish and row.is_serving
+}
+
 // Only treasurers review, and no two of them review each other. The two may be the same person, so
 // this also says that nobody reviews their own parish.
 pub spec fn has_no_swap(db: State) -> Bool {

@@ -21,7 +21,7 @@ pub fn no_third_year(before: State, after: State) -> Bool {
 
 // The same two rules for the rows that a release starts with, in a form that a proof can follow.
 pub fn is_all_fair(db: State) -> Bool {
-  claim if result { promises.is_fair(db) }
+  claim result == promises.is_fair(db)
 
   db.reviews.all().keys().all(key => is_one_way(db, key) and is_short_run(db, key))
 }

@@ -1,10 +1,13 @@
 // Who may change the district, its parishes and its people. These are tested after every change.
+import ./promises
 import ./state { State }
 
 // Whoever is making the change.
 pub data Actor { id: Text, is_secretary: Bool }
 
 pub fn serves(db: State, actor: Actor, parish_id: Str) -> Bool {
+  claim result == promises.keeps_books(db, actor.id, parish_id)
+
   db.treasurers.get(actor.id) is some(row) and row.is_serving and row.parish_id == parish_id
 }
 
