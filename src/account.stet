@@ -1,5 +1,5 @@
 // Joining, signing in, and a user's own account.
-import calls
+import calls { Edit }
 import server/backend { Password, Session, User }
 import ../share/joining { anyone_may_join }
 import ./access
@@ -10,9 +10,13 @@ pub type UserName = state.Name
 
 pub fn name_of(db: State, user_id: Str) -> Text { db.names.get(user_id) else "" }
 
+fn own_name(db: State, user: User) -> UserName {
+  db.names.get(user.id) else panic("every account has a name")
+}
+
 // What the page needs to know to draw someone's menu. Only a treasurer has a `parish_id`.
 pub data Me {
-  name: Text,
+  name: UserName,
   is_secretary: Bool,
   is_admin: Bool,
   parish_id: Text?,
@@ -22,7 +26,7 @@ pub data Me {
 
 export query me(user: User, db: State) -> Me {
   Me {
-    name: name_of(db, user.id),
+    name: own_name(db, user),
     is_secretary: access.is_secretary(user),
     is_admin: access.is_admin(user),
     parish_id: db.treasurers.get(user.id)?.parish_id,
@@ -33,6 +37,12 @@ export query me(user: User, db: State) -> Me {
       0
     },
   }
+}
+
+export mutation rename(user: User, edit db: State, change: Edit<UserName>) -> UserName {
+  name = change.over(own_name(db, user))
+  db.names.put(user.id, name)
+  name
 }
 
 // The page calls this twice: the first call mails a code, and the second brings it. Without that, a

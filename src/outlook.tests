@@ -92,6 +92,18 @@ test "one reviewer can't be counted on for more parishes than they offered" {
   expect forecast(db, "cedar").verdict is :one_person
 }
 
+test "in a district of 300 with too few offers, every offer is used" {
+  var db = State { year: 2026 }
+  for number in 0..300 {
+    add_parish(edit db, "parish {number}", :small, "treasurer {number}")
+    if number < 200 {
+      _ = db.treasurers.update("treasurer {number}", row => { row.places = 1 })
+    }
+  }
+
+  expect outlook_for(db).forecasts.count(it => it.verdict is :stretched) == 100
+}
+
 test "the screen follows a large parish from nobody, to waiting, to one person"
     with scenarios, test_tabs {
   play(() => {

@@ -1,4 +1,6 @@
 // A user's own account.
+import editing { Draft }
+import widgets/toasts
 import ../../src/account
 import ./layout { Field, Shell }
 
@@ -8,10 +10,11 @@ view AccountScreen() at "/account" in Shell {
 
   <title>"Your account"</title>
   <header>
-    <hgroup><h1>"Your account"</h1><p>{@me.name}</p></hgroup> if @me.parish_id is none {
+    <h1>"Your account"</h1> if @me.parish_id is none {
       <a class="button" href="/join">"Join as a treasurer"</a>
     }
   </header>
+  <NameForm name={@me.name}/>
   <form
     class="card measure"
     on.submit={
@@ -39,5 +42,22 @@ view AccountScreen() at "/account" in Shell {
     <p role="status">
       if @is_changed { "Your password has been changed." }
     </p>
+  </form>
+}
+
+view NameForm(name: account.UserName) {
+  var draft = Draft.of(name)
+
+  <form
+    class="card measure"
+    edits={edit @draft}
+    key={1}
+    on.submit={
+      await Server.account.rename(form)
+      toasts.show("Your name is saved.", kind: :success)
+    }
+  >
+    <Field label="Your name, as others see it" value={edit @draft} required autocomplete="name"/>
+    <button>"Save name"</button>
   </form>
 }
