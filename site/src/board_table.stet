@@ -28,11 +28,7 @@ pub view BoardTable(rows: List<Row>, year: Int) {
   ]
   live table = data_table.table(rows, row => row.id, @columns, default_sort: "-band,name")
 
-  <DataTable
-    table={@table}
-    label="Parishes"
-    empty="Parishes appear here as their treasurers are let in."
-  >
+  <DataTable table={@table} label="Parishes">
     view cell(row, field) {
       match field {
         "name" => <div class="two-lines">

@@ -43,7 +43,7 @@ pub view Candidates(parish_id: Text, year: Int) {
         </ul>
       </details>
     }
-    <form class="row" on.submit={await Server.outside.arrange(year, parish_id, form)}>
+    <form class="row bottom" on.submit={await Server.outside.arrange(year, parish_id, form)}>
       <Field label="Or name an outside examiner" name="examiner" required autocomplete="off"/>
       <button>"Record"</button>
     </form>

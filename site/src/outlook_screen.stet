@@ -23,7 +23,7 @@ view OutlookScreen() at "/outlook" in Shell {
         class="smaller"
         title="Smaller parishes at risk"
         forecasts={@smaller.filter(it => it.verdict is not :covered)}
-        empty="None is. Each will have at least two people who could review it."
+        empty="There are none."
       />
     </div>
     <SupplyChart supply={@ahead.supply}/>

@@ -39,10 +39,32 @@ view ParishesScreen() at "/parishes" in Shell {
       </button>
     }
   </header>
-  <Totals rows={@current.rows.filter(row => row.status is not :outside | :closed)}/>
-  <BoardTable rows={@current.rows} year={@overview.year}/>
+  if @current.rows.is_empty() {
+    <FirstSteps/>
+  } else {
+    <Totals rows={@current.rows.filter(row => row.status is not :outside | :closed)}/>
+    <BoardTable rows={@current.rows} year={@overview.year}/>
+  }
   if not @current.left_over.is_empty() { <LeftOver reviews={@current.left_over}/> }
   if @is_adding { <NewParishDialog on.close={@is_adding = false}/> }
+}
+
+view FirstSteps() {
+  <div class="card stack measure">
+    <h2>"Getting started"</h2>
+    <ol>
+      <li>
+        "Name the district and say what its size bands mean, in "
+        <a href="/settings">"Settings"</a>"."
+      </li>
+      <li>"Send this site's address to your treasurers. Each enters their parish and its band."</li>
+      <li>
+        "Let them in under "
+        <a href="/treasurers">"Treasurers"</a>
+        ". As they offer to review, you'll get suggestions here."
+      </li>
+    </ol>
+  </div>
 }
 
 view Totals(rows: List<Row>) {
