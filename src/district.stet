@@ -21,8 +21,9 @@ pub data BandMeaning { key band: Band, meaning: Text }
 
 pub data Overview { year: Int, details: Details, bands: List<BandMeaning> }
 
-// `first_years` are those that a new district may choose to start from.
-pub data Calendar { year: Int, may_open_next: Bool, first_years: List<Int> }
+// `first_years` are those that a new district may choose to start from. `uncovered` counts the
+// parishes that would go without a review if the year ended now.
+pub data Calendar { year: Int, may_open_next: Bool, first_years: List<Int>, uncovered: Int }
 
 // A new district starts with last year's accounts.
 pub fn start_once() {
@@ -65,7 +66,14 @@ export query calendar(_: Staff, db: State, now: Now) -> Calendar {
     year: db.year,
     may_open_next: has_begun(db.year + 1, now),
     first_years: if has_reviews(db) { [] } else { first_years(now) },
+    uncovered: db.parishes.all().keys().count(id => is_uncovered(db, id)),
   }
+}
+
+fn is_uncovered(db: State, parish_id: Str) -> Bool {
+  not db.parish(parish_id).is_closed
+    and db.reviewer_of(db.year, parish_id) is none
+    and not db.outside.has((db.year, parish_id))
 }
 
 fn has_reviews(db: State) -> Bool { db.reviews.size() > 0 or db.outside.size() > 0 }

@@ -1,6 +1,7 @@
 import test_tabs
 import server/scenarios { kill, start }
 import ./account { joined, signed_in }
+import ./cast { gather }
 import ./main { play }
 
 test "a new district starts with last year's accounts, and a restart keeps the year"
@@ -43,5 +44,20 @@ test "a secretary sets the due date, which moves on with the year" with scenario
     expect tab.is_visible("You can open 2028 once it has begun.")
     expect tab.value("Reviews are due by") == "2028-05-31"
     expect tab.value("District's name") == "Wensum Deanery"
+  })
+}
+
+test "a secretary is warned of the parishes that moving on would leave out"
+    with scenarios, test_tabs {
+  play(() => {
+    cast = gather()
+    cast.take_on(cast.ann, cast.bo)
+    cast.ask(cast.cy, cast.ann)
+    tab = cast.secretary.open_tab("/settings")
+    expect not tab.is_visible("Start from that year")
+    expect cast.secretary.send(Server.district.start_from(2024)) fails e
+      and e.message.starts_with("Reviews have begun")
+    tab.click("Open the 2027 accounts")
+    expect tab.is_visible("3 parishes will have had no review for 2026. This can't be undone.")
   })
 }

@@ -49,7 +49,14 @@ view DetailsForm(details: Details) {
 
 view NextYearCard(calendar: Calendar) {
   fn open(year: Int) {
-    detail = "The {year - 1} accounts will take no new reviewers. This can't be undone."
+    left_out = calendar.uncovered.with_noun("parish", "parishes")
+    warning = if calendar.uncovered > 0 {
+      "{left_out} will have had no review for {year - 1}. "
+    } else {
+      ""
+    }
+
+    detail = "{warning}This can't be undone."
     if await dialog.confirm("Move on to {year}?", detail: detail, accept: "Move on") {
       await Server.district.open_year(year)
       toasts.show("The {year} accounts are open for review.", kind: :success)
