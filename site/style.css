@@ -22,7 +22,7 @@ h2 { font-family: var(--font-heading); font-size: 1.25rem }
 .card .list > li { flex-wrap: wrap; align-items: center }
 .card .list > li > div { flex: 1 1 9rem }
 .card .applicants > li > div { flex-basis: 18rem }
-.row.bottom { align-items: end }
+.row.bottom > button { align-self: end }
 .list small { white-space: normal; overflow-wrap: anywhere }
 .account a { color: inherit; text-decoration: none }
 .measure { max-width: 38rem }

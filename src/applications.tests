@@ -39,6 +39,26 @@ test "a newcomer applies for a new parish, and is taken in once the secretary ag
   })
 }
 
+test "a newcomer picks a listed parish, and is told if they're turned down"
+    with scenarios, test_tabs {
+  play(() => {
+    admin = signed_in("admin")
+    _ = admin.send(Server.parishes.add("St Mary", :large))
+    ann = joined("ann").open_tab("/")
+    ann.type("Whose books do you keep?", "mar")
+    ann.click(css("[role=option]", text: "St Mary"))
+    expect not ann.is_visible("How large is it?")
+    ann.click("Ask to join")
+
+    office = admin.open_tab("/treasurers")
+    expect office.texts(css(".applicants .band")) == ["Large"]
+    expect office.texts(css("nav .count")) == ["1"]
+    office.click("Turn down ann")
+    expect office.count(css("nav .count")) == 0
+    expect becomes_true(15s, () => ann.has_text(css("main"), "The secretary didn't let you in"))
+  })
+}
+
 test "a second treasurer joins the same parish, which keeps its band" with scenarios {
   play(() => {
     admin = signed_in("admin")

@@ -43,3 +43,16 @@ test "a secretary withdraws a reviewer, and is taken to choose another" {
     expect cast.ann.client.send(Server.reviews.mine()).is_empty()
   })
 }
+
+test "clearing away a blocked request isn't held against the reviewer" {
+  play(() => {
+    cast = gather()
+    Cast { secretary, ann, bo, .. } = cast
+    cast.ask(bo, ann)
+    cast.take_on(ann, bo)
+    bo.client.send(Server.reviews.decline(seen(bo, ann), ""))
+    secretary.send(Server.assigning.withdraw(seen(ann, bo)))
+    listed = secretary.send(Server.assigning.candidates(ann.parish_id)).candidates
+    expect listed.first_where(it => it.name == "Bo")?.fit == :steps_up
+  })
+}

@@ -6,6 +6,7 @@ import ./assigning { Pairing }
 import ./cast { Cast, gather }
 import ./main { play }
 import ./offers { offer }
+import ./reports { reporting }
 import ./reviews
 
 with scenarios, test_tabs
@@ -71,6 +72,7 @@ test "a review is overdue on the day after it was due, and is still listed in th
   play(() => {
     cast = gather()
     cast.take_on(cast.ann, cast.bo)
+    cast.finish(cast.cy, cast.ann)
     tab = cast.secretary.open_tab("/settings")
     tab.type("Reviews are due by", "2027-03-01")
     tab.click("Save")
@@ -85,5 +87,16 @@ test "a review is overdue on the day after it was due, and is still listed in th
     later.reload()
     expect later.texts(css(".left-over a")) == ["Box, 2026 accounts"]
     expect later.count(css("tbody .badge", text: "Overdue")) == 0
+  })
+}
+
+test "a review whose report is in still counts as being reviewed" {
+  play(() => {
+    cast = gather()
+    cast.take_on(cast.ann, cast.bo)
+    _ = cast.ann.client.send(reporting(cast.bo, "Receipts are missing"))
+    tab = cast.secretary.open_tab("/parishes")
+    expect tab.texts(css(".stats dd")) == ["3", "0", "1", "0 of 4"]
+    expect tab.has_text(css("tbody tr:last-child"), "Awaiting confirmation")
   })
 }

@@ -3,6 +3,7 @@ import server/scenarios { becomes_true }
 import ./cast { Cast, gather, seen }
 import ./main { play }
 import ./offers { offer }
+import ./parishes { resizing }
 import ./reviews
 import ./state { add_parish, force, sample_state }
 
@@ -127,5 +128,16 @@ test "the screen follows a large parish from nobody, to waiting, to one person"
     expect becomes_true(15s, () => tab.texts(css(".large .badge")) == ["Relies on one person"])
     expect tab.is_visible("Every large parish will have someone eligible.")
     expect ann.client.send(Server.outlook.next_year()) fails e and e.kind is :forbidden
+  })
+}
+
+test "a parish that expects to grow is listed with the large ones" with scenarios, test_tabs {
+  play(() => {
+    cast = gather()
+    _ = cast.bo.client.send(resizing(cast.bo, :small, next_band: :largest))
+    tab = cast.secretary.open_tab("/outlook")
+    expect tab.texts(css(".large a")) == ["Box", "Dale"]
+    expect tab.is_visible("2 of 2 large parishes will have nobody eligible.")
+    expect tab.has_text(css(".large li:first-child"), "Largest from next year")
   })
 }
