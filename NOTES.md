@@ -12,7 +12,9 @@ The brief is silent on these. Each says what the app does until the owner decide
    parish for good, so that nobody can get round a rule by moving. The app can't tell that two
    accounts are one person, so the secretary has to watch for that when letting people in.
 4. **How many bands are there?** Four: Small, Medium, Large and Largest. The secretary says what
-   each one means in their district.
+   each one means in their district. The outlook's "large parishes" are the top two.
+5. **What about a parish for which nobody is eligible?** The secretary can note an outside examiner
+   for that year. That earns nobody a band, and only the three-year rule applies, by their name.
 
 ## Rules that must always hold
 
@@ -39,10 +41,38 @@ The brief is silent on these. Each says what the app does until the owner decide
 | A visitor | The sign-in page | Create an account |
 | A newcomer | The district's name, its bands, its parishes' names and their own application | Apply as a parish's treasurer |
 | A treasurer | Their own offer, progress and reviews, and the reviews of their parish | Offer to review, accept or decline, write a report, set their parish's band, and confirm its review |
-| A secretary | Every parish, treasurer, review and report, the suggestions and the outlook | Let treasurers in, keep the list of parishes, ask or withdraw reviewers, open the next year, and invite or disable members |
+| A secretary | Every parish, treasurer, review and report, the suggestions and the outlook | Let treasurers in, keep the list of parishes, ask or withdraw reviewers, record handovers, open the next year, and invite or disable members |
 | An admin | What a secretary sees | What a secretary does, and give out roles |
 
 - A report is seen only by its reviewer, the serving treasurers of that parish, and secretaries.
-- A treasurer's email address and phone number are seen only by secretaries, and by the other side
-  of a review that has been accepted.
+- A treasurer's email address and phone number are seen only by secretaries, and by the people in a
+  review that has been accepted: its reviewer, and that parish's serving treasurers.
 - A secretary can be a treasurer too, and the same rules then apply to them.
+
+## Other rules that a user would notice
+- A new district starts with last year's accounts. A year can be opened once it has begun.
+- Opening a year ends the unanswered requests, gives each parish the band that it expected, and moves
+  the due date on a year. A review that was accepted can still be confirmed afterward.
+- A review is overdue from the day after the due date, by UTC, or once a later year is open.
+- A band opens as soon as the review is confirmed, so someone can climb more than one in a year.
+- A treasurer offers up to four reviews a year, and isn't asked for more. The offer stands until
+  they change it or their last year passes. Lowering it cancels nothing.
+- A secretary may ask two treasurers to review each other, after a warning. Once one accepts, the
+  other's request is blocked, and that parish needs a reviewer again. The app never suggests this.
+- Suggestions serve larger parishes first, spread the work, and prefer someone who would move up.
+  They leave out anyone who has declined that parish this year, though they can be asked by hand.
+- A parish learns who its reviewer is when they accept. Only secretaries see a reason for declining.
+- A review that's given back or withdrawn is erased with its report, and counts for no rule.
+- A report is optional, and can be corrected until the parish confirms. One that isn't "All in
+  order" needs notes.
+- The outlook counts only those who are offering for next year. It expects a request for someone's
+  second year at a parish to be accepted, and doesn't count on anyone climbing during next year.
+- A parish may have several serving treasurers. One who has handed over may go on reviewing.
+- Applying for a parish that's listed joins it, and leaves its band alone. Names are compared
+  without their capitals, spacing and full stops.
+- A closed parish keeps its history. It can't be closed while this year's review is unfinished.
+- Disabling an account ends its offer and records a handover. Its reviews stay, for a secretary to
+  withdraw, and enabling it again restores neither the offer nor the post.
+- People are emailed when they're let in, asked, withdrawn or confirmed, and when their parish's
+  reviewer accepts, reports or leaves. Secretaries hear of a newcomer, and whoever asked hears of a
+  refusal.
