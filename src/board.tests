@@ -64,6 +64,8 @@ test "if one of several requests can't be sent, none is" {
     ]
     expect secretary.send(Server.assigning.ask_all(2026, pairings)) fails e
       and e.message.starts_with("Bo can't review Dale.")
+    expect cy.client.send(Server.assigning.ask_all(2026, pairings[..1])) fails e
+      and e.kind is :forbidden
     expect cy.client.send(Server.reviews.mine()).is_empty()
   })
 }

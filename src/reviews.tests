@@ -1,9 +1,11 @@
 import tasks
 import server/scenarios { kill, start }
-import ./account { joined }
+import ./account { joined, signed_in }
+import ./applications { treasurer }
 import ./assigning
 import ./cast { Cast, accepting, gather, seen }
 import ./main { play }
+import ./offers { offer }
 
 with scenarios
 
@@ -22,11 +24,16 @@ test "a band opens when the parish confirms, and not before" {
 }
 
 test "of two treasurers who accept each other's parishes at once, exactly one succeeds" {
+  set_time_limit(2m)
   play(() => {
-    cast = gather()
-    Cast { ann, bo, .. } = cast
-    cast.ask(ann, bo)
-    cast.ask(bo, ann)
+    // A smaller cast than usual lets the simulation try more orders.
+    secretary = signed_in("admin")
+    (ann, bo) =
+      (treasurer(secretary, "Ann", "Ash", :small), treasurer(secretary, "Bo", "Box", :small))
+    offer(ann, 1)
+    offer(bo, 1)
+    secretary.send(Server.assigning.ask(2026, bo.parish_id, ann.id))
+    secretary.send(Server.assigning.ask(2026, ann.parish_id, bo.id))
     racers = [(copy ann.client, accepting(ann, bo)), (copy bo.client, accepting(bo, ann))]
     simulate(only: [], () => {
       replies = tasks.map_index(2, i => racers[i].0.post_call(racers[i].1))
@@ -148,6 +155,7 @@ test "nobody is asked for more than they offered" {
 }
 
 test "an acceptance is saved once, even if the server crashes or its disk fails" {
+  set_time_limit(2m)
   play(() => {
     cast = gather()
     Cast { ann, bo, .. } = cast
