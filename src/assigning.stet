@@ -61,7 +61,7 @@ pub data Pairing { parish_id: Text, reviewer_id: Text }
 // If any of these is refused, none is sent.
 export mutation ask_all(_: Staff, edit db: State, edit tx: Tx, year: Int, pairings: List<Pairing>) {
   for pairing in pairings {
-    invariant promises.commits_nobody(old db, db)
+    invariant promises.changes_only_requests(old db, db)
 
     send_request(edit db, edit tx, year, pairing.parish_id, pairing.reviewer_id)
   }

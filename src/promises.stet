@@ -46,15 +46,53 @@ pub spec fn would_be_third_year(db: State, person: Str, year: Int, parish: Str) 
     or (is_reviewing(db, person, year + 1, parish) and is_reviewing(db, person, year + 2, parish))
 }
 
-// Whether a change has committed nobody to anything. It may have added or removed requests.
-pub spec fn commits_nobody(before: State, after: State) -> Bool {
+// Whether someone has been confirmed as finishing a review at that level, for `year` or before.
+pub spec fn has_finished(db: State, person: Str, level: Int, year: Int) -> Bool {
+  any key: ReviewKey {
+    db.reviews.row(key) is some(review)
+      and review.reviewer_id == person
+      and review.stage is :confirmed
+      and review.band.level == level
+      and key.0 <= year
+  }
+}
+
+// This asks for the band just below. If any larger one would do, a review could vouch for itself.
+pub spec fn is_earned(db: State, key: ReviewKey) -> Bool {
+  if db.reviews.row(key) is some(review) and review.stage is not :asked {
+    review.band is :small or has_finished(db, review.reviewer_id, review.band.level - 1, key.0)
+  } else {
+    true
+  }
+}
+
+pub spec fn skips_no_band(db: State) -> Bool {
+  every key: ReviewKey { is_earned(db, key) }
+}
+
+// No review is for a year that hasn't been opened, and this year's are in their parishes' bands.
+pub spec fn is_up_to_date(db: State) -> Bool {
   every key: ReviewKey {
-    if after.reviews.row(key) is some(review) and review.stage is not :asked {
-      before.reviews.row(key) == review
+    if db.reviews.row(key) is some(review) {
+      key.0 < db.year
+        or (key.0 == db.year
+          and (review.stage is :asked or db.parishes.row(key.1)?.band == review.band))
     }
   }
 }
 
-pub spec fn is_fair(db: State) -> Bool { has_no_swap(db) and has_no_third_year(db) }
+// Whether a change has done nothing to the reviews but remove requests, or add some for this year.
+pub spec fn changes_only_requests(before: State, after: State) -> Bool {
+  every key: ReviewKey {
+    (was, now) = (before.reviews.row(key), after.reviews.row(key))
+    was == now
+      or ((was is none or was?.stage == :asked)
+        and (now is none or (now?.stage == :asked and key.0 == after.year)))
+  }
+}
+
+pub spec fn is_fair(db: State) -> Bool {
+  has_no_swap(db) and has_no_third_year(db) and skips_no_band(db) and is_up_to_date(db)
+}
 
 pub proof fn a_new_district_is_fair() { claim is_fair(State {}) }

@@ -19,11 +19,14 @@ pub fn no_third_year(before: State, after: State) -> Bool {
   )
 }
 
-// The same two rules for the rows that a release starts with, in a form that a proof can follow.
+// The brief's three rules for the rows that a release starts with, in a form that a proof can
+// follow.
 pub fn is_all_fair(db: State) -> Bool {
   claim result == promises.is_fair(db)
 
-  db.reviews.all().keys().all(key => is_one_way(db, key) and is_short_run(db, key))
+  db.reviews.all().keys().all(key => {
+    is_one_way(db, key) and is_short_run(db, key) and is_earned(db, key) and is_up_to_date(db, key)
+  })
 }
 
 // Nobody reviews their own parish, or the parish of someone who reviews theirs in the same year.
@@ -39,6 +42,29 @@ fn is_short_run(db: State, key: ReviewKey) -> Bool {
   (year, parish_id) = key
   reviewer_id = db.reviewer_of(year, parish_id) else return true
   not db.would_run_three_years(reviewer_id, year, parish_id)
+}
+
+// Its reviewer has been confirmed as finishing the band just below, for that year or an earlier
+// one.
+fn is_earned(db: State, key: ReviewKey) -> Bool {
+  claim result == promises.is_earned(db, key)
+
+  review = db.reviews.get(key) else return true
+  if review.stage is :asked or review.band is :small { return true }
+  db.reviews.all_with_key(it => it.reviewer, review.reviewer_id).keys().any(other => {
+    other.0 <= key.0
+      and db.reviews.get(other) is some(earlier)
+      and earlier.stage is :confirmed
+      and earlier.band.level == review.band.level - 1
+  })
+}
+
+// A parish's band in an earlier year is on record only in its review.
+fn is_up_to_date(db: State, key: ReviewKey) -> Bool {
+  (year, parish_id) = key
+  review = db.reviews.get(key) else return true
+  if year != db.year { return year < db.year }
+  review.stage is :asked or db.parishes.get(parish_id)?.band == review.band
 }
 
 pub fn one_band_at_a_time(before: State, after: State) -> Bool {

@@ -53,6 +53,39 @@ test "a release's test of the saved reviews finds a swap or a third year" {
   expect not is_all_fair(db)
 }
 
+test "a release's test of the saved reviews finds a band that wasn't earned" {
+  stage = each(Stage.accepted, Stage.reported, Stage.confirmed)
+  expect is_all_fair(with_review(2026, "dale", "ann", :asked))
+  var db = with_review(2025, "cedar", "ann", stage)
+  expect not is_all_fair(db)
+
+  // None of these will do: one that's unconfirmed, someone else's, a later year's or a larger one.
+  force(edit db, 2022, "box", "ann", :reported)
+  force(edit db, 2023, "box", "di", :confirmed)
+  force(edit db, 2026, "box", "ann", :confirmed)
+  expect not is_all_fair(db)
+  force(edit db, 2025, "dale", "ann", :confirmed)
+  expect not is_all_fair(db)
+
+  db.drop_review((2025, "dale"))
+  force(edit db, each(2024, 2025), "box", "ann", :confirmed)
+  expect is_all_fair(db)
+}
+
+test "a release's test of the saved reviews finds one that skips a band, or hides its parish's" {
+  var db = with_review(2025, "box", "ann", :confirmed)
+  force(edit db, 2026, "dale", "ann", :accepted)
+  expect not is_all_fair(db)
+  _ = db.reviews.update((2026, "dale"), review => { review.band = :medium })
+  expect not is_all_fair(db)
+  db.year = 2027  // The parish may have grown since.
+  expect is_all_fair(db)
+}
+
+test "a release's test of the saved reviews finds one for a year that isn't open yet" {
+  expect not is_all_fair(with_review(2027, "box", "ann", each(Stage.asked, Stage.accepted)))
+}
+
 test "only a confirmed review opens a band, and only the next one" {
   expect accepting(sample_state(), "cedar", "ann") == ladder
   unconfirmed = with_review(2025, "box", "ann", each(Stage.accepted, Stage.reported))

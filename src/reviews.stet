@@ -5,6 +5,7 @@ import ./access
 import ./account
 import ./eligibility
 import ./notices
+import ./promises
 import ./state { Note, Review, State }
 import ./summaries { Assignment, Summary }
 
@@ -30,6 +31,12 @@ export mutation accept(edit db: State, edit tx: Tx, seen: Seen<Assignment>) {
 
   seen.check_unchanged(summaries.assignment(db, key, review))
   db.reviews.put(key, Review { ..review, band, stage: :accepted, since: tx.now })
+  prove if promises.is_fair(old db) {
+    band is :small or promises.has_finished(old db, tx.user_id, band.level - 1, db.year)
+  }
+
+  prove if promises.is_fair(old db) { promises.is_earned(db, key) }
+  prove if promises.is_fair(old db) { promises.skips_no_band(db) }
   name = account.name_of(db, tx.user_id)
   notices.tell_parish(db, edit tx, key.1, "{name} will review your {key.0} accounts")
 }
