@@ -108,6 +108,7 @@ fn send_request(edit db: State, edit tx: Tx, year: Int, parish_id: Str, reviewer
     since: tx.now,
   }
 
+  db.drop_review((year, parish_id))  // There may be a request here that's blocked.
   db.reviews.put((year, parish_id), request)
   notices.tell(edit tx, reviewer_id, "Would you review the {year} accounts of {parish.name}?")
 }

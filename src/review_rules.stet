@@ -133,16 +133,19 @@ pub fn confirmed_is_final(before: State, after: State) -> Bool {
   after.reviews.all_old_rows(before.reviews, review => review.stage is not :confirmed)
 }
 
-// A report goes when its review does, or the parish's next reviewer would find it.
+// A report goes when its review is dropped or replaced, or the parish's next reviewer would find
+// it.
 pub fn reports(before: State, after: State, actor: Actor) -> Bool {
   is_by_reviewer = after.reports.all_changes(before.reports, (key, _, report) => {
     review = after.reviews.get(key) else return report is none
+    if review.stage is :asked { return report is none }
     review.stage is :reported and review.reviewer_id == actor.id
   })
 
   is_by_reviewer
     and after.reviews.all_changes(
       before.reviews,
-      (key, _, now) => now is not none or not after.reports.has(key),
+      (key, _, now) => (now is some(review) and review.stage is not :asked)
+        or not after.reports.has(key),
     )
 }

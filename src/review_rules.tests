@@ -158,6 +158,7 @@ test "a report is its reviewer's, until it's confirmed" {
 
   before.reports.put((2026, "ash"), report)
   expect broken_rule(before, "sue", db => db.reviews.remove((2026, "ash"))) == rule
+  expect broken_rule(before, "sue", db => force(edit db, 2026, "ash", "cy", :asked)) == rule
   force(edit before, 2026, "ash", "bo", :confirmed)
   expect broken_rule(before, "bo", db => db.reports.remove((2026, "ash"))) == rule
 }
