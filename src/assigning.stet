@@ -96,7 +96,9 @@ fn send_request(edit db: State, edit tx: Tx, year: Int, parish_id: Str, reviewer
     fail calls.invalid("{name} can't review {parish.name}. {obstacle.to_secretary}")
   }
 
-  if eligibility.places_left(db, reviewer_id) == 0 {
+  offered = db.treasurers.get(reviewer_id)?.places_in(year) else 0
+  make_room(edit db, reviewer_id, offered)
+  if db.places_held(reviewer_id, year) >= offered {
     fail calls.invalid("{name} hasn't offered to do any more reviews this year.")
   }
 
@@ -111,6 +113,18 @@ fn send_request(edit db: State, edit tx: Tx, year: Int, parish_id: Str, reviewer
   db.drop_review((year, parish_id))  // There may be a request here that's blocked.
   db.reviews.put((year, parish_id), request)
   notices.tell(edit tx, reviewer_id, "Would you review the {year} accounts of {parish.name}?")
+}
+
+// A blocked request gives up its place when that's needed. If it stayed, it could come back to
+// life, and leave them with more than they offered.
+fn make_room(edit db: State, reviewer_id: Str, offered: Int) {
+  for key in db.reviews.all_with_key(it => it.reviewer, reviewer_id).keys() {
+    invariant promises.changes_only_requests(old db, db)
+
+    if db.places_held(reviewer_id, db.year) < offered { return }
+    review = db.reviews.get(key) else continue
+    if eligibility.blocker(db, key, review) is not none { db.drop_review(key) }
+  }
 }
 
 export mutation withdraw(staff: Staff, edit db: State, edit tx: Tx, seen: Seen<Assignment>) {

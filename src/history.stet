@@ -15,6 +15,11 @@ pub fn State.reviewer_of(self, year: Int, parish_id: Str) -> Text? {
   if review.stage is :asked { none } else { review.reviewer_id }
 }
 
+// Counts someone's reviews and requests for a year, including any request that's blocked.
+pub fn State.places_held(self, reviewer_id: Str, year: Int) -> Int {
+  @reviews.count_by(it => it.year_and_reviewer, (year, Text(reviewer_id)))
+}
+
 pub fn State.home_of(self, treasurer_id: Str) -> Text? { @treasurers.get(treasurer_id)?.parish_id }
 
 // Returns the largest band that someone has been confirmed as finishing.

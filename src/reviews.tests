@@ -6,6 +6,7 @@ import ./assigning
 import ./cast { Cast, accepting, gather, seen }
 import ./main { play }
 import ./offers { offer }
+import ./parishes
 
 with scenarios
 
@@ -151,6 +152,24 @@ test "nobody is asked for more than they offered" {
     cast.ask(di, bo)
     expect cast.ask(di, cy) fails e
       and e.message == "Di hasn't offered to do any more reviews this year."
+  })
+}
+
+test "a blocked request doesn't come back to life once its place has gone to another" {
+  play(() => {
+    cast = gather()
+    Cast { secretary, ann, bo, .. } = cast
+    places = each(1, 2)
+    offer(bo, places)
+    elm = secretary.send(Server.parishes.add("Elm", :small))
+    cast.ask(bo, ann)
+    cast.take_on(ann, bo)
+    secretary.send(Server.assigning.ask(2026, elm, bo.id))
+    ann.client.send(Server.reviews.decline(seen(ann, bo), ""))
+
+    open = bo.client.send(Server.reviews.mine()).filter(it => it.blocker is none)
+    expected: List<Text> = if places == 1 { ["Elm"] } else { ["Elm", "Ash"] }
+    expect open.map(it => it.parish_name) == expected
   })
 }
 

@@ -78,12 +78,17 @@ pub type ReviewKey = (Int, Text)
 // `band` is the parish's when the review was accepted, and `since` is when it last changed.
 pub data Review { reviewer_id: Text, asker_id: Text, band: Band, stage: Stage, since: Moment }
 
-pub data ReviewIndexes { reviewer: store.Index<Text>, parish: store.Index<Text> }
+pub data ReviewIndexes {
+  reviewer: store.Index<Text>,
+  parish: store.Index<Text>,
+  year_and_reviewer: store.Index<(Int, Text)>,
+}
 
 pub ReviewIndexes is store.Indexes<ReviewKey, Review> {
   fn add_keys(edit self, key: ReviewKey, review: Review) {
     @reviewer.add(review.reviewer_id)
     @parish.add(key.1)
+    @year_and_reviewer.add((key.0, copy review.reviewer_id))
   }
 }
 
