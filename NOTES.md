@@ -25,6 +25,8 @@ The brief is silent on these. Each says what the app does until the owner decide
 - Nobody reviews one parish three years running. A review counts from when it's accepted.
 - A reviewer starts with the smallest band, and can go only one band above the largest that they
   have been confirmed as finishing.
+- Nobody is asked for more reviews in a year than they offer, and only they can make or raise that
+  offer.
 - A parish has at most one reviewer for each year.
 - Once this year's review of a parish is accepted, its band for this year can't change.
 
@@ -55,8 +57,8 @@ The brief is silent on these. Each says what the app does until the owner decide
   the due date on a year. A review that was accepted can still be confirmed afterward.
 - A review is overdue from the day after the due date, by UTC, or once a later year is open.
 - A band opens as soon as the review is confirmed, so someone can climb more than one in a year.
-- A treasurer offers up to four reviews a year, and isn't asked for more. The offer stands until
-  they change it or their last year passes. Lowering it cancels nothing.
+- A treasurer offers up to four reviews a year. The offer stands until they change it or their last
+  year passes. Lowering it cancels nothing.
 - A blocked request uses no place. It's erased, with no email, if its parish is given someone else or
   its place is needed for another request. Until then it can come back to life.
 - A secretary may ask two treasurers to review each other, after a warning. Once one accepts, the

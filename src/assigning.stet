@@ -7,7 +7,7 @@ import ./account
 import ./eligibility
 import ./notices
 import ./promises
-import ./state { Parish, Review, State }
+import ./state { Parish, Review, ReviewKey, State }
 import ./suggestions { Fit }
 import ./summaries { Assignment }
 
@@ -54,6 +54,7 @@ export mutation ask(
   reviewer_id: Text,
 ) {
   send_request(edit db, edit tx, year, parish_id, reviewer_id)
+  proof promises.requests_leave_it_fair(old db, db)
 }
 
 pub data Pairing { parish_id: Text, reviewer_id: Text }
@@ -62,9 +63,12 @@ pub data Pairing { parish_id: Text, reviewer_id: Text }
 export mutation ask_all(_: Staff, edit db: State, edit tx: Tx, year: Int, pairings: List<Pairing>) {
   for pairing in pairings {
     invariant promises.changes_only_requests(old db, db)
+    invariant promises.asks_within_offers(old db, db)
 
     send_request(edit db, edit tx, year, pairing.parish_id, pairing.reviewer_id)
   }
+
+  proof promises.requests_leave_it_fair(old db, db)
 }
 
 // Returns the parish if it still needs a reviewer for that year.
@@ -88,6 +92,25 @@ pub fn parish_in_need(db: State, year: Int, parish_id: Str) -> Parish {
 }
 
 fn send_request(edit db: State, edit tx: Tx, year: Int, parish_id: Str, reviewer_id: Str) {
+  claim promises.changes_only_requests(old db, db)
+  claim if succeeds {
+    db.reviews.row((year, parish_id))?.reviewer_id == reviewer_id
+      and db.treasurers.row(reviewer_id) is some(offer)
+      and promises.places_held(db, reviewer_id, db.year) <= offer.places_in(db.year)
+  }
+
+  // Nobody else gains anything.
+  claim every key: ReviewKey {
+    db.reviews.row(key) is none
+      or db.reviews.row(key) == (old db).reviews.row(key)
+      or db.reviews.row(key)?.reviewer_id == reviewer_id
+  }
+
+  claim every id: Text {
+    id == reviewer_id
+      or promises.places_held(db, id, db.year) <= promises.places_held(old db, id, db.year)
+  }
+
   parish = parish_in_need(db, year, parish_id)
   who = eligibility.reviewer(db, reviewer_id)
     else fail calls.not_found("There's no such treasurer.")
@@ -118,8 +141,16 @@ fn send_request(edit db: State, edit tx: Tx, year: Int, parish_id: Str, reviewer
 // A blocked request gives up its place when that's needed. If it stayed, it could come back to
 // life, and leave them with more than they offered.
 fn make_room(edit db: State, reviewer_id: Str, offered: Int) {
+  claim promises.only_removes_requests(old db, db)
+  claim every id: Text {
+    promises.places_held(db, id, db.year) <= promises.places_held(old db, id, db.year)
+  }
+
   for key in db.reviews.all_with_key(it => it.reviewer, reviewer_id).keys() {
-    invariant promises.changes_only_requests(old db, db)
+    invariant promises.only_removes_requests(old db, db)
+    invariant every id: Text {
+      promises.places_held(db, id, db.year) <= promises.places_held(old db, id, db.year)
+    }
 
     if db.places_held(reviewer_id, db.year) < offered { return }
     review = db.reviews.get(key) else continue

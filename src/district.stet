@@ -120,7 +120,7 @@ fn move_to_next_bands(edit db: State) {
 
 fn drop_requests(edit db: State, year: Int) {
   for key in db.reviews.all().under(year).keys() {
-    invariant promises.changes_only_requests(old db, db)
+    invariant promises.only_removes_requests(old db, db)
 
     if db.reviews.get(key)?.stage == :asked { db.drop_review(key) }
   }

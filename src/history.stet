@@ -17,6 +17,8 @@ pub fn State.reviewer_of(self, year: Int, parish_id: Str) -> Text? {
 
 // Counts someone's reviews and requests for a year, including any request that's blocked.
 pub fn State.places_held(self, reviewer_id: Str, year: Int) -> Int {
+  claim result == min(promises.places_held(self, reviewer_id, year), 1 << 50)
+
   @reviews.count_by(it => it.year_and_reviewer, (year, Text(reviewer_id)))
 }
 

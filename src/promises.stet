@@ -91,8 +91,36 @@ pub spec fn changes_only_requests(before: State, after: State) -> Bool {
   }
 }
 
+pub spec fn only_removes_requests(before: State, after: State) -> Bool {
+  every key: ReviewKey {
+    (was, now) = (before.reviews.row(key), after.reviews.row(key))
+    was == now or (was?.stage == :asked and now is none)
+  }
+}
+
+pub spec fn places_held(db: State, person: Str, year: Int) -> Int {
+  db.reviews.rows_with(it => it.year_and_reviewer, (year, Text(person))).size()
+}
+
+// Whoever has been newly asked holds no more places this year than they had offered.
+pub spec fn asks_within_offers(before: State, after: State) -> Bool {
+  every key: ReviewKey {
+    if after.reviews.row(key) is some(review) and before.reviews.row(key) != review {
+      before.treasurers.row(review.reviewer_id) is some(offer)
+        and places_held(after, review.reviewer_id, after.year) <= offer.places_in(after.year)
+    }
+  }
+}
+
 pub spec fn is_fair(db: State) -> Bool {
   has_no_swap(db) and has_no_third_year(db) and skips_no_band(db) and is_up_to_date(db)
 }
 
 pub proof fn a_new_district_is_fair() { claim is_fair(State {}) }
+
+pub proof fn requests_leave_it_fair(before: State, after: State) {
+  require changes_only_requests(before, after) and after.year == before.year
+  require identical(after.treasurers, before.treasurers)
+  require identical(after.parishes, before.parishes)
+  claim if is_fair(before) { is_fair(after) }
+}

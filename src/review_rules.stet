@@ -92,6 +92,17 @@ pub fn band_is_settled(before: State, after: State) -> Bool {
   })
 }
 
+// This counts blocked requests too, since they can come back to life. It tests only new requests,
+// because lowering an offer cancels nothing.
+pub fn within_offer(before: State, after: State) -> Bool {
+  after.reviews.all_changes(before.reviews, (key, was, now) => {
+    review = now else return true
+    if was?.reviewer_id == review.reviewer_id { return true }
+    offer = before.treasurers.get(review.reviewer_id) else return false
+    after.places_held(review.reviewer_id, key.0) <= offer.places_in(key.0)
+  })
+}
+
 // The table's key allows only one review, so this is about examiners from outside the scheme.
 pub fn one_reviewer(before: State, after: State) -> Bool {
   after.reviews.all_changes(

@@ -1,6 +1,6 @@
 // These tests break each rule on purpose, as a mutation with a bug might.
 import server/private_rows { Private }
-import ./state { Report, Stage, broken_rule, force, sample_state }
+import ./state { Report, Stage, broken_rule, force, sample_state, set_offer }
 
 const swap = "two treasurers never review each other in one year"
 const third_year = "nobody reviews one parish three years running"
@@ -127,7 +127,9 @@ fn moving(user_id: Str, from: Stage, to: Stage) -> Text? {
 }
 
 test "a secretary asks, the reviewer accepts, and the parish confirms" {
-  expect broken_rule(sample_state(), "sue", db => force(edit db, 2026, "ash", "bo", :asked)) is none
+  var offering = sample_state()
+  set_offer(edit offering, "bo", 1)
+  expect broken_rule(offering, "sue", db => force(edit db, 2026, "ash", "bo", :asked)) is none
   expect broken_rule(
     sample_state(),
     "bo",
@@ -171,6 +173,27 @@ test "a parish doesn't have both a reviewer and an outside examiner" {
     db => db.outside.put((2026, "ash"), "Finch"),
   ) == rule
   var before = sample_state()
+  set_offer(edit before, "bo", 1)
   before.outside.put((2026, "ash"), "Finch")
   expect broken_rule(before, "sue", db => force(edit db, 2026, "ash", "bo", :asked)) == rule
+}
+
+test "nobody is asked for more than they offered, though they may keep what they have" {
+  rule = "nobody is asked for more than they offered"
+  var before = with_review(2026, "ash", "di", each(Stage.asked, Stage.accepted, Stage.confirmed))
+  force(edit before, 2025, "box", "di", :confirmed)
+  set_offer(edit before, "di", 2, last_year: 2026)
+  expect broken_rule(before, "sue", db => force(edit db, 2026, "box", "di", :asked)) is none
+  expect broken_rule(before, "sue", db => {
+    force(edit db, 2026, "box", "di", :asked)
+    force(edit db, 2026, "cedar", "di", :asked)
+  }) == rule
+
+  set_offer(edit before, "di", 1)
+  expect broken_rule(before, "sue", db => force(edit db, 2026, "box", "di", :asked)) == rule
+  expect accepting(before, "box", "di") is none
+
+  force(edit before, 2026, "box", "ann", :asked)
+  set_offer(edit before, "di", 4, last_year: 2025)
+  expect broken_rule(before, "sue", db => force(edit db, 2026, "box", "di", :asked)) == rule
 }

@@ -155,6 +155,24 @@ test "nobody is asked for more than they offered" {
   })
 }
 
+test "of two requests for someone's last place that are sent at once, exactly one succeeds" {
+  set_time_limit(2m)
+  play(() => {
+    secretary = signed_in("admin")
+    ann = treasurer(secretary, "Ann", "Ash", :small)
+    offer(ann, 1)
+    parish_ids = ["Box", "Elm"].map(name => secretary.send(Server.parishes.add(name, :small)))
+    simulate(only: [], () => {
+      replies =
+        tasks.map(parish_ids, id => secretary.post_call(Server.assigning.ask(2026, id, ann.id)))
+      expect replies.count(reply => reply.status() == 200) == 1
+      expect replies.count(reply => reply.contains("hasn't offered to do any more")) == 1
+    })
+
+    expect ann.client.send(Server.reviews.mine()).size == 1
+  })
+}
+
 test "a blocked request doesn't come back to life once its place has gone to another" {
   play(() => {
     cast = gather()

@@ -44,6 +44,15 @@ pub fn treasurers(before: State, after: State, actor: Actor) -> Bool {
   })
 }
 
+// Anyone else can only end an offer, or a secretary could raise one to get round its limit.
+pub fn own_offers(before: State, after: State, actor: Actor) -> Bool {
+  after.treasurers.all_changes(before.treasurers, (id, was, now) => {
+    id == actor.id
+      or now?.places == 0
+      or (now?.places == was?.places and now?.last_year == was?.last_year)
+  })
+}
+
 // The rules about who reviews whom all rest on this one.
 pub fn homes_are_fixed(before: State, after: State) -> Bool {
   after.treasurers.all_changes(before.treasurers, (_, was, now) => {

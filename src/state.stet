@@ -187,6 +187,16 @@ pub State is saved_state.Stored {
       review_rules.band_is_settled(before, after),
     )
     proved require kept_band
+
+    kept_offers =
+      tx.keeps_rule("only a treasurer makes their offer", rules.own_offers(before, after, actor))
+    proved require kept_offers
+
+    kept_places = tx.keeps_rule(
+      "nobody is asked for more than they offered",
+      review_rules.within_offer(before, after),
+    )
+    proved require kept_places
   }
 
   // These run after every change too, and a new release tests them on all the rows that it finds.

@@ -19,6 +19,11 @@ pub fn add_parish(edit db: State, id: Str, band: Band, treasurer_id: Str) {
   db.treasurers.put(treasurer_id, Treasurer { parish_id: id })
 }
 
+pub fn set_offer(edit db: State, treasurer_id: Str, places: Places, last_year: Int? = none) {
+  saved = db.treasurers.get(treasurer_id) else panic("no such treasurer")
+  db.treasurers.put(treasurer_id, Treasurer { ..saved, places, last_year })
+}
+
 // Saves a review without any of the mutations' checks.
 pub fn force(edit db: State, year: Int, parish_id: Str, reviewer_id: Str, stage: Stage) {
   band = db.parishes.get(parish_id)?.band else panic("no such parish")
@@ -86,6 +91,18 @@ test "only a secretary lets a treasurer in, and their parish never changes" {
   }))
 
   expect not is_allowed(each("ann", "sue"), db => db.treasurers.remove("ann"))
+}
+
+test "only a treasurer makes their offer, though a secretary can end it" {
+  var before = sample_state()
+  set_offer(edit before, "ann", 2, last_year: 2026)
+  expect broken_rule(before, "ann", db => set_offer(edit db, "ann", 4)) is none
+  expect broken_rule(before, "sue", db => set_offer(edit db, "ann", 0)) is none
+  expect broken_rule(before, "bo", db => set_offer(edit db, "ann", 0)) is not none
+
+  (places, last_year) = each((Places(3), 2026), (Places(2), 2027))
+  expect broken_rule(before, "sue", db => set_offer(edit db, "ann", places, last_year: last_year))
+    == "only a treasurer makes their offer"
 }
 
 test "the years go forward one at a time, once there's a review" {
