@@ -30,7 +30,7 @@ pub fn start_once() {
   if database.state().year != state.no_year { return }
   last_year = time.date(Clock.now()).year - 1
   database.change(rules.no_caller(), (db, _) => {
-    if db.year == state.no_year and db.reviews.size() == 0 { db.year = last_year }
+    if db.year == state.no_year and not has_reviews(db) { db.year = last_year }
   })
 }
 

@@ -61,3 +61,18 @@ pub fn State.would_run_three_years(self, reviewer_id: Str, year: Int, parish_id:
     or (did_year_before and does_year_after)
     or (does_year_after and @reviewer_of(year + 2, parish_id) == reviewer_id)
 }
+
+// The same for an examiner from outside the scheme, who is known only by name.
+pub fn State.would_examine_three_years(self, name: Name, year: Int, parish_id: Str) -> Bool {
+  claim result == promises.would_be_third_outside_year(self, name, year, parish_id)
+
+  did_year_before = @is_examiner(name, year - 1, parish_id)
+  does_year_after = @is_examiner(name, year + 1, parish_id)
+  (did_year_before and @is_examiner(name, year - 2, parish_id))
+    or (did_year_before and does_year_after)
+    or (does_year_after and @is_examiner(name, year + 2, parish_id))
+}
+
+fn State.is_examiner(self, name: Str, year: Int, parish_id: Str) -> Bool {
+  @outside.get((year, parish_id)) is some(examiner) and name_key(examiner) == name_key(name)
+}

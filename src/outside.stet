@@ -4,23 +4,17 @@
 import calls
 import server/backend { Staff }
 import ./assigning
-import ./parishes
 import ./state { Name, State }
 
 export mutation arrange(_: Staff, edit db: State, year: Int, parish_id: Text, examiner: Name) {
   _ = assigning.parish_in_need(db, year, parish_id)
-  if is_same(db.outside.get((year - 1, parish_id)), examiner)
-      and is_same(db.outside.get((year - 2, parish_id)), examiner) {
+  if db.would_examine_three_years(examiner, year, parish_id) {
     fail calls.invalid("That would be their third year running at this parish.", field: "examiner")
   }
 
   // There may be a request here that's blocked, and it mustn't come back to life.
   if db.reviews.get((year, parish_id))?.stage == :asked { db.drop_review((year, parish_id)) }
   db.outside.put((year, parish_id), examiner)
-}
-
-fn is_same(earlier: Name?, examiner: Str) -> Bool {
-  earlier is some(name) and parishes.name_key(name) == parishes.name_key(examiner)
 }
 
 export mutation cancel(_: Staff, edit db: State, year: Int, parish_id: Text) {

@@ -1,10 +1,10 @@
 // The district's list of parishes.
 import calls { Edit }
-import unicode
 import server/backend { Now, Staff, Tx, User }
 import ../share/bands { Band }
 import ./access
 import ./account
+import ./names { name_key }
 import ./state { Name, Parish, State }
 import ./summaries { Summary }
 
@@ -89,12 +89,6 @@ pub fn named(db: State, name: Str) -> Text? {
   }
 
   none
-}
-
-// Names are the same whatever their capitals, spacing and full stops.
-pub fn name_key(name: Str) -> Text {
-  spaced = name.replace(".", " ")
-  unicode.name_key(spaced.words().list().join(" "))
 }
 
 fn check_name_is_free(db: State, name: Str) {

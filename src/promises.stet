@@ -1,6 +1,7 @@
 // The brief's rules, stated of the whole record for the prover. None of this runs, and it shares no
-// code with the rules and mutations that it judges.
-import ./state { ReviewKey, State }
+// code with the rules and mutations that it judges, apart from how two names are compared.
+import ./names { name_key }
+import ./state { Name, ReviewKey, State }
 
 // Whether someone has accepted a parish's review for a year, whatever has happened since.
 pub spec fn is_reviewing(db: State, person: Str, year: Int, parish: Str) -> Bool {
@@ -44,6 +45,18 @@ pub spec fn would_be_third_year(db: State, person: Str, year: Int, parish: Str) 
   (is_reviewing(db, person, year - 2, parish) and is_reviewing(db, person, year - 1, parish))
     or (is_reviewing(db, person, year - 1, parish) and is_reviewing(db, person, year + 1, parish))
     or (is_reviewing(db, person, year + 1, parish) and is_reviewing(db, person, year + 2, parish))
+}
+
+spec fn is_examining(db: State, name: Name, year: Int, parish: Str) -> Bool {
+  Int.min_value() <= year <= Int.max_value()
+    and db.outside.row((year, parish)) is some(examiner)
+    and name_key(examiner) == name_key(name)
+}
+
+pub spec fn would_be_third_outside_year(db: State, name: Name, year: Int, parish: Str) -> Bool {
+  (is_examining(db, name, year - 2, parish) and is_examining(db, name, year - 1, parish))
+    or (is_examining(db, name, year - 1, parish) and is_examining(db, name, year + 1, parish))
+    or (is_examining(db, name, year + 1, parish) and is_examining(db, name, year + 2, parish))
 }
 
 // Whether someone has been confirmed as finishing a review at that level, for `year` or before.

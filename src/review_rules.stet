@@ -19,6 +19,19 @@ pub fn no_third_year(before: State, after: State) -> Bool {
   )
 }
 
+// At a release's start every row counts as changed, so this then tests them all.
+pub fn no_third_outside_year(before: State, after: State) -> Bool {
+  after.outside.all_changes(before.outside, (key, _, now) => {
+    name = now else return true
+    not after.would_examine_three_years(name, key.0, key.1)
+  })
+}
+
+// Without this, an examiner could go on for good, if their earlier years were erased or renamed.
+pub fn past_examiners_stay(before: State, after: State) -> Bool {
+  after.outside.all_changes(before.outside, (key, _, _) => key.0 == after.year)
+}
+
 // The brief's three rules for the rows that a release starts with, in a form that a proof can
 // follow.
 pub fn is_all_fair(db: State) -> Bool {

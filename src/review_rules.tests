@@ -197,3 +197,31 @@ test "nobody is asked for more than they offered, though they may keep what they
   set_offer(edit before, "di", 4, last_year: 2025)
   expect broken_rule(before, "sue", db => force(edit db, 2026, "box", "di", :asked)) == rule
 }
+
+const outside_third_year = "no outside examiner does one parish three years running"
+
+test "no outside examiner does one parish three years running, however their name is typed" {
+  var before = sample_state()
+  before.outside.put((2023, "dale"), "J. Finch")
+  before.outside.put((2025, "dale"), "J Finch")
+  expect broken_rule(before, "sue", db => db.outside.put((2026, "dale"), "J. Finch")) is none
+
+  before.outside.remove((2023, "dale"))
+  before.outside.put((2024, "dale"), "J.FINCH")
+  name: Text = each("J. Finch", " j  finch ")
+  expect broken_rule(before, "sue", db => db.outside.put((2026, "dale"), name))
+    == outside_third_year
+  expect broken_rule(before, "sue", db => db.outside.put((2026, "cedar"), name)) is none
+  expect broken_rule(before, "sue", db => db.outside.put((2026, "dale"), "K. Finch")) is none
+}
+
+test "an earlier year's outside examiner isn't added, renamed or erased" {
+  rule = "only this year's outside examiner can change"
+  var before = sample_state()
+  before.outside.put((2025, "dale"), "Finch")
+  before.outside.put((2026, "dale"), "Finch")
+  expect broken_rule(before, "sue", db => db.outside.remove((2026, "dale"))) is none
+  expect broken_rule(before, "sue", db => db.outside.remove((2025, "dale"))) == rule
+  year = each(2024, 2025, 2027)
+  expect broken_rule(before, "sue", db => db.outside.put((year, "dale"), "Wren")) == rule
+}

@@ -9,6 +9,7 @@ import server/saved_state
 import server/store
 import ../share/bands { Band }
 import ../share/checklist { Check, Finding }
+import ./names { name_key }
 import ./promises
 import ./review_rules
 import ./roles { Role }
@@ -197,6 +198,12 @@ pub State is saved_state.Stored {
       review_rules.within_offer(before, after),
     )
     proved require kept_places
+
+    kept_examiners = tx.keeps_rule(
+      "only this year's outside examiner can change",
+      review_rules.past_examiners_stay(before, after),
+    )
+    proved require kept_examiners
   }
 
   // These run after every change too, and a new release tests them on all the rows that it finds.
@@ -216,6 +223,12 @@ pub State is saved_state.Stored {
       review_rules.no_third_year(before, after),
     )
     proved require kept_runs
+
+    kept_outside_runs = checks.keeps_rule(
+      "no outside examiner does one parish three years running",
+      review_rules.no_third_outside_year(before, after),
+    )
+    proved require kept_outside_runs
 
     kept_single = checks.keeps_rule(
       "a parish has one reviewer a year",

@@ -108,7 +108,12 @@ test "only a treasurer makes their offer, though a secretary can end it" {
 test "the years go forward one at a time, once there's a review" {
   var before = sample_state()
   expect broken_rule(before, "sue", db => { db.year = 2024 }) is none
-  force(edit before, 2026, "box", "ann", :accepted)
+  if each(true, false) {
+    force(edit before, 2026, "box", "ann", :accepted)
+  } else {
+    before.outside.put((2026, "box"), "Finch")
+  }
+
   expect broken_rule(before, "sue", db => { db.year = 2027 }) is none
   expect broken_rule(before, "sue", db => { db.year = each(2025, 2028) })
     == "the years go forward one at a time"
