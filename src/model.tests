@@ -1,0 +1,305 @@
+// NOTES.md's rules, written out again over a plain list, for tests to compare the server with. It
+// calls none of the server's code, and has to stay that way.
+import random
+import ../share/bands { Band }
+import ./state { Places, Stage }
+
+// Ann and Al both keep the books of Ash, and Di is a secretary as well as a treasurer.
+pub table Person | home: Place {
+  ann            | :ash
+  al             | :ash
+  bo             | :box
+  cy             | :cedar
+  di             | :dale
+  ed             | :elm
+}
+
+pub table Place | first_band: Band {
+  ash           | :small
+  box           | :small
+  cedar         | :medium
+  dale          | :large
+  elm           | :small
+}
+
+pub type Examiner = finch | wren
+pub type Act = accept | report | confirm | decline | withdraw
+
+// `disable` also enables the account again, so that they can go on taking steps.
+pub type Step =
+  | ask(Person, Place)
+  | act(Act, Person, year: Int, Place)
+  | offer(Person, Places, is_stopping: Bool)
+  | set_serving(Person, Bool)
+  | disable(Person)
+  | resize(Person, Place, Band, next_band: Band?)
+  | set_closed(Place, Bool)
+  | arrange(Place, Examiner)
+  | cancel(Place)
+  | open_year
+
+pub type Refusal =
+  | own_parish
+  | too_large
+  | third_year
+  | swap
+  | no_place_left
+  | not_needed
+  | wrong_person
+  | wrong_stage
+  | band_is_settled
+  | still_under_way
+  | third_outside_year
+
+pub data Entry { year: Int, place: Place, person: Person, stage: Stage, band: Band }
+pub data Member { is_serving: Bool = true, places: Int = 2, last_year: Int? = none }
+pub data Listing { band: Band, next_band: Band? = none, is_closed: Bool = false }
+
+pub const first_year = 2024
+pub const last_year = 2027  // A scene starts in this year, so no later one can be opened.
+
+pub data Model {
+  year: Int = first_year,
+  entries: List<Entry> = [],
+  examiners: List<(Int, Place, Examiner)> = [],
+  members: List<Member> = List.filled(Person.all.size, Member {}),
+  listings: List<Listing> = Place.all.map(place => Listing { band: place.first_band }),
+}
+
+pub fn Model.entry(self, year: Int, place: Place) -> Entry? {
+  @entries.first_where(it => it.year == year and it.place == place)
+}
+
+pub fn Model.band(self, place: Place) -> Band { @listings[Int(place)].band }
+
+pub fn Model.serves(self, person: Person, place: Place) -> Bool {
+  person.home == place and @members[Int(person)].is_serving
+}
+
+pub fn Model.top_level(self, person: Person) -> Int {
+  finished = @entries.filter(it => it.person == person and it.stage is :confirmed)
+  (finished.map(it => it.band.level).max() else 0) + 1
+}
+
+fn Model.bar(self, person: Person, place: Place) -> Refusal? {
+  taken = @entries.filter(it => it.stage is not :asked)
+  lately = taken.filter(it => it.person == person and it.place == place and it.year >= @year - 2)
+  if person.home == place { return :own_parish }
+  if @band(place).level > @top_level(person) { return :too_large }
+  if lately.size == 2 { return :third_year }
+  if taken.any(it => it.year == @year and it.place == person.home and it.person.home == place) {
+    return :swap
+  }
+
+  none
+}
+
+pub fn Model.is_blocked(self, entry: Entry) -> Bool {
+  entry.stage is :asked and @bar(entry.person, entry.place) is not none
+}
+
+pub fn Model.is_in_need(self, place: Place) -> Bool {
+  not @listings[Int(place)].is_closed
+    and not @examiners.any(it => it.0 == @year and it.1 == place)
+    and not @entries.any(it => it.year == @year and it.place == place and not @is_blocked(it))
+}
+
+fn Model.offered(self, person: Person) -> Int {
+  member = @members[Int(person)]
+  if (member.last_year else @year) < @year { 0 } else { member.places }
+}
+
+fn Model.held(self, person: Person) -> List<Entry> {
+  @entries.filter(it => it.year == @year and it.person == person).sorted_by(it => Int(it.place))
+}
+
+// Returns why a step is refused, or none if it has to succeed.
+pub fn Model.refusal(self, step: Step) -> Refusal? {
+  match step {
+    :ask(person, place) => {
+      if not @is_in_need(place) { return :not_needed }
+      if @bar(person, place) is some(bar) { return bar }
+      if @held(person).count(it => not @is_blocked(it)) >= @offered(person) {
+        return :no_place_left
+      }
+    }
+    :act(act, person, year, place) => {
+      entry = @entry(year, place) else panic("only a review that exists is acted on")
+      is_allowed = match act {
+        :accept | :report | :decline => person == entry.person
+        :confirm => @serves(person, place)
+        :withdraw => person is :di
+      }
+
+      if not is_allowed { return :wrong_person }
+      if entry.stage is :confirmed { return :wrong_stage }
+      if act is :report | :confirm and entry.stage is :asked { return :wrong_stage }
+      if act is :accept {
+        return if entry.stage is :asked { @bar(person, place) } else { :wrong_stage }
+      }
+    }
+    :resize(person, place, band, _) => {
+      if not (@serves(person, place) or person is :di) { return :wrong_person }
+      if band != @band(place) and @entry(@year, place) is some(it) and it.stage is not :asked {
+        return :band_is_settled
+      }
+    }
+    :set_closed(place, is_closed) => {
+      if is_closed and @entry(@year, place) is some(it) and it.stage is not :confirmed {
+        return :still_under_way
+      }
+    }
+    :arrange(place, name) => {
+      if not @is_in_need(place) { return :not_needed }
+      if @examiners.has((@year - 1, place, name)) and @examiners.has((@year - 2, place, name)) {
+        return :third_outside_year
+      }
+    }
+    :offer(_, _, _) | :set_serving(_, _) | :disable(_) | :cancel(_) | :open_year => {}
+  }
+
+  none
+}
+
+// A step that's refused changes nothing.
+pub fn Model.apply(edit self, step: Step) {
+  if @refusal(step) is not none { return }
+  now = @year
+  match step {
+    :ask(person, place) => {
+      @erase(now, place)
+      for entry in @held(person).filter(it => @is_blocked(it)) {
+        if @held(person).size >= @offered(person) { @erase(now, entry.place) }
+      }
+
+      @entries.push(Entry { year: now, place, person, stage: :asked, band: @band(place) })
+    }
+    :act(act, _, year, place) => {
+      entry = @entry(year, place) else panic("only a review that exists is acted on")
+      @erase(year, place)
+      match act {
+        :accept => @entries.push(Entry { ..entry, stage: :accepted, band: @band(place) })
+        :report => @entries.push(Entry { ..entry, stage: :reported })
+        :confirm => @entries.push(Entry { ..entry, stage: :confirmed })
+        :decline | :withdraw => {}
+      }
+    }
+    :offer(person, places, is_stopping) => {
+      @members[Int(person)].places = places
+      @members[Int(person)].last_year = if is_stopping { now } else { none }
+    }
+    :set_serving(person, is_serving) => @members[Int(person)].is_serving = is_serving
+    :disable(person) => @members[Int(person)] = Member { is_serving: false, places: 0 }
+    :resize(_, place, band, next_band) => @listings[Int(place)] = Listing {
+      ..@listings[Int(place)],
+      band,
+      next_band,
+    }
+    :set_closed(place, is_closed) => @listings[Int(place)].is_closed = is_closed
+    :arrange(place, name) => {
+      @erase(now, place)
+      @examiners.push((now, place, name))
+    }
+    :cancel(place) => @examiners.retain(it => it.0 != now or it.1 != place)
+    :open_year => {
+      @year += 1
+      @entries.retain(it => it.stage is not :asked)
+      for edit listing in @listings { listing.band = listing.next_band.take() else listing.band }
+    }
+  }
+}
+
+fn Model.erase(edit self, year: Int, place: Place) {
+  @entries.retain(it => it.year != year or it.place != place)
+}
+
+// ## Drawing a history
+
+const steps_a_year = 50
+
+// Returns the steps of four years. Steps that were drawn blindly would nearly all be refused, so
+// these lean toward what moves a review along, and toward the rarer rules.
+pub fn draw_history(seed: u64) -> List<Step> {
+  var rng = random.new(seed), model = Model {}, steps = List<Step>()
+  for year in first_year..=last_year {
+    for at in 0..steps_a_year {
+      var step = if at == 0 and year > first_year {
+        Step.open_year
+      } else {
+        draw_step(model, edit rng)
+      }
+
+      while is_dull(model.refusal(step)) and rng.below(8) > 0 { step = draw_step(model, edit rng) }
+      model.apply(step)
+      steps.push(step)
+    }
+  }
+
+  steps
+}
+
+fn is_dull(refusal: Refusal?) -> Bool {
+  refusal is some(:not_needed | :wrong_person | :wrong_stage | :own_parish | :too_large)
+}
+
+fn draw_step(model: Model, edit rng: random.Rng) -> Step {
+  (person, place) = (pick(Person.all, edit rng), pick(Place.all, edit rng))
+  leader = Person.all.max_by(it => model.top_level(it)) else person
+  match rng.below(100) {
+    0..=11 => :ask(person, place)
+    12..=23 => :ask(leader, place)
+    24..=35 => :ask(model.entry(model.year - 1, place)?.person else person, place)
+    36..=47 => :ask(person, model.entry(model.year, person.home)?.person.home else place)
+    48..=81 if not model.entries.is_empty() => draw_act(model, edit rng)
+    82..=85 => :offer(person, pick<Places>([0, 1, 1, 2, 3, 4], edit rng), rng.below(4) == 0)
+    86..=87 => :set_serving(person, rng.below(3) > 0)
+    88 => if rng.below(2) == 0 { :disable(person) } else { :cancel(place) }
+    89..=95 => {
+      within_reach = Band.all.last_where(it => it.level <= model.top_level(leader)) else :small
+      band = pick([Band.small, within_reach, pick(Band.all, edit rng)], edit rng)
+      next_band = if rng.below(2) == 0 { none } else { some(pick(Band.all, edit rng)) }
+      :resize(person, if rng.below(3) == 0 { place } else { person.home }, band, next_band)
+    }
+    96..=97 => :set_closed(place, rng.below(3) == 0)
+    98..=99 => {
+      name = if rng.below(5) == 0 { Examiner.wren } else { Examiner.finch }
+      :arrange(if rng.below(5) == 0 { place } else { :dale }, name)
+    }
+    else => :ask(person, place)
+  }
+}
+
+fn draw_act(model: Model, edit rng: random.Rng) -> Step {
+  unfinished = model.entries.filter(it => it.stage is not :confirmed)
+  is_any = unfinished.is_empty() or rng.below(8) == 0
+  entry = pick(if is_any { model.entries } else { unfinished }, edit rng)
+  onward = if entry.stage is :asked { Act.accept } else { Act.confirm }
+  act = if rng.below(5) < 3 { onward } else { pick(Act.all, edit rng) }
+  likely: List<Person> = match act {
+    :accept | :report | :decline => [entry.person]
+    :confirm => Person.all.filter(it => it.home == entry.place)
+    :withdraw => [:di]
+  }
+
+  person = if rng.below(6) == 0 { pick(Person.all, edit rng) } else { pick(likely, edit rng) }
+  :act(act, person, entry.year, entry.place)
+}
+
+fn pick<T: Copy>(choices: [T], edit rng: random.Rng) -> T { copy choices[rng.below(choices.size)] }
+
+// Without this, the tests that play these histories could pass by never meeting a rule.
+test "the drawn histories meet every refusal, and climb to the largest band" {
+  var met = List<Refusal>(), levels = List<Int>()
+  for seed in 0..40 {
+    var model = Model {}
+    for step in draw_history(u64(seed)) {
+      if model.refusal(step) is some(refusal) { met.push(refusal) }
+      model.apply(step)
+    }
+
+    levels.extend(model.entries.filter(it => it.stage is :confirmed).map(it => it.band.level))
+  }
+
+  expect Refusal.all.filter(refusal => met.count(it => it == refusal) < 5).is_empty()
+  expect Band.all.all(band => levels.count(it => it == band.level) >= 3)
+}
