@@ -51,7 +51,7 @@ pub type Refusal =
   | still_under_way
   | third_outside_year
 
-pub data Entry { year: Int, place: Place, person: Person, stage: Stage, band: Band }
+pub data Entry { year: Int, place: Place, person: Person, stage: Stage, band: Band, has_report: Bool = false }
 pub data Member { is_serving: Bool = true, places: Int = 2, last_year: Int? = none }
 pub data Listing { band: Band, next_band: Band? = none, is_closed: Bool = false }
 
@@ -179,7 +179,7 @@ pub fn Model.apply(edit self, step: Step) {
       @erase(year, place)
       match act {
         :accept => @entries.push(Entry { ..entry, stage: :accepted, band: @band(place) })
-        :report => @entries.push(Entry { ..entry, stage: :reported })
+        :report => @entries.push(Entry { ..entry, stage: :reported, has_report: true })
         :confirm => @entries.push(Entry { ..entry, stage: :confirmed })
         :decline | :withdraw => {}
       }
@@ -207,6 +207,16 @@ pub fn Model.apply(edit self, step: Step) {
       for edit listing in @listings { listing.band = listing.next_band.take() else listing.band }
     }
   }
+}
+
+// Has someone asked, and has them accept. Returns false if either is refused.
+pub fn Model.take_on(edit self, person: Person, place: Place) -> Bool {
+  for step in [Step.ask(person, place), Step.act(:accept, person, @year, place)] {
+    if @refusal(step) is not none { return false }
+    @apply(step)
+  }
+
+  true
 }
 
 fn Model.erase(edit self, year: Int, place: Place) {

@@ -1,0 +1,187 @@
+// These play the model's histories on the real server. The proofs say that nothing unfair is saved,
+// and these that everything else goes through.
+import calls { CallError, Edit, Seen }
+import server/scenarios { TestClient, kill, start }
+import ./account { signed_in }
+import ./applications { Volunteer, treasurer }
+import ./assigning
+import ./board
+import ./district
+import ./home
+import ./main { play }
+import ./model { Act, Entry, Model, Person, Place, Step, draw_history, first_year }
+import ./offers { offer }
+import ./outside
+import ./parishes
+import ./people
+import ./reports { ReportForm }
+import ./reviews
+import ./treasurers
+
+with scenarios
+
+// A district on the server, and the model of it. `people` is in the order of `Person.all`.
+pub data Pair { secretary: TestClient, people: List<Volunteer>, model: Model = Model {} }
+
+pub fn new_pair() -> Pair {
+  secretary = signed_in("admin")
+  secretary.send(Server.district.start_from(first_year))
+  var people = Person.all.map(it => treasurer(secretary, it.name, it.home.name, it.home.first_band))
+  for who in people { offer(who, 2) }
+  edit di = people[Int(Person.di)]
+  secretary.send(Server.people.set_role(di.id, :secretary))
+  di.client = signed_in("di")
+  Pair { secretary, people }
+}
+
+fn Pair.client(self, person: Person) -> read TestClient { @people[Int(person)].client }
+
+pub fn Pair.id(self, person: Person) -> Text { @people[Int(person)].id }
+
+pub fn Pair.parish_id(self, place: Place) -> Text {
+  @people[
+    Person.all.find_where(it => it.home == place) else panic("each has a treasurer")
+  ].parish_id
+}
+
+// Takes a step on both, and returns the server's refusal. They have to agree on whether there is
+// one.
+pub fn Pair.step(edit self, step: Step) -> CallError? {
+  expected = @model.refusal(step)
+  @model.apply(step)
+  @send(step) catch error {
+    // A route that leaves it to `State.rules` gives :failed.
+    expect expected is not none and error.kind is :invalid | :not_found | :forbidden
+    return error
+  }
+
+  expect expected is none
+  none
+}
+
+fn Pair.send(edit self, step: Step) fails CallError {
+  year = @model.year
+  match step {
+    :ask(person, place) =>
+      @secretary.send(Server.assigning.ask(year, @parish_id(place), @id(person)))
+    :act(act, person, of_year, place) => @act(act, @client(person), of_year, @parish_id(place))
+    :offer(person, places, is_stopping) =>
+      offer(@people[Int(person)], places, is_stopping: is_stopping)
+    :set_serving(person, is_serving) =>
+      @secretary.send(Server.treasurers.set_serving(@id(person), is_serving))
+    :disable(person) => {
+      for is_disabled in [true, false] {
+        @secretary.send(Server.people.set_disabled(@id(person), is_disabled))
+      }
+
+      @people[Int(person)].client = signed_in(person.name)
+    }
+    :resize(person, place, band, next_band) => {
+      saved = @secretary.send(Server.parishes.one(@parish_id(place))).details
+      change = Edit.of(saved, parishes.Details { ..saved, band, next_band })
+      _ = @client(person).send(Server.parishes.update(@parish_id(place), change))
+    }
+    :set_closed(place, is_closed) =>
+      @secretary.send(Server.parishes.set_closed(@parish_id(place), is_closed))
+    :arrange(place, examiner) =>
+      @secretary.send(Server.outside.arrange(year, @parish_id(place), examiner.name))
+    :cancel(place) => @secretary.send(Server.outside.cancel(year, @parish_id(place)))
+    :open_year => @secretary.send(Server.district.open_year(year))
+  }
+}
+
+// Even the wrong person sends just what the right one's screen would.
+fn Pair.act(self, act: Act, client: TestClient, year: Int, parish_id: Str) {
+  full = @secretary.send(Server.reports.one(year, parish_id))
+  seen = Seen.of(full.summary.assignment)
+  match act {
+    :accept => client.send(Server.reviews.accept(seen))
+    :confirm => client.send(Server.reviews.confirm(seen))
+    :decline => client.send(Server.reviews.decline(seen, "Too far"))
+    :withdraw => client.send(Server.assigning.withdraw(seen))
+    :report => {
+      report = ReportForm { finding: :concerns, notes: "By {full.summary.reviewer_name}" }
+      _ = client.send(Server.reports.hand_in(year, parish_id, Edit.of(full.report, report)))
+    }
+  }
+}
+
+// Someone's own screen has the reviews and the open bands that the model gives them.
+fn Pair.compare_person(self, person: Person) {
+  shown = @client(person).send(Server.reviews.mine()).map(it => {
+    review = it.assignment
+    (review.year, it.parish_name, review.stage, review.band, it.blocker is not none)
+  })
+
+  theirs =
+    @model.entries.filter(it => it.person == person).sorted_by(it => (it.year, Int(it.place)))
+  expect shown == theirs.reversed().map(it => {
+    band = if it.stage is :asked { @model.band(it.place) } else { it.band }
+    (it.year, Text(it.place.name), it.stage, band, @model.is_blocked(it))
+  })
+
+  ladder = @client(person).send(Server.home.mine())?.ladder else []
+  expect ladder.count(it => it.is_open) == min(@model.top_level(person), 4)
+}
+
+// The secretary is offered just the people who can be asked.
+fn Pair.compare_candidates(self, place: Place) {
+  choices = @secretary.send(Server.assigning.candidates(@parish_id(place)))
+  askable = Person.all.filter(it => @model.refusal(:ask(it, place)) is none)
+  expect choices.is_needed == @model.is_in_need(place)
+  expect choices.candidates.filter(it => it.may_ask).map(it => it.name).sorted()
+    == askable.map(it => Text(it.name)).sorted()
+}
+
+// Everyone who is suggested can be asked, and can accept, on top of all the others.
+fn Pair.compare_suggestions(self) {
+  var tried = copy @model
+  for row in @secretary.send(Server.board.this_year()).rows {
+    if row.suggested_id is none { continue }
+    person = Person.from_name(row.reviewer) else panic("only treasurers are suggested")
+    place = Place.from_name(row.name) else panic("there are no other parishes")
+    expect row.suggested_id == @id(person)
+    expect tried.take_on(person, place)
+  }
+}
+
+// A review is read only by its own people, who see each other's details once it's accepted.
+fn Pair.compare_readers(self, entry: Entry) {
+  hosts = Person.all.filter(it => @model.serves(it, entry.place))
+  reading = Server.reports.one(entry.year, @parish_id(entry.place))
+  is_taken = entry.stage is not :asked
+  for person in Person.all {
+    if not (person is :di or person == entry.person or (is_taken and hosts.has(person))) {
+      expect @client(person).send(reading) fails e and e.kind is :not_found
+      continue
+    }
+
+    full = @client(person).send(reading)
+    reachable: List<Person> = if is_taken or person is :di { [entry.person] + hosts } else { [] }
+    expect full.contacts.map(it => it.email) == reachable.map(it => "{it.name}@example.com")
+    expect full.report.notes == if entry.has_report { "By {entry.person.name}" } else { "" }
+  }
+}
+
+test "the server agrees with the model through four years" (seed: u64) {
+  set_time_limit(5m)
+  play(() => {
+    var pair = new_pair()
+    for at, step in draw_history(seed) {
+      _ = pair.step(step)
+      if at == 120 {
+        kill()
+        start([])
+      }
+
+      // Comparing one of each in turn keeps this quick.
+      pair.compare_person(Person.all[at % Person.all.size])
+      pair.compare_candidates(Place.all[at % Place.all.size])
+      if at % 5 == 1 { pair.compare_suggestions() }
+      if at % 5 == 3 and pair.model.entries.last() is some(entry) { pair.compare_readers(entry) }
+    }
+
+    for person in Person.all { pair.compare_person(person) }
+    for entry in pair.model.entries { pair.compare_readers(entry) }
+  })
+}
