@@ -51,7 +51,15 @@ pub type Refusal =
   | still_under_way
   | third_outside_year
 
-pub data Entry { year: Int, place: Place, person: Person, stage: Stage, band: Band, has_report: Bool = false }
+pub data Entry {
+  year: Int,
+  place: Place,
+  person: Person,
+  stage: Stage,
+  band: Band,
+  has_report: Bool = false,
+}
+
 pub data Member { is_serving: Bool = true, places: Int = 2, last_year: Int? = none }
 pub data Listing { band: Band, next_band: Band? = none, is_closed: Bool = false }
 
@@ -227,22 +235,28 @@ fn Model.erase(edit self, year: Int, place: Place) {
 
 const steps_a_year = 50
 
-// Returns the steps of four years. Steps that were drawn blindly would nearly all be refused, so
-// these lean toward what moves a review along, and toward the rarer rules.
+// Returns the steps of four years.
 pub fn draw_history(seed: u64) -> List<Step> {
   var rng = random.new(seed), model = Model {}, steps = List<Step>()
   for year in first_year..=last_year {
-    for at in 0..steps_a_year {
-      var step = if at == 0 and year > first_year {
-        Step.open_year
-      } else {
-        draw_step(model, edit rng)
-      }
+    var more = draw_year(model, edit rng)
+    if year < last_year { more.push(:open_year) }
+    for step in more { model.apply(step) }
+    steps.append(more)
+  }
 
-      while is_dull(model.refusal(step)) and rng.below(8) > 0 { step = draw_step(model, edit rng) }
-      model.apply(step)
-      steps.push(step)
-    }
+  steps
+}
+
+// Steps that were drawn blindly would nearly all be refused, so these lean toward what moves a
+// review along, and toward the rarer rules.
+pub fn draw_year(start: Model, edit rng: random.Rng) -> List<Step> {
+  var model = copy start, steps = List<Step>()
+  for _ in 0..steps_a_year {
+    var step = draw_step(model, edit rng)
+    while is_dull(model.refusal(step)) and rng.below(8) > 0 { step = draw_step(model, edit rng) }
+    model.apply(step)
+    steps.push(step)
   }
 
   steps
