@@ -53,6 +53,17 @@ export mutation ask(
   parish_id: Text,
   reviewer_id: Text,
 ) {
+  // The rules would all hold if every request were refused.
+  claim if year == old db.year and promises.can_be_asked(old db, reviewer_id, parish_id) {
+    succeeds
+  }
+
+  claim if succeeds {
+    db.reviews.row((year, parish_id)) is some(request)
+      and request.reviewer_id == reviewer_id
+      and request.stage is :asked
+  }
+
   send_request(edit db, edit tx, year, parish_id, reviewer_id)
   proof promises.requests_leave_it_fair(old db, db)
 }

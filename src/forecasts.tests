@@ -2,7 +2,6 @@
 import random
 import server/scenarios
 import ../share/bands { Band }
-import ./assigning
 import ./histories { Pair, new_pair }
 import ./main { play }
 import ./model { Model, Person, Place, draw_year, last_year }

@@ -1,7 +1,9 @@
 // The brief's rules, stated of the whole record for the prover. None of this runs, and it shares no
 // code with the rules and mutations that it judges, apart from how two names are compared.
+import ../share/bands { Band }
 import ./names { name_key }
 import ./state { Name, ReviewKey, State }
+import ./summaries { Assignment }
 
 // Whether someone has accepted a parish's review for a year, whatever has happened since.
 pub spec fn is_reviewing(db: State, person: Str, year: Int, parish: Str) -> Bool {
@@ -92,6 +94,48 @@ pub spec fn is_up_to_date(db: State) -> Bool {
           and (review.stage is :asked or db.parishes.row(key.1)?.band == review.band))
     }
   }
+}
+
+// Whether none of the brief's rules stands between a treasurer and a parish that's in `band`.
+pub spec fn is_eligible(db: State, person: Str, year: Int, parish: Str, band: Band) -> Bool {
+  db.treasurers.row(person) is some(row)
+    and row.parish_id != parish
+    and has_reached(db, person, band)
+    and not would_be_third_year(db, person, year, parish)
+    and not (any other: Text {
+      is_from(db, other, parish) and is_reviewing(db, other, year, row.parish_id)
+    })
+}
+
+pub spec fn has_reached(db: State, person: Str, band: Band) -> Bool {
+  band is :small
+    or (any key: ReviewKey {
+      db.reviews.row(key) is some(review)
+        and review.reviewer_id == person
+        and review.stage is :confirmed
+        and band.level <= review.band.level + 1
+    })
+}
+
+// Whether a parish has nobody at all for this year, and a treasurer could take it and has room to.
+pub spec fn can_be_asked(db: State, person: Str, parish: Str) -> Bool {
+  db.parishes.row(parish) is some(listed)
+    and not listed.is_closed
+    and db.reviews.row((db.year, parish)) is none
+    and db.outside.row((db.year, parish)) is none
+    and is_eligible(db, person, db.year, parish, listed.band)
+    and db.treasurers.row(person) is some(offer)
+    and places_held(db, person, db.year) < offer.places
+    and db.year <= (offer.last_year else db.year)
+}
+
+// Whether a screen shows a review as it's saved now, at that band.
+pub spec fn is_shown(db: State, shown: Assignment, band: Band) -> Bool {
+  db.reviews.row((shown.year, shown.parish_id)) is some(review)
+    and shown.reviewer_id == review.reviewer_id
+    and shown.stage == review.stage
+    and shown.since == review.since
+    and shown.band == band
 }
 
 // Whether a change has done nothing to the reviews but remove requests, or add some for this year.

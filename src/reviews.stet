@@ -1,6 +1,7 @@
 // What a reviewer and the reviewed parish do, from the request to the confirmation.
 import calls { Seen }
 import server/backend { Now, Tx, User }
+import ../share/bands { Band }
 import ./access
 import ./account
 import ./eligibility
@@ -18,6 +19,26 @@ export query mine(user: User, db: State, now: Now) -> List<Summary> {
 // Changes are saved one at a time. So if two treasurers accept each other's parishes at once, the
 // second is tested against the first, and refused.
 export mutation accept(edit db: State, edit tx: Tx, seen: Seen<Assignment>) {
+  spec shown = seen.value
+  claim if shown.stage is :asked
+      and shown.reviewer_id == old tx.user_id
+      and shown.year == old db.year
+      and (old db).parishes.row(shown.parish_id) is some(parish)
+      and promises.is_shown(old db, shown, parish.band)
+      and promises.is_eligible(
+        old db,
+        shown.reviewer_id,
+        shown.year,
+        shown.parish_id,
+        parish.band,
+      ) {
+    succeeds
+  }
+
+  claim if succeeds {
+    promises.is_reviewing(db, shown.reviewer_id, shown.year, shown.parish_id)
+  }
+
   key = seen.value.key()
   review = access.review_to_do(db, tx.user_id, key)
   if review.stage is not :asked { fail calls.invalid("You've already accepted that.") }
@@ -63,6 +84,21 @@ export mutation decline(edit db: State, edit tx: Tx, seen: Seen<Assignment>, rea
 }
 
 export mutation confirm(edit db: State, edit tx: Tx, seen: Seen<Assignment>) {
+  spec shown = seen.value
+  claim if shown.stage is :accepted | :reported
+      and promises.keeps_books(old db, old tx.user_id, shown.parish_id)
+      and (old db).reviews.row((shown.year, shown.parish_id)) is some(review)
+      and promises.is_shown(old db, shown, review.band) {
+    succeeds
+  }
+
+  // It opens the next band.
+  claim if succeeds {
+    every band: Band {
+      if band.level <= shown.band.level + 1 { promises.has_reached(db, shown.reviewer_id, band) }
+    }
+  }
+
   key = seen.value.key()
   review = access.review_to_confirm(db, tx.user_id, key)
   if review.stage is :confirmed {
