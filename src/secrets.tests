@@ -1,0 +1,151 @@
+// Each of these plays a scene twice, changing only a secret, and fails if any route then sends an
+// outsider something different. The outsiders are those who come closest to being let in on it.
+import calls { Edit, Seen }
+import server/scenarios { anonymous }
+import server/two_worlds
+import ./account { joined }
+import ./applications { Volunteer, treasurer }
+import ./assigning
+import ./cast { Cast, gather, seen }
+import ./main { play }
+import ./offers { Offer }
+import ./parishes { resizing }
+import ./reports { ReportForm, reporting }
+import ./reviews
+import ./summaries { Assignment }
+import ./treasurers
+
+with scenarios
+
+test "a parish's former treasurer and former reviewer can't tell what a report checked or found" {
+  set_time_limit(5m)
+  two_worlds.run(play, worlds => {
+    cast = gather(2025)
+    Cast { secretary, ann, bo, cy, .. } = cast
+    former = treasurer(secretary, "Flo", "Box", :small)
+    cast.finish(cy, bo)
+    cast.open_next_year()
+    cast.take_on(ann, bo)
+    secretary.send(Server.treasurers.set_serving(former.id, false))
+
+    handing_in = [
+      ReportForm { checked: [:bank, :totals], finding: :in_order, notes: "Seen" },
+      ReportForm { checked: [:giving], finding: :concerns, notes: "Seen" },
+    ].map(report => Server.reports.hand_in(2026, bo.parish_id, Edit.of(ReportForm {}, report)))
+    _ = worlds.secretly_either(
+      owner: bo.client,
+      outsiders: [copy former.client, copy cy.client],
+      () => ann.client.post_call(handing_in[0]),
+      () => ann.client.post_call(handing_in[1]),
+    )
+
+    for client in [copy former.client, copy cy.client] {
+      _ = client.post_call(Server.reports.one(2026, bo.parish_id))
+      _ = client.post_call(handing_in[0])
+    }
+  })
+}
+
+test "nobody can tell a treasurer's phone number before they share an accepted review" {
+  set_time_limit(5m)
+  two_worlds.run(play, worlds => {
+    cast = gather()
+    Cast { ann, bo, cy, di, .. } = cast
+    cast.take_on(di, ann)
+    di.client.send(Server.reviews.decline(seen(di, ann), ""))
+    cast.ask(cy, ann)
+    cast.ask(ann, bo)
+
+    saved = ann.client.send(Server.offers.mine()) else panic("she's a treasurer")
+    changing = ["555 0100", "555 0199"].map(phone => Server.offers.update(Edit.of(saved, Offer {
+      ..saved,
+      phone,
+    })))
+
+    _ = worlds.secretly_either(
+      owner: ann.client,
+      outsiders: [copy bo.client, copy cy.client, copy di.client],
+      () => ann.client.post_call(changing[0]),
+      () => ann.client.post_call(changing[1]),
+    )
+
+    _ = bo.client.post_call(Server.reports.one(2026, bo.parish_id))
+    _ = cy.client.post_call(Server.reports.one(2026, ann.parish_id))
+    _ = di.client.post_call(Server.reports.one(2026, ann.parish_id))
+  })
+}
+
+test "neither the parish nor its next reviewer can tell why someone declined" {
+  set_time_limit(5m)
+  two_worlds.run(play, worlds => {
+    cast = gather()
+    Cast { secretary, ann, bo, cy, .. } = cast
+    cast.take_on(ann, bo)  // so that the parish knows who is declining
+    request = seen(ann, bo)
+    _ = worlds.secretly_either(
+      owner: secretary,
+      outsiders: [copy bo.client, copy cy.client],
+      () => ann.client.post_call(Server.reviews.decline(request, "Too far")),
+      () => ann.client.post_call(Server.reviews.decline(request, "Bo is rude")),
+    )
+
+    // The next reviewer is withdrawn again, since a secretary sees the reason only while choosing.
+    cast.take_on(cy, bo)
+    _ = cy.client.post_call(Server.reports.one(2026, bo.parish_id))
+    _ = bo.client.post_call(Server.reports.one(2026, bo.parish_id))
+    secretary.send(Server.assigning.withdraw(seen(cy, bo)))
+  })
+}
+
+test "a parish can't tell who has been asked to review it" {
+  set_time_limit(5m)
+  two_worlds.run(play, worlds => {
+    cast = gather()
+    Cast { secretary, ann, bo, cy, di } = cast
+    cast.ask(bo, ann)  // A request to Ann then crosses this one.
+    _ = worlds.secretly_either(
+      owner: secretary,
+      outsiders: [copy bo.client, copy di.client],
+      () => secretary.post_call(Server.assigning.ask(2026, bo.parish_id, ann.id)),
+      () => secretary.post_call(Server.assigning.ask(2026, bo.parish_id, cy.id)),
+    )
+
+    pry(bo, guess: ann)
+  })
+}
+
+test "a parish can't tell whether anyone has been asked to review it" {
+  set_time_limit(5m)
+  two_worlds.run(play, worlds => {
+    cast = gather()
+    Cast { secretary, ann, bo, .. } = cast
+    cast.ask(bo, ann)
+    _ = worlds.secretly(
+      owner: secretary,
+      outsiders: [copy bo.client, joined("mal"), anonymous()],
+      () => secretary.post_call(Server.assigning.ask(2026, bo.parish_id, ann.id)),
+    )
+
+    pry(bo, guess: ann)
+  })
+}
+
+// The host tries each step on a request that they've made up, and then a band that would block it.
+fn pry(host: Volunteer, guess: Volunteer) {
+  request = Seen.of(Assignment {
+    year: 2026,
+    parish_id: host.parish_id,
+    reviewer_id: guess.id,
+    band: :small,
+    stage: :asked,
+    since: Moment.epoch(),
+  })
+
+  _ = host.client.post_call(Server.reviews.accept(request))
+  _ = host.client.post_call(Server.reviews.decline(request, ""))
+  _ = host.client.post_call(Server.reviews.confirm(request))
+  _ = host.client.post_call(Server.reports.one(2026, host.parish_id))
+  _ = host.client.post_call(reporting(host, "Forged"))
+  _ = host.client.post_call(resizing(host, :large))
+  _ = host.client.post_call(resizing(host, :small))
+}
