@@ -16,6 +16,7 @@ import ./access
 import ./district
 import ./people
 import ./routes
+import ./secrecy
 import ./state { database }
 
 // Only these functions can look inside a private row, and each tests who is asking.

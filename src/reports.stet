@@ -29,25 +29,29 @@ export query one(user: User, db: State, now: Now, year: Int, parish_id: Text) ->
   key: ReviewKey = (year, parish_id)
   review = access.review_to_read(db, user, key)
   hosts = db.treasurers.all_with_key(it => it.serving, parish_id).keys()
+
+  // The proofs in secrecy.stet can follow a secret through `map`, but not through `filter_map`.
+  cards = ([copy review.reviewer_id] + hosts).map(id => card_of(db, user, key, review, id))
   FullReview {
     summary: summaries.summary(db, key, review, now),
     due: if year == db.year { db.district.due } else { none },
-    contacts: ([copy review.reviewer_id] + hosts).filter_map(id => {
-      contact = try access.contact_in_review(db, user, key, id)
-      name = account.name_of(db, id)
-      ContactCard {
-        id,
-        name,
-        email: contact.email,
-        phone: contact.phone,
-        is_reviewer: id == review.reviewer_id,
-      }
-    }),
+    contacts: cards.filter_map(card => copy card),
     report: form_of(access.report(db, user, key)),
     may_withdraw: review.stage is not :confirmed and access.is_secretary(user),
     is_mine: review.reviewer_id == user.id,
     may_confirm: review.stage is :accepted | :reported
       and access.is_serving(db, user.id, parish_id),
+  }
+}
+
+fn card_of(db: State, user: User, key: ReviewKey, review: Review, id: Str) -> ContactCard? {
+  contact = try access.contact_in_review(db, user, key, id)
+  ContactCard {
+    id,
+    name: account.name_of(db, id),
+    email: contact.email,
+    phone: contact.phone,
+    is_reviewer: id == review.reviewer_id,
   }
 }
 
