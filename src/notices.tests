@@ -49,6 +49,22 @@ test "the secretary hears of a refusal, but the parish only if it had been accep
   })
 }
 
+// The tests in secrets.tests don't look at mail.
+test "a parish gets no mail about a request, and isn't told why a review was given back" {
+  play(() => {
+    cast = gather()
+    Cast { secretary, ann, bo, .. } = cast
+    expect mail_to("Bo", () => {
+      cast.ask(ann, bo)
+      secretary.send(Server.assigning.withdraw(seen(ann, bo)))
+    }).is_empty()
+
+    cast.take_on(ann, bo)
+    expect mail_to("Bo", () => ann.client.send(Server.reviews.decline(seen(ann, bo), "Bo is rude")))
+      == ["Ann is no longer reviewing your 2026 accounts"]
+  })
+}
+
 test "the secretary hears of a newcomer once, however often they apply" {
   play(() => {
     ann = joined("Ann")
