@@ -52,6 +52,8 @@ export mutation accept(edit db: State, edit tx: Tx, seen: Seen<Assignment>) {
 
   seen.check_unchanged(summaries.assignment(db, key, review))
   db.reviews.put(key, Review { ..review, band, stage: :accepted, since: tx.now })
+
+  // These show the prover that the record still skips no band.
   prove if promises.is_fair(old db) {
     band is :small or promises.has_finished(old db, tx.user_id, band.level - 1, db.year)
   }

@@ -57,6 +57,9 @@ pub data Treasurer {
 }
 
 pub fn Treasurer.places_in(self, year: Int) -> Places {
+  // An offer stands up to and including their last year.
+  claim result == if year <= (@last_year else year) { @places } else { 0 }
+
   if @last_year is some(last) and year > last { 0 } else { @places }
 }
 
@@ -87,6 +90,9 @@ pub data ReviewIndexes {
 
 pub ReviewIndexes is store.Indexes<ReviewKey, Review> {
   fn add_keys(edit self, key: ReviewKey, review: Review) {
+    // The limit of an offer is counted from this index, so it mustn't leave out any stage.
+    claim @year_and_reviewer.has((key.0, review.reviewer_id))
+
     @reviewer.add(review.reviewer_id)
     @parish.add(key.1)
     @year_and_reviewer.add((key.0, copy review.reviewer_id))
