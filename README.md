@@ -9,28 +9,43 @@ A web app for one district's volunteer parish treasurers, who review each other'
 Sign in as that admin, who can do all that a secretary can, and appoints secretaries under Settings. Admins can demote or disable each other. Treasurers create their own accounts, and a secretary lets them in. `stet run` prints each email instead of sending it. The tests and `--watch` need Node 22.15 or later, and a few tests need Chromium.
 
 ## What's proved
-These are proved for every change that the server can make, and are also checked as each one is saved:
-- Two treasurers never review each other in the same year, nobody reviews their own parish, and no treasurer reviews one parish three years running.
-- Whoever accepts a review is at most one band above the largest that they've been confirmed as finishing. The review has its parish's band, which then can't change for that year.
+**The brief's three rules hold for the whole record.** That's proved for every change that the server can make, and a new release won't start on rows that break them.
+- Two treasurers never review each other in the same year, and nobody reviews their own parish.
+- No treasurer reviews one parish three years running.
+- Whoever has accepted a review above the smallest band has been confirmed as finishing one in the band just below, for that year or an earlier one. This year's accepted reviews are in their parishes' bands. For an earlier year, a release goes by the band that's saved in the review.
+
+The same goes for two more: no outside examiner's name is on one parish three years running, and no parish has both a reviewer and an outside examiner for one year. When two spellings count as one name is only tested.
+
+**These are proved for every change, and checked as each one is saved.** A release doesn't test them on older rows.
+- Whoever accepts a review is, at that moment, at most one band above the largest that they've been confirmed as finishing. The parish's band then can't change for that year.
+- Nobody is asked for more reviews in a year than their offer then allows, and only they can make or raise it. Someone who lowers it keeps what they have.
 - Only a secretary asks, only the person who was asked accepts, and only a serving treasurer of the reviewed parish confirms.
-- A confirmed review and its report never change.
-- Only a secretary lets a treasurer in or changes the year, and a treasurer's parish never changes.
+- A confirmed review and its report never change, and nor does an earlier year's outside examiner. A report goes when its review is dropped or replaced.
+- Only a secretary lets a treasurer in or changes the year, once the first start has set it. A treasurer's parish never changes.
 
-It's also proved that:
-- The eligibility check, given a reviewer's parish and top band, bars them only for one of the reasons in the first two lines above. That an eligible person can then be asked, and accept, is only tested.
-- The one function that opens a report does so only for its reviewer, the parish's serving treasurers or a secretary. What the queries do with it is only tested.
+**A fair step goes through.** These proofs are about the three mutations themselves, and don't cover a panic or a failed save.
+- An eligible treasurer with a free place can be asked for an open parish that has nobody yet. Asking where a blocked request holds the parish or the place is only tested.
+- While they're eligible they can accept, and a serving treasurer of the parish can then confirm, from a screen that's up to date. Confirming opens the next band to them.
 
-The proofs take Stet's store and accounts on trust, and they know people only by their accounts.
+**Secrets make no difference to what an outsider's queries return,** or to how they're refused. That covers the eight queries that aren't just for secretaries, which are listed by hand in src/secrecy.stet.
+- A report, for anyone but its reviewer, the parish's serving treasurers and secretaries.
+- A treasurer's saved email address and phone number, for anyone but themselves, secretaries, and the people in an accepted review with them.
+- A reason for declining, for anyone but secretaries.
+
+Those proofs say nothing of mutations, mail or timing. All the proofs take Stet's store and accounts on trust, and they know people only by their accounts.
 
 ## What's only tested
+- **Long histories.** Four years of drawn steps, with handovers, changes of band, changed offers and reviews given back, are played on the real server and on a plain model of NOTES.md. They have to agree on which steps go through, whom the secretary is offered, and what each person sees of a review.
+- **Next year's outlook.** In such histories it's compared with who can really be asked, and accept, once the year is opened. The parishes that it counts as having someone can all be covered together. "Too few to go round" may be too gloomy, and it and "One band short" are tested only on worked examples.
 - **The suggestions.** On generated districts they can all be accepted together. Where swaps don't arise, the matching covers as many parishes as trying every plan does. Avoiding swaps may now and then cost it a parish, and the secretary can still choose by hand.
-- **Next year's outlook,** on worked examples. "Too few to go round" comes from that same matching, so it may be too gloomy.
-- The limit of a reviewer's offer, the three-year rule for outside examiners, who sees contact details, and the emails.
+- **That a parish can't tell who has been asked,** or whether anyone has, and that no mutation gives away the secrets above. A scene is played twice with only the secret changed, and outsiders then try the routes. `stet test` names the few for which it finds no arguments.
+- That the secretaries' queries refuse everyone else, and the emails.
 - The screens, including two people accepting at once, lost replies, stale pages and restarts.
 
 ## Finding your way
 - src/state.stet has what's saved. rules.stet and review_rules.stet have what each change must obey, promises.stet restates the brief for the prover, and access.stet says who sees what.
 - src/eligibility.stet decides who may review whom, and suggestions.stet, matching.stet and outlook.stet build on it. Most other files in src/ export what the screens call.
+- src/secrecy.stet has the proofs about secrets, and secrets.tests the scenes. model.tests is the plain model, which histories.tests and forecasts.tests compare with the server.
 - site/src/ is the page, which starts in app.stet. It uses Stet's look, data tables, dialogs, toasts, combobox and icons. The steps and bars are plain CSS, since Stet has no part for charts.
 - After changing a saved type, run `stet accept` and commit saved/.
 
