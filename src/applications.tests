@@ -90,3 +90,12 @@ test "an application is answered once, by a secretary, and only as they saw it" 
     expect ann.send(Server.applications.joining()).application?.is_turned_down == true
   })
 }
+
+test "a parish isn't listed twice because of how a phone typed its name" with scenarios {
+  play(() => {
+    admin = signed_in("admin")
+    ann = treasurer(admin, "ann", "St Mary's", :small)
+    typed: Text = each("St Mary’s", "St\u{a0}Mary's", "St Mary's\u{200e}")
+    expect treasurer(admin, "bo", typed, :small).parish_id == ann.parish_id
+  })
+}

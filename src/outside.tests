@@ -44,3 +44,17 @@ test "an outside examiner can't do three years running either" {
     secretary.send(Server.outside.arrange(2026, di.parish_id, "M. Wren"))
   })
 }
+
+test "an outside examiner's third year is refused, though their initials are typed another way" {
+  play(() => {
+    cast = gather(2024)
+    Cast { secretary, di, .. } = cast
+    for year in [2024, 2025] {
+      secretary.send(Server.outside.arrange(year, di.parish_id, "J.R. Finch"))
+      cast.open_next_year()
+    }
+
+    expect secretary.send(Server.outside.arrange(2026, di.parish_id, "JR Finch")) fails e
+      and e.message.contains("third year running")
+  })
+}
