@@ -14,10 +14,11 @@ Sign in as that admin, who can do all that a secretary can, and appoints secreta
 - No treasurer reviews one parish three years running.
 - Whoever has accepted a review above the smallest band has been confirmed as finishing one in the band just below, for that year or an earlier one. This year's accepted reviews are in their parishes' bands. For an earlier year, a release goes by the band that's saved in the review.
 
-The same goes for two more: no outside examiner's name is on one parish three years running, and no parish has both a reviewer and an outside examiner for one year. When two spellings count as one name is only tested.
+The same goes for one more: no parish has both a reviewer and an outside examiner for one year.
 
 **These are proved for every change, and checked as each one is saved.** A release doesn't test them on older rows.
 - Whoever accepts a review is, at that moment, at most one band above the largest that they've been confirmed as finishing. The parish's band then can't change for that year.
+- No outside examiner's name is put on one parish for a third year running. When two spellings count as one name is only tested.
 - Nobody is asked for more reviews in a year than their offer then allows, and only they can make or raise it. Someone who lowers it keeps what they have.
 - Only a secretary asks, only the person who was asked accepts, and only a serving treasurer of the reviewed parish confirms.
 - A confirmed review and its report never change, and nor does an earlier year's outside examiner. A report goes when its review is dropped or replaced.

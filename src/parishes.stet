@@ -81,14 +81,12 @@ pub fn treasurer_names(db: State, parish_id: Str) -> List<Text> {
   db.treasurers.all_with_key(it => it.serving, parish_id).keys().map(id => account.name_of(db, id))
 }
 
-// Returns the id of the parish with that name.
+// Returns the id of the parish with that name. An older list may have two that differ only in their
+// punctuation, so an exact match comes first.
 pub fn named(db: State, name: Str) -> Text? {
   wanted = name_key(name)
-  for row in db.parishes.all() {
-    if name_key(row.value().name) == wanted { return row.key() }
-  }
-
-  none
+  alike = db.parishes.all().keys().filter(id => name_key(db.parish(id).name) == wanted)
+  alike.first_where(id => db.parish(id).name == name) else alike.first()
 }
 
 fn check_name_is_free(db: State, name: Str) {

@@ -5,6 +5,7 @@ import ./account { joined, signed_in }
 import ./applications { Volunteer }
 import ./cast { Cast, accepting, gather }
 import ./main { play }
+import ./state { add_parish }
 
 test "a secretary adds a parish, but not twice" with scenarios, test_tabs {
   play(() => {
@@ -20,6 +21,14 @@ test "a secretary adds a parish, but not twice" with scenarios, test_tabs {
     expect tab.texts(css("tbody td:first-child a")) == ["St Mary"]
     expect tab.texts(css("tbody .band")) == ["Large"]
   })
+}
+
+test "of two parishes in an older list whose names are alike, each can still be picked" {
+  var db = State {}
+  add_parish(edit db, "St Mary's", :small, "ann")
+  add_parish(edit db, "St Marys", :large, "bo")
+  name = each("St Mary's", "St Marys")
+  expect named(db, name) == name
 }
 
 test "a member can't add a parish" with scenarios {

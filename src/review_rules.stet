@@ -19,7 +19,6 @@ pub fn no_third_year(before: State, after: State) -> Bool {
   )
 }
 
-// At a release's start every row counts as changed, so this then tests them all.
 pub fn no_third_outside_year(before: State, after: State) -> Bool {
   after.outside.all_changes(before.outside, (key, _, now) => {
     name = now else return true

@@ -210,6 +210,14 @@ pub State is saved_state.Stored {
       review_rules.past_examiners_stay(before, after),
     )
     proved require kept_examiners
+
+    // This isn't an invariant, since older rows may have been saved when fewer spellings counted as
+    // one name. Nobody can change those rows, so they would keep a release from starting.
+    kept_outside_runs = tx.keeps_rule(
+      "no outside examiner does one parish three years running",
+      review_rules.no_third_outside_year(before, after),
+    )
+    proved require kept_outside_runs
   }
 
   // These run after every change too, and a new release tests them on all the rows that it finds.
@@ -229,12 +237,6 @@ pub State is saved_state.Stored {
       review_rules.no_third_year(before, after),
     )
     proved require kept_runs
-
-    kept_outside_runs = checks.keeps_rule(
-      "no outside examiner does one parish three years running",
-      review_rules.no_third_outside_year(before, after),
-    )
-    proved require kept_outside_runs
 
     kept_single = checks.keeps_rule(
       "a parish has one reviewer a year",
