@@ -1,7 +1,9 @@
 import test_tabs { css }
 import server/scenarios
+import ./applications { treasurer }
 import ./cast { Cast, gather }
 import ./main { play }
+import ./offers { offer }
 
 with scenarios
 
@@ -56,5 +58,38 @@ test "an outside examiner's third year is refused, though their initials are typ
 
     expect secretary.send(Server.outside.arrange(2026, di.parish_id, "JR Finch")) fails e
       and e.message.contains("third year running")
+  })
+}
+
+test "a treasurer isn't noted as an outside examiner, for a third year or for their own parish" {
+  play(() => {
+    cast = gather(2024)
+    Cast { secretary, ann, bo, .. } = cast
+    for _ in 0..2 {
+      cast.finish(ann, bo)
+      cast.open_next_year()
+    }
+
+    parish_id = each(copy bo.parish_id, copy ann.parish_id)
+    expect secretary.send(Server.outside.arrange(2026, parish_id, "ann")) fails e
+      and e.kind is :invalid
+      and e.message.starts_with("A treasurer here has that name.")
+    secretary.send(Server.outside.arrange(2026, parish_id, "Ann, of Finch & Co"))
+  })
+}
+
+test "an outside examiner who becomes a treasurer isn't asked for a third year" {
+  play(() => {
+    cast = gather(2024)
+    Cast { secretary, ann, bo, .. } = cast
+    for year in [2024, 2025] {
+      secretary.send(Server.outside.arrange(year, bo.parish_id, "Fay"))
+      cast.open_next_year()
+    }
+
+    fay = treasurer(secretary, "Fay", "Fir", :small)
+    offer(fay, 2)
+    expect cast.ask(fay, bo) fails e and e.message.contains("third year running")
+    cast.take_on(fay, ann)
   })
 }
