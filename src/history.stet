@@ -73,6 +73,25 @@ pub fn State.would_examine_three_years(self, name: Name, year: Int, parish_id: S
     or (does_year_after and @is_examiner(name, year + 2, parish_id))
 }
 
+// Returns whether a treasurer took on a parish's accounts for a year, in either way. They may have
+// been its outside examiner before they joined.
+pub fn State.has_checked(self, id: Str, year: Int, parish_id: Str) -> Bool {
+  claim result == promises.has_checked(self, id, year, parish_id)
+
+  examiner = @outside.get((year, parish_id))
+  @reviewer_of(year, parish_id) == id or (examiner is some(name) and @is_named(id, name))
+}
+
+pub fn State.has_treasurer_named(self, name: Str) -> Bool {
+  claim result == any id: Text { @treasurers.row(id) is not none and promises.is_named(self, id, name) }
+
+  @treasurers.all().keys().any(id => @is_named(id, name))
+}
+
+fn State.is_named(self, id: Str, name: Str) -> Bool {
+  @names.get(id) is some(theirs) and name_key(theirs) == name_key(name)
+}
+
 fn State.is_examiner(self, name: Str, year: Int, parish_id: Str) -> Bool {
   @outside.get((year, parish_id)) is some(examiner) and name_key(examiner) == name_key(name)
 }

@@ -61,6 +61,16 @@ pub spec fn would_be_third_outside_year(db: State, name: Name, year: Int, parish
     or (is_examining(db, name, year + 1, parish) and is_examining(db, name, year + 2, parish))
 }
 
+pub spec fn is_named(db: State, person: Str, name: Str) -> Bool {
+  db.names.row(person) is some(theirs) and name_key(theirs) == name_key(name)
+}
+
+// Whether someone took on a parish for a year, as its reviewer or by name as its outside examiner.
+pub spec fn has_checked(db: State, person: Str, year: Int, parish: Str) -> Bool {
+  is_reviewing(db, person, year, parish)
+    or (db.names.row(person) is some(name) and is_examining(db, name, year, parish))
+}
+
 // Whether someone has been confirmed as finishing a review at that level, for `year` or before.
 pub spec fn has_finished(db: State, person: Str, level: Int, year: Int) -> Bool {
   any key: ReviewKey {

@@ -26,6 +26,28 @@ pub fn no_third_outside_year(before: State, after: State) -> Bool {
   })
 }
 
+// `no_third_year` misses someone who was a parish's outside examiner, and then joined as a
+// treasurer.
+pub fn no_third_year_in_either_role(before: State, after: State) -> Bool {
+  after.reviews.all_changes(before.reviews, (key, was, now) => {
+    (year, parish_id) = key
+    id = newly_taken_on(was, now)?.reviewer_id else return true
+    had_examiner =
+      after.outside.has((year - 1, parish_id)) or after.outside.has((year - 2, parish_id))
+    not (had_examiner
+      and after.has_checked(id, year - 1, parish_id)
+      and after.has_checked(id, year - 2, parish_id))
+  })
+}
+
+// A treasurer who was noted as an outside examiner would escape every rule about reviewers.
+pub fn examiners_are_outsiders(before: State, after: State) -> Bool {
+  after.outside.all_changes(before.outside, (_, _, now) => {
+    name = now else return true
+    not after.has_treasurer_named(name)
+  })
+}
+
 // Without this, an examiner could go on for good, if their earlier years were erased or renamed.
 pub fn past_examiners_stay(before: State, after: State) -> Bool {
   after.outside.all_changes(before.outside, (key, _, _) => key.0 == after.year)

@@ -225,3 +225,26 @@ test "an earlier year's outside examiner isn't added, renamed or erased" {
   year = each(2024, 2025, 2027)
   expect broken_rule(before, "sue", db => db.outside.put((year, "dale"), "Wren")) == rule
 }
+
+test "no treasurer is noted as an outside examiner, at any parish" {
+  key = (2026, each("ash", "dale"))
+  expect broken_rule(sample_state(), "sue", db => db.outside.put(key, each("Ann", " di ")))
+    == "an outside examiner isn't a treasurer"
+  expect broken_rule(sample_state(), "sue", db => db.outside.put(key, "Ann Finch")) is none
+}
+
+test "years as a parish's outside examiner count toward three running" {
+  rule = "years as an outside examiner count toward three running"
+  (first, second) = each((2024, 2025), (2025, 2024))
+  var db = sample_state()
+  db.outside.put((first, "box"), "ANN")
+  expect accepting(db, "box", "ann") is none
+  if each(true, false) {
+    db.outside.put((second, "box"), "Ann")
+  } else {
+    force(edit db, second, "box", "ann", :confirmed)
+  }
+
+  expect accepting(db, "box", "ann") == rule
+  expect accepting(db, "box", "cy") is none
+}

@@ -218,6 +218,18 @@ pub State is saved_state.Stored {
       review_rules.no_third_outside_year(before, after),
     )
     proved require kept_outside_runs
+
+    kept_outsiders = tx.keeps_rule(
+      "an outside examiner isn't a treasurer",
+      review_rules.examiners_are_outsiders(before, after),
+    )
+    proved require kept_outsiders
+
+    kept_mixed_runs = tx.keeps_rule(
+      "years as an outside examiner count toward three running",
+      review_rules.no_third_year_in_either_role(before, after),
+    )
+    proved require kept_mixed_runs
   }
 
   // These run after every change too, and a new release tests them on all the rows that it finds.
