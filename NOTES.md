@@ -15,8 +15,8 @@ The brief is silent on these. Each says what the app does until the owner decide
    each one means in their district. The outlook's "large parishes" are the top two.
 5. **What about a parish for which nobody is eligible?** The secretary can note an outside examiner
    for that year. That earns nobody a band, and only the three-year rule applies, by their name.
-   Those names aren't compared with the treasurers', so the secretary has to watch for one person
-   who reviews a parish in both ways.
+   The app knows an examiner by nothing else, so the secretary has to watch for one who goes by two
+   names, or who joins as a treasurer during a year in which they're examining.
 
 ## Rules that must always hold
 
@@ -25,7 +25,9 @@ The brief is silent on these. Each says what the app does until the owner decide
 - Two treasurers never review each other in the same year, even if both accept at once. That goes
   for their parishes, so it also covers a joint treasurer or a successor.
 - Nobody reviews one parish three years running. A review counts from when it's accepted.
-- Nor does an outside examiner, by their name. An earlier year's examiner stays on record.
+- Nor does an outside examiner, by their name, and those years still count if they become a
+  treasurer. An earlier year's examiner stays on record.
+- Nobody with a treasurer's name is noted as an outside examiner.
 - A reviewer starts with the smallest band, and can go only one band above the largest that they
   have been confirmed as finishing.
 - Nobody is asked for more reviews in a year than they offer, and only they can make or raise that

@@ -18,7 +18,7 @@ The same goes for one more: no parish has both a reviewer and an outside examine
 
 **These are proved for every change, and checked as each one is saved.** A release doesn't test them on older rows.
 - Whoever accepts a review is, at that moment, at most one band above the largest that they've been confirmed as finishing. The parish's band then can't change for that year.
-- No outside examiner's name is put on one parish for a third year running. When two spellings count as one name is only tested.
+- No outside examiner's name is put on one parish for a third year running, and no treasurer's name is noted as an examiner's. Nobody accepts a third year if their name, as it is then, was the examiner's for either of the other two. When two spellings count as one name is only tested.
 - Nobody is asked for more reviews in a year than their offer then allows, and only they can make or raise it. Someone who lowers it keeps what they have.
 - Only a secretary asks, only the person who was asked accepts, and only a serving treasurer of the reviewed parish confirms.
 - A confirmed review and its report never change, and nor does an earlier year's outside examiner. A report goes when its review is dropped or replaced.

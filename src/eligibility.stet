@@ -31,6 +31,7 @@ pub fn obstacle(db: State, who: Reviewer, year: Int, parish_id: Str, band: Band)
     who.home_id == parish_id
       or band.level > who.ceiling.level
       or promises.would_be_third_year(db, who.id, year, parish_id)
+      or promises.checked_last_two_years(db, who.id, year, parish_id)
       or (any other: Text {
         promises.is_from(db, other, parish_id)
           and promises.is_reviewing(db, other, year, who.home_id)
@@ -40,6 +41,10 @@ pub fn obstacle(db: State, who: Reviewer, year: Int, parish_id: Str, band: Band)
   if who.home_id == parish_id { return :own_parish }
   if band.level > who.ceiling.level { return :too_large }
   if db.would_run_three_years(who.id, year, parish_id) { return :third_year }
+  if db.has_checked(who.id, year - 1, parish_id) and db.has_checked(who.id, year - 2, parish_id) {
+    return :third_year
+  }
+
   if db.reviewer_of(year, who.home_id) is some(theirs) and db.home_of(theirs) == parish_id {
     return :swap
   }

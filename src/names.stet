@@ -1,4 +1,4 @@
-// How the names of parishes and outside examiners are compared.
+// How the names of parishes and people are compared.
 import unicode
 
 // Names are the same whatever their capitals, spacing and punctuation.

@@ -109,7 +109,7 @@ fn standing(db: State, who: Prospect, parish_id: Str) -> Standing {
 
 // Someone who has been asked for a second year is expected to accept, so the warning comes early.
 fn is_asked_again(db: State, reviewer_id: Str, parish_id: Str) -> Bool {
-  db.reviewer_of(db.year - 1, parish_id) == reviewer_id
+  db.has_checked(reviewer_id, db.year - 1, parish_id)
     and eligibility.standing_review(db, parish_id)?.reviewer_id == reviewer_id
 }
 

@@ -66,6 +66,14 @@ test "a parish loses its only reviewer after their second year, even if they've 
   expect standings_with(db, "dale") == ["third_year: ann"]
 }
 
+test "a year as a parish's outside examiner counts toward a reviewer's third" {
+  var db = with_ann_ready()
+  db.outside.put((2025, "dale"), "Ann")
+  expect forecast(db, "dale").verdict is :one_person
+  force(edit db, 2026, "dale", "ann", each(state.Stage.asked, state.Stage.accepted))
+  expect standings_with(db, "dale") == ["third_year: ann"]
+}
+
 test "a parish loses its only reviewer if they stop, or if it outgrows them" {
   var stopping = with_ann_ready()
   _ = stopping.treasurers.update("ann", ann => { ann.last_year = 2026 })

@@ -8,6 +8,13 @@ import ./state { Name, State }
 
 export mutation arrange(_: Staff, edit db: State, year: Int, parish_id: Text, examiner: Name) {
   _ = assigning.parish_in_need(db, year, parish_id)
+  if db.has_treasurer_named(examiner) {
+    fail calls.invalid(
+      "A treasurer here has that name. If this is someone else, add their firm or town.",
+      field: "examiner",
+    )
+  }
+
   if db.would_examine_three_years(examiner, year, parish_id) {
     fail calls.invalid("That would be their third year running at this parish.", field: "examiner")
   }

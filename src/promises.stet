@@ -71,6 +71,10 @@ pub spec fn has_checked(db: State, person: Str, year: Int, parish: Str) -> Bool 
     or (db.names.row(person) is some(name) and is_examining(db, name, year, parish))
 }
 
+pub spec fn checked_last_two_years(db: State, person: Str, year: Int, parish: Str) -> Bool {
+  has_checked(db, person, year - 1, parish) and has_checked(db, person, year - 2, parish)
+}
+
 // Whether someone has been confirmed as finishing a review at that level, for `year` or before.
 pub spec fn has_finished(db: State, person: Str, level: Int, year: Int) -> Bool {
   any key: ReviewKey {
@@ -112,6 +116,7 @@ pub spec fn is_eligible(db: State, person: Str, year: Int, parish: Str, band: Ba
     and row.parish_id != parish
     and has_reached(db, person, band)
     and not would_be_third_year(db, person, year, parish)
+    and not checked_last_two_years(db, person, year, parish)
     and not (any other: Text {
       is_from(db, other, parish) and is_reviewing(db, other, year, row.parish_id)
     })
