@@ -1,3 +1,4 @@
+import calls { Edit }
 import test_tabs { css }
 import server/scenarios { TestClient, becomes_true }
 import ./account { joined, signed_in }
@@ -97,5 +98,26 @@ test "a parish isn't listed twice because of how a phone typed its name" with sc
     ann = treasurer(admin, "ann", "St Mary's", :small)
     typed: Text = each("St Mary’s", "St\u{a0}Mary's", "St Mary's\u{200e}")
     expect treasurer(admin, "bo", typed, :small).parish_id == ann.parish_id
+  })
+}
+
+fn rename(secretary: TestClient, parish_id: Str, name: Name) {
+  saved = secretary.send(Server.parishes.one(parish_id)).details
+  change = Edit.of(saved, parishes.Details { ..saved, name })
+  _ = secretary.send(Server.parishes.update(parish_id, change))
+}
+
+test "an application follows its parish through a change of name" with scenarios {
+  play(() => {
+    (admin, bo) = (signed_in("admin"), joined("bo"))
+    ann = treasurer(admin, "ann", "Dale", :large)
+    bo.send(Server.applications.apply("Dale", :small, ""))  // The form sends no band for it.
+    rename(admin, ann.parish_id, "Dale with Fell")
+
+    waiting = newest_applicant(admin)
+    expect (waiting.parish_name, waiting.band) == ("Dale with Fell", :large)
+    expect bo.send(Server.applications.joining()).application?.parish_name == "Dale with Fell"
+    admin.send(Server.applications.let_in(Seen.of(waiting)))
+    expect bo.send(Server.account.me()).parish_id == ann.parish_id
   })
 }
