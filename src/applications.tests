@@ -1,4 +1,5 @@
 import calls { Edit }
+import random
 import test_tabs { css }
 import server/scenarios { TestClient, becomes_true }
 import ./account { joined, signed_in }
@@ -120,4 +121,52 @@ test "an application follows its parish through a change of name" with scenarios
     admin.send(Server.applications.let_in(Seen.of(waiting)))
     expect bo.send(Server.account.me()).parish_id == ann.parish_id
   })
+}
+
+// `meant` is the parish that has had that name since they applied, once there has been one.
+data Newcomer { client: TestClient, typed: Name, meant: Text? }
+
+test "everyone is let in to the parish that they meant, however the list changes" (seed: u64)
+    with scenarios {
+  set_time_limit(2m)
+  play(() => {
+    admin = signed_in("admin")
+    names: List<Name> = ["Ash", "Box"]
+    var rng = random.new(seed), listed = Map<Text, Text>(), queue = List<Newcomer>()
+    for at in 0..50 {
+      name = names[rng.below(names.size)]
+
+      // The last steps let in whoever is left.
+      match if at < 40 { rng.below(4) } else { 3 } {
+        0 => {
+          client = joined("user{at}")
+          client.send(Server.applications.apply(name, :small, ""))
+          queue.push(Newcomer { client, typed: name, meant: listed.get(name) })
+        }
+        1 if not listed.has(name) => {
+          id = admin.send(Server.parishes.add(name, :small))
+          note_listing(edit listed, edit queue, name, id)
+        }
+        2 if listed.swap_remove(name) is some(id) => rename(admin, id, "{name} {at}")
+        3 if queue.pop() is some(newest) => {
+          admin.send(Server.applications.let_in(Seen.of(newest_applicant(admin))))
+          id = newest.client.send(Server.account.me()).parish_id else panic("they were let in")
+          if newest.meant is some(meant) {
+            expect id == meant
+          } else {
+            expect admin.send(Server.parishes.one(id)).details.name == newest.typed
+            note_listing(edit listed, edit queue, newest.typed, id)
+          }
+        }
+        else => {}
+      }
+    }
+  })
+}
+
+fn note_listing(edit listed: Map<Text, Text>, edit queue: List<Newcomer>, name: Str, id: Str) {
+  listed[name] = id
+  for edit waiting in queue {
+    if waiting.meant is none and waiting.typed == name { waiting.meant = id }
+  }
 }
