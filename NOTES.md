@@ -77,8 +77,8 @@ The brief is silent on these. Each says what the app does until the owner decide
 - The outlook counts only those who are offering for next year. It expects a request for someone's
   second year at a parish to be accepted, and doesn't count on anyone climbing during next year.
 - A parish may have several serving treasurers. One who has handed over may go on reviewing.
-- Applying for a parish that's listed joins it, and leaves its band alone. Names are compared
-  without their capitals, spacing and punctuation.
+- Applying for a parish that's listed joins it, even if it's renamed meanwhile, and leaves its band
+  alone. Names are compared without their capitals, spacing and punctuation.
 - A closed parish keeps its history. It can't be closed while this year's review is unfinished.
 - Disabling an account ends its offer and records a handover. Its reviews stay, for a secretary to
   withdraw, and enabling it again restores neither the offer nor the post.

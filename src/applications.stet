@@ -9,7 +9,7 @@ import ./access
 import ./account
 import ./notices
 import ./parishes
-import ./state { Application, Contact, Name, Parish, Phone, State, Treasurer }
+import ./state { Application, Contact, Name, Phone, State, Treasurer }
 
 pub data OwnApplication { parish_name: Text, is_turned_down: Bool }
 
@@ -30,7 +30,7 @@ export query joining(user: User, db: State) -> Joining {
   var parish_names = db.parishes.all().values().filter(it => not it.is_closed).map(it => it.name)
   text_order.sort_by(edit parish_names, name => name)
   application = db.applications.get(user.id).map(saved => OwnApplication {
-    parish_name: saved.parish_name,
+    parish_name: db.parishes.get(saved.parish_id else "")?.name else saved.parish_name,
     is_turned_down: saved.is_turned_down,
   })
 
@@ -57,7 +57,8 @@ export mutation apply(
     notices.tell_secretaries(edit tx, "A treasurer is waiting to be let in")
   }
 
-  db.applications.put(user.id, Application { parish_name, band })
+  parish_id = parishes.named(db, parish_name)
+  db.applications.put(user.id, Application { parish_name, band, parish_id })
   db.contacts.put(user.id, Private(user.id, Contact { email, phone }))
 }
 
@@ -68,15 +69,21 @@ export query waiting(staff: Staff, db: State) -> List<Applicant> {
 fn applicant(staff: Staff, db: State, id: Str) -> Applicant? {
   saved = try db.applications.get(id)
   if saved.is_turned_down { return none }
-  parish_id = parishes.named(db, saved.parish_name)
+  parish_id = listed_id(db, saved)
+  listed = parish_id.map(it => db.parish(it))
   Applicant {
     id,
     name: account.name_of(db, id),
     email: (try access.contact_for_secretary(staff, db, id)).email,
-    parish_name: saved.parish_name,
-    band: db.parishes.get(parish_id else "")?.band else saved.band,
+    parish_name: listed?.name else saved.parish_name,
+    band: listed?.band else saved.band,
     serving: parish_id.map(it => parishes.treasurer_names(db, it)),
   }
+}
+
+// A parish may also have been given that name since they applied.
+fn listed_id(db: State, application: Application) -> Text? {
+  application.parish_id else parishes.named(db, application.parish_name)
 }
 
 // Returns the application, if it's still as the secretary saw it.
@@ -88,18 +95,15 @@ fn decide_on(staff: Staff, db: State, seen: Seen<Applicant>) -> Application {
 
 export mutation let_in(staff: Staff, edit db: State, edit tx: Tx, seen: Seen<Applicant>) {
   id = seen.value.id
-  Application { parish_name, band, .. } = decide_on(staff, db, seen)
-  parish_id = parishes.named(db, parish_name) else tx.new_id()
-  if not db.parishes.has(parish_id) {
-    db.parishes.insert(parish_id, Parish { name: parish_name, band })
-  }
-
+  application = decide_on(staff, db, seen)
+  parish_id = listed_id(db, application)
+    else parishes.enter(edit db, edit tx, application.parish_name, application.band)
   db.treasurers.insert(id, Treasurer { parish_id })
   db.applications.remove(id)
   notices.tell(
     edit tx,
     id,
-    "You're in, as the treasurer of {parish_name}. Could you offer to review?",
+    "You're in, as the treasurer of {db.parish(parish_id).name}. Could you offer to review?",
   )
 }
 

@@ -11,8 +11,21 @@ import ./summaries { Summary }
 // A secretary adds a parish whose treasurer hasn't joined, so that it isn't forgotten.
 export mutation add(_: Staff, edit db: State, edit tx: Tx, name: Name, band: Band) -> Text {
   check_name_is_free(db, name)
+  enter(edit db, edit tx, name, band)
+}
+
+// Lists a new parish, and ties anyone who has already applied for it to its id.
+pub fn enter(edit db: State, edit tx: Tx, name: Name, band: Band) -> Text {
   id = tx.new_id()
   db.parishes.insert(id, Parish { name, band })
+  for user_id in db.applications.all().keys() {
+    _ = db.applications.update(user_id, waiting => {
+      if waiting.parish_id is none and name_key(waiting.parish_name) == name_key(name) {
+        waiting.parish_id = id
+      }
+    })
+  }
+
   id
 }
 

@@ -45,7 +45,13 @@ pub data Parish { name: Name, band: Band, next_band: Band? = none, is_closed: Bo
 
 pub fn Parish.band_next_year(self) -> Band { @next_band else @band }
 
-pub data Application { parish_name: Name, band: Band, is_turned_down: Bool = false }
+// `parish_id` is set once the parish is listed, so that renaming it doesn't strand the applicant.
+pub data Application {
+  parish_name: Name,
+  band: Band,
+  is_turned_down: Bool = false,
+  parish_id: Text? = none,
+}
 
 // Someone who has handed over the books is no longer serving. They can't speak for their parish,
 // but may go on reviewing others. They offer `places` reviews each year, up to any `last_year`.
