@@ -1,5 +1,5 @@
 import test_tabs
-import server/scenarios
+import server/scenarios { wait }
 import ./account { joined, signed_in }
 import ./applications { Volunteer, treasurer }
 import ./main { play }
@@ -33,6 +33,22 @@ test "an offer stands from year to year, unless they said that they were stoppin
     expect ann.client.send(Server.offers.mine())?.places == (if is_stopping { 0 } else { 2 })
     offer(ann, 1)
     expect ann.client.send(Server.offers.mine())?.places == 1
+  })
+}
+
+test "stopping after one year isn't saved as stopping after the next" with scenarios, test_tabs {
+  play(() => {
+    admin = signed_in("admin")
+    ann = treasurer(admin, "ann", "Ash", :small)
+    offer(ann, 2)
+    tab = ann.client.open_tab("/")
+    tab.click("I'm stopping after the 2026 accounts")
+    tab.set_network(:late_request(5s))
+    tab.click("Save my offer")
+    admin.send(Server.district.open_year(2027))
+    wait(1m)
+    expect ann.client.send(Server.offers.mine())?.is_stopping == false
+    expect tab.screen().contains("The district is now reviewing the 2027 accounts.")
   })
 }
 

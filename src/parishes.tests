@@ -1,6 +1,6 @@
 import calls { ExportCall }
 import test_tabs { css }
-import server/scenarios
+import server/scenarios { wait }
 import ./account { joined, signed_in }
 import ./applications { Volunteer }
 import ./cast { Cast, accepting, gather }
@@ -58,6 +58,25 @@ test "a treasurer sets this year's band and next year's, which takes over"
     expect cast.ann.client.send(Server.parishes.one(cast.ann.parish_id)).details
       == Details { name: "Ash", band: :large, next_band: none }
     expect cast.bo.client.send(resizing(cast.ann, :small)) fails e and e.kind is :not_found
+  })
+}
+
+test "a band that was meant for next year isn't saved for the year after"
+    with scenarios, test_tabs {
+  play(() => {
+    cast = gather()
+    Cast { bo, .. } = cast
+    tab = bo.client.open_tab("/parishes/{bo.parish_id}")
+    tab.type("Expected band for 2027", "large")
+    if each(true, false) {
+      tab.set_network(:late_request(5s))
+      tab.click("Save")
+    }
+
+    cast.open_next_year()
+    wait(1m)
+    expect tab.value("Expected band for 2028") == ""
+    expect bo.client.send(Server.parishes.one(bo.parish_id)).details.next_band is none
   })
 }
 
