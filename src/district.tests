@@ -1,8 +1,13 @@
+import calls { ExportCall }
 import test_tabs
-import server/scenarios { kill, start }
+import server/scenarios { TestClient, kill, start }
 import ./account { joined, signed_in }
-import ./cast { gather }
+import ./assigning { Pairing }
+import ./cast { Cast, accepting, gather }
 import ./main { play }
+import ./offers { offering }
+import ./outside
+import ./parishes { resizing }
 
 test "a new district starts with last year's accounts, and a restart keeps the year"
     with scenarios {
@@ -60,4 +65,38 @@ test "a secretary is warned of the parishes that moving on would leave out"
     tab.click("Open the 2027 accounts")
     expect tab.is_visible("3 parishes will have had no review for 2026. This can't be undone.")
   })
+}
+
+// Every call that's about the year that's open. Add a case for each new one.
+type YearCall = ask | ask_all | accept | arrange | cancel | offer | stop | resize | expect_band
+
+test "a call about one year goes through in that year, and never in the next" with scenarios {
+  set_time_limit(2m)
+  play(() => {
+    cast = gather()
+    Cast { secretary, ann, bo, cy, .. } = cast
+    cast.ask(cy, ann)
+    box = copy bo.parish_id
+    pairing = Pairing { parish_id: box, reviewer_id: ann.id }
+    match each(YearCall.all) {
+      :ask => send_now_or_late(cast, secretary, Server.assigning.ask(2026, box, ann.id))
+      :ask_all => send_now_or_late(cast, secretary, Server.assigning.ask_all(2026, [pairing]))
+      :accept => send_now_or_late(cast, cy.client, accepting(cy, ann))
+      :arrange => send_now_or_late(cast, secretary, Server.outside.arrange(2026, box, "Finch"))
+      :cancel => send_now_or_late(cast, secretary, Server.outside.cancel(2026, box))
+      :offer => send_now_or_late(cast, ann.client, offering(ann, 4, false))
+      :stop => send_now_or_late(cast, ann.client, offering(ann, 2, true))
+      :resize => send_now_or_late(cast, bo.client, resizing(bo, :large))
+      :expect_band => send_now_or_late(cast, bo.client, resizing(bo, :small, next_band: :large))
+    }
+  })
+}
+
+fn send_now_or_late<T: Owned>(cast: Cast, client: TestClient, call: ExportCall<T>) {
+  if each(true, false) {
+    expect client.post_call(call).status() == 200
+  } else {
+    cast.open_next_year()
+    expect client.post_call(call).status() is 400 | 404
+  }
 }

@@ -1,3 +1,4 @@
+import calls { ExportCall }
 import test_tabs
 import server/scenarios { wait }
 import ./account { joined, signed_in }
@@ -6,8 +7,13 @@ import ./main { play }
 import ./district
 
 pub fn offer(who: Volunteer, places: Places, is_stopping: Bool = false) {
+  _ = who.client.send(offering(who, places, is_stopping))
+}
+
+// The call that someone's screen would make now.
+pub fn offering(who: Volunteer, places: Places, is_stopping: Bool) -> ExportCall<Offer> {
   saved = who.client.send(Server.offers.mine()) else panic("they're a treasurer")
-  _ = who.client.send(Server.offers.update(Edit.of(saved, Offer { ..saved, places, is_stopping })))
+  Server.offers.update(Edit.of(saved, Offer { ..saved, places, is_stopping }))
 }
 
 test "a treasurer offers to review" with scenarios, test_tabs {
@@ -55,7 +61,7 @@ test "stopping after one year isn't saved as stopping after the next" with scena
 test "someone who hasn't been let in can't offer" with scenarios {
   play(() => {
     blank = Offer { places: 0, is_stopping: false, phone: "" }
-    offering = Server.offers.update(Edit.of(blank, Offer { ..blank, places: 1 }))
-    expect joined("mal").send(offering) fails e and e.kind is :forbidden
+    call = Server.offers.update(Edit.of(blank, Offer { ..blank, places: 1 }))
+    expect joined("mal").send(call) fails e and e.kind is :forbidden
   })
 }
