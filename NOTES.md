@@ -60,6 +60,8 @@ The brief is silent on these. Each says what the app does until the owner decide
 - A new district starts with last year's accounts. A year can be opened once it has begun.
 - Opening a year ends the unanswered requests, gives each parish the band that it expected, and moves
   the due date on a year. A review that was accepted can still be confirmed afterward.
+- An offer or a parish's details that were typed before a year was opened aren't saved after it.
+  The form starts again, since "this year" and "next year" have moved.
 - A review is overdue from the day after the due date, by UTC, or once a later year is open.
 - A band opens as soon as the review is confirmed, so someone can climb more than one in a year.
 - A treasurer offers up to four reviews a year. The offer stands until they change it or their last

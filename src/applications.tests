@@ -105,7 +105,7 @@ test "a parish isn't listed twice because of how a phone typed its name" with sc
 fn rename(secretary: TestClient, parish_id: Str, name: Name) {
   saved = secretary.send(Server.parishes.one(parish_id)).details
   change = Edit.of(saved, parishes.Details { ..saved, name })
-  _ = secretary.send(Server.parishes.update(parish_id, change))
+  _ = secretary.send(Server.parishes.update(2026, parish_id, change))
 }
 
 test "an application follows its parish through a change of name" with scenarios {

@@ -4,6 +4,7 @@ import server/backend { Staff, Tx }
 import ../share/bands { Band }
 import ./access
 import ./account
+import ./district
 import ./eligibility
 import ./notices
 import ./promises
@@ -44,7 +45,6 @@ export query candidates(_: Staff, db: State, parish_id: Text) -> Choices {
   Choices { is_needed: true, candidates: listed }
 }
 
-// `year` is the one on the secretary's screen, which another secretary may have closed since.
 export mutation ask(
   _: Staff,
   edit db: State,
@@ -84,10 +84,7 @@ export mutation ask_all(_: Staff, edit db: State, edit tx: Tx, year: Int, pairin
 
 // Returns the parish if it still needs a reviewer for that year.
 pub fn parish_in_need(db: State, year: Int, parish_id: Str) -> Parish {
-  if year != db.year {
-    fail calls.invalid("The district is now reviewing the {db.year} accounts.")
-  }
-
+  district.check_is_open(db, year)
   parish = db.parishes.get(parish_id) else fail calls.not_found("There's no such parish.")
   if parish.is_closed { fail calls.invalid("{parish.name} has closed.") }
   if db.outside.has((year, parish_id)) {

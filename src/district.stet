@@ -61,6 +61,13 @@ export mutation update(_: Staff, edit db: State, change: Edit<Details>) -> Detai
   details_of(db.district)
 }
 
+// `year` is the one on the caller's screen, which a secretary may have closed since.
+pub fn check_is_open(db: State, year: Int) {
+  if year != db.year {
+    fail calls.invalid("The district is now reviewing the {db.year} accounts.")
+  }
+}
+
 export query calendar(_: Staff, db: State, now: Now) -> Calendar {
   Calendar {
     year: db.year,

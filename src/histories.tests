@@ -79,7 +79,7 @@ fn Pair.send(edit self, step: Step) fails CallError {
     :resize(person, place, band, next_band) => {
       saved = @secretary.send(Server.parishes.one(@parish_id(place))).details
       change = Edit.of(saved, parishes.Details { ..saved, band, next_band })
-      _ = @client(person).send(Server.parishes.update(@parish_id(place), change))
+      _ = @client(person).send(Server.parishes.update(year, @parish_id(place), change))
     }
     :set_closed(place, is_closed) =>
       @secretary.send(Server.parishes.set_closed(@parish_id(place), is_closed))

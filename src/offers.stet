@@ -3,6 +3,7 @@ import calls { Edit }
 import server/backend { User }
 import server/private_rows { Private }
 import ./access
+import ./district
 import ./state { Contact, Phone, Places, State }
 
 // `is_stopping` says that they won't review after this year.
@@ -18,7 +19,8 @@ pub fn offer_of(db: State, user: User) -> Offer {
 }
 
 // Offering fewer doesn't cancel anything that they've already been asked to do.
-export mutation update(user: User, edit db: State, change: Edit<Offer>) -> Offer {
+export mutation update(user: User, edit db: State, year: Int, change: Edit<Offer>) -> Offer {
+  district.check_is_open(db, year)
   Offer { places, is_stopping, phone } = change.over(offer_of(db, user))
   var saved = access.treasurer(db, user)
   saved.places = places

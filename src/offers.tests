@@ -13,7 +13,8 @@ pub fn offer(who: Volunteer, places: Places, is_stopping: Bool = false) {
 // The call that someone's screen would make now.
 pub fn offering(who: Volunteer, places: Places, is_stopping: Bool) -> ExportCall<Offer> {
   saved = who.client.send(Server.offers.mine()) else panic("they're a treasurer")
-  Server.offers.update(Edit.of(saved, Offer { ..saved, places, is_stopping }))
+  year = who.client.send(Server.district.overview()).year
+  Server.offers.update(year, Edit.of(saved, Offer { ..saved, places, is_stopping }))
 }
 
 test "a treasurer offers to review" with scenarios, test_tabs {
@@ -61,7 +62,7 @@ test "stopping after one year isn't saved as stopping after the next" with scena
 test "someone who hasn't been let in can't offer" with scenarios {
   play(() => {
     blank = Offer { places: 0, is_stopping: false, phone: "" }
-    call = Server.offers.update(Edit.of(blank, Offer { ..blank, places: 1 }))
+    call = Server.offers.update(2026, Edit.of(blank, Offer { ..blank, places: 1 }))
     expect joined("mal").send(call) fails e and e.kind is :forbidden
   })
 }

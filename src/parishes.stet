@@ -4,6 +4,7 @@ import server/backend { Now, Staff, Tx, User }
 import ../share/bands { Band }
 import ./access
 import ./account
+import ./district
 import ./names { name_key }
 import ./state { Name, Parish, State }
 import ./summaries { Summary }
@@ -67,8 +68,15 @@ fn details_of(parish: Parish) -> Details {
   Details { name: parish.name, band: parish.band, next_band: parish.next_band }
 }
 
-export mutation update(user: User, edit db: State, id: Text, change: Edit<Details>) -> Details {
+export mutation update(
+  user: User,
+  edit db: State,
+  year: Int,
+  id: Text,
+  change: Edit<Details>,
+) -> Details {
   saved = access.parish(db, user, id)
+  district.check_is_open(db, year)
   Details { name, band, next_band } = change.over(details_of(saved))
   if name_key(name) != name_key(saved.name) { check_name_is_free(db, name) }
   if band != saved.band and db.reviewer_of(db.year, id) is not none {

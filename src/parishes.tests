@@ -4,6 +4,7 @@ import server/scenarios { wait }
 import ./account { joined, signed_in }
 import ./applications { Volunteer }
 import ./cast { Cast, accepting, gather }
+import ./district
 import ./main { play }
 import ./state { add_parish }
 
@@ -41,7 +42,8 @@ test "a member can't add a parish" with scenarios {
 // The call that sets the host's band for this year and next.
 pub fn resizing(host: Volunteer, band: Band, next_band: Band? = none) -> ExportCall<Details> {
   saved = host.client.send(Server.parishes.one(host.parish_id)).details
-  Server.parishes.update(host.parish_id, Edit.of(saved, Details { ..saved, band, next_band }))
+  year = host.client.send(Server.district.overview()).year
+  Server.parishes.update(year, host.parish_id, Edit.of(saved, Details { ..saved, band, next_band }))
 }
 
 test "a treasurer sets this year's band and next year's, which takes over"

@@ -57,10 +57,9 @@ test "nobody can tell a treasurer's phone number before they share an accepted r
     cast.ask(ann, bo)
 
     saved = ann.client.send(Server.offers.mine()) else panic("she's a treasurer")
-    changing = ["555 0100", "555 0199"].map(phone => Server.offers.update(Edit.of(saved, Offer {
-      ..saved,
-      phone,
-    })))
+    changing = ["555 0100", "555 0199"].map(
+      phone => Server.offers.update(2026, Edit.of(saved, Offer { ..saved, phone }))
+    )
 
     _ = worlds.secretly_either(
       owner: ann.client,

@@ -13,7 +13,7 @@ pub view OfferForm(offer: Offer, year: Int) {
     edits={edit @draft}
     key={year}
     on.submit={
-      await Server.offers.update(form)
+      await Server.offers.update(year, form)
       toasts.show("Your offer is saved.", kind: :success)
     }
   >

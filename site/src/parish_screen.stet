@@ -79,9 +79,9 @@ view DetailsForm(parish: FullParish, year: Int, bands: List<BandMeaning>) {
   <form
     class="card"
     edits={edit @draft}
-    key={parish.id}
+    key={year}
     on.submit={
-      await Server.parishes.update(parish.id, form)
+      await Server.parishes.update(year, parish.id, form)
       toasts.show("The parish's details are saved.", kind: :success)
     }
   >
