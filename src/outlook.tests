@@ -5,7 +5,7 @@ import ./main { play }
 import ./offers { offer }
 import ./parishes { resizing }
 import ./reviews
-import ./state { add_parish, force, sample_state }
+import ./state { add_parish, force, sample_state, set_offer }
 
 // The sample district, in which everyone but Old offers two reviews a year.
 fn district() -> State {
@@ -99,6 +99,18 @@ test "one reviewer can't be counted on for more parishes than they offered" {
   expect verdicts == ["dale one_person", "elm one_person", "cedar stretched"]
   _ = db.parishes.update("elm", elm => { elm.is_closed = true })
   expect forecast(db, "cedar").verdict is :one_person
+}
+
+test "a parish awaits a confirmation if its one ready reviewer is needed elsewhere" {
+  var db = with_ann_ready()
+  add_parish(edit db, "elm", :large, "ed")
+  set_offer(edit db, "ann", 1)
+  force(edit db, 2025, "ash", "bo", :confirmed)
+  expect forecast(db, "elm").verdict is :stretched
+  force(edit db, 2026, "cedar", "bo", :accepted)
+  expect (forecast(db, "dale").verdict, forecast(db, "elm").verdict) == (:one_person, :depends)
+  force(edit db, 2026, "cedar", "bo", :confirmed)
+  expect forecast(db, "elm").verdict is :covered
 }
 
 test "in a district of 300 with too few offers, every offer is used" {
