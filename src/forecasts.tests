@@ -34,6 +34,8 @@ fn open_as_foreseen(edit pair: Pair) {
 
   ready = foreseen.forecasts.map(it => try_everyone(edit pair, place_of(it)))
   expect foreseen.supply.map(it => it.ready) == places_by_band(pair)
+  safe = foreseen.forecasts.filter(it => it.verdict is :one_person | :covered)
+  expect can_cover(pair.model, safe.map(it => place_of(it)))
 
   // The rest of the outlook is about what happens if the reviews that were under way are confirmed.
   for entry in under_way { confirm(edit pair, entry.year, entry.place) }

@@ -113,6 +113,61 @@ test "a parish awaits a confirmation if its one ready reviewer is needed elsewhe
   expect forecast(db, "elm").verdict is :covered
 }
 
+type Few = Int where 0 <= it <= 2
+
+// Someone who has finished a review in each band below `ready`. If they're climbing, they have also
+// accepted one in that band.
+data Drawn { ready: Band, is_climbing: Bool, places: Few }
+
+// Everyone's own parish has closed, so only bands and offers decide who can be covered.
+fn drawn_district(people: [Drawn], parish_bands: [Band]) -> State {
+  var db = State { year: 2026 }
+  for at, band in parish_bands {
+    db.parishes.put("open {at}", state.Parish { name: "Open", band })
+  }
+
+  for at, who in people {
+    for band in Band.all.filter(it => it.level <= who.ready.level) {
+      id = "closed {at} {band.name}"
+      db.parishes.put(id, state.Parish { name: id, band, is_closed: true })
+      if band != who.ready { force(edit db, 2026, id, "{at}", :confirmed) }
+      if band == who.ready and who.is_climbing { force(edit db, 2026, id, "{at}", :accepted) }
+    }
+
+    home = db.parishes.all().keys().first_where(id => id.starts_with("closed"))
+      else panic("one was added")
+    db.treasurers.put("{at}", state.Treasurer { parish_id: home, places: who.places })
+  }
+
+  db
+}
+
+// Whether, for each band, the parishes in it or above have enough offers from people who reach it.
+fn go_round(levels: [Int], people: [Drawn], counts_climbers: Bool) -> Bool {
+  Band.all.all(band => {
+    able = people.filter(who => {
+      who.ready.level + (if counts_climbers and who.is_climbing { 1 } else { 0 }) >= band.level
+    })
+
+    levels.count(level => level >= band.level) <= able.sum(who => Int(who.places))
+  })
+}
+
+test "a parish has no warning just when it can be covered with no more confirmations" (
+  people: [Drawn; 4],
+  parish_bands: [Band; 5],
+) {
+  var hoped_for = List<Int>(), ready = List<Int>()
+  for it in outlook_for(drawn_district(people, parish_bands)).forecasts {
+    is_hoped_for = go_round(hoped_for + [it.band.level], people, counts_climbers: true)
+    is_ready = go_round(ready + [it.band.level], people, counts_climbers: false)
+    expect (it.verdict is :nobody | :stretched) == not is_hoped_for
+    expect (it.verdict is :one_person | :covered) == (is_hoped_for and is_ready)
+    if is_hoped_for { hoped_for.push(it.band.level) }
+    if is_ready { ready.push(it.band.level) }
+  }
+}
+
 test "in a district of 300 with too few offers, every offer is used" {
   var db = State { year: 2026 }
   for number in 0..300 {
