@@ -40,8 +40,9 @@ fn open_as_foreseen(edit pair: Pair) {
   // The rest of the outlook is about what happens if the reviews that were under way are confirmed.
   for entry in under_way { confirm(edit pair, entry.year, entry.place) }
   expect foreseen.supply.map(it => it.ready + it.hoped_for) == places_by_band(pair)
+  is_anyone_climbing = foreseen.supply.any(it => it.hoped_for > 0)
   for at, forecast in foreseen.forecasts {
-    compare(forecast, ready[at], try_everyone(edit pair, place_of(forecast)))
+    compare(forecast, ready[at], try_everyone(edit pair, place_of(forecast)), is_anyone_climbing)
   }
 
   promised = foreseen.forecasts.filter(it => it.verdict is not :nobody | :stretched)
@@ -87,7 +88,12 @@ fn try_everyone(edit pair: Pair, place: Place) -> List<Answer> {
   answers
 }
 
-fn compare(forecast: Forecast, at_once: [Answer], once_confirmed: [Answer]) {
+fn compare(
+  forecast: Forecast,
+  at_once: [Answer],
+  once_confirmed: [Answer],
+  is_anyone_climbing: Bool,
+) {
   ready = at_once.filter(it => it.refusal == "").map(it => it.person)
   in_all = once_confirmed.filter(it => it.refusal == "").map(it => it.person)
   refused = once_confirmed.filter(it => it.refusal != "")
@@ -98,6 +104,9 @@ fn compare(forecast: Forecast, at_once: [Answer], once_confirmed: [Answer]) {
 
   expect (forecast.verdict is :nobody) == in_all.is_empty()
   if forecast.verdict is :nobody | :stretched { return }
+
+  // Its ready people may be needed elsewhere until then. outlook.tests says exactly when.
+  if forecast.verdict is :depends and is_anyone_climbing { return }
   expect forecast.verdict == match ready.size {
     0 => :depends
     1 => :one_person

@@ -51,13 +51,13 @@ fn outlook_for(db: State) -> Outlook {
     .filter(id => not db.parish(id).is_closed)
     .sorted_by(id => -db.parish(id).band_next_year().level)
   standings = parish_ids.map(id => prospects.map(who => standing(db, who, id)))
-  plan = matching.match_up(
-    standings.map(row => need(row)),
-    prospects.map(who => Helper {
-      places: who.places,
-      home: parish_ids.find(who.now.home_id).map(at => Int(at)),
-    }),
-  )
+  helpers = prospects.map(who => Helper {
+    places: who.places,
+    home: parish_ids.find(who.now.home_id).map(at => Int(at)),
+  })
+
+  plan_now = matching.match_up(standings.map(row => need(row, [:ready])), helpers)
+  hoped_plan = matching.match_up(standings.map(row => need(row, [:ready, :once_confirmed])), helpers)
 
   forecasts = List.filled_by(parish_ids.size, at => {
     parish = db.parish(parish_ids[at])
@@ -66,7 +66,7 @@ fn outlook_for(db: State) -> Outlook {
       name: parish.name,
       band: parish.band_next_year(),
       is_growing: parish.band_next_year().level > parish.band.level,
-      verdict: verdict(standings[at], is_matched: plan[at] is not none),
+      verdict: verdict(standings[at], is_matched_now: plan_now[at] is not none, is_matched_in_hope: hoped_plan[at] is not none),
       groups: groups(prospects, standings[at]),
     }
   })
@@ -113,21 +113,18 @@ fn is_asked_again(db: State, reviewer_id: Str, parish_id: Str) -> Bool {
     and eligibility.standing_review(db, parish_id)?.reviewer_id == reviewer_id
 }
 
-fn need(standings: [Standing]) -> Need {
+fn need(standings: [Standing], counted: [Standing]) -> Need {
   everyone = List.filled_by(standings.size, at => Int(at))
-  Need { candidates: everyone.filter(at => standings[at] is :ready | :once_confirmed) }
+  Need { candidates: everyone.filter(at => counted.has(standings[at])) }
 }
 
-fn verdict(standings: [Standing], is_matched: Bool) -> Verdict {
+fn verdict(standings: [Standing], is_matched_now: Bool, is_matched_in_hope: Bool) -> Verdict {
   (ready, hoped_for) =
     (standings.count(it => it is :ready), standings.count(it => it is :once_confirmed))
   if ready + hoped_for == 0 { return :nobody }
-  if not is_matched { return :stretched }
-  match ready {
-    0 => :depends
-    1 => :one_person
-    else => :covered
-  }
+  if not is_matched_in_hope { return :stretched }
+  if not is_matched_now { return :depends }
+  if ready == 1 { :one_person } else { :covered }
 }
 
 fn groups(prospects: [Prospect], standings: [Standing]) -> List<Group> {
