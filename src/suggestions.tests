@@ -49,6 +49,13 @@ test "a parish whose request is blocked gets a new suggestion" {
   expect pairs(db) == ["ash: cy"]
 }
 
+test "a request that's blocked doesn't keep anyone from being suggested" {
+  var db = offering(["ann"])
+  force(edit db, 2026, "ash", "bo", :asked)
+  _ = db.parishes.update("ash", ash => { ash.band = :large })
+  expect pairs(db) == ["box: ann"]
+}
+
 type Person = ann | bo | cy | di | old
 type Place = ash | box | cedar | dale
 type Year = Int where 2023 <= it <= 2026
