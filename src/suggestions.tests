@@ -77,6 +77,33 @@ test "every suggestion can be accepted, on top of all the others" (
   }
 }
 
+test "a blocked request makes no difference to the suggestions, or to how anyone fits" (
+  requests: [Person?; 4],
+  history: List<(Year, Place, Person, Stage)>,
+) {
+  var db = offering(Person.all.map(it => it.name))
+  for (year, place, person, stage) in history {
+    force(edit db, year, place.name, person.name, stage)
+  }
+
+  for at, asked in requests {
+    if asked is some(person) {
+      force(edit db, 2026, Place.all[at].name, person.name, :asked)
+    }
+  }
+
+  var cleared = copy db
+  for place in Place.all {
+    if eligibility.needs_reviewer(db, place.name) { cleared.drop_review((2026, place.name)) }
+  }
+
+  expect pairs(db) == pairs(cleared)
+  for place in Place.all {
+    expect ranked(db, volunteers(db), place.name)
+      == ranked(cleared, volunteers(cleared), place.name)
+  }
+}
+
 test "a district of 300 small parishes is covered in full" {
   var db = State { year: 2026 }
   for number in 0..300 {
