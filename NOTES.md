@@ -66,8 +66,9 @@ The brief is silent on these. Each says what the app does until the owner decide
 - A band opens as soon as the review is confirmed, so someone can climb more than one in a year.
 - A treasurer offers up to four reviews a year. The offer stands until they change it or their last
   year passes. Lowering it cancels nothing.
-- A blocked request uses no place. It's erased, with no email, if its parish is given someone else or
-  its place is needed for another request. Until then it can come back to life.
+- A blocked request uses no place, and changes no suggestion. It's erased, with no email, if its
+  parish is given someone else or its place is needed for another request. Until then it can come
+  back to life.
 - A secretary may ask two treasurers to review each other, after a warning. Once one accepts, the
   other's request is blocked, and that parish needs a reviewer again. The app never suggests this.
 - Suggestions serve larger parishes first, spread the work, and prefer someone who would move up.

@@ -58,7 +58,8 @@ pub fn fit(db: State, who: Volunteer, parish_id: Str, band: Band) -> Fit {
 
   // This parish's treasurer has been asked to review theirs, and only one of the two could accept.
   if db.reviews.get((db.year, who.reviewer.home_id)) is some(theirs)
-      and db.home_of(theirs.reviewer_id) == parish_id {
+      and db.home_of(theirs.reviewer_id) == parish_id
+      and eligibility.standing_review(db, who.reviewer.home_id) is not none {
     return :crossed
   }
 
