@@ -2,6 +2,7 @@ import test_tabs { css }
 import server/scenarios
 import ./cast { Cast, gather, seen }
 import ./main { play }
+import ./offers { offer }
 import ./reviews
 
 with scenarios, test_tabs
@@ -54,5 +55,16 @@ test "clearing away a blocked request isn't held against the reviewer" {
     secretary.send(Server.assigning.withdraw(seen(ann, bo)))
     listed = secretary.send(Server.assigning.candidates(ann.parish_id)).candidates
     expect listed.first_where(it => it.name == "Bo")?.fit == :steps_up
+  })
+}
+
+test "a secretary can read why someone declined, though they've stopped offering" {
+  play(() => {
+    cast = gather()
+    Cast { secretary, ann, bo, .. } = cast
+    cast.ask(ann, bo)
+    ann.client.send(Server.reviews.decline(seen(ann, bo), "I'm in hospital"))
+    offer(ann, 0)
+    expect secretary.open_tab("/parishes/{bo.parish_id}").screen().contains("I'm in hospital")
   })
 }
