@@ -1,8 +1,10 @@
 import test_tabs { css }
-import server/scenarios
+import server/scenarios { TestClient }
 import ./cast { Cast, gather, seen }
+import ./district
 import ./main { play }
 import ./offers { offer }
+import ./parishes { resizing }
 import ./reviews
 
 with scenarios, test_tabs
@@ -67,4 +69,42 @@ test "a secretary can read why someone declined, though they've stopped offering
     offer(ann, 0)
     expect secretary.open_tab("/parishes/{bo.parish_id}").screen().contains("I'm in hospital")
   })
+}
+
+type Event = nothing | stops_offering | is_full | parish_grows | is_replaced | year_ends
+
+test "a reason for declining stays on that parish's screen, for secretaries only" {
+  set_time_limit(2m)
+  play(() => {
+    cast = gather()
+    Cast { secretary, ann, bo, cy, di } = cast
+    (event, is_earlier_year) = (each(Event.all), each(false, true))
+    if is_earlier_year {
+      secretary.send(Server.district.start_from(2025))
+      cast.take_on(di, bo)
+      cast.open_next_year()
+    } else {
+      cast.take_on(di, bo)
+    }
+
+    di.client.send(Server.reviews.decline(seen(di, bo), "The books are missing"))
+    match event {
+      :nothing => {}
+      :stops_offering => offer(di, 0)
+      :is_full => {
+        offer(di, 1)
+        cast.ask(di, ann)
+      }
+      :parish_grows => _ = bo.client.send(resizing(bo, :large))
+      :is_replaced => cast.take_on(cy, bo)
+      :year_ends => cast.open_next_year()
+    }
+
+    expect shows_reason(secretary, bo.parish_id)
+    expect not shows_reason(secretary, ann.parish_id) and not shows_reason(bo.client, bo.parish_id)
+  })
+}
+
+fn shows_reason(client: TestClient, parish_id: Str) -> Bool {
+  client.open_tab("/parishes/{parish_id}").screen().contains("The books are missing")
 }
