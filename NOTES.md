@@ -73,7 +73,8 @@ The brief is silent on these. Each says what the app does until the owner decide
   other's request is blocked, and that parish needs a reviewer again. The app never suggests this.
 - Suggestions serve larger parishes first, spread the work, and prefer someone who would move up.
   They leave out anyone who has declined that parish this year, though they can be asked by hand.
-- A parish learns who its reviewer is when they accept. Only secretaries see a reason for declining.
+- A parish learns who its reviewer is when they accept. Only secretaries see a reason for declining,
+  which stays on that parish's screen. It's the person's latest for that year.
 - A review that's given back or withdrawn is erased with its report, and counts for no rule.
 - A report is optional, and can be corrected until the parish confirms. One that isn't "All in
   order" needs notes.

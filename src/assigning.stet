@@ -45,6 +45,21 @@ export query candidates(_: Staff, db: State, parish_id: Text) -> Choices {
   Choices { is_needed: true, candidates: listed }
 }
 
+pub data Reason { key id: Text, year: Int, name: Text, text: Text }
+
+// What people said when they declined a parish or gave it back, with the latest year first.
+export query reasons(_: Staff, db: State, parish_id: Text) -> List<Reason> {
+  var found = List<Reason>()
+  for row in db.declines.all().reversed() {
+    ((year, declined_id, user_id), text) = (row.key(), row.value())
+    if declined_id == parish_id and not text.is_blank() {
+      found.push(Reason { id: "{year}/{user_id}", year, name: account.name_of(db, user_id), text })
+    }
+  }
+
+  found
+}
+
 export mutation ask(
   _: Staff,
   edit db: State,

@@ -88,11 +88,11 @@ test "neither the parish nor its next reviewer can tell why someone declined" {
       () => ann.client.post_call(Server.reviews.decline(request, "Bo is rude")),
     )
 
-    // The next reviewer is withdrawn again, since a secretary sees the reason only while choosing.
     cast.take_on(cy, bo)
     _ = cy.client.post_call(Server.reports.one(2026, bo.parish_id))
     _ = bo.client.post_call(Server.reports.one(2026, bo.parish_id))
-    secretary.send(Server.assigning.withdraw(seen(cy, bo)))
+    _ = secretary.post_call(Server.assigning.reasons(bo.parish_id))
+    _ = bo.client.post_call(Server.assigning.reasons(bo.parish_id))
   })
 }
 

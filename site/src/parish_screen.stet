@@ -2,6 +2,7 @@
 import editing { Draft }
 import widgets/toasts
 import ../../src/account
+import ../../src/assigning
 import ../../src/district { BandMeaning }
 import ../../src/outside
 import ../../src/parishes { FullParish }
@@ -45,6 +46,7 @@ view ParishScreen(id: Text) at "/parishes/{id}" in Shell {
         </div>
       }
       <History reviews={@parish.reviews}/>
+      if @me.is_secretary { <Reasons parish_id={id}/> }
     </div>
     <DetailsForm parish={@parish} year={@overview.year} bands={@overview.bands}/>
   </div>
@@ -68,6 +70,23 @@ view History(reviews: List<Summary>) {
           </div>
           <StageBadge review={review}/>
         </li>
+      }
+    </ul>
+  </div>
+}
+
+view Reasons(parish_id: Text) {
+  live found = Server.assigning.reasons(parish_id)
+
+  reasons = @found else return
+
+  if reasons.is_empty() { return }
+
+  <div class="card stack">
+    <h2>"Why people declined"</h2>
+    <ul class="list">
+      for reason in reasons {
+        <li><div>"“{reason.text}”" <small>"{reason.name} · {reason.year} accounts"</small></div></li>
       }
     </ul>
   </div>
