@@ -1,7 +1,8 @@
 # Notes
 
 ## Open questions
-The brief is silent on these. Each says what the app does until the owner decides.
+The brief is silent on these. Each says what the app does until the owner decides. Questions 6 to 8
+are ways round what the brief is for, so please answer those before a release.
 
 1. **Does experience from before the app count?** It doesn't. Everyone starts with the smallest
    band, and the three-year rule knows only the reviews that are on record here. A district can
@@ -10,13 +11,29 @@ The brief is silent on these. Each says what the app does until the owner decide
    secretary opens each year in turn.
 3. **Can a treasurer move to another parish?** Not on the same account. An account belongs to one
    parish for good, so that nobody can get round a rule by moving. The app can't tell that two
-   accounts are one person, so the secretary has to watch for that when letting people in.
+   accounts are one person, so the secretary has to watch for that when letting people in. After
+   two parishes merge, a treasurer's old account could even be asked to review their new books.
 4. **How many bands are there?** Four: Small, Medium, Large and Largest. The secretary says what
    each one means in their district. The outlook's "large parishes" are the top two.
 5. **What about a parish for which nobody is eligible?** The secretary can note an outside examiner
    for that year. That earns nobody a band, and only the three-year rule applies, by their name.
    The app knows an examiner by nothing else, so the secretary has to watch for one who goes by two
    names, or who joins as a treasurer during a year in which they're examining.
+6. **Does a review count once its report is in, if it's never confirmed?** Only while it stays on
+   record. Its reviewer can give it back, even in a later year, which erases it and the report. They
+   can then do a third year there, or be reviewed by that parish in the same year. The alternative
+   is that only a secretary can remove such a review, or that it still counts for those two rules.
+7. **May a secretary who is a treasurer manage their own parish's review?** They may. They can
+   choose its reviewer or outside examiner, and withdraw a reviewer, which erases a report of
+   concerns. No other secretary is told. The alternative is to leave all that to another secretary
+   or an admin, so that a district would need two.
+8. **Who vouches for a parish's band?** Its own treasurer, who can change it until a reviewer
+   accepts, and the secretary isn't told. So a large parish can call itself Small, and get a
+   beginner. The alternative is that a secretary has to approve a lower band.
+9. **Who confirms for a parish with no serving treasurer?** Nobody can until one is let in, though
+   it's still suggested as a step up. The alternative is that the secretary may.
+10. **For how long are contact details shared?** For good. A reviewer from any year can see those of
+    the parish's present treasurers. The alternative is to stop once the review is confirmed.
 
 ## Rules that must always hold
 

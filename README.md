@@ -14,7 +14,9 @@ Sign in as that admin, who can do all that a secretary can, and appoints secreta
 - No treasurer reviews one parish three years running.
 - Whoever has accepted a review above the smallest band has been confirmed as finishing one in the band just below, for that year or an earlier one. This year's accepted reviews are in their parishes' bands. For an earlier year, a release goes by the band that's saved in the review.
 
-The same goes for one more: no parish has both a reviewer and an outside examiner for one year.
+The record leaves out a review that was given back or withdrawn, even after its report was read, and a parish's band is whatever was entered for it. NOTES.md's questions 6 and 8 say what that allows.
+
+It also holds for the whole record that no parish has both a reviewer and an outside examiner for one year.
 
 **These are proved for every change, and checked as each one is saved.** A release doesn't test them on older rows.
 - Whoever accepts a review is, at that moment, at most one band above the largest that they've been confirmed as finishing. The parish's band then can't change for that year.
@@ -38,8 +40,9 @@ Those proofs say nothing of mutations, mail or timing. All the proofs take Stet'
 ## What's only tested
 - **Long histories.** Four years of drawn steps, with handovers, changes of band, changed offers and reviews given back, are played on the real server and on a plain model of NOTES.md. They have to agree on which steps go through, whom the secretary is offered, and what each person sees of a review.
 - **Next year's outlook.** In such histories it's compared with who can really be asked, and accept, once the year is opened. The parishes that it counts as having someone can all be covered together, and those with no warning need no more confirmations for that. On drawn districts where only bands and offers matter, each warning is exact. Elsewhere "Too few to go round" and "Awaits a confirmation" may be too gloomy. "One band short" is tested only on worked examples.
-- **The suggestions.** On generated districts they can all be accepted together. Where swaps don't arise, the matching covers as many parishes as trying every plan does. Avoiding swaps may now and then cost it a parish, and the secretary can still choose by hand.
+- **The suggestions.** On generated districts they can all be accepted together. Where swaps don't arise, the matching covers as many parishes as trying every plan does. Avoiding swaps may now and then cost it a parish, and the secretary can still choose by hand. A blocked request changes none of them.
 - **That a parish can't tell who has been asked,** or whether anyone has, and that no mutation gives away the secrets above. A scene is played twice with only the secret changed, and outsiders then try the routes. `stet test` names the few for which it finds no arguments.
+- That a newcomer joins the parish that they meant, though it's renamed meanwhile, and that a call about one year is refused in the next.
 - That the secretaries' queries refuse everyone else, and the emails.
 - The screens, including two people accepting at once, lost replies, stale pages and restarts.
 
@@ -48,6 +51,7 @@ Those proofs say nothing of mutations, mail or timing. All the proofs take Stet'
 - src/eligibility.stet decides who may review whom, and suggestions.stet, matching.stet and outlook.stet build on it. Most other files in src/ export what the screens call.
 - src/secrecy.stet has the proofs about secrets, and secrets.tests the scenes. model.tests is the plain model, which histories.tests and forecasts.tests compare with the server.
 - site/src/ is the page, which starts in app.stet. It uses Stet's look, data tables, dialogs, toasts, combobox and icons. The steps and bars are plain CSS, since Stet has no part for charts.
+- src/names.stet says when two names are the same. Making it match more names can make older rows break a rule, so keep such rules out of `State.invariants`.
 - After changing a saved type, run `stet accept` and commit saved/.
 
 ## Putting it online
