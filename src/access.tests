@@ -10,7 +10,7 @@ import ./offers { offer }
 import ./people { invited }
 import ./reports { reporting }
 import ./reviews
-import ./parishes
+import ./parishes { resizing }
 import ./outside
 
 with scenarios
@@ -98,6 +98,7 @@ fn parishes_in_a_ring(name: Str) -> List<Volunteer> {
   )
   for i, reviewer in ring {
     offer(reviewer, 2)
+    _ = reviewer.client.send(resizing(reviewer, :small, next_band: :medium))
     admin.send(Server.assigning.ask(2026, ring[(i + 1) % 3].parish_id, reviewer.id))
   }
 
