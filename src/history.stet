@@ -83,7 +83,9 @@ pub fn State.has_checked(self, id: Str, year: Int, parish_id: Str) -> Bool {
 }
 
 pub fn State.has_treasurer_named(self, name: Str) -> Bool {
-  claim result == any id: Text { @treasurers.row(id) is not none and promises.is_named(self, id, name) }
+  claim result == any id: Text {
+    @treasurers.row(id) is not none and promises.is_named(self, id, name)
+  }
 
   @treasurers.all().keys().any(id => @is_named(id, name))
 }

@@ -57,7 +57,8 @@ fn outlook_for(db: State) -> Outlook {
   })
 
   plan_now = matching.match_up(standings.map(row => need(row, [:ready])), helpers)
-  hoped_plan = matching.match_up(standings.map(row => need(row, [:ready, :once_confirmed])), helpers)
+  hoped_plan =
+    matching.match_up(standings.map(row => need(row, [:ready, :once_confirmed])), helpers)
 
   forecasts = List.filled_by(parish_ids.size, at => {
     parish = db.parish(parish_ids[at])
@@ -66,7 +67,11 @@ fn outlook_for(db: State) -> Outlook {
       name: parish.name,
       band: parish.band_next_year(),
       is_growing: parish.band_next_year().level > parish.band.level,
-      verdict: verdict(standings[at], is_matched_now: plan_now[at] is not none, is_matched_in_hope: hoped_plan[at] is not none),
+      verdict: verdict(
+        standings[at],
+        is_matched_now: plan_now[at] is not none,
+        is_matched_in_hope: hoped_plan[at] is not none,
+      ),
       groups: groups(prospects, standings[at]),
     }
   })

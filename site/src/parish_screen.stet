@@ -86,7 +86,9 @@ view Reasons(parish_id: Text) {
     <h2>"Why people declined"</h2>
     <ul class="list">
       for reason in reasons {
-        <li><div>"“{reason.text}”" <small>"{reason.name} · {reason.year} accounts"</small></div></li>
+        <li>
+          <div>"“{reason.text}”" <small>"{reason.name} · {reason.year} accounts"</small></div>
+        </li>
       }
     </ul>
   </div>
