@@ -1,11 +1,13 @@
 // The people in most scenes, and the steps that they take.
 import calls { ExportCall, Seen }
 import server/scenarios { TestClient }
+import ../share/bands { Band }
 import ./account { signed_in }
 import ./applications { Volunteer, treasurer }
 import ./assigning
 import ./district
 import ./offers { offer }
+import ./people
 import ./reviews
 import ./summaries { Assignment }
 
@@ -14,13 +16,27 @@ pub data Cast { secretary: TestClient, ann: Volunteer, bo: Volunteer, cy: Volunt
 // Ann keeps the books of Ash and Bo those of Box, which are small. Cy has Cedar, which is medium,
 // and Di has Dale, which is large. Each offers two reviews a year.
 pub fn gather(first_year: Int = 2026) -> Cast {
+  gather_with(first_year, cys: ("Cedar", :medium), dale_band: :large)
+}
+
+// Here Cy has Cove, which is large, and the rest are small. Sam keeps the books of Elm, and is a
+// secretary too. The cast's own `secretary` is still the admin, who is no treasurer.
+pub fn gather_with_sam(first_year: Int = 2026) -> (Cast, Volunteer) {
+  cast = gather_with(first_year, cys: ("Cove", :large), dale_band: :small)
+  sam = treasurer(cast.secretary, "Sam", "Elm", :small)
+  offer(sam, 2)
+  cast.secretary.send(Server.people.set_role(sam.id, :secretary))
+  (cast, Volunteer { ..sam, client: signed_in("Sam") })
+}
+
+fn gather_with(first_year: Int, cys: (Text, Band), dale_band: Band) -> Cast {
   secretary = signed_in("admin")
   secretary.send(Server.district.start_from(first_year))
   cast = Cast {
     ann: treasurer(secretary, "Ann", "Ash", :small),
     bo: treasurer(secretary, "Bo", "Box", :small),
-    cy: treasurer(secretary, "Cy", "Cedar", :medium),
-    di: treasurer(secretary, "Di", "Dale", :large),
+    cy: treasurer(secretary, "Cy", cys.0, cys.1),
+    di: treasurer(secretary, "Di", "Dale", dale_band),
     secretary,
   }
 

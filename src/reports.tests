@@ -9,10 +9,10 @@ import ./reviews
 
 with scenarios
 
-// The call that hands in a first report on the host's 2026 accounts.
-pub fn reporting(host: Volunteer, notes: LongNote) -> ExportCall<ReportForm> {
+// The call that hands in a first report on the host's accounts.
+pub fn reporting(host: Volunteer, notes: LongNote, year: Int = 2026) -> ExportCall<ReportForm> {
   report = ReportForm { checked: [:bank], finding: :concerns, notes }
-  Server.reports.hand_in(2026, host.parish_id, Edit.of(ReportForm {}, report))
+  Server.reports.hand_in(year, host.parish_id, Edit.of(ReportForm {}, report))
 }
 
 test "a reviewer hands in a report, which the parish reads and confirms" with test_tabs {
