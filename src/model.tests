@@ -47,6 +47,7 @@ pub type Refusal =
   | not_needed
   | wrong_person
   | wrong_stage
+  | report_is_in
   | band_is_settled
   | still_under_way
   | third_outside_year
@@ -142,6 +143,7 @@ pub fn Model.refusal(self, step: Step) -> Refusal? {
       if not is_allowed { return :wrong_person }
       if entry.stage is :confirmed { return :wrong_stage }
       if act is :report | :confirm and entry.stage is :asked { return :wrong_stage }
+      if act is :decline | :withdraw and entry.has_report { return :report_is_in }
       if act is :accept {
         return if entry.stage is :asked { @bar(person, place) } else { :wrong_stage }
       }
@@ -153,7 +155,7 @@ pub fn Model.refusal(self, step: Step) -> Refusal? {
       }
     }
     :set_closed(place, is_closed) => {
-      if is_closed and @entry(@year, place) is some(it) and it.stage is not :confirmed {
+      if is_closed and @entry(@year, place) is some(it) and it.stage is :asked | :accepted {
         return :still_under_way
       }
     }

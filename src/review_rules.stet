@@ -178,8 +178,22 @@ pub fn confirmed_is_final(before: State, after: State) -> Bool {
   after.reviews.all_old_rows(before.reviews, review => review.stage is not :confirmed)
 }
 
-// A report goes when its review is dropped or replaced, or the parish's next reviewer would find
-// it.
+// It can't go back a stage either, or it could be given back from there. So the rules about who
+// reviews whom always count it.
+pub fn reported_stays(before: State, after: State) -> Bool {
+  keeps_reviews = after.reviews.all_changes(before.reviews, (_, was, now) => {
+    was?.stage != :reported
+      or (now?.stage is some(:reported | :confirmed) and now?.reviewer_id == was?.reviewer_id)
+  })
+
+  keeps_reviews
+    and after.reports.all_changes(
+      before.reports,
+      (key, _, now) => now is not none or before.reviews.get(key)?.stage != :reported,
+    )
+}
+
+// No report is left without its review, or the parish's next reviewer would find it.
 pub fn reports(before: State, after: State, actor: Actor) -> Bool {
   is_by_reviewer = after.reports.all_changes(before.reports, (key, _, report) => {
     review = after.reviews.get(key) else return report is none

@@ -165,6 +165,24 @@ test "a report is its reviewer's, until it's confirmed" {
   expect broken_rule(before, "bo", db => db.reports.remove((2026, "ash"))) == rule
 }
 
+test "once its report is in, a review isn't removed or put back a stage, and nor is the report" {
+  rule = "a review stays once its report is in"
+  key: ReviewKey = (each(2025, 2026), "ash")
+  var before = with_review(key.0, "ash", "bo", :reported)
+  before.reports.put(key, Private("ash", Report { checked: [], finding: :concerns, notes: "Cash" }))
+  expect broken_rule(before, each("bo", "sue"), db => db.drop_review(key)) == rule
+  expect broken_rule(before, "bo", db => db.reports.remove(key)) == rule
+  expect broken_rule(before, "bo", db => force(edit db, key.0, "ash", "bo", :accepted)) == rule
+  expect broken_rule(before, "sue", db => {
+    db.drop_review(key)
+    force(edit db, key.0, "ash", each("bo", "cy"), :asked)
+  }) == rule
+
+  corrected = Private("ash", Report { checked: [], finding: :in_order, notes: "" })
+  expect broken_rule(before, "bo", db => db.reports.put(key, corrected)) is none
+  expect broken_rule(before, "ann", db => force(edit db, key.0, "ash", "bo", :confirmed)) is none
+}
+
 test "a parish doesn't have both a reviewer and an outside examiner" {
   rule = "a parish has one reviewer a year"
   expect broken_rule(

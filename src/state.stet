@@ -185,6 +185,12 @@ pub State is saved_state.Stored {
     )
     proved require kept_reports
 
+    kept_reported = tx.keeps_rule(
+      "a review stays once its report is in",
+      review_rules.reported_stays(before, after),
+    )
+    proved require kept_reported
+
     kept_ladder = tx.keeps_rule(
       "a reviewer goes up one band at a time",
       review_rules.one_band_at_a_time(before, after),
