@@ -1,7 +1,7 @@
 # Notes
 
 ## Open questions
-The brief is silent on these. Each says what the app does until the owner decides. Questions 6 to 8
+The brief is silent on these. Each says what the app does until the owner decides. Questions 7 and 8
 are ways round what the brief is for, so please answer those before a release.
 
 1. **Does experience from before the app count?** It doesn't. Everyone starts with the smallest
@@ -19,10 +19,6 @@ are ways round what the brief is for, so please answer those before a release.
    for that year. That earns nobody a band, and only the three-year rule applies, by their name.
    The app knows an examiner by nothing else, so the secretary has to watch for one who goes by two
    names, or who joins as a treasurer during a year in which they're examining.
-6. **Does a review count once its report is in, if it's never confirmed?** Only while it stays on
-   record. Its reviewer can give it back, even in a later year, which erases it and the report. They
-   can then do a third year there, or be reviewed by that parish in the same year. The alternative
-   is that only a secretary can remove such a review, or that it still counts for those two rules.
 7. **May a secretary who is a treasurer manage their own parish's review?** They may. They can
    choose its reviewer or outside examiner, and withdraw a reviewer, which erases a report of
    concerns. No other secretary is told. The alternative is to leave all that to another secretary
@@ -55,6 +51,8 @@ are ways round what the brief is for, so please answer those before a release.
 ### Who decides
 - Only a secretary asks someone to review, and only that person can accept.
 - Only a serving treasurer of the reviewed parish can confirm that a review is done.
+- A review whose report has been handed in is never removed, in any year, and nor is its report. It
+  always counts against a swap and a third year running.
 - A confirmed review is never changed or removed, and nor is its report.
 - Only a secretary lets a treasurer in, and a treasurer's parish never changes.
 - Only a secretary opens a year. The years go forward one at a time.
@@ -92,18 +90,20 @@ are ways round what the brief is for, so please answer those before a release.
   They leave out anyone who has declined that parish this year, though they can be asked by hand.
 - A parish learns who its reviewer is when they accept. Only secretaries see a reason for declining,
   which stays on that parish's screen. It's the person's latest for that year.
-- A review that's given back or withdrawn is erased with its report, and counts for no rule.
-- A report is optional, and can be corrected until the parish confirms. One that isn't "All in
-  order" needs notes.
+- A review can be given back or withdrawn until its report is in, as the report's form warns. It's
+  then erased, and counts for no rule.
+- A report is optional, and can be corrected until the parish confirms. It opens no band by itself.
+  One that isn't "All in order" needs notes.
 - The outlook counts only those who are offering for next year. It expects a request for someone's
   second year at a parish to be accepted, and doesn't count on anyone climbing during next year.
   A parish also "awaits a confirmation" if those who are eligible now are needed elsewhere.
 - A parish may have several serving treasurers. One who has handed over may go on reviewing.
 - Applying for a parish that's listed joins it, even if it's renamed meanwhile, and leaves its band
   alone. Names are compared without their capitals, spacing and punctuation.
-- A closed parish keeps its history. It can't be closed while this year's review is unfinished.
+- A closed parish keeps its history. It can't be closed while this year's review is only asked for
+  or accepted. A reported one stays, and can still be confirmed.
 - Disabling an account ends its offer and records a handover. Its reviews stay, for a secretary to
-  withdraw, and enabling it again restores neither the offer nor the post.
+  withdraw unless they're reported. Enabling it again restores neither the offer nor the post.
 - People are emailed when they're let in, asked, withdrawn or confirmed, and when their parish's
   reviewer accepts, reports or leaves. Secretaries hear of a newcomer, and whoever asked hears of a
   refusal.

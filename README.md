@@ -8,13 +8,16 @@ A web app for one district's volunteer parish treasurers, who review each other'
 
 Sign in as that admin, who can do all that a secretary can, and appoints secretaries under Settings. Admins can demote or disable each other. Treasurers create their own accounts, and a secretary lets them in. `stet run` prints each email instead of sending it. The tests and `--watch` need Node 22.15 or later, and a few tests need Chromium.
 
+## Limits
+- **A parish that's unhappy with a report gets no second reviewer that year.** It can hold off confirming while the reviewer corrects the report, but the review stays on record.
+
 ## What's proved
 **The brief's three rules hold for the whole record.** That's proved for every change that the server can make, and a new release won't start on rows that break them.
 - Two treasurers never review each other in the same year, and nobody reviews their own parish.
 - No treasurer reviews one parish three years running.
 - Whoever has accepted a review above the smallest band has been confirmed as finishing one in the band just below, for that year or an earlier one. This year's accepted reviews are in their parishes' bands. For an earlier year, a release goes by the band that's saved in the review.
 
-The record leaves out a review that was given back or withdrawn, even after its report was read, and a parish's band is whatever was entered for it. NOTES.md's questions 6 and 8 say what that allows.
+The record leaves out a review that was given back or withdrawn before any report, and a parish's band is whatever was entered for it. NOTES.md's question 8 says what that allows.
 
 It also holds for the whole record that no parish has both a reviewer and an outside examiner for one year.
 
@@ -23,7 +26,8 @@ It also holds for the whole record that no parish has both a reviewer and an out
 - No outside examiner's name is put on one parish for a third year running, and no treasurer's name is noted as an examiner's. Nobody accepts a third year if their name, as it is then, was the examiner's for either of the other two. When two spellings count as one name is only tested.
 - Nobody is asked for more reviews in a year than their offer then allows, and only they can make or raise it. Someone who lowers it keeps what they have.
 - Only a secretary asks, only the person who was asked accepts, and only a serving treasurer of the reviewed parish confirms.
-- A confirmed review and its report never change, and nor does an earlier year's outside examiner. A report goes when its review is dropped or replaced.
+- Once its report is in, a review is never removed or given to someone else, and the report is never removed. So it always counts for the three rules above.
+- A confirmed review and its report never change, and nor does an earlier year's outside examiner.
 - Only a secretary lets a treasurer in or changes the year, once the first start has set it. A treasurer's parish never changes.
 
 **A fair step goes through.** These proofs are about the three mutations themselves, and don't cover a panic or a failed save.

@@ -8,6 +8,7 @@ import ./district
 import ./eligibility
 import ./notices
 import ./promises
+import ./reviews
 import ./state { Parish, Review, ReviewKey, State }
 import ./suggestions { Fit }
 import ./summaries { Assignment }
@@ -185,9 +186,7 @@ export mutation withdraw(staff: Staff, edit db: State, edit tx: Tx, seen: Seen<A
   key = seen.value.key()
   review = access.review_for_secretary(staff, db, key)
   seen.check_unchanged(summaries.assignment(db, key, review))
-  if review.stage is :confirmed {
-    fail calls.invalid("That review has been confirmed, so it stays on record.")
-  }
+  reviews.check_can_be_dropped(review)
 
   db.drop_review(key)
   notices.tell(

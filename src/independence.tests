@@ -1,11 +1,15 @@
 // Ways that someone might try to get round an independent review.
 import calls { Edit }
+import tasks
 import test_tabs
 import server/scenarios
+import ./account { signed_in }
+import ./applications { treasurer }
 import ./assigning
-import ./cast { Cast, gather_with_sam, seen }
+import ./cast { Cast, accepting, gather_with_sam, seen }
 import ./home
 import ./main { play }
+import ./offers { offer }
 import ./parishes
 import ./reports { ReportForm, reporting }
 import ./reviews
@@ -59,6 +63,27 @@ test "a reported review bars a swap, opens no band, and outlasts its parish's cl
     cast.take_on(di, ann)
     di.client.send(Server.reviews.decline(seen(di, ann), ""))
     expect di.client.send(Server.reviews.mine()).is_empty()
+  })
+}
+
+test "of a hand-in and a withdrawal that are sent at once, exactly one succeeds" {
+  set_time_limit(2m)
+  play(() => {
+    // A smaller cast than usual lets the simulation try more orders.
+    secretary = signed_in("admin")
+    (ann, bo) =
+      (treasurer(secretary, "Ann", "Ash", :small), treasurer(secretary, "Bo", "Box", :small))
+    offer(ann, 1)
+    secretary.send(Server.assigning.ask(2026, bo.parish_id, ann.id))
+    ann.client.send(accepting(ann, bo))
+    racers = [
+      ann.client.new_call(reporting(bo, "Cash is missing")),
+      secretary.new_call(Server.assigning.withdraw(seen(ann, bo))),
+    ]
+    went_through = simulate(only: [], () => tasks.map(racers, it => it.send().status() == 200))
+    expect went_through[0] != went_through[1]
+    kept = ann.client.send(Server.reviews.mine()).first()?.assignment.stage
+    expect kept == if went_through[0] { some(:reported) } else { none }
   })
 }
 

@@ -89,9 +89,9 @@ export mutation update(
 
 export mutation set_closed(_: Staff, edit db: State, id: Text, is_closed: Bool) {
   saved = db.parishes.get(id) else fail calls.not_found("There's no such parish.")
-  if is_closed and db.reviews.get((db.year, id))?.stage is some(stage) and stage is not :confirmed {
+  if is_closed and db.reviews.get((db.year, id))?.stage is some(:asked | :accepted) {
     fail calls.invalid(
-      "Withdraw this year's reviewer first, or wait until the review is confirmed."
+      "Withdraw this year's reviewer first, or wait until the review is reported or confirmed."
     )
   }
 

@@ -37,7 +37,7 @@ export query one(user: User, db: State, now: Now, year: Int, parish_id: Text) ->
     due: if year == db.year { db.district.due } else { none },
     contacts: cards.filter_map(card => copy card),
     report: form_of(access.report(db, user, key)),
-    may_withdraw: review.stage is not :confirmed and access.is_secretary(user),
+    may_withdraw: review.stage is :asked | :accepted and access.is_secretary(user),
     is_mine: review.reviewer_id == user.id,
     may_confirm: review.stage is :accepted | :reported
       and access.is_serving(db, user.id, parish_id),

@@ -3,7 +3,7 @@ import test_tabs { css }
 import server/scenarios
 import ./applications { Volunteer }
 import ./assigning
-import ./cast { Cast, gather, seen }
+import ./cast { Cast, accepting, gather, seen }
 import ./main { play }
 import ./reviews
 
@@ -71,14 +71,12 @@ test "a parish doesn't confirm a report that it hasn't seen" {
   })
 }
 
-test "a report goes with its reviewer, and the next one sees no contacts until they accept" {
+test "a withdrawn reviewer loses the review, and the next one sees no contacts until they accept" {
   play(() => {
     cast = gather()
     Cast { secretary, ann, bo, cy, .. } = cast
     reading = Server.reports.one(2026, bo.parish_id)
     cast.take_on(ann, bo)
-    _ = ann.client.send(reporting(bo, "Cash is missing"))
-    expect secretary.send(reading).report.notes == "Cash is missing"
     expect cy.client.send(reading) fails e and e.kind is :not_found
 
     secretary.send(Server.assigning.withdraw(seen(ann, bo)))
@@ -87,5 +85,10 @@ test "a report goes with its reviewer, and the next one sees no contacts until t
     expect bo.client.send(reading) fails e and e.kind is :not_found
     expect cy.client.send(reading).report == ReportForm {}
     expect cy.client.send(reading).contacts.is_empty()
+
+    cy.client.send(accepting(cy, bo))
+    _ = cy.client.send(reporting(bo, "Cash is missing"))
+    expect secretary.send(reading).report.notes == "Cash is missing"
+    expect ann.client.send(reading) fails e and e.kind is :not_found
   })
 }

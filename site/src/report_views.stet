@@ -42,6 +42,11 @@ pub view ReportEditor(assignment: Assignment, report: ReportForm) {
     </label>
     <label>"Notes for the parish" <textarea rows="4" value={edit @draft.notes}></textarea></label>
     <p class="muted">"The parish's treasurer and the district secretary can read this."</p>
+    if report.finding is none {
+      <p class="alert">
+        "Once you hand this in, the review can't be given back or withdrawn. You can correct your report until the parish confirms."
+      </p>
+    }
     <footer>
       <button class="primary">
         if report.finding is none { "Hand in my report" } else { "Correct my report" }

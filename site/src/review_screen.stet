@@ -6,7 +6,7 @@ import router
 import widgets/dialog
 import ../../src/assigning
 import ../../src/reports { ContactCard, FullReview }
-import ../../src/summaries { Assignment, Summary }
+import ../../src/summaries { Summary }
 import ./band_views { BandTag }
 import ./layout { Shell }
 import ./report_views { ReportEditor, ReportSheet }
@@ -24,7 +24,7 @@ view ReviewScreen(year: Int, parish_id: Text) at "/reviews/{year}/{parish_id}" i
       <p>"{year} accounts · " <BandTag band={@review.assignment.band}/></p>
     </hgroup>
     if @full.may_confirm { <ConfirmButton review={@review}/> }
-    if @is_writing {
+    if @full.is_mine and @review.assignment.stage is :accepted {
       <DeclineButton review={@review} label="Give back" on.declined={router.push("/")}/>
     }
     if @full.may_withdraw and not @is_writing { <WithdrawButton review={@review}/> }
@@ -57,10 +57,9 @@ view WithdrawButton(review: Summary) {
   live decision = calls.deciding_on(review.assignment)
 
   fn withdraw() {
-    Assignment { parish_id, stage, .. } = copy review.assignment
+    parish_id = copy review.assignment.parish_id
     question = "Take {review.parish_name} away from {review.reviewer_name}?"
-    detail = if stage is :reported { "Their report will be deleted." } else { "" }
-    if await dialog.confirm(question, detail: detail, accept: "Withdraw it", is_destructive: true) {
+    if await dialog.confirm(question, accept: "Withdraw it", is_destructive: true) {
       await Server.assigning.withdraw(@decision.seen)
       router.replace("/parishes/{parish_id}")
     }

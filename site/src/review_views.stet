@@ -76,7 +76,6 @@ pub view DeclineButton(review: Summary, label: Str, on.declined) {
         }
       >
         <h2>"Not reviewing {review.parish_name}?"</h2>
-        if review.assignment.stage is :reported { <p>"Your report will be deleted."</p> }
         <label>
           "Reason (optional)"
           <input name="reason" autocomplete="off" autofocus/>
