@@ -1,18 +1,22 @@
 // Ways that someone might try to get round an independent review.
 import calls { Edit }
 import tasks
-import test_tabs
+import test_tabs { css }
 import server/scenarios
 import ./account { signed_in }
 import ./applications { treasurer }
-import ./assigning
+import ./assigning { Pairing }
+import ./board
 import ./cast { Cast, accepting, gather_with_sam, seen }
+import ./district
 import ./home
 import ./main { play }
 import ./offers { offer }
+import ./outside
 import ./parishes
 import ./reports { ReportForm, reporting }
 import ./reviews
+import ./treasurers
 
 with scenarios
 
@@ -103,5 +107,131 @@ test "a reviewer is warned before handing in, and then neither button is offered
     expect not ann.is_visible(warning) and not ann.is_visible("Give back Box")
     expect not ann.is_visible("Withdraw")
     expect not cast.secretary.open_tab(path).is_visible("Withdraw")
+  })
+}
+
+// ## Arranging your own parish's review
+
+const for_another = "Elm is your own parish, so another secretary or admin has to do that."
+
+test "asking all who are suggested leaves out a secretary's own parish" with test_tabs {
+  play(() => {
+    (cast, sam) = gather_with_sam()
+    (admins, sams) = (cast.secretary.open_tab("/parishes"), sam.client.open_tab("/parishes"))
+    expect admins.count(css("tbody em")) == 4 and admins.is_visible("Ask all 4 suggested")
+    expect admins.count(css("tbody button")) == 4
+    expect sams.texts(css("tbody em")) == admins.texts(css("tbody em"))
+    expect sams.count(css("tbody button")) == 3
+    expect sams.has_text(css("tbody tr:last-child"), "Another secretary or admin has to ask")
+
+    sams.click("Ask all 3 suggested")
+    expect sams.is_visible("Send 3 requests?")
+    sams.click("Ask them")
+    expect sams.texts(css("tbody td:first-child a")) == ["Cove", "Ash", "Box", "Dale", "Elm"]
+    expect sams.texts(css("tbody .badge"))
+      == ["Needs a reviewer", "Asked", "Asked", "Asked", "Needs a reviewer"]
+  })
+}
+
+test "a batch of requests that includes a secretary's own parish sends none" {
+  play(() => {
+    (cast, sam) = gather_with_sam()
+    rows = sam.client.send(Server.board.this_year()).rows
+    pairings =
+      rows.filter_map(row => Pairing { parish_id: row.id, reviewer_id: try row.suggested_id })
+    expect pairings.size == 4 and pairings[3].parish_id == sam.parish_id
+    expect sam.client.send(Server.assigning.ask_all(2026, pairings)) fails e
+      and e.message == for_another
+    expect sam.client.send(Server.board.this_year()).rows == rows
+    cast.secretary.send(Server.assigning.ask_all(2026, pairings))
+  })
+}
+
+test "a secretary doesn't choose who checks their own parish, or close it, even after a handover" {
+  play(() => {
+    (cast, sam) = gather_with_sam()
+    Cast { secretary, ann, .. } = cast
+    elm = copy sam.parish_id
+    secretary.send(Server.treasurers.set_serving(sam.id, each(true, false)))
+    for call in [
+      Server.outside.arrange(2026, elm, "J. Finch"),
+      Server.outside.cancel(2026, elm),
+      Server.parishes.set_closed(elm, true),
+      Server.parishes.set_closed(elm, false),
+      Server.assigning.ask(2026, elm, ann.id),
+    ] {
+      expect sam.client.send(call) fails e and e.kind is :forbidden and e.message == for_another
+      secretary.send(call)
+    }
+
+    ann.client.send(accepting(ann, sam))
+    withdrawing = Server.assigning.withdraw(seen(ann, sam))
+    expect sam.client.send(withdrawing) fails e and e.message == for_another
+    secretary.send(withdrawing)
+  })
+}
+
+test "a secretary confirms their own parish's review, as any treasurer would" {
+  play(() => {
+    (cast, sam) = gather_with_sam()
+    cast.finish(cast.ann, sam)
+    expect seen(cast.ann, sam).value.stage is :confirmed
+  })
+}
+
+test "a secretary still ends a request for their own parish by opening a year, or if it's blocked" {
+  play(() => {
+    (cast, sam) = gather_with_sam()
+    Cast { ann, bo, .. } = cast
+    offer(ann, 1)
+    cast.ask(ann, sam)
+    if each(true, false) {
+      sam.client.send(Server.district.open_year(2027))
+    } else {
+      cast.take_on(sam, ann)
+      sam.client.send(Server.assigning.ask(2026, bo.parish_id, ann.id))
+    }
+
+    expect not ann.client.send(Server.reviews.mine()).any(it => it.parish_name == "Elm")
+  })
+}
+
+test "a secretary sees all of their own parish's screens, with words in place of the controls"
+    with test_tabs {
+  play(() => {
+    (cast, sam) = gather_with_sam()
+    Cast { secretary, ann, bo, .. } = cast
+    path = "/parishes/{sam.parish_id}"
+    tab = sam.client.open_tab(path)
+    expect tab.texts(css(".askable strong")) == ["Ann", "Bo", "Cy", "Di"]
+    expect tab.texts(css("main button")) == ["Save"]
+    expect tab.texts(css(".for-another")) == [
+      "Another secretary or admin has to close your own parish.",
+      "Another secretary or admin has to ask a reviewer or name an outside examiner for your own parish.",
+    ]
+
+    secretary.send(Server.outside.arrange(2026, sam.parish_id, "J. Finch"))
+    secretary.send(Server.parishes.set_closed(sam.parish_id, true))
+    tab.reload()
+    expect tab.texts(css("main button")) == ["Save"]
+    expect tab.texts(css(".for-another")) == [
+      "Another secretary or admin has to reopen your own parish.",
+      "Another secretary or admin has to cancel that for your own parish.",
+    ]
+
+    secretary.send(Server.parishes.set_closed(sam.parish_id, false))
+    secretary.send(Server.outside.cancel(2026, sam.parish_id))
+    cast.take_on(ann, sam)
+    tab.visit("/reviews/2026/{sam.parish_id}")
+    expect tab.texts(css("main button")) == ["Confirm it's done"]
+    expect tab.texts(css(".for-another"))
+      == ["Another secretary or admin has to withdraw a reviewer from your own parish."]
+
+    tab.visit("/parishes/{bo.parish_id}")
+    expect tab.is_visible("Mark as closed")
+      and tab.is_visible("Ask Ann")
+      and tab.is_visible("Record")
+    expect tab.count(css(".for-another")) == 0
+    expect bo.client.open_tab("/parishes/{bo.parish_id}").count(css(".for-another")) == 0
   })
 }
