@@ -4,7 +4,7 @@ import server/scenarios
 import ../share/bands { Band }
 import ./histories { Pair, new_pair }
 import ./main { play }
-import ./model { Model, Person, Place, draw_year, last_year }
+import ./model { Model, Person, Place, admin, draw_year, last_year }
 import ./outlook { Forecast, Outlook, Standing }
 import ./treasurers
 
@@ -25,7 +25,7 @@ fn open_as_foreseen(edit pair: Pair) {
   foreseen = pair.secretary.send(Server.outlook.next_year())
   under_way = pair.model.entries.filter(it => it.stage is :accepted | :reported)
   accept_second_years(edit pair)
-  expect pair.step(:open_year) is none
+  expect pair.step(:open_year(admin)) is none
   expect foreseen.year == pair.model.year
 
   open = Place.all.filter(it => pair.model.is_in_need(it))
@@ -76,10 +76,10 @@ fn try_everyone(edit pair: Pair, place: Place) -> List<Answer> {
   var answers = List<Answer>()
   year = pair.model.year
   for person in Person.all {
-    refusal = pair.step(:ask(person, place))
+    refusal = pair.step(:ask(admin, person, place))
     if refusal is none {
       expect pair.step(:act(:accept, person, year, place)) is none
-      expect pair.step(:act(:withdraw, :di, year, place)) is none
+      expect pair.step(:act(:withdraw, admin, year, place)) is none
     }
 
     answers.push(Answer { person, refusal: refusal?.message else "" })

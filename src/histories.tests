@@ -9,7 +9,7 @@ import ./board
 import ./district
 import ./home
 import ./main { play }
-import ./model { Act, Entry, Model, Person, Place, Step, draw_history, first_year }
+import ./model { Act, Caller, Entry, Model, Person, Place, Step, admin, draw_history, first_year }
 import ./offers { offer }
 import ./outside
 import ./parishes
@@ -34,7 +34,9 @@ pub fn new_pair() -> Pair {
   Pair { secretary, people }
 }
 
-fn Pair.client(self, person: Person) -> read TestClient { @people[Int(person)].client }
+fn Pair.client(self, caller: Caller) -> read TestClient {
+  if caller is some(person) { @people[Int(person)].client } else { @secretary }
+}
 
 pub fn Pair.id(self, person: Person) -> Text { @people[Int(person)].id }
 
@@ -62,9 +64,9 @@ pub fn Pair.step(edit self, step: Step) -> CallError? {
 fn Pair.send(edit self, step: Step) fails CallError {
   year = @model.year
   match step {
-    :ask(person, place) =>
-      @secretary.send(Server.assigning.ask(year, @parish_id(place), @id(person)))
-    :act(act, person, of_year, place) => @act(act, @client(person), of_year, @parish_id(place))
+    :ask(by, person, place) =>
+      @client(by).send(Server.assigning.ask(year, @parish_id(place), @id(person)))
+    :act(act, by, of_year, place) => @act(act, @client(by), of_year, @parish_id(place))
     :offer(person, places, is_stopping) =>
       offer(@people[Int(person)], places, is_stopping: is_stopping)
     :set_serving(person, is_serving) =>
@@ -76,17 +78,17 @@ fn Pair.send(edit self, step: Step) fails CallError {
 
       @people[Int(person)].client = signed_in(person.name)
     }
-    :resize(person, place, band, next_band) => {
+    :resize(by, place, band, next_band) => {
       saved = @secretary.send(Server.parishes.one(@parish_id(place))).details
       change = Edit.of(saved, parishes.Details { ..saved, band, next_band })
-      _ = @client(person).send(Server.parishes.update(year, @parish_id(place), change))
+      _ = @client(by).send(Server.parishes.update(year, @parish_id(place), change))
     }
-    :set_closed(place, is_closed) =>
-      @secretary.send(Server.parishes.set_closed(@parish_id(place), is_closed))
-    :arrange(place, examiner) =>
-      @secretary.send(Server.outside.arrange(year, @parish_id(place), examiner.name))
-    :cancel(place) => @secretary.send(Server.outside.cancel(year, @parish_id(place)))
-    :open_year => @secretary.send(Server.district.open_year(year))
+    :set_closed(by, place, is_closed) =>
+      @client(by).send(Server.parishes.set_closed(@parish_id(place), is_closed))
+    :arrange(by, place, examiner) =>
+      @client(by).send(Server.outside.arrange(year, @parish_id(place), examiner.name))
+    :cancel(by, place) => @client(by).send(Server.outside.cancel(year, @parish_id(place)))
+    :open_year(by) => @client(by).send(Server.district.open_year(year))
   }
 }
 
@@ -127,7 +129,7 @@ fn Pair.compare_person(self, person: Person) {
 // The secretary is offered just the people who can be asked.
 fn Pair.compare_candidates(self, place: Place) {
   choices = @secretary.send(Server.assigning.candidates(@parish_id(place)))
-  askable = Person.all.filter(it => @model.refusal(:ask(it, place)) is none)
+  askable = Person.all.filter(it => @model.refusal(:ask(admin, it, place)) is none)
   expect choices.is_needed == @model.is_in_need(place)
   expect choices.candidates.filter(it => it.may_ask).map(it => it.name).sorted()
     == askable.map(it => Text(it.name)).sorted()

@@ -25,18 +25,22 @@ pub table Place | first_band: Band {
 pub type Examiner = finch | wren
 pub type Act = accept | report | confirm | decline | withdraw
 
+// Who takes a step. The admin is no treasurer, and so is no Person.
+pub type Caller = Person?
+pub const admin: Caller = none
+
 // `disable` also enables the account again, so that they can go on taking steps.
 pub type Step =
-  | ask(Person, Place)
-  | act(Act, Person, year: Int, Place)
+  | ask(Caller, Person, Place)
+  | act(Act, Caller, year: Int, Place)
   | offer(Person, Places, is_stopping: Bool)
   | set_serving(Person, Bool)
   | disable(Person)
-  | resize(Person, Place, Band, next_band: Band?)
-  | set_closed(Place, Bool)
-  | arrange(Place, Examiner)
-  | cancel(Place)
-  | open_year
+  | resize(Caller, Place, Band, next_band: Band?)
+  | set_closed(Caller, Place, Bool)
+  | arrange(Caller, Place, Examiner)
+  | cancel(Caller, Place)
+  | open_year(Caller)
 
 pub type Refusal =
   | own_parish
@@ -46,6 +50,7 @@ pub type Refusal =
   | no_place_left
   | not_needed
   | wrong_person
+  | for_another_secretary
   | wrong_stage
   | report_is_in
   | band_is_settled
@@ -81,9 +86,11 @@ pub fn Model.entry(self, year: Int, place: Place) -> Entry? {
 
 pub fn Model.band(self, place: Place) -> Band { @listings[Int(place)].band }
 
-pub fn Model.serves(self, person: Person, place: Place) -> Bool {
-  person.home == place and @members[Int(person)].is_serving
+pub fn Model.serves(self, caller: Caller, place: Place) -> Bool {
+  caller is some(person) and person.home == place and @members[Int(person)].is_serving
 }
+
+fn is_secretary(caller: Caller) -> Bool { caller is none | some(:di) }
 
 pub fn Model.top_level(self, person: Person) -> Int {
   finished = @entries.filter(it => it.person == person and it.stage is :confirmed)
@@ -125,19 +132,31 @@ fn Model.held(self, person: Person) -> List<Entry> {
 // Returns why a step is refused, or none if it has to succeed.
 pub fn Model.refusal(self, step: Step) -> Refusal? {
   match step {
-    :ask(person, place) => {
+    :ask(by, _, place)
+        | :act(:withdraw, by, _, place)
+        | :set_closed(by, place, _)
+        | :arrange(by, place, _)
+        | :cancel(by, place) => {
+      if not is_secretary(by) { return :wrong_person }
+      if by?.home == place { return :for_another_secretary }
+    }
+    else => {}
+  }
+
+  match step {
+    :ask(_, person, place) => {
       if not @is_in_need(place) { return :not_needed }
       if @bar(person, place) is some(bar) { return bar }
       if @held(person).count(it => not @is_blocked(it)) >= @offered(person) {
         return :no_place_left
       }
     }
-    :act(act, person, year, place) => {
+    :act(act, by, year, place) => {
       entry = @entry(year, place) else panic("only a review that exists is acted on")
       is_allowed = match act {
-        :accept | :report | :decline => person == entry.person
-        :confirm => @serves(person, place)
-        :withdraw => person is :di
+        :accept | :report | :decline => by == entry.person
+        :confirm => @serves(by, place)
+        :withdraw => true
       }
 
       if not is_allowed { return :wrong_person }
@@ -145,27 +164,27 @@ pub fn Model.refusal(self, step: Step) -> Refusal? {
       if act is :report | :confirm and entry.stage is :asked { return :wrong_stage }
       if act is :decline | :withdraw and entry.has_report { return :report_is_in }
       if act is :accept {
-        return if entry.stage is :asked { @bar(person, place) } else { :wrong_stage }
+        return if entry.stage is :asked { @bar(entry.person, place) } else { :wrong_stage }
       }
     }
-    :resize(person, place, band, _) => {
-      if not (@serves(person, place) or person is :di) { return :wrong_person }
+    :resize(by, place, band, _) => {
+      if not (@serves(by, place) or is_secretary(by)) { return :wrong_person }
       if band != @band(place) and @entry(@year, place) is some(it) and it.stage is not :asked {
         return :band_is_settled
       }
     }
-    :set_closed(place, is_closed) => {
+    :set_closed(_, place, is_closed) => {
       if is_closed and @entry(@year, place) is some(it) and it.stage is :asked | :accepted {
         return :still_under_way
       }
     }
-    :arrange(place, name) => {
+    :arrange(_, place, name) => {
       if not @is_in_need(place) { return :not_needed }
       if @examiners.has((@year - 1, place, name)) and @examiners.has((@year - 2, place, name)) {
         return :third_outside_year
       }
     }
-    :offer(_, _, _) | :set_serving(_, _) | :disable(_) | :cancel(_) | :open_year => {}
+    :offer(_, _, _) | :set_serving(_, _) | :disable(_) | :cancel(_, _) | :open_year(_) => {}
   }
 
   none
@@ -176,7 +195,7 @@ pub fn Model.apply(edit self, step: Step) {
   if @refusal(step) is not none { return }
   now = @year
   match step {
-    :ask(person, place) => {
+    :ask(_, person, place) => {
       @erase(now, place)
       for entry in @held(person).filter(it => @is_blocked(it)) {
         if @held(person).size >= @offered(person) { @erase(now, entry.place) }
@@ -205,13 +224,13 @@ pub fn Model.apply(edit self, step: Step) {
       band,
       next_band,
     }
-    :set_closed(place, is_closed) => @listings[Int(place)].is_closed = is_closed
-    :arrange(place, name) => {
+    :set_closed(_, place, is_closed) => @listings[Int(place)].is_closed = is_closed
+    :arrange(_, place, name) => {
       @erase(now, place)
       @examiners.push((now, place, name))
     }
-    :cancel(place) => @examiners.retain(it => it.0 != now or it.1 != place)
-    :open_year => {
+    :cancel(_, place) => @examiners.retain(it => it.0 != now or it.1 != place)
+    :open_year(_) => {
       @year += 1
       @entries.retain(it => it.stage is not :asked)
       for edit listing in @listings { listing.band = listing.next_band.take() else listing.band }
@@ -221,7 +240,7 @@ pub fn Model.apply(edit self, step: Step) {
 
 // Has someone asked, and has them accept. Returns false if either is refused.
 pub fn Model.take_on(edit self, person: Person, place: Place) -> Bool {
-  for step in [Step.ask(person, place), Step.act(:accept, person, @year, place)] {
+  for step in [Step.ask(admin, person, place), Step.act(:accept, person, @year, place)] {
     if @refusal(step) is not none { return false }
     @apply(step)
   }
@@ -242,7 +261,10 @@ pub fn draw_history(seed: u64) -> List<Step> {
   var rng = random.new(seed), model = Model {}, steps = List<Step>()
   for year in first_year..=last_year {
     var more = draw_year(model, edit rng)
-    if year < last_year { more.push(:open_year) }
+    if year < last_year {
+      more.push(:open_year(pick([admin, some(Person.di)], edit rng)))
+    }
+
     for step in more { model.apply(step) }
     steps.append(more)
   }
@@ -271,27 +293,28 @@ fn is_dull(refusal: Refusal?) -> Bool {
 fn draw_step(model: Model, edit rng: random.Rng) -> Step {
   (person, place) = (pick(Person.all, edit rng), pick(Place.all, edit rng))
   leader = Person.all.max_by(it => model.top_level(it)) else person
+  by = pick([admin, some(Person.di)], edit rng)
   match rng.below(100) {
-    0..=11 => :ask(person, place)
-    12..=23 => :ask(leader, place)
-    24..=35 => :ask(model.entry(model.year - 1, place)?.person else person, place)
-    36..=47 => :ask(person, model.entry(model.year, person.home)?.person.home else place)
+    0..=11 => :ask(by, person, place)
+    12..=23 => :ask(by, leader, place)
+    24..=35 => :ask(by, model.entry(model.year - 1, place)?.person else person, place)
+    36..=47 => :ask(by, person, model.entry(model.year, person.home)?.person.home else place)
     48..=81 if not model.entries.is_empty() => draw_act(model, edit rng)
     82..=85 => :offer(person, pick<Places>([0, 1, 1, 2, 3, 4], edit rng), rng.below(4) == 0)
     86..=87 => :set_serving(person, rng.below(3) > 0)
-    88 => if rng.below(2) == 0 { :disable(person) } else { :cancel(place) }
+    88 => if rng.below(2) == 0 { :disable(person) } else { :cancel(by, place) }
     89..=95 => {
       within_reach = Band.all.last_where(it => it.level <= model.top_level(leader)) else :small
       band = pick([Band.small, within_reach, pick(Band.all, edit rng)], edit rng)
       next_band = if rng.below(2) == 0 { none } else { some(pick(Band.all, edit rng)) }
       :resize(person, if rng.below(3) == 0 { place } else { person.home }, band, next_band)
     }
-    96..=97 => :set_closed(place, rng.below(3) == 0)
+    96..=97 => :set_closed(by, place, rng.below(3) == 0)
     98..=99 => {
       name = if rng.below(5) == 0 { Examiner.wren } else { Examiner.finch }
-      :arrange(if rng.below(5) == 0 { place } else { :dale }, name)
+      :arrange(by, if rng.below(5) == 0 { place } else { :dale }, name)
     }
-    else => :ask(person, place)
+    else => :ask(by, person, place)
   }
 }
 
@@ -301,14 +324,14 @@ fn draw_act(model: Model, edit rng: random.Rng) -> Step {
   entry = pick(if is_any { model.entries } else { unfinished }, edit rng)
   onward = if entry.stage is :asked { Act.accept } else { Act.confirm }
   act = if rng.below(5) < 3 { onward } else { pick(Act.all, edit rng) }
-  likely: List<Person> = match act {
+  likely: List<Caller> = match act {
     :accept | :report | :decline => [entry.person]
-    :confirm => Person.all.filter(it => it.home == entry.place)
-    :withdraw => [:di]
+    :confirm => Person.all.filter(it => it.home == entry.place).map(it => some(it))
+    :withdraw => [admin, some(Person.di)]
   }
 
-  person = if rng.below(6) == 0 { pick(Person.all, edit rng) } else { pick(likely, edit rng) }
-  :act(act, person, entry.year, entry.place)
+  by = if rng.below(6) == 0 { some(pick(Person.all, edit rng)) } else { pick(likely, edit rng) }
+  :act(act, by, entry.year, entry.place)
 }
 
 fn pick<T: Copy>(choices: [T], edit rng: random.Rng) -> T { copy choices[rng.below(choices.size)] }

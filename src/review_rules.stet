@@ -1,4 +1,5 @@
 // The rules about reviews, which `State.rules` and `State.invariants` test after every change.
+import ./eligibility
 import ./promises
 import ./rules { Actor }
 import ./state { Review, ReviewKey, State }
@@ -172,6 +173,27 @@ pub fn each_step_by_its_person(before: State, after: State, actor: Actor) -> Boo
       :confirmed => is_same_reviewer and was?.stage != :asked and rules.serves(before, actor, key.1)
     }
   })
+}
+
+// Someone who has handed over the books still belongs to their parish. They may end a request for
+// it only if nobody could accept that, since its year is over or it's blocked.
+pub fn not_arranged_from_within(before: State, after: State, actor: Actor) -> Bool {
+  home_id = before.home_of(actor.id) else return true
+  leaves_reviewer = after.reviews.all_changes(before.reviews, (key, was, now) => {
+    if key.1 != home_id { return true }
+    if now is some(review) { return review.stage is not :asked }
+    dropped = was else return true
+    dropped.reviewer_id == actor.id
+      or (dropped.stage is :asked and key.0 < after.year)
+      or eligibility.blocker(before, key, dropped) is not none
+  })
+
+  leaves_reviewer
+    and after.outside.all_changes(before.outside, (key, _, _) => key.1 != home_id)
+    and after.parishes.all_changes(
+      before.parishes,
+      (id, was, now) => id != home_id or was is none or was?.is_closed == now?.is_closed,
+    )
 }
 
 pub fn confirmed_is_final(before: State, after: State) -> Bool {

@@ -1,6 +1,6 @@
 // These tests break each rule on purpose, as a mutation with a bug might.
 import server/private_rows { Private }
-import ./state { Report, Stage, broken_rule, force, sample_state, set_offer }
+import ./state { Report, Stage, Treasurer, broken_rule, force, sample_state, set_offer }
 
 const swap = "two treasurers never review each other in one year"
 const third_year = "nobody reviews one parish three years running"
@@ -148,6 +148,51 @@ test "a review is dropped only by its reviewer or a secretary, and never once it
   confirmed = with_review(2026, "ash", "bo", :confirmed)
   expect broken_rule(confirmed, each("bo", "sue"), db => db.reviews.remove((2026, "ash")))
     == "a confirmed review is final"
+}
+
+const from_within = "nobody arranges their own parish's review"
+
+// Sue, the secretary, belongs to Ash. Cy offers a review.
+fn with_sue_at_ash() -> State {
+  var db = sample_state()
+  db.treasurers.put("sue", Treasurer { parish_id: "ash", is_serving: each(true, false) })
+  set_offer(edit db, "cy", 1)
+  db
+}
+
+test "a secretary asks, withdraws, names an examiner and closes anywhere but their own parish" {
+  (parish_id, broken) = each<(Text, Text?)>(("ash", from_within), ("box", none))
+  key: ReviewKey = (2026, parish_id)
+  var before = with_sue_at_ash()
+  expect broken_rule(before, "sue", db => force(edit db, 2026, parish_id, "cy", :asked)) == broken
+  expect broken_rule(before, "sue", db => db.outside.put(key, "Finch")) == broken
+
+  is_closed = each(false, true)
+  _ = before.parishes.update(parish_id, parish => { parish.is_closed = is_closed })
+  expect broken_rule(before, "sue", db => {
+    _ = db.parishes.update(parish_id, parish => { parish.is_closed = not is_closed })
+  }) == broken
+
+  before.outside.put(key, "Finch")
+  expect broken_rule(before, "sue", db => db.outside.remove(key)) == broken
+  before.outside.remove(key)
+  force(edit before, 2026, parish_id, "di", each(Stage.asked, Stage.accepted))
+  expect broken_rule(before, "sue", db => db.drop_review(key)) == broken
+  expect broken_rule(before, "sue", db => force(edit db, 2026, parish_id, "cy", :asked)) == broken
+}
+
+test "a secretary ends a request for their own parish only once it has lapsed or is blocked" {
+  var before = with_sue_at_ash()
+  stage = each(Stage.asked, Stage.accepted)
+  force(edit before, 2026, "ash", "bo", stage)
+  expect broken_rule(before, "sue", db => {
+    db.year = 2027
+    db.drop_review((2026, "ash"))
+  }) == if stage is :asked { none } else { some(Text(from_within)) }
+
+  force(edit before, 2026, "ash", "bo", :asked)
+  force(edit before, 2026, "box", "ann", :accepted)
+  expect broken_rule(before, "sue", db => db.drop_review((2026, "ash"))) is none
 }
 
 test "a report is its reviewer's, until it's confirmed" {

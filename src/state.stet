@@ -175,6 +175,12 @@ pub State is saved_state.Stored {
     )
     proved require kept_steps
 
+    kept_apart = tx.keeps_rule(
+      "nobody arranges their own parish's review",
+      review_rules.not_arranged_from_within(before, after, actor),
+    )
+    proved require kept_apart
+
     kept_final =
       tx.keeps_rule("a confirmed review is final", review_rules.confirmed_is_final(before, after))
     proved require kept_final
