@@ -1,8 +1,8 @@
 # Notes
 
 ## Open questions
-The brief is silent on these. Each says what the app does until the owner decides. Questions 7 and 8
-are ways round what the brief is for, so please answer those before a release.
+The brief is silent on these. Each says what the app does until the owner decides. Question 8
+is a way round what the brief is for, so please answer that before a release.
 
 1. **Does experience from before the app count?** It doesn't. Everyone starts with the smallest
    band, and the three-year rule knows only the reviews that are on record here. A district can
@@ -19,10 +19,6 @@ are ways round what the brief is for, so please answer those before a release.
    for that year. That earns nobody a band, and only the three-year rule applies, by their name.
    The app knows an examiner by nothing else, so the secretary has to watch for one who goes by two
    names, or who joins as a treasurer during a year in which they're examining.
-7. **May a secretary who is a treasurer manage their own parish's review?** They may. They can
-   choose its reviewer or outside examiner, and withdraw a reviewer, which erases a report of
-   concerns. No other secretary is told. The alternative is to leave all that to another secretary
-   or an admin, so that a district would need two.
 8. **Who vouches for a parish's band?** Its own treasurer, who can change it until a reviewer
    accepts, and the secretary isn't told. So a large parish can call itself Small, and get a
    beginner. The alternative is that a secretary has to approve a lower band.
@@ -50,6 +46,8 @@ are ways round what the brief is for, so please answer those before a release.
 
 ### Who decides
 - Only a secretary asks someone to review, and only that person can accept.
+- Nobody asks or withdraws their own parish's reviewer, notes or cancels its outside examiner, or
+  closes or reopens it, even after handing over its books. Another secretary or admin has to.
 - Only a serving treasurer of the reviewed parish can confirm that a review is done.
 - A review whose report has been handed in is never removed, in any year, and nor is its report. It
   always counts against a swap and a third year running.
@@ -84,6 +82,8 @@ are ways round what the brief is for, so please answer those before a release.
 - A blocked request uses no place, and changes no suggestion. It's erased, with no email, if its
   parish is given someone else or its place is needed for another request. Until then it can come
   back to life.
+- A secretary sees the suggestion and the candidates for their own parish, but "Ask all suggested"
+  leaves it out. They still end a request for it by opening a year, or by using a blocked one's place.
 - A secretary may ask two treasurers to review each other, after a warning. Once one accepts, the
   other's request is blocked, and that parish needs a reviewer again. The app never suggests this.
 - Suggestions serve larger parishes first, spread the work, and prefer someone who would move up.

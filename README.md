@@ -9,6 +9,7 @@ A web app for one district's volunteer parish treasurers, who review each other'
 Sign in as that admin, who can do all that a secretary can, and appoints secretaries under Settings. Admins can demote or disable each other. Treasurers create their own accounts, and a secretary lets them in. `stet run` prints each email instead of sending it. The tests and `--watch` need Node 22.15 or later, and a few tests need Chromium.
 
 ## Limits
+- **If your secretary is also a treasurer, appoint a second secretary** from another parish. Nobody can ask or withdraw their own parish's reviewer, choose its outside examiner, or close or reopen it. An admin from outside that parish will do as well.
 - **A parish that's unhappy with a report gets no second reviewer that year.** It can hold off confirming while the reviewer corrects the report, but the review stays on record.
 
 ## What's proved
@@ -26,12 +27,13 @@ It also holds for the whole record that no parish has both a reviewer and an out
 - No outside examiner's name is put on one parish for a third year running, and no treasurer's name is noted as an examiner's. Nobody accepts a third year if their name, as it is then, was the examiner's for either of the other two. When two spellings count as one name is only tested.
 - Nobody is asked for more reviews in a year than their offer then allows, and only they can make or raise it. Someone who lowers it keeps what they have.
 - Only a secretary asks, only the person who was asked accepts, and only a serving treasurer of the reviewed parish confirms.
+- Nobody asks or withdraws their own parish's reviewer, notes or cancels its outside examiner, or closes or reopens it, even after a handover. They can end a request for it only if its year is over or it's blocked.
 - Once its report is in, a review is never removed or given to someone else, and the report is never removed. So it always counts for the three rules above.
 - A confirmed review and its report never change, and nor does an earlier year's outside examiner.
 - Only a secretary lets a treasurer in or changes the year, once the first start has set it. A treasurer's parish never changes.
 
 **A fair step goes through.** These proofs are about the three mutations themselves, and don't cover a panic or a failed save.
-- An eligible treasurer with a free place can be asked for an open parish that has nobody yet. Asking where a blocked request holds the parish or the place is only tested.
+- An eligible treasurer with a free place can be asked for an open parish that has nobody yet, by a secretary who doesn't belong to it. Asking where a blocked request holds the parish or the place is only tested.
 - While they're eligible they can accept, and a serving treasurer of the parish can then confirm, from a screen that's up to date. Confirming opens the next band to them.
 
 **Secrets make no difference to what an outsider's queries return,** or to how they're refused. That covers the eight queries that aren't just for secretaries, which are listed by hand in src/secrecy.stet.

@@ -26,6 +26,7 @@ h2 { font-family: var(--font-heading); font-size: 1.25rem }
 .list small { white-space: normal; overflow-wrap: anywhere }
 .account a { color: inherit; text-decoration: none }
 .measure { max-width: 38rem }
+td .for-another { display: block; line-height: 1.2; white-space: normal }
 
 .sign-in { width: 100%; max-width: 24rem; margin-inline: auto }
 .signed-out { visibility: hidden }

@@ -1,5 +1,6 @@
 // Who may see and do what. An export that takes `Staff` is for secretaries, who may see everything.
-// The others get their rows from these functions, and don't test the user themselves.
+// It calls `check_oversees` before it arranges anything for a parish. The others get their rows
+// from these functions, and don't test the user themselves.
 import calls
 import server/backend { Staff, User }
 import server/private_rows
@@ -18,6 +19,24 @@ pub fn treasurer(db: State, user: User) -> Treasurer {
 // Whether someone keeps this parish's books now.
 pub fn is_serving(db: State, user_id: Str, parish_id: Str) -> Bool {
   db.treasurers.get(user_id) is some(row) and row.is_serving and row.parish_id == parish_id
+}
+
+// Someone still belongs to their parish after handing over its books.
+pub fn belongs_to(db: State, user_id: Str, parish_id: Str) -> Bool {
+  db.home_of(user_id) == parish_id
+}
+
+// Whether the user is a secretary from outside this parish, and so may arrange its review.
+pub fn oversees(db: State, user: User, parish_id: Str) -> Bool {
+  is_secretary(user) and not belongs_to(db, user.id, parish_id)
+}
+
+// The same test, for a mutation that takes `Staff`.
+pub fn check_oversees(db: State, secretary_id: Str, parish_id: Str) {
+  if belongs_to(db, secretary_id, parish_id) {
+    name = db.parish(parish_id).name
+    fail calls.forbidden("{name} is your own parish, so another secretary or admin has to do that.")
+  }
 }
 
 // Returns a parish that the user may open and edit.

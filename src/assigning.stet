@@ -70,7 +70,9 @@ export mutation ask(
   reviewer_id: Text,
 ) {
   // The rules would all hold if every request were refused.
-  claim if year == old db.year and promises.can_be_asked(old db, reviewer_id, parish_id) {
+  claim if year == old db.year
+      and not promises.is_from(old db, old tx.user_id, parish_id)
+      and promises.can_be_asked(old db, reviewer_id, parish_id) {
     succeeds
   }
 
@@ -91,7 +93,9 @@ export mutation ask_all(_: Staff, edit db: State, edit tx: Tx, year: Int, pairin
   for pairing in pairings {
     invariant promises.changes_only_requests(old db, db)
     invariant promises.asks_within_offers(old db, db)
+    invariant promises.spares_own_parish(old db, db, tx.user_id)
 
+    proof promises.requests_block_nothing(old db, db)
     send_request(edit db, edit tx, year, pairing.parish_id, pairing.reviewer_id)
   }
 
@@ -117,6 +121,7 @@ pub fn parish_in_need(db: State, year: Int, parish_id: Str) -> Parish {
 
 fn send_request(edit db: State, edit tx: Tx, year: Int, parish_id: Str, reviewer_id: Str) {
   claim promises.changes_only_requests(old db, db)
+  claim promises.spares_own_parish(old db, db, old tx.user_id)
   claim if succeeds {
     db.reviews.row((year, parish_id))?.reviewer_id == reviewer_id
       and db.treasurers.row(reviewer_id) is some(offer)
@@ -135,6 +140,7 @@ fn send_request(edit db: State, edit tx: Tx, year: Int, parish_id: Str, reviewer
       or promises.places_held(db, id, db.year) <= promises.places_held(old db, id, db.year)
   }
 
+  access.check_oversees(db, tx.user_id, parish_id)
   parish = parish_in_need(db, year, parish_id)
   who = eligibility.reviewer(db, reviewer_id)
     else fail calls.not_found("There's no such treasurer.")
@@ -166,18 +172,21 @@ fn send_request(edit db: State, edit tx: Tx, year: Int, parish_id: Str, reviewer
 // life, and leave them with more than they offered.
 fn make_room(edit db: State, reviewer_id: Str, offered: Int) {
   claim promises.only_removes_requests(old db, db)
+  claim every key: ReviewKey { promises.is_spared(old db, db, key) }
   claim every id: Text {
     promises.places_held(db, id, db.year) <= promises.places_held(old db, id, db.year)
   }
 
   for key in db.reviews.all_with_key(it => it.reviewer, reviewer_id).keys() {
     invariant promises.only_removes_requests(old db, db)
+    invariant every other: ReviewKey { promises.is_spared(old db, db, other) }
     invariant every id: Text {
       promises.places_held(db, id, db.year) <= promises.places_held(old db, id, db.year)
     }
 
     if db.places_held(reviewer_id, db.year) < offered { return }
     review = db.reviews.get(key) else continue
+    proof promises.requests_block_nothing(old db, db)
     if eligibility.blocker(db, key, review) is not none { db.drop_review(key) }
   }
 }
@@ -187,6 +196,7 @@ export mutation withdraw(staff: Staff, edit db: State, edit tx: Tx, seen: Seen<A
   review = access.review_for_secretary(staff, db, key)
   seen.check_unchanged(summaries.assignment(db, key, review))
   reviews.check_can_be_dropped(review)
+  access.check_oversees(db, tx.user_id, key.1)
 
   db.drop_review(key)
   notices.tell(

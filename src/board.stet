@@ -2,6 +2,7 @@
 import fields
 import server/backend { Now, Staff }
 import ../share/bands { Band }
+import ./access
 import ./eligibility
 import ./parishes
 import ./state { Stage, State }
@@ -10,7 +11,8 @@ import ./summaries { Summary }
 
 pub type Status = needs_reviewer | asked | accepted | reported | confirmed | outside | closed
 
-// `reviewer` is whoever has been asked, or else the person who is suggested.
+// `reviewer` is whoever has been asked, or else the person who is suggested. `is_own` marks the
+// secretary's own parish, for which they can't ask anyone.
 pub data Row {
   key id: Text,
   name: Text,
@@ -21,6 +23,7 @@ pub data Row {
   reviewer: Text,
   suggested_id: Text?,
   is_step_up: Bool,
+  is_own: Bool,
 }
 
 pub Row is fields.Fields
@@ -28,10 +31,10 @@ pub Row is fields.Fields
 // `left_over` has the reviews from earlier years that were never confirmed.
 pub data Board { rows: List<Row>, left_over: List<Summary> }
 
-export query this_year(_: Staff, db: State, now: Now) -> Board {
+export query this_year(staff: Staff, db: State, now: Now) -> Board {
   suggested = suggestions.suggest(db)
   var board = Board {
-    rows: db.parishes.all().keys().map(id => row(db, id, suggested.get(id), now)),
+    rows: db.parishes.all().keys().map(id => row(staff, db, id, suggested.get(id), now)),
     left_over: [],
   }
 
@@ -45,7 +48,7 @@ export query this_year(_: Staff, db: State, now: Now) -> Board {
   board
 }
 
-fn row(db: State, id: Str, suggestion: read Suggestion?, now: Moment) -> Row {
+fn row(staff: Staff, db: State, id: Str, suggestion: read Suggestion?, now: Moment) -> Row {
   parish = db.parish(id)
   review =
     eligibility.standing_review(db, id).map(it => summaries.summary(db, (db.year, id), it, now))
@@ -64,6 +67,7 @@ fn row(db: State, id: Str, suggestion: read Suggestion?, now: Moment) -> Row {
     reviewer: review?.reviewer_name else suggestion?.name else examiner else "",
     suggested_id: suggestion?.reviewer_id,
     is_step_up: suggestion?.is_step_up == true,
+    is_own: access.belongs_to(db, staff.id, id),
   }
 }
 

@@ -5,7 +5,7 @@ import server/backend { Now, Staff, User }
 import server/rules
 import ../share/bands { Band }
 import ./promises
-import ./state { database, Name, Note, State }
+import ./state { database, Name, Note, ReviewKey, State }
 
 // Each band's field says in the district's own words which parishes belong in it.
 pub data Details {
@@ -128,6 +128,9 @@ fn move_to_next_bands(edit db: State) {
 fn drop_requests(edit db: State, year: Int) {
   for key in db.reviews.all().under(year).keys() {
     invariant promises.only_removes_requests(old db, db)
+    invariant every other: ReviewKey {
+      other.0 == year or db.reviews.row(other) == (old db).reviews.row(other)
+    }
 
     if db.reviews.get(key)?.stage == :asked { db.drop_review(key) }
   }

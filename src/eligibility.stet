@@ -55,6 +55,8 @@ pub fn obstacle(db: State, who: Reviewer, year: Int, parish_id: Str, band: Band)
 // Returns why a request can't be accepted any more. That happens if the parish has changed band
 // since, or if two treasurers were asked to review each other and the other one accepted first.
 pub fn blocker(db: State, key: ReviewKey, review: Review) -> Obstacle? {
+  claim if db.reviews.row(key) == review { (result is not none) == promises.is_blocked(db, key) }
+
   if review.stage is not :asked { return none }
   (year, parish_id) = key
   obstacle(db, try reviewer(db, review.reviewer_id), year, parish_id, db.parish(parish_id).band)

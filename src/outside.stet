@@ -2,11 +2,20 @@
 // secretary notes that here, so that the parish stops being offered reviewers. It earns nobody a
 // band.
 import calls
-import server/backend { Staff }
+import server/backend { Staff, Tx }
+import ./access
 import ./assigning
 import ./state { Name, State }
 
-export mutation arrange(_: Staff, edit db: State, year: Int, parish_id: Text, examiner: Name) {
+export mutation arrange(
+  _: Staff,
+  edit db: State,
+  edit tx: Tx,
+  year: Int,
+  parish_id: Text,
+  examiner: Name,
+) {
+  access.check_oversees(db, tx.user_id, parish_id)
   _ = assigning.parish_in_need(db, year, parish_id)
   if db.has_treasurer_named(examiner) {
     fail calls.invalid(
@@ -24,7 +33,8 @@ export mutation arrange(_: Staff, edit db: State, year: Int, parish_id: Text, ex
   db.outside.put((year, parish_id), examiner)
 }
 
-export mutation cancel(_: Staff, edit db: State, year: Int, parish_id: Text) {
+export mutation cancel(_: Staff, edit db: State, edit tx: Tx, year: Int, parish_id: Text) {
+  access.check_oversees(db, tx.user_id, parish_id)
   if year != db.year {
     fail calls.invalid("An earlier year's examiner stays on record.")
   }

@@ -38,6 +38,7 @@ pub data FullParish {
   details: Details,
   is_closed: Bool,
   is_band_settled: Bool,
+  may_arrange: Bool,
   treasurers: List<Text>,
   reviews: List<Summary>,
   examiner: Text?,
@@ -58,6 +59,7 @@ export query one(user: User, db: State, now: Now, id: Text) -> FullParish {
     details: details_of(parish),
     is_closed: parish.is_closed,
     is_band_settled: db.reviewer_of(db.year, id) is not none,
+    may_arrange: access.oversees(db, user, id),
     treasurers: treasurer_names(db, id),
     reviews,
     examiner: db.outside.get((db.year, id)),
@@ -87,7 +89,8 @@ export mutation update(
   Details { name, band, next_band }
 }
 
-export mutation set_closed(_: Staff, edit db: State, id: Text, is_closed: Bool) {
+export mutation set_closed(_: Staff, edit db: State, edit tx: Tx, id: Text, is_closed: Bool) {
+  access.check_oversees(db, tx.user_id, id)
   saved = db.parishes.get(id) else fail calls.not_found("There's no such parish.")
   if is_closed and db.reviews.get((db.year, id))?.stage is some(:asked | :accepted) {
     fail calls.invalid(

@@ -132,6 +132,15 @@ pub spec fn has_reached(db: State, person: Str, band: Band) -> Bool {
     })
 }
 
+// Whether a treasurer has been asked for this review, and isn't eligible for it.
+pub spec fn is_blocked(db: State, key: ReviewKey) -> Bool {
+  db.reviews.row(key) is some(review)
+    and review.stage is :asked
+    and db.treasurers.row(review.reviewer_id) is not none
+    and db.parishes.row(key.1) is some(parish)
+    and not is_eligible(db, review.reviewer_id, key.0, key.1, parish.band)
+}
+
 // Whether a parish has nobody at all for this year, and a treasurer could take it and has room to.
 pub spec fn can_be_asked(db: State, person: Str, parish: Str) -> Bool {
   db.parishes.row(parish) is some(listed)
@@ -170,6 +179,18 @@ pub spec fn only_removes_requests(before: State, after: State) -> Bool {
   }
 }
 
+// Whether a change has left this review as it was, or else removed a request that was blocked.
+pub spec fn is_spared(before: State, after: State, key: ReviewKey) -> Bool {
+  after.reviews.row(key) == before.reviews.row(key)
+    or (after.reviews.row(key) is none and is_blocked(before, key))
+}
+
+pub spec fn spares_own_parish(before: State, after: State, person: Str) -> Bool {
+  every key: ReviewKey {
+    if is_from(before, person, key.1) { is_spared(before, after, key) }
+  }
+}
+
 pub spec fn places_held(db: State, person: Str, year: Int) -> Int {
   db.reviews.rows_with(it => it.year_and_reviewer, (year, Text(person))).size()
 }
@@ -195,4 +216,15 @@ pub proof fn requests_leave_it_fair(before: State, after: State) {
   require identical(after.treasurers, before.treasurers)
   require identical(after.parishes, before.parishes)
   claim if is_fair(before) { is_fair(after) }
+}
+
+pub proof fn requests_block_nothing(before: State, after: State) {
+  require changes_only_requests(before, after)
+  require identical(after.treasurers, before.treasurers) and identical(after.names, before.names)
+  require identical(after.parishes, before.parishes) and identical(after.outside, before.outside)
+  claim every key: ReviewKey {
+    if after.reviews.row(key) == before.reviews.row(key) and is_blocked(after, key) {
+      is_blocked(before, key)
+    }
+  }
 }

@@ -15,6 +15,7 @@ pub data ReportForm { checked: List<Check> = [], finding: Finding? = none, notes
 
 pub data ContactCard { key id: Text, name: Text, email: Text, phone: Text, is_reviewer: Bool }
 
+// `is_for_another` says that the user could withdraw it, if it weren't their own parish's.
 pub data FullReview {
   summary: Summary,
   due: time.Date?,
@@ -23,6 +24,7 @@ pub data FullReview {
   is_mine: Bool,
   may_confirm: Bool,
   may_withdraw: Bool,
+  is_for_another: Bool,
 }
 
 export query one(user: User, db: State, now: Now, year: Int, parish_id: Text) -> FullReview {
@@ -32,12 +34,15 @@ export query one(user: User, db: State, now: Now, year: Int, parish_id: Text) ->
 
   // The proofs in secrecy.stet can follow a secret through `map`, but not through `filter_map`.
   cards = ([copy review.reviewer_id] + hosts).map(id => card_of(db, user, key, review, id))
+  would_withdraw = review.stage is :asked | :accepted and access.is_secretary(user)
+  oversees = access.oversees(db, user, parish_id)
   FullReview {
     summary: summaries.summary(db, key, review, now),
     due: if year == db.year { db.district.due } else { none },
     contacts: cards.filter_map(card => copy card),
     report: form_of(access.report(db, user, key)),
-    may_withdraw: review.stage is :asked | :accepted and access.is_secretary(user),
+    may_withdraw: would_withdraw and oversees,
+    is_for_another: would_withdraw and not oversees,
     is_mine: review.reviewer_id == user.id,
     may_confirm: review.stage is :accepted | :reported
       and access.is_serving(db, user.id, parish_id),

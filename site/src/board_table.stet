@@ -80,7 +80,9 @@ view ReviewerCell(row: Row) {
 }
 
 view NextStep(row: Row, year: Int) {
-  if row.suggested_id is some(reviewer_id) {
+  if row.suggested_id is not none and row.is_own {
+    <small class="muted for-another">"Another secretary or admin has to ask"</small>
+  } else if row.suggested_id is some(reviewer_id) {
     <button
       class="small"
       aria-label="Ask {row.reviewer} to review {row.name}"

@@ -3,10 +3,10 @@ import ../../src/assigning { Candidate }
 import ../../src/outside
 import ../../src/suggestions { Fit }
 import ./band_views { BandTag }
-import ./layout { Field }
+import ./layout { Field, ForAnother }
 
 // This draws nothing if the parish doesn't need a reviewer.
-pub view Candidates(parish_id: Text, year: Int) {
+pub view Candidates(parish_id: Text, year: Int, may_arrange: Bool) {
   live found = Server.assigning.candidates(parish_id)
 
   choices = @found else return
@@ -18,6 +18,9 @@ pub view Candidates(parish_id: Text, year: Int) {
 
   <div class="card stack attention">
     <h2>"Choose a reviewer for {year}"</h2>
+    if not may_arrange {
+      <ForAnother job="ask a reviewer or name an outside examiner for"/>
+    }
     if askable.is_empty() {
       <p>
         "Nobody who has offered is both eligible and free. That may change as reviews are confirmed."
@@ -26,12 +29,14 @@ pub view Candidates(parish_id: Text, year: Int) {
     <ul class="list askable">
       for candidate in askable {
         <CandidateRow candidate={candidate}>
-          <button
-            aria-label="Ask {candidate.name}"
-            on.click={await Server.assigning.ask(year, parish_id, candidate.id)}
-          >
-            "Ask"
-          </button>
+          if may_arrange {
+            <button
+              aria-label="Ask {candidate.name}"
+              on.click={await Server.assigning.ask(year, parish_id, candidate.id)}
+            >
+              "Ask"
+            </button>
+          }
         </CandidateRow>
       }
     </ul>
@@ -43,10 +48,12 @@ pub view Candidates(parish_id: Text, year: Int) {
         </ul>
       </details>
     }
-    <form class="row bottom" on.submit={await Server.outside.arrange(year, parish_id, form)}>
-      <Field label="Or name an outside examiner" name="examiner" required autocomplete="off"/>
-      <button>"Record"</button>
-    </form>
+    if may_arrange {
+      <form class="row bottom" on.submit={await Server.outside.arrange(year, parish_id, form)}>
+        <Field label="Or name an outside examiner" name="examiner" required autocomplete="off"/>
+        <button>"Record"</button>
+      </form>
+    }
   </div>
 }
 

@@ -9,7 +9,7 @@ import ../../src/parishes { FullParish }
 import ../../src/summaries { Summary }
 import ./band_views { BandCard, BandOptions, BandTag }
 import ./candidates { Candidates }
-import ./layout { Field, Shell }
+import ./layout { Field, ForAnother, Shell }
 import ./review_views { StageBadge }
 
 view ParishScreen(id: Text) at "/parishes/{id}" in Shell {
@@ -23,10 +23,12 @@ view ParishScreen(id: Text) at "/parishes/{id}" in Shell {
       <h1>{@parish.details.name}</h1>
       <p><BandTag band={@parish.details.band}/>" · {kept_by(@parish.treasurers)}"</p>
     </hgroup>
-    if @me.is_secretary {
+    if @parish.may_arrange {
       <button on.click={await Server.parishes.set_closed(id, not @parish.is_closed)}>
         if @parish.is_closed { "Reopen" } else { "Mark as closed" }
       </button>
+    } else if @me.is_secretary {
+      <ForAnother job={if @parish.is_closed { "reopen" } else { "close" }}/>
     }
   </header>
   if @parish.is_closed {
@@ -34,14 +36,18 @@ view ParishScreen(id: Text) at "/parishes/{id}" in Shell {
   }
   <div class="main-and-side">
     <div class="stack">
-      if @me.is_secretary { <Candidates parish_id={id} year={@overview.year}/> }
+      if @me.is_secretary {
+        <Candidates parish_id={id} year={@overview.year} may_arrange={@parish.may_arrange}/>
+      }
       if @parish.examiner is some(examiner) {
         <div class="card row">
           <p>"{examiner} is examining the {@overview.year} accounts, outside the scheme."</p>
-          if @me.is_secretary {
+          if @parish.may_arrange {
             <button class="end" on.click={await Server.outside.cancel(@overview.year, id)}>
               "Cancel that"
             </button>
+          } else if @me.is_secretary {
+            <ForAnother job="cancel that for"/>
           }
         </div>
       }

@@ -14,10 +14,9 @@ import ./review_views { StageBadge, year_line }
 view ParishesScreen() at "/parishes" in Shell {
   live overview = await Server.district.overview()
   live current = await Server.board.this_year()
-  live suggested = @current.rows.filter_map(row => Pairing {
-    parish_id: row.id,
-    reviewer_id: try row.suggested_id,
-  })
+  live suggested = @current.rows
+    .filter(row => not row.is_own)
+    .filter_map(row => Pairing { parish_id: row.id, reviewer_id: try row.suggested_id })
 
   var is_adding = false
 

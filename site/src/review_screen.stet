@@ -8,7 +8,7 @@ import ../../src/assigning
 import ../../src/reports { ContactCard, FullReview }
 import ../../src/summaries { Summary }
 import ./band_views { BandTag }
-import ./layout { Shell }
+import ./layout { ForAnother, Shell }
 import ./report_views { ReportEditor, ReportSheet }
 import ./review_views { ConfirmButton, DeclineButton, StageBadge, day_of }
 
@@ -28,6 +28,7 @@ view ReviewScreen(year: Int, parish_id: Text) at "/reviews/{year}/{parish_id}" i
       <DeclineButton review={@review} label="Give back" on.declined={router.push("/")}/>
     }
     if @full.may_withdraw and not @is_writing { <WithdrawButton review={@review}/> }
+    if @full.is_for_another { <ForAnother job="withdraw a reviewer from"/> }
   </header>
   <div class="main-and-side">
     <div>
