@@ -2,9 +2,10 @@
 import calls { Edit }
 import tasks
 import test_tabs { css }
-import server/scenarios
+import server/scenarios { TestClient }
+import ../share/bands { Band }
 import ./account { signed_in }
-import ./applications { treasurer }
+import ./applications { Volunteer, treasurer }
 import ./assigning { Pairing }
 import ./board
 import ./cast { Cast, accepting, gather_with_sam, seen }
@@ -13,7 +14,7 @@ import ./home
 import ./main { play }
 import ./offers { offer }
 import ./outside
-import ./parishes
+import ./parishes { Details }
 import ./reports { ReportForm, reporting }
 import ./reviews
 import ./treasurers
@@ -233,5 +234,71 @@ test "a secretary sees all of their own parish's screens, with words in place of
       and tab.is_visible("Record")
     expect tab.count(css(".for-another")) == 0
     expect bo.client.open_tab("/parishes/{bo.parish_id}").count(css(".for-another")) == 0
+  })
+}
+
+// ## Lowering your own parish's band
+
+const cannot_lower = "Only a secretary or admin from outside this parish can lower its band."
+
+fn details(client: TestClient, host: Volunteer) -> Details {
+  client.send(Server.parishes.one(host.parish_id)).details
+}
+
+fn set_bands(client: TestClient, host: Volunteer, band: Band, next_band: Band?) {
+  saved = details(client, host)
+  wanted = Details { ..saved, band, next_band }
+  _ = client.send(Server.parishes.update(2026, host.parish_id, Edit.of(saved, wanted)))
+  expect details(client, host) == wanted
+}
+
+test "a treasurer raises their parish's band, but only a secretary from outside it lowers that" {
+  play(() => {
+    (cast, sam) = gather_with_sam()
+    Cast { secretary, cy, .. } = cast
+    cove = Details { name: "Cove", band: :large, next_band: none }
+    shrunk = Edit.of(cove, Details { ..cove, name: "Little Cove", band: :small })
+    expect cy.client.send(Server.parishes.update(2026, cy.parish_id, shrunk)) fails e
+      and e.message == cannot_lower
+    expect set_bands(cy.client, cy, :large, :medium) fails e and e.message == cannot_lower
+    expect details(cy.client, cy) == cove
+
+    set_bands(cy.client, cy, :large, :largest)
+    expect set_bands(cy.client, cy, :large, none) fails e and e.message == cannot_lower
+    set_bands(sam.client, cy, :medium, none)
+
+    secretary.send(Server.treasurers.set_serving(sam.id, each(true, false)))
+    set_bands(sam.client, sam, :medium, none)
+    expect set_bands(sam.client, sam, :small, none) fails e and e.message == cannot_lower
+    set_bands(secretary, sam, :small, none)
+  })
+}
+
+test "a lower band that was agreed can be saved again, and takes over whoever opens the year" {
+  play(() => {
+    (cast, sam) = gather_with_sam()
+    set_bands(cast.secretary, sam, :large, :small)
+    set_bands(sam.client, sam, :large, :small)
+    set_bands(sam.client, sam, :large, :medium)
+    sam.client.send(Server.district.open_year(2027))
+    expect details(sam.client, sam) == Details { name: "Elm", band: :medium, next_band: none }
+  })
+}
+
+test "a parish's form says who can lower a band, and shows the refusal at that field"
+    with test_tabs {
+  play(() => {
+    (cast, _) = gather_with_sam()
+    tab = cast.cy.client.open_tab("/parishes/{cast.cy.parish_id}")
+    expect tab.is_visible(
+      "Only a secretary or admin from outside this parish can lower either band. “The same” means the band for 2026."
+    )
+
+    is_this_year = each(true, false)
+    if is_this_year { tab.click("Small") } else { tab.type("Expected band for 2027", "medium") }
+    tab.click("Save")
+    expect tab.is_visible(cannot_lower)
+    expect tab.is_focused("Expected band for 2027") == not is_this_year
+    expect tab.texts(css("hgroup p")) == ["Large · Kept by Cy"]
   })
 }
