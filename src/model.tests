@@ -54,6 +54,7 @@ pub type Refusal =
   | wrong_stage
   | report_is_in
   | band_is_settled
+  | lowers_own_band
   | still_under_way
   | third_outside_year
 
@@ -167,11 +168,15 @@ pub fn Model.refusal(self, step: Step) -> Refusal? {
         return if entry.stage is :asked { @bar(entry.person, place) } else { :wrong_stage }
       }
     }
-    :resize(by, place, band, _) => {
+    :resize(by, place, band, next_band) => {
       if not (@serves(by, place) or is_secretary(by)) { return :wrong_person }
       if band != @band(place) and @entry(@year, place) is some(it) and it.stage is not :asked {
         return :band_is_settled
       }
+
+      expected = @listings[Int(place)].next_band else @band(place)
+      is_lower = band.level < @band(place).level or (next_band else band).level < expected.level
+      if is_lower and by?.home == place { return :lowers_own_band }
     }
     :set_closed(_, place, is_closed) => {
       if is_closed and @entry(@year, place) is some(it) and it.stage is :asked | :accepted {
@@ -287,7 +292,9 @@ pub fn draw_year(start: Model, edit rng: random.Rng) -> List<Step> {
 }
 
 fn is_dull(refusal: Refusal?) -> Bool {
-  refusal is some(:not_needed | :wrong_person | :wrong_stage | :own_parish | :too_large)
+  refusal is some(
+    :not_needed | :wrong_person | :for_another_secretary | :wrong_stage | :own_parish | :too_large
+  )
 }
 
 fn draw_step(model: Model, edit rng: random.Rng) -> Step {
@@ -307,12 +314,13 @@ fn draw_step(model: Model, edit rng: random.Rng) -> Step {
       within_reach = Band.all.last_where(it => it.level <= model.top_level(leader)) else :small
       band = pick([Band.small, within_reach, pick(Band.all, edit rng)], edit rng)
       next_band = if rng.below(2) == 0 { none } else { some(pick(Band.all, edit rng)) }
-      :resize(person, if rng.below(3) == 0 { place } else { person.home }, band, next_band)
+      resizer = if rng.below(2) == 0 { by } else { some(person) }
+      :resize(resizer, if rng.below(3) == 0 { place } else { person.home }, band, next_band)
     }
     96..=97 => :set_closed(by, place, rng.below(3) == 0)
     98..=99 => {
       name = if rng.below(5) == 0 { Examiner.wren } else { Examiner.finch }
-      :arrange(by, if rng.below(5) == 0 { place } else { :dale }, name)
+      if rng.below(5) == 0 { :arrange(by, place, name) } else { :arrange(admin, :dale, name) }
     }
     else => :ask(by, person, place)
   }

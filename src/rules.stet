@@ -70,3 +70,14 @@ pub fn parishes(before: State, after: State, actor: Actor) -> Bool {
     actor.is_secretary or (serves(before, actor, id) and was?.is_closed == parish.is_closed)
   })
 }
+
+// That goes for this year's band and next year's. Opening a year may bring the first down to the
+// second.
+pub fn own_band_is_not_lowered(before: State, after: State, actor: Actor) -> Bool {
+  home_id = before.home_of(actor.id) else return true
+  was = before.parishes.get(home_id) else return true
+  now = after.parishes.get(home_id) else return false
+  expected = was.next_band else was.band
+  least = if after.year > before.year { min(was.band.level, expected.level) } else { was.band.level }
+  now.band.level >= least and (now.next_band else now.band).level >= expected.level
+}

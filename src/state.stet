@@ -169,6 +169,12 @@ pub State is saved_state.Stored {
       tx.keeps_rule("a parish is kept by its own people", rules.parishes(before, after, actor))
     proved require kept_parishes
 
+    kept_sizes = tx.keeps_rule(
+      "nobody lowers their own parish's band",
+      rules.own_band_is_not_lowered(before, after, actor),
+    )
+    proved require kept_sizes
+
     kept_steps = tx.keeps_rule(
       "each step of a review is taken by the right person",
       review_rules.each_step_by_its_person(before, after, actor),

@@ -74,6 +74,37 @@ test "a parish is edited only by its serving treasurers or a secretary" {
   expect not is_allowed("ann", db => db.parishes.put("ash", Parish { ..larger, is_closed: true }))
 }
 
+test "nobody lowers their own parish's band, for this year or next" (
+  bands: (Band, Band),
+  next_bands: (Band?, Band?),
+) {
+  var before = sample_state()
+  before.parishes.put("ash", Parish { name: "ash", band: bands.0, next_band: next_bands.0 })
+  changed = Parish { name: "ash", band: bands.1, next_band: next_bands.1 }
+  is_lower = bands.1.level < bands.0.level
+    or (next_bands.1 else bands.1).level < (next_bands.0 else bands.0).level
+  broken: Text? = if is_lower { "nobody lowers their own parish's band" } else { none }
+  expect broken_rule(before, "ann", db => db.parishes.put("ash", changed)) == broken
+
+  before.treasurers.put("sue", Treasurer { parish_id: "box" })
+  expect broken_rule(before, "sue", db => db.parishes.put("ash", changed)) is none
+  before.treasurers.put("sue", Treasurer { parish_id: "ash", is_serving: each(true, false) })
+  expect broken_rule(before, "sue", db => db.parishes.put("ash", changed)) == broken
+}
+
+test "opening a year takes a secretary's own parish down only as far as was expected" {
+  var before = sample_state()
+  before.treasurers.put("sue", Treasurer { parish_id: "dale" })
+  before.parishes.put("dale", Parish { name: "dale", band: :large, next_band: :medium })
+  band = each(Band.small, Band.medium)
+  broken = broken_rule(before, "sue", db => {
+    db.year = 2027
+    db.parishes.put("dale", Parish { name: "dale", band, next_band: :medium })
+  })
+
+  expect (broken is none) == (band is :medium)
+}
+
 test "only a secretary runs the district" {
   expect is_allowed("sue", db => { db.year = 2027 })
   expect not is_allowed(each("ann", ""), db => { db.year = 2027 })
