@@ -1,8 +1,7 @@
 # Notes
 
 ## Open questions
-The brief is silent on these. Each says what the app does until the owner decides. Question 8
-is a way round what the brief is for, so please answer that before a release.
+The brief is silent on these. Each says what the app does until the owner decides.
 
 1. **Does experience from before the app count?** It doesn't. Everyone starts with the smallest
    band, and the three-year rule knows only the reviews that are on record here. A district can
@@ -19,9 +18,6 @@ is a way round what the brief is for, so please answer that before a release.
    for that year. That earns nobody a band, and only the three-year rule applies, by their name.
    The app knows an examiner by nothing else, so the secretary has to watch for one who goes by two
    names, or who joins as a treasurer during a year in which they're examining.
-8. **Who vouches for a parish's band?** Its own treasurer, who can change it until a reviewer
-   accepts, and the secretary isn't told. So a large parish can call itself Small, and get a
-   beginner. The alternative is that a secretary has to approve a lower band.
 9. **Who confirms for a parish with no serving treasurer?** Nobody can until one is let in, though
    it's still suggested as a step up. The alternative is that the secretary may.
 10. **For how long are contact details shared?** For good. A reviewer from any year can see those of
@@ -48,6 +44,8 @@ is a way round what the brief is for, so please answer that before a release.
 - Only a secretary asks someone to review, and only that person can accept.
 - Nobody asks or withdraws their own parish's reviewer, notes or cancels its outside examiner, or
   closes or reopens it, even after handing over its books. Another secretary or admin has to.
+- Nobody lowers their own parish's band, for this year or next, except by opening a year. Only a
+  secretary or admin from outside that parish can. An expected band of "The same" is this year's.
 - Only a serving treasurer of the reviewed parish can confirm that a review is done.
 - A review whose report has been handed in is never removed, in any year, and nor is its report. It
   always counts against a swap and a third year running.
@@ -60,8 +58,8 @@ is a way round what the brief is for, so please answer that before a release.
 |-|-|-|
 | A visitor | The sign-in page | Create an account |
 | A newcomer | The district's name, its bands, its parishes' names and their own application | Apply as a parish's treasurer |
-| A treasurer | Their own offer, progress and reviews, and the reviews of their parish | Offer to review, accept or decline, write a report, set their parish's band, and confirm its review |
-| A secretary | Every parish, treasurer, review and report, the suggestions and the outlook | Let treasurers in, keep the list of parishes, ask or withdraw reviewers, record handovers, open the next year, and invite or disable members |
+| A treasurer | Their own offer, progress and reviews, and the reviews of their parish | Offer to review, accept or decline, write a report, raise their parish's band, and confirm its review |
+| A secretary | Every parish, treasurer, review and report, the suggestions and the outlook | Let treasurers in, keep the list of parishes, ask or withdraw reviewers and lower bands for parishes other than their own, record handovers, open the next year, and invite or disable members |
 | An admin | What a secretary sees | What a secretary does, and give out roles |
 
 - A report is seen only by its reviewer, the serving treasurers of that parish, and secretaries.

@@ -9,7 +9,7 @@ A web app for one district's volunteer parish treasurers, who review each other'
 Sign in as that admin, who can do all that a secretary can, and appoints secretaries under Settings. Admins can demote or disable each other. Treasurers create their own accounts, and a secretary lets them in. `stet run` prints each email instead of sending it. The tests and `--watch` need Node 22.15 or later, and a few tests need Chromium.
 
 ## Limits
-- **If your secretary is also a treasurer, appoint a second secretary** from another parish. Nobody can ask or withdraw their own parish's reviewer, choose its outside examiner, or close or reopen it. An admin from outside that parish will do as well.
+- **If your secretary is also a treasurer, appoint a second secretary** from another parish. Nobody can ask or withdraw their own parish's reviewer, choose its outside examiner, close or reopen it, or lower its band. An admin from outside that parish will do as well.
 - **A parish that's unhappy with a report gets no second reviewer that year.** It can hold off confirming while the reviewer corrects the report, but the review stays on record.
 
 ## What's proved
@@ -18,7 +18,7 @@ Sign in as that admin, who can do all that a secretary can, and appoints secreta
 - No treasurer reviews one parish three years running.
 - Whoever has accepted a review above the smallest band has been confirmed as finishing one in the band just below, for that year or an earlier one. This year's accepted reviews are in their parishes' bands. For an earlier year, a release goes by the band that's saved in the review.
 
-The record leaves out a review that was given back or withdrawn before any report, and a parish's band is whatever was entered for it. NOTES.md's question 8 says what that allows.
+The record leaves out a review that was given back or withdrawn before any report, and a parish's band is whatever was entered for it. The secretary sees a new parish's band when letting its treasurer in.
 
 It also holds for the whole record that no parish has both a reviewer and an outside examiner for one year.
 
@@ -28,6 +28,7 @@ It also holds for the whole record that no parish has both a reviewer and an out
 - Nobody is asked for more reviews in a year than their offer then allows, and only they can make or raise it. Someone who lowers it keeps what they have.
 - Only a secretary asks, only the person who was asked accepts, and only a serving treasurer of the reviewed parish confirms.
 - Nobody asks or withdraws their own parish's reviewer, notes or cancels its outside examiner, or closes or reopens it, even after a handover. They can end a request for it only if its year is over or it's blocked.
+- Nobody lowers their own parish's band, for this year or next. Opening a year can take it down only as far as the band that was expected.
 - Once its report is in, a review is never removed or given to someone else, and the report is never removed. So it always counts for the three rules above.
 - A confirmed review and its report never change, and nor does an earlier year's outside examiner.
 - Only a secretary lets a treasurer in or changes the year, once the first start has set it. A treasurer's parish never changes.

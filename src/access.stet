@@ -26,7 +26,8 @@ pub fn belongs_to(db: State, user_id: Str, parish_id: Str) -> Bool {
   db.home_of(user_id) == parish_id
 }
 
-// Whether the user is a secretary from outside this parish, and so may arrange its review.
+// Whether the user is a secretary from outside this parish, and so may arrange its review or lower
+// its band.
 pub fn oversees(db: State, user: User, parish_id: Str) -> Bool {
   is_secretary(user) and not belongs_to(db, user.id, parish_id)
 }

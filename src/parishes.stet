@@ -85,8 +85,19 @@ export mutation update(
     fail calls.invalid("A reviewer has accepted, so this year's band is settled.", field: "band")
   }
 
-  db.parishes.put(id, Parish { ..saved, name, band, next_band })
+  changed = Parish { ..saved, name, band, next_band }
+  if not access.oversees(db, user, id) { check_is_no_lower(saved, changed) }
+  db.parishes.put(id, changed)
   Details { name, band, next_band }
+}
+
+// A parish that could call itself smaller would get a less experienced reviewer.
+fn check_is_no_lower(saved: Parish, changed: Parish) {
+  why = "Only a secretary or admin from outside this parish can lower its band."
+  if changed.band.level < saved.band.level { fail calls.invalid(why, field: "band") }
+  if changed.band_next_year().level < saved.band_next_year().level {
+    fail calls.invalid(why, field: "next_band")
+  }
 }
 
 export mutation set_closed(_: Staff, edit db: State, edit tx: Tx, id: Text, is_closed: Bool) {

@@ -85,13 +85,13 @@ test "a band that was meant for next year isn't saved for the year after"
 test "a parish can't grow past its reviewer, whichever of them acts first" with scenarios {
   play(() => {
     cast = gather()
-    Cast { ann, bo, .. } = cast
+    Cast { secretary, ann, bo, .. } = cast
     cast.ask(ann, bo)
     _ = bo.client.send(resizing(bo, :large))
     expect ann.client.send(accepting(ann, bo)) fails e
       and e.message.contains("more than one band above")
 
-    _ = bo.client.send(resizing(bo, :small))
+    _ = secretary.send(resizing(bo, :small))
     ann.client.send(accepting(ann, bo))
     expect bo.client.send(resizing(bo, :large)) fails e
       and e.message == "A reviewer has accepted, so this year's band is settled."

@@ -78,6 +78,11 @@ pub fn own_band_is_not_lowered(before: State, after: State, actor: Actor) -> Boo
   was = before.parishes.get(home_id) else return true
   now = after.parishes.get(home_id) else return false
   expected = was.next_band else was.band
-  least = if after.year > before.year { min(was.band.level, expected.level) } else { was.band.level }
+  least = if after.year > before.year {
+    min(was.band.level, expected.level)
+  } else {
+    was.band.level
+  }
+
   now.band.level >= least and (now.next_band else now.band).level >= expected.level
 }

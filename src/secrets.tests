@@ -1,7 +1,7 @@
 // Each of these plays a scene twice, changing only a secret, and fails if any route then sends an
 // outsider something different. The outsiders are those who come closest to being let in on it.
 import calls { Edit, Seen }
-import server/scenarios { anonymous }
+import server/scenarios { TestClient, anonymous }
 import server/two_worlds
 import ./account { joined }
 import ./applications { Volunteer, treasurer }
@@ -109,7 +109,7 @@ test "a parish can't tell who has been asked to review it" {
       () => secretary.post_call(Server.assigning.ask(2026, bo.parish_id, cy.id)),
     )
 
-    pry(bo, guess: ann)
+    pry(bo, secretary, guess: ann)
   })
 }
 
@@ -125,12 +125,13 @@ test "a parish can't tell whether anyone has been asked to review it" {
       () => secretary.post_call(Server.assigning.ask(2026, bo.parish_id, ann.id)),
     )
 
-    pry(bo, guess: ann)
+    pry(bo, secretary, guess: ann)
   })
 }
 
 // The host tries each step on a request that they've made up, and then a band that would block it.
-fn pry(host: Volunteer, guess: Volunteer) {
+// They try to put that back, and the secretary does.
+fn pry(host: Volunteer, secretary: TestClient, guess: Volunteer) {
   request = Seen.of(Assignment {
     year: 2026,
     parish_id: host.parish_id,
@@ -147,4 +148,5 @@ fn pry(host: Volunteer, guess: Volunteer) {
   _ = host.client.post_call(reporting(host, "Forged"))
   _ = host.client.post_call(resizing(host, :large))
   _ = host.client.post_call(resizing(host, :small))
+  _ = secretary.post_call(resizing(host, :small))
 }

@@ -138,6 +138,9 @@ view DetailsForm(parish: FullParish, year: Int, bands: List<BandMeaning>) {
         <BandOptions/>
       </select>
     </label>
+    <p class="muted">
+      "Only a secretary or admin from outside this parish can lower either band. “The same” means the band for {year}."
+    </p>
     <footer><button>"Save"</button></footer>
   </form>
 }
