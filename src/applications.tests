@@ -102,6 +102,52 @@ test "a parish isn't listed twice because of how a phone typed its name" with sc
   })
 }
 
+test "nobody applies for a closed parish, or is let in while it's closed" with scenarios {
+  play(() => {
+    (admin, flo) = (signed_in("admin"), joined("Flo"))
+    dale = treasurer(admin, "Di", "Dale", :small).parish_id
+    admin.send(Server.parishes.set_closed(admin.send(Server.parishes.add("Fen", :small)), true))
+    expect flo.send(Server.applications.apply("fen", :small, "")) fails e
+      and e.message == "Fen has closed."
+    expect admin.send(Server.applications.waiting()).is_empty()
+
+    flo.send(Server.applications.apply("Dale", :small, ""))
+    admin.send(Server.parishes.set_closed(dale, true))
+    letting_in = Server.applications.let_in(Seen.of(newest_applicant(admin)))
+    expect admin.send(letting_in) fails e and e.message == "Dale has closed."
+    expect flo.send(Server.account.me()).parish_id is none
+
+    admin.send(Server.parishes.set_closed(dale, false))
+    admin.send(letting_in)
+    expect flo.send(Server.account.me()).parish_id == dale
+  })
+}
+
+test "both screens say that a parish has closed, and its applicant can choose another"
+    with scenarios, test_tabs {
+  play(() => {
+    (admin, flo) = (signed_in("admin"), joined("Flo"))
+    fen = admin.send(Server.parishes.add("Fen", :small))
+    flo.send(Server.applications.apply("Fen", :small, ""))
+    admin.send(Server.parishes.set_closed(fen, true))
+    _ = admin.send(Server.parishes.add("Dale", :small))
+    office = admin.open_tab("/treasurers")
+    office.click("Let in Flo")
+    expect office.has_text(css("body"), "Fen has closed.")
+
+    tab = flo.open_tab("/")
+    tab.click("Change my application")
+    tab.type("Whose books do you keep?", "Fen")
+    tab.click("Small")
+    tab.click("Ask to join")
+    expect tab.is_visible("Fen has closed.")
+    tab.type("Whose books do you keep?", "Dale")
+    tab.click(css("[role=option]", text: "Dale"))
+    tab.click("Ask to join")
+    expect tab.is_visible("You've asked to join as the treasurer of Dale.")
+  })
+}
+
 fn rename(secretary: TestClient, parish_id: Str, name: Name) {
   saved = secretary.send(Server.parishes.one(parish_id)).details
   change = Edit.of(saved, parishes.Details { ..saved, name })
