@@ -46,6 +46,19 @@ pub fn treasurers(before: State, after: State, actor: Actor) -> Bool {
   })
 }
 
+// Those who are already in, or waiting, stay when their parish closes.
+pub fn joins_only_open(before: State, after: State) -> Bool {
+  lets_in_to_open = after.treasurers.all_changes(before.treasurers, (_, was, now) => {
+    treasurer = now else return true
+    was is not none or after.parishes.get(treasurer.parish_id)?.is_closed != true
+  })
+
+  lets_in_to_open and after.applications.all_changes(before.applications, (_, was, now) => {
+    parish_id = now?.parish_id else return true
+    was == now or now?.is_turned_down == true or after.parishes.get(parish_id)?.is_closed != true
+  })
+}
+
 // Anyone else can only end an offer, or a secretary could raise one to get round its limit.
 pub fn own_offers(before: State, after: State, actor: Actor) -> Bool {
   after.treasurers.all_changes(before.treasurers, (id, was, now) => {

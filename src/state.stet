@@ -165,6 +165,9 @@ pub State is saved_state.Stored {
       tx.keeps_rule("only a secretary lets a treasurer in", rules.treasurers(before, after, actor))
     proved require kept_treasurers
 
+    kept_open = tx.keeps_rule("nobody joins a closed parish", rules.joins_only_open(before, after))
+    proved require kept_open
+
     kept_parishes =
       tx.keeps_rule("a parish is kept by its own people", rules.parishes(before, after, actor))
     proved require kept_parishes

@@ -124,6 +124,21 @@ test "only a secretary lets a treasurer in, and their parish never changes" {
   expect not is_allowed(each("ann", "sue"), db => db.treasurers.remove("ann"))
 }
 
+test "nobody applies for a closed parish or is let in to it, but those who are there stay" {
+  rule = "nobody joins a closed parish"
+  var before = sample_state()
+  before.parishes.put("ash", Parish { name: "ash", band: :small, is_closed: true })
+  waiting = Application { parish_name: "Ash", band: :small, parish_id: "ash" }
+  expect broken_rule(before, "fay", db => db.applications.put("fay", waiting)) == rule
+
+  before.applications.put("fay", waiting)
+  expect broken_rule(before, "sue", db => db.treasurers.put("fay", Treasurer { parish_id: "ash" }))
+    == rule
+  refused = Application { ..waiting, is_turned_down: true }
+  expect broken_rule(before, "sue", db => db.applications.put("fay", refused)) is none
+  expect broken_rule(before, "ann", db => set_offer(edit db, "ann", 2)) is none
+}
+
 test "only a treasurer makes their offer, though a secretary can end it" {
   var before = sample_state()
   set_offer(edit before, "ann", 2, last_year: 2026)
