@@ -51,6 +51,7 @@ The brief is silent on these. Each says what the app does until the owner decide
   always counts against a swap and a third year running.
 - A confirmed review is never changed or removed, and nor is its report.
 - Only a secretary lets a treasurer in, and a treasurer's parish never changes.
+- Nobody applies for a closed parish, or is let in to one.
 - Only a secretary opens a year. The years go forward one at a time.
 
 ### Who sees what
@@ -98,6 +99,8 @@ The brief is silent on these. Each says what the app does until the owner decide
 - A parish may have several serving treasurers. One who has handed over may go on reviewing.
 - Applying for a parish that's listed joins it, even if it's renamed meanwhile, and leaves its band
   alone. Names are compared without their capitals, spacing and punctuation.
+- If a parish closes while someone waits, their application stays. They can be turned down, apply
+  for another, or be let in once it's reopened.
 - A closed parish keeps its history. It can't be closed while this year's review is only asked for
   or accepted. A reported one stays, and can still be confirmed.
 - Disabling an account ends its offer and records a handover. Its reviews stay, for a secretary to

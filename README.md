@@ -31,7 +31,7 @@ It also holds for the whole record that no parish has both a reviewer and an out
 - Nobody lowers their own parish's band, for this year or next. Opening a year can take it down only as far as the band that was expected.
 - Once its report is in, a review is never removed or given to someone else, and the report is never removed. So it always counts for the three rules above.
 - A confirmed review and its report never change, and nor does an earlier year's outside examiner.
-- Only a secretary lets a treasurer in or changes the year, once the first start has set it. A treasurer's parish never changes.
+- Only a secretary lets a treasurer in or changes the year, once the first start has set it. A treasurer's parish never changes, and nobody is let in to a closed one.
 
 **A fair step goes through.** These proofs are about the three mutations themselves, and don't cover a panic or a failed save.
 - An eligible treasurer with a free place can be asked for an open parish that has nobody yet, by a secretary who doesn't belong to it. Asking where a blocked request holds the parish or the place is only tested.

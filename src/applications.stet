@@ -50,6 +50,8 @@ export mutation apply(
     fail calls.invalid("You've already been let in as a treasurer.")
   }
 
+  parish_id = parishes.named(db, parish_name)
+  if parish_id is some(id) { check_is_not_closed(db, id) }
   email = tx.members.get(user.id)?.name else panic("the caller has an account")
 
   // Only the first application is mailed, so that a stranger can't fill the secretaries' inboxes.
@@ -57,9 +59,13 @@ export mutation apply(
     notices.tell_secretaries(edit tx, "A treasurer is waiting to be let in")
   }
 
-  parish_id = parishes.named(db, parish_name)
   db.applications.put(user.id, Application { parish_name, band, parish_id })
   db.contacts.put(user.id, Private(user.id, Contact { email, phone }))
+}
+
+fn check_is_not_closed(db: State, parish_id: Str) {
+  parish = db.parish(parish_id)
+  if parish.is_closed { fail calls.invalid("{parish.name} has closed.") }
 }
 
 export query waiting(staff: Staff, db: State) -> List<Applicant> {
@@ -98,6 +104,7 @@ export mutation let_in(staff: Staff, edit db: State, edit tx: Tx, seen: Seen<App
   application = decide_on(staff, db, seen)
   parish_id = listed_id(db, application)
     else parishes.enter(edit db, edit tx, application.parish_name, application.band)
+  check_is_not_closed(db, parish_id)
   db.treasurers.insert(id, Treasurer { parish_id })
   db.applications.remove(id)
   notices.tell(
