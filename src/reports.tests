@@ -1,9 +1,9 @@
 import calls { ExportCall }
 import test_tabs { css }
-import server/scenarios
+import server/scenarios { TestClient }
 import ./applications { Volunteer }
 import ./assigning
-import ./cast { Cast, accepting, gather, seen }
+import ./cast { Cast, accepting, gather, gather_with_sam, seen }
 import ./main { play }
 import ./reviews
 
@@ -90,5 +90,39 @@ test "a withdrawn reviewer loses the review, and the next one sees no contacts u
     _ = cy.client.send(reporting(bo, "Cash is missing"))
     expect secretary.send(reading).report.notes == "Cash is missing"
     expect ann.client.send(reading) fails e and e.kind is :not_found
+  })
+}
+
+// The email address and phone number of each person that a review's screen shows.
+fn contacts_on(client: TestClient, year: Int, host: Volunteer) -> List<Text> {
+  full = client.send(Server.reports.one(year, host.parish_id))
+  full.contacts.map(it => "{it.email} {it.phone}")
+}
+
+test "a review stops sharing contact details once it's confirmed and a later year is open"
+    with test_tabs {
+  play(() => {
+    (cast, sam) = gather_with_sam(2025)
+    Cast { secretary, ann, bo, di, .. } = cast
+    cast.finish(ann, bo)
+    cast.take_on(di, ann)
+    ann_and_bo: List<Text> = ["Ann@example.com 01603 496000", "Bo@example.com 01603 496000"]
+    di_and_ann: List<Text> = ["Di@example.com 01603 496000", "Ann@example.com 01603 496000"]
+    expect contacts_on(ann.client, 2025, bo) == ann_and_bo
+    expect contacts_on(bo.client, 2025, bo) == ann_and_bo
+
+    cast.open_next_year()
+    expect contacts_on(ann.client, 2025, bo).is_empty()
+    expect contacts_on(bo.client, 2025, bo).is_empty()
+    expect contacts_on(secretary, 2025, bo) == ann_and_bo
+    expect contacts_on(sam.client, 2025, bo) == ann_and_bo
+    tab = ann.client.open_tab("/reviews/2025/{bo.parish_id}")
+    expect tab.is_visible("Where it stands") and not tab.is_visible("Get in touch")
+
+    expect contacts_on(di.client, 2025, ann) == di_and_ann
+    expect contacts_on(ann.client, 2025, ann) == di_and_ann
+    ann.client.send(Server.reviews.confirm(seen(di, ann)))
+    expect contacts_on(di.client, 2025, ann).is_empty()
+    expect contacts_on(ann.client, 2025, ann).is_empty()
   })
 }
