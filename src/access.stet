@@ -103,7 +103,7 @@ pub fn report(db: State, user: User, key: ReviewKey) -> Report? {
 pub fn contact_in_review(db: State, user: User, key: ReviewKey, id: Str) -> Contact? {
   claim if result is not none and user.role < Role.secretary.rank() {
     db.reviews.row(key) is some(review)
-      and review.stage is not :asked
+      and (review.stage is :accepted | :reported or (review.stage is :confirmed and key.0 >= db.year))
       and (review.reviewer_id == user.id or promises.keeps_books(db, user.id, key.1))
       and (review.reviewer_id == id or promises.keeps_books(db, id, key.1))
   }

@@ -147,11 +147,13 @@ fn Pair.compare_suggestions(self) {
   }
 }
 
-// A review is read only by its own people, who see each other's details once it's accepted.
+// A review is read only by its own people, who see each other's details once it's accepted, until
+// it's confirmed and its year is over.
 fn Pair.compare_readers(self, entry: Entry) {
   hosts = Person.all.filter(it => @model.serves(it, entry.place))
   reading = Server.reports.one(entry.year, @parish_id(entry.place))
   is_taken = entry.stage is not :asked
+  is_shared = is_taken and not (entry.stage is :confirmed and entry.year < @model.year)
   for person in Person.all {
     if not (person is :di or person == entry.person or (is_taken and hosts.has(person))) {
       expect @client(person).send(reading) fails e and e.kind is :not_found
@@ -159,7 +161,7 @@ fn Pair.compare_readers(self, entry: Entry) {
     }
 
     full = @client(person).send(reading)
-    reachable: List<Person> = if is_taken or person is :di { [entry.person] + hosts } else { [] }
+    reachable: List<Person> = if is_shared or person is :di { [entry.person] + hosts } else { [] }
     expect full.contacts.map(it => it.email) == reachable.map(it => "{it.name}@example.com")
     expect full.report.notes == if entry.has_report { "By {entry.person.name}" } else { "" }
   }

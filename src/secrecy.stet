@@ -105,7 +105,7 @@ pub fn contact_is_hidden(
 
   if is_secretary(user) or user.id == id { return proof_only(true) }
   if query is :review(year, parish_id)
-      and db.reviews.get((year, parish_id))?.stage != :asked
+      and is_current(db, (year, parish_id))
       and is_in_review(db, user.id, (year, parish_id))
       and is_in_review(db, id, (year, parish_id)) {
     return proof_only(true)
@@ -127,6 +127,15 @@ pub fn contact_is_hidden(
 }
 
 fn is_secretary(user: User) -> Bool { user.role >= Role.secretary.rank() }
+
+// Whether a review is under way, or has been confirmed for the year that's still open.
+fn is_current(db: State, key: ReviewKey) -> Bool {
+  match db.reviews.get(key)?.stage {
+    none | some(:asked) => false
+    some(:accepted | :reported) => true
+    some(:confirmed) => key.0 >= db.year
+  }
+}
 
 // Whether someone is its reviewer, or keeps the books of its parish.
 fn is_in_review(db: State, id: Str, key: ReviewKey) -> Bool {
