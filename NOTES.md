@@ -20,8 +20,6 @@ The brief is silent on these. Each says what the app does until the owner decide
    names, or who joins as a treasurer during a year in which they're examining.
 9. **Who confirms for a parish with no serving treasurer?** Nobody can until one is let in, though
    it's still suggested as a step up. The alternative is that the secretary may.
-10. **For how long are contact details shared?** For good. A reviewer from any year can see those of
-    the parish's present treasurers. The alternative is to stop once the review is confirmed.
 
 ## Rules that must always hold
 
@@ -65,7 +63,8 @@ The brief is silent on these. Each says what the app does until the owner decide
 
 - A report is seen only by its reviewer, the serving treasurers of that parish, and secretaries.
 - A treasurer's email address and phone number are seen only by secretaries, and by the people in a
-  review that has been accepted: its reviewer, and that parish's serving treasurers.
+  review that has been accepted: its reviewer, and that parish's serving treasurers. Once it's
+  confirmed and a later year is open, a review shows details only to secretaries.
 - A secretary can be a treasurer too, and the same rules then apply to them.
 
 ## Other rules that a user would notice

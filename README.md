@@ -39,7 +39,7 @@ It also holds for the whole record that no parish has both a reviewer and an out
 
 **Secrets make no difference to what an outsider's queries return,** or to how they're refused. That covers the eight queries that aren't just for secretaries, which are listed by hand in src/secrecy.stet.
 - A report, for anyone but its reviewer, the parish's serving treasurers and secretaries.
-- A treasurer's saved email address and phone number, for anyone but themselves, secretaries, and the people in an accepted review with them.
+- A treasurer's saved email address and phone number, for anyone but themselves, secretaries, and the people in an accepted review with them. That review stops counting once it's confirmed and a later year is open.
 - A reason for declining, for anyone but secretaries.
 
 Those proofs say nothing of mutations, mail or timing. All the proofs take Stet's store and accounts on trust, and they know people only by their accounts.

@@ -99,18 +99,21 @@ pub fn report(db: State, user: User, key: ReviewKey) -> Report? {
 
 // ## Contact details
 
-// The two sides of a review can reach each other once it has been accepted.
+// The two sides of a review can reach each other once it has been accepted, until it's confirmed
+// and a later year is open.
 pub fn contact_in_review(db: State, user: User, key: ReviewKey, id: Str) -> Contact? {
   claim if result is not none and user.role < Role.secretary.rank() {
     db.reviews.row(key) is some(review)
-      and (review.stage is :accepted | :reported or (review.stage is :confirmed and key.0 >= db.year))
+      and (review.stage is :accepted | :reported
+        or (review.stage is :confirmed and key.0 >= db.year))
       and (review.reviewer_id == user.id or promises.keeps_books(db, user.id, key.1))
       and (review.reviewer_id == id or promises.keeps_books(db, id, key.1))
   }
 
   review = try db.reviews.get(key)
   is_involved = id == review.reviewer_id or is_serving(db, id, key.1)
-  is_shared = review.stage is not :asked or is_secretary(user)
+  is_over = review.stage is :confirmed and key.0 < db.year
+  is_shared = (review.stage is not :asked and not is_over) or is_secretary(user)
   if is_involved and is_shared and may_read(db, user, key, review) {
     open_contact(db, id)
   } else {

@@ -93,7 +93,7 @@ view ApplicationForm(parish_names: List<Text>, bands: List<BandMeaning>, on.sent
     }
     <Field label="Your phone number (optional)" name="phone" type="tel" autocomplete="tel"/>
     <p class="muted">
-      "Your phone number and email address are shown only to the secretary, your parish's other treasurers, its past and present reviewers, and the parishes that you review."
+      "Your phone number and email address are shown only to the secretary, your parish's other treasurers, its reviewers, and the parishes that you review. A review stops showing them once it's confirmed and a later year is open."
     </p>
     <footer><button class="primary">"Ask to join"</button></footer>
   </form>
