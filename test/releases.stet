@@ -51,7 +51,26 @@ fn from_2024(parish_id: Str, examiners: [Text]) -> List<Row> {
   List.filled_by(examiners.size, at => Row { year: 2024 + at, parish_id, examiner: examiners[at] })
 }
 
+// Tries every way to give each of four years one of these, so a parish may have gaps. The two
+// spellings are one name to `State.rules`, but may have been saved before they were.
+fn try_every_history() {
+  choices: List<(Text, Text)> = [("ash", "J.R. Finch"), ("ash", "JR Finch"), ("box", "J.R. Finch")]
+  for number in 0..81 {
+    picks = [number % 3, number / 3 % 3, number / 9 % 3, number / 27]
+    rows = List.filled_by(4, at => {
+      (parish_id, examiner) = choices[picks[at]]
+      Row { year: 2023 + at, parish_id, examiner }
+    })
+
+    has_run = picks[1] == picks[2] and (picks[0] == picks[1] or picks[2] == picks[3])
+    if starts_on(2 + number, rows) == has_run {
+      panic("it has to start unless a parish has one spelling three years running")
+    }
+  }
+}
+
 fn main() {
+  try_every_history()
   if starts_on(0, from_2024("ash", ["J. Finch", "J. Finch", "J. Finch"])) {
     panic("it started on three years of J. Finch")
   }
