@@ -29,7 +29,8 @@ The brief is silent on these. Each says what the app does until the owner decide
   for their parishes, so it also covers a joint treasurer or a successor.
 - Nobody reviews one parish three years running. A review counts from when it's accepted.
 - Nor does an outside examiner, by their name, and those years still count if they become a
-  treasurer. An earlier year's examiner stays on record.
+  treasurer. An earlier year's examiner stays on record. A release refuses to start on three years
+  that are spelled exactly alike, but not on older ones that were spelled in different ways.
 - Nobody with a treasurer's name is noted as an outside examiner.
 - A reviewer starts with the smallest band, and can go only one band above the largest that they
   have been confirmed as finishing.

@@ -20,7 +20,7 @@ Sign in as that admin, who can do all that a secretary can, and appoints secreta
 
 The record leaves out a review that was given back or withdrawn before any report, and a parish's band is whatever was entered for it. The secretary sees a new parish's band when letting its treasurer in.
 
-It also holds for the whole record that no parish has both a reviewer and an outside examiner for one year.
+It also holds for the whole record that no parish has both a reviewer and an outside examiner for one year. And a release won't start if one parish has the same outside examiner three years running, spelled exactly alike. That no change saves such rows is proved, and that a start refuses them is tested.
 
 **These are proved for every change, and checked as each one is saved.** A release doesn't test them on older rows.
 - Whoever accepts a review is, at that moment, at most one band above the largest that they've been confirmed as finishing. The parish's band then can't change for that year.

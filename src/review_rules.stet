@@ -27,6 +27,16 @@ pub fn no_third_outside_year(before: State, after: State) -> Bool {
   })
 }
 
+// The part of that rule which saved rows have always obeyed, however names were compared.
+pub fn no_third_year_spelled_alike(before: State, after: State) -> Bool {
+  after.outside.all_changes(before.outside, (key, _, now) => {
+    (year, parish_id) = key
+    now is none
+      or after.outside.get((year - 1, parish_id)) != now
+      or after.outside.get((year - 2, parish_id)) != now
+  })
+}
+
 // `no_third_year` misses someone who was a parish's outside examiner, and then joined as a
 // treasurer.
 pub fn no_third_year_in_either_role(before: State, after: State) -> Bool {

@@ -239,7 +239,8 @@ pub State is saved_state.Stored {
     proved require kept_examiners
 
     // This isn't an invariant, since older rows may have been saved when fewer spellings counted as
-    // one name. Nobody can change those rows, so they would keep a release from starting.
+    // one name. Nobody can change those rows, so they would keep a release from starting. The
+    // invariants test only for names that are spelled exactly alike.
     kept_outside_runs = tx.keeps_rule(
       "no outside examiner does one parish three years running",
       review_rules.no_third_outside_year(before, after),
@@ -276,6 +277,12 @@ pub State is saved_state.Stored {
       review_rules.no_third_year(before, after),
     )
     proved require kept_runs
+
+    kept_spellings = checks.keeps_rule(
+      "no outside examiner's exact name is on one parish three years running",
+      review_rules.no_third_year_spelled_alike(before, after),
+    )
+    proved require kept_spellings
 
     kept_single = checks.keeps_rule(
       "a parish has one reviewer a year",
