@@ -207,8 +207,8 @@ test "a secretary sees all of their own parish's screens, with words in place of
     expect tab.texts(css(".askable strong")) == ["Ann", "Bo", "Cy", "Di"]
     expect tab.texts(css("main button")) == ["Save"]
     expect tab.texts(css(".for-another")) == [
-      "Another secretary or admin has to close your own parish.",
-      "Another secretary or admin has to ask a reviewer or name an outside examiner for your own parish.",
+      "Only another secretary or admin can close your own parish.",
+      "Only another secretary or admin can ask a reviewer or name an outside examiner for your own parish.",
     ]
 
     secretary.send(Server.outside.arrange(2026, sam.parish_id, "J. Finch"))
@@ -216,8 +216,8 @@ test "a secretary sees all of their own parish's screens, with words in place of
     tab.reload()
     expect tab.texts(css("main button")) == ["Save"]
     expect tab.texts(css(".for-another")) == [
-      "Another secretary or admin has to reopen your own parish.",
-      "Another secretary or admin has to cancel that for your own parish.",
+      "Only another secretary or admin can reopen your own parish.",
+      "Only another secretary or admin can cancel that for your own parish.",
     ]
 
     secretary.send(Server.parishes.set_closed(sam.parish_id, false))
@@ -226,7 +226,7 @@ test "a secretary sees all of their own parish's screens, with words in place of
     tab.visit("/reviews/2026/{sam.parish_id}")
     expect tab.texts(css("main button")) == ["Confirm it's done"]
     expect tab.texts(css(".for-another"))
-      == ["Another secretary or admin has to withdraw a reviewer from your own parish."]
+      == ["Only another secretary or admin can withdraw a reviewer from your own parish."]
 
     tab.visit("/parishes/{bo.parish_id}")
     expect tab.is_visible("Mark as closed")

@@ -24,7 +24,7 @@ pub view BoardTable(rows: List<Row>, year: Int) {
       label: status_label(it),
     })),
     data_table.column("reviewer", "Reviewer", cell_class: "wrap"),
-    data_table.actions_column("Actions", width: 110),
+    data_table.actions_column("Actions", width: if rows.any(it => it.is_own) { 170 } else { 110 }),
   ]
   live table = data_table.table(rows, row => row.id, @columns, default_sort: "-band,name")
 
