@@ -1,25 +1,14 @@
 # Notes
 
 ## Open questions
-The brief is silent on these. Each says what the app does until the owner decides.
+Each says what the app does until the owner decides.
 
-1. **Does experience from before the app count?** It doesn't. Everyone starts with the smallest
-   band, and the three-year rule knows only the reviews that are on record here. A district can
-   start up to three years back, and go through those years in the app, to get them on record.
-2. **What is "the same year"?** It's the year of the accounts, and not the date of the visit. The
-   secretary opens each year in turn.
-3. **Can a treasurer move to another parish?** Not on the same account. An account belongs to one
-   parish for good, so that nobody can get round a rule by moving. The app can't tell that two
-   accounts are one person, so the secretary has to watch for that when letting people in. After
-   two parishes merge, a treasurer's old account could even be asked to review their new books.
-4. **How many bands are there?** Four: Small, Medium, Large and Largest. The secretary says what
-   each one means in their district. The outlook's "large parishes" are the top two.
-5. **What about a parish for which nobody is eligible?** The secretary can note an outside examiner
-   for that year. That earns nobody a band, and only the three-year rule applies, by their name.
-   The app knows an examiner by nothing else, so the secretary has to watch for one who goes by two
-   names, or who joins as a treasurer during a year in which they're examining.
-9. **Who confirms for a parish with no serving treasurer?** Nobody can until one is let in, though
-   it's still suggested as a step up. The alternative is that the secretary may.
+- **May a parish confirm before the report is in?** It may, since a report is optional. Its reviewer
+  then can't hand one in, so a parish can keep concerns off the record by confirming at once. The
+  alternative is to let a first report in after the confirmation.
+- **May a secretary disable the account of their own parish's reviewer?** They may, and no other
+  secretary is told. The review stays, but its reviewer can't sign in to report. The alternative is
+  to leave that to another secretary or admin too.
 
 ## Rules that must always hold
 
@@ -45,7 +34,8 @@ The brief is silent on these. Each says what the app does until the owner decide
   closes or reopens it, even after handing over its books. Another secretary or admin has to.
 - Nobody lowers their own parish's band, for this year or next, except by opening a year. Only a
   secretary or admin from outside that parish can. An expected band of "The same" is this year's.
-- Only a serving treasurer of the reviewed parish can confirm that a review is done.
+- Only a serving treasurer of the reviewed parish can confirm that a review is done. A secretary
+  never confirms for a parish.
 - A review whose report has been handed in is never removed, in any year, and nor is its report. It
   always counts against a swap and a third year running.
 - A confirmed review is never changed or removed, and nor is its report.
@@ -69,7 +59,12 @@ The brief is silent on these. Each says what the app does until the owner decide
 - A secretary can be a treasurer too, and the same rules then apply to them.
 
 ## Other rules that a user would notice
+- A year is the year of the accounts, and not the date of the visit.
 - A new district starts with last year's accounts. A year can be opened once it has begun.
+- There are four bands: Small, Medium, Large and Largest. The secretary says what each one means in
+  their district. The outlook's "large parishes" are the top two.
+- A secretary can note an outside examiner for a parish's year, as when nobody is eligible. That
+  earns nobody a band.
 - Opening a year ends the unanswered requests, gives each parish the band that it expected, and moves
   the due date on a year. A review that was accepted can still be confirmed afterward.
 - An offer or a parish's details that were typed before a year was opened aren't saved after it.

@@ -11,6 +11,10 @@ Sign in as that admin, who can do all that a secretary can, and appoints secreta
 ## Limits
 - **If your secretary is also a treasurer, appoint a second secretary** from another parish. Nobody can ask or withdraw their own parish's reviewer, choose its outside examiner, close or reopen it, or lower its band. An admin from outside that parish will do as well.
 - **A parish that's unhappy with a report gets no second reviewer that year.** It can hold off confirming while the reviewer corrects the report, but the review stays on record.
+- **Experience from before the app doesn't count.** Everyone starts with the smallest band, and the three-year rule knows only the reviews on record. To get earlier ones on record, start up to three years back and go through those years in the app.
+- **An account belongs to one parish for good, and the app can't tell that two accounts are one person.** So watch for that when letting people in. After two parishes merge, a treasurer's old account could even be asked to review their new books. A secretary's or admin's own parish is likewise the one that their account was let in to, if any.
+- **An outside examiner is known only by name.** Watch for one who goes by two names, or who joins as a treasurer during a year in which they're examining.
+- **Nobody can confirm for a parish with no serving treasurer** until one is let in, though it's still suggested as a step up. A review that's never confirmed goes on sharing contact details.
 
 ## What's proved
 **The brief's three rules hold for the whole record.** That's proved for every change that the server can make, and a new release won't start on rows that break them.
@@ -51,14 +55,15 @@ Those proofs say nothing of mutations, mail or timing. All the proofs take Stet'
 - **That a parish can't tell who has been asked,** or whether anyone has, and that no mutation gives away the secrets above. A scene is played twice with only the secret changed, and outsiders then try the routes. `stet test` names the few for which it finds no arguments.
 - That a newcomer joins the parish that they meant, though it's renamed meanwhile, and that a call about one year is refused in the next.
 - That the secretaries' queries refuse everyone else, and the emails.
+- That a refused save changes nothing, and that a secretary from outside a parish can lower its band, close it or withdraw its reviewer.
 - The screens, including two people accepting at once, lost replies, stale pages and restarts.
 
 ## Finding your way
 - src/state.stet has what's saved. rules.stet and review_rules.stet have what each change must obey, promises.stet restates the brief for the prover, and access.stet says who sees what.
 - src/eligibility.stet decides who may review whom, and suggestions.stet, matching.stet and outlook.stet build on it. Most other files in src/ export what the screens call.
-- src/secrecy.stet has the proofs about secrets, and secrets.tests the scenes. model.tests is the plain model, which histories.tests and forecasts.tests compare with the server.
+- src/secrecy.stet has the proofs about secrets, and secrets.tests the scenes. model.tests is the plain model, which histories.tests and forecasts.tests compare with the server. independence.tests tries the ways round an independent review, and test/releases.stet starts the built server on another release's rows.
 - site/src/ is the page, which starts in app.stet. It uses Stet's look, data tables, dialogs, toasts, combobox and icons. The steps and bars are plain CSS, since Stet has no part for charts.
-- src/names.stet says when two names are the same. Making it match more names can make older rows break a rule, so keep such rules out of `State.invariants`.
+- src/names.stet says when two names are the same. Making it match more names can make older rows break a rule, so keep rules that use it out of `State.invariants`.
 - After changing a saved type, run `stet accept` and commit saved/.
 
 ## Putting it online
