@@ -61,6 +61,7 @@ Each says what the app does until the owner decides.
 ## Other rules that a user would notice
 - A year is the year of the accounts, and not the date of the visit.
 - A new district starts with last year's accounts. A year can be opened once it has begun.
+  Choosing another first year, before any review, leaves each parish's two bands as they are.
 - There are four bands: Small, Medium, Large and Largest. The secretary says what each one means in
   their district. The outlook's "large parishes" are the top two.
 - A secretary can note an outside examiner for a parish's year, as when nobody is eligible. That

@@ -33,7 +33,7 @@ It also holds for the whole record that no parish has both a reviewer and an out
 - Only a secretary asks, only the person who was asked accepts, and only a serving treasurer of the reviewed parish confirms.
 - Nobody asks or withdraws their own parish's reviewer, notes or cancels its outside examiner, or closes or reopens it, even after a handover. They can end a request for it only if its year is over or it's blocked.
 - Nobody lowers their own parish's band, for this year or next. Opening a year can take it down only as far as the band that was expected.
-- Once its report is in, a review is never removed or given to someone else, and the report is never removed. So it always counts for the three rules above.
+- Once its report is in, a review is never removed or given to someone else, and the report is never removed. So it always counts against a swap and a third year running.
 - A confirmed review and its report never change, and nor does an earlier year's outside examiner.
 - Only a secretary lets a treasurer in or changes the year, once the first start has set it. A treasurer's parish never changes, and nobody is let in to a closed one.
 

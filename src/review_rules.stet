@@ -193,6 +193,8 @@ pub fn not_arranged_from_within(before: State, after: State, actor: Actor) -> Bo
     if key.1 != home_id { return true }
     if now is some(review) { return review.stage is not :asked }
     dropped = was else return true
+
+    // Nobody is really their own parish's reviewer, but a proof starts from any rows at all.
     dropped.reviewer_id == actor.id
       or (dropped.stage is :asked and key.0 < after.year)
       or eligibility.blocker(before, key, dropped) is not none
