@@ -3,16 +3,18 @@
 ## Open questions
 Each says what the app does until the owner decides.
 
-- **May a parish confirm before the report is in?** It may, since a report is optional. Its reviewer
-  then can't hand one in, so a parish can keep concerns off the record by confirming at once. The
-  alternative is to let a first report in after the confirmation.
-- **May a secretary disable the account of their own parish's reviewer?** They may, and no other
-  secretary is told. The review stays, but its reviewer can't sign in to report. The alternative is
-  to leave that to another secretary or admin too.
+- **What if whoever recorded an earlier review then joins that parish?** A secretary or admin who is
+  no treasurer can do that. If it names a treasurer and is still waiting, nobody can confirm it, so
+  someone else has to record it afresh. If it's already confirmed, it stays and goes on counting.
+- **Should the district's first year be fixed once an earlier review is recorded?** It goes by what's
+  on record now, and a request that lapsed or was dropped isn't. So if a year ends with nothing on
+  record, the five years move on by one. The earlier reviews that are already there stay.
 
 ## Rules that must always hold
 
 ### Who reviews whom
+These bind what's accepted or noted in the app. An earlier review, from before the app, is recorded
+as it happened, but counts toward three years running and the bands.
 - Nobody reviews their own parish, even after handing over its books.
 - Two treasurers never review each other in the same year, even if both accept at once. That goes
   for their parishes, so it also covers a joint treasurer or a successor.
@@ -22,7 +24,7 @@ Each says what the app does until the owner decides.
   that are spelled exactly alike, but not on older ones that were spelled in different ways.
 - Nobody with a treasurer's name is noted as an outside examiner.
 - A reviewer starts with the smallest band, and can go only one band above the largest that they
-  have been confirmed as finishing.
+  have been confirmed as finishing, in the app or before it.
 - Nobody is asked for more reviews in a year than they offer, and only they can make or raise that
   offer.
 - A parish has at most one reviewer for each year.
@@ -38,21 +40,38 @@ Each says what the app does until the owner decides.
   never confirms for a parish.
 - A review whose report has been handed in is never removed, in any year, and nor is its report. It
   always counts against a swap and a third year running.
-- A confirmed review is never changed or removed, and nor is its report.
+- A confirmed review is never changed or removed. A report never changes once it's in and its
+  review is confirmed.
 - Only a secretary lets a treasurer in, and a treasurer's parish never changes.
 - Nobody applies for a closed parish, or is let in to one.
 - Only a secretary opens a year. The years go forward one at a time.
+
+### Earlier reviews
+- Only a secretary or admin records one, for one of the five years before the district's first.
+  That's the earliest year with a review, request or outside examiner made in the app, or else the
+  open year. While any earlier review is on record, nobody can choose another first year.
+- It names a treasurer of another parish, or an outside examiner whose name is no treasurer's. A
+  parish has at most one for each year.
+- Nobody records or removes one for their own parish, or one that names themselves, whether by their
+  account or as an outside examiner.
+- It counts toward three years running from when it's recorded. It's refused if that would make a
+  third year running of a review accepted in the app, or of an outside examiner noted there, even
+  if both happen at once.
+- Only the parish's serving treasurers confirm it, or say that it's wrong, which removes it.
+- It opens a band only once its parish has confirmed it, and only if whoever recorded it is neither
+  its reviewer nor from that parish. It's then never changed or removed.
 
 ### Who sees what
 | Person | May see | May do |
 |-|-|-|
 | A visitor | The sign-in page | Create an account |
 | A newcomer | The district's name, its bands, its parishes' names and their own application | Apply as a parish's treasurer |
-| A treasurer | Their own offer, progress and reviews, and the reviews of their parish | Offer to review, accept or decline, write a report, raise their parish's band, and confirm its review |
-| A secretary | Every parish, treasurer, review and report, the suggestions and the outlook | Let treasurers in, keep the list of parishes, ask or withdraw reviewers and lower bands for parishes other than their own, record handovers, open the next year, and invite or disable members |
+| A treasurer | Their own offer, progress and reviews, and the reviews of their parish | Offer to review, accept or decline, write a report, raise their parish's band, confirm its reviews, and say that an earlier one is wrong |
+| A secretary | Every parish, treasurer, review and report, the suggestions and the outlook | Let treasurers in, keep the list of parishes, ask or withdraw reviewers, record or remove earlier reviews and lower bands for parishes other than their own, record handovers, open the next year, and invite or disable members |
 | An admin | What a secretary sees | What a secretary does, and give out roles |
 
-- A report is seen only by its reviewer, the serving treasurers of that parish, and secretaries.
+- A report or an earlier review is seen only by its reviewer, the serving treasurers of that parish,
+  and secretaries.
 - A treasurer's email address and phone number are seen only by secretaries, and by the people in a
   review that has been accepted: its reviewer, and that parish's serving treasurers. Once it's
   confirmed and a later year is open, a review shows details only to secretaries.
@@ -89,6 +108,14 @@ Each says what the app does until the owner decides.
   then erased, and counts for no rule.
 - A report is optional, and can be corrected until the parish confirms. It opens no band by itself.
   One that isn't "All in order" needs notes.
+- A parish may confirm before the report is in. Its reviewer can then hand in a first report, in any
+  year, and the form warns that it can't be corrected. The review stays confirmed.
+- An earlier review can be recorded for a closed parish, and can name someone who isn't serving or
+  offering. Its band is the parish's then, and leaves today's alone. It uses no place in an offer,
+  takes no report, shares no contact details, is never overdue, and has no screen of its own.
+- A confirmed earlier review opens every band up to one above its own, but counts as finished in its
+  own alone. An outside examiner earns nothing by one, even on becoming a treasurer. In the outlook,
+  a waiting one is like a review that awaits a confirmation.
 - The outlook counts only those who are offering for next year. It expects a request for someone's
   second year at a parish to be accepted, and doesn't count on anyone climbing during next year.
   A parish also "awaits a confirmation" if those who are eligible now are needed elsewhere.
@@ -101,6 +128,10 @@ Each says what the app does until the owner decides.
   or accepted. A reported one stays, and can still be confirmed.
 - Disabling an account ends its offer and records a handover. Its reviews stay, for a secretary to
   withdraw unless they're reported. Enabling it again restores neither the offer nor the post.
+- A secretary may disable even their own parish's reviewer. Whenever an account is disabled, every
+  other secretary and admin is emailed, naming both people.
 - People are emailed when they're let in, asked, withdrawn or confirmed, and when their parish's
   reviewer accepts, reports or leaves. Secretaries hear of a newcomer, and whoever asked hears of a
   refusal.
+- A parish's serving treasurers are emailed when an earlier review is recorded, its reviewer when
+  it's confirmed, and whoever recorded it when it's called wrong. Removing one sends no email.
