@@ -161,7 +161,8 @@ pub fn Model.refusal(self, step: Step) -> Refusal? {
       }
 
       if not is_allowed { return :wrong_person }
-      if entry.stage is :confirmed { return :wrong_stage }
+      is_first_report = act is :report and not entry.has_report
+      if entry.stage is :confirmed and not is_first_report { return :wrong_stage }
       if act is :report | :confirm and entry.stage is :asked { return :wrong_stage }
       if act is :decline | :withdraw and entry.has_report { return :report_is_in }
       if act is :accept {
@@ -213,6 +214,7 @@ pub fn Model.apply(edit self, step: Step) {
       @erase(year, place)
       match act {
         :accept => @entries.push(Entry { ..entry, stage: :accepted, band: @band(place) })
+        :report if entry.stage is :confirmed => @entries.push(Entry { ..entry, has_report: true })
         :report => @entries.push(Entry { ..entry, stage: :reported, has_report: true })
         :confirm => @entries.push(Entry { ..entry, stage: :confirmed })
         :decline | :withdraw => {}

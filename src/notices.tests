@@ -10,7 +10,7 @@ import ./reviews
 with scenarios
 
 // Returns the first line of each mail that a step sends to someone.
-fn mail_to(name: Str, step: fn()) -> List<Text> {
+pub fn mail_to(name: Str, step: fn()) -> List<Text> {
   wait(30s)
   since = checkpoint()
   step()

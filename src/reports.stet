@@ -65,7 +65,8 @@ fn form_of(saved: Report?) -> ReportForm {
   ReportForm { checked, finding, notes }
 }
 
-// The reviewer can correct their report until the parish confirms.
+// The reviewer can correct their report until the parish confirms. A first one can come even after
+// that, or a parish could keep concerns off the record by confirming at once.
 export mutation hand_in(
   user: User,
   edit db: State,
@@ -77,14 +78,18 @@ export mutation hand_in(
   key: ReviewKey = (year, parish_id)
   review = access.review_to_do(db, tx.user_id, key)
   if review.stage is :asked { fail calls.invalid("Accept the request first.") }
-  if review.stage is :confirmed {
+  is_first = not db.reports.has(key)
+  if review.stage is :confirmed and not is_first {
     fail calls.invalid("The parish has confirmed this review, so its report can't be changed.")
   }
 
   report = checked_report(change.over(form_of(access.report(db, user, key))))
   db.reports.put(key, Private(parish_id, copy report))
-  db.reviews.put(key, Review { ..review, stage: :reported, since: tx.now })
-  if review.stage is :accepted {
+  if review.stage is not :confirmed {
+    db.reviews.put(key, Review { ..review, stage: :reported, since: tx.now })
+  }
+
+  if is_first {
     name = account.name_of(db, tx.user_id)
     notices.tell_parish(
       db,

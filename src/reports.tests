@@ -5,6 +5,7 @@ import ./applications { Volunteer }
 import ./assigning
 import ./cast { Cast, accepting, gather, gather_with_sam, seen }
 import ./main { play }
+import ./notices { mail_to }
 import ./reviews
 
 with scenarios
@@ -41,20 +42,58 @@ test "a reviewer hands in a report, which the parish reads and confirms" with te
   })
 }
 
-test "only the reviewer writes a report, between accepting and the confirmation" {
+test "only the reviewer writes a report, once they've accepted" {
   play(() => {
     cast = gather()
     Cast { secretary, ann, bo, cy, .. } = cast
     cast.ask(cy, ann)
     expect cy.client.send(reporting(ann, "Early")) fails e
       and e.message == "Accept the request first."
-    cast.take_on(ann, bo)
+    if each(true, false) { cast.take_on(ann, bo) } else { cast.finish(ann, bo) }
     for client in [copy secretary, copy bo.client, copy cy.client] {
       expect client.send(reporting(bo, "Forged")) fails e and e.kind is :not_found
     }
+  })
+}
 
-    bo.client.send(Server.reviews.confirm(seen(ann, bo)))
-    expect ann.client.send(reporting(bo, "Late")) fails e and e.message.contains("can't be changed")
+test "a parish that confirms at once still gets a first report, in any year" with test_tabs {
+  play(() => {
+    cast = gather()
+    Cast { ann, bo, .. } = cast
+    cast.finish(ann, bo)
+    confirmed = seen(ann, bo).value
+    if each(false, true) { cast.open_next_year() }
+
+    tab = ann.client.open_tab("/reviews/2026/{bo.parish_id}")
+    expect tab.has_text(css("form .alert"), "your report can't be corrected")
+    tab.type("What did you find?", "concerns")
+    tab.type("Notes for the parish", "Cash is missing")
+    expect mail_to("Bo", () => tab.click("Hand in my report"))
+      == ["Please read Ann's report on your 2026 accounts"]
+    expect tab.is_visible("The reviewer's report") and not tab.is_visible("Correct my report")
+
+    shown = bo.client.send(Server.reports.one(2026, bo.parish_id))
+    expect shown.report == ReportForm { finding: :concerns, notes: "Cash is missing" }
+    expect shown.summary.assignment == confirmed
+  })
+}
+
+test "a report can't be corrected once it's in and confirmed, whichever came first" {
+  play(() => {
+    cast = gather()
+    Cast { ann, bo, di, .. } = cast
+    cast.finish(ann, bo)
+    first = ann.client.send(reporting(bo, "Cash is missing"))
+    cast.take_on(di, ann)
+    _ = di.client.send(reporting(ann, "Cash is missing"))
+    ann.client.send(Server.reviews.confirm(seen(di, ann)))
+
+    corrected = Edit.of(first, ReportForm { ..first, notes: "It turned up" })
+    for (reviewer, host) in [(copy ann, copy bo), (copy di, copy ann)] {
+      expect reviewer.client.send(Server.reports.hand_in(2026, host.parish_id, corrected)) fails e
+        and e.message == "The parish has confirmed this review, so its report can't be changed."
+      expect host.client.send(Server.reports.one(2026, host.parish_id)).report == first
+    }
   })
 }
 

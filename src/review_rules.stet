@@ -227,12 +227,14 @@ pub fn reported_stays(before: State, after: State) -> Bool {
     )
 }
 
-// No report is left without its review, or the parish's next reviewer would find it.
+// A confirmed review can only be given its first report. No report is left without its review, or
+// the parish's next reviewer would find it.
 pub fn reports(before: State, after: State, actor: Actor) -> Bool {
-  is_by_reviewer = after.reports.all_changes(before.reports, (key, _, report) => {
+  is_by_reviewer = after.reports.all_changes(before.reports, (key, was, report) => {
     review = after.reviews.get(key) else return report is none
     if review.stage is :asked { return report is none }
-    review.stage is :reported and review.reviewer_id == actor.id
+    review.reviewer_id == actor.id
+      and (review.stage is :reported or (review.stage is :confirmed and was is none))
   })
 
   is_by_reviewer

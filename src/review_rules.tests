@@ -210,6 +210,19 @@ test "a report is its reviewer's, until it's confirmed" {
   expect broken_rule(before, "bo", db => db.reports.remove((2026, "ash"))) == rule
 }
 
+test "a confirmed review takes one report, from its reviewer, which then never changes" {
+  rule = "a report is its reviewer's, until it's confirmed"
+  key: ReviewKey = (each(2025, 2026), "ash")
+  first = Private("ash", Report { checked: [], finding: :concerns, notes: "Cash" })
+  var before = with_review(key.0, "ash", "bo", :confirmed)
+  expect broken_rule(before, "bo", db => db.reports.put(key, first)) is none
+  expect broken_rule(before, each("ann", "sue"), db => db.reports.put(key, first)) == rule
+
+  before.reports.put(key, first)
+  corrected = Private("ash", Report { checked: [], finding: :in_order, notes: "" })
+  expect broken_rule(before, "bo", db => db.reports.put(key, corrected)) == rule
+}
+
 test "once its report is in, a review isn't removed or put back a stage, and nor is the report" {
   rule = "a review stays once its report is in"
   key: ReviewKey = (each(2025, 2026), "ash")

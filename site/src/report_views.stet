@@ -42,7 +42,11 @@ pub view ReportEditor(assignment: Assignment, report: ReportForm) {
     </label>
     <label>"Notes for the parish" <textarea rows="4" value={edit @draft.notes}></textarea></label>
     <p class="muted">"The parish's treasurer and the district secretary can read this."</p>
-    if report.finding is none {
+    if assignment.stage is :confirmed {
+      <p class="alert warning">
+        "The parish has already confirmed this review, so your report can't be corrected once you hand it in."
+      </p>
+    } else if report.finding is none {
       <p class="alert">
         "Once you hand this in, the review can't be given back or withdrawn. You can correct your report until the parish confirms."
       </p>

@@ -15,7 +15,11 @@ import ./review_views { ConfirmButton, DeclineButton, StageBadge, day_of }
 view ReviewScreen(year: Int, parish_id: Text) at "/reviews/{year}/{parish_id}" in Shell {
   live full = await Server.reports.one(year, parish_id)
   live review = @full.summary
-  live is_writing = @full.is_mine and @review.assignment.stage is :accepted | :reported
+  live is_writing = @full.is_mine and match @review.assignment.stage {
+    :asked => false
+    :accepted | :reported => true
+    :confirmed => @full.report.finding is none
+  }
 
   <title>"{@review.parish_name}, {year} accounts"</title>
   <header>
