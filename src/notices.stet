@@ -46,9 +46,11 @@ pub fn tell_secretary(edit tx: Tx, user_id: Str, news: Str) {
   if rank >= Role.secretary.rank() { tell(edit tx, user_id, news) }
 }
 
-pub fn tell_secretaries(edit tx: Tx, news: Str) {
+pub fn tell_secretaries(edit tx: Tx, news: Str, except_ids: [Text] = []) {
   secretaries = tx.members.list().items.filter(member => member.role >= Role.secretary.rank())
-  for member in secretaries { tell(edit tx, member.id, news) }
+  for member in secretaries {
+    if not except_ids.has(member.id) { tell(edit tx, member.id, news) }
+  }
 }
 
 // Sends notices until the server stops. `account_mail.send_links` logs any wrong setting.

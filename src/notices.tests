@@ -2,21 +2,26 @@ import server/scenarios { checkpoint, last_as_reply, wait }
 import ./account { joined }
 import ./applications
 import ./assigning
-import ./cast { Cast, accepting, gather, seen }
+import ./cast { Cast, accepting, gather, gather_with_sam, seen }
 import ./main { play }
+import ./people { invited }
 import ./reports { reporting }
 import ./reviews
 
 with scenarios
 
 // Returns the first line of each mail that a step sends to someone.
-pub fn mail_to(name: Str, step: fn()) -> List<Text> {
+pub fn mail_to(name: Str, step: fn()) -> List<Text> { mail_to_each([name], step)[0] }
+
+pub fn mail_to_each(names: [Str], step: fn()) -> List<List<Text>> {
   wait(30s)
   since = checkpoint()
   step()
   wait(30s)
-  since.outgoing_calls("MAIL {name}@example.com")
-    .map(call => Text(last_as_reply([copy call]).body.lines()[0]))
+  names.map(name => {
+    since.outgoing_calls("MAIL {name}@example.com")
+      .map(call => Text(last_as_reply([copy call]).body.lines()[0]))
+  })
 }
 
 test "each step of a review is mailed to whoever is waiting for it" {
@@ -75,5 +80,27 @@ test "the secretary hears of a newcomer once, however often they apply" {
     })
 
     expect sent == ["A treasurer is waiting to be let in"]
+  })
+}
+
+test "a secretary can disable their own parish's reviewer, and the others hear of it once" {
+  play(() => {
+    (cast, sam) = gather_with_sam()
+    Cast { secretary, ann, .. } = cast
+    (_, sue_id) = invited("sue", :secretary)
+    cast.take_on(ann, sam)
+    sent = mail_to_each(["admin", "sue", "Sam", "Ann", "Bo"], () => {
+      for _ in 0..2 { sam.client.send(Server.people.set_disabled(ann.id, true)) }
+    })
+
+    news = "Sam has disabled Ann's account"
+    expect sent.map(it => it.join("; ")) == [news, news, "", "", ""]
+    expect ann.client.send(Server.reviews.mine()) fails e and e.kind is :signed_out
+    expect secretary.send(Server.reports.one(2026, sam.parish_id)).summary.reviewer_name == "Ann"
+
+    expect mail_to("Sam", () => secretary.send(Server.people.set_disabled(ann.id, false)))
+      .is_empty()
+    expect mail_to("Sam", () => secretary.send(Server.people.set_disabled(sue_id, true)))
+      == ["Admin has disabled sue's account"]
   })
 }

@@ -10,6 +10,7 @@ import server/password_reset
 import ./account
 import ./account { UserName }
 import ./account_mail
+import ./notices
 import ./roles
 import ./roles { Role }
 import ./state { database, State }
@@ -80,7 +81,8 @@ export mutation set_role(staff: Staff, edit _db: State, edit tx: Tx, id: Text, r
   members.set_role(edit tx, id, role.rank(), members.as_staff(staff), database)
 }
 
-// For someone who has left. They're signed out and can't sign in, and their rows stay.
+// For someone who has left. They're signed out and can't sign in, and their rows stay. A secretary
+// could silence their own parish's reviewer this way, so the others are told.
 export mutation set_disabled(
   staff: Staff,
   edit db: State,
@@ -89,8 +91,13 @@ export mutation set_disabled(
   is_disabled: Bool,
 ) {
   if is_disabled {
+    was_enabled = tx.members.get(id)?.disabled == false
     members.disable(edit tx, id, members.as_staff(staff), database)
     treasurers.stand_down(edit db, id)
+    if was_enabled {
+      news = "{account.name_of(db, staff.id)} has disabled {account.name_of(db, id)}'s account"
+      notices.tell_secretaries(edit tx, news, except_ids: [copy staff.id, id])
+    }
   } else {
     members.enable(edit tx, id, members.as_staff(staff), database)
   }
