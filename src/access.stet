@@ -6,7 +6,7 @@ import server/backend { Staff, User }
 import server/private_rows
 import ./promises
 import ./roles { Role }
-import ./state { Contact, Parish, Report, Review, ReviewKey, State, Treasurer }
+import ./state { Checker, Contact, Parish, Report, Review, ReviewKey, State, Treasurer }
 
 pub fn is_secretary(user: User) -> Bool { user.role >= Role.secretary.rank() }
 pub fn is_admin(user: User) -> Bool { user.role >= Role.admin.rank() }
@@ -95,6 +95,23 @@ pub fn report(db: State, user: User, key: ReviewKey) -> Report? {
   if not may_read(db, user, key, try db.reviews.get(key)) { return none }
   stored = try db.reports.get(key)
   copy try stored.read(private_rows.read_as(key.1))
+}
+
+// ## Earlier reviews
+
+pub fn is_checker(db: State, user_id: Str, checker: Checker) -> Bool {
+  match checker {
+    :treasurer(id) => id == user_id
+    :outside(name) => db.is_named(user_id, name)
+  }
+}
+
+// For a mutation that takes `Staff`, before it records or removes one.
+pub fn check_is_impartial(db: State, secretary_id: Str, parish_id: Str, checker: Checker) {
+  check_oversees(db, secretary_id, parish_id)
+  if is_checker(db, secretary_id, checker) {
+    fail calls.forbidden("That review names you, so another secretary or admin has to do that.")
+  }
 }
 
 // ## Contact details

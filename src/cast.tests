@@ -21,8 +21,8 @@ pub fn gather(first_year: Int = 2026) -> Cast {
 
 // Here Cy has Cove, which is large, and the rest are small. Sam keeps the books of Elm, and is a
 // secretary too. The cast's own `secretary` is still the admin, who is no treasurer.
-pub fn gather_with_sam(first_year: Int = 2026) -> (Cast, Volunteer) {
-  cast = gather_with(first_year, cys: ("Cove", :large), dale_band: :small)
+pub fn gather_with_sam(first_year: Int = 2026, dale_band: Band = :small) -> (Cast, Volunteer) {
+  cast = gather_with(first_year, cys: ("Cove", :large), dale_band: dale_band)
   sam = treasurer(cast.secretary, "Sam", "Elm", :small)
   offer(sam, 2)
   cast.secretary.send(Server.people.set_role(sam.id, :secretary))

@@ -83,7 +83,9 @@ fn is_uncovered(db: State, parish_id: Str) -> Bool {
     and not db.outside.has((db.year, parish_id))
 }
 
-fn has_reviews(db: State) -> Bool { db.reviews.size() > 0 or db.outside.size() > 0 }
+fn has_reviews(db: State) -> Bool {
+  db.reviews.size() > 0 or db.outside.size() > 0 or db.earlier.size() > 0
+}
 
 fn has_begun(year: Int, now: Moment) -> Bool { year <= time.date(now).year }
 
@@ -92,6 +94,10 @@ fn first_years(now: Moment) -> List<Int> {
 }
 
 export mutation start_from(_: Staff, edit db: State, now: Now, year: Int) {
+  if db.earlier.size() > 0 {
+    fail calls.invalid("Earlier reviews are on record, so the first year can't be changed.")
+  }
+
   if has_reviews(db) {
     fail calls.invalid("Reviews have begun, so the year can't be changed.")
   }

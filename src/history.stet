@@ -9,6 +9,21 @@ pub fn State.drop_review(edit self, key: ReviewKey) {
   @reports.remove(key)
 }
 
+// Returns the earliest year that has a review, a request or an outside examiner that was made in
+// the app, or else the year that's open.
+pub fn State.first_year(self) -> Int {
+  claim result <= @year
+  claim every key: ReviewKey {
+    if promises.is_in_app(self, key) { result <= key.0 }
+  }
+
+  claim result == @year or any key: ReviewKey { promises.is_in_app(self, key) and key.0 == result }
+
+  first_review = @reviews.all().limit(1).keys().first()?.0 else @year
+  first_examiner = @outside.all().limit(1).keys().first()?.0 else @year
+  min(@year, min(first_review, first_examiner))
+}
+
 // Returns who has taken on a parish's review. A request that hasn't been accepted doesn't count.
 pub fn State.reviewer_of(self, year: Int, parish_id: Str) -> Text? {
   review = try @reviews.get((year, parish_id))
@@ -90,7 +105,7 @@ pub fn State.has_treasurer_named(self, name: Str) -> Bool {
   @treasurers.all().keys().any(id => @is_named(id, name))
 }
 
-fn State.is_named(self, id: Str, name: Str) -> Bool {
+pub fn State.is_named(self, id: Str, name: Str) -> Bool {
   @names.get(id) is some(theirs) and name_key(theirs) == name_key(name)
 }
 

@@ -17,13 +17,7 @@ export mutation arrange(
 ) {
   access.check_oversees(db, tx.user_id, parish_id)
   _ = assigning.parish_in_need(db, year, parish_id)
-  if db.has_treasurer_named(examiner) {
-    fail calls.invalid(
-      "A treasurer here has that name. If this is someone else, add their firm or town.",
-      field: "examiner",
-    )
-  }
-
+  check_is_no_treasurer(db, examiner)
   if db.would_examine_three_years(examiner, year, parish_id) {
     fail calls.invalid("That would be their third year running at this parish.", field: "examiner")
   }
@@ -31,6 +25,15 @@ export mutation arrange(
   // There may be a request here that's blocked, and it mustn't come back to life.
   if db.reviews.get((year, parish_id))?.stage == :asked { db.drop_review((year, parish_id)) }
   db.outside.put((year, parish_id), examiner)
+}
+
+pub fn check_is_no_treasurer(db: State, examiner: Str) {
+  if db.has_treasurer_named(examiner) {
+    fail calls.invalid(
+      "A treasurer here has that name. If this is someone else, add their firm or town.",
+      field: "examiner",
+    )
+  }
 }
 
 export mutation cancel(_: Staff, edit db: State, edit tx: Tx, year: Int, parish_id: Text) {

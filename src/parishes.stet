@@ -7,7 +7,7 @@ import ./account
 import ./district
 import ./names { name_key }
 import ./state { Name, Parish, State }
-import ./summaries { Summary }
+import ./summaries { EarlierSummary, Summary }
 
 // A secretary adds a parish whose treasurer hasn't joined, so that it isn't forgotten.
 export mutation add(_: Staff, edit db: State, edit tx: Tx, name: Name, band: Band) -> Text {
@@ -32,7 +32,9 @@ pub fn enter(edit db: State, edit tx: Tx, name: Name, band: Band) -> Text {
 
 pub data Details { name: Name, band: Band, next_band: Band? }
 
-// `reviews` has the newest first, and `examiner` is this year's from outside the scheme.
+pub data EarlierRow { review: EarlierSummary, may_remove: Bool }
+
+// `reviews` and `earlier` have the newest first. `examiner` is this year's from outside the scheme.
 pub data FullParish {
   id: Text,
   details: Details,
@@ -41,6 +43,7 @@ pub data FullParish {
   may_arrange: Bool,
   treasurers: List<Text>,
   reviews: List<Summary>,
+  earlier: List<EarlierRow>,
   examiner: Text?,
 }
 
@@ -54,14 +57,24 @@ export query one(user: User, db: State, now: Now, id: Text) -> FullParish {
     }
   }
 
+  may_arrange = access.oversees(db, user, id)
+  earlier = db.earlier.all_with_key(it => it.parish, id).reversed().map(row => {
+    review = row.value()
+    EarlierRow {
+      review: summaries.earlier(db, row.key(), review),
+      may_remove: may_arrange and not review.is_confirmed and not access.is_checker(db, user.id, review.checker),
+    }
+  })
+
   FullParish {
     id,
     details: details_of(parish),
     is_closed: parish.is_closed,
     is_band_settled: db.reviewer_of(db.year, id) is not none,
-    may_arrange: access.oversees(db, user, id),
+    may_arrange,
     treasurers: treasurer_names(db, id),
     reviews,
+    earlier,
     examiner: db.outside.get((db.year, id)),
   }
 }

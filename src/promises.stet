@@ -13,6 +13,11 @@ pub spec fn is_reviewing(db: State, person: Str, year: Int, parish: Str) -> Bool
     and review.stage is not :asked
 }
 
+// Whether a parish's year has a review, a request or an outside examiner that was made in the app.
+pub spec fn is_in_app(db: State, key: ReviewKey) -> Bool {
+  db.reviews.row(key) is not none or db.outside.row(key) is not none
+}
+
 pub spec fn is_from(db: State, person: Str, parish: Str) -> Bool {
   db.treasurers.row(person) is some(row) and row.parish_id == parish
 }

@@ -7,6 +7,7 @@ import ./applications
 import ./assigning
 import ./board
 import ./district
+import ./earlier
 import ./home
 import ./notices
 import ./offers
@@ -34,6 +35,7 @@ pub fn add(edit router: backend.Router) {
   assigning.add_routes(edit router)
   board.add_routes(edit router)
   district.add_routes(edit router)
+  earlier.add_routes(edit router)
   home.add_routes(edit router)
   offers.add_routes(edit router)
   outlook.add_routes(edit router)

@@ -17,11 +17,11 @@ pub fn district(before: State, after: State, actor: Actor) -> Bool {
   actor.is_secretary or (keeps_year and keeps_examiners and after.district == before.district)
 }
 
-// A district may choose where to start, until it has a review or an outside examiner.
+// A district may choose where to start, until it has a review of any kind on record.
 pub fn years_in_order(before: State, after: State) -> Bool {
   after.year == before.year
     or after.year == before.year + 1
-    or (after.reviews.size() == 0 and after.outside.size() == 0)
+    or (after.reviews.size() == 0 and after.outside.size() == 0 and after.earlier.size() == 0)
 }
 
 // A secretary names the people whom they invite, and answers applications.

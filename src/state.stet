@@ -1,5 +1,6 @@
 // What the server saves. Rows are held in memory, and each change is synced to a log on disk before
-// the reply is sent. Every change has to follow rules.stet and review_rules.stet.
+// the reply is sent. Every change has to follow rules.stet, review_rules.stet and
+// earlier_rules.stet.
 part history
 
 import time
@@ -9,6 +10,7 @@ import server/saved_state
 import server/store
 import ../share/bands { Band }
 import ../share/checklist { Check, Finding }
+import ./earlier_rules
 import ./names { name_key }
 import ./promises
 import ./review_rules
@@ -107,6 +109,21 @@ pub ReviewIndexes is store.Indexes<ReviewKey, Review> {
 
 pub data Report { checked: List<Check>, finding: Finding, notes: LongNote }
 
+// Who did an earlier review: a treasurer, by their id, or an examiner from outside the scheme.
+pub type Checker = treasurer(Text) | outside(Name)
+
+// A review from before the district used the app. `band` is the parish's then.
+pub data EarlierReview { checker: Checker, band: Band, recorder_id: Text, is_confirmed: Bool }
+
+pub data EarlierIndexes { reviewer: store.Index<Text>, parish: store.Index<Text> }
+
+pub EarlierIndexes is store.Indexes<ReviewKey, EarlierReview> {
+  fn add_keys(edit self, key: ReviewKey, review: EarlierReview) {
+    if review.checker is :treasurer(id) { @reviewer.add(id) }
+    @parish.add(key.1)
+  }
+}
+
 pub type State {
   pub district: District = District {},
   pub year: Int = no_year,  // the year whose accounts are being reviewed
@@ -115,6 +132,8 @@ pub type State {
   pub reviews: store.Table<ReviewKey, Review, store.InMemory, ReviewIndexes> = store.Table(),
   pub reports: store.Table<ReviewKey, Private<Report>> = store.Table(),  // owned by the parish
   pub outside: store.Table<ReviewKey, Name> = store.Table(),  // examiners from outside the scheme
+  pub earlier: store.Table<ReviewKey, EarlierReview, store.InMemory, EarlierIndexes> =
+    store.Table(),
 
   // Why someone turned a review down, by its year, its parish and their id.
   pub declines: store.Table<(Int, Text, Text), Note> = store.Table(),
@@ -258,6 +277,24 @@ pub State is saved_state.Stored {
       review_rules.no_third_year_in_either_role(before, after),
     )
     proved require kept_mixed_runs
+
+    kept_recorders = tx.keeps_rule(
+      "each step of an earlier review is taken by the right person",
+      earlier_rules.each_step_by_its_person(before, after, actor),
+    )
+    proved require kept_recorders
+
+    kept_earlier_years = tx.keeps_rule(
+      "an earlier review is from the five years before the app",
+      earlier_rules.from_before_the_app(before, after),
+    )
+    proved require kept_earlier_years
+
+    kept_checkers = tx.keeps_rule(
+      "an earlier review is by another parish's treasurer or an outsider",
+      earlier_rules.done_from_outside(before, after),
+    )
+    proved require kept_checkers
   }
 
   // These run after every change too, and a new release tests them on all the rows that it finds.

@@ -31,6 +31,24 @@ pub fn force(edit db: State, year: Int, parish_id: Str, reviewer_id: Str, stage:
   db.reviews.put((year, parish_id), review)
 }
 
+// The same for a review from before the app, which Sue recorded.
+pub fn force_earlier(
+  edit db: State,
+  year: Int,
+  parish_id: Str,
+  checker: Checker,
+  is_confirmed: Bool = false,
+) {
+  review = EarlierReview {
+    checker,
+    band: db.parish(parish_id).band,
+    recorder_id: "sue",
+    is_confirmed,
+  }
+
+  db.earlier.put((year, parish_id), review)
+}
+
 // Returns the name of the rule that stops this user's edit, if any does. Sue is the secretary.
 pub fn broken_rule(before: State, user_id: Str, make_edit: fn(edit State)) -> Text? {
   role = if user_id == "sue" { Role.secretary } else { Role.member }
@@ -154,10 +172,10 @@ test "only a treasurer makes their offer, though a secretary can end it" {
 test "the years go forward one at a time, once there's a review" {
   var before = sample_state()
   expect broken_rule(before, "sue", db => { db.year = 2024 }) is none
-  if each(true, false) {
-    force(edit before, 2026, "box", "ann", :accepted)
-  } else {
-    before.outside.put((2026, "box"), "Finch")
+  match each(0..3) {
+    0 => force(edit before, 2026, "box", "ann", :accepted)
+    1 => before.outside.put((2026, "box"), "Finch")
+    else => force_earlier(edit before, 2021, "box", :treasurer("ann"))
   }
 
   expect broken_rule(before, "sue", db => { db.year = 2027 }) is none

@@ -3,7 +3,7 @@ import time
 import ../share/bands { Band }
 import ./account
 import ./eligibility { Obstacle }
-import ./state { Review, ReviewKey, Stage, State }
+import ./state { Checker, EarlierReview, Review, ReviewKey, Stage, State }
 
 // All that a decision about a review depends on. The page sends back the one that it showed, and
 // the decision is refused if any of it has changed since.
@@ -46,5 +46,41 @@ pub fn summary(db: State, key: ReviewKey, review: Review, now: Moment) -> Summar
     reviewer_name: account.name_of(db, review.reviewer_id),
     blocker: eligibility.blocker(db, key, review),
     is_overdue: is_past_due and review.stage is not :confirmed,
+  }
+}
+
+// A review from before the app. As with an Assignment, a decision sends back the one that it showed.
+pub data EarlierSummary {
+  key id: Text,
+  year: Int,
+  parish_id: Text,
+  parish_name: Text,
+  checker: Checker,
+  checker_name: Text,
+  band: Band,
+  is_confirmed: Bool,
+}
+
+pub fn EarlierSummary.key(self) -> ReviewKey { (@year, @parish_id) }
+
+pub fn earlier(db: State, key: ReviewKey, review: EarlierReview) -> EarlierSummary {
+  (year, parish_id) = key
+  EarlierReview { checker, band, is_confirmed, .. } = review
+  EarlierSummary {
+    id: "{year}/{parish_id}",
+    year,
+    parish_id,
+    parish_name: db.parish(parish_id).name,
+    checker,
+    checker_name: checker_name(db, checker),
+    band,
+    is_confirmed,
+  }
+}
+
+pub fn checker_name(db: State, checker: Checker) -> Text {
+  match checker {
+    :treasurer(id) => account.name_of(db, id)
+    :outside(name) => name
   }
 }

@@ -1,0 +1,71 @@
+// Reviews that were done before the district used the app. A secretary records each as it happened,
+// even if the app wouldn't have allowed it.
+import calls { Seen }
+import server/backend { Staff, Tx }
+import ../share/bands { Band }
+import ./access
+import ./outside
+import ./state { Checker, EarlierReview, State }
+import ./summaries { EarlierSummary }
+
+const years_before_the_app = 5
+
+export mutation record(
+  _: Staff,
+  edit db: State,
+  edit tx: Tx,
+  year: Int,
+  parish_id: Text,
+  checker: Checker,
+  band: Band,
+) {
+  access.check_is_impartial(db, tx.user_id, parish_id, checker)
+  parish = db.parishes.get(parish_id) else fail calls.not_found("There's no such parish.")
+  check_year(db, year)
+  if db.earlier.has((year, parish_id)) {
+    fail calls.invalid("{parish.name} already has an earlier review for {year}.", field: "year")
+  }
+
+  check_is_from_outside(db, checker, parish_id)
+  review = EarlierReview { checker, band, recorder_id: tx.user_id, is_confirmed: false }
+  db.earlier.put((year, parish_id), review)
+}
+
+fn check_year(db: State, year: Int) {
+  first = db.first_year()
+  oldest = first - years_before_the_app
+  if not (oldest <= year < first) {
+    fail calls.invalid("Choose a year from {oldest} to {first - 1}.", field: "year")
+  }
+}
+
+fn check_is_from_outside(db: State, checker: Checker, parish_id: Str) {
+  match checker {
+    :treasurer(id) => {
+      home_id = db.home_of(id) else fail calls.not_found("There's no such treasurer.")
+      if home_id == parish_id {
+        fail calls.invalid("Choose a treasurer of another parish.", field: "reviewer_id")
+      }
+    }
+    :outside(name) => outside.check_is_no_treasurer(db, name)
+  }
+}
+
+export mutation remove(_: Staff, edit db: State, edit tx: Tx, seen: Seen<EarlierSummary>) {
+  key = seen.value.key()
+  review = still_waiting(db, seen)
+  access.check_is_impartial(db, tx.user_id, key.1, review.checker)
+  db.earlier.remove(key)
+}
+
+// Returns the review, if it's unconfirmed and still as the caller saw it.
+fn still_waiting(db: State, seen: Seen<EarlierSummary>) -> EarlierReview {
+  key = seen.value.key()
+  review = db.earlier.get(key) else fail calls.not_found("That earlier review has been removed.")
+  if review.is_confirmed {
+    fail calls.invalid("That review has been confirmed, so it stays on record.")
+  }
+
+  seen.check_unchanged(summaries.earlier(db, key, review))
+  review
+}
