@@ -6,7 +6,7 @@ import server/backend { Staff, User }
 import server/private_rows
 import ./promises
 import ./roles { Role }
-import ./state { Checker, Contact, Parish, Report, Review, ReviewKey, State, Treasurer }
+import ./state { Checker, Contact, EarlierReview, Parish, Report, Review, ReviewKey, State, Treasurer }
 
 pub fn is_secretary(user: User) -> Bool { user.role >= Role.secretary.rank() }
 pub fn is_admin(user: User) -> Bool { user.role >= Role.admin.rank() }
@@ -99,17 +99,14 @@ pub fn report(db: State, user: User, key: ReviewKey) -> Report? {
 
 // ## Earlier reviews
 
-pub fn is_checker(db: State, user_id: Str, checker: Checker) -> Bool {
-  match checker {
-    :treasurer(id) => id == user_id
-    :outside(name) => db.is_named(user_id, name)
-  }
+pub fn may_remove(db: State, user: User, parish_id: Str, review: EarlierReview) -> Bool {
+  oversees(db, user, parish_id) and not review.is_confirmed and not db.is_checker(user.id, review.checker)
 }
 
 // For a mutation that takes `Staff`, before it records or removes one.
 pub fn check_is_impartial(db: State, secretary_id: Str, parish_id: Str, checker: Checker) {
   check_oversees(db, secretary_id, parish_id)
-  if is_checker(db, secretary_id, checker) {
+  if db.is_checker(secretary_id, checker) {
     fail calls.forbidden("That review names you, so another secretary or admin has to do that.")
   }
 }

@@ -1,5 +1,5 @@
 // Reviews that were done before the district used the app. A secretary records each as it happened,
-// even if the app wouldn't have allowed it.
+// even if the app wouldn't have allowed it, unless that makes a year in the app unfair.
 import calls { Seen }
 import server/backend { Staff, Tx }
 import ../share/bands { Band }
@@ -27,6 +27,14 @@ export mutation record(
   }
 
   check_is_from_outside(db, checker, parish_id)
+  name = summaries.checker_name(db, checker)
+  if db.third_year_after(checker, year, parish_id) is some(third) {
+    job = if db.outside.has((third, parish_id)) { "outside examination" } else { "review" }
+    fail calls.invalid(
+      "That would make {name}'s {third} {job} of {parish.name} a third year running."
+    )
+  }
+
   review = EarlierReview { checker, band, recorder_id: tx.user_id, is_confirmed: false }
   db.earlier.put((year, parish_id), review)
 }

@@ -1,11 +1,16 @@
 import calls { ExportCall }
+import tasks
 import server/scenarios
-import ./applications { Volunteer }
-import ./cast { Cast, gather_with_sam }
+import ./account { signed_in }
+import ./applications { Volunteer, treasurer }
+import ./assigning
+import ./board
+import ./cast { Cast, accepting, gather_with_sam, seen }
 import ./district
 import ./main { play }
 import ./offers { offer }
 import ./parishes
+import ./reviews
 import ./treasurers
 
 with scenarios
@@ -96,5 +101,93 @@ test "a secretary neither records nor removes their own parish's, or one that na
     expect history(cast, host).is_empty()
     expect secretary.send(recording_outsider("ADMIN", host, 2025)) fails e
       and e.message == names_you
+  })
+}
+
+// ## Three years running
+
+const anns_third = "That would make Ann's 2026 review of Box a third year running."
+
+test "an earlier review can't make an accepted one a third year running" {
+  play(() => {
+    (cast, _) = gather_with_sam()
+    Cast { secretary, ann, bo, .. } = cast
+    (first, second) = each((2025, 2024), (2024, 2025))
+    cast.take_on(ann, bo)
+    secretary.send(recording(ann, bo, first))
+    secretary.send(recording(ann, bo, 2023))
+    expect secretary.send(recording(ann, bo, second)) fails e and e.message == anns_third
+    secretary.send(Server.assigning.withdraw(seen(ann, bo)))
+    secretary.send(recording(ann, bo, second))
+  })
+}
+
+test "nor can it go just before two years in the app, in either role" {
+  play(() => {
+    (cast, _) = gather_with_sam(2025)
+    Cast { secretary, ann, bo, di, .. } = cast
+    for year in [2025, 2026] {
+      cast.take_on(ann, bo)
+      secretary.send(Server.outside.arrange(year, di.parish_id, "FAY"))
+      cast.open_next_year()
+    }
+
+    fays_third = "That would make Fay's 2026 outside examination of Dale a third year running."
+    expect secretary.send(recording(ann, bo, 2024)) fails e and e.message == anns_third
+    expect secretary.send(recording_outsider("Fay", di, 2024)) fails e and e.message == fays_third
+    fay = treasurer(secretary, "Fay", "Fir", :small)
+    expect secretary.send(recording(fay, di, 2024)) fails e and e.message == fays_third
+    secretary.send(recording(fay, di, 2023))
+  })
+}
+
+test "a mere request is blocked instead" {
+  play(() => {
+    (cast, _) = gather_with_sam()
+    Cast { secretary, ann, bo, .. } = cast
+    cast.ask(ann, bo)
+    for year in [2025, 2024] { secretary.send(recording(ann, bo, year)) }
+    expect ann.client.send(Server.reviews.mine())[0].blocker == :third_year
+    expect ann.client.send(accepting(ann, bo)) fails e
+      and e.message == "You can't review the same parish three years running."
+    rows = secretary.send(Server.board.this_year()).rows
+    expect rows.first_where(it => it.name == "Box")?.status == :needs_reviewer
+  })
+}
+
+test "if someone accepts just as their second earlier year is recorded, exactly one succeeds" {
+  set_time_limit(2m)
+  play(() => {
+    // A smaller cast than usual lets the simulation try more orders.
+    secretary = signed_in("admin")
+    (ann, bo) =
+      (treasurer(secretary, "Ann", "Ash", :small), treasurer(secretary, "Bo", "Box", :small))
+    offer(ann, 1)
+    secretary.send(Server.assigning.ask(2026, bo.parish_id, ann.id))
+    secretary.send(recording(ann, bo, 2025))
+    var racers = [(copy ann.client, accepting(ann, bo)), (copy secretary, recording(ann, bo, 2024))]
+    if each(false, true) { racers.reverse() }
+    simulate(only: [], () => {
+      replies = tasks.map_index(2, i => racers[i].0.post_call(racers[i].1))
+      expect replies.count(reply => reply.status() == 200) == 1
+      expect replies.count(reply => reply.status() == 400 and reply.contains("running.")) == 1
+    })
+  })
+}
+
+test "an outside examiner's earlier years count, even once they're a treasurer" {
+  play(() => {
+    (cast, _) = gather_with_sam()
+    Cast { secretary, ann, .. } = cast
+    secretary.send(recording_outsider("J. Finch", ann, 2024))
+    secretary.send(recording_outsider("j finch", ann, 2025))
+    expect secretary.send(Server.outside.arrange(2026, ann.parish_id, "J. Finch")) fails e
+      and e.message == "That would be their third year running at this parish."
+    expect secretary.send(recording_outsider("Bo", ann, 2023)) fails e
+      and e.message.starts_with("A treasurer here has that name.")
+
+    finch = treasurer(secretary, "JFinch", "Fir", :small)
+    offer(finch, 1)
+    expect cast.ask(finch, ann) fails e and e.message.contains("third year running")
   })
 }

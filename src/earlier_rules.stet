@@ -1,6 +1,6 @@
 // The rules about reviews from before the app, which `State.rules` tests after every change.
 import ./rules { Actor }
-import ./state { EarlierReview, State }
+import ./state { Checker, EarlierReview, State }
 
 pub fn from_before_the_app(before: State, after: State) -> Bool {
   after.earlier.all_changes(before.earlier, (key, was, _) => {
@@ -19,6 +19,24 @@ pub fn done_from_outside(before: State, after: State) -> Bool {
   })
 }
 
+// A run may be as long as it really was, so long as it doesn't end in the app.
+pub fn no_third_year_in_app(before: State, after: State) -> Bool {
+  after.earlier.all_changes(before.earlier, (key, was, now) => {
+    (year, parish_id) = key
+    checker = now?.checker else return true
+    was is not none
+      or not (ends_run(after, checker, year + 1, parish_id)
+        or ends_run(after, checker, year + 2, parish_id))
+  })
+}
+
+fn ends_run(db: State, checker: Checker, year: Int, parish_id: Str) -> Bool {
+  db.is_taken_in_app(year, parish_id)
+    and db.is_by(checker, year, parish_id)
+    and db.is_by(checker, year - 1, parish_id)
+    and db.is_by(checker, year - 2, parish_id)
+}
+
 pub fn each_step_by_its_person(before: State, after: State, actor: Actor) -> Bool {
   after.earlier.all_changes(before.earlier, (key, was, now) => match (was, now) {
     (none, some(review)) => is_impartial_secretary(before, actor, key.1, review)
@@ -30,10 +48,7 @@ pub fn each_step_by_its_person(before: State, after: State, actor: Actor) -> Boo
 }
 
 fn is_impartial_secretary(db: State, actor: Actor, parish_id: Str, review: EarlierReview) -> Bool {
-  is_named = match review.checker {
-    :treasurer(id) => id == actor.id
-    :outside(name) => db.is_named(actor.id, name)
-  }
-
-  actor.is_secretary and db.home_of(actor.id) != parish_id and not is_named
+  actor.is_secretary
+    and db.home_of(actor.id) != parish_id
+    and not db.is_checker(actor.id, review.checker)
 }

@@ -1,4 +1,5 @@
 // These tests break each rule on purpose, as a mutation with a bug might.
+import ./review_rules { accepting, is_all_fair }
 import ./state { Checker, Treasurer, broken_rule, force, force_earlier, sample_state }
 
 const wrong_person = "each step of an earlier review is taken by the right person"
@@ -56,4 +57,38 @@ test "nobody records or removes one for their own parish, or one that names them
   expect broken_rule(before, each("sue", "ann", "cy"), db => db.earlier.remove((2025, "box")))
     == wrong_person
   expect broken_rule(before, "sue", db => db.earlier.remove((2025, "dale"))) is none
+}
+
+test "no run of three ends in the app, whichever of its years is saved last" {
+  rule = "an earlier review makes no third year running in the app"
+  (first, second) = each((2024, 2025), (2025, 2024))
+  var db = sample_state()
+  force_earlier(edit db, 2023, "box", by_ann)
+  force_earlier(edit db, first, "box", by_ann)
+  expect accepting(db, "box", "ann") is none and recording(db, second, by_ann) is none
+
+  var accepted = copy db
+  force(edit accepted, 2026, "box", "ann", :accepted)
+  expect recording(accepted, second, by_ann) == rule
+  force_earlier(edit db, second, "box", by_ann)
+  expect accepting(db, "box", "ann") == "nobody reviews one parish three years running"
+
+  expect is_all_fair(db) and is_all_fair(accepted)
+  force(edit db, 2026, "box", "ann", :accepted)
+  expect not is_all_fair(db)
+}
+
+test "the same goes for an outside examiner, and for one who has become a treasurer" {
+  var db = sample_state()
+  force_earlier(edit db, 2025, "box", :outside("J. Finch"))
+  var noted = copy db
+  noted.outside.put((2026, "box"), "J Finch")
+  expect recording(noted, 2024, :outside("j finch"))
+    == "an earlier review makes no third year running in the app"
+
+  force_earlier(edit db, 2024, "box", :outside("j finch"))
+  expect broken_rule(db, "sue", after => after.outside.put((2026, "box"), "J Finch"))
+    == "no outside examiner does one parish three years running"
+  db.names.put("ann", "J Finch")
+  expect accepting(db, "box", "ann") == "years as an outside examiner count toward three running"
 }

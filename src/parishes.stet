@@ -57,13 +57,9 @@ export query one(user: User, db: State, now: Now, id: Text) -> FullParish {
     }
   }
 
-  may_arrange = access.oversees(db, user, id)
-  earlier = db.earlier.all_with_key(it => it.parish, id).reversed().map(row => {
-    review = row.value()
-    EarlierRow {
-      review: summaries.earlier(db, row.key(), review),
-      may_remove: may_arrange and not review.is_confirmed and not access.is_checker(db, user.id, review.checker),
-    }
+  earlier = db.earlier.all_with_key(it => it.parish, id).reversed().map(row => EarlierRow {
+    review: summaries.earlier(db, row.key(), row.value()),
+    may_remove: access.may_remove(db, user, id, row.value()),
   })
 
   FullParish {
@@ -71,7 +67,7 @@ export query one(user: User, db: State, now: Now, id: Text) -> FullParish {
     details: details_of(parish),
     is_closed: parish.is_closed,
     is_band_settled: db.reviewer_of(db.year, id) is not none,
-    may_arrange,
+    may_arrange: access.oversees(db, user, id),
     treasurers: treasurer_names(db, id),
     reviews,
     earlier,

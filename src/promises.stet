@@ -2,7 +2,7 @@
 // code with the rules and mutations that it judges, apart from how two names are compared.
 import ../share/bands { Band }
 import ./names { name_key }
-import ./state { Name, ReviewKey, State }
+import ./state { EarlierReview, Name, ReviewKey, State }
 import ./summaries { Assignment }
 
 // Whether someone has accepted a parish's review for a year, whatever has happened since.
@@ -39,11 +39,23 @@ pub spec fn has_no_swap(db: State) -> Bool {
   }
 }
 
+// This also counts a review from before the app, whether or not it's confirmed.
+spec fn has_reviewed(db: State, person: Str, year: Int, parish: Str) -> Bool {
+  is_reviewing(db, person, year, parish)
+    or (Int.min_value() <= year <= Int.max_value()
+      and db.earlier.row((year, parish)) is some(review)
+      and is_done_by(review, person))
+}
+
+pub spec fn is_done_by(review: EarlierReview, person: Str) -> Bool {
+  review.checker is :treasurer(id) and id == person
+}
+
 pub spec fn has_no_third_year(db: State) -> Bool {
   every key: ReviewKey {
     if db.reviews.row(key) is some(review) and review.stage is not :asked {
-      not (is_reviewing(db, review.reviewer_id, key.0 - 1, key.1)
-        and is_reviewing(db, review.reviewer_id, key.0 - 2, key.1))
+      not (has_reviewed(db, review.reviewer_id, key.0 - 1, key.1)
+        and has_reviewed(db, review.reviewer_id, key.0 - 2, key.1))
     }
   }
 }
@@ -56,8 +68,8 @@ pub spec fn would_be_third_year(db: State, person: Str, year: Int, parish: Str) 
 
 spec fn is_examining(db: State, name: Name, year: Int, parish: Str) -> Bool {
   Int.min_value() <= year <= Int.max_value()
-    and db.outside.row((year, parish)) is some(examiner)
-    and name_key(examiner) == name_key(name)
+    and ((db.outside.row((year, parish)) is some(noted) and name_key(noted) == name_key(name))
+      or (db.earlier.row((year, parish))?.checker is some(:outside(recorded)) and name_key(recorded) == name_key(name)))
 }
 
 pub spec fn would_be_third_outside_year(db: State, name: Name, year: Int, parish: Str) -> Bool {
@@ -72,7 +84,7 @@ pub spec fn is_named(db: State, person: Str, name: Str) -> Bool {
 
 // Whether someone took on a parish for a year, as its reviewer or by name as its outside examiner.
 pub spec fn has_checked(db: State, person: Str, year: Int, parish: Str) -> Bool {
-  is_reviewing(db, person, year, parish)
+  has_reviewed(db, person, year, parish)
     or (db.names.row(person) is some(name) and is_examining(db, name, year, parish))
 }
 

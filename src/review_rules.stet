@@ -44,11 +44,15 @@ pub fn no_third_year_in_either_role(before: State, after: State) -> Bool {
     (year, parish_id) = key
     id = newly_taken_on(was, now)?.reviewer_id else return true
     had_examiner =
-      after.outside.has((year - 1, parish_id)) or after.outside.has((year - 2, parish_id))
+      has_examiner(after, (year - 1, parish_id)) or has_examiner(after, (year - 2, parish_id))
     not (had_examiner
       and after.has_checked(id, year - 1, parish_id)
       and after.has_checked(id, year - 2, parish_id))
   })
+}
+
+fn has_examiner(db: State, key: ReviewKey) -> Bool {
+  db.outside.has(key) or db.earlier.get(key)?.checker is some(:outside(_))
 }
 
 // A treasurer who was noted as an outside examiner would escape every rule about reviewers.
@@ -87,6 +91,8 @@ fn is_short_run(db: State, key: ReviewKey) -> Bool {
   (year, parish_id) = key
   reviewer_id = db.reviewer_of(year, parish_id) else return true
   not db.would_run_three_years(reviewer_id, year, parish_id)
+    and not (db.has_reviewed(reviewer_id, year - 1, parish_id)
+      and db.has_reviewed(reviewer_id, year - 2, parish_id))
 }
 
 // Its reviewer has been confirmed as finishing the band just below, for that year or an earlier

@@ -8,7 +8,7 @@ const ladder = "a reviewer goes up one band at a time"
 const wrong_person = "each step of a review is taken by the right person"
 
 // Returns the rule that stops someone from accepting a request for 2026.
-fn accepting(start: State, parish_id: Str, reviewer_id: Str) -> Text? {
+pub fn accepting(start: State, parish_id: Str, reviewer_id: Str) -> Text? {
   var db = copy start
   force(edit db, 2026, parish_id, reviewer_id, :asked)
   broken_rule(db, reviewer_id, after => force(edit after, 2026, parish_id, reviewer_id, :accepted))

@@ -295,6 +295,12 @@ pub State is saved_state.Stored {
       earlier_rules.done_from_outside(before, after),
     )
     proved require kept_checkers
+
+    kept_earlier_runs = tx.keeps_rule(
+      "an earlier review makes no third year running in the app",
+      earlier_rules.no_third_year_in_app(before, after),
+    )
+    proved require kept_earlier_runs
   }
 
   // These run after every change too, and a new release tests them on all the rows that it finds.
