@@ -111,6 +111,22 @@ pub fn check_is_impartial(db: State, secretary_id: Str, parish_id: Str, checker:
   }
 }
 
+// Anyone else gets the same answer whether or not there's anything to confirm.
+pub fn check_answers_for(db: State, user_id: Str, parish_id: Str) {
+  if not is_serving(db, user_id, parish_id) {
+    fail calls.not_found("Only a parish's serving treasurers can answer for it.")
+  }
+}
+
+// A secretary who was no treasurer may have joined the parish since they recorded its review.
+pub fn check_recorder_is_outside(db: State, parish_id: Str, review: EarlierReview) {
+  if review.checker is :treasurer(_) and belongs_to(db, review.recorder_id, parish_id) {
+    fail calls.forbidden(
+      "Whoever recorded this has since joined your parish, so another secretary or admin has to remove it and record it again."
+    )
+  }
+}
+
 // ## Contact details
 
 // The two sides of a review can reach each other once it has been accepted, until it's confirmed

@@ -66,7 +66,7 @@ const only_for_secretaries = """
   /_calls/people/* /_calls/parishes/* /_calls/district/* /_calls/applications/* /_calls/assigning/*
   /_calls/board/* /_calls/outside/* /_calls/outlook/* /_calls/treasurers/* /_calls/earlier/*
   except /_calls/district/overview /_calls/applications/joining /_calls/applications/apply
-  /_calls/parishes/one /_calls/parishes/update
+  /_calls/parishes/one /_calls/parishes/update /_calls/earlier/confirm /_calls/earlier/dispute
   """
 
 const only_for_admins = """

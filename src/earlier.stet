@@ -4,6 +4,7 @@ import calls { Seen }
 import server/backend { Staff, Tx }
 import ../share/bands { Band }
 import ./access
+import ./notices
 import ./outside
 import ./state { Checker, EarlierReview, State }
 import ./summaries { EarlierSummary }
@@ -37,6 +38,8 @@ export mutation record(
 
   review = EarlierReview { checker, band, recorder_id: tx.user_id, is_confirmed: false }
   db.earlier.put((year, parish_id), review)
+  question = "Did {name} review your {year} accounts? Please confirm it, or say that it's wrong"
+  notices.tell_parish(db, edit tx, parish_id, question)
 }
 
 fn check_year(db: State, year: Int) {
@@ -64,6 +67,28 @@ export mutation remove(_: Staff, edit db: State, edit tx: Tx, seen: Seen<Earlier
   review = still_waiting(db, seen)
   access.check_is_impartial(db, tx.user_id, key.1, review.checker)
   db.earlier.remove(key)
+}
+
+export mutation confirm(edit db: State, edit tx: Tx, seen: Seen<EarlierSummary>) {
+  (year, parish_id) = seen.value.key()
+  access.check_answers_for(db, tx.user_id, parish_id)
+  review = still_waiting(db, seen)
+  access.check_recorder_is_outside(db, parish_id, review)
+  db.earlier.put((year, parish_id), EarlierReview { ..review, is_confirmed: true })
+  if review.checker is :treasurer(id) {
+    news = "{db.parish(parish_id).name} has confirmed your review of its {year} accounts"
+    notices.tell(edit tx, id, news)
+  }
+}
+
+// The parish says that it's wrong.
+export mutation dispute(edit db: State, edit tx: Tx, seen: Seen<EarlierSummary>) {
+  (year, parish_id) = seen.value.key()
+  access.check_answers_for(db, tx.user_id, parish_id)
+  review = still_waiting(db, seen)
+  db.earlier.remove((year, parish_id))
+  news = "{db.parish(parish_id).name} says that the review you recorded for {year} is wrong"
+  notices.tell(edit tx, review.recorder_id, news)
 }
 
 // Returns the review, if it's unconfirmed and still as the caller saw it.

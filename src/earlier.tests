@@ -8,7 +8,9 @@ import ./board
 import ./cast { Cast, accepting, gather_with_sam, seen }
 import ./district
 import ./main { play }
+import ./notices { mail_to, mail_to_each }
 import ./offers { offer }
+import ./outlook
 import ./parishes
 import ./reviews
 import ./treasurers
@@ -189,5 +191,120 @@ test "an outside examiner's earlier years count, even once they're a treasurer" 
     finch = treasurer(secretary, "JFinch", "Fir", :small)
     offer(finch, 1)
     expect cast.ask(finch, ann) fails e and e.message.contains("third year running")
+  })
+}
+
+// ## Confirming
+
+pub fn confirm_earlier(cast: Cast, host: Volunteer, year: Int) {
+  host.client.send(Server.earlier.confirm(seen_earlier(cast, host, year)))
+}
+
+test "the parish's serving treasurers are asked to confirm, and nobody else can answer" {
+  play(() => {
+    (cast, sam) = gather_with_sam()
+    Cast { secretary, ann, bo, cy, .. } = cast
+    (_, flo) =
+      (treasurer(secretary, "Cal", "Cove", :large), treasurer(secretary, "Flo", "Cove", :large))
+    secretary.send(Server.treasurers.set_serving(flo.id, false))
+    sent = mail_to_each(
+      ["Cy", "Cal", "Flo", "Ann"],
+      () => secretary.send(recording(ann, cy, 2024, band: :large)),
+    )
+    question = "Did Ann review your 2024 accounts? Please confirm it, or say that it's wrong"
+    expect sent.map(it => it.join("; ")) == [question, question, "", ""]
+
+    waiting = seen_earlier(cast, cy, 2024)
+    for client in [
+      copy secretary,
+      copy ann.client,
+      copy bo.client,
+      copy flo.client,
+      copy sam.client,
+    ] {
+      expect client.send(Server.earlier.confirm(waiting)) fails e and e.kind is :not_found
+      expect client.send(Server.earlier.dispute(waiting)) fails e and e.kind is :not_found
+    }
+
+    expect mail_to("Ann", () => confirm_earlier(cast, cy, 2024))
+      == ["Cove has confirmed your review of its 2024 accounts"]
+  })
+}
+
+test "one that the parish calls wrong is gone, and the other goes on counting" {
+  play(() => {
+    (cast, _) = gather_with_sam()
+    Cast { secretary, ann, bo, .. } = cast
+    third_year = "Ann can't review Box. It would be their third year running."
+    for year in [2024, 2025] { secretary.send(recording(ann, bo, year)) }
+    expect cast.ask(ann, bo) fails e and e.message == third_year
+
+    expect mail_to(
+      "admin",
+      () => bo.client.send(Server.earlier.dispute(seen_earlier(cast, bo, 2024))),
+    ) == ["Box says that the review you recorded for 2024 is wrong"]
+    expect history(cast, bo).map(it => it.year) == [2025]
+    cast.take_on(ann, bo)
+
+    box = secretary.send(Server.outlook.next_year()).forecasts.filter(it => it.name == "Box")[0]
+    expect box.groups.first_where(it => it.standing is :third_year)?.names.join(" ") == "Ann"
+    cast.open_next_year()
+    expect cast.ask(ann, bo) fails e and e.message == third_year
+  })
+}
+
+test "confirming is final, and until then a secretary can remove it" {
+  play(() => {
+    (cast, _) = gather_with_sam()
+    Cast { secretary, ann, .. } = cast
+    secretary.send(recording_outsider("J. Finch", ann, 2024))
+    secretary.send(recording_outsider("j finch", ann, 2025))
+    confirm_earlier(cast, ann, 2025)
+    (confirmed, stays) =
+      (seen_earlier(cast, ann, 2025), "That review has been confirmed, so it stays on record.")
+    expect secretary.send(Server.earlier.remove(confirmed)) fails e and e.message == stays
+    expect ann.client.send(Server.earlier.dispute(confirmed)) fails e and e.message == stays
+    expect ann.client.send(Server.earlier.confirm(confirmed)) fails e and e.message == stays
+
+    secretary.send(Server.earlier.remove(seen_earlier(cast, ann, 2024)))
+    secretary.send(Server.outside.arrange(2026, ann.parish_id, "J. Finch"))
+  })
+}
+
+test "a screen that's out of date doesn't settle one that has been recorded afresh" {
+  play(() => {
+    (cast, _) = gather_with_sam()
+    Cast { secretary, ann, bo, .. } = cast
+    secretary.send(recording(ann, bo, 2025))
+    stale = seen_earlier(cast, bo, 2025)
+    secretary.send(Server.earlier.remove(stale))
+    expect bo.client.send(Server.earlier.confirm(stale)) fails e and e.kind is :not_found
+
+    secretary.send(recording(ann, bo, 2025, band: :largest))
+    expect bo.client.send(Server.earlier.confirm(stale)) fails e and e.code == "changed_elsewhere"
+    expect bo.client.send(Server.earlier.dispute(stale)) fails e and e.code == "changed_elsewhere"
+    expect secretary.send(Server.earlier.remove(stale)) fails e and e.code == "changed_elsewhere"
+  })
+}
+
+test "a secretary can't record a review, join that parish, and have it confirmed" {
+  play(() => {
+    (cast, sam) = gather_with_sam()
+    Cast { secretary, ann, cy, .. } = cast
+    secretary.send(recording(ann, cy, 2024, band: :large))
+    secretary.send(Server.applications.apply("Cove", :large, ""))
+    secretary.send(
+      Server.applications.let_in(Seen.of(secretary.send(Server.applications.waiting())[0]))
+    )
+
+    waiting = seen_earlier(cast, cy, 2024)
+    for client in [copy secretary, copy cy.client] {
+      expect client.send(Server.earlier.confirm(waiting)) fails e
+        and e.message.contains("has since joined your parish")
+    }
+
+    sam.client.send(Server.earlier.remove(waiting))
+    sam.client.send(recording(ann, cy, 2024, band: :large))
+    confirm_earlier(cast, cy, 2024)
   })
 }

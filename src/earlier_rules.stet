@@ -42,9 +42,17 @@ pub fn each_step_by_its_person(before: State, after: State, actor: Actor) -> Boo
     (none, some(review)) => is_impartial_secretary(before, actor, key.1, review)
       and review.recorder_id == actor.id
       and not review.is_confirmed
-    (some(review), none) => is_impartial_secretary(before, actor, key.1, review)
-    else => was == now
+    (some(review), none) =>
+      is_impartial_secretary(before, actor, key.1, review) or rules.serves(before, actor, key.1)
+    (some(review), some(changed)) => changed == EarlierReview { ..review, is_confirmed: true }
+      and rules.serves(before, actor, key.1)
+      and (review.checker is :outside(_) or before.home_of(review.recorder_id) != key.1)
+    (none, none) => true
   })
+}
+
+pub fn confirmed_is_final(before: State, after: State) -> Bool {
+  after.earlier.all_old_rows(before.earlier, review => not review.is_confirmed)
 }
 
 fn is_impartial_secretary(db: State, actor: Actor, parish_id: Str, review: EarlierReview) -> Bool {

@@ -59,6 +59,39 @@ test "nobody records or removes one for their own parish, or one that names them
   expect broken_rule(before, "sue", db => db.earlier.remove((2025, "dale"))) is none
 }
 
+fn confirming(before: State, user_id: Str) -> Text? {
+  broken_rule(
+    before,
+    user_id,
+    db => force_earlier(edit db, 2025, "box", by_ann, is_confirmed: true),
+  )
+}
+
+test "only the parish's serving treasurers answer, and they confirm just what was recorded" {
+  var before = sample_state()
+  before.treasurers.put("flo", Treasurer { parish_id: "box", is_serving: false })
+  force_earlier(edit before, 2025, "box", by_ann)
+  expect confirming(before, "bo") is none
+  expect confirming(before, each("ann", "cy", "flo", "sue")) == wrong_person
+  expect broken_rule(before, "bo", db => db.earlier.remove((2025, "box"))) is none
+  expect broken_rule(before, "flo", db => db.earlier.remove((2025, "box"))) == wrong_person
+  larger = EarlierReview { checker: by_ann, band: :large, recorder_id: "sue", is_confirmed: true }
+  expect broken_rule(before, "bo", db => db.earlier.put((2025, "box"), larger)) == wrong_person
+
+  before.treasurers.put("sue", Treasurer { parish_id: "box" })
+  expect confirming(before, each("bo", "sue")) == wrong_person
+}
+
+test "a confirmed earlier review is never changed or removed" {
+  var before = sample_state()
+  force_earlier(edit before, 2025, "box", by_ann, is_confirmed: true)
+  user_id = each("bo", "sue")
+  expect broken_rule(before, user_id, db => db.earlier.remove((2025, "box")))
+    == "a confirmed earlier review is final"
+  expect broken_rule(before, user_id, db => force_earlier(edit db, 2025, "box", by_ann))
+    == wrong_person
+}
+
 test "no run of three ends in the app, whichever of its years is saved last" {
   rule = "an earlier review makes no third year running in the app"
   (first, second) = each((2024, 2025), (2025, 2024))

@@ -284,6 +284,12 @@ pub State is saved_state.Stored {
     )
     proved require kept_recorders
 
+    kept_earlier_final = tx.keeps_rule(
+      "a confirmed earlier review is final",
+      earlier_rules.confirmed_is_final(before, after),
+    )
+    proved require kept_earlier_final
+
     kept_earlier_years = tx.keeps_rule(
       "an earlier review is from the five years before the app",
       earlier_rules.from_before_the_app(before, after),
