@@ -1,17 +1,19 @@
 import calls { ExportCall }
 import tasks
-import server/scenarios
+import server/scenarios { kill, start }
 import ./account { signed_in }
 import ./applications { Volunteer, treasurer }
 import ./assigning
 import ./board
 import ./cast { Cast, accepting, gather_with_sam, seen }
 import ./district
+import ./home
 import ./main { play }
 import ./notices { mail_to, mail_to_each }
 import ./offers { offer }
 import ./outlook
 import ./parishes
+import ./reports { reporting }
 import ./reviews
 import ./treasurers
 
@@ -306,5 +308,71 @@ test "a secretary can't record a review, join that parish, and have it confirmed
     sam.client.send(Server.earlier.remove(waiting))
     sam.client.send(recording(ann, cy, 2024, band: :large))
     confirm_earlier(cast, cy, 2024)
+  })
+}
+
+// ## Bands
+
+// Each band that's open to someone, and how many reviews they've finished in it.
+fn ladder(who: Volunteer) -> Text {
+  rungs = who.client.send(Server.home.mine())?.ladder else panic("they're a treasurer")
+  rungs.filter(it => it.is_open).map(it => "{it.band.label} {it.finished}").join(", ")
+}
+
+fn large_parishes_outlook(cast: Cast) -> List<Text> {
+  forecasts = cast.secretary.send(Server.outlook.next_year()).forecasts
+  forecasts[..2].map(it => "{it.name} {it.verdict.name}")
+}
+
+test "confirming a large parish's earlier review opens every band to its reviewer" {
+  play(() => {
+    (cast, _) = gather_with_sam(dale_band: :largest)
+    Cast { secretary, ann, cy, di, .. } = cast
+    secretary.send(recording(ann, cy, 2024, band: :large))
+    expect ladder(ann) == "Small 0"
+    expect cast.ask(ann, di) fails e and e.message.contains("haven't reached this band")
+    expect large_parishes_outlook(cast) == ["Dale depends", "Cove depends"]
+
+    confirm_earlier(cast, cy, 2024)
+    expect ladder(ann) == "Small 0, Medium 0, Large 1, Largest 0"
+    expect large_parishes_outlook(cast) == ["Dale one_person", "Cove one_person"]
+    listed = secretary.send(Server.treasurers.list()).filter(it => it.name == "Ann")[0]
+    expect (listed.ceiling, listed.finished, listed.load) == (:largest, 1, 0)
+    rows = secretary.send(Server.board.this_year()).rows
+    expect rows.filter(it => it.suggested_id == ann.id).map(it => it.name) == ["Cove", "Dale"]
+    cast.take_on(ann, cy)
+    cast.take_on(ann, di)
+
+    // It has no contact details to show, and takes no report.
+    for client in [copy ann.client, copy cy.client] {
+      expect client.send(Server.reports.one(2024, cy.parish_id)) fails e and e.kind is :not_found
+    }
+
+    expect ann.client.send(reporting(cy, "Late", year: 2024)) fails e and e.kind is :not_found
+  })
+}
+
+test "swaps, long runs and a start above Small are kept as they happened, through a restart" {
+  play(() => {
+    (cast, sam) = gather_with_sam(dale_band: :largest)
+    Cast { secretary, ann, bo, cy, di } = cast
+    for year in 2023..=2025 {
+      secretary.send(recording(ann, bo, year))
+      secretary.send(recording(bo, ann, year))
+      confirm_earlier(cast, bo, year)
+      confirm_earlier(cast, ann, year)
+    }
+
+    secretary.send(recording(di, cy, 2025, band: :medium))
+    confirm_earlier(cast, cy, 2025)
+    kill()
+    start([])
+
+    expect cast.ask(ann, bo) fails e and e.message.contains("third year running")
+    expect cast.ask(bo, ann) fails e and e.message.contains("third year running")
+    cast.ask(each(copy ann, copy bo), sam)
+    expect ladder(ann) == "Small 3, Medium 0"
+    expect ladder(di) == "Small 0, Medium 1, Large 0"
+    expect secretary.send(Server.parishes.one(cy.parish_id)).details.band is :large
   })
 }

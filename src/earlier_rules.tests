@@ -1,4 +1,5 @@
 // These tests break each rule on purpose, as a mutation with a bug might.
+import ../share/bands { Band }
 import ./review_rules { accepting, is_all_fair }
 import ./state { Checker, Treasurer, broken_rule, force, force_earlier, sample_state }
 
@@ -124,4 +125,21 @@ test "the same goes for an outside examiner, and for one who has become a treasu
     == "no outside examiner does one parish three years running"
   db.names.put("ann", "J Finch")
   expect accepting(db, "box", "ann") == "years as an outside examiner count toward three running"
+}
+
+test "only a confirmed earlier review opens bands, for its treasurer, up to one above its own" {
+  (band, wanted) = (each(Band.all), each(Band.all))
+  var db = sample_state()
+  db.parishes.put("box", state.Parish { name: "box", band })
+  db.parishes.put("dale", state.Parish { name: "dale", band: wanted })
+  (checker, is_confirmed) =
+    (each(by_ann, Checker.treasurer("cy"), Checker.outside("ann")), each(true, false))
+  force_earlier(edit db, 2025, "box", checker, is_confirmed: is_confirmed)
+  is_open =
+    wanted is :small or (checker == by_ann and is_confirmed and wanted.level <= band.level + 1)
+  broken: Text? = if is_open { none } else { "a reviewer goes up one band at a time" }
+  expect accepting(db, "dale", "ann") == broken
+
+  force(edit db, 2026, "dale", "ann", :accepted)
+  expect is_all_fair(db) == is_open
 }

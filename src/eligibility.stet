@@ -14,11 +14,11 @@ pub table Obstacle | to_reviewer: Str                                        | t
 pub data Reviewer { id: Text, home_id: Text, ceiling: Band }
 
 pub fn reviewer(db: State, id: Str) -> Reviewer? {
-  // Every band below their ceiling is one that they've finished.
+  // They've earned every band up to their ceiling.
   claim if result is some(who) and promises.skips_no_band(db) and promises.is_up_to_date(db) {
-    (who.ceiling.level <= 3 or promises.has_finished(db, id, 3, db.year))
-      and (who.ceiling.level <= 2 or promises.has_finished(db, id, 2, db.year))
-      and (who.ceiling.level <= 1 or promises.has_finished(db, id, 1, db.year))
+    (who.ceiling.level <= 3 or promises.has_earned(db, id, :largest, db.year))
+      and (who.ceiling.level <= 2 or promises.has_earned(db, id, :large, db.year))
+      and (who.ceiling.level <= 1 or promises.has_earned(db, id, :medium, db.year))
   }
 
   Reviewer { id, home_id: try db.home_of(id), ceiling: bands.ceiling(db.largest_finished(id)) }

@@ -39,8 +39,22 @@ pub fn State.places_held(self, reviewer_id: Str, year: Int) -> Int {
 
 pub fn State.home_of(self, treasurer_id: Str) -> Text? { @treasurers.get(treasurer_id)?.parish_id }
 
-// Returns the largest band that someone has been confirmed as finishing.
+// Returns the band of each review that someone has been confirmed as finishing, in the app or
+// before it.
+pub fn State.finished_bands(self, reviewer_id: Str) -> List<Band> {
+  in_app = @reviews.all_with_key(it => it.reviewer, reviewer_id).values()
+  before_app = @earlier.all_with_key(it => it.reviewer, reviewer_id).values()
+  in_app.filter(it => it.stage is :confirmed).map(it => it.band)
+    + before_app.filter(it => it.is_confirmed).map(it => it.band)
+}
+
+// Returns the largest of those bands.
 pub fn State.largest_finished(self, reviewer_id: Str) -> Band? {
+  (in_app, before_app) = (@largest_in_app(reviewer_id), @largest_before_app(reviewer_id))
+  if (before_app?.level else 0) > (in_app?.level else 0) { before_app } else { in_app }
+}
+
+fn State.largest_in_app(self, reviewer_id: Str) -> Band? {
   claim if result is some(band) {
     any key: ReviewKey {
       @reviews.row(key) is some(review)
@@ -66,6 +80,27 @@ pub fn State.largest_finished(self, reviewer_id: Str) -> Band? {
 fn State.finished_band(self, key: ReviewKey) -> Band? {
   review = try @reviews.get(key)
   if review.stage is :confirmed { review.band } else { none }
+}
+
+pub fn State.largest_before_app(self, reviewer_id: Str) -> Band? {
+  claim if result is some(band) {
+    any key: ReviewKey { promises.earned_before_app(self, reviewer_id, key) == band }
+  }
+
+  claim every key: ReviewKey {
+    if promises.earned_before_app(self, reviewer_id, key) is some(earned) {
+      result is some(band) and earned.level <= band.level
+    }
+  }
+
+  theirs = @earlier.all_with_key(it => it.reviewer, reviewer_id).keys()
+  best = try theirs.max_by(key => @confirmed_earlier_band(key)?.level else 0)
+  @confirmed_earlier_band(best)
+}
+
+fn State.confirmed_earlier_band(self, key: ReviewKey) -> Band? {
+  review = try @earlier.get(key)
+  if review.is_confirmed { review.band } else { none }
 }
 
 // Returns whether reviewing the parish in `year` would give someone three years in a row there, by

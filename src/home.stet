@@ -18,11 +18,11 @@ pub data Home { ladder: List<Rung>, parish: OwnParish? }
 // This is none for anyone who isn't a treasurer.
 export query mine(user: User, db: State, now: Now) -> Home? {
   me = try eligibility.reviewer(db, user.id)
-  theirs = db.reviews.all_with_key(it => it.reviewer, user.id).values()
+  finished = db.finished_bands(user.id)
   ladder = Band.all.map(band => Rung {
     band,
     is_open: band.level <= me.ceiling.level,
-    finished: theirs.count(review => review.band == band and review.stage is :confirmed),
+    finished: finished.count(it => it == band),
   })
 
   Home { ladder, parish: own_parish(db, user, me.home_id, now) }

@@ -1,5 +1,6 @@
 // Which parishes will lack a reviewer next year. It counts the experience that people have now, and
-// separately what they'll have if the reviews that they've accepted are all confirmed.
+// separately what they'll have if the reviews that they've accepted, and their earlier ones, are
+// all confirmed.
 import server/backend { Staff }
 import ../share/bands { Band }
 import ./account
@@ -90,9 +91,11 @@ fn prospect(db: State, id: Str) -> Prospect? {
   now = try eligibility.reviewer(db, id)
   taken =
     db.reviews.all_with_key(it => it.reviewer, id).values().filter(it => it.stage is not :asked)
+  earlier = db.earlier.all_with_key(it => it.reviewer, id).values()
+  largest = (taken.map(it => it.band) + earlier.map(it => it.band)).max_by(it => it.level)
   Prospect {
     name: account.name_of(db, id),
-    hoped: Reviewer { ..now, ceiling: bands.ceiling(taken.max_by(it => it.band.level)?.band) },
+    hoped: Reviewer { ..now, ceiling: bands.ceiling(largest) },
     places: (try db.treasurers.get(id)).places_in(db.year + 1),
     now,
   }

@@ -47,7 +47,7 @@ spec fn has_reviewed(db: State, person: Str, year: Int, parish: Str) -> Bool {
       and is_done_by(review, person))
 }
 
-pub spec fn is_done_by(review: EarlierReview, person: Str) -> Bool {
+spec fn is_done_by(review: EarlierReview, person: Str) -> Bool {
   review.checker is :treasurer(id) and id == person
 }
 
@@ -93,7 +93,7 @@ pub spec fn checked_last_two_years(db: State, person: Str, year: Int, parish: St
 }
 
 // Whether someone has been confirmed as finishing a review at that level, for `year` or before.
-pub spec fn has_finished(db: State, person: Str, level: Int, year: Int) -> Bool {
+spec fn has_finished(db: State, person: Str, level: Int, year: Int) -> Bool {
   any key: ReviewKey {
     db.reviews.row(key) is some(review)
       and review.reviewer_id == person
@@ -103,10 +103,32 @@ pub spec fn has_finished(db: State, person: Str, level: Int, year: Int) -> Bool 
   }
 }
 
-// This asks for the band just below. If any larger one would do, a review could vouch for itself.
+// The band of this earlier review, if it's that person's and its parish has confirmed it.
+pub spec fn earned_before_app(db: State, person: Str, key: ReviewKey) -> Band? {
+  if db.earlier.row(key) is some(review) and is_done_by(review, person) and review.is_confirmed {
+    review.band
+  } else {
+    none
+  }
+}
+
+spec fn was_opened_before_app(db: State, person: Str, band: Band) -> Bool {
+  any key: ReviewKey {
+    earned_before_app(db, person, key) is some(earned) and band.level <= earned.level + 1
+  }
+}
+
+// In the app this asks for the band just below. If any larger one would do, a review could vouch
+// for itself.
+pub spec fn has_earned(db: State, person: Str, band: Band, year: Int) -> Bool {
+  band is :small
+    or has_finished(db, person, band.level - 1, year)
+    or was_opened_before_app(db, person, band)
+}
+
 pub spec fn is_earned(db: State, key: ReviewKey) -> Bool {
   if db.reviews.row(key) is some(review) and review.stage is not :asked {
-    review.band is :small or has_finished(db, review.reviewer_id, review.band.level - 1, key.0)
+    has_earned(db, review.reviewer_id, review.band, key.0)
   } else {
     true
   }
@@ -141,6 +163,7 @@ pub spec fn is_eligible(db: State, person: Str, year: Int, parish: Str, band: Ba
 
 pub spec fn has_reached(db: State, person: Str, band: Band) -> Bool {
   band is :small
+    or was_opened_before_app(db, person, band)
     or (any key: ReviewKey {
       db.reviews.row(key) is some(review)
         and review.reviewer_id == person
@@ -231,7 +254,7 @@ pub proof fn a_new_district_is_fair() { claim is_fair(State {}) }
 pub proof fn requests_leave_it_fair(before: State, after: State) {
   require changes_only_requests(before, after) and after.year == before.year
   require identical(after.treasurers, before.treasurers)
-  require identical(after.parishes, before.parishes)
+  require identical(after.parishes, before.parishes) and identical(after.earlier, before.earlier)
   claim if is_fair(before) { is_fair(after) }
 }
 
@@ -239,6 +262,7 @@ pub proof fn requests_block_nothing(before: State, after: State) {
   require changes_only_requests(before, after)
   require identical(after.treasurers, before.treasurers) and identical(after.names, before.names)
   require identical(after.parishes, before.parishes) and identical(after.outside, before.outside)
+  require identical(after.earlier, before.earlier)
   claim every key: ReviewKey {
     if after.reviews.row(key) == before.reviews.row(key) and is_blocked(after, key) {
       is_blocked(before, key)

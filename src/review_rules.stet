@@ -96,12 +96,17 @@ fn is_short_run(db: State, key: ReviewKey) -> Bool {
 }
 
 // Its reviewer has been confirmed as finishing the band just below, for that year or an earlier
-// one.
+// one. From before the app, any larger band will do too.
 fn is_earned(db: State, key: ReviewKey) -> Bool {
   claim result == promises.is_earned(db, key)
 
   review = db.reviews.get(key) else return true
   if review.stage is :asked or review.band is :small { return true }
+  if db.largest_before_app(review.reviewer_id) is some(band)
+      and review.band.level <= band.level + 1 {
+    return true
+  }
+
   db.reviews.all_with_key(it => it.reviewer, review.reviewer_id).keys().any(other => {
     other.0 <= key.0
       and db.reviews.get(other) is some(earlier)

@@ -55,7 +55,7 @@ export mutation accept(edit db: State, edit tx: Tx, seen: Seen<Assignment>) {
 
   // These show the prover that the record still skips no band.
   prove if promises.is_fair(old db) {
-    band is :small or promises.has_finished(old db, tx.user_id, band.level - 1, db.year)
+    promises.has_earned(old db, tx.user_id, band, db.year)
   }
 
   prove if promises.is_fair(old db) { promises.is_earned(db, key) }

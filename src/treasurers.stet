@@ -31,7 +31,6 @@ export query list(staff: Staff, db: State) -> List<Listed> {
 
 fn listed(staff: Staff, db: State, id: Str, saved: Treasurer) -> Listed {
   contact = access.contact_for_secretary(staff, db, id) else panic("applying saves contact details")
-  theirs = db.reviews.all_with_key(it => it.reviewer, id).values()
   Listed {
     id,
     name: account.name_of(db, id),
@@ -40,7 +39,7 @@ fn listed(staff: Staff, db: State, id: Str, saved: Treasurer) -> Listed {
     parish_name: db.parish(saved.parish_id).name,
     is_serving: saved.is_serving,
     ceiling: bands.ceiling(db.largest_finished(id)),
-    finished: theirs.count(review => review.stage is :confirmed),
+    finished: db.finished_bands(id).size,
     load: eligibility.workload(db, id).size,
     places: saved.places_in(db.year),
     is_stopping: saved.last_year == db.year,

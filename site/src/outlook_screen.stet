@@ -103,7 +103,7 @@ table verdict_label(verdict: Verdict) -> Str {
 
 table standing_label(standing: Standing) -> Str {
   :ready          => "Eligible"
-  :once_confirmed => "Eligible once their current review is confirmed"
+  :once_confirmed => "Eligible once a review of theirs is confirmed"
   :third_year     => "Would be a third year running"
   :not_offering   => "Experienced enough, but not offering"
   :one_band_short => "One band short"
