@@ -7,7 +7,7 @@ import ./eligibility
 import ./parishes
 import ./state { Stage, State }
 import ./suggestions { Suggestion }
-import ./summaries { Summary }
+import ./summaries { EarlierSummary, Summary }
 
 pub type Status = needs_reviewer | asked | accepted | reported | confirmed | outside | closed
 
@@ -28,14 +28,16 @@ pub data Row {
 
 pub Row is fields.Fields
 
-// `left_over` has the reviews from earlier years that were never confirmed.
-pub data Board { rows: List<Row>, left_over: List<Summary> }
+// `left_over` has the reviews from earlier years that were never confirmed, and `waiting` has the
+// unconfirmed ones from before the app.
+pub data Board { rows: List<Row>, left_over: List<Summary>, waiting: List<EarlierSummary> }
 
 export query this_year(staff: Staff, db: State, now: Now) -> Board {
   suggested = suggestions.suggest(db)
   var board = Board {
     rows: db.parishes.all().keys().map(id => row(staff, db, id, suggested.get(id), now)),
     left_over: [],
+    waiting: [],
   }
 
   for saved in db.reviews.all() {
@@ -43,6 +45,11 @@ export query this_year(staff: Staff, db: State, now: Now) -> Board {
     if key.0 < db.year and review.stage is not :confirmed {
       board.left_over.push(summaries.summary(db, key, review, now))
     }
+  }
+
+  for saved in db.earlier.all() {
+    (key, review) = (saved.key(), saved.value())
+    if not review.is_confirmed { board.waiting.push(summaries.earlier(db, key, review)) }
   }
 
   board

@@ -1,15 +1,39 @@
 // Reviews that were done before the district used the app. A secretary records each as it happened,
 // even if the app wouldn't have allowed it, unless that makes a year in the app unfair.
 import calls { Seen }
+import extra/text_order
 import server/backend { Staff, Tx }
 import ../share/bands { Band }
 import ./access
+import ./account
 import ./notices
 import ./outside
 import ./state { Checker, EarlierReview, State }
 import ./summaries { EarlierSummary }
 
 const years_before_the_app = 5
+
+pub data Choice { id: Text, label: Text }
+
+// What the form offers. `years` has the latest first, and `treasurers` those of other parishes.
+pub data Choices { years: List<Int>, treasurers: List<Choice> }
+
+export query choices(staff: Staff, db: State, parish_id: Text) -> Choices {
+  var treasurers = List<Choice>()
+  for row in db.treasurers.all() {
+    (id, home_id) = (row.key(), row.value().parish_id)
+    if home_id != parish_id and id != staff.id {
+      treasurers.push(Choice {
+        id,
+        label: "{account.name_of(db, id)}, of {db.parish(home_id).name}",
+      })
+    }
+  }
+
+  text_order.sort_by(edit treasurers, it => it.label)
+  first = db.first_year()
+  Choices { years: List.filled_by(years_before_the_app, at => first - 1 - at), treasurers }
+}
 
 export mutation record(
   _: Staff,

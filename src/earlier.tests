@@ -1,5 +1,6 @@
 import calls { ExportCall }
 import tasks
+import test_tabs { css }
 import server/scenarios { kill, start }
 import ./account { signed_in }
 import ./applications { Volunteer, treasurer }
@@ -374,5 +375,62 @@ test "swaps, long runs and a start above Small are kept as they happened, throug
     expect ladder(ann) == "Small 3, Medium 0"
     expect ladder(di) == "Small 0, Medium 1, Large 0"
     expect secretary.send(Server.parishes.one(cy.parish_id)).details.band is :large
+  })
+}
+
+// ## The secretary's screens
+
+test "a secretary records earlier reviews, finds them waiting, and removes one" with test_tabs {
+  play(() => {
+    (cast, _) = gather_with_sam()
+    Cast { secretary, cy, .. } = cast
+    tab = secretary.open_tab("/parishes/{cy.parish_id}")
+    tab.click("Record an earlier review")
+    expect tab.texts(css("[name=year] option")) == ["2025", "2024", "2023", "2022", "2021"]
+    expect tab.value("The parish's band then") == "large"
+    tab.type("Year of the accounts", "2024")
+    tab.type("Which treasurer?", "of")
+    expect tab.texts(css("[role=option]"))
+      == ["Ann, of Ash", "Bo, of Box", "Di, of Dale", "Sam, of Elm"]
+    tab.click(css("[role=option]", text: "Ann, of Ash"))
+    tab.click("Record it")
+
+    tab.click("Record an earlier review")
+    tab.type("Who did it?", "outside")
+    tab.type("The parish's band then", "medium")
+    tab.type("The examiner's name", " ")
+    tab.click("Record it")
+    expect tab.is_visible("Enter a name of up to 100 characters.")
+    tab.type("The examiner's name", "Bo")
+    tab.click("Record it")
+    expect tab.has_text(css("dialog form"), "A treasurer here has that name.")
+    tab.type("The examiner's name", "J. Finch")
+    tab.click("Record it")
+    expect tab.texts(css(".history small")) == ["J. Finch · Medium", "Ann · Large"]
+
+    confirm_earlier(cast, cy, 2025)
+    tab.visit("/parishes")
+    expect tab.texts(css(".waiting a")) == ["Cove, 2024 accounts"]
+    tab.click("Cove, 2024 accounts")
+    expect tab.texts(css(".history .badge"))
+      == ["Before the app", "Confirmed", "Before the app", "Waiting"]
+    expect not tab.is_visible("Remove the 2025 review")
+    tab.click("Remove the 2024 review")
+    tab.click("Remove it")
+    expect tab.texts(css(".history small")) == ["J. Finch · Medium"]
+  })
+}
+
+test "a parish's own people see its earlier reviews, with no way to record or remove one"
+    with test_tabs {
+  play(() => {
+    (cast, sam) = gather_with_sam()
+    host = each(copy cast.bo, copy sam)
+    cast.secretary.send(recording(cast.ann, host, 2025))
+    tab = host.client.open_tab("/parishes/{host.parish_id}")
+    expect tab.texts(css(".history small")) == ["Ann · Small"]
+    for absent in ["Nobody has yet.", "Record an earlier review", "Remove the 2025 review"] {
+      expect not tab.is_visible(absent)
+    }
   })
 }

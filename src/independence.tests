@@ -209,6 +209,7 @@ test "a secretary sees all of their own parish's screens, with words in place of
     expect tab.texts(css(".for-another")) == [
       "Only another secretary or admin can close your own parish.",
       "Only another secretary or admin can ask a reviewer or name an outside examiner for your own parish.",
+      "Only another secretary or admin can record or remove an earlier review of your own parish.",
     ]
 
     secretary.send(Server.outside.arrange(2026, sam.parish_id, "J. Finch"))
@@ -218,6 +219,7 @@ test "a secretary sees all of their own parish's screens, with words in place of
     expect tab.texts(css(".for-another")) == [
       "Only another secretary or admin can reopen your own parish.",
       "Only another secretary or admin can cancel that for your own parish.",
+      "Only another secretary or admin can record or remove an earlier review of your own parish.",
     ]
 
     secretary.send(Server.parishes.set_closed(sam.parish_id, false))

@@ -6,9 +6,10 @@ import ../../src/assigning
 import ../../src/district { BandMeaning }
 import ../../src/outside
 import ../../src/parishes { FullParish }
-import ../../src/summaries { Summary }
 import ./band_views { BandCard, BandOptions, BandTag }
 import ./candidates { Candidates }
+import ./earlier_form { RecordButton }
+import ./earlier_views { EarlierBadges, RemoveButton }
 import ./layout { Field, ForAnother, Shell }
 import ./review_views { StageBadge }
 
@@ -51,7 +52,7 @@ view ParishScreen(id: Text) at "/parishes/{id}" in Shell {
           }
         </div>
       }
-      <History reviews={@parish.reviews}/>
+      <History parish={@parish} is_secretary={@me.is_secretary}/>
       if @me.is_secretary { <Reasons parish_id={id}/> }
     </div>
     <DetailsForm parish={@parish} year={@overview.year} bands={@overview.bands}/>
@@ -62,12 +63,12 @@ fn kept_by(names: [Text]) -> Text {
   if names.is_empty() { "No treasurer here yet" } else { "Kept by {names.join(" and ")}" }
 }
 
-view History(reviews: List<Summary>) {
+view History(parish: FullParish, is_secretary: Bool) {
   <div class="card stack">
     <h2>"Who has checked these books"</h2>
-    if reviews.is_empty() { <p class="muted">"Nobody has yet."</p> }
+    if parish.reviews.is_empty() and parish.earlier.is_empty() { <p class="muted">"Nobody has yet."</p> }
     <ul class="list history">
-      for review in reviews {
+      for review in parish.reviews {
         year = review.assignment.year
         <li>
           <div>
@@ -77,7 +78,22 @@ view History(reviews: List<Summary>) {
           <StageBadge review={review}/>
         </li>
       }
+      for row in parish.earlier key row.review.id {
+        <li>
+          <div>
+            "{row.review.year} accounts"
+            <small>"{row.review.checker_name} · " <BandTag band={row.review.band}/></small>
+          </div>
+          <EarlierBadges review={row.review}/>
+          if row.may_remove { <RemoveButton review={row.review}/> }
+        </li>
+      }
     </ul>
+    if parish.may_arrange {
+      <RecordButton parish={parish}/>
+    } else if is_secretary {
+      <ForAnother job="record or remove an earlier review of"/>
+    }
   </div>
 }
 

@@ -5,9 +5,10 @@ import ../../src/assigning { Pairing }
 import ../../src/board { Row }
 import ../../src/district
 import ../../src/parishes
-import ../../src/summaries { Summary }
+import ../../src/summaries { EarlierSummary, Summary }
 import ./band_views { BandOptions }
 import ./board_table { BoardTable }
+import ./earlier_views { EarlierBadges }
 import ./layout { Field, Shell }
 import ./review_views { StageBadge, year_line }
 
@@ -45,6 +46,7 @@ view ParishesScreen() at "/parishes" in Shell {
     <BoardTable rows={@current.rows} year={@overview.year}/>
   }
   if not @current.left_over.is_empty() { <LeftOver reviews={@current.left_over}/> }
+  if not @current.waiting.is_empty() { <Waiting reviews={@current.waiting}/> }
   if @is_adding { <NewParishDialog on.close={@is_adding = false}/> }
 }
 
@@ -62,6 +64,7 @@ view FirstSteps() {
         <a href="/treasurers">"Treasurers"</a>
         ". As they offer to review, you'll get suggestions here."
       </li>
+      <li>"Before you ask anyone, open each parish and record its earlier reviews."</li>
     </ol>
   </div>
 }
@@ -93,6 +96,23 @@ view LeftOver(reviews: List<Summary>) {
             <small>{review.reviewer_name}</small>
           </div>
           <StageBadge review={review}/>
+        </li>
+      }
+    </ul>
+  </section>
+}
+
+view Waiting(reviews: List<EarlierSummary>) {
+  <section class="waiting">
+    <h2>"Earlier reviews waiting to be confirmed"</h2>
+    <ul class="list">
+      for review in reviews {
+        <li>
+          <div>
+            <a href="/parishes/{review.parish_id}">"{review.parish_name}, {review.year} accounts"</a>
+            <small>{review.checker_name}</small>
+          </div>
+          <EarlierBadges review={review}/>
         </li>
       }
     </ul>
