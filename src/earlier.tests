@@ -434,3 +434,41 @@ test "a parish's own people see its earlier reviews, with no way to record or re
     }
   })
 }
+
+// ## The first screen
+
+test "a parish answers from its first screen, even if it has closed" with test_tabs {
+  play(() => {
+    (cast, _) = gather_with_sam()
+    Cast { secretary, ann, bo, cy, .. } = cast
+    secretary.send(Server.parishes.set_closed(cy.parish_id, each(false, true)))
+    secretary.send(recording(ann, cy, 2024, band: :large))
+    secretary.send(recording_outsider("J. Finch", cy, 2025))
+    (anns, cys) = (ann.client.open_tab("/"), cy.client.open_tab("/"))
+    expect anns.texts(css(".taken small")) == ["Large · 2024 accounts"]
+    expect anns.texts(css(".taken .badge")) == ["Before the app", "Waiting"]
+    expect anns.count(css(".to-confirm")) == 0
+    expect not bo.client.open_tab("/").has_text(css("main"), "Before the app")
+    expect bo.client.send(Server.parishes.one(cy.parish_id)) fails e and e.kind is :not_found
+
+    expect cys.texts(css(".to-confirm h2"))
+      == ["Did J. Finch review your 2025 accounts?", "Did Ann review your 2024 accounts?"]
+    expect cys.texts(css(".to-confirm p")) == [
+      "Before the app · Outside examiner · Cove was then Small",
+      "Before the app · Cove was then Large",
+    ]
+
+    cys.click("That's wrong for 2025")
+    cys.click("Yes, it's wrong")
+    cys.click("Confirm the 2024 review")
+    cys.click("Yes, that's right")
+    expect cys.count(css(".to-confirm")) == 0
+    expect history(cast, cy).map(it => (it.year, it.is_confirmed)) == [(2024, true)]
+
+    anns.reload()
+    expect anns.texts(css(".taken .badge")) == ["Before the app", "Confirmed"]
+    expect anns.texts(css(".ladder small"))
+      == ["Open to you", "Open to you", "1 done", "Open to you"]
+    expect not anns.has_text(css("main"), "@") and not cys.has_text(css("main"), "@")
+  })
+}

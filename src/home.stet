@@ -1,10 +1,10 @@
-// What a treasurer's first screen shows, besides their own reviews and their offer.
+// What a treasurer's first screen shows, besides their own reviews in the app and their offer.
 import server/backend { Now, User }
 import ../share/bands { Band }
 import ./access
 import ./eligibility
 import ./state { State }
-import ./summaries { Summary }
+import ./summaries { EarlierSummary, Summary }
 
 // `finished` counts their confirmed reviews in that band.
 pub data Rung { key band: Band, is_open: Bool, finished: Int }
@@ -12,8 +12,14 @@ pub data Rung { key band: Band, is_open: Bool, finished: Int }
 // `reviews` has this year's, and any earlier one that still needs confirming.
 pub data OwnParish { id: Text, name: Text, reviews: List<Summary>, examiner: Text? }
 
-// Someone who has handed over the books has no `parish`.
-pub data Home { ladder: List<Rung>, parish: OwnParish? }
+// Someone who has handed over the books has no `parish`. `earlier` has the reviews that they did
+// before the app, and `to_confirm` those that their parish has to answer for, even if it's closed.
+pub data Home {
+  ladder: List<Rung>,
+  parish: OwnParish?,
+  earlier: List<EarlierSummary>,
+  to_confirm: List<EarlierSummary>,
+}
 
 // This is none for anyone who isn't a treasurer.
 export query mine(user: User, db: State, now: Now) -> Home? {
@@ -25,7 +31,21 @@ export query mine(user: User, db: State, now: Now) -> Home? {
     finished: finished.count(it => it == band),
   })
 
-  Home { ladder, parish: own_parish(db, user, me.home_id, now) }
+  theirs = db.earlier.all_with_key(it => it.reviewer, user.id).reversed()
+  Home {
+    ladder,
+    parish: own_parish(db, user, me.home_id, now),
+    earlier: theirs.map(row => summaries.earlier(db, row.key(), row.value())),
+    to_confirm: to_confirm(db, user, me.home_id),
+  }
+}
+
+fn to_confirm(db: State, user: User, parish_id: Str) -> List<EarlierSummary> {
+  if not access.is_serving(db, user.id, parish_id) { return [] }
+  recorded = db.earlier.all_with_key(it => it.parish, parish_id).reversed()
+  recorded
+    .map(row => summaries.earlier(db, row.key(), row.value()))
+    .filter(it => not it.is_confirmed)
 }
 
 fn own_parish(db: State, user: User, id: Str, now: Moment) -> OwnParish? {

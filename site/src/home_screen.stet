@@ -6,8 +6,9 @@ import ../../src/district
 import ../../src/home { OwnParish }
 import ../../src/offers
 import ../../src/reviews
-import ../../src/summaries { Summary }
+import ../../src/summaries { EarlierSummary, Summary }
 import ./band_views { BandTag }
+import ./earlier_views { EarlierBadges, EarlierQuestion }
 import ./ladder { Ladder }
 import ./layout { Shell }
 import ./offer_form { OfferForm }
@@ -34,8 +35,9 @@ view HomeScreen() at "/" in Shell {
         for request in @my_reviews if request.assignment.stage is :asked {
           <Request review={request}/>
         }
+        for review in mine.to_confirm { <EarlierQuestion review={review}/> }
         if mine.parish is some(parish) { <OwnParishCard parish={parish} year={@overview.year}/> }
-        <ReviewList taken={@my_reviews.filter(it => it.assignment.stage is not :asked)}/>
+        <ReviewList taken={@my_reviews.filter(it => it.assignment.stage is not :asked)} earlier={mine.earlier}/>
       </div>
       <div class="stack">
         <Ladder rungs={mine.ladder}/>
@@ -108,10 +110,10 @@ view OwnParishCard(parish: OwnParish, year: Int) {
   </div>
 }
 
-view ReviewList(taken: List<Summary>) {
+view ReviewList(taken: List<Summary>, earlier: List<EarlierSummary>) {
   <div class="card stack taken">
     <h2>"Whose books you check"</h2>
-    if taken.is_empty() {
+    if taken.is_empty() and earlier.is_empty() {
       <p class="muted">"The reviews that you accept will be listed here."</p>
     }
     <ul class="list">
@@ -123,6 +125,15 @@ view ReviewList(taken: List<Summary>) {
             <small><BandTag band={assignment.band}/>" · {assignment.year} accounts"</small>
           </div>
           <StageBadge review={review}/>
+        </li>
+      }
+      for review in earlier {
+        <li>
+          <div>
+            {review.parish_name}
+            <small><BandTag band={review.band}/>" · {review.year} accounts"</small>
+          </div>
+          <EarlierBadges review={review}/>
         </li>
       }
     </ul>
