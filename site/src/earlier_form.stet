@@ -43,6 +43,7 @@ view RecordForm(parish: FullParish, choices: Choices, on.done) {
     await Server.earlier.record(year, parish.id, :outside(examiner), band)
   }
 
+  // allow(unchecked-edit): today's band is only suggested, and recording replaces nothing.
   <form
     on.submit={
       if @kind is :treasurer { await record_treasurer(form) } else { await record_outsider(form) }

@@ -1,0 +1,1 @@
+#earlier-reviewer { width: 100% }
