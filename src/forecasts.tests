@@ -38,7 +38,16 @@ fn open_as_foreseen(edit pair: Pair) {
   expect can_cover(pair.model, safe.map(it => place_of(it)))
 
   // The rest of the outlook is about what happens if the reviews that were under way are confirmed.
-  for entry in under_way { confirm(edit pair, entry.year, entry.place) }
+  for entry in under_way {
+    host = serving_host(edit pair, entry.place)
+    expect pair.step(:act(:confirm, host, entry.year, entry.place)) is none
+  }
+
+  for review in pair.model.earlier.filter(it => not it.is_confirmed) {
+    host = serving_host(edit pair, review.place)
+    expect pair.step(:settle(:confirm, host, review.year, review.place)) is none
+  }
+
   expect foreseen.supply.map(it => it.ready + it.hoped_for) == places_by_band(pair)
   is_anyone_climbing = foreseen.supply.any(it => it.hoped_for > 0)
   for at, forecast in foreseen.forecasts {
@@ -56,16 +65,17 @@ fn place_of(forecast: Forecast) -> Place {
 // The outlook expects these requests to be accepted.
 fn accept_second_years(edit pair: Pair) {
   for entry in pair.model.entries.filter(it => it.stage is :asked) {
-    if pair.model.entry(entry.year - 1, entry.place)?.person == entry.person {
+    if pair.model.doer(entry.year - 1, entry.place) == :treasurer(entry.person) {
       _ = pair.step(:act(:accept, entry.person, entry.year, entry.place))
     }
   }
 }
 
-fn confirm(edit pair: Pair, year: Int, place: Place) {
+// Returns someone who can confirm for a parish, having undone any handover of theirs.
+fn serving_host(edit pair: Pair, place: Place) -> Person {
   host = Person.all.first_where(it => it.home == place) else panic("each has a treasurer")
   expect pair.step(:set_serving(host, true)) is none
-  expect pair.step(:act(:confirm, host, year, place)) is none
+  host
 }
 
 // What came of asking someone. `refusal` is "" if they were asked, and went on to accept.

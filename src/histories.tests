@@ -7,15 +7,21 @@ import ./applications { Volunteer, treasurer }
 import ./assigning
 import ./board
 import ./district
+import ./earlier
 import ./home
 import ./main { play }
-import ./model { Act, Caller, Entry, Model, Person, Place, Step, admin, draw_history, first_year }
+import ./model {
+  Act, Caller, Doer, Earlier, Entry, Fate, Model, Person, Place, Step, admin, draw_history,
+  first_year,
+}
 import ./offers { offer }
 import ./outside
 import ./parishes
 import ./people
 import ./reports { ReportForm }
 import ./reviews
+import ./state { Checker }
+import ./summaries { EarlierSummary }
 import ./treasurers
 
 with scenarios
@@ -89,6 +95,27 @@ fn Pair.send(edit self, step: Step) fails CallError {
       @client(by).send(Server.outside.arrange(year, @parish_id(place), examiner.name))
     :cancel(by, place) => @client(by).send(Server.outside.cancel(year, @parish_id(place)))
     :open_year(by) => @client(by).send(Server.district.open_year(year))
+    :record(by, of_year, place, doer, band) =>
+      @client(by).send(Server.earlier.record(of_year, @parish_id(place), @checker(doer), band))
+    :settle(fate, by, of_year, place) => @settle(fate, @client(by), of_year, @parish_id(place))
+  }
+}
+
+fn Pair.checker(self, doer: Doer) -> Checker {
+  match doer {
+    :treasurer(person) => :treasurer(@id(person))
+    :outside(examiner) => :outside(examiner.name)
+  }
+}
+
+fn Pair.settle(self, fate: Fate, client: TestClient, year: Int, parish_id: Str) {
+  rows = @secretary.send(Server.parishes.one(parish_id)).earlier
+  seen =
+    Seen.of(rows.first_where(it => it.review.year == year)?.review else panic("it's not listed"))
+  match fate {
+    :confirm => client.send(Server.earlier.confirm(seen))
+    :dispute => client.send(Server.earlier.dispute(seen))
+    :remove => client.send(Server.earlier.remove(seen))
   }
 }
 
@@ -122,8 +149,21 @@ fn Pair.compare_person(self, person: Person) {
     (it.year, Text(it.place.name), it.stage, band, @model.is_blocked(it))
   })
 
-  ladder = @client(person).send(Server.home.mine())?.ladder else []
-  expect ladder.count(it => it.is_open) == min(@model.top_level(person), 4)
+  screen = @client(person).send(Server.home.mine()) else panic("they're a treasurer")
+  expect screen.ladder.count(it => it.is_open) == min(@model.top_level(person), 4)
+  @compare_earlier(screen.earlier, @model.earlier.filter(it => it.doer == :treasurer(person)))
+  @compare_earlier(
+    screen.to_confirm,
+    @model.earlier.filter(it => @model.serves(person, it.place) and not it.is_confirmed),
+  )
+}
+
+fn Pair.compare_earlier(self, shown: [EarlierSummary], expected: [Earlier]) {
+  newest_first = expected.sorted_by(it => (-it.year, -Int(it.place)))
+  expect shown.map(it => (it.year, it.parish_name, it.checker, it.band, it.is_confirmed))
+    == newest_first.map(
+      it => (it.year, Text(it.place.name), @checker(it.doer), it.band, it.is_confirmed)
+    )
 }
 
 // The secretary is offered just the people who can be asked.

@@ -25,6 +25,10 @@ pub table Place | first_band: Band {
 pub type Examiner = finch | wren
 pub type Act = accept | report | confirm | decline | withdraw
 
+// Who did an earlier review, and what becomes of one that's waiting.
+pub type Doer = treasurer(Person) | outside(Examiner)
+pub type Fate = confirm | dispute | remove
+
 // Who takes a step. The admin is no treasurer, and so is no Person.
 pub type Caller = Person?
 pub const admin: Caller = none
@@ -41,6 +45,8 @@ pub type Step =
   | arrange(Caller, Place, Examiner)
   | cancel(Caller, Place)
   | open_year(Caller)
+  | record(Caller, year: Int, Place, Doer, Band)
+  | settle(Fate, Caller, year: Int, Place)
 
 pub type Refusal =
   | own_parish
@@ -57,6 +63,10 @@ pub type Refusal =
   | lowers_own_band
   | still_under_way
   | third_outside_year
+  | names_themselves
+  | not_before_the_app
+  | already_recorded
+  | makes_third_year
 
 pub data Entry {
   year: Int,
@@ -66,6 +76,8 @@ pub data Entry {
   band: Band,
   has_report: Bool = false,
 }
+
+pub data Earlier { year: Int, place: Place, doer: Doer, band: Band, is_confirmed: Bool = false }
 
 pub data Member { is_serving: Bool = true, places: Int = 2, last_year: Int? = none }
 pub data Listing { band: Band, next_band: Band? = none, is_closed: Bool = false }
@@ -77,12 +89,27 @@ pub data Model {
   year: Int = first_year,
   entries: List<Entry> = [],
   examiners: List<(Int, Place, Examiner)> = [],
+  earlier: List<Earlier> = [],
   members: List<Member> = List.filled(Person.all.size, Member {}),
   listings: List<Listing> = Place.all.map(place => Listing { band: place.first_band }),
 }
 
 pub fn Model.entry(self, year: Int, place: Place) -> Entry? {
   @entries.first_where(it => it.year == year and it.place == place)
+}
+
+pub fn Model.recorded(self, year: Int, place: Place) -> Earlier? {
+  @earlier.first_where(it => it.year == year and it.place == place)
+}
+
+// Who took on a parish's year, in the app or before it.
+pub fn Model.doer(self, year: Int, place: Place) -> Doer? {
+  if @entry(year, place) is some(it) and it.stage is not :asked { return :treasurer(it.person) }
+  if @examiners.first_where(it => it.0 == year and it.1 == place) is some(noted) {
+    return :outside(noted.2)
+  }
+
+  @recorded(year, place)?.doer
 }
 
 pub fn Model.band(self, place: Place) -> Band { @listings[Int(place)].band }
@@ -95,15 +122,15 @@ fn is_secretary(caller: Caller) -> Bool { caller is none | some(:di) }
 
 pub fn Model.top_level(self, person: Person) -> Int {
   finished = @entries.filter(it => it.person == person and it.stage is :confirmed)
-  (finished.map(it => it.band.level).max() else 0) + 1
+  earlier = @earlier.filter(it => it.doer == :treasurer(person) and it.is_confirmed)
+  ((finished.map(it => it.band.level) + earlier.map(it => it.band.level)).max() else 0) + 1
 }
 
 fn Model.bar(self, person: Person, place: Place) -> Refusal? {
   taken = @entries.filter(it => it.stage is not :asked)
-  lately = taken.filter(it => it.person == person and it.place == place and it.year >= @year - 2)
   if person.home == place { return :own_parish }
   if @band(place).level > @top_level(person) { return :too_large }
-  if lately.size == 2 { return :third_year }
+  if [1, 2].all(ago => @doer(@year - ago, place) == :treasurer(person)) { return :third_year }
   if taken.any(it => it.year == @year and it.place == person.home and it.person.home == place) {
     return :swap
   }
@@ -137,7 +164,9 @@ pub fn Model.refusal(self, step: Step) -> Refusal? {
         | :act(:withdraw, by, _, place)
         | :set_closed(by, place, _)
         | :arrange(by, place, _)
-        | :cancel(by, place) => {
+        | :cancel(by, place)
+        | :record(by, _, place, _, _)
+        | :settle(:remove, by, _, place) => {
       if not is_secretary(by) { return :wrong_person }
       if by?.home == place { return :for_another_secretary }
     }
@@ -186,9 +215,27 @@ pub fn Model.refusal(self, step: Step) -> Refusal? {
     }
     :arrange(_, place, name) => {
       if not @is_in_need(place) { return :not_needed }
-      if @examiners.has((@year - 1, place, name)) and @examiners.has((@year - 2, place, name)) {
+      if [1, 2].all(ago => @doer(@year - ago, place) == :outside(name)) {
         return :third_outside_year
       }
+    }
+    :record(by, year, place, doer, _) => {
+      first = (@entries.map(it => it.year) + @examiners.map(it => it.0)).min() else @year
+      if doer is :treasurer(person) and by == person { return :names_themselves }
+      if doer is :treasurer(person) and person.home == place { return :own_parish }
+      if year >= first or year < first - 5 { return :not_before_the_app }
+      if @recorded(year, place) is not none { return :already_recorded }
+      for last in first..=min(@year, year + 2) {
+        if [last - 2, last - 1, last].all(it => it == year or @doer(it, place) == doer) {
+          return :makes_third_year
+        }
+      }
+    }
+    :settle(fate, by, year, place) => {
+      review = @recorded(year, place) else panic("only a review that exists is settled")
+      if fate is not :remove and not @serves(by, place) { return :wrong_person }
+      if review.doer is :treasurer(person) and by == person { return :names_themselves }
+      if review.is_confirmed { return :wrong_stage }
     }
     :offer(_, _, _) | :set_serving(_, _) | :disable(_) | :cancel(_, _) | :open_year(_) => {}
   }
@@ -237,6 +284,13 @@ pub fn Model.apply(edit self, step: Step) {
       @examiners.push((now, place, name))
     }
     :cancel(_, place) => @examiners.retain(it => it.0 != now or it.1 != place)
+    :record(_, year, place, doer, band) => @earlier.push(Earlier { year, place, doer, band })
+    :settle(:confirm, _, year, place) => {
+      for edit it in @earlier {
+        if it.year == year and it.place == place { it.is_confirmed = true }
+      }
+    }
+    :settle(_, _, year, place) => @earlier.retain(it => it.year != year or it.place != place)
     :open_year(_) => {
       @year += 1
       @entries.retain(it => it.stage is not :asked)
@@ -261,7 +315,7 @@ fn Model.erase(edit self, year: Int, place: Place) {
 
 // ## Drawing a history
 
-const steps_a_year = 50
+const steps_a_year = 60
 
 // Returns the steps of four years.
 pub fn draw_history(seed: u64) -> List<Step> {
@@ -283,9 +337,12 @@ pub fn draw_history(seed: u64) -> List<Step> {
 // review along, and toward the rarer rules.
 pub fn draw_year(start: Model, edit rng: random.Rng) -> List<Step> {
   var model = copy start, steps = List<Step>()
-  for _ in 0..steps_a_year {
-    var step = draw_step(model, edit rng)
-    while is_dull(model.refusal(step)) and rng.below(8) > 0 { step = draw_step(model, edit rng) }
+  for at in 0..steps_a_year {
+    var step = draw_step(model, at, edit rng)
+    while is_dull(model.refusal(step)) and rng.below(8) > 0 {
+      step = draw_step(model, at, edit rng)
+    }
+
     model.apply(step)
     steps.push(step)
   }
@@ -296,10 +353,12 @@ pub fn draw_year(start: Model, edit rng: random.Rng) -> List<Step> {
 fn is_dull(refusal: Refusal?) -> Bool {
   refusal is some(
     :not_needed | :wrong_person | :for_another_secretary | :wrong_stage | :own_parish | :too_large
+      | :already_recorded
   )
 }
 
-fn draw_step(model: Model, edit rng: random.Rng) -> Step {
+fn draw_step(model: Model, at: Int, edit rng: random.Rng) -> Step {
+  if at % 6 == 0 { return draw_earlier(model, edit rng) }
   (person, place) = (pick(Person.all, edit rng), pick(Place.all, edit rng))
   leader = Person.all.max_by(it => model.top_level(it)) else person
   by = pick([admin, some(Person.di)], edit rng)
@@ -342,6 +401,21 @@ fn draw_act(model: Model, edit rng: random.Rng) -> Step {
 
   by = if rng.below(6) == 0 { some(pick(Person.all, edit rng)) } else { pick(likely, edit rng) }
   :act(act, by, entry.year, entry.place)
+}
+
+fn draw_earlier(model: Model, edit rng: random.Rng) -> Step {
+  (person, place) = (pick(Person.all, edit rng), pick(Place.all, edit rng))
+  by = pick([admin, some(Person.di), some(person)], edit rng)
+  if not model.earlier.is_empty() and rng.below(2) == 0 {
+    review = pick(model.earlier, edit rng)
+    host = Person.all.first_where(it => it.home == review.place)
+    return :settle(pick(Fate.all, edit rng), pick([by, host], edit rng), review.year, review.place)
+  }
+
+  year = first_year - pick([0, 1, 1, 1, 1, 2, 2, 2, 3, 5, 6], edit rng)
+  anyone: Doer = if rng.below(4) == 0 { :outside(:finch) } else { :treasurer(person) }
+  doer = model.doer(year + pick([-1, 1, 1, 2], edit rng), place) else anyone
+  :record(by, year, place, doer, pick([Band.small, pick(Band.all, edit rng)], edit rng))
 }
 
 fn pick<T: Copy>(choices: [T], edit rng: random.Rng) -> T { copy choices[rng.below(choices.size)] }
