@@ -6,7 +6,9 @@ import server/backend { Staff, User }
 import server/private_rows
 import ./promises
 import ./roles { Role }
-import ./state { Checker, Contact, EarlierReview, Parish, Report, Review, ReviewKey, State, Treasurer }
+import ./state {
+  Checker, Contact, EarlierReview, Parish, Report, Review, ReviewKey, State, Treasurer,
+}
 
 pub fn is_secretary(user: User) -> Bool { user.role >= Role.secretary.rank() }
 pub fn is_admin(user: User) -> Bool { user.role >= Role.admin.rank() }
@@ -100,7 +102,9 @@ pub fn report(db: State, user: User, key: ReviewKey) -> Report? {
 // ## Earlier reviews
 
 pub fn may_remove(db: State, user: User, parish_id: Str, review: EarlierReview) -> Bool {
-  oversees(db, user, parish_id) and not review.is_confirmed and not db.is_checker(user.id, review.checker)
+  oversees(db, user, parish_id)
+    and not review.is_confirmed
+    and not db.is_checker(user.id, review.checker)
 }
 
 // For a mutation that takes `Staff`, before it records or removes one.

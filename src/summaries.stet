@@ -49,7 +49,8 @@ pub fn summary(db: State, key: ReviewKey, review: Review, now: Moment) -> Summar
   }
 }
 
-// A review from before the app. As with an Assignment, a decision sends back the one that it showed.
+// A review from before the app. As with an Assignment, a decision sends back the one that it
+// showed.
 pub data EarlierSummary {
   key id: Text,
   year: Int,

@@ -13,7 +13,9 @@ pub view RecordButton(parish: FullParish) {
   var is_open = false
 
   <div><button on.click={@is_open = true}>"Record an earlier review"</button></div>
-  if @is_open { <RecordDialog parish={parish} on.close={@is_open = false}/> }
+  if @is_open {
+    <RecordDialog parish={parish} on.close={@is_open = false}/>
+  }
 }
 
 view RecordDialog(parish: FullParish, on.close) {
@@ -51,7 +53,9 @@ view RecordForm(parish: FullParish, choices: Choices, on.done) {
     }
   >
     <h2>"An earlier review of {parish.details.name}"</h2>
-    <p class="muted">"Record it as it happened. The parish's treasurers are asked to confirm it."</p>
+    <p class="muted">
+      "Record it as it happened. The parish's treasurers are asked to confirm it."
+    </p>
     <label>
       "Year of the accounts"
       <select name="year">

@@ -27,7 +27,9 @@ pub view RemoveButton(review: EarlierSummary) {
     }
   }
 
-  <button class="small" aria-label="Remove the {review.year} review" on.click={await remove()}>"Remove"</button>
+  <button class="small" aria-label="Remove the {review.year} review" on.click={await remove()}>
+    "Remove"
+  </button>
 }
 
 // Asks the parish to confirm an earlier review, or to say that it's wrong.
@@ -46,7 +48,12 @@ pub view EarlierQuestion(review: EarlierSummary) {
   fn dispute() {
     question = "Is the {review.year} review recorded wrongly?"
     detail = "It will be removed, and whoever recorded it will be told."
-    if await dialog.confirm(question, detail: detail, accept: "Yes, it's wrong", is_destructive: true) {
+    if await dialog.confirm(
+      question,
+      detail: detail,
+      accept: "Yes, it's wrong",
+      is_destructive: true,
+    ) {
       await Server.earlier.dispute(@decision.seen)
     }
   }
@@ -60,8 +67,16 @@ pub view EarlierQuestion(review: EarlierSummary) {
       <BandTag band={review.band}/>
     </p>
     <div class="row">
-      <button class="primary" aria-label="Confirm the {review.year} review" on.click={await confirm()}>"Confirm"</button>
-      <button aria-label="That's wrong for {review.year}" on.click={await dispute()}>"That's wrong"</button>
+      <button
+        class="primary"
+        aria-label="Confirm the {review.year} review"
+        on.click={await confirm()}
+      >
+        "Confirm"
+      </button>
+      <button aria-label="That's wrong for {review.year}" on.click={await dispute()}>
+        "That's wrong"
+      </button>
     </div>
   </div>
 }

@@ -37,7 +37,10 @@ view HomeScreen() at "/" in Shell {
         }
         for review in mine.to_confirm { <EarlierQuestion review={review}/> }
         if mine.parish is some(parish) { <OwnParishCard parish={parish} year={@overview.year}/> }
-        <ReviewList taken={@my_reviews.filter(it => it.assignment.stage is not :asked)} earlier={mine.earlier}/>
+        <ReviewList
+          taken={@my_reviews.filter(it => it.assignment.stage is not :asked)}
+          earlier={mine.earlier}
+        />
       </div>
       <div class="stack">
         <Ladder rungs={mine.ladder}/>

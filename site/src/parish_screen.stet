@@ -66,7 +66,9 @@ fn kept_by(names: [Text]) -> Text {
 view History(parish: FullParish, is_secretary: Bool) {
   <div class="card stack">
     <h2>"Who has checked these books"</h2>
-    if parish.reviews.is_empty() and parish.earlier.is_empty() { <p class="muted">"Nobody has yet."</p> }
+    if parish.reviews.is_empty() and parish.earlier.is_empty() {
+      <p class="muted">"Nobody has yet."</p>
+    }
     <ul class="list history">
       for review in parish.reviews {
         year = review.assignment.year

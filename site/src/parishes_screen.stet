@@ -109,7 +109,9 @@ view Waiting(reviews: List<EarlierSummary>) {
       for review in reviews {
         <li>
           <div>
-            <a href="/parishes/{review.parish_id}">"{review.parish_name}, {review.year} accounts"</a>
+            <a href="/parishes/{review.parish_id}">
+              "{review.parish_name}, {review.year} accounts"
+            </a>
             <small>{review.checker_name}</small>
           </div>
           <EarlierBadges review={review}/>

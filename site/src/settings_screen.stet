@@ -82,7 +82,9 @@ view FirstYearForm(calendar: Calendar) {
   // allow(unchecked-edit): the year is only suggested, and can be chosen again until reviews begin.
   <form class="card" on.submit={await Server.district.start_from(form)}>
     <h2>"Starting from another year?"</h2>
-    <p>"Until you ask a reviewer or record an earlier review, you can choose which accounts to start with."</p>
+    <p>
+      "Until you ask a reviewer or record an earlier review, you can choose which accounts to start with."
+    </p>
     <label>
       "First year"
       <select name="year" value="{calendar.year}">
