@@ -8,6 +8,7 @@ import ./access
 import ./account
 import ./notices
 import ./outside
+import ./promises
 import ./state { Checker, EarlierReview, State }
 import ./summaries { EarlierSummary }
 
@@ -94,6 +95,13 @@ export mutation remove(_: Staff, edit db: State, edit tx: Tx, seen: Seen<Earlier
 }
 
 export mutation confirm(edit db: State, edit tx: Tx, seen: Seen<EarlierSummary>) {
+  // It opens every band up to one above the one that the parish was shown.
+  claim if succeeds and seen.value.checker is :treasurer(id) {
+    every band: Band {
+      if band.level <= seen.value.band.level + 1 { promises.has_reached(db, id, band) }
+    }
+  }
+
   (year, parish_id) = seen.value.key()
   access.check_answers_for(db, tx.user_id, parish_id)
   review = still_waiting(db, seen)

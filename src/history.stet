@@ -50,6 +50,10 @@ pub fn State.finished_bands(self, reviewer_id: Str) -> List<Band> {
 
 // Returns the largest of those bands.
 pub fn State.largest_finished(self, reviewer_id: Str) -> Band? {
+  claim every band: Band {
+    promises.has_reached(self, reviewer_id, band) == (band.level <= (result?.level else 0) + 1)
+  }
+
   (in_app, before_app) = (@largest_in_app(reviewer_id), @largest_before_app(reviewer_id))
   if (before_app?.level else 0) > (in_app?.level else 0) { before_app } else { in_app }
 }
@@ -140,10 +144,14 @@ pub fn State.third_year_after(self, checker: Checker, year: Int, parish_id: Str)
 }
 
 pub fn State.is_taken_in_app(self, year: Int, parish_id: Str) -> Bool {
+  claim result == promises.is_taken_in_app(self, (year, parish_id))
+
   @reviewer_of(year, parish_id) is not none or @outside.has((year, parish_id))
 }
 
 pub fn State.is_by(self, checker: Checker, year: Int, parish_id: Str) -> Bool {
+  claim result == promises.is_by(self, checker, year, parish_id)
+
   match checker {
     :treasurer(id) => @has_checked(id, year, parish_id)
     :outside(name) => @is_examiner(name, year, parish_id)
@@ -168,6 +176,8 @@ pub fn State.has_checked(self, id: Str, year: Int, parish_id: Str) -> Bool {
 }
 
 pub fn State.is_checker(self, user_id: Str, checker: Checker) -> Bool {
+  claim result == promises.is_checker(self, user_id, checker)
+
   match checker {
     :treasurer(id) => id == user_id
     :outside(name) => @is_named(user_id, name)
@@ -188,5 +198,6 @@ fn State.is_named(self, id: Str, name: Str) -> Bool {
 
 fn State.is_examiner(self, name: Str, year: Int, parish_id: Str) -> Bool {
   (@outside.get((year, parish_id)) is some(noted) and name_key(noted) == name_key(name))
-    or (@earlier.get((year, parish_id))?.checker is some(:outside(recorded)) and name_key(recorded) == name_key(name))
+    or (@earlier.get((year, parish_id))?.checker is some(:outside(recorded))
+      and name_key(recorded) == name_key(name))
 }

@@ -2,7 +2,7 @@
 // code with the rules and mutations that it judges, apart from how two names are compared.
 import ../share/bands { Band }
 import ./names { name_key }
-import ./state { EarlierReview, Name, ReviewKey, State }
+import ./state { Checker, EarlierReview, Name, ReviewKey, State }
 import ./summaries { Assignment }
 
 // Whether someone has accepted a parish's review for a year, whatever has happened since.
@@ -16,6 +16,12 @@ pub spec fn is_reviewing(db: State, person: Str, year: Int, parish: Str) -> Bool
 // Whether a parish's year has a review, a request or an outside examiner that was made in the app.
 pub spec fn is_in_app(db: State, key: ReviewKey) -> Bool {
   db.reviews.row(key) is not none or db.outside.row(key) is not none
+}
+
+// The same, leaving out a mere request.
+pub spec fn is_taken_in_app(db: State, key: ReviewKey) -> Bool {
+  (db.reviews.row(key) is some(review) and review.stage is not :asked)
+    or db.outside.row(key) is not none
 }
 
 pub spec fn is_from(db: State, person: Str, parish: Str) -> Bool {
@@ -69,7 +75,8 @@ pub spec fn would_be_third_year(db: State, person: Str, year: Int, parish: Str) 
 spec fn is_examining(db: State, name: Name, year: Int, parish: Str) -> Bool {
   Int.min_value() <= year <= Int.max_value()
     and ((db.outside.row((year, parish)) is some(noted) and name_key(noted) == name_key(name))
-      or (db.earlier.row((year, parish))?.checker is some(:outside(recorded)) and name_key(recorded) == name_key(name)))
+      or (db.earlier.row((year, parish))?.checker is some(:outside(recorded))
+        and name_key(recorded) == name_key(name)))
 }
 
 pub spec fn would_be_third_outside_year(db: State, name: Name, year: Int, parish: Str) -> Bool {
@@ -86,6 +93,16 @@ pub spec fn is_named(db: State, person: Str, name: Str) -> Bool {
 pub spec fn has_checked(db: State, person: Str, year: Int, parish: Str) -> Bool {
   has_reviewed(db, person, year, parish)
     or (db.names.row(person) is some(name) and is_examining(db, name, year, parish))
+}
+
+pub spec fn is_checker(db: State, person: Str, checker: Checker) -> Bool {
+  (checker is :treasurer(id) and id == person)
+    or (checker is :outside(name) and is_named(db, person, name))
+}
+
+pub spec fn is_by(db: State, checker: Checker, year: Int, parish: Str) -> Bool {
+  (checker is :treasurer(id) and has_checked(db, id, year, parish))
+    or (checker is :outside(name) and is_examining(db, name, year, parish))
 }
 
 pub spec fn checked_last_two_years(db: State, person: Str, year: Int, parish: Str) -> Bool {

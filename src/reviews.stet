@@ -54,9 +54,7 @@ export mutation accept(edit db: State, edit tx: Tx, seen: Seen<Assignment>) {
   db.reviews.put(key, Review { ..review, band, stage: :accepted, since: tx.now })
 
   // These show the prover that the record still skips no band.
-  prove if promises.is_fair(old db) {
-    promises.has_earned(old db, tx.user_id, band, db.year)
-  }
+  prove if promises.is_fair(old db) { promises.has_earned(old db, tx.user_id, band, db.year) }
 
   prove if promises.is_fair(old db) { promises.is_earned(db, key) }
   prove if promises.is_fair(old db) { promises.skips_no_band(db) }
