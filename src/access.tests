@@ -1,3 +1,4 @@
+import calls { Seen }
 import server/access_test { Customer }
 import server/scenarios { anonymous }
 import server/two_worlds
@@ -5,6 +6,7 @@ import ./account { joined, signed_in }
 import ./applications { Volunteer }
 import ./assigning
 import ./cast { Cast, accepting, gather, seen }
+import ./earlier { recording }
 import ./main { play }
 import ./offers { offer }
 import ./people { invited }
@@ -118,5 +120,11 @@ fn parishes_in_a_ring(name: Str) -> List<Volunteer> {
   }
 
   ring[2].client.send(Server.reviews.confirm(seen(ring[1], ring[2])))
+  for year in 2021..=2024 { admin.send(recording(ring[0], ring[1], year)) }
+  recorded =
+    admin.send(Server.parishes.one(ring[1].parish_id)).earlier.map(it => Seen.of(it.review))
+  ring[1].client.send(Server.earlier.confirm(recorded[0]))
+  ring[1].client.send(Server.earlier.dispute(recorded[1]))
+  admin.send(Server.earlier.remove(recorded[2]))
   ring
 }

@@ -7,12 +7,13 @@ import ./account { joined }
 import ./applications { Volunteer, treasurer }
 import ./assigning
 import ./cast { Cast, gather, seen }
+import ./earlier { recording }
 import ./main { play }
 import ./offers { Offer }
 import ./parishes { resizing }
 import ./reports { ReportForm, reporting }
 import ./reviews
-import ./summaries { Assignment }
+import ./summaries { Assignment, EarlierSummary }
 import ./treasurers
 
 with scenarios
@@ -126,6 +127,40 @@ test "a parish can't tell whether anyone has been asked to review it" {
     )
 
     pry(bo, secretary, guess: ann)
+  })
+}
+
+test "a parish's former treasurer and present reviewer can't tell whether it has an earlier review" {
+  set_time_limit(5m)
+  two_worlds.run(play, worlds => {
+    cast = gather()
+    Cast { secretary, ann, bo, cy, .. } = cast
+    former = treasurer(secretary, "Flo", "Box", :small)
+    secretary.send(Server.treasurers.set_serving(former.id, false))
+    cast.take_on(cy, bo)
+    _ = worlds.secretly(
+      owner: bo.client,
+      outsiders: [copy former.client, copy cy.client],
+      () => secretary.post_call(recording(ann, bo, 2025)),
+    )
+
+    guess = Seen.of(EarlierSummary {
+      id: "2025/{bo.parish_id}",
+      year: 2025,
+      parish_id: bo.parish_id,
+      parish_name: "Box",
+      checker: :treasurer(ann.id),
+      checker_name: "Ann",
+      band: :small,
+      is_confirmed: false,
+    })
+
+    for client in [copy former.client, copy cy.client] {
+      _ = client.post_call(Server.parishes.one(bo.parish_id))
+      _ = client.post_call(Server.earlier.confirm(guess))
+      _ = client.post_call(Server.earlier.dispute(guess))
+      _ = client.post_call(Server.earlier.remove(guess))
+    }
   })
 }
 
