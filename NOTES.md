@@ -3,12 +3,10 @@
 ## Open questions
 Each says what the app does until the owner decides.
 
-- **What if whoever recorded an earlier review then joins that parish?** A secretary or admin who is
-  no treasurer can do that. If it names a treasurer and is still waiting, nobody can confirm it, so
-  someone else has to record it afresh. If it's already confirmed, it stays and goes on counting.
-- **Should the district's first year be fixed once an earlier review is recorded?** It goes by what's
-  on record now, and a request that lapsed or was dropped isn't. So if a year ends with nothing on
-  record, the five years move on by one. The earlier reviews that are already there stay.
+- **Should a reminder about an unanswered request give the parish's email addresses and phone
+  numbers?** The ticket asks for them in every reminder, but they're only shared once a review is
+  accepted (see "Who sees what"). That rule is kept. So the email gives just the treasurers' names,
+  and says to accept for the rest. A reviewer who is also a secretary gets the details.
 
 ## Rules that must always hold
 
@@ -61,20 +59,28 @@ as it happened, but counts toward three years running and the bands.
 - It opens a band only once its parish has confirmed it, and only if whoever recorded it is neither
   its reviewer nor from that parish. It's then never changed or removed.
 
+### Reminders
+- Only a secretary or admin sends a reminder, which they may do even for their own parish.
+- No review gets two in one day, by UTC, even if two people press at once. One that's asked for
+  afresh starts with none.
+- A reminder changes nothing else about a review, so a screen that was opened before it still works.
+- Only secretaries see a review's last reminder on its screen. A reminder quotes no report.
+
 ### Who sees what
 | Person | May see | May do |
 |-|-|-|
 | A visitor | The sign-in page | Create an account |
 | A newcomer | The district's name, its bands, its parishes' names and their own application | Apply as a parish's treasurer |
 | A treasurer | Their own offer, progress and reviews, and the reviews of their parish | Offer to review, accept or decline, write a report, raise their parish's band, confirm its reviews, and say that an earlier one is wrong |
-| A secretary | Every parish, treasurer, review and report, the suggestions and the outlook | Let treasurers in, keep the list of parishes, ask or withdraw reviewers, record or remove earlier reviews and lower bands for parishes other than their own, record handovers, open the next year, and invite or disable members |
+| A secretary | Every parish, treasurer, review and report, the suggestions and the outlook | Let treasurers in, keep the list of parishes, ask or withdraw reviewers, record or remove earlier reviews and lower bands for parishes other than their own, record handovers, send reminders, open the next year, and invite or disable members |
 | An admin | What a secretary sees | What a secretary does, and give out roles |
 
 - A report or an earlier review is seen only by its reviewer, the serving treasurers of that parish,
   and secretaries.
 - A treasurer's email address and phone number are seen only by secretaries, and by the people in a
   review that has been accepted: its reviewer, and that parish's serving treasurers. Once it's
-  confirmed and a later year is open, a review shows details only to secretaries.
+  confirmed and a later year is open, a review shows details only to secretaries. That goes for
+  emails as well as screens.
 - A secretary can be a treasurer too, and the same rules then apply to them.
 
 ## Other rules that a user would notice
@@ -113,6 +119,10 @@ as it happened, but counts toward three years running and the bands.
 - An earlier review can be recorded for a closed parish, and can name someone who isn't serving or
   offering. Its band is the parish's then, and leaves today's alone. It uses no place in an offer,
   takes no report, shares no contact details, is never overdue, and has no screen of its own.
+- If whoever recorded an earlier review then joins that parish, one that names a treasurer and is
+  still waiting can't be confirmed, so someone else records it afresh. A confirmed one still counts.
+- The first year goes by what's on record now, which leaves out a request that lapsed or was dropped.
+  If a year ends with nothing on record, the five years move on by one. Earlier reviews stay.
 - A confirmed earlier review opens every band up to one above its own, but counts as finished in its
   own alone. An outside examiner earns nothing by one, even on becoming a treasurer. In the outlook,
   a waiting one is like a review that awaits a confirmation.
@@ -135,3 +145,11 @@ as it happened, but counts toward three years running and the bands.
   refusal.
 - A parish's serving treasurers are emailed when an earlier review is recorded, its reviewer when
   it's confirmed, and whoever recorded it when it's called wrong. Removing one sends no email.
+- Any review that isn't confirmed can be sent a reminder, in any year, and none is sent
+  automatically. It goes to the reviewer until the report is in, and then to each serving treasurer.
+- A reminder gives the other side's names, email addresses and any phone numbers, who sent it, and
+  any due date if the review is for the open year.
+- A reminder is refused for a blocked request, a disabled reviewer, or a parish with no serving
+  treasurer whose account is enabled, if it would go to them. A refusal doesn't use up the day.
+- A reminder that the mail relay holds up is written when it's finally sent. It's dropped if that
+  person no longer has the next step, or there has been a later reminder.
