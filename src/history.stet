@@ -7,6 +7,7 @@ pub fn State.parish(self, id: Str) -> Parish { @parishes.get(id) else panic("no 
 pub fn State.drop_review(edit self, key: ReviewKey) {
   @reviews.remove(key)
   @reports.remove(key)
+  @reminders.remove(key)
 }
 
 // Returns the earliest year that has a review, a request or an outside examiner that was made in

@@ -1,6 +1,6 @@
 // What the server saves. Rows are held in memory, and each change is synced to a log on disk before
-// the reply is sent. Every change has to follow rules.stet, review_rules.stet and
-// earlier_rules.stet.
+// the reply is sent. Every change has to follow rules.stet, review_rules.stet,
+// earlier_rules.stet and reminder_rules.stet.
 part history
 
 import time
@@ -13,6 +13,7 @@ import ../share/checklist { Check, Finding }
 import ./earlier_rules
 import ./names { name_key }
 import ./promises
+import ./reminder_rules
 import ./review_rules
 import ./roles { Role }
 import ./rules
@@ -109,6 +110,8 @@ pub ReviewIndexes is store.Indexes<ReviewKey, Review> {
 
 pub data Report { checked: List<Check>, finding: Finding, notes: LongNote }
 
+pub data Reminder { sender_id: Text, sent_at: Moment }
+
 // Who did an earlier review: a treasurer, by their id, or an examiner from outside the scheme.
 pub type Checker = treasurer(Text) | outside(Name)
 
@@ -134,6 +137,9 @@ pub type State {
   pub outside: store.Table<ReviewKey, Name> = store.Table(),  // examiners from outside the scheme
   pub earlier: store.Table<ReviewKey, EarlierReview, store.InMemory, EarlierIndexes> =
     store.Table(),
+
+  // Each review's last reminder. It's kept apart, so that sending one leaves the review as it was.
+  pub reminders: store.Table<ReviewKey, Reminder> = store.Table(),
 
   // Why someone turned a review down, by its year, its parish and their id.
   pub declines: store.Table<(Int, Text, Text), Note> = store.Table(),
@@ -307,6 +313,28 @@ pub State is saved_state.Stored {
       earlier_rules.no_third_year_in_app(before, after),
     )
     proved require kept_earlier_runs
+
+    kept_senders = tx.keeps_rule(
+      "only a secretary sends a reminder",
+      reminder_rules.sent_by_a_secretary(before, after, actor, tx.now),
+    )
+    proved require kept_senders
+
+    kept_days =
+      tx.keeps_rule("a review gets one reminder a day", reminder_rules.one_a_day(before, after))
+    proved require kept_days
+
+    kept_reminded = tx.keeps_rule(
+      "a reminder leaves an unconfirmed review as it was",
+      reminder_rules.leaves_review_alone(before, after),
+    )
+    proved require kept_reminded
+
+    kept_reminders = tx.keeps_rule(
+      "a reminder is remembered for as long as its review",
+      reminder_rules.lasts_with_review(before, after, tx.now),
+    )
+    proved require kept_reminders
   }
 
   // These run after every change too, and a new release tests them on all the rows that it finds.
