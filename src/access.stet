@@ -3,6 +3,7 @@
 // from these functions, and don't test the user themselves.
 import calls
 import server/backend { Staff, User }
+import server/members { Member }
 import server/private_rows
 import ./promises
 import ./roles { Role }
@@ -133,8 +134,6 @@ pub fn check_recorder_is_outside(db: State, parish_id: Str, review: EarlierRevie
 
 // ## Contact details
 
-// The two sides of a review can reach each other once it has been accepted, until it's confirmed
-// and a later year is open.
 pub fn contact_in_review(db: State, user: User, key: ReviewKey, id: Str) -> Contact? {
   claim if result is not none and user.role < Role.secretary.rank() {
     db.reviews.row(key) is some(review)
@@ -144,15 +143,24 @@ pub fn contact_in_review(db: State, user: User, key: ReviewKey, id: Str) -> Cont
       and (review.reviewer_id == id or promises.keeps_books(db, id, key.1))
   }
 
-  review = try db.reviews.get(key)
-  is_involved = id == review.reviewer_id or is_serving(db, id, key.1)
+  if shares_contact(db, user.id, user.role, key, id) { open_contact(db, id) } else { none }
+}
+
+// An email tells its reader no more than the review's screen would.
+pub fn contact_in_mail(db: State, reader: Member, key: ReviewKey, id: Str) -> Contact? {
+  if shares_contact(db, reader.id, reader.role, key, id) { open_contact(db, id) } else { none }
+}
+
+// The two sides of a review can reach each other once it has been accepted, until it's confirmed
+// and a later year is open.
+fn shares_contact(db: State, reader_id: Str, rank: Int, key: ReviewKey, id: Str) -> Bool {
+  review = db.reviews.get(key) else return false
+  if not (id == review.reviewer_id or is_serving(db, id, key.1)) { return false }
+  if rank >= Role.secretary.rank() { return true }
   is_over = review.stage is :confirmed and key.0 < db.year
-  is_shared = (review.stage is not :asked and not is_over) or is_secretary(user)
-  if is_involved and is_shared and may_read(db, user, key, review) {
-    open_contact(db, id)
-  } else {
-    none
-  }
+  review.stage is not :asked
+    and not is_over
+    and (reader_id == review.reviewer_id or is_serving(db, reader_id, key.1))
 }
 
 pub fn own_contact(db: State, user: User) -> Contact {

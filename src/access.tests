@@ -10,6 +10,7 @@ import ./earlier { recording }
 import ./main { play }
 import ./offers { offer }
 import ./people { invited }
+import ./reminders { reminding }
 import ./reports { reporting }
 import ./reviews
 import ./parishes { resizing }
@@ -67,6 +68,7 @@ test "another treasurer can't tell what a report says" {
 const only_for_secretaries = """
   /_calls/people/* /_calls/parishes/* /_calls/district/* /_calls/applications/* /_calls/assigning/*
   /_calls/board/* /_calls/outside/* /_calls/outlook/* /_calls/treasurers/* /_calls/earlier/*
+  /_calls/reminders/*
   except /_calls/district/overview /_calls/applications/joining /_calls/applications/apply
   /_calls/parishes/one /_calls/parishes/update /_calls/earlier/confirm /_calls/earlier/dispute
   """
@@ -126,5 +128,6 @@ fn parishes_in_a_ring(name: Str) -> List<Volunteer> {
   ring[1].client.send(Server.earlier.confirm(recorded[0]))
   ring[1].client.send(Server.earlier.dispute(recorded[1]))
   admin.send(Server.earlier.remove(recorded[2]))
+  admin.send(reminding(ring[0], ring[1]))
   ring
 }

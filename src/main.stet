@@ -23,6 +23,7 @@ import ./state { database }
 claim never uses private_rows.read_as except [
   access.report,
   access.contact_in_review,
+  access.contact_in_mail,
   access.own_contact,
   access.contact_for_secretary,
 ]

@@ -6,6 +6,7 @@ import smtp
 import server/backend { Tx }
 import server/jobs
 import server/mail
+import server/members { Member }
 import ./account
 import ./account_mail
 import ./mail_settings { Mailer }
@@ -62,19 +63,23 @@ pub fn send_all() {
 // If this fails, it's called again later.
 fn send(mailer: Mailer, site_url: Href, job: jobs.Job<Notice>) {
   member = database.members().get(job.value.user_id) else return
+  deliver(mailer, member, job.idempotency_key, job.value.news, "Sign in to see more: {site_url}")
+}
+
+// `news` is the subject, and the first line too.
+pub fn deliver(mailer: Mailer, member: Member, idempotency_key: Str, news: Str, rest: Str) {
   if member.disabled { return }
   address = smtp.Address.parse_international(member.name) else return
-
-  // A name may have a line break in it, which a subject can't.
-  news = job.value.news.words().list().join(" ")
+  subject = on_one_line(news)
   message = smtp.Mail {
     sender: smtp.Mailbox { name: "Who Checks Our Books", address: mailer.sender },
     to: [smtp.Mailbox { name: "", address }],
-    subject: news,
-    text: "{news}\n\nSign in to see more: {site_url}\n",
+    subject,
+    text: "{subject}\n\n{rest}\n",
   }
 
-  with mail.Transport = mailer.relay {
-    jobs.require_sent(mail.try_send(job.idempotency_key, message))
-  }
+  with mail.Transport = mailer.relay { jobs.require_sent(mail.try_send(idempotency_key, message)) }
 }
+
+// A name may have a line break in it, which a subject can't.
+pub fn on_one_line(text: Str) -> Text { text.words().list().join(" ") }

@@ -15,6 +15,7 @@ import ./outlook
 import ./outside
 import ./parishes
 import ./people
+import ./reminders
 import ./reports
 import ./reset
 import ./reviews
@@ -42,6 +43,7 @@ pub fn add(edit router: backend.Router) {
   outside.add_routes(edit router)
   parishes.add_routes(edit router)
   people.add_routes(edit router)
+  reminders.add_routes(edit router)
   reports.add_routes(edit router)
   reset.add_routes(edit router)
   reviews.add_routes(edit router)
@@ -50,6 +52,7 @@ pub fn add(edit router: backend.Router) {
   router.background(() => account_mail.send_codes(database))
   router.background(() => account_mail.send_links(database))
   router.background(() => notices.send_all())
+  router.background(() => reminders.mail_all())
 }
 
 // Says who sent each request.

@@ -1,0 +1,190 @@
+// The ticket's cases, and some that it leaves out.
+import calls { Edit, ExportCall }
+import server/scenarios { checkpoint, day, wait }
+import ./applications { Volunteer, treasurer }
+import ./cast { Cast, gather_with_sam, seen }
+import ./district
+import ./main { play }
+import ./offers { Offer }
+import ./people
+import ./reports { reporting }
+import ./treasurers
+
+with scenarios
+
+// The call that a secretary's screen would make now.
+pub fn reminding(reviewer: Volunteer, host: Volunteer) -> ExportCall<()> {
+  Server.reminders.send(seen(reviewer, host))
+}
+
+// Ann and Bo have numbers of their own, and reviews are due on 30 June 2027.
+fn set_up() -> (Cast, Volunteer) {
+  (cast, sam) = gather_with_sam()
+  set_phone(cast.ann, "01603 496001")
+  set_phone(cast.bo, "01603 496002")
+  saved = cast.secretary.send(Server.district.overview()).details
+  changed = district.Details { ..saved, due: time.Date.of(2027, 6, 30) }
+  _ = cast.secretary.send(Server.district.update(Edit.of(saved, changed)))
+  (cast, sam)
+}
+
+fn set_phone(who: Volunteer, phone: state.Phone) {
+  saved = who.client.send(Server.offers.mine()) else panic("they're a treasurer")
+  _ = who.client.send(Server.offers.update(2026, Edit.of(saved, Offer { ..saved, phone })))
+}
+
+// `lines` leaves out blank ones, and the first, which repeats the subject.
+data Sent { to: Text, subject: Text, lines: List<Text> }
+
+// Returns every mail that a step sends, to anyone.
+fn mail_from(step: fn()) -> List<Sent> {
+  wait(30s)
+  since = checkpoint()
+  step()
+  wait(30s)
+  sent = since.outgoing_calls("MAIL ").map(call => Sent {
+    to: call.text.strip_prefix("MAIL ")?.cut('@').0 else panic("it's a mail"),
+    subject: call.header("subject"),
+    lines: call.body.lines()[1..].filter(it => not it.is_blank()).map(it => Text(it)),
+  })
+
+  sent.sorted_by(it => copy it.to)
+}
+
+fn link_to(host: Volunteer) -> Text {
+  "Sign in to see more: https://app.example/reviews/2026/{host.parish_id}"
+}
+
+const from_sam = "Sam sent you this reminder. The review is due by 30 June 2027."
+const kept_by = "The parish's books are kept by:"
+
+test "a reviewer alone is reminded, and only by a secretary" {
+  play(() => {
+    (cast, sam) = set_up()
+    Cast { ann, bo, di, .. } = cast
+    cast.take_on(ann, bo)
+    sent = mail_from(() => {
+      for who in [copy ann, copy bo, copy di] {
+        expect who.client.send(reminding(ann, bo)) fails e and e.kind is :forbidden
+      }
+
+      sam.client.send(reminding(ann, bo))
+    })
+
+    expect sent == [
+      Sent {
+        to: "Ann",
+        subject: "Reminder: Box's 2026 accounts are waiting for you",
+        lines: [from_sam, kept_by, "Bo, Bo@example.com, 01603 496002", link_to(bo)],
+      },
+    ]
+  })
+}
+
+test "a reminder names the serving treasurers, and goes to them once the report is in" {
+  play(() => {
+    (cast, sam) = set_up()
+    Cast { secretary, ann, bo, .. } = cast
+    set_phone(treasurer(secretary, "Bea", "Box", :small), "")
+    ben = treasurer(secretary, "Ben", "Box", :small)
+    secretary.send(Server.treasurers.set_serving(ben.id, false))
+    cast.take_on(ann, bo)
+    expect mail_from(() => sam.client.send(reminding(ann, bo))).map(it => it.lines) == [
+      [from_sam, kept_by, "Bo, Bo@example.com, 01603 496002", "Bea, Bea@example.com", link_to(bo)],
+    ]
+
+    _ = ann.client.send(reporting(bo, "Cash is missing"))
+    expect secretary.send(reminding(ann, bo)) fails e
+      and e.message == "Sam has already sent a reminder today. Another can go after midnight, UTC."
+
+    wait(day)
+    expect mail_from(() => sam.client.send(reminding(ann, bo))) == ["Bea", "Bo"].map(to => Sent {
+      to,
+      subject: "Reminder: please confirm Ann's review of your 2026 accounts",
+      lines: [from_sam, "Your reviewer:", "Ann, Ann@example.com, 01603 496001", link_to(bo)],
+    })
+  })
+}
+
+test "a secretary reminds their own parish's reviewer, and a past year has no due date" {
+  play(() => {
+    (cast, sam) = set_up()
+    cast.take_on(cast.ann, sam)
+    cast.open_next_year()
+    expect mail_from(() => sam.client.send(reminding(cast.ann, sam))) == [
+      Sent {
+        to: "Ann",
+        subject: "Reminder: Elm's 2026 accounts are waiting for you",
+        lines: [
+          "Sam sent you this reminder.",
+          kept_by,
+          "Sam, Sam@example.com, 01603 496000",
+          link_to(sam),
+        ],
+      },
+    ]
+  })
+}
+
+test "someone who hasn't accepted gets no contact details, unless they're a secretary" {
+  play(() => {
+    (cast, sam) = set_up()
+    Cast { ann, bo, .. } = cast
+    (reviewer, host_line) = each((copy ann, "Bo"), (copy sam, "Bo, Bo@example.com, 01603 496002"))
+    cast.ask(reviewer, bo)
+    plea = "Please accept or decline. Once you accept, you can get in touch with each other."
+    expect mail_from(() => sam.client.send(reminding(reviewer, bo))).map(it => it.lines)
+      == [[from_sam, kept_by, host_line, plea, link_to(bo)]]
+  })
+}
+
+test "a blocked request and a disabled reviewer get no reminder" {
+  play(() => {
+    (cast, sam) = set_up()
+    Cast { secretary, ann, bo, .. } = cast
+    cast.ask(bo, ann)
+    cast.take_on(ann, bo)
+    expect sam.client.send(reminding(bo, ann)) fails e
+      and e.message.starts_with("That request is blocked, so Bo can't accept it.")
+
+    for_box = reminding(ann, bo)
+    secretary.send(Server.people.set_disabled(ann.id, true))
+    expect sam.client.send(for_box) fails e
+      and e.message == "Ann's account is disabled, so they can't be reminded."
+  })
+}
+
+test "a parish with no serving treasurer gets no reminder, and that doesn't use up the day" {
+  play(() => {
+    (cast, sam) = set_up()
+    Cast { secretary, ann, bo, .. } = cast
+    cast.take_on(ann, bo)
+    _ = ann.client.send(reporting(bo, "Cash is missing"))
+    is_disabled = each(false, true)  // A disabled account can still be marked as serving.
+    if is_disabled { secretary.send(Server.people.set_disabled(bo.id, true)) }
+    secretary.send(Server.treasurers.set_serving(bo.id, is_disabled))
+    expect sam.client.send(reminding(ann, bo)) fails e
+      and e.message == "Box has no serving treasurer to remind."
+
+    if is_disabled { secretary.send(Server.people.set_disabled(bo.id, false)) }
+    secretary.send(Server.treasurers.set_serving(bo.id, true))
+    expect mail_from(() => sam.client.send(reminding(ann, bo))).map(it => it.to) == ["Bo"]
+  })
+}
+
+test "whoever has the next step is reminded, even if the other side has left" {
+  play(() => {
+    (cast, sam) = set_up()
+    Cast { secretary, ann, bo, di, .. } = cast
+    cast.take_on(di, sam)
+    secretary.send(Server.treasurers.set_serving(sam.id, false))
+    expect mail_from(() => sam.client.send(reminding(di, sam))).map(it => it.lines)
+      == [[from_sam, "The parish has no serving treasurer at the moment.", link_to(sam)]]
+
+    cast.take_on(ann, bo)
+    _ = ann.client.send(reporting(bo, "Cash is missing"))
+    for_box = reminding(ann, bo)
+    secretary.send(Server.people.set_disabled(ann.id, true))
+    expect mail_from(() => sam.client.send(for_box)).map(it => it.to) == ["Bo"]
+  })
+}
