@@ -1,13 +1,16 @@
 // The ticket's cases, and some that it leaves out.
 import calls { Edit, ExportCall }
-import server/scenarios { checkpoint, day, wait }
+import tasks
+import server/scenarios { checkpoint, day, kill, set_peer, start, wait }
 import ./applications { Volunteer, treasurer }
+import ./assigning
 import ./cast { Cast, gather_with_sam, seen }
 import ./district
 import ./main { play }
 import ./offers { Offer }
 import ./people
 import ./reports { reporting }
+import ./reviews
 import ./treasurers
 
 with scenarios
@@ -186,5 +189,89 @@ test "whoever has the next step is reminded, even if the other side has left" {
     for_box = reminding(ann, bo)
     secretary.send(Server.people.set_disabled(ann.id, true))
     expect mail_from(() => sam.client.send(for_box)).map(it => it.to) == ["Bo"]
+  })
+}
+
+// ## Races, restarts and outages
+
+test "of two secretaries who press at once, exactly one sends a reminder" {
+  set_time_limit(2m)
+  play(() => {
+    (cast, sam) = gather_with_sam()
+    cast.take_on(cast.ann, cast.bo)
+    call = reminding(cast.ann, cast.bo)
+    var racers = [copy sam.client, copy cast.secretary]
+    if each(false, true) { racers.reverse() }
+    wait(30s)
+    simulate(only: [], () => {
+      sent = mail_from(() => {
+        replies = tasks.map_index(2, i => racers[i].post_call(call))
+        expect replies.count(reply => reply.status() == 200) == 1
+        expect replies.count(reply => reply.contains("already sent a reminder today")) == 1
+      })
+
+      expect sent.map(it => it.to) == ["Ann"]
+    })
+  })
+}
+
+test "a reminder outlasts a restart, and the next can go at midnight, UTC" {
+  play(() => {
+    (cast, sam) = set_up()
+    cast.take_on(cast.ann, cast.bo)
+    call = reminding(cast.ann, cast.bo)
+    expect mail_from(() => sam.client.send(call)).size == 1
+    kill()
+    start([])
+
+    midnight = time.parse("2027-03-02T00:00:00Z") else panic("that's a time")
+    wait(Duration.from_ms(midnight.ms() - checkpoint().at) - 90s)
+    sent = mail_from(() => {
+      expect cast.secretary.send(call) fails e and e.message.contains("already sent")  // at 23:59
+      wait(Duration.from_ms(midnight.ms() - checkpoint().at))
+      cast.secretary.send(call)
+    })
+
+    expect sent.map(it => (it.to, it.lines[0]))
+      == [("Ann", "Admin sent you this reminder. The review is due by 30 June 2027.")]
+  })
+}
+
+test "a reminder that the relay held up goes only if it's still wanted" {
+  play(() => {
+    (cast, sam) = set_up()
+    Cast { secretary, ann, bo, di, .. } = cast
+    for host in [copy bo, copy di] { cast.take_on(ann, host) }
+    cast.take_on(di, sam)
+    wait(30s)
+    set_peer("smtp", :down)
+    for (reviewer, host) in [(copy ann, copy bo), (copy ann, copy di), (copy di, copy sam)] {
+      sam.client.send(reminding(reviewer, host))
+    }
+
+    // Ann loses Dale, Di is reminded again, and Box changes hands.
+    secretary.send(Server.assigning.withdraw(seen(ann, di)))
+    wait(day)
+    secretary.send(reminding(di, sam))
+    secretary.send(Server.treasurers.set_serving(bo.id, false))
+    sent = mail_from(() => {
+      set_peer("smtp", :ok)
+      wait(1h)
+    })
+
+    reminded = sent.filter(it => it.subject.starts_with("Reminder"))
+    expect reminded.map(it => (it.to, it.lines[0].cut(' ').0, it.lines[1])) == [
+      ("Ann", "Sam", "The parish has no serving treasurer at the moment."),
+      ("Di", "Admin", kept_by),
+    ]
+  })
+}
+
+test "nothing is sent by itself, even once a review is overdue" {
+  play(() => {
+    (cast, sam) = set_up()
+    cast.take_on(cast.ann, cast.bo)
+    sam.client.send(reminding(cast.ann, cast.bo))
+    expect mail_from(() => wait(day * 130)).is_empty()
   })
 }
