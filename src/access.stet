@@ -8,7 +8,7 @@ import server/private_rows
 import ./promises
 import ./roles { Role }
 import ./state {
-  Checker, Contact, EarlierReview, Parish, Report, Review, ReviewKey, State, Treasurer,
+  Checker, Contact, EarlierReview, Parish, Reminder, Report, Review, ReviewKey, State, Treasurer,
 }
 
 pub fn is_secretary(user: User) -> Bool { user.role >= Role.secretary.rank() }
@@ -98,6 +98,10 @@ pub fn report(db: State, user: User, key: ReviewKey) -> Report? {
   if not may_read(db, user, key, try db.reviews.get(key)) { return none }
   stored = try db.reports.get(key)
   copy try stored.read(private_rows.read_as(key.1))
+}
+
+pub fn last_reminder(db: State, user: User, key: ReviewKey) -> Reminder? {
+  if is_secretary(user) { db.reminders.get(key) } else { none }
 }
 
 // ## Earlier reviews

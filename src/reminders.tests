@@ -1,10 +1,11 @@
 // The ticket's cases, and some that it leaves out.
 import calls { Edit, ExportCall }
 import tasks
+import test_tabs { css }
 import server/scenarios { checkpoint, day, kill, set_peer, start, wait }
 import ./applications { Volunteer, treasurer }
 import ./assigning
-import ./cast { Cast, gather_with_sam, seen }
+import ./cast { Cast, accepting, gather_with_sam, seen }
 import ./district
 import ./main { play }
 import ./offers { Offer }
@@ -189,6 +190,95 @@ test "whoever has the next step is reminded, even if the other side has left" {
     for_box = reminding(ann, bo)
     secretary.send(Server.people.set_disabled(ann.id, true))
     expect mail_from(() => sam.client.send(for_box)).map(it => it.to) == ["Bo"]
+  })
+}
+
+// ## The review's screen
+
+const button = "Send a reminder"
+
+fn screen_of(host: Volunteer) -> Text { "/reviews/2026/{host.parish_id}" }
+
+test "only secretaries see the button, and who sent the last reminder" with test_tabs {
+  play(() => {
+    (cast, sam) = set_up()
+    Cast { secretary, ann, bo, .. } = cast
+    cast.take_on(ann, bo)
+    tab = sam.client.open_tab(screen_of(bo))
+    expect tab.count(css(".last-reminder")) == 0
+    expect mail_from(() => {
+      tab.click(button)
+      expect tab.is_visible("A reminder is on its way to Ann.")
+    }).map(it => it.to) == ["Ann"]
+
+    last = "Sam sent the last reminder on March 1, 2027."
+    office = secretary.open_tab(screen_of(bo))
+    expect tab.is_visible(last) and office.is_visible(last)
+    office.click(button)
+    expect office.screen().contains("Sam has already sent a reminder today.")
+
+    for who in [copy ann, copy bo] {
+      theirs = who.client.open_tab(screen_of(bo))
+      expect theirs.is_visible("Where it stands") and not theirs.screen().contains("reminder")
+      expect who.client.send(Server.reports.one(2026, bo.parish_id)).last_reminder is none
+    }
+  })
+}
+
+test "a request, a reported review and a past year's have the button, even at one's own parish"
+    with test_tabs {
+  play(() => {
+    (cast, sam) = set_up()
+    cast.ask(cast.ann, sam)
+    tab = sam.client.open_tab(screen_of(sam))
+    expect tab.is_visible(button)
+    cast.ann.client.send(accepting(cast.ann, sam))
+    _ = cast.ann.client.send(reporting(sam, "Cash is missing"))
+    cast.open_next_year()
+    tab.reload()
+    tab.click(button)
+    expect tab.is_visible("A reminder is on its way to Elm.")
+  })
+}
+
+test "a parish confirms from a screen that it opened before a reminder, and that ends them"
+    with test_tabs {
+  play(() => {
+    (cast, sam) = set_up()
+    Cast { ann, bo, .. } = cast
+    cast.take_on(ann, bo)
+    before = bo.client.send(Server.reports.one(2026, bo.parish_id))
+    tab = bo.client.open_tab(screen_of(bo))
+    tab.click("Confirm it's done")
+    sam.client.send(reminding(ann, bo))
+    expect bo.client.send(Server.reports.one(2026, bo.parish_id)) == before
+    tab.click("Yes, it's done")
+    expect tab.is_visible("Thank you. The review is confirmed.")
+
+    wait(day)
+    office = sam.client.open_tab(screen_of(bo))
+    expect office.is_visible("Sam sent the last reminder on March 1, 2027.")
+    expect not office.is_visible(button)
+    expect sam.client.send(reminding(ann, bo)) fails e
+      and e.message == "That review has already been confirmed."
+  })
+}
+
+test "a review that's asked for afresh starts with no reminder" with test_tabs {
+  play(() => {
+    (cast, sam) = set_up()
+    Cast { secretary, ann, bo, di, .. } = cast
+    cast.take_on(ann, bo)
+    stale = reminding(ann, bo)
+    sam.client.send(stale)
+    secretary.send(Server.assigning.withdraw(seen(ann, bo)))
+    (name, next) = each(("Di", copy di), ("Ann", copy ann))
+    cast.take_on(next, bo)
+
+    expect sam.client.send(stale) fails _
+    tab = sam.client.open_tab(screen_of(bo))
+    expect tab.count(css(".last-reminder")) == 0
+    expect mail_from(() => tab.click(button)).map(it => it.to) == [name]
   })
 }
 

@@ -15,14 +15,18 @@ pub data ReportForm { checked: List<Check> = [], finding: Finding? = none, notes
 
 pub data ContactCard { key id: Text, name: Text, email: Text, phone: Text, is_reviewer: Bool }
 
+pub data LastReminder { sender_name: Text, sent_at: Moment }
+
 // `is_for_another` says that the user could withdraw it, if it weren't their own parish's.
 pub data FullReview {
   summary: Summary,
   due: time.Date?,
   contacts: List<ContactCard>,
   report: ReportForm,
+  last_reminder: LastReminder?,
   is_mine: Bool,
   may_confirm: Bool,
+  may_remind: Bool,
   may_withdraw: Bool,
   is_for_another: Bool,
 }
@@ -41,6 +45,11 @@ export query one(user: User, db: State, now: Now, year: Int, parish_id: Text) ->
     due: if year == db.year { db.district.due } else { none },
     contacts: cards.filter_map(card => copy card),
     report: form_of(access.report(db, user, key)),
+    last_reminder: access.last_reminder(db, user, key).map(it => LastReminder {
+      sender_name: account.name_of(db, it.sender_id),
+      sent_at: it.sent_at,
+    }),
+    may_remind: review.stage is not :confirmed and access.is_secretary(user),
     may_withdraw: would_withdraw and oversees,
     is_for_another: would_withdraw and not oversees,
     is_mine: review.reviewer_id == user.id,

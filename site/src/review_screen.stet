@@ -4,7 +4,9 @@ import calls
 import locale
 import router
 import widgets/dialog
+import widgets/toasts
 import ../../src/assigning
+import ../../src/reminders
 import ../../src/reports { ContactCard, FullReview }
 import ../../src/summaries { Summary }
 import ./band_views { BandTag }
@@ -81,7 +83,24 @@ view Progress(full: FullReview) {
     if full.due is some(due) and full.summary.assignment.stage is not :confirmed {
       <p class="muted">"It's due by {locale.date(due, :long)}."</p>
     }
+    if full.last_reminder is some(last) {
+      <p class="muted last-reminder">"{last.sender_name} sent the last reminder on {day_of(last.sent_at)}."</p>
+    }
+    if full.may_remind { <div><RemindButton review={full.summary}/></div> }
   </div>
+}
+
+view RemindButton(review: Summary) {
+  live decision = calls.deciding_on(review.assignment)
+
+  fn remind() {
+    reader = if review.assignment.stage is :reported { review.parish_name } else { review.reviewer_name }
+    news = "A reminder is on its way to {reader}."
+    await Server.reminders.send(@decision.seen)
+    toasts.show(news, kind: :success)
+  }
+
+  <button on.click={await remind()}>"Send a reminder"</button>
 }
 
 fn latest_news(review: Summary) -> Text {
