@@ -1,7 +1,7 @@
 // These play the model's histories on the real server. The proofs say that nothing unfair is saved,
 // and these that everything else goes through.
 import calls { CallError, Edit, Seen }
-import server/scenarios { TestClient, kill, start }
+import server/scenarios { TestClient, day, kill, start, wait }
 import ./account { signed_in }
 import ./applications { Volunteer, treasurer }
 import ./assigning
@@ -18,6 +18,7 @@ import ./offers { offer }
 import ./outside
 import ./parishes
 import ./people
+import ./reminders
 import ./reports { ReportForm }
 import ./reviews
 import ./state { Checker }
@@ -98,6 +99,11 @@ fn Pair.send(edit self, step: Step) fails CallError {
     :record(by, of_year, place, doer, band) =>
       @client(by).send(Server.earlier.record(of_year, @parish_id(place), @checker(doer), band))
     :settle(fate, by, of_year, place) => @settle(fate, @client(by), of_year, @parish_id(place))
+    :remind(by, of_year, place) => {
+      full = @secretary.send(Server.reports.one(of_year, @parish_id(place)))
+      @client(by).send(Server.reminders.send(Seen.of(full.summary.assignment)))
+    }
+    :next_day => wait(day, jumps: 1)
   }
 }
 
@@ -204,6 +210,9 @@ fn Pair.compare_readers(self, entry: Entry) {
     reachable: List<Person> = if is_shared or person is :di { [entry.person] + hosts } else { [] }
     expect full.contacts.map(it => it.email) == reachable.map(it => "{it.name}@example.com")
     expect full.report.notes == if entry.has_report { "By {entry.person.name}" } else { "" }
+    expect full.may_remind == (person is :di and entry.stage is not :confirmed)
+    sender = entry.reminded.map(it => Text(it.sender?.name else "Admin"))
+    expect full.last_reminder?.sender_name == if person is :di { sender } else { none }
   }
 }
 

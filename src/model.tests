@@ -47,6 +47,8 @@ pub type Step =
   | open_year(Caller)
   | record(Caller, year: Int, Place, Doer, Band)
   | settle(Fate, Caller, year: Int, Place)
+  | remind(Caller, year: Int, Place)
+  | next_day
 
 pub type Refusal =
   | own_parish
@@ -67,6 +69,11 @@ pub type Refusal =
   | not_before_the_app
   | already_recorded
   | makes_third_year
+  | blocked
+  | nobody_to_remind
+  | already_reminded
+
+pub data Reminded { sender: Caller, day: Int }
 
 pub data Entry {
   year: Int,
@@ -75,6 +82,7 @@ pub data Entry {
   stage: Stage,
   band: Band,
   has_report: Bool = false,
+  reminded: Reminded? = none,
 }
 
 pub data Earlier { year: Int, place: Place, doer: Doer, band: Band, is_confirmed: Bool = false }
@@ -87,6 +95,7 @@ pub const last_year = 2027  // A scene starts in this year, so no later one can 
 
 pub data Model {
   year: Int = first_year,
+  day: Int = 0,
   entries: List<Entry> = [],
   examiners: List<(Int, Place, Examiner)> = [],
   earlier: List<Earlier> = [],
@@ -155,6 +164,11 @@ fn Model.offered(self, person: Person) -> Int {
 
 fn Model.held(self, person: Person) -> List<Entry> {
   @entries.filter(it => it.year == @year and it.person == person).sorted_by(it => Int(it.place))
+}
+
+// Who has the next step of a review that isn't confirmed.
+pub fn Model.to_remind(self, entry: Entry) -> List<Person> {
+  if entry.has_report { Person.all.filter(it => @serves(it, entry.place)) } else { [entry.person] }
 }
 
 // Returns why a step is refused, or none if it has to succeed.
@@ -237,7 +251,20 @@ pub fn Model.refusal(self, step: Step) -> Refusal? {
       if review.doer is :treasurer(person) and by == person { return :names_themselves }
       if review.is_confirmed { return :wrong_stage }
     }
-    :offer(_, _, _) | :set_serving(_, _) | :disable(_) | :cancel(_, _) | :open_year(_) => {}
+    :remind(by, year, place) => {
+      entry = @entry(year, place) else panic("only a review that exists is chased")
+      if not is_secretary(by) { return :wrong_person }
+      if entry.stage is :confirmed { return :wrong_stage }
+      if @is_blocked(entry) { return :blocked }
+      if @to_remind(entry).is_empty() { return :nobody_to_remind }
+      if entry.reminded?.day == @day { return :already_reminded }
+    }
+    :offer(_, _, _)
+      | :set_serving(_, _)
+      | :disable(_)
+      | :cancel(_, _)
+      | :open_year(_)
+      | :next_day => {}
   }
 
   none
@@ -291,6 +318,13 @@ pub fn Model.apply(edit self, step: Step) {
       }
     }
     :settle(_, _, year, place) => @earlier.retain(it => it.year != year or it.place != place)
+    :remind(sender, year, place) => {
+      reminded = Reminded { sender, day: @day }
+      for edit it in @entries {
+        if it.year == year and it.place == place { it.reminded = reminded }
+      }
+    }
+    :next_day => @day += 1
     :open_year(_) => {
       @year += 1
       @entries.retain(it => it.stage is not :asked)
@@ -345,6 +379,11 @@ pub fn draw_year(start: Model, edit rng: random.Rng) -> List<Step> {
 
     model.apply(step)
     steps.push(step)
+    if at % 5 == 4 {
+      chase = draw_reminder(model, edit rng)
+      model.apply(chase)
+      steps.push(chase)
+    }
   }
 
   steps
@@ -416,6 +455,15 @@ fn draw_earlier(model: Model, edit rng: random.Rng) -> Step {
   anyone: Doer = if rng.below(4) == 0 { :outside(:finch) } else { :treasurer(person) }
   doer = model.doer(year + pick([-1, 1, 1, 2], edit rng), place) else anyone
   :record(by, year, place, doer, pick([Band.small, pick(Band.all, edit rng)], edit rng))
+}
+
+fn draw_reminder(model: Model, edit rng: random.Rng) -> Step {
+  if model.entries.is_empty() or rng.below(8) == 0 { return :next_day }
+  unfinished = model.entries.filter(it => it.stage is not :confirmed)
+  is_any = unfinished.is_empty() or rng.below(8) == 0
+  entry = pick(if is_any { model.entries } else { unfinished }, edit rng)
+  by = if rng.below(6) == 0 { some(entry.person) } else { pick([admin, some(Person.di)], edit rng) }
+  :remind(by, entry.year, entry.place)
 }
 
 fn pick<T: Copy>(choices: [T], edit rng: random.Rng) -> T { copy choices[rng.below(choices.size)] }

@@ -11,6 +11,7 @@ import ./earlier { recording }
 import ./main { play }
 import ./offers { Offer }
 import ./parishes { resizing }
+import ./reminders { reminding }
 import ./reports { ReportForm, reporting }
 import ./reviews
 import ./summaries { Assignment, EarlierSummary }
@@ -160,6 +161,26 @@ test "a parish's former treasurer and present reviewer can't tell whether it has
       _ = client.post_call(Server.earlier.confirm(guess))
       _ = client.post_call(Server.earlier.dispute(guess))
       _ = client.post_call(Server.earlier.remove(guess))
+    }
+  })
+}
+
+test "neither side of a review can tell from the app whether it has had a reminder" {
+  set_time_limit(5m)
+  two_worlds.run(play, worlds => {
+    cast = gather()
+    Cast { secretary, ann, bo, .. } = cast
+    cast.take_on(ann, bo)
+    call = reminding(ann, bo)
+    _ = worlds.secretly(
+      owner: secretary,
+      outsiders: [copy ann.client, copy bo.client],
+      () => secretary.post_call(call),
+    )
+
+    for client in [copy ann.client, copy bo.client] {
+      _ = client.post_call(Server.reports.one(2026, bo.parish_id))
+      _ = client.post_call(call)
     }
   })
 }
