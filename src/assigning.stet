@@ -94,6 +94,7 @@ export mutation ask_all(_: Staff, edit db: State, edit tx: Tx, year: Int, pairin
     invariant promises.changes_only_requests(old db, db)
     invariant promises.asks_within_offers(old db, db)
     invariant promises.spares_own_parish(old db, db, tx.user_id)
+    invariant promises.reminders_follow_reviews(old db, db, tx.now)
 
     proof promises.requests_block_nothing(old db, db)
     send_request(edit db, edit tx, year, pairing.parish_id, pairing.reviewer_id)
@@ -122,6 +123,7 @@ pub fn parish_in_need(db: State, year: Int, parish_id: Str) -> Parish {
 fn send_request(edit db: State, edit tx: Tx, year: Int, parish_id: Str, reviewer_id: Str) {
   claim promises.changes_only_requests(old db, db)
   claim promises.spares_own_parish(old db, db, old tx.user_id)
+  claim promises.reminders_follow_reviews(old db, db, old tx.now)
   claim if succeeds {
     db.reviews.row((year, parish_id))?.reviewer_id == reviewer_id
       and db.treasurers.row(reviewer_id) is some(offer)

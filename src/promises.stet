@@ -229,10 +229,12 @@ pub spec fn changes_only_requests(before: State, after: State) -> Bool {
   }
 }
 
+// A request's reminder goes with it, and the others stay.
 pub spec fn only_removes_requests(before: State, after: State) -> Bool {
   every key: ReviewKey {
     (was, now) = (before.reviews.row(key), after.reviews.row(key))
-    was == now or (was?.stage == :asked and now is none)
+    (was == now and after.reminders.row(key) == before.reminders.row(key))
+      or (was?.stage == :asked and now is none and after.reminders.row(key) is none)
   }
 }
 
@@ -245,6 +247,17 @@ pub spec fn is_spared(before: State, after: State, key: ReviewKey) -> Bool {
 pub spec fn spares_own_parish(before: State, after: State, person: Str) -> Bool {
   every key: ReviewKey {
     if is_from(before, person, key.1) { is_spared(before, after, key) }
+  }
+}
+
+// Whether each review's reminder is as it was, or has gone with a review that was dropped or was
+// asked for afresh at `now`.
+pub spec fn reminders_follow_reviews(before: State, after: State, now: Moment) -> Bool {
+  every key: ReviewKey {
+    review = after.reviews.row(key)
+    (after.reminders.row(key) == before.reminders.row(key) and review == before.reviews.row(key))
+      or (after.reminders.row(key) is none
+        and (review is none or (review?.stage == :asked and review?.since == now)))
   }
 }
 

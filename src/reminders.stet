@@ -12,12 +12,30 @@ import ./account_mail
 import ./eligibility
 import ./mail_settings { Mailer }
 import ./notices { on_one_line }
-import ./state { database, Reminder, Review, ReviewKey, State }
+import ./promises
+import ./state { database, Contact, Reminder, Review, ReviewKey, Stage, State }
 import ./summaries { Assignment }
 
 // A reminder arranges nothing, so a secretary may send one for their own parish. Changes are saved
 // one at a time, so if two people press at once, the second finds the first's and is refused.
 export mutation send(staff: Staff, edit db: State, edit tx: Tx, seen: Seen<Assignment>) {
+  spec shown = seen.value
+  claim identical(db, State { ..old db, reminders: db.reminders })
+  claim every other: ReviewKey {
+    other == shown.key() or db.reminders.row(other) == (old db).reminders.row(other)
+  }
+
+  claim if succeeds {
+    db.reminders.row(shown.key()) == Reminder { sender_id: old tx.user_id, sent_at: old tx.now }
+      and not promises.is_blocked(old db, shown.key())
+  }
+
+  // `State.rules` can't tell a second reminder from the first if they're alike to the millisecond.
+  claim if (old db).reminders.row(shown.key()) is some(last)
+      and time.date(last.sent_at) == time.date(old tx.now) {
+    fails
+  }
+
   key = seen.value.key()
   review = access.review_for_secretary(staff, db, key)
   if review.stage is :confirmed {
@@ -102,54 +120,85 @@ fn mail_one(mailer: Mailer, site_url: Href, job: jobs.Job<Queued>) {
   reader = database.members().get(user_id) else return
   letter = letter_to(database.state(), reader, (year, parish_id), sent_at) else return
   link: Href = "{site_url}/reviews/{year}/{parish_id}"
-  rest = "{letter.text}\n\nSign in to see more: {link}"
-  notices.deliver(mailer, reader, job.idempotency_key, letter.subject, rest)
+  rest = "{letter.opening()}\n\n{letter.whom_to_ring()}\n\nSign in to see more: {link}"
+  notices.deliver(mailer, reader, job.idempotency_key, letter.subject(), rest)
 }
 
-pub data Letter { subject: Text, text: Text }
+// `contact` is none if the reader hasn't accepted yet, unless they're a secretary.
+pub data Person { name: Text, contact: Contact? }
+
+// All that the email says. It's kept apart from the wording, so that secrecy.stet can follow it.
+pub data Letter {
+  year: Int,
+  stage: Stage,
+  parish_name: Text,
+  reviewer_name: Text,
+  sender_name: Text,
+  due: time.Date?,
+  other_side: List<Person>,
+}
 
 // Returns none if the reader no longer has the next step, or there has been a later reminder.
 pub fn letter_to(db: State, reader: Member, key: ReviewKey, sent_at: Moment) -> Letter? {
+  claim if result is not none {
+    db.reviews.row(key) is some(review)
+      and ((review.stage is :asked | :accepted and review.reviewer_id == reader.id)
+        or (review.stage is :reported and promises.keeps_books(db, reader.id, key.1)))
+  }
+
   (year, parish_id) = key
   (review, reminder) = (try db.reviews.get(key), try db.reminders.get(key))
   if reminder.sent_at != sent_at or not next_to_act(db, key, review).has(reader.id) { return none }
 
-  var text = "{on_one_line(account.name_of(db, reminder.sender_id))} sent you this reminder."
-  if year == db.year and db.district.due is some(due) {
-    text.add(" The review is due by {zone.format("%-d %B %Y", due.start_of_day())}.")
-  }
-
-  if review.stage is :reported {
-    name = account.name_of(db, review.reviewer_id)
-    return Letter {
-      subject: "Reminder: please confirm {name}'s review of your {year} accounts",
-      text: "{text}\n\nYour reviewer:\n{details_of(db, reader, key, review.reviewer_id)}",
-    }
-  }
-
-  hosts = serving(db, parish_id).map(id => details_of(db, reader, key, id))
-  text.add(
-    if hosts.is_empty() {
-      "\n\nThe parish has no serving treasurer at the moment."
-    } else {
-      "\n\nThe parish's books are kept by:\n{hosts.join("\n")}"
-    }
-  )
-
-  if review.stage is :asked {
-    text.add("\n\nPlease accept or decline. Once you accept, you can get in touch with each other.")
+  others: List<Text> = if review.stage is :reported {
+    [review.reviewer_id]
+  } else {
+    serving(db, parish_id)
   }
 
   Letter {
-    subject: "Reminder: {db.parish(parish_id).name}'s {year} accounts are waiting for you",
-    text,
+    year,
+    stage: review.stage,
+    parish_name: db.parish(parish_id).name,
+    reviewer_name: account.name_of(db, review.reviewer_id),
+    sender_name: account.name_of(db, reminder.sender_id),
+    due: if year == db.year { db.district.due } else { none },
+    other_side: others.map(id => Person {
+      name: account.name_of(db, id),
+      contact: access.contact_in_mail(db, reader, key, id),
+    }),
   }
 }
 
-// This is only a name if the reader hasn't accepted yet, unless they're a secretary.
-fn details_of(db: State, reader: Member, key: ReviewKey, id: Str) -> Text {
-  name = account.name_of(db, id)
-  contact = access.contact_in_mail(db, reader, key, id) else return on_one_line(name)
+fn Letter.subject(self) -> Text {
+  if @stage is :reported {
+    "Reminder: please confirm {@reviewer_name}'s review of your {@year} accounts"
+  } else {
+    "Reminder: {@parish_name}'s {@year} accounts are waiting for you"
+  }
+}
+
+fn Letter.opening(self) -> Text {
+  origin = "{on_one_line(@sender_name)} sent you this reminder."
+  due = @due else return origin
+  "{origin} The review is due by {zone.format("%-d %B %Y", due.start_of_day())}."
+}
+
+fn Letter.whom_to_ring(self) -> Text {
+  people = @other_side.map(person => person.line()).join("\n")
+  if @stage is :reported { return "Your reviewer:\n{people}" }
+  hosts = if @other_side.is_empty() {
+    "The parish has no serving treasurer at the moment."
+  } else {
+    "The parish's books are kept by:\n{people}"
+  }
+
+  if @stage is not :asked { return hosts }
+  "{hosts}\n\nPlease accept or decline. Once you accept, you can get in touch with each other."
+}
+
+fn Person.line(self) -> Text {
+  contact = @contact else return on_one_line(@name)
   phone = if contact.phone.is_blank() { "" } else { ", {contact.phone}" }
-  on_one_line("{name}, {contact.email}{phone}")
+  on_one_line("{@name}, {contact.email}{phone}")
 }

@@ -11,7 +11,6 @@ import ./main { play }
 import ./offers { Offer }
 import ./people
 import ./reports { reporting }
-import ./reviews
 import ./treasurers
 
 with scenarios

@@ -1,9 +1,11 @@
-// Proves that a report, someone's contact details or a reason for declining makes no difference to
-// what an outsider's queries return. Nothing calls this code, and main.stet imports it only so that
-// it's proved. Who counts as an outsider is said here without the help of access.stet.
+// Proves that a report, someone's contact details, a reason for declining or a reminder makes no
+// difference to what an outsider's queries return, and that a reminder's email gives away neither
+// of the first two. Nothing calls this code, and main.stet imports it only so that it's proved. Who
+// counts as an outsider is said here without the help of access.stet.
 import calls { CallError }
 import error
 import server/backend { Now, User }
+import server/members { Member }
 import server/private_rows { Private }
 import ./access
 import ./account
@@ -13,10 +15,11 @@ import ./home
 import ./offers
 import ./parishes
 import ./promises
+import ./reminders
 import ./reports
 import ./reviews
 import ./roles { Role }
-import ./state { Contact, Note, Report, ReviewKey, State }
+import ./state { Contact, Note, Reminder, Report, ReviewKey, State }
 import ./summaries
 
 // Every query that doesn't take `Staff`. Add a case for each new one.
@@ -124,6 +127,57 @@ pub fn contact_is_hidden(
   }
 
   proof_only(identical(before, reply_to(user, db, now, query)))
+}
+
+pub fn reminder_is_hidden(
+  user: User,
+  edit db: State,
+  now: Now,
+  query: Query,
+  key: ReviewKey,
+  other: Reminder?,
+) -> ProofOnly<Bool> fails nothing {
+  claim result
+
+  if is_secretary(user) { return proof_only(true) }
+  before = reply_to(user, db, now, query)
+  if other is some(reminder) { db.reminders.put(key, reminder) } else { db.reminders.remove(key) }
+  proof_only(identical(before, reply_to(user, db, now, query)))
+}
+
+pub fn letter_quotes_no_report(
+  reader: Member,
+  edit db: State,
+  key: ReviewKey,
+  sent_at: Moment,
+  report_key: ReviewKey,
+  other: Private<Report>,
+) -> ProofOnly<Bool> fails nothing {
+  claim result
+
+  before = reminders.letter_to(db, reader, key, sent_at)
+  db.reports.put(report_key, other)
+  proof_only(identical(before, reminders.letter_to(db, reader, key, sent_at)))
+}
+
+pub fn letter_hides_contact(
+  reader: Member,
+  edit db: State,
+  key: ReviewKey,
+  sent_at: Moment,
+  id: Text,
+  other: Private<Contact>,
+) -> ProofOnly<Bool> fails nothing {
+  claim result
+
+  if reader.role >= Role.secretary.rank()
+      or (is_current(db, key) and is_in_review(db, reader.id, key) and is_in_review(db, id, key)) {
+    return proof_only(true)
+  }
+
+  before = reminders.letter_to(db, reader, key, sent_at)
+  db.contacts.put(id, other)
+  proof_only(identical(before, reminders.letter_to(db, reader, key, sent_at)))
 }
 
 fn is_secretary(user: User) -> Bool { user.role >= Role.secretary.rank() }

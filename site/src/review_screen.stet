@@ -84,7 +84,9 @@ view Progress(full: FullReview) {
       <p class="muted">"It's due by {locale.date(due, :long)}."</p>
     }
     if full.last_reminder is some(last) {
-      <p class="muted last-reminder">"{last.sender_name} sent the last reminder on {day_of(last.sent_at)}."</p>
+      <p class="muted last-reminder">
+        "{last.sender_name} sent the last reminder on {day_of(last.sent_at)}."
+      </p>
     }
     if full.may_remind { <div><RemindButton review={full.summary}/></div> }
   </div>
@@ -94,7 +96,12 @@ view RemindButton(review: Summary) {
   live decision = calls.deciding_on(review.assignment)
 
   fn remind() {
-    reader = if review.assignment.stage is :reported { review.parish_name } else { review.reviewer_name }
+    reader = if review.assignment.stage is :reported {
+      review.parish_name
+    } else {
+      review.reviewer_name
+    }
+
     news = "A reminder is on its way to {reader}."
     await Server.reminders.send(@decision.seen)
     toasts.show(news, kind: :success)
