@@ -15,6 +15,9 @@ Sign in as that admin, who can do all that a secretary can, and appoints secreta
 3. On each parish's screen, press "Record an earlier review" for each of the five years before that you know of. Another secretary or admin has to record your own parish's, and any that you did.
 4. Wait for the parishes to confirm, which opens bands to their reviewers. The Parishes screen lists those that are still waiting.
 
+## Chasing a slow review
+Open the review and press "Send a reminder". That emails the reviewer until their report is in, and then the parish's serving treasurers, with the other side's contact details. Someone who hasn't accepted yet gets only the names, unless they're a secretary. Each review gets one reminder a day at most, by UTC, and its screen shows secretaries who sent the last.
+
 ## Limits
 - **If your secretary is also a treasurer, appoint a second secretary** from another parish. Nobody can ask or withdraw their own parish's reviewer, choose its outside examiner, record or remove its earlier reviews, close or reopen it, or lower its band. An admin from outside that parish will do as well.
 - **A parish that's unhappy with a report gets no second reviewer that year.** It can hold off confirming while the reviewer corrects the report, but the review stays on record.
@@ -46,6 +49,9 @@ It also holds for the whole record that no parish has both a reviewer and an out
 - Whoever records an earlier review is, at that moment, a secretary who is neither named in it nor from its parish. A treasurer's can't be confirmed if they have joined that parish since. Only such a secretary, or the parish's serving treasurer, removes one that's waiting.
 - An earlier review is recorded only for the five years before the district's first, as that then stands, and names another parish's treasurer or someone with no treasurer's name. It never makes a third year running of a review that's accepted, or an examiner who's noted, in the app.
 - Only a secretary lets a treasurer in or changes the year, once the first start has set it. A treasurer's parish never changes, and nobody is let in to a closed one.
+- Only a secretary sends a reminder, and it's saved under their name. Its review isn't confirmed, is left as it was, and gets no second one that day, by UTC. The last reminder is forgotten when the review is dropped or asked for afresh, and no sooner.
+
+It's also proved that sending a reminder changes none of the app's other records, and is refused for a blocked request. Its email is only written for the reviewer before the report is in, or for a serving treasurer of the parish after. That a fair reminder goes through, and that its email is then sent, is only tested.
 
 **A fair step goes through.** These proofs are about the three mutations themselves, and don't cover a panic or a failed save.
 - An eligible treasurer with a free place can be asked for an open parish that has nobody yet, by a secretary who doesn't belong to it. Asking where a blocked request holds the parish or the place is only tested.
@@ -56,12 +62,12 @@ It's also proved that confirming a treasurer's earlier review opens every band u
 **Secrets make no difference to what an outsider's queries return,** or to how they're refused. That covers the eight queries that aren't just for secretaries, which are listed by hand in src/secrecy.stet.
 - A report, for anyone but its reviewer, the parish's serving treasurers and secretaries.
 - A treasurer's saved email address and phone number, for anyone but themselves, secretaries, and the people in an accepted review with them. That review stops counting once it's confirmed and a later year is open.
-- A reason for declining, for anyone but secretaries.
+- A reason for declining, or a review's last reminder, for anyone but secretaries.
 
-Those proofs say nothing of mutations, mail or timing. All the proofs take Stet's store and accounts on trust, and they know people only by their accounts.
+Nor does a report make any difference to what goes in a reminder's email, and nor do contact details that its reader may not see. Otherwise those proofs say nothing of mutations, mail or timing. All the proofs take Stet's store and accounts on trust, and they know people only by their accounts.
 
 ## What's only tested
-- **Long histories.** Four years of drawn steps, with handovers, changes of band, changed offers, earlier reviews, late reports and reviews given back, are played on the real server and on a plain model of NOTES.md. They have to agree on which steps go through, whom the secretary is offered, and what each person sees of a review.
+- **Long histories.** Four years of drawn steps, with handovers, changes of band, changed offers, earlier reviews, late reports, reminders and reviews given back, are played on the real server and on a plain model of NOTES.md. They have to agree on which steps go through, whom the secretary is offered, and what each person sees of a review.
 - **Next year's outlook.** In such histories it's compared with who can really be asked, and accept, once the year is opened. The parishes that it counts as having someone can all be covered together, and those with no warning need no more confirmations for that. On drawn districts where only bands and offers matter, each warning is exact. Elsewhere "Too few to go round" and "Awaits a confirmation" may be too gloomy. "One band short" is tested only on worked examples.
 - **The suggestions.** On generated districts they can all be accepted together. Where swaps don't arise, the matching covers as many parishes as trying every plan does. Avoiding swaps may now and then cost it a parish, and the secretary can still choose by hand. A blocked request changes none of them.
 - **That a parish can't tell who has been asked,** or whether anyone has, and that no mutation gives away the secrets above. A scene is played twice with only the secret changed, and outsiders then try the routes. `stet test` names the few for which it finds no arguments.
@@ -69,12 +75,13 @@ Those proofs say nothing of mutations, mail or timing. All the proofs take Stet'
 - That an earlier review counts as finished in its own band alone, and stops another first year from being chosen.
 - That a newcomer joins the parish that they meant, though it's renamed meanwhile, and that a call about one year is refused in the next.
 - That the secretaries' queries refuse everyone else, and the emails.
+- A reminder's wording, its refusal when there's nobody to email, and what becomes of one that the mail relay holds up.
 - That a refused save changes nothing, and that a secretary from outside a parish can lower its band, close it or withdraw its reviewer.
 - The screens, including two people accepting at once, lost replies, stale pages and restarts.
 
 ## Finding your way
-- src/state.stet has what's saved. rules.stet, review_rules.stet and earlier_rules.stet have what each change must obey, promises.stet restates the brief for the prover, and access.stet says who sees what.
-- src/eligibility.stet decides who may review whom, and suggestions.stet, matching.stet and outlook.stet build on it. Most other files in src/ export what the screens call, as earlier.stet does for reviews from before the app.
+- src/state.stet has what's saved. rules.stet, review_rules.stet, earlier_rules.stet and reminder_rules.stet have what each change must obey, promises.stet restates the brief for the prover, and access.stet says who sees what.
+- src/eligibility.stet decides who may review whom, and suggestions.stet, matching.stet and outlook.stet build on it. Most other files in src/ export what the screens call, as earlier.stet does for reviews from before the app. reminders.stet also writes its own email, and notices.stet has the other news.
 - src/secrecy.stet has the proofs about secrets, and secrets.tests the scenes. model.tests is the plain model, which histories.tests and forecasts.tests compare with the server. independence.tests tries the ways round an independent review, and test/releases.stet starts the built server on another release's rows.
 - site/src/ is the page, which starts in app.stet. It uses Stet's look, data tables, dialogs, toasts, combobox and icons. The steps and bars are plain CSS, since Stet has no part for charts.
 - src/names.stet says when two names are the same. Making it match more names can make older rows break a rule, so keep rules that use it out of `State.invariants`.
