@@ -226,7 +226,7 @@ test "a secretary sees all of their own parish's screens, with words in place of
     secretary.send(Server.outside.cancel(2026, sam.parish_id))
     cast.take_on(ann, sam)
     tab.visit("/reviews/2026/{sam.parish_id}")
-    expect tab.texts(css("main button")) == ["Confirm it's done"]
+    expect tab.texts(css("main button")) == ["Confirm it's done", "Send a reminder"]
     expect tab.texts(css(".for-another"))
       == ["Only another secretary or admin can withdraw a reviewer from your own parish."]
 
