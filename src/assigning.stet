@@ -166,6 +166,10 @@ fn send_request(edit db: State, edit tx: Tx, year: Int, parish_id: Str, reviewer
   }
 
   db.drop_review((year, parish_id))  // There may be a request here that's blocked.
+  prove every id: Text {
+    promises.places_held(db, id, db.year) <= promises.places_held(old db, id, db.year)
+  }
+
   db.reviews.put((year, parish_id), request)
   notices.tell(edit tx, reviewer_id, "Would you review the {year} accounts of {parish.name}?")
 }
