@@ -27,44 +27,73 @@ Open the review and press "Send a reminder". That emails the reviewer until thei
 - **Nobody can confirm for a parish with no serving treasurer** until one is let in, though it's still suggested as a step up. A review that's never confirmed goes on sharing contact details.
 
 ## What's proved
-**The brief's three rules hold for the whole record.** That's proved for every change that the server can make, and a new release won't start on rows that break them. They bind the reviews that are accepted in the app. An earlier review, from before it, may itself be a swap or part of a long run.
+The proofs are about what's on record, and they take Stet's store and accounts on trust. These gaps apply throughout:
+- **The record leaves out what was erased.** That's a review that was given back or withdrawn before any report, even in a later year, and an earlier review that was removed or called wrong.
+- **People are known only by their accounts,** and outside examiners by their names. Anyone can change their own name. When two spellings count as one name is only tested.
+- **Secretaries decide who is a serving treasurer, even for themselves.** One can let themselves in to a parish, or undo their own handover, and then confirm its reviews. A parish is only their "own" once they've been let in.
+- **A parish's band is whatever was entered for it.** The secretary sees a new parish's band when letting its treasurer in.
+
+### The brief's three rules
+These hold for every review that's accepted in the app. No change can break them, and a new release won't start on data that does. An earlier review, from before the app, may itself be a swap or part of a long run.
 - Two treasurers never review each other in the same year, and nobody reviews their own parish.
-- No review in the app is its treasurer's third year running at that parish, counting their earlier reviews, whether confirmed or not.
-- Whoever has accepted a review above the smallest band has been confirmed as finishing one in the band just below, for that year or before. Or else they have a confirmed earlier review in that lower band or any larger one. This year's accepted reviews are in their parishes' bands. For a past year, a release goes by the band that's saved in the review.
+- No review is its treasurer's third year running at that parish. Their earlier reviews count, whether confirmed or not.
+- Nobody skips a band. To review above the smallest, they need a confirmed review in the band just below, for that year or before. A confirmed earlier review in that band, or any larger one, will do too.
 
-The record leaves out a review that was given back or withdrawn before any report, and a parish's band is whatever was entered for it. The secretary sees a new parish's band when letting its treasurer in.
+A review for this year is in its parish's band. For a past year, the band that counts is the one saved with the review.
 
-It also holds for the whole record that no parish has both a reviewer and an outside examiner for one year. And a release won't start if one parish has the same outside examiner noted in the app three years running, spelled exactly alike. That no change saves such rows is proved, and that a start refuses them is tested.
+### Rules for every change
+These are proved for every change, and checked as each one is saved. A new release doesn't test them on older data, except where it says so.
 
-**These are proved for every change, and checked as each one is saved.** A release doesn't test them on older rows.
-- Whoever accepts a review is, at that moment, at most one band above the largest that they've been confirmed as finishing. The parish's band then can't change for that year.
-- No outside examiner is noted in the app for a third year running at one parish, counting earlier reviews, and no treasurer's name is noted as an examiner's. Nobody accepts a third year if their name, as it is then, was the examiner's for either of the other two. When two spellings count as one name is only tested.
-- Nobody is asked for more reviews in a year than their offer then allows, and only they can make or raise it. Someone who lowers it keeps what they have.
+**Asking, accepting and confirming**
 - Only a secretary asks, only the person who was asked accepts, and only a serving treasurer of the reviewed parish confirms.
-- Nobody asks or withdraws their own parish's reviewer, notes or cancels its outside examiner, or closes or reopens it, even after a handover. They can end a request for it only if its year is over or it's blocked.
-- Nobody lowers their own parish's band, for this year or next. Opening a year can take it down only as far as the band that was expected.
+- Whoever accepts a review is, at that moment, at most one band above the largest that they've been confirmed as finishing. The parish's band for that year then can't change, unless the review is given back or withdrawn.
+- Nobody is asked for more reviews in a year than their offer then allows, and only they can make or raise it. Someone who lowers it keeps what they have.
 - Once its report is in, a review is never removed or given to someone else, and the report is never removed. So it always counts against a swap and a third year running.
-- A confirmed review never changes, and nor does a past year's outside examiner who was noted in the app. A report never changes once it's in and its review is confirmed, whichever came first.
-- An earlier review opens a band only once a serving treasurer of its parish has confirmed it as it was recorded, and it then never changes or goes. One by an outside examiner opens none.
-- Whoever records an earlier review is, at that moment, a secretary who is neither named in it nor from its parish. A treasurer's can't be confirmed if they have joined that parish since. Only such a secretary, or the parish's serving treasurer, removes one that's waiting.
-- An earlier review is recorded only for the five years before the district's first, as that then stands, and names another parish's treasurer or someone with no treasurer's name. It never makes a third year running of a review that's accepted, or an examiner who's noted, in the app.
-- Only a secretary lets a treasurer in or changes the year, once the first start has set it. A treasurer's parish never changes, and nobody is let in to a closed one.
-- Only a secretary sends a reminder, and it's saved under their name. Its review isn't confirmed, is left as it was, and gets no second one that day, by UTC. The last reminder is forgotten when the review is dropped or asked for afresh, and no sooner.
+- A confirmed review never changes. Nor does its report, once that's in.
 
-It's also proved that sending a reminder changes none of the app's other records, and is refused for a blocked request. Its email is only written for the reviewer before the report is in, or for a serving treasurer of the parish after. That a fair reminder goes through, and that its email is then sent, is only tested.
+**The district, and your own parish**
+- Only a secretary lets a treasurer in or changes the year. A treasurer's parish never changes, and nobody is let in to a closed one.
+- Nobody asks or withdraws their own parish's reviewer, notes or cancels its outside examiner, or closes or reopens it, even after a handover. They can end a request for it only if that's blocked or its year is over.
+- Nobody lowers their own parish's band, for this year or next. Opening a year can take it down only as far as the band that was expected.
 
-**A fair step goes through.** These proofs are about the three mutations themselves, and don't cover a panic or a failed save.
-- An eligible treasurer with a free place can be asked for an open parish that has nobody yet, by a secretary who doesn't belong to it. Asking where a blocked request holds the parish or the place is only tested.
-- While they're eligible they can accept, and a serving treasurer of the parish can then confirm, from a screen that's up to date. Confirming opens the next band to them.
+**Outside examiners**
+- No parish has both a reviewer and an outside examiner for one year. A new release tests this too.
+- No outside examiner is noted for a third year running at one parish, counting earlier reviews. A new release looks only for three years that were noted in the app and spelled exactly alike. That it then refuses to start is only tested.
+- Those years also count against a treasurer who has the examiner's name when they accept.
+- Nobody is noted as an examiner under a name that a treasurer has then.
+- Once a year is over, the examiner who was noted for it never changes.
 
-It's also proved that confirming a treasurer's earlier review opens every band up to one above its own. That a fair one can be recorded and confirmed is only tested.
+**Earlier reviews**
+- Only a secretary records one, and not if they're named in it or from its parish.
+- When it's recorded, it's for one of the five years before the district's first. It names another parish's treasurer, or someone with no treasurer's name.
+- It never turns a review that's accepted in the app, or an examiner who's noted there, into a third year running.
+- It opens a band only once a serving treasurer of its parish has confirmed it, just as it was recorded. One by an outside examiner opens none.
+- One that names a treasurer can't be confirmed if whoever recorded it has since joined that parish.
+- While it's waiting, only the parish's serving treasurers, or a secretary who could have recorded it, can remove it. Once it's confirmed, it never changes or goes.
 
-**Secrets make no difference to what an outsider's queries return,** or to how they're refused. That covers the eight queries that aren't just for secretaries, which are listed by hand in src/secrecy.stet.
-- A report, for anyone but its reviewer, the parish's serving treasurers and secretaries.
-- A treasurer's saved email address and phone number, for anyone but themselves, secretaries, and the people in an accepted review with them. That review stops counting once it's confirmed and a later year is open.
-- A reason for declining, or a review's last reminder, for anyone but secretaries.
+**Reminders**
+- Only a secretary sends one, and it's saved under their name.
+- It's only for a review that isn't confirmed, and it leaves that review as it was.
+- No review has two reminders saved in one day, by UTC. That each sends just one email to each person is only tested, and one that the mail relay holds up can arrive on the same day as the next.
+- The last reminder is forgotten when its review is erased or asked for afresh, and no sooner.
 
-Nor does a report make any difference to what goes in a reminder's email, and nor do contact details that its reader may not see. Otherwise those proofs say nothing of mutations, mail or timing. All the proofs take Stet's store and accounts on trust, and they know people only by their accounts.
+It's also proved that pressing "Send a reminder" changes none of the app's other records, and is refused if the request is blocked at that moment. Its email is only written for the reviewer before the report is in, or for a serving treasurer of the parish after.
+
+### A fair step goes through
+These don't cover a panic or a failed save.
+- A secretary can ask an eligible treasurer who has a free place, for an open parish that has nobody yet and isn't the secretary's own. Where a blocked request holds the parish or the place, that's only tested.
+- While they're eligible, that treasurer can accept, and a serving treasurer of the parish can then confirm. Each needs a screen that's up to date.
+- Confirming a review opens the next band to its reviewer. Confirming a treasurer's earlier review opens every band up to one above its own.
+
+That a fair reminder goes through and is emailed, and that a fair earlier review can be recorded and confirmed, is only tested.
+
+### Secrets
+Someone who may not see one of these secrets gets the same answers, and the same refusals, whatever it says. That's proved for the eight queries that aren't just for secretaries, which are listed by hand in src/secrecy.stet.
+- A report is only for its reviewer, the parish's serving treasurers and secretaries.
+- A treasurer's saved email address and phone number are only for themselves, secretaries, and the people in an accepted review with them. That review stops counting once it's confirmed and a later year is open.
+- A reason for declining, and a review's last reminder, are only for secretaries.
+
+The facts that a reminder's email is written from include nothing that a report says, and no contact details that its reader may not see. Turning those facts into an email, and addressing it, is only tested. These proofs say nothing of other emails, of the replies to mutations, or of timing.
 
 ## What's only tested
 - **Long histories.** Four years of drawn steps, with handovers, changes of band, changed offers, earlier reviews, late reports, reminders and reviews given back, are played on the real server and on a plain model of NOTES.md. They have to agree on which steps go through, whom the secretary is offered, and what each person sees of a review.
