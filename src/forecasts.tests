@@ -74,7 +74,7 @@ fn accept_second_years(edit pair: Pair) {
 // Returns someone who can confirm for a parish, having undone any handover of theirs.
 fn serving_host(edit pair: Pair, place: Place) -> Person {
   host = Person.all.first_where(it => it.home == place) else panic("each has a treasurer")
-  expect pair.step(:set_serving(host, true)) is none
+  expect pair.step(:set_serving(admin, host, true)) is none
   host
 }
 

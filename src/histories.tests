@@ -76,8 +76,8 @@ fn Pair.send(edit self, step: Step) fails CallError {
     :act(act, by, of_year, place) => @act(act, @client(by), of_year, @parish_id(place))
     :offer(person, places, is_stopping) =>
       offer(@people[Int(person)], places, is_stopping: is_stopping)
-    :set_serving(person, is_serving) =>
-      @secretary.send(Server.treasurers.set_serving(@id(person), is_serving))
+    :set_serving(by, person, is_serving) =>
+      @client(by).send(Server.treasurers.set_serving(@id(person), is_serving))
     :disable(person) => {
       for is_disabled in [true, false] {
         @secretary.send(Server.people.set_disabled(@id(person), is_disabled))

@@ -38,7 +38,7 @@ pub type Step =
   | ask(Caller, Person, Place)
   | act(Act, Caller, year: Int, Place)
   | offer(Person, Places, is_stopping: Bool)
-  | set_serving(Person, Bool)
+  | set_serving(Caller, Person, Bool)
   | disable(Person)
   | resize(Caller, Place, Band, next_band: Band?)
   | set_closed(Caller, Place, Bool)
@@ -59,6 +59,7 @@ pub type Refusal =
   | not_needed
   | wrong_person
   | for_another_secretary
+  | handover_from_within
   | wrong_stage
   | report_is_in
   | band_is_settled
@@ -259,12 +260,12 @@ pub fn Model.refusal(self, step: Step) -> Refusal? {
       if @to_remind(entry).is_empty() { return :nobody_to_remind }
       if entry.reminded?.day == @day { return :already_reminded }
     }
-    :offer(_, _, _)
-      | :set_serving(_, _)
-      | :disable(_)
-      | :cancel(_, _)
-      | :open_year(_)
-      | :next_day => {}
+    :set_serving(by, person, is_serving) => {
+      if not is_secretary(by) { return :wrong_person }
+      is_own_handover = by == person and not is_serving
+      if by?.home == person.home and not is_own_handover { return :handover_from_within }
+    }
+    :offer(_, _, _) | :disable(_) | :cancel(_, _) | :open_year(_) | :next_day => {}
   }
 
   none
@@ -298,7 +299,7 @@ pub fn Model.apply(edit self, step: Step) {
       @members[Int(person)].places = places
       @members[Int(person)].last_year = if is_stopping { now } else { none }
     }
-    :set_serving(person, is_serving) => @members[Int(person)].is_serving = is_serving
+    :set_serving(_, person, is_serving) => @members[Int(person)].is_serving = is_serving
     :disable(person) => @members[Int(person)] = Member { is_serving: false, places: 0 }
     :resize(_, place, band, next_band) => @listings[Int(place)] = Listing {
       ..@listings[Int(place)],
@@ -408,7 +409,7 @@ fn draw_step(model: Model, at: Int, edit rng: random.Rng) -> Step {
     36..=47 => :ask(by, person, model.entry(model.year, person.home)?.person.home else place)
     48..=81 if not model.entries.is_empty() => draw_act(model, edit rng)
     82..=85 => :offer(person, pick<Places>([0, 1, 1, 2, 3, 4], edit rng), rng.below(4) == 0)
-    86..=87 => :set_serving(person, rng.below(3) > 0)
+    86..=87 => :set_serving(by, person, rng.below(3) > 0)
     88 => if rng.below(2) == 0 { :disable(person) } else { :cancel(by, place) }
     89..=95 => {
       within_reach = Band.all.last_where(it => it.level <= model.top_level(leader)) else :small

@@ -1,4 +1,5 @@
 // Who may change the district, its parishes and its people. These are tested after every change.
+import server/members { Members }
 import ./promises
 import ./state { State }
 
@@ -43,6 +44,28 @@ pub fn treasurers(before: State, after: State, actor: Actor) -> Bool {
   after.treasurers.all_changes(before.treasurers, (id, was, now) => {
     actor.is_secretary
       or (id == actor.id and was is some(earlier) and now?.is_serving == earlier.is_serving)
+  })
+}
+
+// Whoever serves can confirm reviews, so even a secretary needs someone else to give them the post.
+pub fn nobody_appoints_themselves(before: State, after: State, actor: Actor) -> Bool {
+  after.treasurers.all_changes(before.treasurers, (id, was, now) => {
+    id != actor.id or (was is some(earlier) and (earlier.is_serving or now?.is_serving != true))
+  })
+}
+
+// Otherwise a secretary could choose who reads their parish's reports. They may still disable an
+// account, which ends its post, since the other secretaries are told of that.
+pub fn no_handover_from_within(
+  before: State,
+  after: State,
+  actor: Actor,
+  members: Members,
+) -> Bool {
+  home_id = before.home_of(actor.id) else return true
+  after.treasurers.all_changes(before.treasurers, (id, was, now) => {
+    if was?.parish_id != home_id or was?.is_serving == now?.is_serving { return true }
+    now?.is_serving == false and (id == actor.id or members.get(id)?.disabled == true)
   })
 }
 

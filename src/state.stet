@@ -190,6 +190,18 @@ pub State is saved_state.Stored {
       tx.keeps_rule("only a secretary lets a treasurer in", rules.treasurers(before, after, actor))
     proved require kept_treasurers
 
+    kept_posts = tx.keeps_rule(
+      "nobody makes themselves a serving treasurer",
+      rules.nobody_appoints_themselves(before, after, actor),
+    )
+    proved require kept_posts
+
+    kept_handovers = tx.keeps_rule(
+      "at their own parish, nobody records or undoes any handover but their own",
+      rules.no_handover_from_within(before, after, actor, tx.members),
+    )
+    proved require kept_handovers
+
     kept_open = tx.keeps_rule("nobody joins a closed parish", rules.joins_only_open(before, after))
     proved require kept_open
 

@@ -142,6 +142,26 @@ test "only a secretary lets a treasurer in, and their parish never changes" {
   expect not is_allowed(each("ann", "sue"), db => db.treasurers.remove("ann"))
 }
 
+test "not even a secretary lets themselves in, or undoes their own handover" {
+  rule = "nobody makes themselves a serving treasurer"
+  serving = Treasurer { parish_id: "ash" }
+  var before = sample_state()
+  expect broken_rule(before, "sue", db => db.treasurers.put("sue", serving)) == rule
+  before.treasurers.put("sue", Treasurer { ..serving, is_serving: false })
+  expect broken_rule(before, "sue", db => db.treasurers.put("sue", serving)) == rule
+}
+
+test "a secretary records their own handover, and nobody else's at their own parish" {
+  rule = "at their own parish, nobody records or undoes any handover but their own"
+  (id, broken) = each<(Text, Text?)>(("ann", rule), ("old", rule), ("bo", none), ("sue", none))
+  var before = sample_state()
+  is_serving = id == "sue" or each(true, false)
+  before.treasurers.put("sue", Treasurer { parish_id: "ash", is_serving })
+  expect broken_rule(before, "sue", db => {
+    _ = db.treasurers.update(id, row => { row.is_serving = not row.is_serving })
+  }) == broken
+}
+
 test "nobody applies for a closed parish or is let in to it, but those who are there stay" {
   rule = "nobody joins a closed parish"
   var before = sample_state()
