@@ -41,6 +41,10 @@ as it happened, but counts toward three years running and the bands.
 - A confirmed review is never changed or removed. A report never changes once it's in and its
   review is confirmed.
 - Only a secretary lets a treasurer in, and a treasurer's parish never changes.
+- Nobody becomes a serving treasurer by their own act alone. Another secretary or admin has to let
+  a secretary or admin in.
+- Nobody records or undoes a handover at their own parish, even after handing over, except to record
+  their own. Disabling an account still records its handover, since the other secretaries are told.
 - Nobody applies for a closed parish, or is let in to one.
 - Only a secretary opens a year. The years go forward one at a time.
 
@@ -72,7 +76,7 @@ as it happened, but counts toward three years running and the bands.
 | A visitor | The sign-in page | Create an account |
 | A newcomer | The district's name, its bands, its parishes' names and their own application | Apply as a parish's treasurer |
 | A treasurer | Their own offer, progress and reviews, and the reviews of their parish | Offer to review, accept or decline, write a report, raise their parish's band, confirm its reviews, and say that an earlier one is wrong |
-| A secretary | Every parish, treasurer, review and report, the suggestions and the outlook | Let treasurers in, keep the list of parishes, ask or withdraw reviewers, record or remove earlier reviews and lower bands for parishes other than their own, record handovers, send reminders, open the next year, and invite or disable members |
+| A secretary | Every parish, treasurer, review and report, the suggestions and the outlook | Let other people in as treasurers, keep the list of parishes, ask or withdraw reviewers, record or remove earlier reviews, record or undo handovers and lower bands for parishes other than their own, record their own handover, send reminders, open the next year, and invite or disable members |
 | An admin | What a secretary sees | What a secretary does, and give out roles |
 
 - A report or an earlier review is seen only by its reviewer, the serving treasurers of that parish,
@@ -129,6 +133,8 @@ as it happened, but counts toward three years running and the bands.
 - The outlook counts only those who are offering for next year. It expects a request for someone's
   second year at a parish to be accepted, and doesn't count on anyone climbing during next year.
   A parish also "awaits a confirmation" if those who are eligible now are needed elsewhere.
+- A secretary may turn down their own application. Anyone who let themselves in or undid their own
+  handover before that was refused stays as they are.
 - A parish may have several serving treasurers. One who has handed over may go on reviewing.
 - Applying for a parish that's listed joins it, even if it's renamed meanwhile, and leaves its band
   alone. Names are compared without their capitals, spacing and punctuation.

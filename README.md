@@ -19,7 +19,7 @@ Sign in as that admin, who can do all that a secretary can, and appoints secreta
 Open the review and press "Send a reminder". That emails the reviewer until their report is in, and then the parish's serving treasurers, with the other side's contact details. Someone who hasn't accepted yet gets only the names, unless they're a secretary. Each review gets one reminder a day at most, by UTC, and its screen shows secretaries who sent the last.
 
 ## Limits
-- **If your secretary is also a treasurer, appoint a second secretary** from another parish. Nobody can ask or withdraw their own parish's reviewer, choose its outside examiner, record or remove its earlier reviews, close or reopen it, or lower its band. An admin from outside that parish will do as well.
+- **If your secretary is also a treasurer, appoint a second secretary** from another parish. Nobody can ask or withdraw their own parish's reviewer, choose its outside examiner, record or remove its earlier reviews, close or reopen it, or lower its band. Nor can they let themselves in, or record or undo a handover there, except to record their own. An admin from outside that parish will do as well.
 - **A parish that's unhappy with a report gets no second reviewer that year.** It can hold off confirming while the reviewer corrects the report, but the review stays on record.
 - **A confirmed earlier review can't be put right.** So don't record a treasurer who hasn't joined yet as an outside examiner, or it will never open a band to them.
 - **An account belongs to one parish for good, and the app can't tell that two accounts are one person.** So watch for that when letting people in. After two parishes merge, a treasurer's old account could even be asked to review their new books. A secretary's or admin's own parish is likewise the one that their account was let in to, if any.
@@ -30,7 +30,7 @@ Open the review and press "Send a reminder". That emails the reviewer until thei
 The proofs are about what's on record, and they take Stet's store and accounts on trust. These gaps apply throughout:
 - **The record leaves out what was erased.** That's a review that was given back or withdrawn before any report, even in a later year, and an earlier review that was removed or called wrong.
 - **People are known only by their accounts,** and outside examiners by their names. Anyone can change their own name. When two spellings count as one name is only tested.
-- **Secretaries decide who is a serving treasurer, even for themselves.** One can let themselves in to a parish, or undo their own handover, and then confirm its reviews. A parish is only their "own" once they've been let in.
+- **Secretaries decide who else is a serving treasurer,** and one can end a fellow treasurer's post by disabling their account. A parish is only their "own" once they've been let in.
 - **A parish's band is whatever was entered for it.** The secretary sees a new parish's band when letting its treasurer in.
 
 ### The brief's three rules
@@ -53,6 +53,8 @@ These are proved for every change, and checked as each one is saved. A new relea
 
 **The district, and your own parish**
 - Only a secretary lets a treasurer in or changes the year. A treasurer's parish never changes, and nobody is let in to a closed one.
+- Nobody lets themselves in, or undoes their own handover.
+- Nobody undoes a handover at their own parish. They can record one there only for themselves, or for someone whose account is disabled. That disabling an account has taken effect is checked on every call, and that the other secretaries are told is only tested.
 - Nobody asks or withdraws their own parish's reviewer, notes or cancels its outside examiner, or closes or reopens it, even after a handover. They can end a request for it only if that's blocked or its year is over.
 - Nobody lowers their own parish's band, for this year or next. Opening a year can take it down only as far as the band that was expected.
 
@@ -105,7 +107,7 @@ The facts that a reminder's email is written from include nothing that a report 
 - That a newcomer joins the parish that they meant, though it's renamed meanwhile, and that a call about one year is refused in the next.
 - That the secretaries' queries refuse everyone else, and the emails.
 - A reminder's wording, its refusal when there's nobody to email, and what becomes of one that the mail relay holds up.
-- That a refused save changes nothing, and that a secretary from outside a parish can lower its band, close it or withdraw its reviewer.
+- That a refused save changes nothing, and that a secretary from outside a parish can lower its band, close it, withdraw its reviewer, let another secretary in to it, or record and undo its handovers.
 - The screens, including two people accepting at once, lost replies, stale pages and restarts.
 
 ## Finding your way

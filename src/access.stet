@@ -37,10 +37,25 @@ pub fn oversees(db: State, user: User, parish_id: Str) -> Bool {
 
 // The same test, for a mutation that takes `Staff`.
 pub fn check_oversees(db: State, secretary_id: Str, parish_id: Str) {
-  if belongs_to(db, secretary_id, parish_id) {
-    name = db.parish(parish_id).name
-    fail calls.forbidden("{name} is your own parish, so another secretary or admin has to do that.")
+  if belongs_to(db, secretary_id, parish_id) { fail own_parish_refusal(db, parish_id) }
+}
+
+pub fn own_parish_refusal(db: State, parish_id: Str) -> calls.CallError {
+  name = db.parish(parish_id).name
+  calls.forbidden("{name} is your own parish, so another secretary or admin has to do that.")
+}
+
+// For a mutation that takes `Staff`, since whoever is let in can confirm that parish's reviews.
+pub fn check_may_let_in(secretary_id: Str, applicant_id: Str) {
+  if applicant_id == secretary_id {
+    fail calls.forbidden("Another secretary or admin has to let you in.")
   }
+}
+
+// Whether a secretary may record or undo a treasurer's handover. At their own parish, they may only
+// record their own.
+pub fn may_set_serving(db: State, secretary_id: Str, id: Str, is_serving: Bool) -> Bool {
+  db.home_of(secretary_id) != db.home_of(id) or (id == secretary_id and not is_serving)
 }
 
 // Returns a parish that the user may open and edit.

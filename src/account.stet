@@ -16,6 +16,7 @@ fn own_name(db: State, user: User) -> UserName {
 
 // What the page needs to know to draw someone's menu. Only a treasurer has a `parish_id`.
 pub data Me {
+  id: Text,
   name: UserName,
   is_secretary: Bool,
   is_admin: Bool,
@@ -26,6 +27,7 @@ pub data Me {
 
 export query me(user: User, db: State) -> Me {
   Me {
+    id: user.id,
     name: own_name(db, user),
     is_secretary: access.is_secretary(user),
     is_admin: access.is_admin(user),

@@ -1,5 +1,6 @@
 // How someone becomes a treasurer. They say which parish they keep the books of, and a secretary
-// lets them in. Without that, a stranger could confirm reviews in any parish's name.
+// other than themselves lets them in. Without that, a stranger could confirm reviews in any
+// parish's name.
 import calls { Seen }
 import extra/text_order
 import server/backend { Staff, Tx, User }
@@ -101,6 +102,7 @@ fn decide_on(staff: Staff, db: State, seen: Seen<Applicant>) -> Application {
 
 export mutation let_in(staff: Staff, edit db: State, edit tx: Tx, seen: Seen<Applicant>) {
   id = seen.value.id
+  access.check_may_let_in(tx.user_id, id)
   application = decide_on(staff, db, seen)
   parish_id = listed_id(db, application)
     else parishes.enter(edit db, edit tx, application.parish_name, application.band)

@@ -296,7 +296,7 @@ test "a secretary can't record a review, join that parish, and have it confirmed
     Cast { secretary, ann, cy, .. } = cast
     secretary.send(recording(ann, cy, 2024, band: :large))
     secretary.send(Server.applications.apply("Cove", :large, ""))
-    secretary.send(
+    sam.client.send(
       Server.applications.let_in(Seen.of(secretary.send(Server.applications.waiting())[0]))
     )
 

@@ -93,6 +93,10 @@ export mutation set_disabled(
   if is_disabled {
     was_enabled = tx.members.get(id)?.disabled == false
     members.disable(edit tx, id, members.as_staff(staff), database)
+
+    // The rule on handovers allows this one only for a disabled account, and the prover can't see
+    // into `members`.
+    if tx.members.get(id)?.disabled != true { panic("the account has just been disabled") }
     treasurers.stand_down(edit db, id)
     if was_enabled {
       news = "{account.name_of(db, staff.id)} has disabled {account.name_of(db, id)}'s account"

@@ -1,7 +1,7 @@
 // The secretary's register of treasurers.
 import calls
 import fields
-import server/backend { Staff }
+import server/backend { Staff, Tx }
 import ../share/bands { Band }
 import ./access
 import ./account
@@ -9,6 +9,7 @@ import ./eligibility
 import ./state { State, Treasurer }
 
 // `ceiling` is the largest band that's open to them, and `finished` counts their confirmed reviews.
+// `may_change` says that the secretary may record their handover, or undo it if there has been one.
 pub data Listed {
   key id: Text,
   name: Text,
@@ -21,6 +22,7 @@ pub data Listed {
   load: Int,
   places: Int,
   is_stopping: Bool,
+  may_change: Bool,
 }
 
 pub Listed is fields.Fields
@@ -43,12 +45,17 @@ fn listed(staff: Staff, db: State, id: Str, saved: Treasurer) -> Listed {
     load: eligibility.workload(db, id).size,
     places: saved.places_in(db.year),
     is_stopping: saved.last_year == db.year,
+    may_change: access.may_set_serving(db, staff.id, id, is_serving: not saved.is_serving),
   }
 }
 
-export mutation set_serving(_: Staff, edit db: State, id: Text, is_serving: Bool) {
-  is_found = db.treasurers.update(id, row => { row.is_serving = is_serving })
-  if not is_found { fail calls.not_found("There's no such treasurer.") }
+export mutation set_serving(_: Staff, edit db: State, edit tx: Tx, id: Text, is_serving: Bool) {
+  saved = db.treasurers.get(id) else fail calls.not_found("There's no such treasurer.")
+  if not access.may_set_serving(db, tx.user_id, id, is_serving) {
+    fail access.own_parish_refusal(db, saved.parish_id)
+  }
+
+  db.treasurers.put(id, Treasurer { ..saved, is_serving })
 }
 
 // Someone who can't sign in mustn't be suggested, let in, or counted on for next year.

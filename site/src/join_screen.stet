@@ -28,6 +28,7 @@ view JoinScreen() at "/join" in Shell {
     <div class="card stack measure">
       <h2>"Thank you. That's with the district secretary."</h2>
       <p>"You've asked to join as the treasurer of {sent.parish_name}."</p>
+      if @me.is_secretary { <p>"Another secretary or admin has to let you in."</p> }
       <div><button on.click={@is_changing = true}>"Change my application"</button></div>
     </div>
   } else {

@@ -1,12 +1,14 @@
 // The secretary's view of the treasurers, and of those who are waiting to be let in.
 import calls
 import extra/data_table { DataTable }
+import ../../src/account
 import ../../src/applications { Applicant }
 import ../../src/treasurers { Listed }
 import ./band_views { BandTag }
 import ./layout { Shell }
 
 view TreasurersScreen() at "/treasurers" in Shell {
+  live me = await Server.account.me()
   live waiting = await Server.applications.waiting()
   live everyone = await Server.treasurers.list()
 
@@ -19,7 +21,9 @@ view TreasurersScreen() at "/treasurers" in Shell {
         "Check that each is who they say they are. An account stays with its parish for good."
       </p>
       <ul class="list applicants">
-        for applicant in @waiting { <ApplicantRow applicant={applicant}/> }
+        for applicant in @waiting {
+          <ApplicantRow applicant={applicant} is_me={applicant.id == @me.id}/>
+        }
       </ul>
     </div>
   }
@@ -56,7 +60,12 @@ view Register(everyone: List<Listed>) {
         "ceiling" => <BandTag band={person.ceiling}/>
         "finished" => "{person.finished}"
         "load" => <LoadCell person={person}/>
-        else => <ServingButton person={person}/>
+        else => if person.may_change {
+          <ServingButton person={person}/>
+        } else {
+          job = if person.is_serving { "record a handover" } else { "undo the handover" }
+          <small class="muted for-another">"Another secretary or admin has to {job}"</small>
+        }
       }
     }
   </DataTable>
@@ -87,7 +96,7 @@ view ServingButton(person: Listed) {
   </button>
 }
 
-view ApplicantRow(applicant: Applicant) {
+view ApplicantRow(applicant: Applicant, is_me: Bool) {
   live decision = calls.deciding_on(applicant)
 
   <li>
@@ -103,12 +112,16 @@ view ApplicantRow(applicant: Applicant) {
     >
       "Turn down"
     </button>
-    <button
-      aria-label="Let in {applicant.name}"
-      on.click={await Server.applications.let_in(@decision.seen)}
-    >
-      "Let in"
-    </button>
+    if is_me {
+      <small class="muted for-another">"Another secretary or admin has to let you in."</small>
+    } else {
+      <button
+        aria-label="Let in {applicant.name}"
+        on.click={await Server.applications.let_in(@decision.seen)}
+      >
+        "Let in"
+      </button>
+    }
   </li>
 }
 
