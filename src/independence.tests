@@ -2,7 +2,7 @@
 import calls { Edit }
 import tasks
 import test_tabs { css }
-import server/scenarios { TestClient }
+import server/scenarios { TestClient, wait }
 import ../share/bands { Band }
 import ./account { signed_in }
 import ./applications { Volunteer, treasurer }
@@ -108,6 +108,87 @@ test "a reviewer is warned before handing in, and then neither button is offered
     expect not ann.is_visible(warning) and not ann.is_visible("Give back Box")
     expect not ann.is_visible("Withdraw")
     expect not cast.secretary.open_tab(path).is_visible("Withdraw")
+  })
+}
+
+// ## Erasing a year that's over
+
+const not_yours_to_drop = "A later year is open, so you can't give back or withdraw this review. Another secretary or admin has to."
+
+const counts_for_no_rule = "A later year is open. If you withdraw this review, it will count for no rule, such as three years running, and nobody else can be given the 2024 accounts."
+
+test "a reviewer can't win a third year by giving back the first, though a secretary may withdraw it"
+    with test_tabs {
+  play(() => {
+    (cast, sam) = gather_with_sam(2024)
+    Cast { secretary, ann, bo, di, .. } = cast
+    cast.take_on(ann, bo)
+    as_in_2024 = seen(ann, bo)
+    cast.open_next_year()
+    cast.finish(ann, bo)
+    cast.open_next_year()
+
+    expect ann.client.send(Server.reviews.decline(as_in_2024, "")) fails e
+      and e.message == not_yours_to_drop
+    expect secretary.open_tab("/parishes").texts(css(".left-over a")) == ["Box, 2024 accounts"]
+    expect cast.ask(ann, bo) fails e
+      and e.message == "Ann can't review Box. It would be their third year running."
+    cast.take_on(ann, di)
+    ann.client.send(Server.reviews.decline(seen(ann, di), ""))
+
+    path = "/reviews/2024/{bo.parish_id}"
+    anns = ann.client.open_tab(path)
+    expect anns.is_visible(not_yours_to_drop) and not anns.is_visible("Give back Box")
+    sams = sam.client.open_tab(path)
+    sams.click("Withdraw")
+    expect sams.is_visible(counts_for_no_rule)
+    sams.click("Withdraw it")
+    cast.ask(ann, bo)
+  })
+}
+
+test "a secretary can't drop their own review of an earlier year, but can still finish it"
+    with test_tabs {
+  play(() => {
+    (cast, sam) = gather_with_sam()
+    Cast { secretary, bo, di, .. } = cast
+    cast.take_on(sam, bo)
+    cast.take_on(sam, di)
+    cast.open_next_year()
+    for host in [copy bo, copy di] {
+      shown = seen(sam, host)
+      for call in [Server.reviews.decline(shown, ""), Server.assigning.withdraw(shown)] {
+        expect sam.client.send(call) fails e and e.message == not_yours_to_drop
+      }
+    }
+
+    tab = sam.client.open_tab("/reviews/2026/{bo.parish_id}")
+    expect tab.texts(css("main header button")).is_empty()
+    expect tab.texts(css(".for-another")) == [not_yours_to_drop]
+
+    secretary.send(Server.assigning.withdraw(seen(sam, di)))
+    _ = sam.client.send(reporting(bo, "Cash is missing"))
+    bo.client.send(Server.reviews.confirm(seen(sam, bo)))
+    expect sam.client.send(Server.reviews.mine()).map(it => (it.parish_name, it.assignment.stage))
+      == [("Box", :confirmed)]
+  })
+}
+
+test "a withdrawal that's on its way when a year is opened doesn't skip the warning"
+    with test_tabs {
+  play(() => {
+    (cast, sam) = gather_with_sam(2024)
+    Cast { ann, bo, .. } = cast
+    cast.take_on(ann, bo)
+    tab = sam.client.open_tab("/reviews/2024/{bo.parish_id}")
+    tab.click("Withdraw")
+    expect not tab.is_visible(counts_for_no_rule)
+    tab.set_network(:late_request(5s))
+    tab.click("Withdraw it")
+    cast.open_next_year()
+    wait(6s)
+    expect ann.client.send(Server.reviews.mine()).size == 1
+    expect tab.has_text(css("body"), "The district is now reviewing the 2025 accounts.")
   })
 }
 
