@@ -62,6 +62,7 @@ pub type Refusal =
   | handover_from_within
   | wrong_stage
   | report_is_in
+  | own_past_review
   | band_is_settled
   | lowers_own_band
   | still_under_way
@@ -209,6 +210,10 @@ pub fn Model.refusal(self, step: Step) -> Refusal? {
       if entry.stage is :confirmed and not is_first_report { return :wrong_stage }
       if act is :report | :confirm and entry.stage is :asked { return :wrong_stage }
       if act is :decline | :withdraw and entry.has_report { return :report_is_in }
+      if act is :decline | :withdraw and year < @year and by == entry.person {
+        return :own_past_review
+      }
+
       if act is :accept {
         return if entry.stage is :asked { @bar(entry.person, place) } else { :wrong_stage }
       }

@@ -238,6 +238,16 @@ pub fn reported_stays(before: State, after: State) -> Bool {
     )
 }
 
+// A review that's erased counts for no rule, so its reviewer could win a third year running by it.
+pub fn own_past_review_stays(before: State, after: State, actor: Actor) -> Bool {
+  after.reviews.all_changes(before.reviews, (key, _, _) => {
+    (year, parish_id) = key
+    year >= before.year
+      or before.reviewer_of(year, parish_id) != actor.id
+      or after.reviewer_of(year, parish_id) == actor.id
+  })
+}
+
 // A confirmed review can only be given its first report. No report is left without its review, or
 // the parish's next reviewer would find it.
 pub fn reports(before: State, after: State, actor: Actor) -> Bool {

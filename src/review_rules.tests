@@ -150,6 +150,25 @@ test "a review is dropped only by its reviewer or a secretary, and never once it
     == "a confirmed review is final"
 }
 
+test "once a later year is open, a review is dropped only by a secretary who isn't its reviewer" {
+  rule = "once a later year is open, nobody removes a review that they accepted"
+  key: ReviewKey = (each(2024, 2025), "ash")
+  reviewer_id = each("bo", "sue")
+  var before = with_review(key.0, "ash", reviewer_id, :accepted)
+  before.treasurers.put("sue", Treasurer { parish_id: "box" })
+  expect broken_rule(before, reviewer_id, db => db.drop_review(key)) == rule
+  expect broken_rule(
+    before,
+    reviewer_id,
+    db => force(edit db, key.0, "ash", reviewer_id, :reported),
+  ) is none
+
+  by_sue: Text? = if reviewer_id == "sue" { rule } else { none }
+  expect broken_rule(before, "sue", db => db.drop_review(key)) == by_sue
+  expect broken_rule(before, "sue", db => force(edit db, key.0, "ash", reviewer_id, :asked))
+    == by_sue
+}
+
 const from_within = "nobody arranges their own parish's review"
 
 // Sue, the secretary, belongs to Ash. Cy offers a review.

@@ -243,6 +243,12 @@ pub State is saved_state.Stored {
     )
     proved require kept_reported
 
+    kept_past = tx.keeps_rule(
+      "once a later year is open, nobody removes a review that they accepted",
+      review_rules.own_past_review_stays(before, after, actor),
+    )
+    proved require kept_past
+
     kept_ladder = tx.keeps_rule(
       "a reviewer goes up one band at a time",
       review_rules.one_band_at_a_time(before, after),
