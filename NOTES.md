@@ -38,6 +38,8 @@ as it happened, but counts toward three years running and the bands.
   never confirms for a parish.
 - A review whose report has been handed in is never removed, in any year, and nor is its report. It
   always counts against a swap and a third year running.
+- Once a later year is open, nobody removes a review that they accepted themselves, even as a
+  secretary.
 - A confirmed review is never changed or removed. A report never changes once it's in and its
   review is confirmed.
 - Only a secretary lets a treasurer in, and a treasurer's parish never changes.
@@ -115,7 +117,9 @@ as it happened, but counts toward three years running and the bands.
 - A parish learns who its reviewer is when they accept. Only secretaries see a reason for declining,
   which stays on that parish's screen. It's the person's latest for that year.
 - A review can be given back or withdrawn until its report is in, as the report's form warns. It's
-  then erased, and counts for no rule.
+  then erased, and counts for no rule. Once a later year is open, its reviewer can still report and
+  the parish confirm, but only another secretary, from outside that parish, can withdraw it. They're
+  warned first, and one who began before that year was opened has to press again.
 - A report is optional, and can be corrected until the parish confirms. It opens no band by itself.
   One that isn't "All in order" needs notes.
 - A parish may confirm before the report is in. Its reviewer can then hand in a first report, in any

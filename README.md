@@ -20,6 +20,7 @@ Open the review and press "Send a reminder". That emails the reviewer until thei
 
 ## Limits
 - **If your secretary is also a treasurer, appoint a second secretary** from another parish. Nobody can ask or withdraw their own parish's reviewer, choose its outside examiner, record or remove its earlier reviews, close or reopen it, or lower its band. Nor can they let themselves in, or record or undo a handover there, except to record their own. An admin from outside that parish will do as well.
+- **The app can't know whether an earlier year's unfinished review was ever done.** Its reviewer can't give it back, but another secretary or admin from outside that parish can withdraw it, after a warning, unless its report is in. It then counts for no rule, so that reviewer could be asked for what is really a third year running. Nobody else can be given that year.
 - **A parish that's unhappy with a report gets no second reviewer that year.** It can hold off confirming while the reviewer corrects the report, but the review stays on record.
 - **A confirmed earlier review can't be put right.** So don't record a treasurer who hasn't joined yet as an outside examiner, or it will never open a band to them.
 - **An account belongs to one parish for good, and the app can't tell that two accounts are one person.** So watch for that when letting people in. After two parishes merge, a treasurer's old account could even be asked to review their new books. A secretary's or admin's own parish is likewise the one that their account was let in to, if any.
@@ -28,7 +29,7 @@ Open the review and press "Send a reminder". That emails the reviewer until thei
 
 ## What's proved
 The proofs are about what's on record, and they take Stet's store and accounts on trust. These gaps apply throughout:
-- **The record leaves out what was erased.** That's a review that was given back or withdrawn before any report, even in a later year, and an earlier review that was removed or called wrong.
+- **The record leaves out what was erased.** That's a review that was given back or withdrawn before any report, which a secretary other than its reviewer can do even in a later year, and an earlier review that was removed or called wrong.
 - **People are known only by their accounts,** and outside examiners by their names. Anyone can change their own name. When two spellings count as one name is only tested.
 - **Secretaries decide who else is a serving treasurer,** and one can end a fellow treasurer's post by disabling their account. A parish is only their "own" once they've been let in.
 - **A parish's band is whatever was entered for it.** The secretary sees a new parish's band when letting its treasurer in.
@@ -49,6 +50,7 @@ These are proved for every change, and checked as each one is saved. A new relea
 - Whoever accepts a review is, at that moment, at most one band above the largest that they've been confirmed as finishing. The parish's band for that year then can't change, unless the review is given back or withdrawn.
 - Nobody is asked for more reviews in a year than their offer then allows, and only they can make or raise it. Someone who lowers it keeps what they have.
 - Once its report is in, a review is never removed or given to someone else, and the report is never removed. So it always counts against a swap and a third year running.
+- Once a later year is open, nobody removes a review that they accepted themselves. That another secretary is warned before they do is only tested.
 - A confirmed review never changes. Nor does its report, once that's in.
 
 **The district, and your own parish**

@@ -102,6 +102,12 @@ pub fn review_for_secretary(_staff: Staff, db: State, key: ReviewKey) -> Review 
     else fail calls.not_found("That review has already been declined or withdrawn.")
 }
 
+// Whether someone accepted this review, for a year that's over. They can't drop it then, since that
+// could win them a third year running.
+pub fn is_own_past_review(db: State, user_id: Str, key: ReviewKey) -> Bool {
+  key.0 < db.year and db.reviewer_of(key.0, key.1) == user_id
+}
+
 pub fn report(db: State, user: User, key: ReviewKey) -> Report? {
   claim if result is not none {
     db.reviews.row(key) is some(review)

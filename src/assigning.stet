@@ -197,12 +197,21 @@ fn make_room(edit db: State, reviewer_id: Str, offered: Int) {
   }
 }
 
-export mutation withdraw(staff: Staff, edit db: State, edit tx: Tx, seen: Seen<Assignment>) {
+// `is_this_years` says that the caller's screen had the review's year as open, and so didn't warn
+// them that nobody else can be given it.
+export mutation withdraw(
+  staff: Staff,
+  edit db: State,
+  edit tx: Tx,
+  seen: Seen<Assignment>,
+  is_this_years: Bool = false,
+) {
   key = seen.value.key()
   review = access.review_for_secretary(staff, db, key)
   seen.check_unchanged(summaries.assignment(db, key, review))
-  reviews.check_can_be_dropped(review)
+  reviews.check_can_be_dropped(db, tx.user_id, key, review)
   access.check_oversees(db, tx.user_id, key.1)
+  if is_this_years { district.check_is_open(db, key.0) }
 
   db.drop_review(key)
   notices.tell(

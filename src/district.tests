@@ -3,7 +3,7 @@ import test_tabs
 import server/scenarios { TestClient, kill, start }
 import ./account { joined, signed_in }
 import ./assigning { Pairing }
-import ./cast { Cast, accepting, gather }
+import ./cast { Cast, accepting, gather, seen }
 import ./main { play }
 import ./offers { offering }
 import ./outside
@@ -68,7 +68,17 @@ test "a secretary is warned of the parishes that moving on would leave out"
 }
 
 // Every call that's about the year that's open. Add a case for each new one.
-type YearCall = ask | ask_all | accept | arrange | cancel | offer | stop | resize | expect_band
+type YearCall =
+  | ask
+  | ask_all
+  | accept
+  | arrange
+  | cancel
+  | offer
+  | stop
+  | resize
+  | expect_band
+  | withdraw
 
 test "a call about one year goes through in that year, and never in the next" with scenarios {
   set_time_limit(2m)
@@ -88,6 +98,11 @@ test "a call about one year goes through in that year, and never in the next" wi
       :stop => send_now_or_late(cast, ann.client, offering(ann, 2, true))
       :resize => send_now_or_late(cast, bo.client, resizing(bo, :large))
       :expect_band => send_now_or_late(cast, bo.client, resizing(bo, :small, next_band: :large))
+      :withdraw => {
+        cast.take_on(ann, bo)
+        call = Server.assigning.withdraw(seen(ann, bo), is_this_years: true)
+        send_now_or_late(cast, secretary, call)
+      }
     }
   })
 }

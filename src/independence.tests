@@ -174,8 +174,7 @@ test "a secretary can't drop their own review of an earlier year, but can still 
   })
 }
 
-test "a withdrawal that's on its way when a year is opened doesn't skip the warning"
-    with test_tabs {
+test "a withdrawal that was begun before a year is opened doesn't skip the warning" with test_tabs {
   play(() => {
     (cast, sam) = gather_with_sam(2024)
     Cast { ann, bo, .. } = cast
@@ -183,9 +182,16 @@ test "a withdrawal that's on its way when a year is opened doesn't skip the warn
     tab = sam.client.open_tab("/reviews/2024/{bo.parish_id}")
     tab.click("Withdraw")
     expect not tab.is_visible(counts_for_no_rule)
-    tab.set_network(:late_request(5s))
-    tab.click("Withdraw it")
-    cast.open_next_year()
+    if each(true, false) {
+      tab.set_network(:late_request(5s))
+      tab.click("Withdraw it")
+      cast.open_next_year()
+    } else {
+      cast.open_next_year()
+      wait(1m)
+      tab.click("Withdraw it")
+    }
+
     wait(6s)
     expect ann.client.send(Server.reviews.mine()).size == 1
     expect tab.has_text(css("body"), "The district is now reviewing the 2025 accounts.")

@@ -24,7 +24,9 @@ pub data FullReview {
   contacts: List<ContactCard>,
   report: ReportForm,
   last_reminder: LastReminder?,
+  is_this_years: Bool,
   is_mine: Bool,
+  may_give_back: Bool,
   may_confirm: Bool,
   may_remind: Bool,
   may_withdraw: Bool,
@@ -40,6 +42,7 @@ export query one(user: User, db: State, now: Now, year: Int, parish_id: Text) ->
   cards = ([copy review.reviewer_id] + hosts).map(id => card_of(db, user, key, review, id))
   would_withdraw = review.stage is :asked | :accepted and access.is_secretary(user)
   oversees = access.oversees(db, user, parish_id)
+  is_own_past = access.is_own_past_review(db, user.id, key)
   FullReview {
     summary: summaries.summary(db, key, review, now),
     due: if year == db.year { db.district.due } else { none },
@@ -50,9 +53,11 @@ export query one(user: User, db: State, now: Now, year: Int, parish_id: Text) ->
       sent_at: it.sent_at,
     }),
     may_remind: review.stage is not :confirmed and access.is_secretary(user),
-    may_withdraw: would_withdraw and oversees,
+    may_withdraw: would_withdraw and oversees and not is_own_past,
     is_for_another: would_withdraw and not oversees,
+    is_this_years: year == db.year,
     is_mine: review.reviewer_id == user.id,
+    may_give_back: review.reviewer_id == user.id and review.stage is :accepted and not is_own_past,
     may_confirm: review.stage is :accepted | :reported
       and access.is_serving(db, user.id, parish_id),
   }

@@ -30,10 +30,16 @@ view ReviewScreen(year: Int, parish_id: Text) at "/reviews/{year}/{parish_id}" i
       <p>"{year} accounts · " <BandTag band={@review.assignment.band}/></p>
     </hgroup>
     if @full.may_confirm { <ConfirmButton review={@review}/> }
-    if @full.is_mine and @review.assignment.stage is :accepted {
+    if @full.may_give_back {
       <DeclineButton review={@review} label="Give back" on.declined={router.push("/")}/>
+    } else if @full.is_mine and @review.assignment.stage is :accepted {
+      <p class="muted for-another">
+        "A later year is open, so you can't give back or withdraw this review. Another secretary or admin has to."
+      </p>
     }
-    if @full.may_withdraw and not @is_writing { <WithdrawButton review={@review}/> }
+    if @full.may_withdraw and not @is_writing {
+      <WithdrawButton review={@review} is_this_years={@full.is_this_years}/>
+    }
     if @full.is_for_another { <ForAnother job="withdraw a reviewer from"/> }
   </header>
   <div class="main-and-side">
@@ -60,14 +66,21 @@ view ReviewScreen(year: Int, parish_id: Text) at "/reviews/{year}/{parish_id}" i
   </div>
 }
 
-view WithdrawButton(review: Summary) {
+view WithdrawButton(review: Summary, is_this_years: Bool) {
   live decision = calls.deciding_on(review.assignment)
 
   fn withdraw() {
     parish_id = copy review.assignment.parish_id
     question = "Take {review.parish_name} away from {review.reviewer_name}?"
-    if await dialog.confirm(question, accept: "Withdraw it", is_destructive: true) {
-      await Server.assigning.withdraw(@decision.seen)
+    warning = if is_this_years {
+      ""
+    } else {
+      "A later year is open. If you withdraw this review, it will count for no rule, such as three years running, and nobody else can be given the {review.assignment.year} accounts."
+    }
+
+    // This goes by what they were shown, since a year may be opened while the dialog is up.
+    if await dialog.confirm(question, detail: warning, accept: "Withdraw it", is_destructive: true) {
+      await Server.assigning.withdraw(@decision.seen, is_this_years: warning.is_empty())
       router.replace("/parishes/{parish_id}")
     }
   }
