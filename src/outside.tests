@@ -1,9 +1,10 @@
 import test_tabs { css }
 import server/scenarios
 import ./applications { treasurer }
-import ./cast { Cast, gather }
+import ./cast { Cast, gather, gather_with_sam }
 import ./main { play }
 import ./offers { offer }
+import ./parishes
 
 with scenarios
 
@@ -91,5 +92,36 @@ test "an outside examiner who becomes a treasurer isn't asked for a third year" 
     offer(fay, 2)
     expect cast.ask(fay, bo) fails e and e.message.contains("third year running")
     cast.take_on(fay, ann)
+  })
+}
+
+test "a parish's history has its outside examiners among its reviews, even once it's closed"
+    with test_tabs {
+  play(() => {
+    (cast, sam) = gather_with_sam(2024)
+    Cast { secretary, ann, bo, di, .. } = cast
+    (box, path) = (copy bo.parish_id, "/parishes/{bo.parish_id}")
+    secretary.send(Server.outside.arrange(2024, box, "J. Finch"))
+    cast.open_next_year()
+    expect not bo.client.open_tab(path).is_visible("Nobody has yet.")
+    cast.finish(ann, bo)
+    cast.open_next_year()
+    secretary.send(Server.outside.arrange(2026, box, "K. Wren"))
+    secretary.send(Server.outside.cancel(2026, box))
+    secretary.send(Server.outside.arrange(2026, box, "J. Finch"))
+
+    for stage in 0..3 {
+      if stage == 1 { cast.open_next_year() }
+      if stage == 2 { secretary.send(Server.parishes.set_closed(box, true)) }
+      for client in [copy bo.client, copy sam.client, copy secretary] {
+        expect client.open_tab(path).texts(css(".history li")) == [
+          "2026 accounts J. Finch Outside examiner",
+          "2025 accounts Ann Confirmed",
+          "2024 accounts J. Finch Outside examiner",
+        ]
+      }
+
+      expect di.client.send(Server.parishes.one(box)) fails e and e.kind is :not_found
+    }
   })
 }
