@@ -1,6 +1,7 @@
 // These play the model's histories on the real server. The proofs say that nothing unfair is saved,
 // and these that everything else goes through.
 import calls { CallError, Edit, Seen }
+import test_tabs { css }
 import server/scenarios { TestClient, day, kill, start, wait }
 import ./account { signed_in }
 import ./applications { Volunteer, treasurer }
@@ -172,6 +173,28 @@ fn Pair.compare_earlier(self, shown: [EarlierSummary], expected: [Earlier]) {
     )
 }
 
+// A parish's screen names someone for each year that has anyone on record, with the newest first.
+fn Pair.compare_history(self, place: Place) {
+  var expected = List<Text>()
+  for year in reverse (first_year - 5)..=@model.year {
+    name = match @model.doer(year, place) {
+      some(:treasurer(person)) => person.name
+      some(:outside(examiner)) => examiner.name
+      none => @model.entry(year, place)?.person.name else continue
+    }
+
+    band = @model.recorded(year, place).map(it => " · {it.band.label}") else ""
+    expected.push("{year} accounts {name}{band}")
+  }
+
+  tab = @secretary.open_tab("/parishes/{@parish_id(place)}")
+  expect tab.texts(css(".history li > div")) == expected
+  expect tab.is_visible("Nobody has yet.") == expected.is_empty()
+  expect tab.count(css(".history .badge", text: "Outside examiner"))
+    == @model.examiners.count(it => it.1 == place)
+  tab.close()
+}
+
 // The secretary is offered just the people who can be asked.
 fn Pair.compare_candidates(self, place: Place) {
   choices = @secretary.send(Server.assigning.candidates(@parish_id(place)))
@@ -216,7 +239,7 @@ fn Pair.compare_readers(self, entry: Entry) {
   }
 }
 
-test "the server agrees with the model through four years" (seed: u64) {
+test "the server agrees with the model through four years" (seed: u64) with test_tabs {
   set_time_limit(5m)
   play(() => {
     var pair = new_pair()
@@ -236,5 +259,6 @@ test "the server agrees with the model through four years" (seed: u64) {
 
     for person in Person.all { pair.compare_person(person) }
     for entry in pair.model.entries { pair.compare_readers(entry) }
+    for place in Place.all { pair.compare_history(place) }
   })
 }
