@@ -83,6 +83,8 @@ as it happened, but counts toward three years running and the bands.
 
 - A report or an earlier review is seen only by its reviewer, the serving treasurers of that parish,
   and secretaries.
+- A parish's history shows every year in which an outside examiner is on record, to its serving
+  treasurers and secretaries alone.
 - A treasurer's email address and phone number are seen only by secretaries, and by the people in a
   review that has been accepted: its reviewer, and that parish's serving treasurers. Once it's
   confirmed and a later year is open, a review shows details only to secretaries. That goes for
@@ -96,7 +98,7 @@ as it happened, but counts toward three years running and the bands.
 - There are four bands: Small, Medium, Large and Largest. The secretary says what each one means in
   their district. The outlook's "large parishes" are the top two.
 - A secretary can note an outside examiner for a parish's year, as when nobody is eligible. That
-  earns nobody a band.
+  earns nobody a band. They're listed among the parish's reviews, newest first, unless cancelled.
 - Opening a year ends the unanswered requests, gives each parish the band that it expected, and moves
   the due date on a year. A review that was accepted can still be confirmed afterward.
 - An offer or a parish's details that were typed before a year was opened aren't saved after it.

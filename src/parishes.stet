@@ -34,7 +34,11 @@ pub data Details { name: Name, band: Band, next_band: Band? }
 
 pub data EarlierRow { review: EarlierSummary, may_remove: Bool }
 
-// `reviews` and `earlier` have the newest first. `examiner` is this year's from outside the scheme.
+// Someone from outside the scheme who was noted for a year.
+pub data Examiner { year: Int, name: Text }
+
+// `reviews` and `earlier` have the newest first. `examiners` has every year's, and `examiner` names
+// this year's.
 pub data FullParish {
   id: Text,
   details: Details,
@@ -44,6 +48,7 @@ pub data FullParish {
   treasurers: List<Text>,
   reviews: List<Summary>,
   earlier: List<EarlierRow>,
+  examiners: List<Examiner>,
   examiner: Text?,
 }
 
@@ -71,8 +76,19 @@ export query one(user: User, db: State, now: Now, id: Text) -> FullParish {
     treasurers: treasurer_names(db, id),
     reviews,
     earlier,
+    examiners: examiners_of(db, id),
     examiner: db.outside.get((db.year, id)),
   }
+}
+
+fn examiners_of(db: State, parish_id: Str) -> List<Examiner> {
+  var found = List<Examiner>()
+  for row in db.outside.all() {
+    (year, examined_id) = row.key()
+    if examined_id == parish_id { found.push(Examiner { year, name: row.value() }) }
+  }
+
+  found
 }
 
 fn details_of(parish: Parish) -> Details {

@@ -64,21 +64,30 @@ fn kept_by(names: [Text]) -> Text {
 }
 
 view History(parish: FullParish, is_secretary: Bool) {
+  // No year has both a review and an outside examiner.
+  years = parish.reviews.map(it => it.assignment.year) + parish.examiners.map(it => it.year)
+
   <div class="card stack">
     <h2>"Who has checked these books"</h2>
-    if parish.reviews.is_empty() and parish.earlier.is_empty() {
+    if years.is_empty() and parish.earlier.is_empty() {
       <p class="muted">"Nobody has yet."</p>
     }
     <ul class="list history">
-      for review in parish.reviews {
-        year = review.assignment.year
-        <li>
-          <div>
-            <a href="/reviews/{year}/{review.assignment.parish_id}">"{year} accounts"</a>
-            <small>{review.reviewer_name}</small>
-          </div>
-          <StageBadge review={review}/>
-        </li>
+      for year in years.sorted().reversed() {
+        if parish.reviews.first_where(it => it.assignment.year == year) is some(review) {
+          <li>
+            <div>
+              <a href="/reviews/{year}/{review.assignment.parish_id}">"{year} accounts"</a>
+              <small>{review.reviewer_name}</small>
+            </div>
+            <StageBadge review={review}/>
+          </li>
+        } else if parish.examiners.first_where(it => it.year == year) is some(examiner) {
+          <li>
+            <div>"{year} accounts" <small>{examiner.name}</small></div>
+            <span class="badge">"Outside examiner"</span>
+          </li>
+        }
       }
       for row in parish.earlier key row.review.id {
         <li>
