@@ -54,6 +54,24 @@ test "the secretary hears of a refusal, but the parish only if it had been accep
   })
 }
 
+test "someone who has a parish for two years is told which of them an email is about" {
+  play(() => {
+    (cast, sam) = gather_with_sam()
+    Cast { ann, bo, di, .. } = cast
+    cast.take_on(ann, bo)
+    cast.take_on(ann, di)
+    last_years = seen(ann, bo)
+    cast.open_next_year()
+    cast.take_on(ann, bo)
+    expect mail_to("Ann", () => sam.client.send(Server.assigning.withdraw(last_years)))
+      == ["You're no longer needed to review Box's 2026 accounts"]
+    expect mail_to("Ann", () => di.client.send(Server.reviews.confirm(seen(ann, di))))
+      == ["Dale has confirmed your review of its 2026 accounts. Thank you!"]
+    expect mail_to("admin", () => ann.client.send(Server.reviews.decline(seen(ann, bo), "")))
+      == ["Ann won't be reviewing Box's 2027 accounts"]
+  })
+}
+
 // The tests in secrets.tests don't look at mail.
 test "a parish gets no mail about a request, and isn't told why a review was given back" {
   play(() => {
