@@ -15,6 +15,7 @@ import ./model {
   Act, Caller, Doer, Earlier, Entry, Fate, Model, Person, Place, Step, admin, draw_history,
   first_year,
 }
+import ./notices { mail_to_each }
 import ./offers { offer }
 import ./outside
 import ./parishes
@@ -260,5 +261,44 @@ test "the server agrees with the model through four years" (seed: u64) with test
     for person in Person.all { pair.compare_person(person) }
     for entry in pair.model.entries { pair.compare_readers(entry) }
     for place in Place.all { pair.compare_history(place) }
+  })
+}
+
+// Returns the year of the review that a step is about, if it's about one.
+fn year_of(step: Step, open_year: Int) -> Int? {
+  match step {
+    :ask(_, _, _) | :arrange(_, _, _) | :cancel(_, _) => open_year
+    :act(_, _, year, _)
+      | :record(_, year, _, _, _)
+      | :settle(_, _, year, _)
+      | :remind(_, year, _) => year
+    :offer(_, _, _)
+      | :set_serving(_, _, _)
+      | :disable(_)
+      | :resize(_, _, _, _)
+      | :set_closed(_, _, _)
+      | :open_year(_)
+      | :next_day => none
+  }
+}
+
+test "every email about a review names that review's year" (seed: u64) {
+  set_time_limit(5m)
+  play(() => {
+    var pair = new_pair(), checked = 0
+    everyone = Person.all.map(it => it.name) + ["admin"]
+    for step in draw_history(seed) {
+      // A step that's refused sends nothing, and is left to the test above.
+      if pair.model.refusal(step) is not none { continue }
+      about = year_of(step, pair.model.year)
+      sent = mail_to_each(everyone, () => { _ = pair.step(step) })
+      year = about else continue
+      for subject in sent.flat_map(it => copy it) {
+        expect subject.contains("{year}")
+        checked += 1
+      }
+    }
+
+    expect checked > 0
   })
 }
