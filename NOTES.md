@@ -154,7 +154,7 @@ as it happened, but counts toward three years running and the bands.
   other secretary and admin is emailed, naming both people.
 - People are emailed when they're let in, asked, withdrawn or confirmed, and when their parish's
   reviewer accepts, reports or leaves. Secretaries hear of a newcomer, and whoever asked hears of a
-  refusal.
+  refusal. Every email about a review names its year.
 - A parish's serving treasurers are emailed when an earlier review is recorded, its reviewer when
   it's confirmed, and whoever recorded it when it's called wrong. Removing one sends no email.
 - Any review that isn't confirmed can be sent a reminder, in any year, and none is sent

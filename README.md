@@ -107,7 +107,7 @@ The facts that a reminder's email is written from include nothing that a report 
 - That only its reviewer, the parish's serving treasurers and secretaries can see an earlier review, which is tested in the same way.
 - That an earlier review counts as finished in its own band alone, and stops another first year from being chosen.
 - That a newcomer joins the parish that they meant, though it's renamed meanwhile, and that a call about one year is refused in the next.
-- That the secretaries' queries refuse everyone else, and the emails.
+- That the secretaries' queries refuse everyone else, and the emails. In drawn histories, each email about a review has to name that review's year.
 - A reminder's wording, its refusal when there's nobody to email, and what becomes of one that the mail relay holds up.
 - That a refused save changes nothing, and that a secretary from outside a parish can lower its band, close it, withdraw its reviewer, let another secretary in to it, or record and undo its handovers.
 - The screens, including two people accepting at once, lost replies, stale pages and restarts.

@@ -217,7 +217,7 @@ export mutation withdraw(
   notices.tell(
     edit tx,
     review.reviewer_id,
-    "You're no longer needed to review {db.parish(key.1).name}",
+    "You're no longer needed to review {db.parish(key.1).name}'s {key.0} accounts",
   )
   notices.tell_of_leaving(db, edit tx, key, review)
 }

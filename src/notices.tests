@@ -34,7 +34,7 @@ test "each step of a review is mailed to whoever is waiting for it" {
     expect mail_to("Bo", () => { _ = ann.client.send(reporting(bo, "Cash is missing")) })
       == ["Please read Ann's report on your 2026 accounts"]
     expect mail_to("Ann", () => bo.client.send(Server.reviews.confirm(seen(ann, bo))))
-      == ["Box has confirmed your review. Thank you!"]
+      == ["Box has confirmed your review of its 2026 accounts. Thank you!"]
   })
 }
 
@@ -47,7 +47,7 @@ test "the secretary hears of a refusal, but the parish only if it had been accep
       .is_empty()
     cast.ask(ann, bo)
     expect mail_to("admin", () => ann.client.send(Server.reviews.decline(seen(ann, bo), "Too far")))
-      == ["Ann won't be reviewing Box"]
+      == ["Ann won't be reviewing Box's 2026 accounts"]
     cast.take_on(ann, bo)
     expect mail_to("Bo", () => secretary.send(Server.assigning.withdraw(seen(ann, bo))))
       == ["Ann is no longer reviewing your 2026 accounts"]

@@ -91,7 +91,8 @@ export mutation decline(edit db: State, edit tx: Tx, seen: Seen<Assignment>, rea
   }
 
   db.drop_review(key)
-  news = "{account.name_of(db, tx.user_id)} won't be reviewing {db.parish(key.1).name}"
+  name = account.name_of(db, tx.user_id)
+  news = "{name} won't be reviewing {db.parish(key.1).name}'s {key.0} accounts"
   notices.tell_secretary(edit tx, review.asker_id, news)
   notices.tell_of_leaving(db, edit tx, key, review)
 }
@@ -123,6 +124,6 @@ export mutation confirm(edit db: State, edit tx: Tx, seen: Seen<Assignment>) {
   notices.tell(
     edit tx,
     review.reviewer_id,
-    "{db.parish(key.1).name} has confirmed your review. Thank you!",
+    "{db.parish(key.1).name} has confirmed your review of its {key.0} accounts. Thank you!",
   )
 }
