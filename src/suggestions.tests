@@ -1,4 +1,4 @@
-import ./state { Stage, add_parish, force, sample_state }
+import ./state { Stage, add_parish, force, sample_state, set_offer }
 
 // The sample district, in which the named treasurers each offer one review.
 fn offering(names: [Str]) -> State {
@@ -54,6 +54,63 @@ test "a request that's blocked doesn't keep anyone from being suggested" {
   force(edit db, 2026, "ash", "bo", :asked)
   _ = db.parishes.update("ash", ash => { ash.band = :large })
   expect pairs(db) == ["box: ann"]
+}
+
+// Ann and Bo keep large parishes, and each offers four reviews. The small parishes are P1, P2 and
+// so on, and `asked` names whoever has been asked for the first few.
+fn two_treasurers(small_parishes: Int, asked: [Str]) -> State {
+  var db = State { year: 2026 }
+  for (parish_id, name) in [("ash", "ann"), ("box", "bo")] {
+    add_parish(edit db, parish_id, :large, name)
+    set_offer(edit db, name, 4)
+  }
+
+  for number in 1..=small_parishes {
+    db.parishes.put("P{number}", state.Parish { name: "P{number}", band: :small })
+  }
+
+  for at, name in asked { force(edit db, 2026, "P{at + 1}", name, :asked) }
+  db
+}
+
+fn shares(db: State) -> List<Text> { suggest(db).map((_, it) => copy it.name).sorted() }
+
+test "what someone already holds counts in spreading the work" {
+  expect pairs(two_treasurers(5, ["ann", "ann", "ann"])) == ["P4: bo", "P5: bo"]
+  expect pairs(two_treasurers(6, ["ann", "ann", "ann", "bo"])) == ["P5: bo", "P6: bo"]
+  expect shares(two_treasurers(4, [])) == ["ann", "ann", "bo", "bo"]
+  expect shares(two_treasurers(4, ["ann"])) == ["ann", "bo", "bo"]
+}
+
+test "blocked requests count for nothing in spreading the work" {
+  var db = two_treasurers(5, ["ann", "ann", "ann"])
+  for id in ["P1", "P2", "P3"] {
+    _ = db.parishes.update(id, parish => { parish.band = :large })
+  }
+
+  expect shares(db) == ["ann", "bo"]
+}
+
+test "someone busier is still preferred for the one review that moves them up, and no other" {
+  // Both have reached the medium band, but only Ann has a review in it.
+  var db = two_treasurers(7, ["ann", "bo", "bo"])
+  force(edit db, 2025, "P6", "ann", :confirmed)
+  force(edit db, 2025, "P7", "bo", :confirmed)
+  for id in ["P1", "P4", "P5"] {
+    _ = db.parishes.update(id, parish => { parish.band = :medium })
+  }
+
+  for id in ["P6", "P7"] {
+    _ = db.parishes.update(id, parish => { parish.is_closed = true })
+  }
+
+  expect pairs(db) == ["P4: bo", "P5: ann"]
+}
+
+test "someone who alone can do one parish is spared another" {
+  var db = two_treasurers(4, ["bo"])
+  db.declines.put((2026, "P4", "bo"), "")
+  expect shares(db) == ["ann", "ann", "bo"]
 }
 
 type Person = ann | bo | cy | di | old
