@@ -161,6 +161,52 @@ test "a blocked request makes no difference to the suggestions, or to how anyone
   }
 }
 
+type Number = Int where 0 <= it <= 11
+
+// The first five parishes each have a treasurer. `reviews` are last year's and this year's.
+data District {
+  bands: [Band; 12],
+  offers: [state.Places; 5],
+  reviews: List<(Bool, Number, Person, Stage)>,
+}
+
+fn state_of(drawn: District) -> State {
+  var db = State { year: 2026 }
+  for number, band in drawn.bands {
+    db.parishes.put("P{number}", state.Parish { name: "P{number}", band })
+  }
+
+  for at, person in Person.all {
+    add_parish(edit db, "P{at}", drawn.bands[at], person.name)
+    set_offer(edit db, person.name, drawn.offers[at])
+  }
+
+  for (is_this_years, number, person, stage) in drawn.reviews {
+    force(edit db, if is_this_years { 2026 } else { 2025 }, "P{number}", person.name, stage)
+  }
+
+  db
+}
+
+// A parish's own list goes by who would move up, and then by the reviews that each really holds.
+test "once all the other suggestions are asked for, nobody suits a parish better than its own" (
+  drawn: District,
+) {
+  var db = state_of(drawn)
+  suggested = suggest(db)
+  for id, it in suggested { force(edit db, 2026, id, it.reviewer_id, :asked) }
+  for id, suggestion in suggested {
+    var others_asked = copy db
+    others_asked.drop_review((2026, id))
+    pool = volunteers(others_asked)
+    listed = ranked(others_asked, pool, id)
+    scores = listed.map(((at, how)) => (how.rank(), pool[at].load))
+    theirs = listed.find_where(((at, _)) => pool[at].reviewer.id == suggestion.reviewer_id)
+      else panic("only volunteers are suggested")
+    expect scores[theirs] == scores[0]
+  }
+}
+
 test "a district of 300 small parishes is covered in full" {
   var db = State { year: 2026 }
   for number in 0..300 {
