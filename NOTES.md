@@ -114,7 +114,9 @@ as it happened, but counts toward three years running and the bands.
   leaves it out. They still end a request for it by opening a year, or by using a blocked one's place.
 - A secretary may ask two treasurers to review each other, after a warning. Once one accepts, the
   other's request is blocked, and that parish needs a reviewer again. The app never suggests this.
-- Suggestions serve larger parishes first, spread the work, and prefer someone who would move up.
+- Suggestions cover parishes before all else, the larger first. Someone who would move up is
+  preferred for the one review that does it. Otherwise they spread the work, counting what each
+  person holds this year, apart from blocked requests, as well as what's suggested for them.
   They leave out anyone who has declined that parish this year, though they can be asked by hand.
 - A parish learns who its reviewer is when they accept. Only secretaries see a reason for declining,
   which stays on that parish's screen. It's the person's latest for that year.

@@ -102,7 +102,7 @@ The facts that a reminder's email is written from include nothing that a report 
 ## What's only tested
 - **Long histories.** Four years of drawn steps, with handovers, changes of band, changed offers, earlier reviews, late reports, reminders and reviews given back, are played on the real server and on a plain model of NOTES.md. They have to agree on which steps go through, whom the secretary is offered, what each person sees of a review, and whom each parish's history lists, including its outside examiners.
 - **Next year's outlook.** In such histories it's compared with who can really be asked, and accept, once the year is opened. The parishes that it counts as having someone can all be covered together, and those with no warning need no more confirmations for that. On drawn districts where only bands and offers matter, each warning is exact. Elsewhere "Too few to go round" and "Awaits a confirmation" may be too gloomy. "One band short" is tested only on worked examples.
-- **The suggestions.** On generated districts they can all be accepted together. Where swaps don't arise, the matching covers as many parishes as trying every plan does. Avoiding swaps may now and then cost it a parish, and the secretary can still choose by hand. A blocked request changes none of them.
+- **The suggestions.** On generated districts they can all be accepted together. Where swaps don't arise, the matching covers as many parishes as trying every plan does. Avoiding swaps may now and then cost it a parish, and the secretary can still choose by hand. A blocked request changes none of them. No one suggestion could go to someone else so as to move one more person up, or to spread the work more evenly without moving fewer up. A better plan that needs several changes at once can be missed.
 - **That a parish can't tell who has been asked,** or whether anyone has, and that no mutation gives away the secrets above. A scene is played twice with only the secret changed, and outsiders then try the routes. `stet test` names the few for which it finds no arguments.
 - That only its reviewer, the parish's serving treasurers and secretaries can see an earlier review, which is tested in the same way.
 - That an earlier review counts as finished in its own band alone, and stops another first year from being chosen.

@@ -5,16 +5,22 @@
 // another that can find someone else. The ban on swaps makes the best answer hard to find in
 // general, so it may now and then cover fewer parishes than could be.
 
-// `candidates` has the best first.
-pub data Need { candidates: List<Int> }
+// `candidates` has the best first, and `climbers` are those of them whom this parish would move up.
+pub data Need { candidates: List<Int>, climbers: Set<Int> = Set() }
 
-// `home` is their own parish, if that's among those in need.
-pub data Helper { places: Int, home: Int? }
+// They have `places` left, besides the reviews that they've `held` from the start. `home` is their
+// own parish, if that's among those in need.
+pub data Helper { places: Int, home: Int?, held: Int = 0 }
 
 // Returns each parish's reviewer, if it has one. Earlier parishes are served first.
 pub fn match_up(needs: [Need], helpers: [Helper]) -> List<Int?> {
   problem = Problem { needs, helpers }
-  var plan = Plan { reviewers: List.filled(needs.size, none), loads: List.filled(helpers.size, 0) }
+  var plan = Plan {
+    reviewers: List.filled(needs.size, none),
+    loads: List.filled(helpers.size, 0),
+    climbs: List.filled(helpers.size, 0),
+  }
+
   for parish in 0..needs.size {
     var tried = Set<Int>()
 
@@ -22,16 +28,58 @@ pub fn match_up(needs: [Need], helpers: [Helper]) -> List<Int?> {
     _ = problem.cover(edit plan, parish, edit tried) catch TooDeep(_) { false }
   }
 
+  problem.even_out(edit plan)
   plan.reviewers
 }
 
 type Problem { needs: [Need], helpers: [Helper] }
-type Plan { reviewers: List<Int?>, loads: List<Int> }
 
-fn Plan.set(edit self, parish: Int, reviewer: Int?) {
-  if @reviewers[parish] is some(earlier) { @loads[earlier] -= 1 }
-  if reviewer is some(helper) { @loads[helper] += 1 }
-  @reviewers[parish] = reviewer
+// `loads` counts each helper's parishes in the plan, and `climbs` those that would move them up.
+type Plan { reviewers: List<Int?>, loads: List<Int>, climbs: List<Int> }
+
+fn Problem.assign(self, edit plan: Plan, parish: Int, reviewer: Int?) {
+  climbers = @needs[parish].climbers
+  if plan.reviewers[parish] is some(earlier) {
+    plan.loads[earlier] -= 1
+    if climbers.has(earlier) { plan.climbs[earlier] -= 1 }
+  }
+
+  if reviewer is some(helper) {
+    plan.loads[helper] += 1
+    if climbers.has(helper) { plan.climbs[helper] += 1 }
+  }
+
+  plan.reviewers[parish] = reviewer
+}
+
+// For a parish that has nobody in the plan. The lowest is best: someone who still needs such a
+// review to move up, and then whoever has the fewest.
+fn Problem.cost(self, plan: Plan, parish: Int, helper: Int) -> (Bool, Int) {
+  moves_up = plan.climbs[helper] == 0 and @needs[parish].climbers.has(helper)
+  (not moves_up, @helpers[helper].held + plan.loads[helper])
+}
+
+fn Problem.best_free(self, plan: Plan, parish: Int) -> Int? {
+  @needs[parish].candidates
+    .filter(it => @has_room(plan, it) and @swap_with(plan, parish, it) is none)
+    .min_by(it => @cost(plan, parish, it))
+}
+
+// Whoever was the best choice for a parish may since have been given others that nobody else could
+// do. Each change here moves one more person up, or else makes the work more even, so this ends.
+fn Problem.even_out(self, edit plan: Plan) {
+  var has_changed = true
+  while has_changed {
+    has_changed = false
+    for parish in 0..@needs.size {
+      holder = plan.reviewers[parish] else continue
+      @assign(edit plan, parish, none)
+      best = @best_free(plan, parish) else panic("its holder is free again")
+      is_better = @cost(plan, parish, best) < @cost(plan, parish, holder)
+      @assign(edit plan, parish, if is_better { best } else { holder })
+      if is_better { has_changed = true }
+    }
+  }
 }
 
 // Finds the parish a reviewer, and leaves no other without one. If it can't, the plan is unchanged.
@@ -39,20 +87,18 @@ fn Plan.set(edit self, parish: Int, reviewer: Int?) {
 fn Problem.cover(self, edit plan: Plan, parish: Int, edit tried: Set<Int>) -> Bool {
   max_depth 1_000
 
-  candidates = @needs[parish].candidates
-  free = candidates.filter(it => @has_room(plan, it) and @swap_with(plan, parish, it) is none)
-  if free.min_by(it => plan.loads[it]) is some(helper) {
-    plan.set(parish, helper)
+  if @best_free(plan, parish) is some(helper) {
+    @assign(edit plan, parish, helper)
     return true
   }
 
-  for helper in candidates {
+  for helper in @needs[parish].candidates {
     if tried.has(helper) { continue }
     tried.add(helper)
     for displaced in @ways_to_make_room(plan, parish, helper) {
       var attempt = copy plan
-      for other in displaced { attempt.set(other, none) }
-      attempt.set(parish, helper)
+      for other in displaced { @assign(edit attempt, other, none) }
+      @assign(edit attempt, parish, helper)
       if @cover_all(edit attempt, displaced, edit tried) {
         plan = attempt
         return true

@@ -84,14 +84,17 @@ pub fn suggest(db: State) -> Map<Text, Suggestion> {
     .keys()
     .filter(id => eligibility.needs_reviewer(db, id))
     .sorted_by(id => -db.parish(id).band.level)
-  needs = parish_ids.map(id => Need {
-    candidates: ranked(db, pool, id)
-      .filter(((_, how)) => how is :steps_up | :eligible)
-      .map(it => it.0),
+  needs = parish_ids.map(id => {
+    fits = ranked(db, pool, id)
+    Need {
+      candidates: fits.filter(((_, how)) => how is :steps_up | :eligible).map(it => it.0),
+      climbers: Set.of(fits.filter(((_, how)) => how is :steps_up).map(it => it.0)),
+    }
   })
 
   helpers = pool.map(it => Helper {
     places: it.places_left,
+    held: it.load,
     home: parish_ids.find(it.reviewer.home_id).map(at => Int(at)),
   })
 
