@@ -1,12 +1,7 @@
 # Notes
 
 ## Open questions
-Each says what the app does until the owner decides.
-
-- **Should a reminder about an unanswered request give the parish's email addresses and phone
-  numbers?** The ticket asks for them in every reminder, but they're only shared once a review is
-  accepted (see "Who sees what"). That rule is kept. So the email gives just the treasurers' names,
-  and says to accept for the rest. A reviewer who is also a secretary gets the details.
+There are none.
 
 ## Rules that must always hold
 
@@ -162,7 +157,8 @@ as it happened, but counts toward three years running and the bands.
 - Any review that isn't confirmed can be sent a reminder, in any year, and none is sent
   automatically. It goes to the reviewer until the report is in, and then to each serving treasurer.
 - A reminder gives the other side's names, email addresses and any phone numbers, who sent it, and
-  any due date if the review is for the open year.
+  any due date if the review is for the open year. One about an unanswered request gives just the
+  treasurers' names, unless its reader is a secretary, and says to accept for the rest.
 - A reminder is refused for a blocked request, a disabled reviewer, or a parish with no serving
   treasurer whose account is enabled, if it would go to them. A refusal doesn't use up the day.
 - A reminder that the mail relay holds up is written when it's finally sent. It's dropped if that
