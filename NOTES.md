@@ -136,8 +136,6 @@ as it happened, but counts toward three years running and the bands.
 - The outlook counts only those who are offering for next year. It expects a request for someone's
   second year at a parish to be accepted, and doesn't count on anyone climbing during next year.
   A parish also "awaits a confirmation" if those who are eligible now are needed elsewhere.
-- A secretary may turn down their own application. Anyone who let themselves in or undid their own
-  handover before that was refused stays as they are.
 - A parish may have several serving treasurers. One who has handed over may go on reviewing.
 - Applying for a parish that's listed joins it, even if it's renamed meanwhile, and leaves its band
   alone. Names are compared without their capitals, spacing and punctuation.

@@ -23,7 +23,7 @@ Open the review and press "Send a reminder". That emails the reviewer until thei
 - **The app can't know whether an earlier year's unfinished review was ever done.** Its reviewer can't give it back, but another secretary or admin from outside that parish can withdraw it, after a warning, unless its report is in. It then counts for no rule, so that reviewer could be asked for what is really a third year running. Nobody else can be given that year.
 - **A parish that's unhappy with a report gets no second reviewer that year.** It can hold off confirming while the reviewer corrects the report, but the review stays on record.
 - **A confirmed earlier review can't be put right.** So don't record a treasurer who hasn't joined yet as an outside examiner, or it will never open a band to them.
-- **An account belongs to one parish for good, and the app can't tell that two accounts are one person.** So watch for that when letting people in. After two parishes merge, a treasurer's old account could even be asked to review their new books. A secretary's or admin's own parish is likewise the one that their account was let in to, if any.
+- **An account belongs to one parish for good, and the app can't tell that two accounts are one person.** So watch for that when letting people in. A secretary could even let in a second account of their own. After two parishes merge, a treasurer's old account could even be asked to review their new books. A secretary's or admin's own parish is likewise the one that their account was let in to, if any.
 - **An outside examiner is known only by name.** Watch for one who goes by two names, or who joins as a treasurer during a year in which they're examining.
 - **Nobody can confirm for a parish with no serving treasurer** until one is let in, though it's still suggested as a step up. A review that's never confirmed goes on sharing contact details.
 
