@@ -79,7 +79,12 @@ view WithdrawButton(review: Summary, is_this_years: Bool) {
     }
 
     // This goes by what they were shown, since a year may be opened while the dialog is up.
-    if await dialog.confirm(question, detail: warning, accept: "Withdraw it", is_destructive: true) {
+    if await dialog.confirm(
+      question,
+      detail: warning,
+      accept: "Withdraw it",
+      is_destructive: true,
+    ) {
       await Server.assigning.withdraw(@decision.seen, is_this_years: warning.is_empty())
       router.replace("/parishes/{parish_id}")
     }
