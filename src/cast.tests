@@ -9,39 +9,59 @@ import ./district
 import ./offers { offer }
 import ./people
 import ./reviews
+import ./state { Name, Places }
 import ./summaries { Assignment }
 
 pub data Cast { secretary: TestClient, ann: Volunteer, bo: Volunteer, cy: Volunteer, di: Volunteer }
 
 // Ann keeps the books of Ash and Bo those of Box, which are small. Cy has Cedar, which is medium,
-// and Di has Dale, which is large. Each offers two reviews a year.
+// and Di has Dale, which is large. Each offers two reviews a year. The `secretary` is the admin,
+// who is no treasurer.
 pub fn gather(first_year: Int = 2026) -> Cast {
-  gather_with(first_year, cys: ("Cedar", :medium), dale_band: :large)
-}
-
-// Here Cy has Cove, which is large, and the rest are small. Sam keeps the books of Elm, and is a
-// secretary too. The cast's own `secretary` is still the admin, who is no treasurer.
-pub fn gather_with_sam(first_year: Int = 2026, dale_band: Band = :small) -> (Cast, Volunteer) {
-  cast = gather_with(first_year, cys: ("Cove", :large), dale_band: dale_band)
-  sam = treasurer(cast.secretary, "Sam", "Elm", :small)
-  offer(sam, 2)
-  cast.secretary.send(Server.people.set_role(sam.id, :secretary))
-  (cast, Volunteer { ..sam, client: signed_in("Sam") })
-}
-
-fn gather_with(first_year: Int, cys: (Text, Band), dale_band: Band) -> Cast {
   secretary = signed_in("admin")
   secretary.send(Server.district.start_from(first_year))
-  cast = Cast {
-    ann: treasurer(secretary, "Ann", "Ash", :small),
-    bo: treasurer(secretary, "Bo", "Box", :small),
-    cy: treasurer(secretary, "Cy", cys.0, cys.1),
-    di: treasurer(secretary, "Di", "Dale", dale_band),
+  Cast {
+    ann: enlist(secretary, "Ann", "Ash", :small),
+    bo: enlist(secretary, "Bo", "Box", :small),
+    cy: enlist(secretary, "Cy", "Cedar", :medium),
+    di: enlist(secretary, "Di", "Dale", :large),
     secretary,
   }
+}
 
-  for who in [copy cast.ann, copy cast.bo, copy cast.cy, copy cast.di] { offer(who, 2) }
-  cast
+// Sam keeps the books of Elm, which is small, and is a secretary too.
+pub fn Cast.add_sam(self) -> Volunteer {
+  sam = enlist(@secretary, "Sam", "Elm", :small)
+  @secretary.send(Server.people.set_role(sam.id, :secretary))
+  Volunteer { ..sam, client: signed_in("Sam") }
+}
+
+// Just the secretary, and Ann, who offers one review. The less that a race sets up, the more orders
+// its simulation has time to try.
+pub fn gather_for_race() -> (TestClient, Volunteer) {
+  secretary = signed_in("admin")
+  (copy secretary, enlist(secretary, "Ann", "Ash", :small, places: 1))
+}
+
+// The same with Bo, whom Ann has been asked to review. He offers nothing.
+pub fn gather_for_race_at_box() -> (TestClient, Volunteer, Volunteer) {
+  (secretary, ann) = gather_for_race()
+  bo = treasurer(secretary, "Bo", "Box", :small)
+  secretary.send(Server.assigning.ask(2026, bo.parish_id, ann.id))
+  (secretary, ann, bo)
+}
+
+// Has someone let in as a treasurer, and offer to review.
+pub fn enlist(
+  secretary: TestClient,
+  name: Str,
+  parish_name: Name,
+  band: Band,
+  places: Places = 2,
+) -> Volunteer {
+  who = treasurer(secretary, name, parish_name, band)
+  offer(who, places)
+  who
 }
 
 pub fn Cast.year(self) -> Int { @secretary.send(Server.district.overview()).year }

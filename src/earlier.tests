@@ -2,18 +2,17 @@ import calls { ExportCall }
 import tasks
 import test_tabs { css }
 import server/scenarios { kill, start }
-import ./account { signed_in }
 import ./applications { Volunteer, treasurer }
 import ./assigning
 import ./board
-import ./cast { Cast, accepting, gather_with_sam, seen }
+import ./cast { Cast, accepting, gather, gather_for_race_at_box, seen }
 import ./district
 import ./home
 import ./main { play }
 import ./notices { mail_to, mail_to_each }
 import ./offers { offer }
 import ./outlook
-import ./parishes
+import ./parishes { resizing }
 import ./reports { reporting }
 import ./reviews
 import ./treasurers
@@ -47,7 +46,7 @@ pub fn seen_earlier(cast: Cast, host: Volunteer, year: Int) -> Seen<EarlierSumma
 
 test "a parish has one earlier review for each of the five years before the district's first" {
   play(() => {
-    (cast, _) = gather_with_sam()
+    cast = gather()
     Cast { secretary, ann, bo, cy, .. } = cast
     out_of_range = "Choose a year from 2021 to 2025."
     secretary.send(recording(ann, bo, 2021))
@@ -76,7 +75,7 @@ test "a parish has one earlier review for each of the five years before the dist
 
 test "a closed parish can have one, by someone who is neither serving nor offering" {
   play(() => {
-    (cast, _) = gather_with_sam()
+    cast = gather()
     Cast { secretary, ann, bo, .. } = cast
     offer(ann, 0)
     secretary.send(Server.treasurers.set_serving(ann.id, false))
@@ -89,7 +88,8 @@ test "a closed parish can have one, by someone who is neither serving nor offeri
 
 test "a secretary neither records nor removes their own parish's, or one that names them" {
   play(() => {
-    (cast, sam) = gather_with_sam()
+    cast = gather()
+    sam = cast.add_sam()
     Cast { secretary, ann, .. } = cast
     names_you = "That review names you, so another secretary or admin has to do that."
     (reviewer, host, why) = each(
@@ -115,7 +115,7 @@ const anns_third = "That would make Ann's 2026 review of Box a third year runnin
 
 test "an earlier review can't make an accepted one a third year running" {
   play(() => {
-    (cast, _) = gather_with_sam()
+    cast = gather()
     Cast { secretary, ann, bo, .. } = cast
     (first, second) = each((2025, 2024), (2024, 2025))
     cast.take_on(ann, bo)
@@ -129,7 +129,7 @@ test "an earlier review can't make an accepted one a third year running" {
 
 test "nor can it go just before two years in the app, in either role" {
   play(() => {
-    (cast, _) = gather_with_sam(2025)
+    cast = gather(2025)
     Cast { secretary, ann, bo, di, .. } = cast
     for year in [2025, 2026] {
       cast.take_on(ann, bo)
@@ -148,7 +148,7 @@ test "nor can it go just before two years in the app, in either role" {
 
 test "a mere request is blocked instead" {
   play(() => {
-    (cast, _) = gather_with_sam()
+    cast = gather()
     Cast { secretary, ann, bo, .. } = cast
     cast.ask(ann, bo)
     for year in [2025, 2024] { secretary.send(recording(ann, bo, year)) }
@@ -163,12 +163,7 @@ test "a mere request is blocked instead" {
 test "if someone accepts just as their second earlier year is recorded, exactly one succeeds" {
   set_time_limit(2m)
   play(() => {
-    // A smaller cast than usual lets the simulation try more orders.
-    secretary = signed_in("admin")
-    (ann, bo) =
-      (treasurer(secretary, "Ann", "Ash", :small), treasurer(secretary, "Bo", "Box", :small))
-    offer(ann, 1)
-    secretary.send(Server.assigning.ask(2026, bo.parish_id, ann.id))
+    (secretary, ann, bo) = gather_for_race_at_box()
     secretary.send(recording(ann, bo, 2025))
     var racers = [(copy ann.client, accepting(ann, bo)), (copy secretary, recording(ann, bo, 2024))]
     if each(false, true) { racers.reverse() }
@@ -182,7 +177,7 @@ test "if someone accepts just as their second earlier year is recorded, exactly 
 
 test "an outside examiner's earlier years count, even once they're a treasurer" {
   play(() => {
-    (cast, _) = gather_with_sam()
+    cast = gather()
     Cast { secretary, ann, .. } = cast
     secretary.send(recording_outsider("J. Finch", ann, 2024))
     secretary.send(recording_outsider("j finch", ann, 2025))
@@ -205,19 +200,20 @@ pub fn confirm_earlier(cast: Cast, host: Volunteer, year: Int) {
 
 test "the parish's serving treasurers are asked to confirm, and nobody else can answer" {
   play(() => {
-    (cast, sam) = gather_with_sam()
-    Cast { secretary, ann, bo, cy, .. } = cast
+    cast = gather()
+    sam = cast.add_sam()
+    Cast { secretary, ann, bo, di, .. } = cast
     (_, flo) =
-      (treasurer(secretary, "Cal", "Cove", :large), treasurer(secretary, "Flo", "Cove", :large))
+      (treasurer(secretary, "Cal", "Dale", :large), treasurer(secretary, "Flo", "Dale", :large))
     secretary.send(Server.treasurers.set_serving(flo.id, false))
     sent = mail_to_each(
-      ["Cy", "Cal", "Flo", "Ann"],
-      () => secretary.send(recording(ann, cy, 2024, band: :large)),
+      ["Di", "Cal", "Flo", "Ann"],
+      () => secretary.send(recording(ann, di, 2024, band: :large)),
     )
     question = "Did Ann review your 2024 accounts? Please confirm it, or say that it's wrong"
     expect sent.map(it => it.join("; ")) == [question, question, "", ""]
 
-    waiting = seen_earlier(cast, cy, 2024)
+    waiting = seen_earlier(cast, di, 2024)
     for client in [
       copy secretary,
       copy ann.client,
@@ -229,14 +225,14 @@ test "the parish's serving treasurers are asked to confirm, and nobody else can 
       expect client.send(Server.earlier.dispute(waiting)) fails e and e.kind is :not_found
     }
 
-    expect mail_to("Ann", () => confirm_earlier(cast, cy, 2024))
-      == ["Cove has confirmed your review of its 2024 accounts"]
+    expect mail_to("Ann", () => confirm_earlier(cast, di, 2024))
+      == ["Dale has confirmed your review of its 2024 accounts"]
   })
 }
 
 test "one that the parish calls wrong is gone, and the other goes on counting" {
   play(() => {
-    (cast, _) = gather_with_sam()
+    cast = gather()
     Cast { secretary, ann, bo, .. } = cast
     third_year = "Ann can't review Box. It would be their third year running."
     for year in [2024, 2025] { secretary.send(recording(ann, bo, year)) }
@@ -258,7 +254,7 @@ test "one that the parish calls wrong is gone, and the other goes on counting" {
 
 test "confirming is final, and until then a secretary can remove it" {
   play(() => {
-    (cast, _) = gather_with_sam()
+    cast = gather()
     Cast { secretary, ann, .. } = cast
     secretary.send(recording_outsider("J. Finch", ann, 2024))
     secretary.send(recording_outsider("j finch", ann, 2025))
@@ -276,7 +272,7 @@ test "confirming is final, and until then a secretary can remove it" {
 
 test "a screen that's out of date doesn't settle one that has been recorded afresh" {
   play(() => {
-    (cast, _) = gather_with_sam()
+    cast = gather()
     Cast { secretary, ann, bo, .. } = cast
     secretary.send(recording(ann, bo, 2025))
     stale = seen_earlier(cast, bo, 2025)
@@ -292,23 +288,24 @@ test "a screen that's out of date doesn't settle one that has been recorded afre
 
 test "a secretary can't record a review, join that parish, and have it confirmed" {
   play(() => {
-    (cast, sam) = gather_with_sam()
-    Cast { secretary, ann, cy, .. } = cast
-    secretary.send(recording(ann, cy, 2024, band: :large))
-    secretary.send(Server.applications.apply("Cove", :large, ""))
+    cast = gather()
+    sam = cast.add_sam()
+    Cast { secretary, ann, di, .. } = cast
+    secretary.send(recording(ann, di, 2024, band: :large))
+    secretary.send(Server.applications.apply("Dale", :large, ""))
     sam.client.send(
       Server.applications.let_in(Seen.of(secretary.send(Server.applications.waiting())[0]))
     )
 
-    waiting = seen_earlier(cast, cy, 2024)
-    for client in [copy secretary, copy cy.client] {
+    waiting = seen_earlier(cast, di, 2024)
+    for client in [copy secretary, copy di.client] {
       expect client.send(Server.earlier.confirm(waiting)) fails e
         and e.message.contains("has since joined your parish")
     }
 
     sam.client.send(Server.earlier.remove(waiting))
-    sam.client.send(recording(ann, cy, 2024, band: :large))
-    confirm_earlier(cast, cy, 2024)
+    sam.client.send(recording(ann, di, 2024, band: :large))
+    confirm_earlier(cast, di, 2024)
   })
 }
 
@@ -327,35 +324,37 @@ fn large_parishes_outlook(cast: Cast) -> List<Text> {
 
 test "confirming a large parish's earlier review opens every band to its reviewer" {
   play(() => {
-    (cast, _) = gather_with_sam(dale_band: :largest)
+    cast = gather()
     Cast { secretary, ann, cy, di, .. } = cast
-    secretary.send(recording(ann, cy, 2024, band: :large))
+    _ = secretary.send(resizing(cy, :largest))
+    secretary.send(recording(ann, di, 2024, band: :large))
     expect ladder(ann) == "Small 0"
-    expect cast.ask(ann, di) fails e and e.message.contains("haven't reached this band")
-    expect large_parishes_outlook(cast) == ["Dale depends", "Cove depends"]
+    expect cast.ask(ann, cy) fails e and e.message.contains("haven't reached this band")
+    expect large_parishes_outlook(cast) == ["Cedar depends", "Dale depends"]
 
-    confirm_earlier(cast, cy, 2024)
+    confirm_earlier(cast, di, 2024)
     expect ladder(ann) == "Small 0, Medium 0, Large 1, Largest 0"
-    expect large_parishes_outlook(cast) == ["Dale one_person", "Cove one_person"]
+    expect large_parishes_outlook(cast) == ["Cedar one_person", "Dale one_person"]
     listed = secretary.send(Server.treasurers.list()).filter(it => it.name == "Ann")[0]
     expect (listed.ceiling, listed.finished, listed.load) == (:largest, 1, 0)
     rows = secretary.send(Server.board.this_year()).rows
-    expect rows.filter(it => it.suggested_id == ann.id).map(it => it.name) == ["Cove", "Dale"]
-    cast.take_on(ann, cy)
+    expect rows.filter(it => it.suggested_id == ann.id).map(it => it.name) == ["Cedar", "Dale"]
     cast.take_on(ann, di)
+    cast.take_on(ann, cy)
 
     // It has no contact details to show, and takes no report.
-    for client in [copy ann.client, copy cy.client] {
-      expect client.send(Server.reports.one(2024, cy.parish_id)) fails e and e.kind is :not_found
+    for client in [copy ann.client, copy di.client] {
+      expect client.send(Server.reports.one(2024, di.parish_id)) fails e and e.kind is :not_found
     }
 
-    expect ann.client.send(reporting(cy, "Late", year: 2024)) fails e and e.kind is :not_found
+    expect ann.client.send(reporting(di, "Late", year: 2024)) fails e and e.kind is :not_found
   })
 }
 
 test "swaps, long runs and a start above Small are kept as they happened, through a restart" {
   play(() => {
-    (cast, sam) = gather_with_sam(dale_band: :largest)
+    cast = gather()
+    sam = cast.add_sam()
     Cast { secretary, ann, bo, cy, di } = cast
     for year in 2023..=2025 {
       secretary.send(recording(ann, bo, year))
@@ -364,8 +363,8 @@ test "swaps, long runs and a start above Small are kept as they happened, throug
       confirm_earlier(cast, ann, year)
     }
 
-    secretary.send(recording(di, cy, 2025, band: :medium))
-    confirm_earlier(cast, cy, 2025)
+    secretary.send(recording(cy, di, 2025, band: :medium))
+    confirm_earlier(cast, di, 2025)
     kill()
     start([])
 
@@ -373,8 +372,8 @@ test "swaps, long runs and a start above Small are kept as they happened, throug
     expect cast.ask(bo, ann) fails e and e.message.contains("third year running")
     cast.ask(each(copy ann, copy bo), sam)
     expect ladder(ann) == "Small 3, Medium 0"
-    expect ladder(di) == "Small 0, Medium 1, Large 0"
-    expect secretary.send(Server.parishes.one(cy.parish_id)).details.band is :large
+    expect ladder(cy) == "Small 0, Medium 1, Large 0"
+    expect secretary.send(Server.parishes.one(di.parish_id)).details.band is :large
   })
 }
 
@@ -382,16 +381,17 @@ test "swaps, long runs and a start above Small are kept as they happened, throug
 
 test "a secretary records earlier reviews, finds them waiting, and removes one" with test_tabs {
   play(() => {
-    (cast, _) = gather_with_sam()
-    Cast { secretary, cy, .. } = cast
-    tab = secretary.open_tab("/parishes/{cy.parish_id}")
+    cast = gather()
+    _ = cast.add_sam()
+    Cast { secretary, di, .. } = cast
+    tab = secretary.open_tab("/parishes/{di.parish_id}")
     tab.click("Record an earlier review")
     expect tab.texts(css("[name=year] option")) == ["2025", "2024", "2023", "2022", "2021"]
     expect tab.value("The parish's band then") == "large"
     tab.type("Year of the accounts", "2024")
     tab.type("Which treasurer?", "of")
     expect tab.texts(css("[role=option]"))
-      == ["Ann, of Ash", "Bo, of Box", "Di, of Dale", "Sam, of Elm"]
+      == ["Ann, of Ash", "Bo, of Box", "Cy, of Cedar", "Sam, of Elm"]
     tab.click(css("[role=option]", text: "Ann, of Ash"))
     tab.click("Record it")
 
@@ -408,10 +408,10 @@ test "a secretary records earlier reviews, finds them waiting, and removes one" 
     tab.click("Record it")
     expect tab.texts(css(".history small")) == ["J. Finch · Medium", "Ann · Large"]
 
-    confirm_earlier(cast, cy, 2025)
+    confirm_earlier(cast, di, 2025)
     tab.visit("/parishes")
-    expect tab.texts(css(".waiting a")) == ["Cove, 2024 accounts"]
-    tab.click("Cove, 2024 accounts")
+    expect tab.texts(css(".waiting a")) == ["Dale, 2024 accounts"]
+    tab.click("Dale, 2024 accounts")
     expect tab.texts(css(".history .badge"))
       == ["Before the app", "Confirmed", "Before the app", "Waiting"]
     expect not tab.is_visible("Remove the 2025 review")
@@ -424,7 +424,8 @@ test "a secretary records earlier reviews, finds them waiting, and removes one" 
 test "a parish's own people see its earlier reviews, with no way to record or remove one"
     with test_tabs {
   play(() => {
-    (cast, sam) = gather_with_sam()
+    cast = gather()
+    sam = cast.add_sam()
     host = each(copy cast.bo, copy sam)
     cast.secretary.send(recording(cast.ann, host, 2025))
     tab = host.client.open_tab("/parishes/{host.parish_id}")
@@ -439,36 +440,36 @@ test "a parish's own people see its earlier reviews, with no way to record or re
 
 test "a parish answers from its first screen, even if it has closed" with test_tabs {
   play(() => {
-    (cast, _) = gather_with_sam()
-    Cast { secretary, ann, bo, cy, .. } = cast
-    secretary.send(Server.parishes.set_closed(cy.parish_id, each(false, true)))
-    secretary.send(recording(ann, cy, 2024, band: :large))
-    secretary.send(recording_outsider("J. Finch", cy, 2025))
-    (anns, cys) = (ann.client.open_tab("/"), cy.client.open_tab("/"))
+    cast = gather()
+    Cast { secretary, ann, bo, di, .. } = cast
+    secretary.send(Server.parishes.set_closed(di.parish_id, each(false, true)))
+    secretary.send(recording(ann, di, 2024, band: :large))
+    secretary.send(recording_outsider("J. Finch", di, 2025))
+    (anns, dis) = (ann.client.open_tab("/"), di.client.open_tab("/"))
     expect anns.texts(css(".taken small")) == ["Large · 2024 accounts"]
     expect anns.texts(css(".taken .badge")) == ["Before the app", "Waiting"]
     expect anns.count(css(".to-confirm")) == 0
     expect not bo.client.open_tab("/").has_text(css("main"), "Before the app")
-    expect bo.client.send(Server.parishes.one(cy.parish_id)) fails e and e.kind is :not_found
+    expect bo.client.send(Server.parishes.one(di.parish_id)) fails e and e.kind is :not_found
 
-    expect cys.texts(css(".to-confirm h2"))
+    expect dis.texts(css(".to-confirm h2"))
       == ["Did J. Finch review your 2025 accounts?", "Did Ann review your 2024 accounts?"]
-    expect cys.texts(css(".to-confirm p")) == [
-      "Before the app · Outside examiner · Cove was then Small",
-      "Before the app · Cove was then Large",
+    expect dis.texts(css(".to-confirm p")) == [
+      "Before the app · Outside examiner · Dale was then Small",
+      "Before the app · Dale was then Large",
     ]
 
-    cys.click("That's wrong for 2025")
-    cys.click("Yes, it's wrong")
-    cys.click("Confirm the 2024 review")
-    cys.click("Yes, that's right")
-    expect cys.count(css(".to-confirm")) == 0
-    expect history(cast, cy).map(it => (it.year, it.is_confirmed)) == [(2024, true)]
+    dis.click("That's wrong for 2025")
+    dis.click("Yes, it's wrong")
+    dis.click("Confirm the 2024 review")
+    dis.click("Yes, that's right")
+    expect dis.count(css(".to-confirm")) == 0
+    expect history(cast, di).map(it => (it.year, it.is_confirmed)) == [(2024, true)]
 
     anns.reload()
     expect anns.texts(css(".taken .badge")) == ["Before the app", "Confirmed"]
     expect anns.texts(css(".ladder small"))
       == ["Open to you", "Open to you", "1 done", "Open to you"]
-    expect not anns.has_text(css("main"), "@") and not cys.has_text(css("main"), "@")
+    expect not anns.has_text(css("main"), "@") and not dis.has_text(css("main"), "@")
   })
 }

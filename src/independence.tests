@@ -4,11 +4,10 @@ import tasks
 import test_tabs { css }
 import server/scenarios { TestClient, wait }
 import ../share/bands { Band }
-import ./account { signed_in }
 import ./applications { Volunteer, treasurer }
 import ./assigning { Pairing }
 import ./board
-import ./cast { Cast, accepting, gather_with_sam, seen }
+import ./cast { Cast, accepting, gather, gather_for_race_at_box, seen }
 import ./district
 import ./home
 import ./main { play }
@@ -27,7 +26,7 @@ const report_stays = "That review's report has been handed in, so it stays on re
 
 test "an earlier year's reported review stays, and counts toward three years running" {
   play(() => {
-    (cast, _) = gather_with_sam(2024)
+    cast = gather(2024)
     Cast { secretary, ann, bo, .. } = cast
     cast.finish(ann, bo)
     cast.open_next_year()
@@ -48,7 +47,7 @@ test "an earlier year's reported review stays, and counts toward three years run
 
 test "a reported review bars a swap, opens no band, and outlasts its parish's closing" {
   play(() => {
-    (cast, _) = gather_with_sam()
+    cast = gather()
     Cast { secretary, ann, bo, di, .. } = cast
     cast.take_on(ann, bo)
     first = ann.client.send(reporting(bo, "Cash is missing"))
@@ -74,12 +73,7 @@ test "a reported review bars a swap, opens no band, and outlasts its parish's cl
 test "of a hand-in and a withdrawal that are sent at once, exactly one succeeds" {
   set_time_limit(2m)
   play(() => {
-    // A smaller cast than usual lets the simulation try more orders.
-    secretary = signed_in("admin")
-    (ann, bo) =
-      (treasurer(secretary, "Ann", "Ash", :small), treasurer(secretary, "Bo", "Box", :small))
-    offer(ann, 1)
-    secretary.send(Server.assigning.ask(2026, bo.parish_id, ann.id))
+    (secretary, ann, bo) = gather_for_race_at_box()
     ann.client.send(accepting(ann, bo))
     racers = [
       ann.client.new_call(reporting(bo, "Cash is missing")),
@@ -94,7 +88,7 @@ test "of a hand-in and a withdrawal that are sent at once, exactly one succeeds"
 
 test "a reviewer is warned before handing in, and then neither button is offered" with test_tabs {
   play(() => {
-    (cast, _) = gather_with_sam()
+    cast = gather()
     cast.take_on(cast.ann, cast.bo)
     path = "/reviews/2026/{cast.bo.parish_id}"
     warning = "Once you hand this in, the review can't be given back or withdrawn. You can correct your report until the parish confirms."
@@ -120,8 +114,9 @@ const counts_for_no_rule = "A later year is open. If you withdraw this review, i
 test "a reviewer can't win a third year by giving back the first, though a secretary may withdraw it"
     with test_tabs {
   play(() => {
-    (cast, sam) = gather_with_sam(2024)
-    Cast { secretary, ann, bo, di, .. } = cast
+    cast = gather(2024)
+    sam = cast.add_sam()
+    Cast { secretary, ann, bo, .. } = cast
     cast.take_on(ann, bo)
     as_in_2024 = seen(ann, bo)
     cast.open_next_year()
@@ -133,8 +128,8 @@ test "a reviewer can't win a third year by giving back the first, though a secre
     expect secretary.open_tab("/parishes").texts(css(".left-over a")) == ["Box, 2024 accounts"]
     expect cast.ask(ann, bo) fails e
       and e.message == "Ann can't review Box. It would be their third year running."
-    cast.take_on(ann, di)
-    ann.client.send(Server.reviews.decline(seen(ann, di), ""))
+    cast.take_on(ann, sam)
+    ann.client.send(Server.reviews.decline(seen(ann, sam), ""))
 
     path = "/reviews/2024/{bo.parish_id}"
     anns = ann.client.open_tab(path)
@@ -150,12 +145,13 @@ test "a reviewer can't win a third year by giving back the first, though a secre
 test "a secretary can't drop their own review of an earlier year, but can still finish it"
     with test_tabs {
   play(() => {
-    (cast, sam) = gather_with_sam()
-    Cast { secretary, bo, di, .. } = cast
+    cast = gather()
+    sam = cast.add_sam()
+    Cast { secretary, ann, bo, .. } = cast
     cast.take_on(sam, bo)
-    cast.take_on(sam, di)
+    cast.take_on(sam, ann)
     cast.open_next_year()
-    for host in [copy bo, copy di] {
+    for host in [copy bo, copy ann] {
       shown = seen(sam, host)
       for call in [Server.reviews.decline(shown, ""), Server.assigning.withdraw(shown)] {
         expect sam.client.send(call) fails e and e.message == not_yours_to_drop
@@ -166,7 +162,7 @@ test "a secretary can't drop their own review of an earlier year, but can still 
     expect tab.texts(css("main header button")).is_empty()
     expect tab.texts(css(".for-another")) == [not_yours_to_drop]
 
-    secretary.send(Server.assigning.withdraw(seen(sam, di)))
+    secretary.send(Server.assigning.withdraw(seen(sam, ann)))
     _ = sam.client.send(reporting(bo, "Cash is missing"))
     bo.client.send(Server.reviews.confirm(seen(sam, bo)))
     expect sam.client.send(Server.reviews.mine()).map(it => (it.parish_name, it.assignment.stage))
@@ -176,7 +172,8 @@ test "a secretary can't drop their own review of an earlier year, but can still 
 
 test "a withdrawal that was begun before a year is opened doesn't skip the warning" with test_tabs {
   play(() => {
-    (cast, sam) = gather_with_sam(2024)
+    cast = gather(2024)
+    sam = cast.add_sam()
     Cast { ann, bo, .. } = cast
     cast.take_on(ann, bo)
     tab = sam.client.open_tab("/reviews/2024/{bo.parish_id}")
@@ -204,30 +201,32 @@ const for_another = "Elm is your own parish, so another secretary or admin has t
 
 test "asking all who are suggested leaves out a secretary's own parish" with test_tabs {
   play(() => {
-    (cast, sam) = gather_with_sam()
+    cast = gather()
+    sam = cast.add_sam()
     (admins, sams) = (cast.secretary.open_tab("/parishes"), sam.client.open_tab("/parishes"))
-    expect admins.count(css("tbody em")) == 4 and admins.is_visible("Ask all 4 suggested")
-    expect admins.count(css("tbody button")) == 4
+    expect admins.count(css("tbody em")) == 3 and admins.is_visible("Ask all 3 suggested")
+    expect admins.count(css("tbody button")) == 3
     expect sams.texts(css("tbody em")) == admins.texts(css("tbody em"))
-    expect sams.count(css("tbody button")) == 3
+    expect sams.count(css("tbody button")) == 2
     expect sams.has_text(css("tbody tr:last-child"), "Another secretary or admin has to ask")
 
-    sams.click("Ask all 3 suggested")
-    expect sams.is_visible("Send 3 requests?")
+    sams.click("Ask all 2 suggested")
+    expect sams.is_visible("Send 2 requests?")
     sams.click("Ask them")
-    expect sams.texts(css("tbody td:first-child a")) == ["Cove", "Ash", "Box", "Dale", "Elm"]
+    expect sams.texts(css("tbody td:first-child a")) == ["Dale", "Cedar", "Ash", "Box", "Elm"]
     expect sams.texts(css("tbody .badge"))
-      == ["Needs a reviewer", "Asked", "Asked", "Asked", "Needs a reviewer"]
+      == ["Needs a reviewer", "Needs a reviewer", "Asked", "Asked", "Needs a reviewer"]
   })
 }
 
 test "a batch of requests that includes a secretary's own parish sends none" {
   play(() => {
-    (cast, sam) = gather_with_sam()
+    cast = gather()
+    sam = cast.add_sam()
     rows = sam.client.send(Server.board.this_year()).rows
     pairings =
       rows.filter_map(row => Pairing { parish_id: row.id, reviewer_id: try row.suggested_id })
-    expect pairings.size == 4 and pairings[3].parish_id == sam.parish_id
+    expect pairings.size == 3 and pairings[2].parish_id == sam.parish_id
     expect sam.client.send(Server.assigning.ask_all(2026, pairings)) fails e
       and e.message == for_another
     expect sam.client.send(Server.board.this_year()).rows == rows
@@ -237,7 +236,8 @@ test "a batch of requests that includes a secretary's own parish sends none" {
 
 test "a secretary doesn't choose who checks their own parish, or close it, even after a handover" {
   play(() => {
-    (cast, sam) = gather_with_sam()
+    cast = gather()
+    sam = cast.add_sam()
     Cast { secretary, ann, .. } = cast
     elm = copy sam.parish_id
     secretary.send(Server.treasurers.set_serving(sam.id, each(true, false)))
@@ -261,7 +261,8 @@ test "a secretary doesn't choose who checks their own parish, or close it, even 
 
 test "a secretary confirms their own parish's review, as any treasurer would" {
   play(() => {
-    (cast, sam) = gather_with_sam()
+    cast = gather()
+    sam = cast.add_sam()
     cast.finish(cast.ann, sam)
     expect seen(cast.ann, sam).value.stage is :confirmed
   })
@@ -269,7 +270,8 @@ test "a secretary confirms their own parish's review, as any treasurer would" {
 
 test "a secretary still ends a request for their own parish by opening a year, or if it's blocked" {
   play(() => {
-    (cast, sam) = gather_with_sam()
+    cast = gather()
+    sam = cast.add_sam()
     Cast { ann, bo, .. } = cast
     offer(ann, 1)
     cast.ask(ann, sam)
@@ -287,7 +289,8 @@ test "a secretary still ends a request for their own parish by opening a year, o
 test "a secretary sees all of their own parish's screens, with words in place of the controls"
     with test_tabs {
   play(() => {
-    (cast, sam) = gather_with_sam()
+    cast = gather()
+    sam = cast.add_sam()
     Cast { secretary, ann, bo, .. } = cast
     path = "/parishes/{sam.parish_id}"
     tab = sam.client.open_tab(path)
@@ -343,18 +346,19 @@ fn set_bands(client: TestClient, host: Volunteer, band: Band, next_band: Band?) 
 
 test "a treasurer raises their parish's band, but only a secretary from outside it lowers that" {
   play(() => {
-    (cast, sam) = gather_with_sam()
-    Cast { secretary, cy, .. } = cast
-    cove = Details { name: "Cove", band: :large, next_band: none }
-    shrunk = Edit.of(cove, Details { ..cove, name: "Little Cove", band: :small })
-    expect cy.client.send(Server.parishes.update(2026, cy.parish_id, shrunk)) fails e
+    cast = gather()
+    sam = cast.add_sam()
+    Cast { secretary, di, .. } = cast
+    dale = Details { name: "Dale", band: :large, next_band: none }
+    shrunk = Edit.of(dale, Details { ..dale, name: "Little Dale", band: :small })
+    expect di.client.send(Server.parishes.update(2026, di.parish_id, shrunk)) fails e
       and e.message == cannot_lower
-    expect set_bands(cy.client, cy, :large, :medium) fails e and e.message == cannot_lower
-    expect details(cy.client, cy) == cove
+    expect set_bands(di.client, di, :large, :medium) fails e and e.message == cannot_lower
+    expect details(di.client, di) == dale
 
-    set_bands(cy.client, cy, :large, :largest)
-    expect set_bands(cy.client, cy, :large, none) fails e and e.message == cannot_lower
-    set_bands(sam.client, cy, :medium, none)
+    set_bands(di.client, di, :large, :largest)
+    expect set_bands(di.client, di, :large, none) fails e and e.message == cannot_lower
+    set_bands(sam.client, di, :medium, none)
 
     secretary.send(Server.treasurers.set_serving(sam.id, each(true, false)))
     set_bands(sam.client, sam, :medium, none)
@@ -365,7 +369,8 @@ test "a treasurer raises their parish's band, but only a secretary from outside 
 
 test "a lower band that was agreed can be saved again, and takes over whoever opens the year" {
   play(() => {
-    (cast, sam) = gather_with_sam()
+    cast = gather()
+    sam = cast.add_sam()
     set_bands(cast.secretary, sam, :large, :small)
     set_bands(sam.client, sam, :large, :small)
     set_bands(sam.client, sam, :large, :medium)
@@ -377,8 +382,8 @@ test "a lower band that was agreed can be saved again, and takes over whoever op
 test "a parish's form says who can lower a band, and shows the refusal at that field"
     with test_tabs {
   play(() => {
-    (cast, _) = gather_with_sam()
-    tab = cast.cy.client.open_tab("/parishes/{cast.cy.parish_id}")
+    cast = gather()
+    tab = cast.di.client.open_tab("/parishes/{cast.di.parish_id}")
     expect tab.is_visible(
       "Only a secretary or admin from outside this parish can lower either band. “The same” means the band for 2026."
     )
@@ -388,6 +393,6 @@ test "a parish's form says who can lower a band, and shows the refusal at that f
     tab.click("Save")
     expect tab.is_visible(cannot_lower)
     expect tab.is_focused("Expected band for 2027") == not is_this_year
-    expect tab.texts(css("hgroup p")) == ["Large · Kept by Cy"]
+    expect tab.texts(css("hgroup p")) == ["Large · Kept by Di"]
   })
 }

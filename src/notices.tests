@@ -2,7 +2,7 @@ import server/scenarios { checkpoint, last_as_reply, wait }
 import ./account { joined }
 import ./applications
 import ./assigning
-import ./cast { Cast, accepting, gather, gather_with_sam, seen }
+import ./cast { Cast, accepting, gather, seen }
 import ./main { play }
 import ./people { invited }
 import ./reports { reporting }
@@ -56,17 +56,18 @@ test "the secretary hears of a refusal, but the parish only if it had been accep
 
 test "someone who has a parish for two years is told which of them an email is about" {
   play(() => {
-    (cast, sam) = gather_with_sam()
-    Cast { ann, bo, di, .. } = cast
+    cast = gather()
+    sam = cast.add_sam()
+    Cast { ann, bo, .. } = cast
     cast.take_on(ann, bo)
-    cast.take_on(ann, di)
+    cast.take_on(ann, sam)
     last_years = seen(ann, bo)
     cast.open_next_year()
     cast.take_on(ann, bo)
     expect mail_to("Ann", () => sam.client.send(Server.assigning.withdraw(last_years)))
       == ["You're no longer needed to review Box's 2026 accounts"]
-    expect mail_to("Ann", () => di.client.send(Server.reviews.confirm(seen(ann, di))))
-      == ["Dale has confirmed your review of its 2026 accounts. Thank you!"]
+    expect mail_to("Ann", () => sam.client.send(Server.reviews.confirm(seen(ann, sam))))
+      == ["Elm has confirmed your review of its 2026 accounts. Thank you!"]
     expect mail_to("admin", () => ann.client.send(Server.reviews.decline(seen(ann, bo), "")))
       == ["Ann won't be reviewing Box's 2027 accounts"]
   })
@@ -103,7 +104,8 @@ test "the secretary hears of a newcomer once, however often they apply" {
 
 test "a secretary can disable their own parish's reviewer, and the others hear of it once" {
   play(() => {
-    (cast, sam) = gather_with_sam()
+    cast = gather()
+    sam = cast.add_sam()
     Cast { secretary, ann, .. } = cast
     (_, sue_id) = invited("sue", :secretary)
     cast.take_on(ann, sam)

@@ -1,7 +1,7 @@
 import test_tabs { css }
 import server/scenarios
 import ./applications { treasurer }
-import ./cast { Cast, gather, gather_with_sam }
+import ./cast { Cast, gather }
 import ./main { play }
 import ./offers { offer }
 import ./parishes
@@ -98,7 +98,8 @@ test "an outside examiner who becomes a treasurer isn't asked for a third year" 
 test "a parish's history has its outside examiners among its reviews, even once it's closed"
     with test_tabs {
   play(() => {
-    (cast, sam) = gather_with_sam(2024)
+    cast = gather(2024)
+    sam = cast.add_sam()
     Cast { secretary, ann, bo, di, .. } = cast
     (box, path) = (copy bo.parish_id, "/parishes/{bo.parish_id}")
     secretary.send(Server.outside.arrange(2024, box, "J. Finch"))

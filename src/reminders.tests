@@ -5,7 +5,7 @@ import test_tabs { css }
 import server/scenarios { checkpoint, day, kill, set_peer, start, wait }
 import ./applications { Volunteer, treasurer }
 import ./assigning
-import ./cast { Cast, accepting, gather_with_sam, seen }
+import ./cast { Cast, accepting, gather, seen }
 import ./district
 import ./main { play }
 import ./offers { Offer }
@@ -22,7 +22,8 @@ pub fn reminding(reviewer: Volunteer, host: Volunteer) -> ExportCall<()> {
 
 // Ann and Bo have numbers of their own, and reviews are due on 30 June 2027.
 fn set_up() -> (Cast, Volunteer) {
-  (cast, sam) = gather_with_sam()
+  cast = gather()
+  sam = cast.add_sam()
   set_phone(cast.ann, "01603 496001")
   set_phone(cast.bo, "01603 496002")
   saved = cast.secretary.send(Server.district.overview()).details
@@ -286,7 +287,8 @@ test "a review that's asked for afresh starts with no reminder" with test_tabs {
 test "of two secretaries who press at once, exactly one sends a reminder" {
   set_time_limit(2m)
   play(() => {
-    (cast, sam) = gather_with_sam()
+    cast = gather()
+    sam = cast.add_sam()
     cast.take_on(cast.ann, cast.bo)
     call = reminding(cast.ann, cast.bo)
     var racers = [copy sam.client, copy cast.secretary]
@@ -330,18 +332,18 @@ test "a reminder that the relay held up goes only if it's still wanted" {
   play(() => {
     (cast, sam) = set_up()
     Cast { secretary, ann, bo, di, .. } = cast
-    for host in [copy bo, copy di] { cast.take_on(ann, host) }
-    cast.take_on(di, sam)
+    for host in [copy bo, copy sam] { cast.take_on(ann, host) }
+    cast.take_on(di, ann)
     wait(30s)
     set_peer("smtp", :down)
-    for (reviewer, host) in [(copy ann, copy bo), (copy ann, copy di), (copy di, copy sam)] {
+    for (reviewer, host) in [(copy ann, copy bo), (copy ann, copy sam), (copy di, copy ann)] {
       sam.client.send(reminding(reviewer, host))
     }
 
-    // Ann loses Dale, Di is reminded again, and Box changes hands.
-    secretary.send(Server.assigning.withdraw(seen(ann, di)))
+    // Ann loses Elm, Di is reminded again, and Box changes hands.
+    secretary.send(Server.assigning.withdraw(seen(ann, sam)))
     wait(day)
-    secretary.send(reminding(di, sam))
+    secretary.send(reminding(di, ann))
     secretary.send(Server.treasurers.set_serving(bo.id, false))
     sent = mail_from(() => {
       set_peer("smtp", :ok)

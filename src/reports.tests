@@ -3,7 +3,7 @@ import test_tabs { css }
 import server/scenarios { TestClient }
 import ./applications { Volunteer }
 import ./assigning
-import ./cast { Cast, accepting, gather, gather_with_sam, seen }
+import ./cast { Cast, accepting, gather, seen }
 import ./main { play }
 import ./notices { mail_to }
 import ./reviews
@@ -141,7 +141,8 @@ fn contacts_on(client: TestClient, year: Int, host: Volunteer) -> List<Text> {
 test "a review stops sharing contact details once it's confirmed and a later year is open"
     with test_tabs {
   play(() => {
-    (cast, sam) = gather_with_sam(2025)
+    cast = gather(2025)
+    sam = cast.add_sam()
     Cast { secretary, ann, bo, di, .. } = cast
     cast.finish(ann, bo)
     cast.take_on(di, ann)

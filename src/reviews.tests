@@ -1,9 +1,8 @@
 import tasks
 import server/scenarios { kill, start }
 import ./account { joined, signed_in }
-import ./applications { treasurer }
 import ./assigning
-import ./cast { Cast, accepting, gather, seen }
+import ./cast { Cast, accepting, gather, gather_for_race, gather_for_race_at_box, seen }
 import ./main { play }
 import ./offers { offer }
 import ./parishes
@@ -27,13 +26,8 @@ test "a band opens when the parish confirms, and not before" {
 test "of two treasurers who accept each other's parishes at once, exactly one succeeds" {
   set_time_limit(2m)
   play(() => {
-    // A smaller cast than usual lets the simulation try more orders.
-    secretary = signed_in("admin")
-    (ann, bo) =
-      (treasurer(secretary, "Ann", "Ash", :small), treasurer(secretary, "Bo", "Box", :small))
-    offer(ann, 1)
+    (secretary, ann, bo) = gather_for_race_at_box()
     offer(bo, 1)
-    secretary.send(Server.assigning.ask(2026, bo.parish_id, ann.id))
     secretary.send(Server.assigning.ask(2026, ann.parish_id, bo.id))
     racers = [(copy ann.client, accepting(ann, bo)), (copy bo.client, accepting(bo, ann))]
     simulate(only: [], () => {
@@ -158,9 +152,7 @@ test "nobody is asked for more than they offered" {
 test "of two requests for someone's last place that are sent at once, exactly one succeeds" {
   set_time_limit(2m)
   play(() => {
-    secretary = signed_in("admin")
-    ann = treasurer(secretary, "Ann", "Ash", :small)
-    offer(ann, 1)
+    (secretary, ann) = gather_for_race()
     parish_ids = ["Box", "Elm"].map(name => secretary.send(Server.parishes.add(name, :small)))
     simulate(only: [], () => {
       replies =

@@ -2,7 +2,7 @@ import calls { Seen }
 import test_tabs { css }
 import server/scenarios
 import ./applications { treasurer }
-import ./cast { Cast, gather, gather_with_sam, seen }
+import ./cast { Cast, gather, seen }
 import ./main { play }
 import ./notices { mail_to, mail_to_each }
 import ./offers { offer }
@@ -59,7 +59,8 @@ test "someone whose account is disabled can't be asked" {
 
 test "an admin who applies for a parish has to be let in by another secretary" with test_tabs {
   play(() => {
-    (cast, sam) = gather_with_sam()
+    cast = gather()
+    sam = cast.add_sam()
     Cast { secretary, ann, bo, .. } = cast
     cast.take_on(ann, bo)
     secretary.send(Server.applications.apply("Box", :small, ""))
@@ -83,7 +84,8 @@ test "an admin who applies for a parish has to be let in by another secretary" w
 
 test "a secretary who has handed over can't take the books back, or keep a report from their heir" {
   play(() => {
-    (cast, sam) = gather_with_sam()
+    cast = gather()
+    sam = cast.add_sam()
     Cast { secretary, ann, bo, .. } = cast
     eve = treasurer(secretary, "Eve", "Elm", :small)
     sam.client.send(Server.treasurers.set_serving(sam.id, false))
@@ -117,7 +119,8 @@ test "a secretary who has handed over can't take the books back, or keep a repor
 test "the register says who can record or undo a handover at a secretary's own parish"
     with test_tabs {
   play(() => {
-    (cast, sam) = gather_with_sam()
+    cast = gather()
+    sam = cast.add_sam()
     _ = treasurer(cast.secretary, "Eve", "Elm", :small)
     (to_record, to_undo) = (
       "Another secretary or admin has to record a handover",
@@ -138,7 +141,8 @@ test "the register says who can record or undo a handover at a secretary's own p
 
 test "disabling an account records a handover even at a secretary's own parish, and others hear" {
   play(() => {
-    (cast, sam) = gather_with_sam()
+    cast = gather()
+    sam = cast.add_sam()
     eve = treasurer(cast.secretary, "Eve", "Elm", :small)
     expect mail_to("admin", () => sam.client.send(Server.people.set_disabled(eve.id, true)))
       == ["Sam has disabled Eve's account"]
