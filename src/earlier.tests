@@ -9,7 +9,7 @@ import ./cast { Cast, accepting, gather, gather_for_race_at_box, seen }
 import ./district
 import ./home
 import ./main { play }
-import ./notices { mail_to, mail_to_each }
+import ./notices { mail_from, mail_to }
 import ./offers { offer }
 import ./outlook
 import ./parishes { resizing }
@@ -206,12 +206,9 @@ test "the parish's serving treasurers are asked to confirm, and nobody else can 
     (_, flo) =
       (treasurer(secretary, "Cal", "Dale", :large), treasurer(secretary, "Flo", "Dale", :large))
     secretary.send(Server.treasurers.set_serving(flo.id, false))
-    sent = mail_to_each(
-      ["Di", "Cal", "Flo", "Ann"],
-      () => secretary.send(recording(ann, di, 2024, band: :large)),
-    )
+    sent = mail_from(() => secretary.send(recording(ann, di, 2024, band: :large)))
     question = "Did Ann review your 2024 accounts? Please confirm it, or say that it's wrong"
-    expect sent.map(it => it.join("; ")) == [question, question, "", ""]
+    expect sent.map(it => (it.to, it.subject)) == [("Cal", question), ("Di", question)]
 
     waiting = seen_earlier(cast, di, 2024)
     for client in [

@@ -15,7 +15,7 @@ import ./model {
   Act, Caller, Doer, Earlier, Entry, Fate, Model, Person, Place, Step, admin, draw_history,
   first_year,
 }
-import ./notices { mail_to_each }
+import ./notices { mail_from }
 import ./offers { offer }
 import ./outside
 import ./parishes
@@ -286,15 +286,14 @@ test "every email about a review names that review's year" (seed: u64) {
   set_time_limit(5m)
   play(() => {
     var pair = new_pair(), checked = 0
-    everyone = Person.all.map(it => it.name) + ["admin"]
     for step in draw_history(seed) {
       // A step that's refused sends nothing, and is left to the test above.
       if pair.model.refusal(step) is not none { continue }
       about = year_of(step, pair.model.year)
-      sent = mail_to_each(everyone, () => { _ = pair.step(step) })
+      sent = mail_from(() => { _ = pair.step(step) })
       year = about else continue
-      for subject in sent.flat_map(it => copy it) {
-        expect subject.contains("{year}")
+      for mail in sent {
+        expect mail.subject.contains("{year}")
         checked += 1
       }
     }

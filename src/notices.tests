@@ -1,4 +1,4 @@
-import server/scenarios { checkpoint, last_as_reply, wait }
+import server/scenarios { checkpoint, wait }
 import ./account { joined }
 import ./applications
 import ./assigning
@@ -10,18 +10,32 @@ import ./reviews
 
 with scenarios
 
-// Returns the first line of each mail that a step sends to someone.
-pub fn mail_to(name: Str, step: fn()) -> List<Text> { mail_to_each([name], step)[0] }
+// `to` is the name before the @. `lines` leaves out blank ones, and the first, which repeats the
+// subject.
+pub data Sent { to: Text, subject: Text, lines: List<Text> }
 
-pub fn mail_to_each(names: [Str], step: fn()) -> List<List<Text>> {
+// Returns every mail that a step sends, in the order of whom it's to.
+pub fn mail_from(step: fn()) -> List<Sent> {
   wait(30s)
   since = checkpoint()
   step()
   wait(30s)
-  names.map(name => {
-    since.outgoing_calls("MAIL {name}@example.com")
-      .map(call => Text(last_as_reply([copy call]).body.lines()[0]))
+  sent = since.outgoing_calls("MAIL ").map(call => {
+    (subject, lines) = (call.header("subject"), call.body.lines())
+    expect lines[0] == subject
+    Sent {
+      to: call.text.strip_prefix("MAIL ")?.cut('@').0 else panic("it's a mail"),
+      subject,
+      lines: lines[1..].filter(it => not it.is_blank()).map(it => Text(it)),
+    }
   })
+
+  sent.sorted_by(it => copy it.to)
+}
+
+// Returns the subjects of the mail that a step sends to one person.
+pub fn mail_to(name: Str, step: fn()) -> List<Text> {
+  mail_from(step).filter(it => it.to == name).map(it => it.subject)
 }
 
 test "each step of a review is mailed to whoever is waiting for it" {
@@ -109,12 +123,12 @@ test "a secretary can disable their own parish's reviewer, and the others hear o
     Cast { secretary, ann, .. } = cast
     (_, sue_id) = invited("sue", :secretary)
     cast.take_on(ann, sam)
-    sent = mail_to_each(["admin", "sue", "Sam", "Ann", "Bo"], () => {
+    sent = mail_from(() => {
       for _ in 0..2 { sam.client.send(Server.people.set_disabled(ann.id, true)) }
     })
 
     news = "Sam has disabled Ann's account"
-    expect sent.map(it => it.join("; ")) == [news, news, "", "", ""]
+    expect sent.map(it => (it.to, it.subject)) == [("admin", news), ("sue", news)]
     expect ann.client.send(Server.reviews.mine()) fails e and e.kind is :signed_out
     expect secretary.send(Server.reports.one(2026, sam.parish_id)).summary.reviewer_name == "Ann"
 

@@ -8,6 +8,7 @@ import ./assigning
 import ./cast { Cast, accepting, gather, seen }
 import ./district
 import ./main { play }
+import ./notices { Sent, mail_from }
 import ./offers { Offer }
 import ./people
 import ./reports { reporting }
@@ -35,24 +36,6 @@ fn set_up() -> (Cast, Volunteer) {
 fn set_phone(who: Volunteer, phone: state.Phone) {
   saved = who.client.send(Server.offers.mine()) else panic("they're a treasurer")
   _ = who.client.send(Server.offers.update(2026, Edit.of(saved, Offer { ..saved, phone })))
-}
-
-// `lines` leaves out blank ones, and the first, which repeats the subject.
-data Sent { to: Text, subject: Text, lines: List<Text> }
-
-// Returns every mail that a step sends, to anyone.
-fn mail_from(step: fn()) -> List<Sent> {
-  wait(30s)
-  since = checkpoint()
-  step()
-  wait(30s)
-  sent = since.outgoing_calls("MAIL ").map(call => Sent {
-    to: call.text.strip_prefix("MAIL ")?.cut('@').0 else panic("it's a mail"),
-    subject: call.header("subject"),
-    lines: call.body.lines()[1..].filter(it => not it.is_blank()).map(it => Text(it)),
-  })
-
-  sent.sorted_by(it => copy it.to)
 }
 
 fn link_to(host: Volunteer) -> Text {

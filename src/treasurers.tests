@@ -4,7 +4,7 @@ import server/scenarios
 import ./applications { treasurer }
 import ./cast { Cast, gather, seen }
 import ./main { play }
-import ./notices { mail_to, mail_to_each }
+import ./notices { mail_from, mail_to }
 import ./offers { offer }
 import ./reviews
 import ./reports { reporting }
@@ -98,9 +98,9 @@ test "a secretary who has handed over can't take the books back, or keep a repor
     }
 
     cast.take_on(ann, eve)
-    sent =
-      mail_to_each(["Eve", "Sam"], () => { _ = ann.client.send(reporting(eve, "Cash is missing")) })
-    expect sent.map(it => it.join("; ")) == ["Please read Ann's report on your 2026 accounts", ""]
+    sent = mail_from(() => { _ = ann.client.send(reporting(eve, "Cash is missing")) })
+    expect sent.map(it => (it.to, it.subject))
+      == [("Eve", "Please read Ann's report on your 2026 accounts")]
     expect eve.client.send(Server.reports.one(2026, eve.parish_id)).report.notes
       == "Cash is missing"
     expect sam.client.send(Server.reviews.confirm(seen(ann, eve))) fails e and e.kind is :not_found
