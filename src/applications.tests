@@ -1,9 +1,9 @@
-import calls { Edit }
 import random
 import test_tabs { css }
 import server/scenarios { TestClient, becomes_true }
 import ./account { joined, signed_in }
 import ./main { play }
+import ./parishes { rename }
 
 // A treasurer in a scene, with their own id and their parish's.
 pub data Volunteer { client: TestClient, id: Text, parish_id: Text }
@@ -146,12 +146,6 @@ test "both screens say that a parish has closed, and its applicant can choose an
     tab.click("Ask to join")
     expect tab.is_visible("You've asked to join as the treasurer of Dale.")
   })
-}
-
-fn rename(secretary: TestClient, parish_id: Str, name: Name) {
-  saved = secretary.send(Server.parishes.one(parish_id)).details
-  change = Edit.of(saved, parishes.Details { ..saved, name })
-  _ = secretary.send(Server.parishes.update(2026, parish_id, change))
 }
 
 test "an application follows its parish through a change of name" with scenarios {

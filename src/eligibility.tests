@@ -1,4 +1,4 @@
-import ./state { Stage, force, sample_state }
+import ./state { Stage, force, sample_state, set_offer }
 
 type Person = ann | bo | cy | di | old
 type Place = ash | box | cedar | dale
@@ -50,7 +50,7 @@ test "eligibility agrees with a plain reading of the brief" (history: List<Entry
 
 test "a request uses up a place, unless it's blocked or from another year" {
   var db = sample_state()
-  _ = db.treasurers.update("ann", ann => { ann.places = 2 })
+  set_offer(edit db, "ann", 2)
   force(edit db, 2025, "box", "ann", :confirmed)
   expect places_left(db, "ann") == 2
   force(edit db, 2026, "box", "ann", :asked)

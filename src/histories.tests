@@ -18,7 +18,7 @@ import ./model {
 import ./notices { mail_from }
 import ./offers { offer }
 import ./outside
-import ./parishes
+import ./parishes { Details, editing }
 import ./people
 import ./reminders
 import ./reports { ReportForm }
@@ -88,9 +88,8 @@ fn Pair.send(edit self, step: Step) fails CallError {
       @people[Int(person)].client = signed_in(person.name)
     }
     :resize(by, place, band, next_band) => {
-      saved = @secretary.send(Server.parishes.one(@parish_id(place))).details
-      change = Edit.of(saved, parishes.Details { ..saved, band, next_band })
-      _ = @client(by).send(Server.parishes.update(year, @parish_id(place), change))
+      call = editing(@secretary, @parish_id(place), saved => Details { ..saved, band, next_band })
+      _ = @client(by).send(call)
     }
     :set_closed(by, place, is_closed) =>
       @client(by).send(Server.parishes.set_closed(@parish_id(place), is_closed))

@@ -13,7 +13,7 @@ import ./home
 import ./main { play }
 import ./offers { offer }
 import ./outside
-import ./parishes { Details }
+import ./parishes { Details, editing, resizing }
 import ./reports { ReportForm, reporting }
 import ./reviews
 import ./treasurers
@@ -337,10 +337,10 @@ fn details(client: TestClient, host: Volunteer) -> Details {
   client.send(Server.parishes.one(host.parish_id)).details
 }
 
+// Resizes the parish, and checks that just that was saved.
 fn set_bands(client: TestClient, host: Volunteer, band: Band, next_band: Band?) {
-  saved = details(client, host)
-  wanted = Details { ..saved, band, next_band }
-  _ = client.send(Server.parishes.update(2026, host.parish_id, Edit.of(saved, wanted)))
+  wanted = Details { ..details(client, host), band, next_band }
+  _ = client.send(resizing(host, band, next_band: next_band))
   expect details(client, host) == wanted
 }
 
@@ -350,9 +350,13 @@ test "a treasurer raises their parish's band, but only a secretary from outside 
     sam = cast.add_sam()
     Cast { secretary, di, .. } = cast
     dale = Details { name: "Dale", band: :large, next_band: none }
-    shrunk = Edit.of(dale, Details { ..dale, name: "Little Dale", band: :small })
-    expect di.client.send(Server.parishes.update(2026, di.parish_id, shrunk)) fails e
-      and e.message == cannot_lower
+    shrinking = editing(di.client, di.parish_id, saved => Details {
+      ..saved,
+      name: "Little Dale",
+      band: :small,
+    })
+
+    expect di.client.send(shrinking) fails e and e.message == cannot_lower
     expect set_bands(di.client, di, :large, :medium) fails e and e.message == cannot_lower
     expect details(di.client, di) == dale
 

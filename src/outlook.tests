@@ -10,9 +10,7 @@ import ./state { add_parish, force, sample_state, set_offer }
 // The sample district, in which everyone but Old offers two reviews a year.
 fn district() -> State {
   var db = sample_state()
-  for name in ["ann", "bo", "cy", "di"] {
-    _ = db.treasurers.update(name, row => { row.places = 2 })
-  }
+  for name in ["ann", "bo", "cy", "di"] { set_offer(edit db, name, 2) }
 
   db
 }
@@ -76,7 +74,7 @@ test "a year as a parish's outside examiner counts toward a reviewer's third" {
 
 test "a parish loses its only reviewer if they stop, or if it outgrows them" {
   var stopping = with_ann_ready()
-  _ = stopping.treasurers.update("ann", ann => { ann.last_year = 2026 })
+  set_offer(edit stopping, "ann", 2, last_year: 2026)
   expect forecast(stopping, "dale").verdict is :nobody
   expect standings_with(stopping, "dale") == ["not_offering: ann"]
 
@@ -172,9 +170,7 @@ test "in a district of 300 with too few offers, every offer is used" {
   var db = State { year: 2026 }
   for number in 0..300 {
     add_parish(edit db, "parish {number}", :small, "treasurer {number}")
-    if number < 200 {
-      _ = db.treasurers.update("treasurer {number}", row => { row.places = 1 })
-    }
+    if number < 200 { set_offer(edit db, "treasurer {number}", 1) }
   }
 
   expect outlook_for(db).forecasts.count(it => it.verdict is :stretched) == 100

@@ -1,6 +1,6 @@
 import calls { ExportCall }
 import test_tabs { css }
-import server/scenarios { wait }
+import server/scenarios { TestClient, wait }
 import ./account { joined, signed_in }
 import ./applications { Volunteer }
 import ./cast { Cast, accepting, gather }
@@ -39,11 +39,24 @@ test "a member can't add a parish" with scenarios {
   })
 }
 
+// The call that saves a change to a parish, from the form that `reader` would be shown now.
+pub fn editing(
+  reader: TestClient,
+  parish_id: Str,
+  change: fn(Details) -> Details,
+) -> ExportCall<Details> {
+  saved = reader.send(Server.parishes.one(parish_id)).details
+  year = reader.send(Server.district.overview()).year
+  Server.parishes.update(year, parish_id, Edit.of(saved, change(saved)))
+}
+
 // The call that sets the host's band for this year and next.
 pub fn resizing(host: Volunteer, band: Band, next_band: Band? = none) -> ExportCall<Details> {
-  saved = host.client.send(Server.parishes.one(host.parish_id)).details
-  year = host.client.send(Server.district.overview()).year
-  Server.parishes.update(year, host.parish_id, Edit.of(saved, Details { ..saved, band, next_band }))
+  editing(host.client, host.parish_id, saved => Details { ..saved, band, next_band })
+}
+
+pub fn rename(client: TestClient, parish_id: Str, name: Name) {
+  _ = client.send(editing(client, parish_id, saved => Details { ..saved, name }))
 }
 
 test "a treasurer sets this year's band and next year's, which takes over"

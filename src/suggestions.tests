@@ -3,9 +3,7 @@ import ./state { Stage, add_parish, force, sample_state, set_offer }
 // The sample district, in which the named treasurers each offer one review.
 fn offering(names: [Str]) -> State {
   var db = sample_state()
-  for name in names {
-    _ = db.treasurers.update(name, row => { row.places = 1 })
-  }
+  for name in names { set_offer(edit db, name, 1) }
 
   db
 }
@@ -211,7 +209,7 @@ test "a district of 300 small parishes is covered in full" {
   var db = State { year: 2026 }
   for number in 0..300 {
     add_parish(edit db, "parish {number}", :small, "treasurer {number}")
-    _ = db.treasurers.update("treasurer {number}", row => { row.places = 1 })
+    set_offer(edit db, "treasurer {number}", 1)
   }
 
   expect suggest(db).size == 300
