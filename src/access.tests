@@ -3,7 +3,7 @@ import server/access_test { Customer }
 import server/scenarios { anonymous }
 import server/two_worlds
 import ./account { joined, signed_in }
-import ./applications { Volunteer }
+import ./applications { Player }
 import ./assigning
 import ./cast { Cast, accepting, gather, seen }
 import ./earlier { recording }
@@ -95,7 +95,7 @@ fn set_up_users(name: Str) -> Customer {
 }
 
 // Three treasurers review one another in a ring, and each review is at a different stage.
-fn parishes_in_a_ring(name: Str) -> List<Volunteer> {
+fn parishes_in_a_ring(name: Str) -> List<Player> {
   admin = signed_in("admin")
   ring = ["a", "b", "c"].map(
     letter => applications.treasurer(admin, "{letter}-{name}", "St {letter}-{name}", :small)

@@ -6,16 +6,16 @@ import ./main { play }
 import ./parishes { rename }
 
 // A treasurer in a scene, with their own id and their parish's.
-pub data Volunteer { client: TestClient, id: Text, parish_id: Text }
+pub data Player { client: TestClient, id: Text, parish_id: Text }
 
 // Has someone join and apply, and the secretary let them in.
-pub fn treasurer(secretary: TestClient, name: Str, parish_name: Name, band: Band) -> Volunteer {
+pub fn treasurer(secretary: TestClient, name: Str, parish_name: Name, band: Band) -> Player {
   client = joined(name)
   client.send(Server.applications.apply(parish_name, band, "01603 496000"))
   applicant = newest_applicant(secretary)
   secretary.send(Server.applications.let_in(Seen.of(applicant)))
   parish_id = client.send(Server.account.me()).parish_id else panic("they were let in")
-  Volunteer { client, id: applicant.id, parish_id }
+  Player { client, id: applicant.id, parish_id }
 }
 
 fn newest_applicant(secretary: TestClient) -> Applicant {

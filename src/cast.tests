@@ -3,7 +3,7 @@ import calls { ExportCall, Seen }
 import server/scenarios { TestClient }
 import ../share/bands { Band }
 import ./account { signed_in }
-import ./applications { Volunteer, treasurer }
+import ./applications { Player, treasurer }
 import ./assigning
 import ./district
 import ./offers { offer }
@@ -12,7 +12,7 @@ import ./reviews
 import ./state { Name, Places }
 import ./summaries { Assignment }
 
-pub data Cast { secretary: TestClient, ann: Volunteer, bo: Volunteer, cy: Volunteer, di: Volunteer }
+pub data Cast { secretary: TestClient, ann: Player, bo: Player, cy: Player, di: Player }
 
 // Ann keeps the books of Ash and Bo those of Box, which are small. Cy has Cedar, which is medium,
 // and Di has Dale, which is large. Each offers two reviews a year. The `secretary` is the admin,
@@ -30,21 +30,21 @@ pub fn gather(first_year: Int = 2026) -> Cast {
 }
 
 // Sam keeps the books of Elm, which is small, and is a secretary too.
-pub fn Cast.add_sam(self) -> Volunteer {
+pub fn Cast.add_sam(self) -> Player {
   sam = enlist(@secretary, "Sam", "Elm", :small)
   @secretary.send(Server.people.set_role(sam.id, :secretary))
-  Volunteer { ..sam, client: signed_in("Sam") }
+  Player { ..sam, client: signed_in("Sam") }
 }
 
 // Just the secretary, and Ann, who offers one review. The less that a race sets up, the more orders
 // its simulation has time to try.
-pub fn gather_for_race() -> (TestClient, Volunteer) {
+pub fn gather_for_race() -> (TestClient, Player) {
   secretary = signed_in("admin")
   (copy secretary, enlist(secretary, "Ann", "Ash", :small, places: 1))
 }
 
 // The same with Bo, whom Ann has been asked to review. He offers nothing.
-pub fn gather_for_race_at_box() -> (TestClient, Volunteer, Volunteer) {
+pub fn gather_for_race_at_box() -> (TestClient, Player, Player) {
   (secretary, ann) = gather_for_race()
   bo = treasurer(secretary, "Bo", "Box", :small)
   secretary.send(Server.assigning.ask(2026, bo.parish_id, ann.id))
@@ -58,7 +58,7 @@ pub fn enlist(
   parish_name: Name,
   band: Band,
   places: Places = 2,
-) -> Volunteer {
+) -> Player {
   who = treasurer(secretary, name, parish_name, band)
   offer(who, places)
   who
@@ -69,26 +69,26 @@ pub fn Cast.year(self) -> Int { @secretary.send(Server.district.overview()).year
 pub fn Cast.open_next_year(self) { @secretary.send(Server.district.open_year(@year() + 1)) }
 
 // `host` is the treasurer whose parish is reviewed.
-pub fn Cast.ask(self, reviewer: Volunteer, host: Volunteer) {
+pub fn Cast.ask(self, reviewer: Player, host: Player) {
   @secretary.send(Server.assigning.ask(@year(), host.parish_id, reviewer.id))
 }
 
-pub fn Cast.take_on(self, reviewer: Volunteer, host: Volunteer) {
+pub fn Cast.take_on(self, reviewer: Player, host: Player) {
   @ask(reviewer, host)
   reviewer.client.send(accepting(reviewer, host))
 }
 
-pub fn Cast.finish(self, reviewer: Volunteer, host: Volunteer) {
+pub fn Cast.finish(self, reviewer: Player, host: Player) {
   @take_on(reviewer, host)
   host.client.send(Server.reviews.confirm(seen(reviewer, host)))
 }
 
-pub fn accepting(reviewer: Volunteer, host: Volunteer) -> ExportCall<()> {
+pub fn accepting(reviewer: Player, host: Player) -> ExportCall<()> {
   Server.reviews.accept(seen(reviewer, host))
 }
 
 // The reviewer's newest review of the host's parish, as a screen would show it now.
-pub fn seen(reviewer: Volunteer, host: Volunteer) -> Seen<Assignment> {
+pub fn seen(reviewer: Player, host: Player) -> Seen<Assignment> {
   theirs = reviewer.client.send(Server.reviews.mine()).map(it => it.assignment)
   Seen.of(theirs.first_where(it => it.parish_id == host.parish_id) else panic("they weren't asked"))
 }

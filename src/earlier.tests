@@ -2,7 +2,7 @@ import calls { ExportCall }
 import tasks
 import test_tabs { css }
 import server/scenarios { kill, start }
-import ./applications { Volunteer, treasurer }
+import ./applications { Player, treasurer }
 import ./assigning
 import ./board
 import ./cast { Cast, accepting, gather, gather_for_race_at_box, seen }
@@ -20,25 +20,20 @@ import ./treasurers
 with scenarios
 
 // The call that records an earlier review of the host's parish.
-pub fn recording(
-  reviewer: Volunteer,
-  host: Volunteer,
-  year: Int,
-  band: Band = :small,
-) -> ExportCall<()> {
+pub fn recording(reviewer: Player, host: Player, year: Int, band: Band = :small) -> ExportCall<()> {
   Server.earlier.record(year, host.parish_id, :treasurer(reviewer.id), band)
 }
 
-fn recording_outsider(name: state.Name, host: Volunteer, year: Int) -> ExportCall<()> {
+fn recording_outsider(name: state.Name, host: Player, year: Int) -> ExportCall<()> {
   Server.earlier.record(year, host.parish_id, :outside(name), :small)
 }
 
-fn history(cast: Cast, host: Volunteer) -> List<EarlierSummary> {
+fn history(cast: Cast, host: Player) -> List<EarlierSummary> {
   cast.secretary.send(Server.parishes.one(host.parish_id)).earlier.map(it => it.review)
 }
 
 // An earlier review of the host's parish, as a screen would show it now.
-pub fn seen_earlier(cast: Cast, host: Volunteer, year: Int) -> Seen<EarlierSummary> {
+pub fn seen_earlier(cast: Cast, host: Player, year: Int) -> Seen<EarlierSummary> {
   Seen.of(history(cast, host).first_where(it => it.year == year) else panic("it isn't on record"))
 }
 
@@ -194,7 +189,7 @@ test "an outside examiner's earlier years count, even once they're a treasurer" 
 
 // ## Confirming
 
-pub fn confirm_earlier(cast: Cast, host: Volunteer, year: Int) {
+pub fn confirm_earlier(cast: Cast, host: Player, year: Int) {
   host.client.send(Server.earlier.confirm(seen_earlier(cast, host, year)))
 }
 
@@ -309,7 +304,7 @@ test "a secretary can't record a review, join that parish, and have it confirmed
 // ## Bands
 
 // Each band that's open to someone, and how many reviews they've finished in it.
-fn ladder(who: Volunteer) -> Text {
+fn ladder(who: Player) -> Text {
   rungs = who.client.send(Server.home.mine())?.ladder else panic("they're a treasurer")
   rungs.filter(it => it.is_open).map(it => "{it.band.label} {it.finished}").join(", ")
 }

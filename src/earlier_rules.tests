@@ -1,13 +1,13 @@
 // These tests break each rule on purpose, as a mutation with a bug might.
 import ../share/bands { Band }
-import ./review_rules { accepting, is_all_fair }
+import ./review_rules { rule_against_accepting, is_all_fair }
 import ./state { Checker, Treasurer, broken_rule, force, force_earlier, sample_state }
 
 const wrong_person = "each step of an earlier review is taken by the right person"
 const by_ann = Checker.treasurer("ann")
 
 // Returns the rule that stops Sue, the secretary, from recording a review of Box.
-fn recording(before: State, year: Int, checker: Checker) -> Text? {
+fn rule_against_recording(before: State, year: Int, checker: Checker) -> Text? {
   broken_rule(before, "sue", db => force_earlier(edit db, year, "box", checker))
 }
 
@@ -19,16 +19,19 @@ test "an earlier review is from the five years before the first that the app has
     else => db.outside.put((2025, "dale"), "Finch")
   }
 
-  expect recording(db, each(2020, 2024), by_ann) is none
-  expect recording(db, each(2019, 2025), by_ann)
+  expect rule_against_recording(db, each(2020, 2024), by_ann) is none
+  expect rule_against_recording(db, each(2019, 2025), by_ann)
     == "an earlier review is from the five years before the app"
 }
 
 test "an earlier review is by another parish's treasurer or an outsider" {
-  expect recording(sample_state(), 2025, each(Checker.treasurer("old"), Checker.outside("Finch")))
-    is none
+  expect rule_against_recording(
+    sample_state(),
+    2025,
+    each(Checker.treasurer("old"), Checker.outside("Finch")),
+  ) is none
   insider = each(Checker.treasurer("bo"), Checker.treasurer("nobody"), Checker.outside("CY"))
-  expect recording(sample_state(), 2025, insider)
+  expect rule_against_recording(sample_state(), 2025, insider)
     == "an earlier review is by another parish's treasurer or an outsider"
 }
 
@@ -52,7 +55,7 @@ test "nobody records or removes one for their own parish, or one that names them
     before.treasurers.put("sue", Treasurer { parish_id, is_serving: false })
   }
 
-  expect recording(before, 2025, checker) == wrong_person
+  expect rule_against_recording(before, 2025, checker) == wrong_person
   force_earlier(edit before, 2025, "box", checker)
   force_earlier(edit before, 2025, "dale", by_ann)
   expect broken_rule(before, each("sue", "ann", "cy"), db => db.earlier.remove((2025, "box")))
@@ -60,7 +63,7 @@ test "nobody records or removes one for their own parish, or one that names them
   expect broken_rule(before, "sue", db => db.earlier.remove((2025, "dale"))) is none
 }
 
-fn confirming(before: State, user_id: Str) -> Text? {
+fn rule_against_confirming(before: State, user_id: Str) -> Text? {
   broken_rule(
     before,
     user_id,
@@ -72,15 +75,15 @@ test "only the parish's serving treasurers answer, and they confirm just what wa
   var before = sample_state()
   before.treasurers.put("flo", Treasurer { parish_id: "box", is_serving: false })
   force_earlier(edit before, 2025, "box", by_ann)
-  expect confirming(before, "bo") is none
-  expect confirming(before, each("ann", "cy", "flo", "sue")) == wrong_person
+  expect rule_against_confirming(before, "bo") is none
+  expect rule_against_confirming(before, each("ann", "cy", "flo", "sue")) == wrong_person
   expect broken_rule(before, "bo", db => db.earlier.remove((2025, "box"))) is none
   expect broken_rule(before, "flo", db => db.earlier.remove((2025, "box"))) == wrong_person
   larger = EarlierReview { checker: by_ann, band: :large, recorder_id: "sue", is_confirmed: true }
   expect broken_rule(before, "bo", db => db.earlier.put((2025, "box"), larger)) == wrong_person
 
   before.treasurers.put("sue", Treasurer { parish_id: "box" })
-  expect confirming(before, each("bo", "sue")) == wrong_person
+  expect rule_against_confirming(before, each("bo", "sue")) == wrong_person
 }
 
 test "a confirmed earlier review is never changed or removed" {
@@ -99,13 +102,14 @@ test "no run of three ends in the app, whichever of its years is saved last" {
   var db = sample_state()
   force_earlier(edit db, 2023, "box", by_ann)
   force_earlier(edit db, first, "box", by_ann)
-  expect accepting(db, "box", "ann") is none and recording(db, second, by_ann) is none
+  expect rule_against_accepting(db, "box", "ann") is none
+    and rule_against_recording(db, second, by_ann) is none
 
   var accepted = copy db
   force(edit accepted, 2026, "box", "ann", :accepted)
-  expect recording(accepted, second, by_ann) == rule
+  expect rule_against_recording(accepted, second, by_ann) == rule
   force_earlier(edit db, second, "box", by_ann)
-  expect accepting(db, "box", "ann") == "nobody reviews one parish three years running"
+  expect rule_against_accepting(db, "box", "ann") == "nobody reviews one parish three years running"
 
   expect is_all_fair(db) and is_all_fair(accepted)
   force(edit db, 2026, "box", "ann", :accepted)
@@ -117,14 +121,15 @@ test "the same goes for an outside examiner, and for one who has become a treasu
   force_earlier(edit db, 2025, "box", :outside("J. Finch"))
   var noted = copy db
   noted.outside.put((2026, "box"), "J Finch")
-  expect recording(noted, 2024, :outside("j finch"))
+  expect rule_against_recording(noted, 2024, :outside("j finch"))
     == "an earlier review makes no third year running in the app"
 
   force_earlier(edit db, 2024, "box", :outside("j finch"))
   expect broken_rule(db, "sue", after => after.outside.put((2026, "box"), "J Finch"))
     == "no outside examiner does one parish three years running"
   db.names.put("ann", "J Finch")
-  expect accepting(db, "box", "ann") == "years as an outside examiner count toward three running"
+  expect rule_against_accepting(db, "box", "ann")
+    == "years as an outside examiner count toward three running"
 }
 
 test "only a confirmed earlier review opens bands, for its treasurer, up to one above its own" {
@@ -138,7 +143,7 @@ test "only a confirmed earlier review opens bands, for its treasurer, up to one 
   is_open =
     wanted is :small or (checker == by_ann and is_confirmed and wanted.level <= band.level + 1)
   broken: Text? = if is_open { none } else { "a reviewer goes up one band at a time" }
-  expect accepting(db, "dale", "ann") == broken
+  expect rule_against_accepting(db, "dale", "ann") == broken
 
   force(edit db, 2026, "dale", "ann", :accepted)
   expect is_all_fair(db) == is_open

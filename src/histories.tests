@@ -4,7 +4,7 @@ import calls { CallError, Edit, Seen }
 import test_tabs { css }
 import server/scenarios { TestClient, day, kill, start, wait }
 import ./account { signed_in }
-import ./applications { Volunteer, treasurer }
+import ./applications { Player, treasurer }
 import ./assigning
 import ./board
 import ./district
@@ -30,7 +30,7 @@ import ./treasurers
 with scenarios
 
 // A district on the server, and the model of it. `people` is in the order of `Person.all`.
-pub data Pair { secretary: TestClient, people: List<Volunteer>, model: Model = Model {} }
+pub data Pair { secretary: TestClient, people: List<Player>, model: Model = Model {} }
 
 pub fn new_pair() -> Pair {
   secretary = signed_in("admin")

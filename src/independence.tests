@@ -4,7 +4,7 @@ import tasks
 import test_tabs { css }
 import server/scenarios { TestClient, wait }
 import ../share/bands { Band }
-import ./applications { Volunteer, treasurer }
+import ./applications { Player, treasurer }
 import ./assigning { Pairing }
 import ./board
 import ./cast { Cast, accepting, gather, gather_for_race_at_box, seen }
@@ -333,12 +333,12 @@ test "a secretary sees all of their own parish's screens, with words in place of
 
 const cannot_lower = "Only a secretary or admin from outside this parish can lower its band."
 
-fn details(client: TestClient, host: Volunteer) -> Details {
+fn details(client: TestClient, host: Player) -> Details {
   client.send(Server.parishes.one(host.parish_id)).details
 }
 
 // Resizes the parish, and checks that just that was saved.
-fn set_bands(client: TestClient, host: Volunteer, band: Band, next_band: Band?) {
+fn set_bands(client: TestClient, host: Player, band: Band, next_band: Band?) {
   wanted = Details { ..details(client, host), band, next_band }
   _ = client.send(resizing(host, band, next_band: next_band))
   expect details(client, host) == wanted

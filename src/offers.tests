@@ -2,16 +2,16 @@ import calls { ExportCall }
 import test_tabs
 import server/scenarios { wait }
 import ./account { joined, signed_in }
-import ./applications { Volunteer, treasurer }
+import ./applications { Player, treasurer }
 import ./main { play }
 import ./district
 
-pub fn offer(who: Volunteer, places: Places, is_stopping: Bool = false) {
+pub fn offer(who: Player, places: Places, is_stopping: Bool = false) {
   _ = who.client.send(offering(who, places, is_stopping))
 }
 
 // The call that someone's screen would make now.
-pub fn offering(who: Volunteer, places: Places, is_stopping: Bool) -> ExportCall<Offer> {
+pub fn offering(who: Player, places: Places, is_stopping: Bool) -> ExportCall<Offer> {
   saved = who.client.send(Server.offers.mine()) else panic("they're a treasurer")
   year = who.client.send(Server.district.overview()).year
   Server.offers.update(year, Edit.of(saved, Offer { ..saved, places, is_stopping }))

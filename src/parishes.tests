@@ -2,7 +2,7 @@ import calls { ExportCall }
 import test_tabs { css }
 import server/scenarios { TestClient, wait }
 import ./account { joined, signed_in }
-import ./applications { Volunteer }
+import ./applications { Player }
 import ./cast { Cast, accepting, gather }
 import ./district
 import ./main { play }
@@ -51,7 +51,7 @@ pub fn editing(
 }
 
 // The call that sets the host's band for this year and next.
-pub fn resizing(host: Volunteer, band: Band, next_band: Band? = none) -> ExportCall<Details> {
+pub fn resizing(host: Player, band: Band, next_band: Band? = none) -> ExportCall<Details> {
   editing(host.client, host.parish_id, saved => Details { ..saved, band, next_band })
 }
 

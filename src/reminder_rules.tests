@@ -20,38 +20,38 @@ fn asked_state() -> State {
   db
 }
 
-fn sending(before: State, user_id: Str, reminder: Reminder) -> Text? {
+fn rule_against_sending(before: State, user_id: Str, reminder: Reminder) -> Text? {
   broken_rule(before, user_id, db => db.reminders.put((2026, "box"), reminder))
 }
 
 test "only a secretary sends a reminder, in their own name and with the true time" {
-  expect sending(asked_state(), "sue", by_sue) is none
+  expect rule_against_sending(asked_state(), "sue", by_sue) is none
   (user_id, sender_id, sent_at) = each(
     ("ann", "ann", midnight),
     ("bo", "sue", midnight),
     ("sue", "bo", midnight),
     ("sue", "sue", midnight - 24h),
   )
-  expect sending(asked_state(), user_id, Reminder { sender_id, sent_at })
+  expect rule_against_sending(asked_state(), user_id, Reminder { sender_id, sent_at })
     == "only a secretary sends a reminder"
 }
 
 test "a reminder has to be on a later day than the last, even if the clock was set back" {
   var db = asked_state()
   db.reminders.put((2026, "box"), Reminder { sender_id: "sam", sent_at: midnight - 1ms })
-  expect sending(db, "sue", by_sue) is none
+  expect rule_against_sending(db, "sue", by_sue) is none
 
   sent_at = midnight + each(0s, 23h, 48h)
   db.reminders.put((2026, "box"), Reminder { sender_id: "sam", sent_at })
-  expect sending(db, "sue", by_sue) == "a review gets one reminder a day"
+  expect rule_against_sending(db, "sue", by_sue) == "a review gets one reminder a day"
 }
 
 test "a reminder needs a review that isn't confirmed, and leaves it as it was" {
   rule = "a reminder leaves an unconfirmed review as it was"
   var before = sample_state()
-  expect sending(before, "sue", by_sue) == rule
+  expect rule_against_sending(before, "sue", by_sue) == rule
   force(edit before, 2026, "box", "ann", :confirmed)
-  expect sending(before, "sue", by_sue) == rule
+  expect rule_against_sending(before, "sue", by_sue) == rule
 
   broken = broken_rule(asked_state(), "sue", db => {
     db.reminders.put((2026, "box"), by_sue)

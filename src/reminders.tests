@@ -3,7 +3,7 @@ import calls { Edit, ExportCall }
 import tasks
 import test_tabs { css }
 import server/scenarios { checkpoint, day, kill, set_peer, start, wait }
-import ./applications { Volunteer, treasurer }
+import ./applications { Player, treasurer }
 import ./assigning
 import ./cast { Cast, accepting, gather, seen }
 import ./district
@@ -17,12 +17,12 @@ import ./treasurers
 with scenarios
 
 // The call that a secretary's screen would make now.
-pub fn reminding(reviewer: Volunteer, host: Volunteer) -> ExportCall<()> {
+pub fn reminding(reviewer: Player, host: Player) -> ExportCall<()> {
   Server.reminders.send(seen(reviewer, host))
 }
 
 // Ann and Bo have numbers of their own, and reviews are due on 30 June 2027.
-fn set_up() -> (Cast, Volunteer) {
+fn set_up() -> (Cast, Player) {
   cast = gather()
   sam = cast.add_sam()
   set_phone(cast.ann, "01603 496001")
@@ -33,12 +33,12 @@ fn set_up() -> (Cast, Volunteer) {
   (cast, sam)
 }
 
-fn set_phone(who: Volunteer, phone: state.Phone) {
+fn set_phone(who: Player, phone: state.Phone) {
   saved = who.client.send(Server.offers.mine()) else panic("they're a treasurer")
   _ = who.client.send(Server.offers.update(2026, Edit.of(saved, Offer { ..saved, phone })))
 }
 
-fn link_to(host: Volunteer) -> Text {
+fn link_to(host: Player) -> Text {
   "Sign in to see more: https://app.example/reviews/2026/{host.parish_id}"
 }
 
@@ -180,7 +180,7 @@ test "whoever has the next step is reminded, even if the other side has left" {
 
 const button = "Send a reminder"
 
-fn screen_of(host: Volunteer) -> Text { "/reviews/2026/{host.parish_id}" }
+fn screen_of(host: Player) -> Text { "/reviews/2026/{host.parish_id}" }
 
 test "only secretaries see the button, and who sent the last reminder" with test_tabs {
   play(() => {

@@ -1,7 +1,7 @@
 import calls { ExportCall }
 import test_tabs { css }
 import server/scenarios { TestClient }
-import ./applications { Volunteer }
+import ./applications { Player }
 import ./assigning
 import ./cast { Cast, accepting, gather, seen }
 import ./main { play }
@@ -11,7 +11,7 @@ import ./reviews
 with scenarios
 
 // The call that hands in a first report on the host's accounts.
-pub fn reporting(host: Volunteer, notes: LongNote, year: Int = 2026) -> ExportCall<ReportForm> {
+pub fn reporting(host: Player, notes: LongNote, year: Int = 2026) -> ExportCall<ReportForm> {
   report = ReportForm { checked: [:bank], finding: :concerns, notes }
   Server.reports.hand_in(year, host.parish_id, Edit.of(ReportForm {}, report))
 }
@@ -133,7 +133,7 @@ test "a withdrawn reviewer loses the review, and the next one sees no contacts u
 }
 
 // The email address and phone number of each person that a review's screen shows.
-fn contacts_on(client: TestClient, year: Int, host: Volunteer) -> List<Text> {
+fn contacts_on(client: TestClient, year: Int, host: Player) -> List<Text> {
   full = client.send(Server.reports.one(year, host.parish_id))
   full.contacts.map(it => "{it.email} {it.phone}")
 }

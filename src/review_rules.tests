@@ -8,7 +8,7 @@ const ladder = "a reviewer goes up one band at a time"
 const wrong_person = "each step of a review is taken by the right person"
 
 // Returns the rule that stops someone from accepting a request for 2026.
-pub fn accepting(start: State, parish_id: Str, reviewer_id: Str) -> Text? {
+pub fn rule_against_accepting(start: State, parish_id: Str, reviewer_id: Str) -> Text? {
   var db = copy start
   force(edit db, 2026, parish_id, reviewer_id, :asked)
   broken_rule(db, reviewer_id, after => force(edit after, 2026, parish_id, reviewer_id, :accepted))
@@ -21,27 +21,28 @@ fn with_review(year: Int, parish_id: Str, reviewer_id: Str, stage: Stage) -> Sta
 }
 
 test "nobody reviews their own parish, even after handing over its books" {
-  expect accepting(sample_state(), "ash", each("ann", "old")) == swap
-  expect accepting(sample_state(), "box", each("ann", "old")) is none
+  expect rule_against_accepting(sample_state(), "ash", each("ann", "old")) == swap
+  expect rule_against_accepting(sample_state(), "box", each("ann", "old")) is none
 }
 
 test "two treasurers never review each other in one year" {
   stage = each(Stage.accepted, Stage.reported, Stage.confirmed)
-  expect accepting(with_review(2026, "ash", "bo", stage), "box", each("ann", "old")) == swap
-  expect accepting(with_review(2026, "ash", "bo", :asked), "box", "ann") is none
-  expect accepting(with_review(2025, "ash", "bo", stage), "box", "ann") is none
-  expect accepting(with_review(2026, "ash", "cy", stage), "box", "ann") is none
+  expect rule_against_accepting(with_review(2026, "ash", "bo", stage), "box", each("ann", "old"))
+    == swap
+  expect rule_against_accepting(with_review(2026, "ash", "bo", :asked), "box", "ann") is none
+  expect rule_against_accepting(with_review(2025, "ash", "bo", stage), "box", "ann") is none
+  expect rule_against_accepting(with_review(2026, "ash", "cy", stage), "box", "ann") is none
 }
 
 test "nobody reviews one parish three years running" {
   var db = with_review(2025, "box", "ann", each(Stage.accepted, Stage.confirmed))
   force(edit db, 2023, "box", "ann", :confirmed)
-  expect accepting(db, "box", "ann") is none
+  expect rule_against_accepting(db, "box", "ann") is none
   force(edit db, 2024, "box", "ann", :confirmed)
-  expect accepting(db, "box", "ann") == third_year
-  expect accepting(db, "box", "cy") is none
+  expect rule_against_accepting(db, "box", "ann") == third_year
+  expect rule_against_accepting(db, "box", "cy") is none
   force(edit db, 2025, "box", "cy", :confirmed)
-  expect accepting(db, "box", "ann") is none
+  expect rule_against_accepting(db, "box", "ann") is none
 }
 
 test "a release's test of the saved reviews finds a swap or a third year" {
@@ -87,13 +88,13 @@ test "a release's test of the saved reviews finds one for a year that isn't open
 }
 
 test "only a confirmed review opens a band, and only the next one" {
-  expect accepting(sample_state(), "cedar", "ann") == ladder
+  expect rule_against_accepting(sample_state(), "cedar", "ann") == ladder
   unconfirmed = with_review(2025, "box", "ann", each(Stage.accepted, Stage.reported))
-  expect accepting(unconfirmed, "cedar", "ann") == ladder
+  expect rule_against_accepting(unconfirmed, "cedar", "ann") == ladder
   confirmed = with_review(2025, "box", "ann", :confirmed)
-  expect accepting(confirmed, "cedar", "ann") is none
-  expect accepting(confirmed, "cedar", "bo") == ladder
-  expect accepting(confirmed, "dale", "ann") == ladder
+  expect rule_against_accepting(confirmed, "cedar", "ann") is none
+  expect rule_against_accepting(confirmed, "cedar", "bo") == ladder
+  expect rule_against_accepting(confirmed, "dale", "ann") == ladder
 }
 
 test "a review can't be saved under another band than its parish's" {
@@ -118,7 +119,7 @@ test "a review can't be saved under another band than its parish's" {
 }
 
 // Returns the rule that stops a user from moving Bo's review of Ash from one stage to another.
-fn moving(user_id: Str, from: Stage, to: Stage) -> Text? {
+fn rule_against_moving(user_id: Str, from: Stage, to: Stage) -> Text? {
   broken_rule(
     with_review(2026, "ash", "bo", from),
     user_id,
@@ -135,10 +136,10 @@ test "a secretary asks, the reviewer accepts, and the parish confirms" {
     "bo",
     db => force(edit db, 2026, "ash", "bo", each(Stage.asked, Stage.accepted)),
   ) == wrong_person
-  expect moving(each("sue", "ann"), :asked, :accepted) == wrong_person
-  expect moving("ann", :accepted, :confirmed) is none
-  expect moving("ann", :asked, :confirmed) == wrong_person
-  expect moving(each("sue", "bo", "cy", "old"), :accepted, :confirmed) == wrong_person
+  expect rule_against_moving(each("sue", "ann"), :asked, :accepted) == wrong_person
+  expect rule_against_moving("ann", :accepted, :confirmed) is none
+  expect rule_against_moving("ann", :asked, :confirmed) == wrong_person
+  expect rule_against_moving(each("sue", "bo", "cy", "old"), :accepted, :confirmed) == wrong_person
 }
 
 test "a review is dropped only by its reviewer or a secretary, and never once it's confirmed" {
@@ -286,7 +287,7 @@ test "nobody is asked for more than they offered, though they may keep what they
 
   set_offer(edit before, "di", 1)
   expect broken_rule(before, "sue", db => force(edit db, 2026, "box", "di", :asked)) == rule
-  expect accepting(before, "box", "di") is none
+  expect rule_against_accepting(before, "box", "di") is none
 
   force(edit before, 2026, "box", "ann", :asked)
   set_offer(edit before, "di", 4, last_year: 2025)
@@ -333,13 +334,13 @@ test "years as a parish's outside examiner count toward three running" {
   (first, second) = each((2024, 2025), (2025, 2024))
   var db = sample_state()
   db.outside.put((first, "box"), "ANN")
-  expect accepting(db, "box", "ann") is none
+  expect rule_against_accepting(db, "box", "ann") is none
   if each(true, false) {
     db.outside.put((second, "box"), "Ann")
   } else {
     force(edit db, second, "box", "ann", :confirmed)
   }
 
-  expect accepting(db, "box", "ann") == rule
-  expect accepting(db, "box", "cy") is none
+  expect rule_against_accepting(db, "box", "ann") == rule
+  expect rule_against_accepting(db, "box", "cy") is none
 }

@@ -4,7 +4,7 @@ import calls { Edit, Seen }
 import server/scenarios { TestClient, anonymous }
 import server/two_worlds
 import ./account { joined }
-import ./applications { Volunteer, treasurer }
+import ./applications { Player, treasurer }
 import ./assigning
 import ./cast { Cast, gather, seen }
 import ./earlier { recording }
@@ -187,7 +187,7 @@ test "neither side of a review can tell from the app whether it has had a remind
 
 // The host tries each step on a request that they've made up, and then a band that would block it.
 // They try to put that back, and the secretary does.
-fn pry(host: Volunteer, secretary: TestClient, guess: Volunteer) {
+fn pry(host: Player, secretary: TestClient, guess: Player) {
   request = Seen.of(Assignment {
     year: 2026,
     parish_id: host.parish_id,

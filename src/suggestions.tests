@@ -1,7 +1,7 @@
 import ./state { Stage, add_parish, force, sample_state, set_offer }
 
 // The sample district, in which the named treasurers each offer one review.
-fn offering(names: [Str]) -> State {
+fn with_offers_from(names: [Str]) -> State {
   var db = sample_state()
   for name in names { set_offer(edit db, name, 1) }
 
@@ -17,13 +17,13 @@ test "an empty district gets no suggestions, and nor does one where nobody has o
 }
 
 test "the only experienced reviewer is kept for the larger parish" {
-  var db = offering(["ann", "cy"])
+  var db = with_offers_from(["ann", "cy"])
   force(edit db, 2025, "box", "ann", :confirmed)
   expect pairs(db) == ["box: cy", "cedar: ann"]
 }
 
 test "someone who would move up is preferred to someone who already has" {
-  var db = offering(["cy", "di"])
+  var db = with_offers_from(["cy", "di"])
   force(edit db, 2025, "box", "cy", :confirmed)
   _ = db.parishes.update("box", box => { box.is_closed = true })
   expect pairs(db) == ["ash: di"]
@@ -31,7 +31,7 @@ test "someone who would move up is preferred to someone who already has" {
 }
 
 test "nobody is suggested where they've declined, or where a request would cross another" {
-  var db = offering(["ann"])
+  var db = with_offers_from(["ann"])
   expect pairs(db) == ["box: ann"]
   force(edit db, 2026, "ash", "bo", :asked)
   expect pairs(db).is_empty()
@@ -41,14 +41,14 @@ test "nobody is suggested where they've declined, or where a request would cross
 }
 
 test "a parish whose request is blocked gets a new suggestion" {
-  var db = offering(["ann", "bo", "cy"])
+  var db = with_offers_from(["ann", "bo", "cy"])
   force(edit db, 2026, "ash", "bo", :asked)
   force(edit db, 2026, "box", "ann", :accepted)
   expect pairs(db) == ["ash: cy"]
 }
 
 test "a request that's blocked doesn't keep anyone from being suggested" {
-  var db = offering(["ann"])
+  var db = with_offers_from(["ann"])
   force(edit db, 2026, "ash", "bo", :asked)
   _ = db.parishes.update("ash", ash => { ash.band = :large })
   expect pairs(db) == ["box: ann"]
@@ -118,7 +118,7 @@ type Year = Int where 2023 <= it <= 2026
 test "every suggestion can be accepted, on top of all the others" (
   history: List<(Year, Place, Person, Stage)>,
 ) {
-  var db = offering(Person.all.map(it => it.name))
+  var db = with_offers_from(Person.all.map(it => it.name))
   for (year, place, person, stage) in history {
     force(edit db, year, place.name, person.name, stage)
   }
@@ -136,7 +136,7 @@ test "a blocked request makes no difference to the suggestions, or to how anyone
   requests: [Person?; 4],
   history: List<(Year, Place, Person, Stage)>,
 ) {
-  var db = offering(Person.all.map(it => it.name))
+  var db = with_offers_from(Person.all.map(it => it.name))
   for (year, place, person, stage) in history {
     force(edit db, year, place.name, person.name, stage)
   }
