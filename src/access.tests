@@ -1,11 +1,10 @@
 import calls { Seen }
 import server/access_test { Customer }
-import server/scenarios { anonymous }
-import server/two_worlds
+import server/scenarios
 import ./account { joined, signed_in }
 import ./applications { Player }
 import ./assigning
-import ./cast { Cast, accepting, gather, seen }
+import ./cast { accepting, seen }
 import ./earlier { recording }
 import ./main { play }
 import ./offers { offer }
@@ -28,39 +27,6 @@ test "each route keeps users apart" {
     :shared("/_calls/district/overview"),
     :shared_reply("/_calls/applications/joining"),  // It lists the parishes' names.
   ])
-}
-
-// Each of these plays a scene twice, changing only a secret, and fails if any route then sends an
-// outsider something different.
-test "only a secretary can tell what a member's email address is" {
-  set_time_limit(5m)
-  two_worlds.run(play, worlds => {
-    (admin, (bo, _)) = (signed_in("admin"), invited("bo"))
-    _ = worlds.secretly_either(
-      owner: admin,
-      outsiders: [bo, anonymous()],
-      () => admin.post_call(Server.people.invite("Ann", "ann@example.com", :member)),
-      () => admin.post_call(Server.people.invite("Ann", "amy@example.com", :member)),
-    )
-  })
-}
-
-test "another treasurer can't tell what a report says" {
-  set_time_limit(5m)
-  two_worlds.run(play, worlds => {
-    cast = gather()
-    Cast { ann, bo, cy, .. } = cast
-    cast.take_on(ann, bo)
-    cast.take_on(cy, ann)
-    _ = worlds.secretly_either(
-      owner: ann.client,
-      outsiders: [copy cy.client, anonymous()],
-      () => ann.client.post_call(reporting(bo, "Cash is missing")),
-      () => ann.client.post_call(reporting(bo, "Receipts are lost")),
-    )
-    _ = cy.client.post_call(Server.reports.one(2026, bo.parish_id))
-    _ = cy.client.post_call(reporting(bo, "Cash is missing"))
-  })
 }
 
 // These list what a lower role may use after `except`, so that a route that's added later is

@@ -3,7 +3,7 @@
 import calls { Edit, Seen }
 import server/scenarios { TestClient, anonymous }
 import server/two_worlds
-import ./account { joined }
+import ./account { joined, signed_in }
 import ./applications { Player, treasurer }
 import ./assigning
 import ./cast { Cast, gather, seen }
@@ -11,6 +11,7 @@ import ./earlier { recording }
 import ./main { play }
 import ./offers { Offer }
 import ./parishes { resizing }
+import ./people { invited }
 import ./reminders { reminding }
 import ./reports { ReportForm, reporting }
 import ./reviews
@@ -18,6 +19,37 @@ import ./summaries { Assignment, EarlierSummary }
 import ./treasurers
 
 with scenarios
+
+test "only a secretary can tell what a member's email address is" {
+  set_time_limit(5m)
+  two_worlds.run(play, worlds => {
+    (admin, (bo, _)) = (signed_in("admin"), invited("bo"))
+    _ = worlds.secretly_either(
+      owner: admin,
+      outsiders: [bo, anonymous()],
+      () => admin.post_call(Server.people.invite("Ann", "ann@example.com", :member)),
+      () => admin.post_call(Server.people.invite("Ann", "amy@example.com", :member)),
+    )
+  })
+}
+
+test "another treasurer can't tell what a report says" {
+  set_time_limit(5m)
+  two_worlds.run(play, worlds => {
+    cast = gather()
+    Cast { ann, bo, cy, .. } = cast
+    cast.take_on(ann, bo)
+    cast.take_on(cy, ann)
+    _ = worlds.secretly_either(
+      owner: ann.client,
+      outsiders: [copy cy.client, anonymous()],
+      () => ann.client.post_call(reporting(bo, "Cash is missing")),
+      () => ann.client.post_call(reporting(bo, "Receipts are lost")),
+    )
+    _ = cy.client.post_call(Server.reports.one(2026, bo.parish_id))
+    _ = cy.client.post_call(reporting(bo, "Cash is missing"))
+  })
+}
 
 test "a parish's former treasurer and former reviewer can't tell what a report checked or found" {
   set_time_limit(5m)
