@@ -71,6 +71,21 @@ test "a secretary can read why someone declined, though they've stopped offering
   })
 }
 
+test "only someone's latest reason for declining is listed, and none if they gave none" {
+  play(() => {
+    cast = gather()
+    Cast { secretary, ann, bo, .. } = cast
+    for reason in ["Too far", "I'm away", ""] {
+      cast.ask(ann, bo)
+      ann.client.send(Server.reviews.decline(seen(ann, bo), reason))
+      tab = secretary.open_tab("/parishes/{bo.parish_id}")
+      listed: List<Text> = if reason == "" { [] } else { ["“{reason}” Ann · 2026 accounts"] }
+      expect tab.texts(css("li")).filter(it => it.starts_with("“")) == listed
+      expect tab.is_visible("Why people declined") == (reason != "")
+    }
+  })
+}
+
 type Event = nothing | stops_offering | is_full | parish_grows | is_replaced | year_ends
 
 test "a reason for declining stays on that parish's screen, for secretaries only" {

@@ -52,6 +52,27 @@ test "a secretary sets the due date, which moves on with the year" with scenario
   })
 }
 
+test "choosing a first year leaves the bands alone, and opening one moves them and a leap day on"
+    with scenarios, test_tabs {
+  play(() => {
+    Cast { secretary, bo, .. } = gather()
+    _ = bo.client.send(resizing(bo, :medium, next_band: :large))
+    office = secretary.open_tab("/settings")
+    office.type("First year", "2024")
+    office.click("Start from that year")
+    box = bo.client.open_tab("/parishes/{bo.parish_id}")
+    expect box.is_checked("Medium") and box.value("Expected band for 2025") == "large"
+
+    office.type("Reviews are due by", "2024-02-29")
+    office.click("Save")
+    office.click("Open the 2025 accounts")
+    office.click("Move on")
+    box.reload()
+    expect box.is_checked("Large") and box.value("Expected band for 2026") == ""
+    expect office.value("Reviews are due by") == "2025-02-28"
+  })
+}
+
 test "a secretary is warned of the parishes that moving on would leave out"
     with scenarios, test_tabs {
   play(() => {

@@ -68,6 +68,27 @@ test "a parish has one earlier review for each of the five years before the dist
   })
 }
 
+test "if a year ends with nothing on record, the five years move on, and what's recorded stays"
+    with test_tabs {
+  play(() => {
+    cast = gather(2025)
+    Cast { secretary, ann, bo, di, .. } = cast
+    secretary.send(recording(ann, bo, 2020))
+    cast.ask(di, bo)
+    cast.open_next_year()
+
+    tab = secretary.open_tab("/parishes/{di.parish_id}")
+    tab.click("Record an earlier review")
+    expect tab.texts(css("[name=year] option")) == ["2025", "2024", "2023", "2022", "2021"]
+    expect secretary.send(recording(ann, di, 2020)) fails e
+      and e.message == "Choose a year from 2021 to 2025."
+
+    expect ladder(ann) == "Small 0"
+    confirm_earlier(cast, bo, 2020)
+    expect ladder(ann) == "Small 1, Medium 0"
+  })
+}
+
 test "a closed parish can have one, by someone who is neither serving nor offering" {
   play(() => {
     cast = gather()
@@ -298,6 +319,26 @@ test "a secretary can't record a review, join that parish, and have it confirmed
     sam.client.send(Server.earlier.remove(waiting))
     sam.client.send(recording(ann, di, 2024, band: :large))
     confirm_earlier(cast, di, 2024)
+  })
+}
+
+test "an outside examiner's can still be confirmed once its recorder has joined the parish"
+    with test_tabs {
+  play(() => {
+    cast = gather()
+    sam = cast.add_sam()
+    Cast { secretary, ann, bo, .. } = cast
+    secretary.send(recording_outsider("J. Finch", bo, 2025))
+    secretary.send(recording(ann, bo, 2024))
+    secretary.send(Server.applications.apply("Box", :small, ""))
+    tab = sam.client.open_tab("/treasurers")
+    expect tab.is_visible("admin@example.com · They would serve beside Bo.")
+    tab.click("Let in Admin")
+
+    confirm_earlier(cast, bo, 2025)
+    expect confirm_earlier(cast, bo, 2024) fails e
+      and e.message.starts_with("Whoever recorded this has since joined your parish")
+    expect history(cast, bo).map(it => (it.year, it.is_confirmed)) == [(2025, true), (2024, false)]
   })
 }
 

@@ -68,6 +68,20 @@ test "the secretary hears of a refusal, but the parish only if it had been accep
   })
 }
 
+test "whoever asked doesn't hear that a review was given back, once they're no longer a secretary" {
+  play(() => {
+    cast = gather()
+    sam = cast.add_sam()
+    Cast { secretary, ann, bo, .. } = cast
+    sam.client.send(Server.assigning.ask(2026, bo.parish_id, ann.id))
+    ann.client.send(accepting(ann, bo))
+    secretary.send(Server.people.set_role(sam.id, :member))
+    sent = mail_from(() => ann.client.send(Server.reviews.decline(seen(ann, bo), "")))
+    expect sent.map(it => (it.to, it.subject))
+      == [("Bo", "Ann is no longer reviewing your 2026 accounts")]
+  })
+}
+
 test "someone who has a parish for two years is told which of them an email is about" {
   play(() => {
     cast = gather()

@@ -1,6 +1,7 @@
 import test_tabs { css }
 import server/scenarios { becomes_true }
-import ./cast { Cast, gather, seen }
+import ./account { signed_in }
+import ./cast { Cast, enlist, gather, seen }
 import ./main { play }
 import ./offers { offer }
 import ./parishes { resizing }
@@ -210,5 +211,27 @@ test "a parish that expects to grow is listed with the large ones" with scenario
     expect tab.texts(css(".large a")) == ["Box", "Dale"]
     expect tab.is_visible("2 of 2 large parishes will have nobody eligible.")
     expect tab.has_text(css(".large li:first-child"), "Largest from next year")
+  })
+}
+
+test "a parish names four of those who are one band short, or says that nobody is so near"
+    with scenarios, test_tabs {
+  play(() => {
+    admin = signed_in("admin")
+    for (name, parish_name) in [
+      ("Ann", "Ash"), ("Bo", "Box"), ("Di", "Dale"), ("Sam", "Elm"), ("Eve", "Fir"),
+      ("Flo", "Glen"),
+    ] {
+      _ = enlist(admin, name, parish_name, :small)
+    }
+
+    _ = admin.send(Server.parishes.add("Cove", :medium))
+    _ = admin.send(Server.parishes.add("Minster", :large))
+    tab = admin.open_tab("/outlook")
+    expect tab.is_visible("1 of 1 large parish will have nobody eligible.")
+    expect tab.texts(css(".large a")) == ["Minster"]
+    expect tab.texts(css(".large small")) == ["Nobody is within one band of it."]
+    expect tab.texts(css(".smaller a")) == ["Cove"]
+    expect tab.texts(css(".smaller small")) == ["One band short: Ann, Bo, Di, Eve and 2 more"]
   })
 }

@@ -24,6 +24,18 @@ test "a secretary adds a parish, but not twice" with scenarios, test_tabs {
   })
 }
 
+test "a parish can be renamed to another spelling of its own name, but not of another's"
+    with scenarios {
+  play(() => {
+    Cast { ann, bo, .. } = gather()
+    taken = "There's already a parish with that name."
+    expect rename(bo.client, bo.parish_id, "a.s.h") fails e and e.message == taken
+    rename(bo.client, bo.parish_id, "B.O.X.")
+    expect bo.client.send(Server.parishes.one(bo.parish_id)).details.name == "B.O.X."
+    expect rename(ann.client, ann.parish_id, "Box") fails e and e.message == taken
+  })
+}
+
 test "of two parishes in an older list whose names are alike, each can still be picked" {
   var db = State {}
   add_parish(edit db, "St Mary's", :small, "ann")

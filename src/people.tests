@@ -1,6 +1,7 @@
 import test_tabs { open_tab }
 import server/scenarios { TestClient, anonymous, checkpoint }
 import ./account { mailed_code, signed_in }
+import ./cast { gather }
 import ./main { play }
 import ./people
 import ./reset
@@ -36,6 +37,27 @@ test "an admin invites someone as secretary, demotes them, and disables them"
     expect ann.send(Server.people.list()) fails e and e.kind is :forbidden
     office.click("Disable ann@example.com")
     expect ann.send(Server.people.list()) fails e and e.kind is :signed_out
+  })
+}
+
+test "a secretary deletes an invitation that hasn't been used, but not an account"
+    with scenarios, test_tabs {
+  play(() => {
+    cast = gather()
+    (sam, since) = (cast.add_sam(), checkpoint())
+    sam.client.send(Server.people.invite("Zed", "zed@example.com", :member))
+    code = mailed_code("zed", since)
+    tab = sam.client.open_tab("/people")
+    tab.click("Delete zed@example.com")
+    expect not tab.screen().contains("zed@example.com")
+    expect anonymous().send(Server.reset.set_password(code, "a-password")) fails e
+      and e.message == "This link has been used or has expired."
+    expect anonymous().send(Server.account.sign_in("zed@example.com", "a-password")) fails _
+
+    expect not tab.is_visible("Delete Ann@example.com")
+    expect sam.client.send(Server.people.withdraw(cast.ann.id)) fails e
+      and e.message == "That account may be in use, so it can't be withdrawn."
+    expect signed_in("Ann").send(Server.account.me()).name == "Ann"
   })
 }
 
