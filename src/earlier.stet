@@ -11,6 +11,7 @@ import ./outside
 import ./promises
 import ./state { Checker, EarlierReview, State }
 import ./summaries { EarlierSummary }
+import ./three_years
 
 const years_before_the_app = 5
 
@@ -54,7 +55,7 @@ export mutation record(
 
   check_is_from_outside(db, checker, parish_id)
   name = summaries.checker_name(db, checker)
-  if db.third_year_after(checker, year, parish_id) is some(third) {
+  if three_years.app_year_made_third(db, checker, year, parish_id) is some(third) {
     job = if db.outside.has((third, parish_id)) { "outside examination" } else { "review" }
     fail calls.invalid(
       "That would make {name}'s {third} {job} of {parish.name} a third year running."

@@ -1,6 +1,7 @@
 // The rules about reviews from before the app, which `State.rules` tests after every change.
+// The one on three years running is in three_years_rules.stet.
 import ./rules { Actor }
-import ./state { Checker, EarlierReview, State }
+import ./state { EarlierReview, State }
 
 pub fn from_before_the_app(before: State, after: State) -> Bool {
   after.earlier.all_changes(before.earlier, (key, was, _) => {
@@ -17,24 +18,6 @@ pub fn done_from_outside(before: State, after: State) -> Bool {
       :outside(name) => not after.has_treasurer_named(name)
     }
   })
-}
-
-// A run may be as long as it really was, so long as it doesn't end in the app.
-pub fn no_third_year_in_app(before: State, after: State) -> Bool {
-  after.earlier.all_changes(before.earlier, (key, was, now) => {
-    (year, parish_id) = key
-    checker = now?.checker else return true
-    was is not none
-      or not (ends_run(after, checker, year + 1, parish_id)
-        or ends_run(after, checker, year + 2, parish_id))
-  })
-}
-
-fn ends_run(db: State, checker: Checker, year: Int, parish_id: Str) -> Bool {
-  db.is_taken_in_app(year, parish_id)
-    and db.is_by(checker, year, parish_id)
-    and db.is_by(checker, year - 1, parish_id)
-    and db.is_by(checker, year - 2, parish_id)
 }
 
 pub fn each_step_by_its_person(before: State, after: State, actor: Actor) -> Bool {

@@ -4,10 +4,10 @@ import ./review_rules { rule_against_accepting, is_all_fair }
 import ./state { Checker, Treasurer, broken_rule, force, force_earlier, sample_state }
 
 const wrong_person = "each step of an earlier review is taken by the right person"
-const by_ann = Checker.treasurer("ann")
+pub const by_ann = Checker.treasurer("ann")
 
 // Returns the rule that stops Sue, the secretary, from recording a review of Box.
-fn rule_against_recording(before: State, year: Int, checker: Checker) -> Text? {
+pub fn rule_against_recording(before: State, year: Int, checker: Checker) -> Text? {
   broken_rule(before, "sue", db => force_earlier(edit db, year, "box", checker))
 }
 
@@ -94,42 +94,6 @@ test "a confirmed earlier review is never changed or removed" {
     == "a confirmed earlier review is final"
   expect broken_rule(before, user_id, db => force_earlier(edit db, 2025, "box", by_ann))
     == wrong_person
-}
-
-test "no run of three ends in the app, whichever of its years is saved last" {
-  rule = "an earlier review makes no third year running in the app"
-  (first, second) = each((2024, 2025), (2025, 2024))
-  var db = sample_state()
-  force_earlier(edit db, 2023, "box", by_ann)
-  force_earlier(edit db, first, "box", by_ann)
-  expect rule_against_accepting(db, "box", "ann") is none
-    and rule_against_recording(db, second, by_ann) is none
-
-  var accepted = copy db
-  force(edit accepted, 2026, "box", "ann", :accepted)
-  expect rule_against_recording(accepted, second, by_ann) == rule
-  force_earlier(edit db, second, "box", by_ann)
-  expect rule_against_accepting(db, "box", "ann") == "nobody reviews one parish three years running"
-
-  expect is_all_fair(db) and is_all_fair(accepted)
-  force(edit db, 2026, "box", "ann", :accepted)
-  expect not is_all_fair(db)
-}
-
-test "the same goes for an outside examiner, and for one who has become a treasurer" {
-  var db = sample_state()
-  force_earlier(edit db, 2025, "box", :outside("J. Finch"))
-  var noted = copy db
-  noted.outside.put((2026, "box"), "J Finch")
-  expect rule_against_recording(noted, 2024, :outside("j finch"))
-    == "an earlier review makes no third year running in the app"
-
-  force_earlier(edit db, 2024, "box", :outside("j finch"))
-  expect broken_rule(db, "sue", after => after.outside.put((2026, "box"), "J Finch"))
-    == "no outside examiner does one parish three years running"
-  db.names.put("ann", "J Finch")
-  expect rule_against_accepting(db, "box", "ann")
-    == "years as an outside examiner count toward three running"
 }
 
 test "only a confirmed earlier review opens bands, for its treasurer, up to one above its own" {

@@ -2,6 +2,7 @@
 import ../share/bands { Band }
 import ./promises
 import ./state { Review, ReviewKey, State }
+import ./three_years
 
 pub table Obstacle | to_reviewer: Str                                        | to_secretary: Str {
   own_parish       | "You can't review your own parish."                     | "It's their own parish."
@@ -40,11 +41,7 @@ pub fn obstacle(db: State, who: Reviewer, year: Int, parish_id: Str, band: Band)
 
   if who.home_id == parish_id { return :own_parish }
   if band.level > who.ceiling.level { return :too_large }
-  if db.would_run_three_years(who.id, year, parish_id) { return :third_year }
-  if db.has_checked(who.id, year - 1, parish_id) and db.has_checked(who.id, year - 2, parish_id) {
-    return :third_year
-  }
-
+  if three_years.makes_three_in_either_role(db, who.id, year, parish_id) { return :third_year }
   if db.reviewer_of(year, who.home_id) is some(theirs) and db.home_of(theirs) == parish_id {
     return :swap
   }

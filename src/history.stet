@@ -108,74 +108,7 @@ fn State.confirmed_earlier_band(self, key: ReviewKey) -> Band? {
   if review.is_confirmed { review.band } else { none }
 }
 
-// Returns whether reviewing the parish in `year` would give someone three years in a row there, by
-// the reviews in the app alone.
-pub fn State.would_run_three_years(self, reviewer_id: Str, year: Int, parish_id: Str) -> Bool {
-  did_year_before = @reviewer_of(year - 1, parish_id) == reviewer_id
-  does_year_after = @reviewer_of(year + 1, parish_id) == reviewer_id
-  (did_year_before and @reviewer_of(year - 2, parish_id) == reviewer_id)
-    or (did_year_before and does_year_after)
-    or (does_year_after and @reviewer_of(year + 2, parish_id) == reviewer_id)
-}
-
-// The same for an examiner from outside the scheme, who is known only by name. This counts the
-// years before the app too.
-pub fn State.would_examine_three_years(self, name: Name, year: Int, parish_id: Str) -> Bool {
-  claim result == promises.would_be_third_outside_year(self, name, year, parish_id)
-
-  did_year_before = @is_examiner(name, year - 1, parish_id)
-  does_year_after = @is_examiner(name, year + 1, parish_id)
-  (did_year_before and @is_examiner(name, year - 2, parish_id))
-    or (did_year_before and does_year_after)
-    or (does_year_after and @is_examiner(name, year + 2, parish_id))
-}
-
-// Returns the year in the app that an earlier review for `year` would make a third one running.
-pub fn State.third_year_after(self, checker: Checker, year: Int, parish_id: Str) -> Int? {
-  if not @is_by(checker, year + 1, parish_id) { return none }
-  if @is_taken_in_app(year + 1, parish_id) and @is_by(checker, year - 1, parish_id) {
-    return year + 1
-  }
-
-  if @is_taken_in_app(year + 2, parish_id) and @is_by(checker, year + 2, parish_id) {
-    return year + 2
-  }
-
-  none
-}
-
-pub fn State.is_taken_in_app(self, year: Int, parish_id: Str) -> Bool {
-  claim result == promises.is_taken_in_app(self, (year, parish_id))
-
-  @reviewer_of(year, parish_id) is not none or @outside.has((year, parish_id))
-}
-
-pub fn State.is_by(self, checker: Checker, year: Int, parish_id: Str) -> Bool {
-  claim result == promises.is_by(self, checker, year, parish_id)
-
-  match checker {
-    :treasurer(id) => @has_checked(id, year, parish_id)
-    :outside(name) => @is_examiner(name, year, parish_id)
-  }
-}
-
-// Returns whether someone was a parish's reviewer as a treasurer, in the app or before it.
-pub fn State.has_reviewed(self, id: Str, year: Int, parish_id: Str) -> Bool {
-  @reviewer_of(year, parish_id) == id
-    or (@earlier.get((year, parish_id))?.checker is some(:treasurer(recorded)) and recorded == id)
-}
-
-// Returns whether a treasurer took on a parish's accounts for a year, in any way. They may have
-// been its outside examiner before they joined.
-pub fn State.has_checked(self, id: Str, year: Int, parish_id: Str) -> Bool {
-  claim result == promises.has_checked(self, id, year, parish_id)
-
-  examiner = @outside.get((year, parish_id))
-  @reviewer_of(year, parish_id) == id
-    or (examiner is some(name) and @is_named(id, name))
-    or (@earlier.get((year, parish_id)) is some(review) and @is_checker(id, review.checker))
-}
-
+// Whether an earlier review names this user, by their account or as an outside examiner.
 pub fn State.is_checker(self, user_id: Str, checker: Checker) -> Bool {
   claim result == promises.is_checker(self, user_id, checker)
 
@@ -193,12 +126,6 @@ pub fn State.has_treasurer_named(self, name: Str) -> Bool {
   @treasurers.all().keys().any(id => @is_named(id, name))
 }
 
-fn State.is_named(self, id: Str, name: Str) -> Bool {
+pub fn State.is_named(self, id: Str, name: Str) -> Bool {
   @names.get(id) is some(theirs) and name_key(theirs) == name_key(name)
-}
-
-fn State.is_examiner(self, name: Str, year: Int, parish_id: Str) -> Bool {
-  (@outside.get((year, parish_id)) is some(noted) and name_key(noted) == name_key(name))
-    or (@earlier.get((year, parish_id))?.checker is some(:outside(recorded))
-      and name_key(recorded) == name_key(name))
 }

@@ -7,6 +7,7 @@ import ./account
 import ./eligibility { Reviewer }
 import ./matching { Helper, Need }
 import ./state { State }
+import ./three_years
 
 // From worst to best. A parish that's `stretched` has eligible people, but they haven't offered
 // enough reviews to go round. One that `depends` has someone only if a review is confirmed.
@@ -117,7 +118,7 @@ fn standing(db: State, who: Prospect, parish_id: Str) -> Standing {
 
 // Someone who has been asked for a second year is expected to accept, so the warning comes early.
 fn is_asked_again(db: State, reviewer_id: Str, parish_id: Str) -> Bool {
-  db.has_checked(reviewer_id, db.year - 1, parish_id)
+  three_years.did_in_either_role(db, reviewer_id, db.year - 1, parish_id)
     and eligibility.standing_review(db, parish_id)?.reviewer_id == reviewer_id
 }
 

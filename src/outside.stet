@@ -6,6 +6,7 @@ import server/backend { Staff, Tx }
 import ./access
 import ./assigning
 import ./state { Name, State }
+import ./three_years
 
 export mutation arrange(
   _: Staff,
@@ -18,7 +19,7 @@ export mutation arrange(
   access.check_oversees(db, tx.user_id, parish_id)
   _ = assigning.parish_in_need(db, year, parish_id)
   check_is_no_treasurer(db, examiner)
-  if db.would_examine_three_years(examiner, year, parish_id) {
+  if three_years.makes_three_as_examiner(db, examiner, year, parish_id) {
     fail calls.invalid("That would be their third year running at this parish.", field: "examiner")
   }
 

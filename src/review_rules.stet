@@ -1,8 +1,10 @@
 // The rules about reviews, which `State.rules` and `State.invariants` test after every change.
+// Those on three years running are in three_years_rules.stet.
 import ./eligibility
 import ./promises
 import ./rules { Actor }
 import ./state { Review, ReviewKey, State }
+import ./three_years_rules
 
 // ## Who reviews whom
 
@@ -11,48 +13,6 @@ pub fn no_swaps(before: State, after: State) -> Bool {
     before.reviews,
     (key, was, now) => newly_taken_on(was, now) is none or is_one_way(after, key),
   )
-}
-
-pub fn no_third_year(before: State, after: State) -> Bool {
-  after.reviews.all_changes(
-    before.reviews,
-    (key, was, now) => newly_taken_on(was, now) is none or is_short_run(after, key),
-  )
-}
-
-pub fn no_third_outside_year(before: State, after: State) -> Bool {
-  after.outside.all_changes(before.outside, (key, _, now) => {
-    name = now else return true
-    not after.would_examine_three_years(name, key.0, key.1)
-  })
-}
-
-// The part of that rule which saved rows have always obeyed, however names were compared.
-pub fn no_third_year_spelled_alike(before: State, after: State) -> Bool {
-  after.outside.all_changes(before.outside, (key, _, now) => {
-    (year, parish_id) = key
-    now is none
-      or after.outside.get((year - 1, parish_id)) != now
-      or after.outside.get((year - 2, parish_id)) != now
-  })
-}
-
-// `no_third_year` misses someone who was a parish's outside examiner, and then joined as a
-// treasurer.
-pub fn no_third_year_in_either_role(before: State, after: State) -> Bool {
-  after.reviews.all_changes(before.reviews, (key, was, now) => {
-    (year, parish_id) = key
-    id = newly_taken_on(was, now)?.reviewer_id else return true
-    had_examiner =
-      has_examiner(after, (year - 1, parish_id)) or has_examiner(after, (year - 2, parish_id))
-    not (had_examiner
-      and after.has_checked(id, year - 1, parish_id)
-      and after.has_checked(id, year - 2, parish_id))
-  })
-}
-
-fn has_examiner(db: State, key: ReviewKey) -> Bool {
-  db.outside.has(key) or db.earlier.get(key)?.checker is some(:outside(_))
 }
 
 // A treasurer who was noted as an outside examiner would escape every rule about reviewers.
@@ -74,7 +34,10 @@ pub fn is_all_fair(db: State) -> Bool {
   claim result == promises.is_fair(db)
 
   db.reviews.all().keys().all(key => {
-    is_one_way(db, key) and is_short_run(db, key) and is_earned(db, key) and is_up_to_date(db, key)
+    is_one_way(db, key)
+      and three_years_rules.is_short_run(db, key)
+      and is_earned(db, key)
+      and is_up_to_date(db, key)
   })
 }
 
@@ -85,14 +48,6 @@ fn is_one_way(db: State, key: ReviewKey) -> Bool {
   home_id = db.home_of(reviewer_id) else return false
   counterpart = db.reviewer_of(year, home_id) else return true
   db.home_of(counterpart) != parish_id
-}
-
-fn is_short_run(db: State, key: ReviewKey) -> Bool {
-  (year, parish_id) = key
-  reviewer_id = db.reviewer_of(year, parish_id) else return true
-  not db.would_run_three_years(reviewer_id, year, parish_id)
-    and not (db.has_reviewed(reviewer_id, year - 1, parish_id)
-      and db.has_reviewed(reviewer_id, year - 2, parish_id))
 }
 
 // Its reviewer has been confirmed as finishing the band just below, for that year or an earlier
@@ -172,7 +127,7 @@ pub fn one_reviewer(before: State, after: State) -> Bool {
 }
 
 // Returns the review if this change commits someone to it, or alters who or at what band.
-fn newly_taken_on(was: Review?, now: Review?) -> Review? {
+pub fn newly_taken_on(was: Review?, now: Review?) -> Review? {
   review = try now
   if review.stage is :asked { return none }
   earlier = was else return review

@@ -3,7 +3,6 @@ import server/private_rows { Private }
 import ./state { Report, Stage, Treasurer, broken_rule, force, sample_state, set_offer }
 
 const swap = "two treasurers never review each other in one year"
-const third_year = "nobody reviews one parish three years running"
 const ladder = "a reviewer goes up one band at a time"
 const wrong_person = "each step of a review is taken by the right person"
 
@@ -14,7 +13,7 @@ pub fn rule_against_accepting(start: State, parish_id: Str, reviewer_id: Str) ->
   broken_rule(db, reviewer_id, after => force(edit after, 2026, parish_id, reviewer_id, :accepted))
 }
 
-fn with_review(year: Int, parish_id: Str, reviewer_id: Str, stage: Stage) -> State {
+pub fn with_review(year: Int, parish_id: Str, reviewer_id: Str, stage: Stage) -> State {
   var db = sample_state()
   force(edit db, year, parish_id, reviewer_id, stage)
   db
@@ -32,17 +31,6 @@ test "two treasurers never review each other in one year" {
   expect rule_against_accepting(with_review(2026, "ash", "bo", :asked), "box", "ann") is none
   expect rule_against_accepting(with_review(2025, "ash", "bo", stage), "box", "ann") is none
   expect rule_against_accepting(with_review(2026, "ash", "cy", stage), "box", "ann") is none
-}
-
-test "nobody reviews one parish three years running" {
-  var db = with_review(2025, "box", "ann", each(Stage.accepted, Stage.confirmed))
-  force(edit db, 2023, "box", "ann", :confirmed)
-  expect rule_against_accepting(db, "box", "ann") is none
-  force(edit db, 2024, "box", "ann", :confirmed)
-  expect rule_against_accepting(db, "box", "ann") == third_year
-  expect rule_against_accepting(db, "box", "cy") is none
-  force(edit db, 2025, "box", "cy", :confirmed)
-  expect rule_against_accepting(db, "box", "ann") is none
 }
 
 test "a release's test of the saved reviews finds a swap or a third year" {
@@ -294,23 +282,6 @@ test "nobody is asked for more than they offered, though they may keep what they
   expect broken_rule(before, "sue", db => force(edit db, 2026, "box", "di", :asked)) == rule
 }
 
-const outside_third_year = "no outside examiner does one parish three years running"
-
-test "no outside examiner does one parish three years running, however their name is typed" {
-  var before = sample_state()
-  before.outside.put((2023, "dale"), "J. Finch")
-  before.outside.put((2025, "dale"), "J Finch")
-  expect broken_rule(before, "sue", db => db.outside.put((2026, "dale"), "J. Finch")) is none
-
-  before.outside.remove((2023, "dale"))
-  before.outside.put((2024, "dale"), "J.FINCH")
-  name: Text = each("J. Finch", " j  finch ")
-  expect broken_rule(before, "sue", db => db.outside.put((2026, "dale"), name))
-    == outside_third_year
-  expect broken_rule(before, "sue", db => db.outside.put((2026, "cedar"), name)) is none
-  expect broken_rule(before, "sue", db => db.outside.put((2026, "dale"), "K. Finch")) is none
-}
-
 test "an earlier year's outside examiner isn't added, renamed or erased" {
   rule = "only this year's outside examiner can change"
   var before = sample_state()
@@ -327,20 +298,4 @@ test "no treasurer is noted as an outside examiner, at any parish" {
   expect broken_rule(sample_state(), "sue", db => db.outside.put(key, each("Ann", " di ")))
     == "an outside examiner isn't a treasurer"
   expect broken_rule(sample_state(), "sue", db => db.outside.put(key, "Ann Finch")) is none
-}
-
-test "years as a parish's outside examiner count toward three running" {
-  rule = "years as an outside examiner count toward three running"
-  (first, second) = each((2024, 2025), (2025, 2024))
-  var db = sample_state()
-  db.outside.put((first, "box"), "ANN")
-  expect rule_against_accepting(db, "box", "ann") is none
-  if each(true, false) {
-    db.outside.put((second, "box"), "Ann")
-  } else {
-    force(edit db, second, "box", "ann", :confirmed)
-  }
-
-  expect rule_against_accepting(db, "box", "ann") == rule
-  expect rule_against_accepting(db, "box", "cy") is none
 }

@@ -1,6 +1,6 @@
 // What the server saves. Rows are held in memory, and each change is synced to a log on disk before
 // the reply is sent. Every change has to follow rules.stet, review_rules.stet,
-// earlier_rules.stet and reminder_rules.stet.
+// earlier_rules.stet, three_years_rules.stet and reminder_rules.stet.
 part history
 
 import time
@@ -17,6 +17,7 @@ import ./reminder_rules
 import ./review_rules
 import ./roles { Role }
 import ./rules
+import ./three_years_rules
 
 // A form shows the message that follows each `where`.
 pub type Name = Text
@@ -174,6 +175,8 @@ pub State is saved_state.Stored {
   fn rules(before: State, after: State, edit tx: saved_state.Tx) {
     actor = rules.Actor { id: tx.user_id, is_secretary: tx.role >= Role.secretary.rank() }
 
+    // ## The district and its people
+
     kept_district =
       tx.keeps_rule("only a secretary runs the district", rules.district(before, after, actor))
     proved require kept_district
@@ -214,6 +217,12 @@ pub State is saved_state.Stored {
       rules.own_band_is_not_lowered(before, after, actor),
     )
     proved require kept_sizes
+
+    kept_offers =
+      tx.keeps_rule("only a treasurer makes their offer", rules.own_offers(before, after, actor))
+    proved require kept_offers
+
+    // ## Reviews and outside examiners
 
     kept_steps = tx.keeps_rule(
       "each step of a review is taken by the right person",
@@ -265,10 +274,6 @@ pub State is saved_state.Stored {
     )
     proved require kept_band
 
-    kept_offers =
-      tx.keeps_rule("only a treasurer makes their offer", rules.own_offers(before, after, actor))
-    proved require kept_offers
-
     kept_places = tx.keeps_rule(
       "nobody is asked for more than they offered",
       review_rules.within_offer(before, after),
@@ -281,26 +286,13 @@ pub State is saved_state.Stored {
     )
     proved require kept_examiners
 
-    // This isn't an invariant, since older rows may have been saved when fewer spellings counted as
-    // one name. Nobody can change those rows, so they would keep a release from starting. The
-    // invariants test only for names that are spelled exactly alike.
-    kept_outside_runs = tx.keeps_rule(
-      "no outside examiner does one parish three years running",
-      review_rules.no_third_outside_year(before, after),
-    )
-    proved require kept_outside_runs
-
     kept_outsiders = tx.keeps_rule(
       "an outside examiner isn't a treasurer",
       review_rules.examiners_are_outsiders(before, after),
     )
     proved require kept_outsiders
 
-    kept_mixed_runs = tx.keeps_rule(
-      "years as an outside examiner count toward three running",
-      review_rules.no_third_year_in_either_role(before, after),
-    )
-    proved require kept_mixed_runs
+    // ## Earlier reviews
 
     kept_recorders = tx.keeps_rule(
       "each step of an earlier review is taken by the right person",
@@ -326,11 +318,28 @@ pub State is saved_state.Stored {
     )
     proved require kept_checkers
 
+    // ## Three years running
+    // Two more are among the invariants. three_years_rules.stet says how the five add up.
+
+    kept_mixed_runs = tx.keeps_rule(
+      "years as an outside examiner count toward three running",
+      three_years_rules.in_either_role(before, after),
+    )
+    proved require kept_mixed_runs
+
+    kept_outside_runs = tx.keeps_rule(
+      "no outside examiner does one parish three years running",
+      three_years_rules.as_examiner(before, after),
+    )
+    proved require kept_outside_runs
+
     kept_earlier_runs = tx.keeps_rule(
       "an earlier review makes no third year running in the app",
-      earlier_rules.no_third_year_in_app(before, after),
+      three_years_rules.by_earlier_review(before, after),
     )
     proved require kept_earlier_runs
+
+    // ## Reminders
 
     kept_senders = tx.keeps_rule(
       "only a secretary sends a reminder",
@@ -367,15 +376,16 @@ pub State is saved_state.Stored {
     )
     proved require kept_swaps
 
+    // The next two are the rules on three years running that older rows have to obey.
     kept_runs = checks.keeps_rule(
       "nobody reviews one parish three years running",
-      review_rules.no_third_year(before, after),
+      three_years_rules.as_reviewer(before, after),
     )
     proved require kept_runs
 
     kept_spellings = checks.keeps_rule(
       "no outside examiner's exact name is on one parish three years running",
-      review_rules.no_third_year_spelled_alike(before, after),
+      three_years_rules.as_examiner_spelled_alike(before, after),
     )
     proved require kept_spellings
 
