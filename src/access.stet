@@ -1,6 +1,7 @@
 // Who may see and do what. An export that takes `Staff` is for secretaries, who may see everything.
 // It calls `check_oversees` before it arranges anything for a parish. The others get their rows
-// from these functions, and don't test the user themselves.
+// from these functions, and don't test the user themselves. A `check_` function refuses a call, and
+// a `may_` function tells a screen what to offer.
 import calls
 import server/backend { Staff, User }
 import server/members { Member }
@@ -40,7 +41,7 @@ pub fn check_oversees(db: State, secretary_id: Str, parish_id: Str) {
   if belongs_to(db, secretary_id, parish_id) { fail own_parish_refusal(db, parish_id) }
 }
 
-pub fn own_parish_refusal(db: State, parish_id: Str) -> calls.CallError {
+fn own_parish_refusal(db: State, parish_id: Str) -> calls.CallError {
   name = db.parish(parish_id).name
   calls.forbidden("{name} is your own parish, so another secretary or admin has to do that.")
 }
@@ -56,6 +57,12 @@ pub fn check_may_let_in(secretary_id: Str, applicant_id: Str) {
 // record their own.
 pub fn may_set_serving(db: State, secretary_id: Str, id: Str, is_serving: Bool) -> Bool {
   db.home_of(secretary_id) != db.home_of(id) or (id == secretary_id and not is_serving)
+}
+
+pub fn check_may_set_serving(db: State, secretary_id: Str, id: Str, is_serving: Bool) {
+  if db.home_of(id) is some(parish_id) and not may_set_serving(db, secretary_id, id, is_serving) {
+    fail own_parish_refusal(db, parish_id)
+  }
 }
 
 // Returns a parish that the user may open and edit.
@@ -102,10 +109,21 @@ pub fn review_for_secretary(_staff: Staff, db: State, key: ReviewKey) -> Review 
     else fail calls.not_found("That review has already been declined or withdrawn.")
 }
 
-// Whether someone accepted this review, for a year that's over. They can't drop it then, since that
-// could win them a third year running.
-pub fn is_own_past_review(db: State, user_id: Str, key: ReviewKey) -> Bool {
-  key.0 < db.year and db.reviewer_of(key.0, key.1) == user_id
+// A reviewer can correct their report until the parish confirms, and hand in a first one after that.
+pub fn may_report(db: State, user: User, key: ReviewKey, review: Review) -> Bool {
+  review.reviewer_id == user.id and match review.stage {
+    :asked => false
+    :accepted | :reported => true
+    :confirmed => not db.reports.has(key)
+  }
+}
+
+pub fn may_confirm(db: State, user: User, key: ReviewKey, review: Review) -> Bool {
+  review.stage is :accepted | :reported and is_serving(db, user.id, key.1)
+}
+
+pub fn may_remind(user: User, review: Review) -> Bool {
+  review.stage is not :confirmed and is_secretary(user)
 }
 
 pub fn report(db: State, user: User, key: ReviewKey) -> Report? {
@@ -124,6 +142,42 @@ pub fn report(db: State, user: User, key: ReviewKey) -> Report? {
 pub fn last_reminder(db: State, user: User, key: ReviewKey) -> Reminder? {
   if is_secretary(user) { db.reminders.get(key) } else { none }
 }
+
+// ## Dropping a review
+// Its reviewer gives it back, or a secretary withdraws it. Either erases it, and then it counts for
+// no rule.
+
+// What a review's screen offers the user. The last two say why it's for another secretary to do.
+pub type Dropping = give_back | withdraw(is_past_year: Bool) | own_parish | own_past_review(why: Text)
+
+// A reviewer declines a mere request from their first screen, so this doesn't offer that.
+pub fn may_drop(db: State, user: User, key: ReviewKey, review: Review) -> Dropping? {
+  if review.stage is :reported | :confirmed { return none }
+  if is_own_past_review(db, user.id, key) { return :own_past_review(too_late_to_drop) }
+  if review.stage is :accepted and review.reviewer_id == user.id { return :give_back }
+  if oversees(db, user, key.1) { return :withdraw(key.0 < db.year) }
+  if is_secretary(user) { :own_parish } else { none }
+}
+
+// For a mutation that has the review from `review_to_do`, or that also calls `check_oversees`.
+pub fn check_may_drop(db: State, user_id: Str, key: ReviewKey, review: Review) {
+  match review.stage {
+    :asked | :accepted => {}
+    :reported =>
+      fail calls.invalid("That review's report has been handed in, so it stays on record.")
+    :confirmed => fail calls.invalid("That review has been confirmed, so it stays on record.")
+  }
+
+  if is_own_past_review(db, user_id, key) { fail calls.forbidden(too_late_to_drop) }
+}
+
+// Whether someone accepted this review, for a year that's over. They can't drop it then, since that
+// could win them a third year running.
+fn is_own_past_review(db: State, user_id: Str, key: ReviewKey) -> Bool {
+  key.0 < db.year and db.reviewer_of(key.0, key.1) == user_id
+}
+
+const too_late_to_drop = "A later year is open, so you can't give back or withdraw this review. Another secretary or admin has to."
 
 // ## Earlier reviews
 

@@ -8,7 +8,6 @@ import ./district
 import ./eligibility
 import ./notices
 import ./promises
-import ./reviews
 import ./state { Parish, Review, ReviewKey, State }
 import ./suggestions { Fit }
 import ./summaries { Assignment }
@@ -197,21 +196,21 @@ fn make_room(edit db: State, reviewer_id: Str, offered: Int) {
   }
 }
 
-// `is_this_years` says that the caller's screen had the review's year as open, and so didn't warn
-// them that nobody else can be given it.
+// A past year's review can't be given to anyone else, and `was_warned` says that the caller's
+// screen told them so. It won't have if the next year was opened after they began.
 export mutation withdraw(
   staff: Staff,
   edit db: State,
   edit tx: Tx,
   seen: Seen<Assignment>,
-  is_this_years: Bool = false,
+  was_warned: Bool = false,
 ) {
   key = seen.value.key()
   review = access.review_for_secretary(staff, db, key)
   seen.check_unchanged(summaries.assignment(db, key, review))
-  reviews.check_can_be_dropped(db, tx.user_id, key, review)
+  access.check_may_drop(db, tx.user_id, key, review)
   access.check_oversees(db, tx.user_id, key.1)
-  if is_this_years { district.check_is_open(db, key.0) }
+  if not was_warned { district.check_is_open(db, key.0) }
 
   db.drop_review(key)
   notices.tell(

@@ -121,8 +121,7 @@ test "a call about one year goes through in that year, and never in the next" wi
       :expect_band => send_now_or_late(cast, bo.client, resizing(bo, :small, next_band: :large))
       :withdraw => {
         cast.take_on(ann, bo)
-        call = Server.assigning.withdraw(seen(ann, bo), is_this_years: true)
-        send_now_or_late(cast, secretary, call)
+        send_now_or_late(cast, secretary, Server.assigning.withdraw(seen(ann, bo)))
       }
     }
   })

@@ -3,6 +3,7 @@
 import calls { CallError, Edit, Seen }
 import test_tabs { css }
 import server/scenarios { TestClient, day, kill, start, wait }
+import ./access { Dropping }
 import ./account { signed_in }
 import ./applications { Player, treasurer }
 import ./assigning
@@ -134,7 +135,7 @@ fn Pair.act(self, act: Act, client: TestClient, year: Int, parish_id: Str) {
     :accept => client.send(Server.reviews.accept(seen))
     :confirm => client.send(Server.reviews.confirm(seen))
     :decline => client.send(Server.reviews.decline(seen, "Too far"))
-    :withdraw => client.send(Server.assigning.withdraw(seen))
+    :withdraw => client.send(Server.assigning.withdraw(seen, was_warned: year < @model.year))
     :report => {
       report = ReportForm { finding: :concerns, notes: "By {full.summary.reviewer_name}" }
       _ = client.send(Server.reports.hand_in(year, parish_id, Edit.of(full.report, report)))
@@ -234,9 +235,19 @@ fn Pair.compare_readers(self, entry: Entry) {
     expect full.contacts.map(it => it.email) == reachable.map(it => "{it.name}@example.com")
     expect full.report.notes == if entry.has_report { "By {entry.person.name}" } else { "" }
     expect full.may_remind == (person is :di and entry.stage is not :confirmed)
+    @compare_dropping(full.dropping, person, entry)
     sender = entry.reminded.map(it => Text(it.sender?.name else "Admin"))
     expect full.last_reminder?.sender_name == if person is :di { sender } else { none }
   }
+}
+
+// A review's screen has a button just when pressing it would work, and then only one.
+fn Pair.compare_dropping(self, shown: Dropping?, person: Person, entry: Entry) {
+  can_give_back = entry.stage is :accepted
+    and @model.refusal(:act(:decline, person, entry.year, entry.place)) is none
+  can_withdraw = @model.refusal(:act(:withdraw, person, entry.year, entry.place)) is none
+  expect (shown == :give_back) == can_give_back
+  expect (shown == :withdraw(entry.year < @model.year)) == (can_withdraw and not can_give_back)
 }
 
 test "the server agrees with the model through four years" (seed: u64) with test_tabs {

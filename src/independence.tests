@@ -40,7 +40,8 @@ test "an earlier year's reported review stays, and counts toward three years run
     reported = seen(ann, bo)
     expect ann.client.send(Server.reviews.decline(reported, "")) fails e
       and e.message == report_stays
-    expect secretary.send(Server.assigning.withdraw(reported)) fails e and e.message == report_stays
+    expect secretary.send(Server.assigning.withdraw(reported, was_warned: true)) fails e
+      and e.message == report_stays
     expect cast.ask(ann, bo) fails e
       and e.message == "Ann can't review Box. It would be their third year running."
     expect bo.client.send(Server.reports.one(2025, bo.parish_id)).report.notes == "Cash is missing"
@@ -156,7 +157,10 @@ test "a secretary can't drop their own review of an earlier year, but can still 
     cast.open_next_year()
     for host in [copy bo, copy ann] {
       shown = seen(sam, host)
-      for call in [Server.reviews.decline(shown, ""), Server.assigning.withdraw(shown)] {
+      for call in [
+        Server.reviews.decline(shown, ""),
+        Server.assigning.withdraw(shown, was_warned: true),
+      ] {
         expect sam.client.send(call) fails e and e.message == not_yours_to_drop
       }
     }
@@ -165,7 +169,7 @@ test "a secretary can't drop their own review of an earlier year, but can still 
     expect tab.texts(css("main header button")).is_empty()
     expect tab.texts(css(".for-another")) == [not_yours_to_drop]
 
-    secretary.send(Server.assigning.withdraw(seen(sam, ann)))
+    secretary.send(Server.assigning.withdraw(seen(sam, ann), was_warned: true))
     _ = sam.client.send(reporting(bo, "Cash is missing"))
     bo.client.send(Server.reviews.confirm(seen(sam, bo)))
     expect sam.client.send(Server.reviews.mine()).map(it => (it.parish_name, it.assignment.stage))

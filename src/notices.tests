@@ -92,8 +92,10 @@ test "someone who has a parish for two years is told which of them an email is a
     last_years = seen(ann, bo)
     cast.open_next_year()
     cast.take_on(ann, bo)
-    expect mail_to("Ann", () => sam.client.send(Server.assigning.withdraw(last_years)))
-      == ["You're no longer needed to review Box's 2026 accounts"]
+    expect mail_to(
+      "Ann",
+      () => sam.client.send(Server.assigning.withdraw(last_years, was_warned: true)),
+    ) == ["You're no longer needed to review Box's 2026 accounts"]
     expect mail_to("Ann", () => sam.client.send(Server.reviews.confirm(seen(ann, sam))))
       == ["Elm has confirmed your review of its 2026 accounts. Thank you!"]
     expect mail_to("admin", () => ann.client.send(Server.reviews.decline(seen(ann, bo), "")))

@@ -4,7 +4,7 @@ import time
 import server/backend { Now, Tx, User }
 import server/private_rows { Private }
 import ../share/checklist { Check, Finding }
-import ./access
+import ./access { Dropping }
 import ./account
 import ./notices
 import ./state { LongNote, Report, Review, ReviewKey, State }
@@ -17,20 +17,16 @@ pub data ContactCard { key id: Text, name: Text, email: Text, phone: Text, is_re
 
 pub data LastReminder { sender_name: Text, sent_at: Moment }
 
-// `is_for_another` says that the user could withdraw it, if it weren't their own parish's.
 pub data FullReview {
   summary: Summary,
   due: time.Date?,
   contacts: List<ContactCard>,
   report: ReportForm,
   last_reminder: LastReminder?,
-  is_this_years: Bool,
-  is_mine: Bool,
-  may_give_back: Bool,
+  may_report: Bool,
   may_confirm: Bool,
   may_remind: Bool,
-  may_withdraw: Bool,
-  is_for_another: Bool,
+  dropping: Dropping?,
 }
 
 export query one(user: User, db: State, now: Now, year: Int, parish_id: Text) -> FullReview {
@@ -40,9 +36,6 @@ export query one(user: User, db: State, now: Now, year: Int, parish_id: Text) ->
 
   // The proofs in secrecy.stet can follow a secret through `map`, but not through `filter_map`.
   cards = ([copy review.reviewer_id] + hosts).map(id => card_of(db, user, key, review, id))
-  would_withdraw = review.stage is :asked | :accepted and access.is_secretary(user)
-  oversees = access.oversees(db, user, parish_id)
-  is_own_past = access.is_own_past_review(db, user.id, key)
   FullReview {
     summary: summaries.summary(db, key, review, now),
     due: if year == db.year { db.district.due } else { none },
@@ -52,14 +45,10 @@ export query one(user: User, db: State, now: Now, year: Int, parish_id: Text) ->
       sender_name: account.name_of(db, it.sender_id),
       sent_at: it.sent_at,
     }),
-    may_remind: review.stage is not :confirmed and access.is_secretary(user),
-    may_withdraw: would_withdraw and oversees and not is_own_past,
-    is_for_another: would_withdraw and not oversees,
-    is_this_years: year == db.year,
-    is_mine: review.reviewer_id == user.id,
-    may_give_back: review.reviewer_id == user.id and review.stage is :accepted and not is_own_past,
-    may_confirm: review.stage is :accepted | :reported
-      and access.is_serving(db, user.id, parish_id),
+    may_report: access.may_report(db, user, key, review),
+    may_confirm: access.may_confirm(db, user, key, review),
+    may_remind: access.may_remind(user, review),
+    dropping: access.may_drop(db, user, key, review),
   }
 }
 

@@ -62,27 +62,11 @@ export mutation accept(edit db: State, edit tx: Tx, seen: Seen<Assignment>) {
   notices.tell_parish(db, edit tx, key.1, "{name} will review your {key.0} accounts")
 }
 
-// Giving a review back or withdrawing it erases it, and then it counts for no rule.
-pub fn check_can_be_dropped(db: State, user_id: Str, key: ReviewKey, review: Review) {
-  match review.stage {
-    :asked | :accepted => {}
-    :reported =>
-      fail calls.invalid("That review's report has been handed in, so it stays on record.")
-    :confirmed => fail calls.invalid("That review has been confirmed, so it stays on record.")
-  }
-
-  if access.is_own_past_review(db, user_id, key) {
-    fail calls.forbidden(
-      "A later year is open, so you can't give back or withdraw this review. Another secretary or admin has to."
-    )
-  }
-}
-
 // This turns down a request, or gives back a review that was accepted.
 export mutation decline(edit db: State, edit tx: Tx, seen: Seen<Assignment>, reason: Note = "") {
   key = seen.value.key()
   review = access.review_to_do(db, tx.user_id, key)
-  check_can_be_dropped(db, tx.user_id, key, review)
+  access.check_may_drop(db, tx.user_id, key, review)
   seen.check_unchanged(summaries.assignment(db, key, review))
 
   // Clearing away a request that they couldn't accept says nothing about whether they're willing.

@@ -51,10 +51,7 @@ fn listed(staff: Staff, db: State, id: Str, saved: Treasurer) -> Listed {
 
 export mutation set_serving(_: Staff, edit db: State, edit tx: Tx, id: Text, is_serving: Bool) {
   saved = db.treasurers.get(id) else fail calls.not_found("There's no such treasurer.")
-  if not access.may_set_serving(db, tx.user_id, id, is_serving) {
-    fail access.own_parish_refusal(db, saved.parish_id)
-  }
-
+  access.check_may_set_serving(db, tx.user_id, id, is_serving)
   db.treasurers.put(id, Treasurer { ..saved, is_serving })
 }
 

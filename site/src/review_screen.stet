@@ -17,11 +17,6 @@ import ./review_views { ConfirmButton, DeclineButton, StageBadge, day_of }
 view ReviewScreen(year: Int, parish_id: Text) at "/reviews/{year}/{parish_id}" in Shell {
   live full = await Server.reports.one(year, parish_id)
   live review = @full.summary
-  live is_writing = @full.is_mine and match @review.assignment.stage {
-    :asked => false
-    :accepted | :reported => true
-    :confirmed => @full.report.finding is none
-  }
 
   <title>"{@review.parish_name}, {year} accounts"</title>
   <header>
@@ -30,21 +25,18 @@ view ReviewScreen(year: Int, parish_id: Text) at "/reviews/{year}/{parish_id}" i
       <p>"{year} accounts · " <BandTag band={@review.assignment.band}/></p>
     </hgroup>
     if @full.may_confirm { <ConfirmButton review={@review}/> }
-    if @full.may_give_back {
-      <DeclineButton review={@review} label="Give back" on.declined={router.push("/")}/>
-    } else if @full.is_mine and @review.assignment.stage is :accepted {
-      <p class="muted for-another">
-        "A later year is open, so you can't give back or withdraw this review. Another secretary or admin has to."
-      </p>
+    match @full.dropping {
+      some(:give_back) =>
+        <DeclineButton review={@review} label="Give back" on.declined={router.push("/")}/>
+      some(:withdraw(is_past_year)) => <WithdrawButton review={@review} is_past_year={is_past_year}/>
+      some(:own_parish) => <ForAnother job="withdraw a reviewer from"/>
+      some(:own_past_review(why)) => <p class="muted for-another">{why}</p>
+      none => {}
     }
-    if @full.may_withdraw and not @is_writing {
-      <WithdrawButton review={@review} is_this_years={@full.is_this_years}/>
-    }
-    if @full.is_for_another { <ForAnother job="withdraw a reviewer from"/> }
   </header>
   <div class="main-and-side">
     <div>
-      if @is_writing {
+      if @full.may_report {
         <ReportEditor assignment={@review.assignment} report={@full.report}/>
       } else if @full.report.finding is some(finding) {
         <ReportSheet report={@full.report} finding={finding}/>
@@ -66,26 +58,28 @@ view ReviewScreen(year: Int, parish_id: Text) at "/reviews/{year}/{parish_id}" i
   </div>
 }
 
-view WithdrawButton(review: Summary, is_this_years: Bool) {
+view WithdrawButton(review: Summary, is_past_year: Bool) {
   live decision = calls.deciding_on(review.assignment)
 
   fn withdraw() {
     parish_id = copy review.assignment.parish_id
     question = "Take {review.parish_name} away from {review.reviewer_name}?"
-    warning = if is_this_years {
-      ""
-    } else {
+
+    // This is settled now, since a year may be opened while the dialog is up.
+    is_warned = is_past_year
+    warning = if is_warned {
       "A later year is open. If you withdraw this review, it will count for no rule, such as three years running, and nobody else can be given the {review.assignment.year} accounts."
+    } else {
+      ""
     }
 
-    // This goes by what they were shown, since a year may be opened while the dialog is up.
     if await dialog.confirm(
       question,
       detail: warning,
       accept: "Withdraw it",
       is_destructive: true,
     ) {
-      await Server.assigning.withdraw(@decision.seen, is_this_years: warning.is_empty())
+      await Server.assigning.withdraw(@decision.seen, was_warned: is_warned)
       router.replace("/parishes/{parish_id}")
     }
   }
