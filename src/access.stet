@@ -109,7 +109,8 @@ pub fn review_for_secretary(_staff: Staff, db: State, key: ReviewKey) -> Review 
     else fail calls.not_found("That review has already been declined or withdrawn.")
 }
 
-// A reviewer can correct their report until the parish confirms, and hand in a first one after that.
+// A reviewer can correct their report until the parish confirms, and hand in a first one after
+// that.
 pub fn may_report(db: State, user: User, key: ReviewKey, review: Review) -> Bool {
   review.reviewer_id == user.id and match review.stage {
     :asked => false
@@ -148,7 +149,11 @@ pub fn last_reminder(db: State, user: User, key: ReviewKey) -> Reminder? {
 // no rule.
 
 // What a review's screen offers the user. The last two say why it's for another secretary to do.
-pub type Dropping = give_back | withdraw(is_past_year: Bool) | own_parish | own_past_review(why: Text)
+pub type Dropping =
+  | give_back
+  | withdraw(is_past_year: Bool)
+  | own_parish
+  | own_past_review(why: Text)
 
 // A reviewer declines a mere request from their first screen, so this doesn't offer that.
 pub fn may_drop(db: State, user: User, key: ReviewKey, review: Review) -> Dropping? {

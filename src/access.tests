@@ -5,7 +5,7 @@ import ./account { joined, signed_in }
 import ./applications { Player }
 import ./assigning
 import ./cast { accepting, seen }
-import ./earlier { recording }
+import ./earlier { on_record, recording }
 import ./main { play }
 import ./offers { offer }
 import ./people { invited }
@@ -89,8 +89,7 @@ fn parishes_in_a_ring(name: Str) -> List<Player> {
 
   ring[2].client.send(Server.reviews.confirm(seen(ring[1], ring[2])))
   for year in 2021..=2024 { admin.send(recording(ring[0], ring[1], year)) }
-  recorded =
-    admin.send(Server.parishes.one(ring[1].parish_id)).earlier.map(it => Seen.of(it.review))
+  recorded = on_record(admin, ring[1].parish_id).map(it => Seen.of(it))
   ring[1].client.send(Server.earlier.confirm(recorded[0]))
   ring[1].client.send(Server.earlier.dispute(recorded[1]))
   admin.send(Server.earlier.remove(recorded[2]))

@@ -1,7 +1,7 @@
 import calls { ExportCall }
 import tasks
 import test_tabs { css }
-import server/scenarios { kill, start }
+import server/scenarios { TestClient, kill, start }
 import ./applications { Player, treasurer }
 import ./assigning
 import ./board
@@ -28,13 +28,16 @@ fn recording_outsider(name: state.Name, host: Player, year: Int) -> ExportCall<(
   Server.earlier.record(year, host.parish_id, :outside(name), :small)
 }
 
-fn history(cast: Cast, host: Player) -> List<EarlierSummary> {
-  cast.secretary.send(Server.parishes.one(host.parish_id)).earlier.map(it => it.review)
+// The earlier reviews in a parish's history, with the newest first.
+pub fn on_record(secretary: TestClient, parish_id: Str) -> List<EarlierSummary> {
+  history = secretary.send(Server.parishes.one(parish_id)).history
+  history.filter_map(it => if it.record is :earlier(review, _) { copy review } else { none })
 }
 
 // An earlier review of the host's parish, as a screen would show it now.
 pub fn seen_earlier(cast: Cast, host: Player, year: Int) -> Seen<EarlierSummary> {
-  Seen.of(history(cast, host).first_where(it => it.year == year) else panic("it isn't on record"))
+  recorded = on_record(cast.secretary, host.parish_id)
+  Seen.of(recorded.first_where(it => it.year == year) else panic("it isn't on record"))
 }
 
 // ## Recording
@@ -53,7 +56,8 @@ test "a parish has one earlier review for each of the five years before the dist
       and e.message == "Box already has an earlier review for 2021."
     expect secretary.send(recording(bo, bo, 2022)) fails e
       and e.message == "Choose a treasurer of another parish."
-    expect history(cast, bo).map(it => "{it.year} {it.checker_name}") == ["2021 Ann"]
+    expect on_record(secretary, bo.parish_id).map(it => "{it.year} {it.checker_name}")
+      == ["2021 Ann"]
 
     expect secretary.send(Server.district.calendar()).first_years.is_empty()
     for year in [2025, 2027] {
@@ -97,7 +101,7 @@ test "a closed parish can have one, by someone who is neither serving nor offeri
     secretary.send(Server.treasurers.set_serving(ann.id, false))
     secretary.send(Server.parishes.set_closed(bo.parish_id, true))
     secretary.send(recording(ann, bo, 2025, band: :large))
-    expect history(cast, bo).map(it => it.band) == [:large]
+    expect on_record(secretary, bo.parish_id).map(it => it.band) == [:large]
     expect secretary.send(Server.parishes.one(bo.parish_id)).details.band is :small
   })
 }
@@ -116,10 +120,11 @@ test "a secretary neither records nor removes their own parish's, or one that na
     expect sam.client.send(recording(reviewer, host, 2025)) fails e and e.message == why
     secretary.send(recording(reviewer, host, 2025))
     removing = Server.earlier.remove(seen_earlier(cast, host, 2025))
-    expect not sam.client.send(Server.parishes.one(host.parish_id)).earlier[0].may_remove
+    expect sam.client.send(Server.parishes.one(host.parish_id)).history[0].record
+      is :earlier(_, false)
     expect sam.client.send(removing) fails e and e.message == why
     secretary.send(removing)
-    expect history(cast, host).is_empty()
+    expect on_record(secretary, host.parish_id).is_empty()
     expect secretary.send(recording_outsider("ADMIN", host, 2025)) fails e
       and e.message == names_you
   })
@@ -255,7 +260,7 @@ test "one that the parish calls wrong is gone, and the other goes on counting" {
       "admin",
       () => bo.client.send(Server.earlier.dispute(seen_earlier(cast, bo, 2024))),
     ) == ["Box says that the review you recorded for 2024 is wrong"]
-    expect history(cast, bo).map(it => it.year) == [2025]
+    expect on_record(secretary, bo.parish_id).map(it => it.year) == [2025]
     cast.take_on(ann, bo)
 
     box = secretary.send(Server.outlook.next_year()).forecasts.filter(it => it.name == "Box")[0]
@@ -338,7 +343,8 @@ test "an outside examiner's can still be confirmed once its recorder has joined 
     confirm_earlier(cast, bo, 2025)
     expect confirm_earlier(cast, bo, 2024) fails e
       and e.message.starts_with("Whoever recorded this has since joined your parish")
-    expect history(cast, bo).map(it => (it.year, it.is_confirmed)) == [(2025, true), (2024, false)]
+    expect on_record(secretary, bo.parish_id).map(it => (it.year, it.is_confirmed))
+      == [(2025, true), (2024, false)]
   })
 }
 
@@ -497,7 +503,8 @@ test "a parish answers from its first screen, even if it has closed" with test_t
     dis.click("Confirm the 2024 review")
     dis.click("Yes, that's right")
     expect dis.count(css(".to-confirm")) == 0
-    expect history(cast, di).map(it => (it.year, it.is_confirmed)) == [(2024, true)]
+    expect on_record(secretary, di.parish_id).map(it => (it.year, it.is_confirmed))
+      == [(2024, true)]
 
     anns.reload()
     expect anns.texts(css(".taken .badge")) == ["Before the app", "Confirmed"]

@@ -9,7 +9,7 @@ import ./applications { Player, treasurer }
 import ./assigning
 import ./board
 import ./district
-import ./earlier
+import ./earlier { on_record }
 import ./home
 import ./main { play }
 import ./model {
@@ -117,9 +117,8 @@ fn Pair.checker(self, doer: Doer) -> Checker {
 }
 
 fn Pair.settle(self, fate: Fate, client: TestClient, year: Int, parish_id: Str) {
-  rows = @secretary.send(Server.parishes.one(parish_id)).earlier
-  seen =
-    Seen.of(rows.first_where(it => it.review.year == year)?.review else panic("it's not listed"))
+  recorded = on_record(@secretary, parish_id)
+  seen = Seen.of(recorded.first_where(it => it.year == year) else panic("it's not listed"))
   match fate {
     :confirm => client.send(Server.earlier.confirm(seen))
     :dispute => client.send(Server.earlier.dispute(seen))

@@ -32,13 +32,18 @@ pub fn enter(edit db: State, edit tx: Tx, name: Name, band: Band) -> Text {
 
 pub data Details { name: Name, band: Band, next_band: Band? }
 
-pub data EarlierRow { review: EarlierSummary, may_remove: Bool }
+// Who has a parish's year. An `examiner` is someone from outside the scheme who was noted in the
+// app.
+pub type Record =
+  | review(Summary)
+  | examiner(name: Text)
+  | earlier(review: EarlierSummary, may_remove: Bool)
 
-// Someone from outside the scheme who was noted for a year.
-pub data Examiner { year: Int, name: Text }
+// No year has two records. The rules keep a review and an examiner apart, and an earlier review is
+// from before either.
+pub data HistoryEntry { key year: Int, record: Record }
 
-// `reviews` and `earlier` have the newest first. `examiners` has every year's, and `examiner` names
-// this year's.
+// `history` has the newest first.
 pub data FullParish {
   id: Text,
   details: Details,
@@ -46,27 +51,11 @@ pub data FullParish {
   is_band_settled: Bool,
   may_arrange: Bool,
   treasurers: List<Text>,
-  reviews: List<Summary>,
-  earlier: List<EarlierRow>,
-  examiners: List<Examiner>,
-  examiner: Text?,
+  history: List<HistoryEntry>,
 }
 
 export query one(user: User, db: State, now: Now, id: Text) -> FullParish {
   parish = access.parish(db, user, id)
-  var reviews = List<Summary>()
-  for row in db.reviews.all_with_key(it => it.parish, id).reversed() {
-    (key, review) = (row.key(), row.value())
-    if access.may_read(db, user, key, review) {
-      reviews.push(summaries.summary(db, key, review, now))
-    }
-  }
-
-  earlier = db.earlier.all_with_key(it => it.parish, id).reversed().map(row => EarlierRow {
-    review: summaries.earlier(db, row.key(), row.value()),
-    may_remove: access.may_remove(db, user, id, row.value()),
-  })
-
   FullParish {
     id,
     details: details_of(parish),
@@ -74,21 +63,40 @@ export query one(user: User, db: State, now: Now, id: Text) -> FullParish {
     is_band_settled: db.reviewer_of(db.year, id) is not none,
     may_arrange: access.oversees(db, user, id),
     treasurers: treasurer_names(db, id),
-    reviews,
-    earlier,
-    examiners: examiners_of(db, id),
-    examiner: db.outside.get((db.year, id)),
+    history: history_of(db, user, id, now),
   }
 }
 
-fn examiners_of(db: State, parish_id: Str) -> List<Examiner> {
-  var found = List<Examiner>()
-  for row in db.outside.all() {
-    (year, examined_id) = row.key()
-    if examined_id == parish_id { found.push(Examiner { year, name: row.value() }) }
+fn history_of(db: State, user: User, parish_id: Str, now: Moment) -> List<HistoryEntry> {
+  var history = List<HistoryEntry>()
+  for row in db.reviews.all_with_key(it => it.parish, parish_id) {
+    (key, review) = (row.key(), row.value())
+    if access.may_read(db, user, key, review) {
+      history.push(HistoryEntry {
+        year: key.0,
+        record: :review(summaries.summary(db, key, review, now)),
+      })
+    }
   }
 
-  found
+  for row in db.outside.all() {
+    (year, examined_id) = row.key()
+    if examined_id == parish_id {
+      history.push(HistoryEntry { year, record: :examiner(row.value()) })
+    }
+  }
+
+  for row in db.earlier.all_with_key(it => it.parish, parish_id) {
+    (key, review) = (row.key(), row.value())
+    may_remove = access.may_remove(db, user, parish_id, review)
+    history.push(HistoryEntry {
+      year: key.0,
+      record: :earlier(summaries.earlier(db, key, review), may_remove),
+    })
+  }
+
+  history.sort_by(it => -it.year)
+  history
 }
 
 fn details_of(parish: Parish) -> Details {

@@ -5,7 +5,7 @@ import ../../src/account
 import ../../src/assigning
 import ../../src/district { BandMeaning }
 import ../../src/outside
-import ../../src/parishes { FullParish }
+import ../../src/parishes { FullParish, HistoryEntry }
 import ./band_views { BandCard, BandOptions, BandTag }
 import ./candidates { Candidates }
 import ./earlier_form { RecordButton }
@@ -17,6 +17,7 @@ view ParishScreen(id: Text) at "/parishes/{id}" in Shell {
   live me = await Server.account.me()
   live overview = await Server.district.overview()
   live parish = await Server.parishes.one(id)
+  live this_year = @parish.history.first_where(it => it.year == @overview.year)
 
   <title>{@parish.details.name}</title>
   <header>
@@ -40,7 +41,7 @@ view ParishScreen(id: Text) at "/parishes/{id}" in Shell {
       if @me.is_secretary {
         <Candidates parish_id={id} year={@overview.year} may_arrange={@parish.may_arrange}/>
       }
-      if @parish.examiner is some(examiner) {
+      if @this_year?.record is some(:examiner(examiner)) {
         <div class="card row">
           <p>"{examiner} is examining the {@overview.year} accounts, outside the scheme."</p>
           if @parish.may_arrange {
@@ -64,41 +65,11 @@ fn kept_by(names: [Text]) -> Text {
 }
 
 view History(parish: FullParish, is_secretary: Bool) {
-  // No year has both a review and an outside examiner.
-  years = parish.reviews.map(it => it.assignment.year) + parish.examiners.map(it => it.year)
-
   <div class="card stack">
     <h2>"Who has checked these books"</h2>
-    if years.is_empty() and parish.earlier.is_empty() {
-      <p class="muted">"Nobody has yet."</p>
-    }
+    if parish.history.is_empty() { <p class="muted">"Nobody has yet."</p> }
     <ul class="list history">
-      for year in years.sorted().reversed() {
-        if parish.reviews.first_where(it => it.assignment.year == year) is some(review) {
-          <li>
-            <div>
-              <a href="/reviews/{year}/{review.assignment.parish_id}">"{year} accounts"</a>
-              <small>{review.reviewer_name}</small>
-            </div>
-            <StageBadge review={review}/>
-          </li>
-        } else if parish.examiners.first_where(it => it.year == year) is some(examiner) {
-          <li>
-            <div>"{year} accounts" <small>{examiner.name}</small></div>
-            <span class="badge">"Outside examiner"</span>
-          </li>
-        }
-      }
-      for row in parish.earlier key row.review.id {
-        <li>
-          <div>
-            "{row.review.year} accounts"
-            <small>"{row.review.checker_name} · " <BandTag band={row.review.band}/></small>
-          </div>
-          <EarlierBadges review={row.review}/>
-          if row.may_remove { <RemoveButton review={row.review}/> }
-        </li>
-      }
+      for entry in parish.history { <HistoryRow entry={entry}/> }
     </ul>
     if parish.may_arrange {
       <RecordButton parish={parish}/>
@@ -106,6 +77,34 @@ view History(parish: FullParish, is_secretary: Bool) {
       <ForAnother job="record or remove an earlier review of"/>
     }
   </div>
+}
+
+view HistoryRow(entry: HistoryEntry) {
+  year = entry.year
+
+  <li>
+    match entry.record {
+      :review(review) => {
+        <div>
+          <a href="/reviews/{year}/{review.assignment.parish_id}">"{year} accounts"</a>
+          <small>{review.reviewer_name}</small>
+        </div>
+        <StageBadge review={review}/>
+      }
+      :examiner(name) => {
+        <div>"{year} accounts" <small>{name}</small></div>
+        <span class="badge">"Outside examiner"</span>
+      }
+      :earlier(review, may_remove) => {
+        <div>
+          "{year} accounts"
+          <small>"{review.checker_name} · " <BandTag band={review.band}/></small>
+        </div>
+        <EarlierBadges review={review}/>
+        if may_remove { <RemoveButton review={review}/> }
+      }
+    }
+  </li>
 }
 
 view Reasons(parish_id: Text) {

@@ -26,9 +26,15 @@ view ReviewScreen(year: Int, parish_id: Text) at "/reviews/{year}/{parish_id}" i
     </hgroup>
     if @full.may_confirm { <ConfirmButton review={@review}/> }
     match @full.dropping {
-      some(:give_back) =>
-        <DeclineButton review={@review} label="Give back" on.declined={router.push("/")}/>
-      some(:withdraw(is_past_year)) => <WithdrawButton review={@review} is_past_year={is_past_year}/>
+      some(:give_back) => <DeclineButton
+        review={@review}
+        label="Give back"
+        on.declined={router.push("/")}
+      />
+      some(:withdraw(is_past_year)) => <WithdrawButton
+        review={@review}
+        is_past_year={is_past_year}
+      />
       some(:own_parish) => <ForAnother job="withdraw a reviewer from"/>
       some(:own_past_review(why)) => <p class="muted for-another">{why}</p>
       none => {}
