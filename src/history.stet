@@ -40,11 +40,52 @@ pub fn State.places_held(self, reviewer_id: Str, year: Int) -> Int {
 
 pub fn State.home_of(self, treasurer_id: Str) -> Text? { @treasurers.get(treasurer_id)?.parish_id }
 
+// Returns the ids of the treasurers who keep a parish's books now.
+pub fn State.serving_at(self, parish_id: Str) -> List<Text> {
+  @treasurers.all_with_key(it => it.serving, parish_id).keys()
+}
+
 // Returns the band of each review that someone has been confirmed as finishing, in the app or
 // before it.
 pub fn State.finished_bands(self, reviewer_id: Str) -> List<Band> {
+  claim every band in result {
+    any key: ReviewKey {
+      (@reviews.row(key) is some(review)
+          and review.reviewer_id == reviewer_id
+          and review.stage is :confirmed
+          and review.band == band)
+        or promises.earned_before_app(self, reviewer_id, key) == band
+    }
+  }
+
+  claim every key: ReviewKey {
+    if @reviews.row(key) is some(review)
+        and review.reviewer_id == reviewer_id
+        and review.stage is :confirmed {
+      result.has(review.band)
+    }
+  }
+
+  claim every key: ReviewKey {
+    if promises.earned_before_app(self, reviewer_id, key) is some(band) { result.has(band) }
+  }
+
   in_app = @reviews.all_with_key(it => it.reviewer, reviewer_id).values()
   before_app = @earlier.all_with_key(it => it.reviewer, reviewer_id).values()
+
+  // These give the first claim its keys.
+  prove every review in in_app {
+    any key: ReviewKey {
+      @reviews.row(key) == review and review.reviewer_id == reviewer_id
+    }
+  }
+
+  prove every review in before_app {
+    any key: ReviewKey {
+      @earlier.row(key) == review and review.checker == :treasurer(reviewer_id)
+    }
+  }
+
   in_app.filter(it => it.stage is :confirmed).map(it => it.band)
     + before_app.filter(it => it.is_confirmed).map(it => it.band)
 }
@@ -55,57 +96,7 @@ pub fn State.largest_finished(self, reviewer_id: Str) -> Band? {
     promises.has_reached(self, reviewer_id, band) == (band.level <= (result?.level else 0) + 1)
   }
 
-  (in_app, before_app) = (@largest_in_app(reviewer_id), @largest_before_app(reviewer_id))
-  if (before_app?.level else 0) > (in_app?.level else 0) { before_app } else { in_app }
-}
-
-fn State.largest_in_app(self, reviewer_id: Str) -> Band? {
-  claim if result is some(band) {
-    any key: ReviewKey {
-      @reviews.row(key) is some(review)
-        and review.reviewer_id == reviewer_id
-        and review.stage is :confirmed
-        and review.band == band
-    }
-  }
-
-  claim every key: ReviewKey {
-    if @reviews.row(key) is some(review)
-        and review.reviewer_id == reviewer_id
-        and review.stage is :confirmed {
-      result is some(band) and review.band.level <= band.level
-    }
-  }
-
-  theirs = @reviews.all_with_key(it => it.reviewer, reviewer_id).keys()
-  best = try theirs.max_by(key => @finished_band(key)?.level else 0)
-  @finished_band(best)
-}
-
-fn State.finished_band(self, key: ReviewKey) -> Band? {
-  review = try @reviews.get(key)
-  if review.stage is :confirmed { review.band } else { none }
-}
-
-pub fn State.largest_before_app(self, reviewer_id: Str) -> Band? {
-  claim if result is some(band) {
-    any key: ReviewKey { promises.earned_before_app(self, reviewer_id, key) == band }
-  }
-
-  claim every key: ReviewKey {
-    if promises.earned_before_app(self, reviewer_id, key) is some(earned) {
-      result is some(band) and earned.level <= band.level
-    }
-  }
-
-  theirs = @earlier.all_with_key(it => it.reviewer, reviewer_id).keys()
-  best = try theirs.max_by(key => @confirmed_earlier_band(key)?.level else 0)
-  @confirmed_earlier_band(best)
-}
-
-fn State.confirmed_earlier_band(self, key: ReviewKey) -> Band? {
-  review = try @earlier.get(key)
-  if review.is_confirmed { review.band } else { none }
+  @finished_bands(reviewer_id).max_by(it => it.level)
 }
 
 // Whether an earlier review names this user, by their account or as an outside examiner.

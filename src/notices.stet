@@ -29,9 +29,7 @@ pub fn tell(edit tx: Tx, user_id: Str, news: Str) {
 }
 
 pub fn tell_parish(db: State, edit tx: Tx, parish_id: Str, news: Str) {
-  for id in db.treasurers.all_with_key(it => it.serving, parish_id).keys() {
-    tell(edit tx, id, news)
-  }
+  for id in db.serving_at(parish_id) { tell(edit tx, id, news) }
 }
 
 // A parish was never told of a reviewer who hadn't accepted.

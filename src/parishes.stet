@@ -146,7 +146,7 @@ export mutation set_closed(_: Staff, edit db: State, edit tx: Tx, id: Text, is_c
 }
 
 pub fn treasurer_names(db: State, parish_id: Str) -> List<Text> {
-  db.treasurers.all_with_key(it => it.serving, parish_id).keys().map(id => account.name_of(db, id))
+  db.serving_at(parish_id).map(id => account.name_of(db, id))
 }
 
 // Returns the id of the parish with that name. An older list may have two that differ only in their

@@ -84,13 +84,9 @@ export mutation send(staff: Staff, edit db: State, edit tx: Tx, seen: Seen<Assig
 fn next_to_act(db: State, key: ReviewKey, review: Review) -> List<Text> {
   match review.stage {
     :asked | :accepted => [review.reviewer_id]
-    :reported => serving(db, key.1)
+    :reported => db.serving_at(key.1)
     :confirmed => []
   }
-}
-
-fn serving(db: State, parish_id: Str) -> List<Text> {
-  db.treasurers.all_with_key(it => it.serving, parish_id).keys()
 }
 
 // ## The email
@@ -153,7 +149,7 @@ pub fn letter_to(db: State, reader: Member, key: ReviewKey, sent_at: Moment) -> 
   others: List<Text> = if review.stage is :reported {
     [review.reviewer_id]
   } else {
-    serving(db, parish_id)
+    db.serving_at(parish_id)
   }
 
   Letter {

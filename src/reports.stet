@@ -32,7 +32,7 @@ pub data FullReview {
 export query one(user: User, db: State, now: Now, year: Int, parish_id: Text) -> FullReview {
   key: ReviewKey = (year, parish_id)
   review = access.review_to_read(db, user, key)
-  hosts = db.treasurers.all_with_key(it => it.serving, parish_id).keys()
+  hosts = db.serving_at(parish_id)
 
   // The proofs in secrecy.stet can follow a secret through `map`, but not through `filter_map`.
   cards = ([copy review.reviewer_id] + hosts).map(id => card_of(db, user, key, review, id))

@@ -1,5 +1,6 @@
 // The rules about reviews, which `State.rules` and `State.invariants` test after every change.
 // Those on three years running are in three_years_rules.stet.
+import ../share/bands { Band }
 import ./eligibility
 import ./promises
 import ./rules { Actor }
@@ -57,16 +58,23 @@ fn is_earned(db: State, key: ReviewKey) -> Bool {
 
   review = db.reviews.get(key) else return true
   if review.stage is :asked or review.band is :small { return true }
-  if db.largest_before_app(review.reviewer_id) is some(band)
-      and review.band.level <= band.level + 1 {
-    return true
-  }
-
+  if was_opened_before_app(db, review.reviewer_id, review.band) { return true }
   db.reviews.all_with_key(it => it.reviewer, review.reviewer_id).keys().any(other => {
     other.0 <= key.0
-      and db.reviews.get(other) is some(earlier)
-      and earlier.stage is :confirmed
-      and earlier.band.level == review.band.level - 1
+      and db.reviews.get(other) is some(done)
+      and done.stage is :confirmed
+      and done.band.level == review.band.level - 1
+  })
+}
+
+fn was_opened_before_app(db: State, reviewer_id: Str, band: Band) -> Bool {
+  claim result == any key: ReviewKey {
+    promises.earned_before_app(db, reviewer_id, key) is some(earned)
+      and band.level <= earned.level + 1
+  }
+
+  db.earlier.all_with_key(it => it.reviewer, reviewer_id).keys().any(key => {
+    db.earlier.get(key) is some(done) and done.is_confirmed and band.level <= done.band.level + 1
   })
 }
 
