@@ -3,14 +3,17 @@ import icons { Icon }
 import extra/data_table { DataTable, FilterOption }
 import ../../src/assigning
 import ../../src/board { Row, Status }
+import ../../src/state { Stage }
 import ./band_views { BandTag }
+import ./for_another { ForAnotherInRow }
+import ./review_views { Badges, stage_label }
 
 table status_label(status: Status) -> Str {
   :needs_reviewer => "Needs a reviewer"
-  :asked          => "Asked"
-  :accepted       => "Under way"
-  :reported       => "Awaiting confirmation"
-  :confirmed      => "Confirmed"
+  :asked          => stage_label(:asked)
+  :accepted       => stage_label(:accepted)
+  :reported       => stage_label(:reported)
+  :confirmed      => stage_label(:confirmed)
   :outside        => "Outside examiner"
   :closed         => "Closed"
 }
@@ -46,18 +49,24 @@ pub view BoardTable(rows: List<Row>, year: Int) {
   </DataTable>
 }
 
+table stage_of(status: Status) -> Stage? {
+  :asked                                 => :asked
+  :accepted                              => :accepted
+  :reported                              => :reported
+  :confirmed                             => :confirmed
+  :needs_reviewer or :outside or :closed => none
+}
+
 view StatusBadge(row: Row) {
-  <span class="row badges">
-    <span
-      class="badge"
-      class.warning={row.status is :needs_reviewer}
-      class.hue-1={row.status is :accepted | :reported}
-      class.success={row.status is :confirmed}
-    >
-      {status_label(row.status)}
+  if stage_of(row.status) is some(stage) {
+    <Badges stage={stage} is_overdue={row.is_overdue}/>
+  } else {
+    <span class="row badges">
+      <span class="badge" class.warning={row.status is :needs_reviewer}>
+        {status_label(row.status)}
+      </span>
     </span>
-    if row.is_overdue { <span class="badge danger">"Overdue"</span> }
-  </span>
+  }
 }
 
 view ReviewerCell(row: Row) {
@@ -81,7 +90,7 @@ view ReviewerCell(row: Row) {
 
 view NextStep(row: Row, year: Int) {
   if row.suggested_id is not none and row.is_own {
-    <small class="muted for-another">"Another secretary or admin has to ask"</small>
+    <ForAnotherInRow job="ask"/>
   } else if row.suggested_id is some(reviewer_id) {
     <button
       class="small"

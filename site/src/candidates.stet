@@ -3,7 +3,8 @@ import ../../src/assigning { Candidate }
 import ../../src/outside
 import ../../src/suggestions { Fit }
 import ./band_views { BandTag }
-import ./layout { Field, ForAnother }
+import ./for_another { ForAnother }
+import ./layout { Field }
 
 // This draws nothing if the parish doesn't need a reviewer.
 pub view Candidates(parish_id: Text, year: Int, may_arrange: Bool) {

@@ -81,11 +81,6 @@ view NavLink(section: Str, children: view(), ...a) {
   </a>
 }
 
-// Takes the place of a control that a secretary can't use on their own parish.
-pub view ForAnother(job: Str) {
-  <p class="muted for-another">"Only another secretary or admin can {job} your own parish."</p>
-}
-
 // An input and its label. If what's typed is refused, Stet puts the reason after the label, inside
 // the div.
 pub view Field(label: Str, ...input) {<div><label>{label} <input .../></label></div>}

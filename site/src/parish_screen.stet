@@ -10,7 +10,8 @@ import ./band_views { BandCard, BandOptions, BandTag }
 import ./candidates { Candidates }
 import ./earlier_form { RecordButton }
 import ./earlier_views { EarlierBadges, RemoveButton }
-import ./layout { Field, ForAnother, Shell }
+import ./for_another { ForAnother }
+import ./layout { Field, Shell }
 import ./review_views { StageBadge }
 
 view ParishScreen(id: Text) at "/parishes/{id}" in Shell {

@@ -10,7 +10,8 @@ import ../../src/reminders
 import ../../src/reports { ContactCard, FullReview }
 import ../../src/summaries { Summary }
 import ./band_views { BandTag }
-import ./layout { ForAnother, Shell }
+import ./for_another { ForAnother, Refusal }
+import ./layout { Shell }
 import ./report_views { ReportEditor, ReportSheet }
 import ./review_views { ConfirmButton, DeclineButton, StageBadge, day_of }
 
@@ -36,7 +37,7 @@ view ReviewScreen(year: Int, parish_id: Text) at "/reviews/{year}/{parish_id}" i
         is_past_year={is_past_year}
       />
       some(:own_parish) => <ForAnother job="withdraw a reviewer from"/>
-      some(:own_past_review(why)) => <p class="muted for-another">{why}</p>
+      some(:own_past_review(why)) => <Refusal why={why}/>
       none => {}
     }
   </header>

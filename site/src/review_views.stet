@@ -16,8 +16,10 @@ pub table stage_label(stage: Stage) -> Str {
 }
 
 pub view StageBadge(review: Summary) {
-  stage = review.assignment.stage
+  <Badges stage={review.assignment.stage} is_overdue={review.is_overdue}/>
+}
 
+pub view Badges(stage: Stage, is_overdue: Bool) {
   <span class="row badges">
     <span
       class="badge"
@@ -26,7 +28,7 @@ pub view StageBadge(review: Summary) {
     >
       {stage_label(stage)}
     </span>
-    if review.is_overdue { <span class="badge danger">"Overdue"</span> }
+    if is_overdue { <span class="badge danger">"Overdue"</span> }
   </span>
 }
 

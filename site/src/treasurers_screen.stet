@@ -5,6 +5,7 @@ import ../../src/account
 import ../../src/applications { Applicant }
 import ../../src/treasurers { Listed }
 import ./band_views { BandTag }
+import ./for_another { ForAnotherInRow }
 import ./layout { Shell }
 
 view TreasurersScreen() at "/treasurers" in Shell {
@@ -63,8 +64,9 @@ view Register(everyone: List<Listed>) {
         else => if person.may_change {
           <ServingButton person={person}/>
         } else {
-          job = if person.is_serving { "record a handover" } else { "undo the handover" }
-          <small class="muted for-another">"Another secretary or admin has to {job}"</small>
+          <ForAnotherInRow
+            job={if person.is_serving { "record a handover" } else { "undo the handover" }}
+          />
         }
       }
     }
@@ -113,7 +115,7 @@ view ApplicantRow(applicant: Applicant, is_me: Bool) {
       "Turn down"
     </button>
     if is_me {
-      <small class="muted for-another">"Another secretary or admin has to let you in."</small>
+      <ForAnotherInRow job="let you in."/>
     } else {
       <button
         aria-label="Let in {applicant.name}"
