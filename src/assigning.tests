@@ -93,11 +93,11 @@ test "a reason for declining stays on that parish's screen, for secretaries only
   play(() => {
     cast = gather()
     Cast { secretary, ann, bo, cy, di } = cast
-    (event, is_earlier_year) = (each(Event.all), each(false, true))
-    if is_earlier_year { secretary.send(Server.district.start_from(2025)) }
+    (event, is_past_year) = (each(Event.all), each(false, true))
+    if is_past_year { secretary.send(Server.district.start_from(2025)) }
     cast.take_on(di, bo)
     di.client.send(Server.reviews.decline(seen(di, bo), "The books are missing"))
-    if is_earlier_year { cast.open_next_year() }
+    if is_past_year { cast.open_next_year() }
     match event {
       :nothing => {}
       :stops_offering => offer(di, 0)

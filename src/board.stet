@@ -28,7 +28,7 @@ pub data Row {
 
 pub Row is fields.Fields
 
-// `left_over` has the reviews from earlier years that were never confirmed, and `waiting` has the
+// `left_over` has the reviews from past years that were never confirmed, and `waiting` has the
 // unconfirmed ones from before the app.
 pub data Board { rows: List<Row>, left_over: List<Summary>, waiting: List<EarlierSummary> }
 

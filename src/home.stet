@@ -9,7 +9,7 @@ import ./summaries { EarlierSummary, Summary }
 // `finished` counts their confirmed reviews in that band.
 pub data Rung { key band: Band, is_open: Bool, finished: Int }
 
-// `reviews` has this year's, and any earlier one that still needs confirming.
+// `reviews` has this year's, and any from a past year that still needs confirming.
 pub data OwnParish { id: Text, name: Text, reviews: List<Summary>, examiner: Text? }
 
 // Someone who has handed over the books has no `parish`. `earlier` has the reviews that they did

@@ -27,7 +27,7 @@ with scenarios
 
 const report_stays = "That review's report has been handed in, so it stays on record."
 
-test "an earlier year's reported review stays, and counts toward three years running" {
+test "a past year's reported review stays, and counts toward three years running" {
   play(() => {
     cast = gather(2024)
     Cast { secretary, ann, bo, .. } = cast
@@ -146,7 +146,7 @@ test "a reviewer can't win a third year by giving back the first, though a secre
   })
 }
 
-test "a secretary can't drop their own review of an earlier year, but can still finish it"
+test "a secretary can't drop their own review of a past year, but can still finish it"
     with test_tabs {
   play(() => {
     cast = gather()

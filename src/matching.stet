@@ -12,7 +12,7 @@ pub data Need { candidates: List<Int>, climbers: Set<Int> = Set() }
 // own parish, if that's among those in need.
 pub data Helper { places: Int, home: Int?, held: Int = 0 }
 
-// Returns each parish's reviewer, if it has one. Earlier parishes are served first.
+// Returns each parish's reviewer, if it has one. They are served in the order of `needs`.
 pub fn match_up(needs: [Need], helpers: [Helper]) -> List<Int?> {
   problem = Problem { needs, helpers }
   var plan = Plan {
@@ -39,9 +39,9 @@ type Plan { reviewers: List<Int?>, loads: List<Int>, climbs: List<Int> }
 
 fn Problem.assign(self, edit plan: Plan, parish: Int, reviewer: Int?) {
   climbers = @needs[parish].climbers
-  if plan.reviewers[parish] is some(earlier) {
-    plan.loads[earlier] -= 1
-    if climbers.has(earlier) { plan.climbs[earlier] -= 1 }
+  if plan.reviewers[parish] is some(previous) {
+    plan.loads[previous] -= 1
+    if climbers.has(previous) { plan.climbs[previous] -= 1 }
   }
 
   if reviewer is some(helper) {

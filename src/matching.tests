@@ -42,7 +42,7 @@ test "a plan has no swap, no ineligible reviewer and nobody overloaded" (drawn: 
   expect is_valid(needs, helpers, match_up(needs, helpers))
 }
 
-test "where swaps don't arise, no plan covers more, or covers earlier parishes" (
+test "where swaps don't arise, no plan covers more, or covers parishes that come sooner in the list" (
   drawn: [Drawn; 5],
 ) {
   (needs, helpers) = (needs_of(drawn), drawn.map(it => Helper { places: it.places, home: none }))

@@ -1,6 +1,6 @@
 // Which parishes will lack a reviewer next year. It counts the experience that people have now, and
-// separately what they'll have if the reviews that they've accepted, and their earlier ones, are
-// all confirmed.
+// separately what they'll have if the reviews that they've accepted, and those from before the app,
+// are all confirmed.
 import server/backend { Staff }
 import ../share/bands { Band }
 import ./account

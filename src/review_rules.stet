@@ -24,7 +24,7 @@ pub fn examiners_are_outsiders(before: State, after: State) -> Bool {
   })
 }
 
-// Without this, an examiner could go on for good, if their earlier years were erased or renamed.
+// Without this, an examiner could go on for good, if their past years were erased or renamed.
 pub fn past_examiners_stay(before: State, after: State) -> Bool {
   after.outside.all_changes(before.outside, (key, _, _) => key.0 == after.year)
 }
@@ -51,8 +51,8 @@ fn is_one_way(db: State, key: ReviewKey) -> Bool {
   db.home_of(counterpart) != parish_id
 }
 
-// Its reviewer has been confirmed as finishing the band just below, for that year or an earlier
-// one. From before the app, any larger band will do too.
+// Its reviewer has been confirmed as finishing the band just below, for that year or one before
+// it. From before the app, any larger band will do too.
 fn is_earned(db: State, key: ReviewKey) -> Bool {
   claim result == promises.is_earned(db, key)
 
@@ -78,7 +78,7 @@ fn was_opened_before_app(db: State, reviewer_id: Str, band: Band) -> Bool {
   })
 }
 
-// A parish's band in an earlier year is on record only in its review.
+// A parish's band in a past year is on record only in its review.
 fn is_up_to_date(db: State, key: ReviewKey) -> Bool {
   (year, parish_id) = key
   review = db.reviews.get(key) else return true
@@ -138,10 +138,10 @@ pub fn one_reviewer(before: State, after: State) -> Bool {
 pub fn newly_taken_on(was: Review?, now: Review?) -> Review? {
   review = try now
   if review.stage is :asked { return none }
-  earlier = was else return review
-  is_same = earlier.stage is not :asked
-    and earlier.reviewer_id == review.reviewer_id
-    and earlier.band == review.band
+  previous = was else return review
+  is_same = previous.stage is not :asked
+    and previous.reviewer_id == review.reviewer_id
+    and previous.band == review.band
   if is_same { none } else { review }
 }
 

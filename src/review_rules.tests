@@ -282,7 +282,7 @@ test "nobody is asked for more than they offered, though they may keep what they
   expect broken_rule(before, "sue", db => force(edit db, 2026, "box", "di", :asked)) == rule
 }
 
-test "an earlier year's outside examiner isn't added, renamed or erased" {
+test "a past year's outside examiner isn't added, renamed or erased" {
   rule = "only this year's outside examiner can change"
   var before = sample_state()
   before.outside.put((2025, "dale"), "Finch")

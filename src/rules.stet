@@ -43,14 +43,14 @@ pub fn own_details(before: State, after: State, actor: Actor) -> Bool {
 pub fn treasurers(before: State, after: State, actor: Actor) -> Bool {
   after.treasurers.all_changes(before.treasurers, (id, was, now) => {
     actor.is_secretary
-      or (id == actor.id and was is some(earlier) and now?.is_serving == earlier.is_serving)
+      or (id == actor.id and was is some(previous) and now?.is_serving == previous.is_serving)
   })
 }
 
 // Whoever serves can confirm reviews, so even a secretary needs someone else to give them the post.
 pub fn nobody_appoints_themselves(before: State, after: State, actor: Actor) -> Bool {
   after.treasurers.all_changes(before.treasurers, (id, was, now) => {
-    id != actor.id or (was is some(earlier) and (earlier.is_serving or now?.is_serving != true))
+    id != actor.id or (was is some(previous) and (previous.is_serving or now?.is_serving != true))
   })
 }
 

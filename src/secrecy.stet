@@ -115,12 +115,12 @@ pub fn contact_is_hidden(
   }
 
   before = reply_to(user, db, now, query)
-  spec earlier = db
+  spec unchanged = db
   db.contacts.put(id, other)
   prove if query is :review(year, parish_id) {
     every person: Text {
       identical(
-        access.contact_in_review(earlier, user, (year, parish_id), person),
+        access.contact_in_review(unchanged, user, (year, parish_id), person),
         access.contact_in_review(db, user, (year, parish_id), person),
       )
     }
