@@ -1,4 +1,3 @@
-// The ticket's cases, and some that it leaves out.
 import calls { Edit, ExportCall }
 import tasks
 import test_tabs { css }
