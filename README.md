@@ -1,16 +1,37 @@
 # Who Checks Our Books
 
-A web app for one district's volunteer parish treasurers, who review each other's yearly accounts. Reviewers start with small parishes, and each review that's confirmed opens the next size band to them. The district secretary gets a suggested reviewer for each parish, and sees which large parishes will lack anyone eligible next year. NOTES.md has the rules and the open questions.
+Each parish in a district needs an outsider to look over its accounts every year. This web app lets the district's volunteer treasurers do that for one another. The district secretary gets a suggested reviewer for each parish, the reviewer accepts, and the parish confirms when the review is done.
 
-    ADMIN_EMAIL=you@example.com ADMIN_PASSWORD=… stet run --watch    # http://127.0.0.1:8081
-    stet test
-    stet prove
+Each parish is in one of four size bands: Small, Medium, Large and Largest. Reviewers start with Small parishes, and each review that's confirmed opens the next band to them. The secretary can see which large parishes will lack anyone eligible next year. Two treasurers never review each other in the same year, and nobody reviews one parish three years running. NOTES.md has the rest of the rules.
 
-Sign in as that admin, who can do all that a secretary can, and appoints secretaries under Settings. Admins can demote or disable each other. Treasurers create their own accounts, and a secretary lets them in. `stet run` prints each email instead of sending it. The tests and `--watch` need Node 22.15 or later, and a few tests need Chromium.
+## Try it
+This example goes from an empty district to one confirmed review and next year's outlook. Start the server in this folder, and leave it running:
+
+    ADMIN_EMAIL=admin@example.com ADMIN_PASSWORD=only-for-trying stet run
+
+When it prints `ready 8080`, open http://127.0.0.1:8080. You'll play three people, so press "Sign out" whenever you change from one to another. Give them all the password `only-for-trying`.
+
+1. **Ann joins.** Press "Create an account", enter ann@example.com, the name Ann and the password, and press "Join". The page then asks for a code. `stet run` prints each email instead of sending it, so look in its terminal for lines like these, each of which starts with the time:
+
+       mail: not sent, to "ann@example.com": "Your code to join"
+       mail:   jjz4-u9cd-rqmk
+
+   Enter the code that you got, and press "Join" again. Under "Whose books do you keep?", type Ash. Choose Small, and press "Ask to join".
+2. **Bo joins** in the same way, as bo@example.com, for a Small parish called Box.
+3. **The admin lets them in.** Sign in as admin@example.com, open "Treasurers", and press "Let in" for each. Then open "Parishes", press "Add a parish", and add Minster as Large.
+4. **Ann offers to review.** Under "Your offer", choose "Up to 1 a year", and press "Save my offer".
+5. **The admin asks her.** "Parishes" now suggests Ann for Box. Press "Ask".
+6. **Ann does the review.** Press "Accept", and open Box under "Whose books you check". Choose "All in order", and press "Hand in my report".
+7. **Bo confirms it.** Press "Read the report", then "Confirm it's done", and then "Yes, it's done". That opens the Medium band to Ann.
+8. **The admin looks ahead.** "Next year" says "1 of 1 large parish will have nobody eligible." Under Minster it says "One band short: Ann", since she would have to finish a Medium parish first.
+
+Stop the server with Ctrl-C. It saves in the folder data/, so delete that to start again.
 
 ## Starting a new district
-**Record your earlier reviews before you ask anyone.** Until you do, the app takes every reviewer for a beginner, and can't see who has just done two years at a parish.
-1. Check the first year under Settings. It can't be changed while an earlier review is on record.
+An admin can do all that a secretary can, and appoints secretaries under Settings. Admins can demote or disable each other. A treasurer is *serving* from when a secretary lets them in until they hand over their parish's books.
+
+**Before you ask anyone, record your *earlier reviews*,** which are those from before you used the app. Until you do, the app takes every reviewer for a beginner, and can't see who has just done two years at a parish.
+1. Check the first year under Settings. It starts as last year, and can't be changed while an earlier review is on record.
 2. Let your treasurers in, since a review can only be credited to someone who has joined.
 3. On each parish's screen, press "Record an earlier review" for each of the five years before that you know of. Another secretary or admin has to record your own parish's, and any that you did.
 4. Wait for the parishes to confirm, which opens bands to their reviewers. The Parishes screen lists those that are still waiting.
@@ -110,7 +131,7 @@ The facts that a reminder's email is written from include nothing that a report 
 - That the secretaries' queries refuse everyone else, and the emails. In drawn histories, each email about a review has to name that review's year.
 - A reminder's wording, its refusal when there's nobody to email, and what becomes of one that the mail relay holds up.
 - That a refused save changes nothing, and that a secretary from outside a parish can lower its band, close it, withdraw its reviewer, let another secretary in to it, or record and undo its handovers.
-- The screens, including two people accepting at once, lost replies, stale pages and restarts.
+- The screens, including the example under "Try it", two people accepting at once, lost replies, stale pages and restarts.
 
 ## Finding your way
 - src/state.stet has what's saved. rules.stet, review_rules.stet, earlier_rules.stet and reminder_rules.stet have what each change must obey, promises.stet restates the brief for the prover, and access.stet says who sees what.
