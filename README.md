@@ -40,13 +40,35 @@ An admin can do all that a secretary can, and appoints secretaries under Setting
 Open the review and press "Send a reminder". That emails the reviewer until their report is in, and then the parish's serving treasurers, with the other side's contact details. Someone who hasn't accepted yet gets only the names, unless they're a secretary. Each review gets one reminder a day at most, by UTC, and its screen shows secretaries who sent the last.
 
 ## Limits
+A request is *blocked* when its reviewer can't accept it any more, as when that would now be a swap.
+
+### Secretaries and their own parishes
 - **If your secretary is also a treasurer, appoint a second secretary** from another parish. Nobody can ask or withdraw their own parish's reviewer, choose its outside examiner, record or remove its earlier reviews, close or reopen it, or lower its band. Nor can they let themselves in, or record or undo a handover there, except to record their own. An admin from outside that parish will do as well.
-- **The app can't know whether an earlier year's unfinished review was ever done.** Its reviewer can't give it back, but another secretary or admin from outside that parish can withdraw it, after a warning, unless its report is in. It then counts for no rule, so that reviewer could be asked for what is really a third year running. Nobody else can be given that year.
+- **Opening a year erases the unanswered requests, and emails nobody.** That goes even for the secretary's own parish, which then has no review for that year. A secretary can also get a request for their parish blocked, by reviewing that person's, and then erase it by asking them for others.
+
+### Concerns can go unseen
+- **Nothing points a secretary to a report with concerns,** so they have to open each review. A correction to a report leaves no trace, and sends no email.
 - **A parish that's unhappy with a report gets no second reviewer that year.** It can hold off confirming while the reviewer corrects the report, but the review stays on record.
-- **A confirmed earlier review can't be put right.** So don't record a treasurer who hasn't joined yet as an outside examiner, or it will never open a band to them.
+
+### Ways round the rules
+- **A change of name, or calling an earlier review wrong, can get round three years running.** An outside examiner is known only by name, so one who goes by another, or joins and renames themselves, starts afresh. An earlier review that its parish calls wrong stops counting.
+- **An outside examiner who joins as a treasurer can end up in a swap** with the parish that they're examining that year, and there's no warning.
+- **The app can't know whether a past year's unfinished review was ever done.** Its reviewer can't give it back, but another secretary or admin from outside that parish can withdraw it, after a warning, unless its report is in. It then counts for no rule, so that reviewer could be asked for what is really a third year running. Nobody else can be given that year.
 - **An account belongs to one parish for good, and the app can't tell that two accounts are one person.** So watch for that when letting people in. A secretary could even let in a second account of their own. After two parishes merge, a treasurer's old account could even be asked to review their new books. A secretary's or admin's own parish is likewise the one that their account was let in to, if any.
-- **An outside examiner is known only by name.** Watch for one who goes by two names, or who joins as a treasurer during a year in which they're examining.
-- **Nobody can confirm for a parish with no serving treasurer** until one is let in, though it's still suggested as a step up. A review that's never confirmed goes on sharing contact details.
+- **A confirmed earlier review can't be put right,** so too large a band on one opens bands to its reviewer for good. And don't record a treasurer who hasn't joined yet as an outside examiner, or it will never open a band to them.
+
+### Screens that can mislead
+- **A disabled reviewer still looks at work on the board,** under "Parishes". Nobody else is suggested, and their parishes aren't told, until a secretary withdraws their reviews.
+- **Nobody can confirm for a parish with no serving treasurer** until one is let in, though it's still suggested as a step up. A review that's never confirmed goes on sharing contact details, even those of a treasurer who joins years later.
+- **The suggestions and the outlook can be wrong about who could help.** "Nobody eligible is free" can show where another plan would cover the parish. "One band short" can name someone for whom it would also be a third year running, and "Nobody is within one band of it" overlooks anyone who is a band short and not offering.
+- **The join form can ask for a band and then ignore it,** if a listed parish's name is typed another way. So check the band once you're in.
+- **Inviting a secretary again makes them a plain member,** unless the admin chooses the role again.
+
+### Email
+- **Mail that's held up for four days is lost.**
+- **A known fault: a reminder that's held up still goes for a request that has since been blocked.** It asks them to accept, though they can't. NOTES.md says that it should be dropped.
+- **A reminder about an unanswered request links to a screen with no Accept or Decline.** Those are under "My reviews".
+- **No secretary is emailed when someone who was turned down applies again.**
 
 ## What's proved
 The proofs are about what's on record, and they take Stet's store and accounts on trust. These gaps apply throughout:
@@ -149,4 +171,4 @@ For a hosting service, run `stet release --verify --target x86_64-linux-gnu` and
 - STET_BEHIND_PROXY=https says that a proxy in front of it handles TLS. With no proxy, as on a local network, set it to `none`. Passwords and cookies then travel unencrypted.
 - DATA is the folder that it saves in, which has to be on a disk that lasts. After the first start, set DATA_THERE=1, so that it won't start empty if that disk is missing. Back it up with `out/backup --from FOLDER --to NEW_FOLDER`, and never with cp.
 - ADMIN_EMAIL and ADMIN_PASSWORD add an admin. Use an address that's yours, since its mail can reset the password. If no admin can sign in, a new address adds another.
-- SMTP is the mail relay's HOST:PORT, and SMTP_LOGIN is user:password@HOST if it needs a login. MAIL_FROM is the sender's address, and SITE_URL is where a mail's links lead.
+- SMTP is the mail relay's HOST:PORT, and SMTP_LOGIN is user:password@HOST if it needs a login. MAIL_FROM is the sender's address, and SITE_URL is where a mail's links lead. If SMTP, MAIL_FROM or SITE_URL is missing, the server still starts and takes requests for reviews, but sends no email at all.
