@@ -71,7 +71,9 @@ A request is *blocked* when its reviewer can't accept it any more, as when that 
 - **No secretary is emailed when someone who was turned down applies again.**
 
 ## What's proved
-The proofs are about what's on record, and they take Stet's store and accounts on trust. These gaps apply throughout:
+In short, it's proved that the reviews accepted in the app have no swap, no third year running and no skipped band, whatever anyone sends and in whatever order. It's proved that each step is taken by the right person, that a confirmed review never changes, and that a fair review can be asked for, accepted and confirmed. It's also proved that what the screens fetch gives no report, contact details or reason for declining to someone who may not see them. The suggestions, next year's outlook, the wording and sending of emails, and the screens themselves are only tested.
+
+`stet prove` checks the proofs. They are about what's on record, and they take Stet's store and accounts on trust. These gaps apply throughout:
 - **The record leaves out what was erased.** That's a review that was given back or withdrawn before any report, which a secretary other than its reviewer can do even in a later year, and an earlier review that was removed or called wrong.
 - **People are known only by their accounts,** and outside examiners by their names. Anyone can change their own name. When two spellings count as one name is only tested.
 - **Secretaries decide who else is a serving treasurer,** and one can end a fellow treasurer's post by disabling their account. A parish is only their "own" once they've been let in.
@@ -143,21 +145,25 @@ Someone who may not see one of these secrets gets the same answers, and the same
 The facts that a reminder's email is written from include nothing that a report says, and no contact details that its reader may not see. Turning those facts into an email, and addressing it, is only tested. These proofs say nothing of other emails, of the replies to mutations, or of timing.
 
 ## What's only tested
-- **Long histories.** Four years of drawn steps, with handovers, changes of band, changed offers, earlier reviews, late reports, reminders and reviews given back, are played on the real server and on a plain model of NOTES.md. They have to agree on which steps go through, whom the secretary is offered, what each person sees of a review, and whom each parish's history lists, including its outside examiners.
-- **Next year's outlook.** In such histories it's compared with who can really be asked, and accept, once the year is opened. The parishes that it counts as having someone can all be covered together, and those with no warning need no more confirmations for that. On drawn districts where only bands and offers matter, each warning is exact. Elsewhere "Too few to go round" and "Awaits a confirmation" may be too gloomy. "One band short" is tested only on worked examples.
-- **The suggestions.** On generated districts they can all be accepted together. Where swaps don't arise, the matching covers as many parishes as trying every plan does. Avoiding swaps may now and then cost it a parish, and the secretary can still choose by hand. A blocked request changes none of them. No one suggestion could go to someone else so as to move one more person up, or to spread the work more evenly without moving fewer up. A better plan that needs several changes at once can be missed.
-- **That a parish can't tell who has been asked,** or whether anyone has, and that no mutation gives away the secrets above. A scene is played twice with only the secret changed, and outsiders then try the routes. `stet test` names the few for which it finds no arguments.
-- That only its reviewer, the parish's serving treasurers and secretaries can see an earlier review, which is tested in the same way.
-- That an earlier review counts as finished in its own band alone, and stops another first year from being chosen.
-- That a newcomer joins the parish that they meant, though it's renamed meanwhile, and that a call about one year is refused in the next.
-- That the secretaries' queries refuse everyone else, and the emails. In drawn histories, each email about a review has to name that review's year.
-- A reminder's wording, its refusal when there's nobody to email, and what becomes of one that the mail relay holds up.
-- That a refused save changes nothing, and that a secretary from outside a parish can lower its band, close it, withdraw its reviewer, let another secretary in to it, or record and undo its handovers.
-- The screens, including the example under "Try it", two people accepting at once, lost replies, stale pages and restarts.
+`stet test` runs the tests, which cover the following.
+- **Long histories agree with a model.** Four years of drawn steps, with handovers, changes of band, changed offers, earlier reviews, late reports, reminders and reviews given back, are played on the real server and on a plain model of NOTES.md. They have to agree on which steps go through, whom the secretary is offered, what each person sees of a review, who is offered a button to drop it, and whom each parish's history lists, including its outside examiners.
+- **Next year's outlook comes true.** In such histories it's compared with who can really be asked, and accept, once the year is opened. The parishes that it counts as having someone can all be covered together, and those with no warning need no more confirmations for that. On drawn districts where only bands and offers matter, each warning is exact. Elsewhere "Too few to go round" and "Awaits a confirmation" may be too gloomy. "One band short" is tested only on worked examples.
+- **The suggestions can all be accepted together,** on generated districts. Where swaps don't arise, the matching covers as many parishes as trying every plan does. Avoiding swaps may now and then cost it a parish, and the secretary can still choose by hand. A blocked request changes none of them. No one suggestion could go to someone else so as to move one more person up, or to spread the work more evenly without moving fewer up. A better plan that needs several changes at once can be missed.
+- **A parish can't tell who has been asked,** or whether anyone has, and no mutation gives away the secrets above. A scene is played twice with only the secret changed, and outsiders then try the routes. `stet test` names the few for which it finds no arguments.
+- Only its reviewer, the parish's serving treasurers and secretaries can see an earlier review. That's tested in the same way.
+- An earlier review counts as finished in its own band alone, and stops another first year from being chosen.
+- A newcomer joins the parish that they meant, though it's renamed meanwhile, and a call about one year is refused in the next.
+- The secretaries' queries refuse everyone else.
+- The emails go to the right people. In drawn histories, each email about a review has to name that review's year.
+- A reminder has the right wording, and is refused when there's nobody to email. One that the mail relay holds up is dropped if its review has been withdrawn, or there has been a later reminder.
+- A refused save changes nothing, and a secretary from outside a parish can lower its band, close it, withdraw its reviewer, let another secretary in to it, or record and undo its handovers.
+- The screens work, including the example under "Try it". They cope with two people accepting at once, lost replies, stale pages and restarts.
 
 ## Finding your way
-- src/state.stet has what's saved. rules.stet, review_rules.stet, earlier_rules.stet and reminder_rules.stet have what each change must obey, promises.stet restates the brief for the prover, and access.stet says who sees what.
-- src/eligibility.stet decides who may review whom, and suggestions.stet, matching.stet and outlook.stet build on it. Most other files in src/ export what the screens call, as earlier.stet does for reviews from before the app. reminders.stet also writes its own email, and notices.stet has the other news.
+`stet run --watch` serves the app at http://127.0.0.1:8081, and takes each edit while it's open. That and the tests need Node 22.15 or later, and a few tests need Chromium.
+- src/state.stet has what's saved. rules.stet and the four files that end in _rules.stet have what each change must obey, promises.stet restates the brief for the prover, and access.stet says who may see and do what.
+- src/eligibility.stet decides who may review whom, and suggestions.stet, matching.stet and outlook.stet build on it. three_years.stet counts years running, and three_years_rules.stet says how the rules on those add up.
+- Most other files in src/ export what the screens call, as earlier.stet does for reviews from before the app. reminders.stet also writes its own email, and notices.stet has the other news.
 - src/secrecy.stet has the proofs about secrets, and secrets.tests the scenes. model.tests is the plain model, which histories.tests and forecasts.tests compare with the server. independence.tests tries the ways round an independent review, and test/releases.stet starts the built server on another release's rows.
 - site/src/ is the page, which starts in app.stet. It uses Stet's look, data tables, dialogs, toasts, combobox and icons. The steps and bars are plain CSS, since Stet has no part for charts.
 - src/names.stet says when two names are the same. Making it match more names can make older rows break a rule, so keep rules that use it out of `State.invariants`.
