@@ -163,4 +163,5 @@ as it happened, but counts toward three years running and the bands.
 - A reminder is refused for a blocked request, a disabled reviewer, or a parish with no serving
   treasurer whose account is enabled, if it would go to them. A refusal doesn't use up the day.
 - A reminder that the mail relay holds up is written when it's finally sent. It's dropped if that
-  person no longer has the next step, or there has been a later reminder.
+  person no longer has the next step, as when their request is blocked, or there has been a later
+  reminder.

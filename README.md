@@ -71,7 +71,7 @@ A request is *blocked* when its reviewer can't accept it any more, as when that 
 - **No secretary is emailed when someone who was turned down applies again.**
 
 ## What's proved
-In short, it's proved that the reviews accepted in the app have no swap, no third year running and no skipped band, whatever anyone sends and in whatever order. It's proved that each step is taken by the right person, that a confirmed review never changes, and that a fair review can be asked for, accepted and confirmed. It's also proved that what the screens fetch gives no report, contact details or reason for declining to someone who may not see them. The suggestions, next year's outlook, the wording and sending of emails, and the screens themselves are only tested.
+In short, it's proved that the record never has a review accepted in the app that's a swap, a third year running or a skipped band, whatever anyone sends and in whatever order. It's proved that each step is taken by the right person, that a confirmed review never changes, and that a fair review can be asked for, accepted and confirmed. It's also proved that the queries which any member can call give no report, contact details or reason for declining to someone who may not see them. That the other queries are for secretaries alone is only tested. So are the suggestions, next year's outlook, the wording and sending of emails, and the screens.
 
 `stet prove` checks the proofs. They are about what's on record, and they take Stet's store and accounts on trust. These gaps apply throughout:
 - **The record leaves out what was erased.** That's a review that was given back or withdrawn before any report, which a secretary other than its reviewer can do even in a later year, and an earlier review that was removed or called wrong.
@@ -177,4 +177,4 @@ For a hosting service, run `stet release --verify --target x86_64-linux-gnu` and
 - STET_BEHIND_PROXY=https says that a proxy in front of it handles TLS. With no proxy, as on a local network, set it to `none`. Passwords and cookies then travel unencrypted.
 - DATA is the folder that it saves in, which has to be on a disk that lasts. After the first start, set DATA_THERE=1, so that it won't start empty if that disk is missing. Back it up with `out/backup --from FOLDER --to NEW_FOLDER`, and never with cp.
 - ADMIN_EMAIL and ADMIN_PASSWORD add an admin. Use an address that's yours, since its mail can reset the password. If no admin can sign in, a new address adds another.
-- SMTP is the mail relay's HOST:PORT, and SMTP_LOGIN is user:password@HOST if it needs a login. MAIL_FROM is the sender's address, and SITE_URL is where a mail's links lead. If SMTP, MAIL_FROM or SITE_URL is missing, the server still starts and takes requests for reviews, but sends no email at all.
+- SMTP is the mail relay's HOST:PORT, and SMTP_LOGIN is user:password@HOST if it needs a login. MAIL_FROM is the sender's address, and SITE_URL is where a mail's links lead. If SMTP, MAIL_FROM or SITE_URL is missing, the server still starts and takes requests for reviews, but sends no email at all, and nobody can join.
