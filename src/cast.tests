@@ -20,13 +20,16 @@ pub data Cast { secretary: TestClient, ann: Player, bo: Player, cy: Player, di: 
 pub fn gather(first_year: Int = 2026) -> Cast {
   secretary = signed_in("admin")
   secretary.send(Server.district.start_from(first_year))
-  Cast {
-    ann: enlist(secretary, "Ann", "Ash", :small),
-    bo: enlist(secretary, "Bo", "Box", :small),
-    cy: enlist(secretary, "Cy", "Cedar", :medium),
-    di: enlist(secretary, "Di", "Dale", :large),
+  cast = Cast {
+    ann: treasurer(secretary, "Ann", "Ash", :small),
+    bo: treasurer(secretary, "Bo", "Box", :small),
+    cy: treasurer(secretary, "Cy", "Cedar", :medium),
+    di: treasurer(secretary, "Di", "Dale", :large),
     secretary,
   }
+
+  for who in [copy cast.ann, copy cast.bo, copy cast.cy, copy cast.di] { offer(who, 2) }
+  cast
 }
 
 // Sam keeps the books of Elm, which is small, and is a secretary too.
